@@ -1,0 +1,21 @@
+# Notes
+
+## Open questions about the spec
+- **When does a fallback take over?** Only when no row matches. A row that yields no copies is a
+  deliberate drop, and a fallback doesn't undo it. Otherwise a default route would let blocked
+  inputs through.
+- **What if a sequence's first table matches, and a later one doesn't?** That copy is lost, and a
+  fallback around the whole sequence isn't tried. To catch it, give the later table the fallback.
+- **How often is a row hit when two equal copies reach it?** Twice, as its own counter would show.
+  Equal copies only become one in the set of outputs.
+- **What is the row limit?** The caller gives it. It applies to the finished table, and not to any
+  part of the arrangement.
+- **What are fields and values?** Both are text, compared exactly. There are no ranges or prefixes.
+
+## Rules that must always hold
+1. The flat table gives every input exactly the outputs that my tables would, as I arranged them.
+2. Regrouping a chain never changes the outputs, the hit counts, or whether it fits the limit.
+3. I get the whole table within my row limit, or a failure. A table that would fit isn't refused.
+4. Each flat row names the source rows that an input goes through when it hits that row.
+5. Translated hit counts are the ones that my own tables would have counted.
+6. No room is spent on a row that no input can reach.

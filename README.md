@@ -1,0 +1,4 @@
+# ruletables
+
+Combines first-match tables in sequence, side by side or as fallbacks into one flat table, with
+every row traceable to the rows that produced it.
