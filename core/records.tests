@@ -1,0 +1,18 @@
+test "a record keeps the last value of each field" {
+  record = Record.of([("to", "a"), ("from", "b"), ("to", "c")])
+  expect record.get("to") == "c" and record.get("from") == "b" and record.get("via") is none
+  expect "{record}" == "\{from=b, to=c}"
+}
+
+test "changes replace some fields and add others" {
+  record = Record.of([("a", "1"), ("b", "2")])
+  changed = record.changed_by(Record.of([("c", "4"), ("b", "3")]))
+  expect changed == Record.of([("a", "1"), ("b", "3"), ("c", "4")])
+}
+
+test "the order in which fields were assigned doesn't matter" (values: Map<Text, Text>) {
+  var forward = Record {}, backward = Record {}
+  for entry in values.entry_list() { forward.assign(entry.key, entry.value) }
+  for entry in values.entry_list().reversed() { backward.assign(entry.key, entry.value) }
+  expect forward == backward
+}
