@@ -3,8 +3,19 @@
 
 pub module
 
+import ./core/conditions
 import ./core/records
 
-pub type Entry = records.Entry
-
 pub type Record = records.Record
+pub type Entry = records.Entry
+pub type Condition = conditions.Condition
+pub type Test = conditions.Test
+
+// The condition that every record matches.
+pub fn anything() -> Condition { Condition {} }
+
+// The condition that a field has one of these values.
+pub fn one_of(field: Str, values: [Text]) -> Condition { anything().one_of(field, values) }
+
+// The condition that a field has none of these values, or is absent.
+pub fn none_of(field: Str, values: [Text]) -> Condition { anything().none_of(field, values) }
