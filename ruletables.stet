@@ -5,11 +5,14 @@ pub module
 
 import ./core/conditions
 import ./core/records
+import ./core/tables
 
 pub type Record = records.Record
 pub type Entry = records.Entry
 pub type Condition = conditions.Condition
 pub type Test = conditions.Test
+pub type Row = conditions.Row
+pub type Table = tables.Table
 
 // The condition that every record matches.
 pub fn anything() -> Condition { Condition {} }

@@ -1,5 +1,7 @@
 // Conditions, which test a record's fields against sets of values.
 
+part rows
+
 import ./records { Record }
 
 // What one field is tested against. A record that lacks the field has none of the values, so the
