@@ -3,7 +3,9 @@
 
 pub module
 
+import ./core/arrangements
 import ./core/conditions
+import ./core/flat
 import ./core/records
 import ./core/tables
 
@@ -13,6 +15,10 @@ pub type Condition = conditions.Condition
 pub type Test = conditions.Test
 pub type Row = conditions.Row
 pub type Table = tables.Table
+pub type Arrangement = arrangements.Arrangement
+pub type Join = arrangements.Join
+pub type Source = arrangements.Source
+pub type Flat = flat.Flat
 
 // The condition that every record matches.
 pub fn anything() -> Condition { Condition {} }
@@ -22,3 +28,9 @@ pub fn one_of(field: Str, values: [Text]) -> Condition { anything().one_of(field
 
 // The condition that a field has none of these values, or is absent.
 pub fn none_of(field: Str, values: [Text]) -> Condition { anything().none_of(field, values) }
+
+// Makes an arrangement of just one table, to combine by `then`, `beside` and `or_else`.
+pub fn rule_table(name: Str, take rows: List<Row>) -> Arrangement { Arrangement.of(name, rows) }
+
+// Returns one table that gives every input the same set of outputs as the arrangement does.
+pub fn flatten(arrangement: Arrangement) -> Flat { Flat.of(arrangement) }

@@ -1,0 +1,72 @@
+import random
+import ruletables { Flat, Record, anything, flatten, none_of, one_of, rule_table }
+import ./model { Model, Op }
+
+fn listing(flat: Flat) -> List<Text> { flat.table.rows.map(row => "{row}") }
+
+test "an assignment decides a later table's test" {
+  tagging = rule_table("tagging", [one_of("user", ["ann"]).assign([("tier", "gold")])])
+  routing = rule_table("routing", [
+    one_of("tier", ["free"]).assign([("to", "slow")]),
+    one_of("tier", ["gold"]).assign([("to", "fast")]),
+  ])
+
+  expect listing(flatten(tagging.then(routing)))[0] == "user in [ann] => \{tier=gold, to=fast}"
+}
+
+test "each copy finds its own row in the next table" {
+  copying = rule_table("copying", [anything().fan_out([Record.of([("to", "log")]), Record.of([])])])
+  marking = rule_table("marking", [
+    one_of("to", ["log"]).assign([("keep", "long")]),
+    anything().assign([("keep", "short")]),
+  ])
+
+  expect flatten(copying.then(marking)).table.run(Record.of([("to", "web")])) == Set.of([
+    Record.of([("to", "log"), ("keep", "long")]),
+    Record.of([("to", "web"), ("keep", "short")]),
+  ])
+}
+
+test "tables side by side don't see each other's assignments" {
+  left = rule_table("left", [anything().assign([("to", "a")])])
+  right = rule_table("right", [none_of("to", ["a"]).assign([("seen", "yes")])])
+  expect flatten(left.beside(right)).table.run(Record.of([]))
+    == Set.of([Record.of([("to", "a")]), Record.of([("seen", "yes")])])
+}
+
+test "a fallback doesn't revive what a row dropped" {
+  blocking = rule_table("blocking", [one_of("user", ["eve"]).drop()])
+  flat = flatten(blocking.or_else(rule_table("open", [anything().pass()])))
+  expect listing(flat) == ["user in [eve] => drop", "anything => \{}"]
+}
+
+test "a sequence that has matched doesn't fall back" {
+  staff = rule_table("staff", [one_of("user", ["ann"]).pass()])
+  open = rule_table("open", [anything().pass()])
+  flat = flatten(staff.then(rule_table("empty", [])).or_else(open))
+  expect listing(flat) == ["user in [ann] => drop", "anything => \{}"]
+}
+
+test "the flat table yields what the original tables do" (seed: u32) {
+  var rng = random.new(seed)
+  original = model.drawn(edit rng, "t", 1 + rng.below(4))
+  flat = flatten(model.built(original))
+  for input in model.all_inputs() {
+    expected = model.run(original, input)
+    record = model.record_of(input)
+    expect flat.table.run(record) == Set.of(expected.outputs.map(model.record_of))
+    expect (flat.table.first_match(record) is not none) == expected.matched
+  }
+}
+
+test "regrouping a chain changes nothing" (seed: u32, op: Op) {
+  var rng = random.new(seed)
+  [a, b, c] =
+    ["a", "b", "c"].map(name => model.drawn(edit rng, name, 1)) else panic("three were drawn")
+  left = flatten(model.built(Model.pair(op, :pair(op, a, b), c)))
+  right = flatten(model.built(Model.pair(op, a, :pair(op, b, c))))
+  for input in model.all_inputs().map(model.record_of) {
+    expect left.table.run(input) == right.table.run(input)
+    expect (left.table.first_match(input) is none) == (right.table.first_match(input) is none)
+  }
+}
