@@ -6,6 +6,7 @@ pub module
 import ./core/arrangements
 import ./core/conditions
 import ./core/flat
+import ./core/problems
 import ./core/records
 import ./core/tables
 
@@ -19,6 +20,8 @@ pub type Arrangement = arrangements.Arrangement
 pub type Join = arrangements.Join
 pub type Source = arrangements.Source
 pub type Flat = flat.Flat
+pub type Origin = flat.Origin
+pub type FlattenError = problems.FlattenError
 
 // The condition that every record matches.
 pub fn anything() -> Condition { Condition {} }
@@ -30,7 +33,7 @@ pub fn one_of(field: Str, values: [Text]) -> Condition { anything().one_of(field
 pub fn none_of(field: Str, values: [Text]) -> Condition { anything().none_of(field, values) }
 
 // Makes an arrangement of just one table, to combine by `then`, `beside` and `or_else`.
-pub fn rule_table(name: Str, take rows: List<Row>) -> Arrangement { Arrangement.of(name, rows) }
+pub fn rule_table(name: Str, take rows: List<Row>) -> Arrangement { arrangements.of(name, rows) }
 
 // Returns one table that gives every input the same set of outputs as the arrangement does.
-pub fn flatten(arrangement: Arrangement) -> Flat { Flat.of(arrangement) }
+pub fn flatten(arrangement: Arrangement) -> Flat fails FlattenError { flat.of(arrangement) }

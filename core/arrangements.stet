@@ -11,7 +11,7 @@ pub type Arrangement =
   | single(Frozen<Source>)
   | joined(Join, Frozen<Arrangement>, Frozen<Arrangement>)
 
-pub fn Arrangement.of(name: Str, take rows: List<Row>) -> Arrangement {
+pub fn of(name: Str, take rows: List<Row>) -> Arrangement {
   :single(Frozen.of(Source { name, table: Table(rows) }))
 }
 

@@ -1,32 +1,28 @@
 // Runs an arrangement on all inputs at once, by branching wherever they hit different rows.
 //
-// A list of branches is read as a table is: an input takes the first one whose condition it
-// matches.
+// A list of branches is read as a table is: an input takes the first whose condition it matches.
 
 import ./arrangements { Arrangement, Join, Source }
-import ./conditions { Condition }
-import ./records { Record }
+import ./copies { Copies, add, merged }
+import ./regions { Region }
 
-// Copies of the input, each known by the assignments that it has had so far.
-internal type Copies = Set<Record>
+// What an arrangement does with some copies, for the inputs in one region.
+internal data Branch { region: Region, yielded: Copies, unmatched: Copies }
 
-// What an arrangement does with some copies, for the inputs that take this branch.
-internal data Branch { condition: Condition, yielded: Copies, unmatched: Copies }
-
-// Returns the branches of the inputs that match `within`.
-internal fn explore(arrangement: Arrangement, within: Condition, copies: Copies) -> List<Branch> {
+// Returns the branches of the inputs that are `within` a region.
+internal fn explore(arrangement: Arrangement, within: Region, arriving: Copies) -> List<Branch> {
   match arrangement {
-    :single(source) => explore_table(source, within, copies)
+    :single(source) => explore_table(source, within, arriving)
     :joined(join, left, right) => {
       var branches = List<Branch>()
-      for first in explore(left, within, copies) {
+      for first in explore(left, within, arriving) {
         given = match join {
           :sequence => first.yielded
-          :side_by_side => copies
+          :side_by_side => arriving
           :fallback => first.unmatched
         }
 
-        for second in take explore(right, first.condition, given) {
+        for second in take explore(right, first.region, given) {
           branches.push(joined(join, first, second))
         }
       }
@@ -38,39 +34,41 @@ internal fn explore(arrangement: Arrangement, within: Condition, copies: Copies)
 
 // `second` is one of the branches that `first` divides into.
 fn joined(join: Join, first: Branch, take second: Branch) -> Branch {
-  Branch { condition, yielded, unmatched } = take second
+  Branch { region, yielded, unmatched } = take second
   match join {
-    :sequence => Branch { condition, yielded, unmatched: first.unmatched }
+    :sequence => Branch { region, yielded, unmatched: first.unmatched }
     :side_by_side | :fallback => Branch {
-      condition,
-      yielded: first.yielded.union(yielded),
-      unmatched: first.unmatched.intersection(unmatched),
+      region,
+      yielded: merged(first.yielded, yielded),
+      unmatched: first.unmatched.filter((changes, _) => unmatched.has(changes)),
     }
   }
 }
 
-// Each copy may hit a different row, so each divides the branches again.
-fn explore_table(source: Source, within: Condition, copies: Copies) -> List<Branch> {
-  var branches: List<Branch> = [Branch { condition: within, yielded: Set(), unmatched: Set() }]
-  for changes in copies {
-    branches = branches.flat_map(branch => divided(branch, source, changes))
+// Each copy may hit a different row, so each divides the regions again.
+fn explore_table(source: Frozen<Source>, within: Region, arriving: Copies) -> List<Branch> {
+  var regions: List<Region> = [within]
+  for changes, count in arriving {
+    regions = regions.flat_map(region => region.divided(source, changes, count))
   }
 
+  var branches = List<Branch>()
+  for region in take regions { branches.push(branch_of(region, within.visits.size)) }
   branches
 }
 
-// Returns a branch for each row that one copy can hit, and last, one in which it hits none.
-fn divided(branch: Branch, source: Source, changes: Record) -> List<Branch> {
-  var parts = List<Branch>()
-  for row in source.table.rows {
-    condition = branch.condition.followed_by(changes, row.condition) else continue
-    var part = Branch { ..branch, condition }
-    for more in row.copies { part.yielded.add(changes.changed_by(more)) }
-    parts.push(part)
+// Works out what comes of a region's visits to one table, which begin at `start`.
+fn branch_of(take region: Region, start: Size) -> Branch {
+  var yielded = Copies(), unmatched = Copies()
+  for visit in region.visits[start..] {
+    if visit.row is some(at) {
+      for more in visit.source.table.rows[at].copies {
+        add(edit yielded, visit.changes.changed_by(more), visit.count)
+      }
+    } else {
+      add(edit unmatched, visit.changes, visit.count)
+    }
   }
 
-  var rest = copy branch
-  rest.unmatched.add(changes)
-  parts.push(rest)
-  parts
+  Branch { region, yielded, unmatched }
 }

@@ -1,20 +1,62 @@
 // The one table that stands in for an arrangement.
 
-import ./arrangements { Arrangement }
+import ./arrangements { Arrangement, Source }
 import ./branches
-import ./conditions { Condition, Row }
+import ./conditions { Row }
+import ./problems { FlattenError }
 import ./records { Record }
+import ./regions { Region }
 import ./tables { Table }
 
-pub type Flat { pub readonly table: Table }
+// A source row, counted from 0, and how many copies of one input hit it.
+pub data Origin { table: Text, row: Size, times: u64 }
 
-pub fn Flat.of(arrangement: Arrangement) -> Flat {
-  var found = branches.explore(arrangement, Condition {}, Set.of([Record.of([])]))
+pub type Flat {
+  pub readonly table: Table,
+
+  // For each row, the source rows that an input hits on its way, in the order that it first does.
+  pub readonly origins: List<List<Origin>>,
+}
+
+pub fn of(arrangement: Arrangement) -> Flat {
+  var sources = Map<Text, Frozen<Source>>()
+  add_sources(edit sources, arrangement)
+
+  var found = branches.explore(arrangement, Region {}, Map.of_pairs([(Record.of([]), 1)]))
 
   // Inputs that the arrangement doesn't match always take the last branch, which needs no row.
   if found.last() is some(last) and not last.unmatched.is_empty() { _ = found.pop() }
 
-  var rows = List<Row>()
-  for branch in take found { rows.push(branch.condition.fan_out(branch.yielded.keys())) }
-  Flat { table: Table(rows) }
+  var rows = List<Row>(), origins = List<List<Origin>>()
+  for branch in take found {
+    origins.push(origins_of(branch.region))
+    rows.push(branch.region.condition.fan_out(branch.yielded.keys()))
+  }
+
+  Flat { table: Table(rows), origins }
+}
+
+// A table may be used more than once, but a name can only mean one table.
+fn add_sources(edit sources: Map<Text, Frozen<Source>>, arrangement: Arrangement) {
+  match arrangement {
+    :single(source) => {
+      known = sources.get_or_insert(source.name, source)
+      if known.table.rows != source.table.rows { fail FlattenError.name_reused(source.name) }
+    }
+    :joined(_, left, right) => {
+      add_sources(edit sources, left)
+      add_sources(edit sources, right)
+    }
+  }
+}
+
+fn origins_of(region: Region) -> List<Origin> {
+  var totals = Map<(Text, Size), u64>()
+  for visit in region.visits {
+    row = visit.row else continue
+    edit total = totals.get_or_insert((visit.source.name, row), 0)
+    total = total.checked_add(visit.count) else fail FlattenError.too_many_copies
+  }
+
+  totals.map(((table, row), times) => Origin { table, row, times })
 }

@@ -16,26 +16,36 @@ pub data Rule { checks: List<Check>, copies: List<Fields> }
 pub type Op = then | beside | or_else
 pub type Model = rules(Text, List<Rule>) | pair(Op, Model, Model)
 
-pub data Run { matched: Bool, outputs: List<Fields> }
+// `hits` has a table's name and a row's position for each time that a copy hit that row.
+pub data Run { matched: Bool, outputs: List<Fields>, hits: List<(Text, Int)> }
 
 pub fn run(model: Model, input: Fields) -> Run {
   match model {
-    :rules(_, rules) => {
-      for rule in rules {
+    :rules(name, rules) => {
+      for row, rule in rules {
         if not rule.checks.all(check => passes(check, input)) { continue }
         outputs = rule.copies.map(changes => List.filled_by(3, at => changes[at] else input[at]))
-        return Run { matched: true, outputs }
+        return Run { matched: true, outputs, hits: [(name, row)] }
       }
 
-      Run { matched: false, outputs: [] }
+      Run { matched: false, outputs: [], hits: [] }
     }
     :pair(:then, left, right) => {
       first = run(left, input)
-      Run { ..first, outputs: first.outputs.flat_map(output => run(right, output).outputs) }
+      later = first.outputs.map(output => run(right, output))
+      Run {
+        matched: first.matched,
+        outputs: later.flat_map(each => each.outputs),
+        hits: first.hits + later.flat_map(each => each.hits),
+      }
     }
     :pair(:beside, left, right) => {
       (first, second) = (run(left, input), run(right, input))
-      Run { matched: first.matched or second.matched, outputs: first.outputs + second.outputs }
+      Run {
+        matched: first.matched or second.matched,
+        outputs: first.outputs + second.outputs,
+        hits: first.hits + second.hits,
+      }
     }
     :pair(:or_else, left, right) => {
       first = run(left, input)

@@ -1,0 +1,54 @@
+import random
+import ruletables { Arrangement, Origin, Record, anything, flatten, one_of, rule_table }
+import ./model
+
+// A chain of tables that each yield their input twice.
+fn doubling(length: Int) -> Arrangement {
+  twice = rule_table("twice", [anything().fan_out([Record.of([]), Record.of([])])])
+  var chain = twice
+  for _ in 1..length { chain = chain.then(twice) }
+  chain
+}
+
+test "a row names its source rows in order, even if a later table loses the input" {
+  tagging = rule_table("tagging", [one_of("user", ["ann"]).assign([("tier", "gold")])])
+  routing = rule_table("routing", [one_of("tier", ["free"]).drop(), one_of("to", ["a"]).pass()])
+  tagged = Origin { table: "tagging", row: 0, times: 1 }
+  expect flatten(tagging.then(routing)).origins
+    == [[tagged, Origin { table: "routing", row: 1, times: 1 }], [tagged]]
+}
+
+test "equal copies are one output, but each of them counts" {
+  flat = flatten(doubling(3))
+  expect flat.table.rows[0] == anything().pass()
+  expect flat.origins[0] == [Origin { table: "twice", row: 0, times: 1 + 2 + 4 }]
+}
+
+test "a count of copies never wraps around" {
+  last = rule_table("last", [anything().pass()])
+  expect flatten(doubling(63).then(last)).origins[0][1].times == 1 << 63
+  expect flatten(doubling(64)) fails :too_many_copies
+  expect flatten(doubling(63).then(last).then(last)) fails :too_many_copies
+}
+
+test "different tables can't share a name" {
+  open = rule_table("acl", [anything().pass()])
+  expect flatten(open.then(open)) succeeds
+  expect flatten(open.or_else(rule_table("acl", [anything().drop()]))) fails :name_reused("acl")
+}
+
+test "a row's origins are the rows that the original tables use" (seed: u32) {
+  var rng = random.new(seed)
+  original = model.drawn(edit rng, "t", 1 + rng.below(4))
+  flat = flatten(model.built(original))
+  for input in model.all_inputs() {
+    var named = List<(Text, Int)>()
+    if flat.table.first_match(model.record_of(input)) is some(at) {
+      for origin in flat.origins[at] {
+        named.grow_by(Int(origin.times), (origin.table, origin.row))
+      }
+    }
+
+    expect named.sorted() == model.run(original, input).hits.sorted()
+  }
+}
