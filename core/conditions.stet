@@ -21,14 +21,40 @@ pub fn Test.allows(self, value: Str?) -> Bool {
 // There's always some text that isn't listed, so only an empty `one_of` allows nothing.
 fn Test.is_impossible(self) -> Bool { self is :one_of(values) and values.is_empty() }
 
-// Returns the test that allows what both of these do.
-fn Test.both(self, other: Test) -> Test {
-  match (self, other) {
-    (:one_of(a), :one_of(b)) => :one_of(Frozen.of(a.intersection(b)))
-    (:one_of(a), :none_of(b)) => :one_of(Frozen.of(a.difference(b)))
-    (:none_of(a), :one_of(b)) => :one_of(Frozen.of(b.difference(a)))
-    (:none_of(a), :none_of(b)) => :none_of(Frozen.of(a.value.union(b)))
+fn Test.opposite(self) -> Test {
+  match self {
+    :one_of(values) => :none_of(values)
+    :none_of(values) => :one_of(values)
   }
+}
+
+// Returns true if `other` allows all that this test does.
+fn Test.implies(self, other: Test) -> Bool {
+  match (self, other) {
+    (:one_of(a), :one_of(b)) => b.has_all(a)
+    (:one_of(a), :none_of(b)) => not a.has_any(b)
+    (:none_of(_), :one_of(_)) => false
+    (:none_of(a), :none_of(b)) => a.has_all(b)
+  }
+}
+
+// Returns the test that allows what both of these do.
+fn Test.both(take self, other: Test) -> Test {
+  match (take self, other) {
+    (:one_of(a), :one_of(b)) => :one_of(Frozen.of(a.intersection(b)))
+    (:one_of(a), :none_of(b)) => :one_of(Frozen.of(without(a.into_owned(), b)))
+    (:none_of(a), :one_of(b)) => :one_of(Frozen.of(b.difference(a)))
+    (:none_of(a), :none_of(b)) => :none_of(Frozen.of(a.into_owned().union(b)))
+  }
+}
+
+// This only visits the smaller set, since a search may take a large one apart a value at a time.
+fn without(take values: Set<Text>, unwanted: Set<Text>) -> Set<Text> {
+  if values.size <= unwanted.size { return values.difference(unwanted) }
+
+  var rest = values
+  for value in unwanted { rest.swap_remove(value) }
+  rest
 }
 
 // Also requires the field to have one of these values.
@@ -43,7 +69,8 @@ pub fn Condition.none_of(take self, field: Str, values: [Text]) -> Condition {
 
 fn Condition.narrowed(take self, field: Str, test: Test) -> Condition {
   var tests = take @tests
-  tests[field] = if tests.get(field) is some(earlier) { earlier.both(test) } else { test }
+  both = if tests.swap_remove(field) is some(earlier) { earlier.both(test) } else { test }
+  tests[field] = both
   Condition { tests }
 }
 
@@ -64,6 +91,49 @@ internal fn Condition.followed_by(self, changes: Record, later: Condition) -> Co
   }
 
   if both.tests.any((_, test) => test.is_impossible()) { none } else { both }
+}
+
+// Returns a record that matches, with as few fields as it can have, or none if no record does.
+internal fn Condition.example(self) -> Record? {
+  var example = Record.of([])
+  for field, test in @tests {
+    :one_of(values) = test else continue
+    if values.is_empty() { return none }
+    example.assign(field, values.key_at(0))
+  }
+
+  example
+}
+
+// A test of a later condition, which an input could fail.
+internal data Escape { field: Text, test: Test }
+
+// Lists the tests of `later` that an input could fail, if it matches this condition and `changes`
+// don't assign the field.
+internal fn Condition.escapes(self, changes: Record, later: Condition) -> List<Escape> {
+  var escapes = List<Escape>()
+  for field, test in later.tests {
+    is_settled =
+      changes.get(field) is not none or (@tests.get(field) is some(own) and own.implies(test))
+    if not is_settled { escapes.push(Escape { field, test }) }
+  }
+
+  escapes
+}
+
+// Returns conditions that don't overlap, for the inputs that match this one and fail some of those
+// tests.
+internal fn Condition.escaping(take self, escapes: [Escape]) -> List<Condition> {
+  last = escapes.last() else return []
+  var parts = List<Condition>(), passing = self
+  for escape in escapes[..escapes.size - 1] {
+    parts.push(passing.narrowed(escape.field, escape.test.opposite()))
+    passing = passing.narrowed(escape.field, escape.test)
+  }
+
+  // The last part takes `passing` itself, so that its sets needn't be copied.
+  parts.push(passing.narrowed(last.field, last.test.opposite()))
+  parts
 }
 
 pub Condition is Shown {

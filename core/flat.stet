@@ -16,6 +16,9 @@ pub type Flat {
 
   // For each row, the source rows that an input hits on its way, in the order that it first does.
   pub readonly origins: List<List<Origin>>,
+
+  // For each row, an input that hits it.
+  pub readonly examples: List<Record>,
 }
 
 pub fn of(arrangement: Arrangement) -> Flat {
@@ -27,13 +30,14 @@ pub fn of(arrangement: Arrangement) -> Flat {
   // Inputs that the arrangement doesn't match always take the last branch, which needs no row.
   if found.last() is some(last) and not last.unmatched.is_empty() { _ = found.pop() }
 
-  var rows = List<Row>(), origins = List<List<Origin>>()
+  var rows = List<Row>(), origins = List<List<Origin>>(), examples = List<Record>()
   for branch in take found {
     origins.push(origins_of(branch.region))
+    examples.push(branch.region.example)
     rows.push(branch.region.condition.fan_out(branch.yielded.keys()))
   }
 
-  Flat { table: Table(rows), origins }
+  Flat { table: Table(rows), origins, examples }
 }
 
 // A table may be used more than once, but a name can only mean one table.

@@ -1,33 +1,79 @@
 // Regions, which are the sets of inputs that hit the same rows.
 
 import ./arrangements { Source }
-import ./conditions { Condition }
+import ./conditions { Condition, Escape }
 import ./records { Record }
 
 // `count` copies of the input, with `changes` made to them, come to a table and hit `row`, or none.
 internal data Visit { source: Frozen<Source>, changes: Record, count: u64, row: Size? }
 
-// The inputs that make all of these visits. They all match `condition`. So may other inputs, but
-// those belong to regions that are listed earlier.
-internal data Region { condition: Condition = Condition {}, visits: List<Frozen<Visit>> = [] }
+// The inputs that make all of these visits, of which `example` is one. They all match `condition`.
+// So may other inputs, but those belong to regions that are listed earlier.
+internal data Region {
+  condition: Condition = Condition {},
+  visits: List<Frozen<Visit>> = [],
+  example: Record = Record.of([]),
+}
 
-// Divides a region by the row that some copies hit. The part in which they hit none comes last.
+// Divides a region by the row that some copies hit, and leaves out the parts that have no inputs.
+// The part in which they hit no row comes last.
 internal fn Region.divided(
   self,
   source: Frozen<Source>,
   changes: Record,
   count: u64,
 ) -> List<Region> {
+  example_hit = source.table.first_match(@example.changed_by(changes))
   var parts = List<Region>()
   for at, row in source.table.rows {
     condition = @condition.followed_by(changes, row.condition) else continue
-    parts.push(@part(condition, Visit { source, changes, count, row: at }))
+    visit = Visit { source, changes, count, row: at }
+    if @part(condition, visit, example_hit) is some(part) { parts.push(part) }
   }
 
-  parts.push(@part(@condition, Visit { source, changes, count, row: none }))
+  miss = Visit { source, changes, count, row: none }
+  if @part(@condition, miss, example_hit) is some(part) { parts.push(part) }
   parts
 }
 
-fn Region.part(self, take condition: Condition, take visit: Visit) -> Region {
-  Region { condition, visits: @visits + [Frozen.of(visit)] }
+// Returns the part of a region that makes one more visit, or none if no input does.
+fn Region.part(self, take condition: Condition, take visit: Visit, example_hit: Size?) -> Region? {
+  has_example = visit.row == example_hit
+  visits = @visits + [Frozen.of(visit)]
+  example = if has_example { @example } else { try find_example(condition, visits) }
+  Region { condition, visits, example }
+}
+
+// Looks for an input that matches `condition`, and that no earlier row takes away from a visit.
+//
+// It tries one input. If a row takes that, it goes on with the inputs that escape the row. This is
+// a satisfiability problem, so tables that are built to be hard can take exponential time.
+fn find_example(condition: Condition, visits: [Frozen<Visit>]) -> Record? {
+  var pending: List<Condition> = [condition]
+  while pending.pop() is some(rest) {
+    example = rest.example() else continue
+    escapes = fewest_escapes(rest, visits, example) else return example
+    pending.append(rest.escaping(escapes))
+  }
+
+  none
+}
+
+// Of the rows that take `example` away from a visit, returns the escapes from the one that has the
+// fewest, so that the search branches as little as it can. It's none if there's no such row.
+fn fewest_escapes(condition: Condition, visits: [Frozen<Visit>], example: Record) -> List<Escape>? {
+  var fewest: List<Escape>? = none
+  for visit in reverse visits {
+    rows = visit.source.table.rows
+    arriving = example.changed_by(visit.changes)
+    for row in rows[..visit.row else rows.size] {
+      if not row.condition.matches(arriving) { continue }
+      escapes = condition.escapes(visit.changes, row.condition)
+      if escapes.size <= 1 { return escapes }
+      if fewest is some(best) and best.size <= escapes.size { continue }
+      fewest = escapes
+    }
+  }
+
+  fewest
 }

@@ -39,7 +39,7 @@ test "different tables can't share a name" {
 
 test "a row's origins are the rows that the original tables use" (seed: u32) {
   var rng = random.new(seed)
-  original = model.drawn(edit rng, "t", 1 + rng.below(4))
+  original = model.drawn(edit rng, "t", 1 + rng.below(8))
   flat = flatten(model.built(original))
   for input in model.all_inputs() {
     var named = List<(Text, Int)>()

@@ -11,7 +11,7 @@ test "an assignment decides a later table's test" {
     one_of("tier", ["gold"]).assign([("to", "fast")]),
   ])
 
-  expect listing(flatten(tagging.then(routing)))[0] == "user in [ann] => \{tier=gold, to=fast}"
+  expect listing(flatten(tagging.then(routing))) == ["user in [ann] => \{tier=gold, to=fast}"]
 }
 
 test "each copy finds its own row in the next table" {
@@ -49,7 +49,7 @@ test "a sequence that has matched doesn't fall back" {
 
 test "the flat table yields what the original tables do" (seed: u32) {
   var rng = random.new(seed)
-  original = model.drawn(edit rng, "t", 1 + rng.below(4))
+  original = model.drawn(edit rng, "t", 1 + rng.below(8))
   flat = flatten(model.built(original))
   for input in model.all_inputs() {
     expected = model.run(original, input)

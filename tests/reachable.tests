@@ -1,0 +1,49 @@
+import random
+import ruletables { Arrangement, Row, anything, flatten, none_of, one_of, rule_table }
+import ./model
+
+// The positions of the source rows that survive in a table's flat form.
+fn survivors(rows: [Row]) -> List<Int> {
+  flatten(rule_table("only", rows)).origins.map(origins => Int(origins[0].row))
+}
+
+test "a row that contradicts itself is left out" {
+  expect survivors([one_of("a", []).pass(), one_of("a", ["1"]).none_of("a", ["1"]).pass()]) == []
+}
+
+test "a row that an earlier one covers is left out" {
+  expect survivors([one_of("a", ["1", "2"]).drop(), one_of("a", ["2"]).pass(), anything().pass()])
+    == [0, 2]
+}
+
+test "a row that only several earlier ones cover is left out" {
+  expect survivors([
+    one_of("a", ["1"]).one_of("b", ["1"]).drop(),
+    none_of("a", ["1"]).drop(),
+    none_of("b", ["1"]).drop(),
+    anything().pass(),
+  ]) == [0, 1, 2]
+}
+
+test "tables that test the same field don't multiply" {
+  var all = rule_table("empty", [])
+  for n in 0..30 {
+    rows = [one_of("port", ["{n}"]).assign([("tap", "{n}")]), anything().pass()]
+    all = all.beside(rule_table("tap {n}", rows))
+  }
+
+  expect flatten(all).table.rows.size == 31
+}
+
+test "rows that have nothing to do with a covered one don't slow its search" {
+  var rows = List.filled_by(60, n => none_of("a{n}", ["1"]).none_of("b{n}", ["1"]).drop())
+  rows.extend([none_of("z", ["1"]).drop(), none_of("z", ["1", "2"]).pass()])
+  expect survivors(rows) == List.filled_by(61, n => n)
+}
+
+test "every row is hit by its example" (seed: u32) {
+  var rng = random.new(seed)
+  flat = flatten(model.built(model.drawn(edit rng, "t", 1 + rng.below(8))))
+  expect flat.examples.size == flat.table.rows.size
+  for at, example in flat.examples { expect flat.table.first_match(example) == at }
+}
