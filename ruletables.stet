@@ -22,6 +22,7 @@ pub type Source = arrangements.Source
 pub type Flat = flat.Flat
 pub type Origin = flat.Origin
 pub type FlattenError = problems.FlattenError
+pub type HitsError = problems.HitsError
 
 // The condition that every record matches.
 pub fn anything() -> Condition { Condition {} }

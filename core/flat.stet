@@ -3,7 +3,7 @@
 import ./arrangements { Arrangement, Source }
 import ./branches
 import ./conditions { Row }
-import ./problems { FlattenError }
+import ./problems { FlattenError, HitsError }
 import ./records { Record }
 import ./regions { Region }
 import ./tables { Table }
@@ -19,6 +19,26 @@ pub type Flat {
 
   // For each row, an input that hits it.
   pub readonly examples: List<Record>,
+
+  // The original tables, by name.
+  pub readonly sources: Map<Text, Frozen<Source>>,
+}
+
+// Takes a hit count for each flat row, and returns one for each row of each source table.
+pub fn Flat.source_hits(self, hits: [u64]) -> Map<Text, List<u64>> fails HitsError {
+  if hits.size != @origins.size { fail :wrong_length(@origins.size) }
+
+  var totals = Map<Text, List<u64>>()
+  for name, source in @sources { totals[name] = List.filled(source.table.rows.size, u64(0)) }
+  for at, origins in @origins {
+    for origin in origins {
+      edit total = totals[origin.table][origin.row]
+      more = hits[at].checked_mul(origin.times) else fail :too_many_hits
+      total = total.checked_add(more) else fail :too_many_hits
+    }
+  }
+
+  totals
 }
 
 pub fn of(arrangement: Arrangement) -> Flat {
@@ -37,7 +57,7 @@ pub fn of(arrangement: Arrangement) -> Flat {
     rows.push(branch.region.condition.fan_out(branch.yielded.keys()))
   }
 
-  Flat { table: Table(rows), origins, examples }
+  Flat { table: Table(rows), origins, examples, sources }
 }
 
 // A table may be used more than once, but a name can only mean one table.

@@ -12,3 +12,18 @@ pub FlattenError is Shown {
     }
   }
 }
+
+pub type HitsError =
+  // There has to be one count for each flat row, and there are this many rows.
+  | wrong_length(Size)
+  | too_many_hits  // A source row's total doesn't fit in a u64.
+
+pub HitsError is Shown {
+  fn text(self) -> Text {
+    match self {
+      :wrong_length(rows) =>
+        "expected {rows.with_noun("hit count", "hit counts")}, one for each flat row"
+      :too_many_hits => "a source row was hit more often than 64 bits can count"
+    }
+  }
+}
