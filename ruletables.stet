@@ -36,5 +36,8 @@ pub fn none_of(field: Str, values: [Text]) -> Condition { anything().none_of(fie
 // Makes an arrangement of just one table, to combine by `then`, `beside` and `or_else`.
 pub fn rule_table(name: Str, take rows: List<Row>) -> Arrangement { arrangements.of(name, rows) }
 
-// Returns one table that gives every input the same set of outputs as the arrangement does.
-pub fn flatten(arrangement: Arrangement) -> Flat fails FlattenError { flat.of(arrangement) }
+// Returns one table that gives every input the same set of outputs as the arrangement does. It
+// fails if that table would have more than `max_rows` rows, however large its parts would be alone.
+pub fn flatten(arrangement: Arrangement, max_rows: Size) -> Flat fails FlattenError {
+  flat.of(arrangement, max_rows)
+}

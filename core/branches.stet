@@ -4,32 +4,46 @@
 
 import ./arrangements { Arrangement, Join, Source }
 import ./copies { Copies, add, merged }
+import ./problems { FlattenError }
 import ./regions { Region }
 
 // What an arrangement does with some copies, for the inputs in one region.
 internal data Branch { region: Region, yielded: Copies, unmatched: Copies }
 
 // Returns the branches of the inputs that are `within` a region.
-internal fn explore(arrangement: Arrangement, within: Region, arriving: Copies) -> List<Branch> {
+internal fn explore(
+  arrangement: Arrangement,
+  within: Region,
+  arriving: Copies,
+  max_rows: Size,
+) -> List<Branch> {
   match arrangement {
-    :single(source) => explore_table(source, within, arriving)
+    :single(source) => explore_table(source, within, arriving, max_rows)
     :joined(join, left, right) => {
       var branches = List<Branch>()
-      for first in explore(left, within, arriving) {
+      for first in explore(left, within, arriving, max_rows) {
         given = match join {
           :sequence => first.yielded
           :side_by_side => arriving
           :fallback => first.unmatched
         }
 
-        for second in take explore(right, first.region, given) {
+        for second in take explore(right, first.region, given, max_rows) {
           branches.push(joined(join, first, second))
         }
+
+        check_room(branches.size, max_rows)
       }
 
       branches
     }
   }
+}
+
+// Gives up as soon as the limit can't be met. Every region has inputs, so it ends as at least one
+// row of its own, apart from one region whose inputs may match nothing.
+fn check_room(regions: Size, max_rows: Size) {
+  if regions - 1 > max_rows { fail FlattenError.too_many_rows(max_rows) }
 }
 
 // `second` is one of the branches that `first` divides into.
@@ -46,10 +60,21 @@ fn joined(join: Join, first: Branch, take second: Branch) -> Branch {
 }
 
 // Each copy may hit a different row, so each divides the regions again.
-fn explore_table(source: Frozen<Source>, within: Region, arriving: Copies) -> List<Branch> {
+fn explore_table(
+  source: Frozen<Source>,
+  within: Region,
+  arriving: Copies,
+  max_rows: Size,
+) -> List<Branch> {
   var regions: List<Region> = [within]
   for changes, count in arriving {
-    regions = regions.flat_map(region => region.divided(source, changes, count))
+    var parts = List<Region>()
+    for region in regions {
+      parts.append(region.divided(source, changes, count))
+      check_room(parts.size, max_rows)
+    }
+
+    regions = parts
   }
 
   var branches = List<Branch>()

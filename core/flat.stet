@@ -41,14 +41,15 @@ pub fn Flat.source_hits(self, hits: [u64]) -> Map<Text, List<u64>> fails HitsErr
   totals
 }
 
-pub fn of(arrangement: Arrangement) -> Flat {
+pub fn of(arrangement: Arrangement, max_rows: Size) -> Flat {
   var sources = Map<Text, Frozen<Source>>()
   add_sources(edit sources, arrangement)
 
-  var found = branches.explore(arrangement, Region {}, Map.of_pairs([(Record.of([]), 1)]))
+  var found = branches.explore(arrangement, Region {}, Map.of_pairs([(Record.of([]), 1)]), max_rows)
 
   // Inputs that the arrangement doesn't match always take the last branch, which needs no row.
   if found.last() is some(last) and not last.unmatched.is_empty() { _ = found.pop() }
+  if found.size > max_rows { fail FlattenError.too_many_rows(max_rows) }
 
   var rows = List<Row>(), origins = List<List<Origin>>(), examples = List<Record>()
   for branch in take found {

@@ -1,6 +1,6 @@
 import random
 import ruletables { Flat, Record, anything, flatten, one_of, rule_table }
-import ./model
+import ./model { roomy }
 
 // Its two rows both lead to the second row of "logging", and the first does so twice.
 fn sample() -> Flat {
@@ -10,7 +10,7 @@ fn sample() -> Flat {
   ])
 
   logging = rule_table("logging", [one_of("to", ["c"]).drop(), one_of("to", ["a", "b"]).pass()])
-  flatten(copying.then(logging).or_else(rule_table("empty", [])))
+  flatten(copying.then(logging).or_else(rule_table("empty", [])), roomy)
 }
 
 test "every source row gets a count, even one that's never hit" {
@@ -20,7 +20,7 @@ test "every source row gets a count, even one that's never hit" {
 }
 
 test "counts for some other table are refused" {
-  open = flatten(rule_table("open", [anything().pass()]))
+  open = flatten(rule_table("open", [anything().pass()]), roomy)
   expect open.source_hits([]) fails :wrong_length(1)
   expect open.source_hits([1, 2]) fails :wrong_length(1)
 }
@@ -36,13 +36,13 @@ test "translated counts are the ones that the original tables keep" (seed: u32) 
   var rng = random.new(seed)
   once = model.drawn(edit rng, "t", 1 + rng.below(2))
   original = model.Model.pair(:then, once, :pair(:beside, model.drawn(edit rng, "u", 1), once))
-  flat = flatten(model.built(original))
+  flat = flatten(model.built(original), roomy)
 
   var flat_hits = List.filled(flat.table.rows.size, u64(0)), expected = List<(Text, Int)>()
   for input in model.all_inputs() {
     for _ in 0..rng.below(3) {
       if flat.table.first_match(model.record_of(input)) is some(at) { flat_hits[at] += 1 }
-      expected.append(model.run(original, input).hits)
+      expected.append(model.run(original, input).hits())
     }
   }
 

@@ -8,6 +8,9 @@ import ruletables { Arrangement, Record, anything, rule_table }
 const field_names: List<Text> = ["a", "b", "c"]
 const value_names: List<Text> = ["0", "1", "2"]
 
+// A row limit that no drawn arrangement can pass, since there are only 64 kinds of input.
+pub const roomy = 64
+
 // A value for each field, or none where it's absent or isn't assigned.
 pub type Fields = List<Text?>
 
@@ -16,8 +19,10 @@ pub data Rule { checks: List<Check>, copies: List<Fields> }
 pub type Op = then | beside | or_else
 pub type Model = rules(Text, List<Rule>) | pair(Op, Model, Model)
 
-// `hits` has a table's name and a row's position for each time that a copy hit that row.
-pub data Run { matched: Bool, outputs: List<Fields>, hits: List<(Text, Int)> }
+// `path` has a table's name for each copy that came to it, and the row that it hit, if any.
+pub data Run { matched: Bool, outputs: List<Fields>, path: List<(Text, Int?)> }
+
+pub fn Run.hits(self) -> List<(Text, Int)> { @path.filter_map(((name, row)) => (name, try row)) }
 
 pub fn run(model: Model, input: Fields) -> Run {
   match model {
@@ -25,10 +30,10 @@ pub fn run(model: Model, input: Fields) -> Run {
       for row, rule in rules {
         if not rule.checks.all(check => passes(check, input)) { continue }
         outputs = rule.copies.map(changes => List.filled_by(3, at => changes[at] else input[at]))
-        return Run { matched: true, outputs, hits: [(name, row)] }
+        return Run { matched: true, outputs, path: [(name, some(row))] }
       }
 
-      Run { matched: false, outputs: [], hits: [] }
+      Run { matched: false, outputs: [], path: [(name, none)] }
     }
     :pair(:then, left, right) => {
       first = run(left, input)
@@ -36,7 +41,7 @@ pub fn run(model: Model, input: Fields) -> Run {
       Run {
         matched: first.matched,
         outputs: later.flat_map(each => each.outputs),
-        hits: first.hits + later.flat_map(each => each.hits),
+        path: first.path + later.flat_map(each => each.path),
       }
     }
     :pair(:beside, left, right) => {
@@ -44,12 +49,14 @@ pub fn run(model: Model, input: Fields) -> Run {
       Run {
         matched: first.matched or second.matched,
         outputs: first.outputs + second.outputs,
-        hits: first.hits + second.hits,
+        path: first.path + second.path,
       }
     }
     :pair(:or_else, left, right) => {
       first = run(left, input)
-      if first.matched { first } else { run(right, input) }
+      if first.matched { return first }
+      second = run(right, input)
+      Run { ..second, path: first.path + second.path }
     }
   }
 }

@@ -1,6 +1,6 @@
 import random
 import ruletables { Arrangement, Origin, Record, anything, flatten, one_of, rule_table }
-import ./model
+import ./model { roomy }
 
 // A chain of tables that each yield their input twice.
 fn doubling(length: Int) -> Arrangement {
@@ -14,33 +14,35 @@ test "a row names its source rows in order, even if a later table loses the inpu
   tagging = rule_table("tagging", [one_of("user", ["ann"]).assign([("tier", "gold")])])
   routing = rule_table("routing", [one_of("tier", ["free"]).drop(), one_of("to", ["a"]).pass()])
   tagged = Origin { table: "tagging", row: 0, times: 1 }
-  expect flatten(tagging.then(routing)).origins
+  expect flatten(tagging.then(routing), roomy).origins
     == [[tagged, Origin { table: "routing", row: 1, times: 1 }], [tagged]]
 }
 
 test "equal copies are one output, but each of them counts" {
-  flat = flatten(doubling(3))
+  flat = flatten(doubling(3), roomy)
   expect flat.table.rows[0] == anything().pass()
   expect flat.origins[0] == [Origin { table: "twice", row: 0, times: 1 + 2 + 4 }]
 }
 
 test "a count of copies never wraps around" {
   last = rule_table("last", [anything().pass()])
-  expect flatten(doubling(63).then(last)).origins[0][1].times == 1 << 63
-  expect flatten(doubling(64)) fails :too_many_copies
-  expect flatten(doubling(63).then(last).then(last)) fails :too_many_copies
+  expect flatten(doubling(63).then(last), roomy).origins[0][1].times == 1 << 63
+  expect flatten(doubling(64), roomy) fails :too_many_copies
+  expect flatten(doubling(63).then(last).then(last), roomy) fails :too_many_copies
 }
 
 test "different tables can't share a name" {
   open = rule_table("acl", [anything().pass()])
-  expect flatten(open.then(open)) succeeds
-  expect flatten(open.or_else(rule_table("acl", [anything().drop()]))) fails :name_reused("acl")
+  expect flatten(open.then(open), roomy) succeeds
+  expect flatten(open.or_else(rule_table("acl", [anything().drop()])), roomy) fails :name_reused(
+    "acl"
+  )
 }
 
 test "a row's origins are the rows that the original tables use" (seed: u32) {
   var rng = random.new(seed)
   original = model.drawn(edit rng, "t", 1 + rng.below(8))
-  flat = flatten(model.built(original))
+  flat = flatten(model.built(original), roomy)
   for input in model.all_inputs() {
     var named = List<(Text, Int)>()
     if flat.table.first_match(model.record_of(input)) is some(at) {
@@ -49,6 +51,6 @@ test "a row's origins are the rows that the original tables use" (seed: u32) {
       }
     }
 
-    expect named.sorted() == model.run(original, input).hits.sorted()
+    expect named.sorted() == model.run(original, input).hits().sorted()
   }
 }

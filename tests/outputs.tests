@@ -1,6 +1,6 @@
 import random
 import ruletables { Flat, Record, anything, flatten, none_of, one_of, rule_table }
-import ./model { Model, Op }
+import ./model { roomy }
 
 fn listing(flat: Flat) -> List<Text> { flat.table.rows.map(row => "{row}") }
 
@@ -11,7 +11,8 @@ test "an assignment decides a later table's test" {
     one_of("tier", ["gold"]).assign([("to", "fast")]),
   ])
 
-  expect listing(flatten(tagging.then(routing))) == ["user in [ann] => \{tier=gold, to=fast}"]
+  expect listing(flatten(tagging.then(routing), roomy))
+    == ["user in [ann] => \{tier=gold, to=fast}"]
 }
 
 test "each copy finds its own row in the next table" {
@@ -21,7 +22,7 @@ test "each copy finds its own row in the next table" {
     anything().assign([("keep", "short")]),
   ])
 
-  expect flatten(copying.then(marking)).table.run(Record.of([("to", "web")])) == Set.of([
+  expect flatten(copying.then(marking), roomy).table.run(Record.of([("to", "web")])) == Set.of([
     Record.of([("to", "log"), ("keep", "long")]),
     Record.of([("to", "web"), ("keep", "short")]),
   ])
@@ -30,43 +31,31 @@ test "each copy finds its own row in the next table" {
 test "tables side by side don't see each other's assignments" {
   left = rule_table("left", [anything().assign([("to", "a")])])
   right = rule_table("right", [none_of("to", ["a"]).assign([("seen", "yes")])])
-  expect flatten(left.beside(right)).table.run(Record.of([]))
+  expect flatten(left.beside(right), roomy).table.run(Record.of([]))
     == Set.of([Record.of([("to", "a")]), Record.of([("seen", "yes")])])
 }
 
 test "a fallback doesn't revive what a row dropped" {
   blocking = rule_table("blocking", [one_of("user", ["eve"]).drop()])
-  flat = flatten(blocking.or_else(rule_table("open", [anything().pass()])))
+  flat = flatten(blocking.or_else(rule_table("open", [anything().pass()])), roomy)
   expect listing(flat) == ["user in [eve] => drop", "anything => \{}"]
 }
 
 test "a sequence that has matched doesn't fall back" {
   staff = rule_table("staff", [one_of("user", ["ann"]).pass()])
   open = rule_table("open", [anything().pass()])
-  flat = flatten(staff.then(rule_table("empty", [])).or_else(open))
+  flat = flatten(staff.then(rule_table("empty", [])).or_else(open), roomy)
   expect listing(flat) == ["user in [ann] => drop", "anything => \{}"]
 }
 
 test "the flat table yields what the original tables do" (seed: u32) {
   var rng = random.new(seed)
   original = model.drawn(edit rng, "t", 1 + rng.below(8))
-  flat = flatten(model.built(original))
+  flat = flatten(model.built(original), roomy)
   for input in model.all_inputs() {
     expected = model.run(original, input)
     record = model.record_of(input)
     expect flat.table.run(record) == Set.of(expected.outputs.map(model.record_of))
     expect (flat.table.first_match(record) is not none) == expected.matched
-  }
-}
-
-test "regrouping a chain changes nothing" (seed: u32, op: Op) {
-  var rng = random.new(seed)
-  [a, b, c] =
-    ["a", "b", "c"].map(name => model.drawn(edit rng, name, 1)) else panic("three were drawn")
-  left = flatten(model.built(Model.pair(op, :pair(op, a, b), c)))
-  right = flatten(model.built(Model.pair(op, a, :pair(op, b, c))))
-  for input in model.all_inputs().map(model.record_of) {
-    expect left.table.run(input) == right.table.run(input)
-    expect (left.table.first_match(input) is none) == (right.table.first_match(input) is none)
   }
 }

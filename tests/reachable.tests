@@ -1,10 +1,10 @@
 import random
 import ruletables { Arrangement, Row, anything, flatten, none_of, one_of, rule_table }
-import ./model
+import ./model { roomy }
 
 // The positions of the source rows that survive in a table's flat form.
 fn survivors(rows: [Row]) -> List<Int> {
-  flatten(rule_table("only", rows)).origins.map(origins => Int(origins[0].row))
+  flatten(rule_table("only", rows), roomy).origins.map(origins => Int(origins[0].row))
 }
 
 test "a row that contradicts itself is left out" {
@@ -32,7 +32,7 @@ test "tables that test the same field don't multiply" {
     all = all.beside(rule_table("tap {n}", rows))
   }
 
-  expect flatten(all).table.rows.size == 31
+  expect flatten(all, roomy).table.rows.size == 31
 }
 
 test "rows that have nothing to do with a covered one don't slow its search" {
@@ -43,7 +43,7 @@ test "rows that have nothing to do with a covered one don't slow its search" {
 
 test "every row is hit by its example" (seed: u32) {
   var rng = random.new(seed)
-  flat = flatten(model.built(model.drawn(edit rng, "t", 1 + rng.below(8))))
+  flat = flatten(model.built(model.drawn(edit rng, "t", 1 + rng.below(8))), roomy)
   expect flat.examples.size == flat.table.rows.size
   for at, example in flat.examples { expect flat.table.first_match(example) == at }
 }
