@@ -25,8 +25,8 @@ internal fn Region.divided(
 ) -> List<Region> {
   example_hit = source.table.first_match(@example.changed_by(changes))
   var parts = List<Region>()
-  for at, row in source.table.rows {
-    condition = @condition.followed_by(changes, row.condition) else continue
+  for at in source.table.index.candidates_after(@condition, changes) {
+    condition = @condition.followed_by(changes, source.table.rows[at].condition) else continue
     visit = Visit { source, changes, count, row: at }
     if @part(condition, visit, example_hit) is some(part) { parts.push(part) }
   }
@@ -66,9 +66,10 @@ fn fewest_escapes(condition: Condition, visits: [Frozen<Visit>], example: Record
   for visit in reverse visits {
     rows = visit.source.table.rows
     arriving = example.changed_by(visit.changes)
-    for row in rows[..visit.row else rows.size] {
-      if not row.condition.matches(arriving) { continue }
-      escapes = condition.escapes(visit.changes, row.condition)
+    for at in visit.source.table.index.candidates(arriving) {
+      if visit.row is some(hit) and at >= hit { break }
+      if not rows[at].condition.matches(arriving) { continue }
+      escapes = condition.escapes(visit.changes, rows[at].condition)
       if escapes.size <= 1 { return escapes }
       if fewest is some(best) and best.size <= escapes.size { continue }
       fewest = escapes

@@ -1,15 +1,23 @@
 // First-match tables.
 
 import ./conditions { Row }
+import ./index { Index }
 import ./records { Record }
 
-pub type Table { pub readonly rows: List<Row> }
+pub type Table { pub readonly rows: List<Row>, internal readonly index: Index }
 
-pub fn Table.new(take rows: List<Row>) -> Table { Table { rows } }
+pub fn Table.new(take rows: List<Row>) -> Table {
+  index = Index(rows)
+  Table { rows, index }
+}
 
 // Returns the position of the first row that matches, counting from 0.
 pub fn Table.first_match(self, input: Record) -> Size? {
-  @rows.find_where(row => row.condition.matches(input))
+  for at in @index.candidates(input) {
+    if @rows[at].condition.matches(input) { return at }
+  }
+
+  none
 }
 
 // Returns what the first row that matches yields, or nothing if none does.

@@ -1,0 +1,50 @@
+// Times some large arrangements, and checks how many rows each needs.
+
+import ruletables { Arrangement, Row, anything, flatten, none_of, one_of, rule_table }
+
+// How many rows a large source table has.
+const size = 100_000
+
+data WrongAnswer { shape: Text }
+
+// A table with a row for each of `count` values of one field, and a last row for other inputs.
+fn lookup(tested: Str, assigned: Str, count: Int) -> Arrangement {
+  rule_table("{tested} to {assigned}", lookup_rows(tested, assigned, count) + [anything().pass()])
+}
+
+fn lookup_rows(tested: Str, assigned: Str, count: Int) -> List<Row> {
+  List.filled_by(count, n => one_of(tested, ["{n}"]).assign([(assigned, "{n}")]))
+}
+
+fn measure(shape: Str, arrangement: Arrangement, expected_rows: Size) {
+  start = Clock.monotonic()
+  flat = flatten(arrangement, expected_rows)
+  elapsed = Clock.monotonic() - start
+  if flat.table.rows.size != expected_rows { fail WrongAnswer { shape } }
+  for at in 0..expected_rows by 97 {
+    if flat.table.first_match(flat.examples[at]) != at { fail WrongAnswer { shape } }
+  }
+
+  Console.print("{shape}: {expected_rows.with_commas()} rows in {elapsed.ms()} ms")
+}
+
+fn main() {
+  side = size.isqrt()
+  users = List.filled_by(size, n => "{n}")
+  by_user = lookup("user", "tag", size)
+  measure("pipeline", by_user.then(lookup("tag", "to", size)), 2 * size + 1)
+  measure("same field", by_user.beside(lookup("user", "to", size)), size + 1)
+  measure("product", lookup("a", "x", side).beside(lookup("b", "y", side)), (side + 1).pow(2))
+  measure("allow list", rule_table("allow", [one_of("user", users).pass()]).then(by_user), size)
+  measure("block list", rule_table("block", [none_of("user", users).pass()]).then(by_user), 1)
+
+  mixed = lookup_rows("from", "tag", size) + lookup_rows("to", "tag", size)
+  measure("two fields", rule_table("mixed", mixed), 2 * size)
+
+  var chain = rule_table("empty", [])
+  for n in 0..side {
+    chain = chain.or_else(rule_table("t{n}", [one_of("a", ["{n}"]).pass()]))
+  }
+
+  measure("long chain", chain, side)
+}
