@@ -19,25 +19,41 @@ internal fn explore(
 ) -> List<Branch> {
   match arrangement {
     :single(source) => explore_table(source, within, arriving, max_rows)
-    :joined(join, left, right) => {
-      var branches = List<Branch>()
-      for first in explore(left, within, arriving, max_rows) {
-        given = match join {
-          :sequence => first.yielded
-          :side_by_side => arriving
-          :fallback => first.unmatched
-        }
-
-        for second in take explore(right, first.region, given, max_rows) {
-          branches.push(joined(join, first, second))
-        }
-
-        check_room(branches.size, max_rows)
+    :chain(join, first, later) => {
+      var branches = explore(first, within, arriving, max_rows)
+      for next in later {
+        branches = extended(branches, join, next, arriving, max_rows)
       }
 
       branches
     }
   }
+}
+
+// Takes the branches of the start of a chain, and returns those of the chain with one more part.
+fn extended(
+  branches: [Branch],
+  join: Join,
+  next: Arrangement,
+  arriving: Copies,
+  max_rows: Size,
+) -> List<Branch> {
+  var longer = List<Branch>()
+  for first in branches {
+    given = match join {
+      :sequence => first.yielded
+      :side_by_side => arriving
+      :fallback => first.unmatched
+    }
+
+    for second in take explore(next, first.region, given, max_rows) {
+      longer.push(joined(join, first, second))
+    }
+
+    check_room(longer.size, max_rows)
+  }
+
+  longer
 }
 
 // Gives up as soon as the limit can't be met. Every region has inputs, so it ends as at least one

@@ -68,9 +68,9 @@ fn add_sources(edit sources: Map<Text, Frozen<Source>>, arrangement: Arrangement
       known = sources.get_or_insert(source.name, source)
       if known.table.rows != source.table.rows { fail FlattenError.name_reused(source.name) }
     }
-    :joined(_, left, right) => {
-      add_sources(edit sources, left)
-      add_sources(edit sources, right)
+    :chain(_, first, later) => {
+      add_sources(edit sources, first)
+      for next in later { add_sources(edit sources, next) }
     }
   }
 }

@@ -46,5 +46,10 @@ fn main() {
     chain = chain.or_else(rule_table("t{n}", [one_of("a", ["{n}"]).pass()]))
   }
 
-  measure("long chain", chain, side)
+  measure("many fallbacks", chain, side)
+
+  // The first table drops everything, so this only tries the length of the chain.
+  var long = rule_table("closed", [anything().drop()])
+  for n in 0..size { long = long.then(rule_table("t{n}", [anything().pass()])) }
+  measure("long chain", long, 1)
 }

@@ -16,13 +16,13 @@ fn counts_after(flat: Flat, input: Record) -> Map<Text, List<u64>>? {
   flat.source_hits(hits)
 }
 
-test "regrouping a chain changes no output, hit count or number of rows" (seed: u32, op: Op) {
+test "regrouping a chain changes no row, output or hit count" (seed: u32, op: Op) {
   var rng = random.new(seed)
   parts = List.filled_by(3 + rng.below(3), n => model.drawn(edit rng, "p{n}", 1 + rng.below(2)))
   one = flatten(model.built(grouped(edit rng, op, parts)), roomy)
   other = flatten(model.built(grouped(edit rng, op, parts)), one.table.rows.size)
 
-  expect other.table.rows.size == one.table.rows.size
+  expect other.table.rows == one.table.rows and other.origins == one.origins
   for input in model.all_inputs().map(model.record_of) {
     expect other.table.run(input) == one.table.run(input)
     expect counts_after(other, input) == counts_after(one, input)
