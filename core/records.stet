@@ -1,9 +1,12 @@
 // Records, which are what tables read and yield.
 
+import ./fields { assigned, assigned_at, changed, is_sorted, value_of }
+
 // Some named fields, each with a value. A record also serves as a list of assignments.
 //
 // The entries are sorted by field, so records with the same contents are equal and hash alike.
 pub type Record { pub readonly entries: List<Entry> = [] }
+  claim is_sorted(@entries)
 
 pub data Entry { field: Text, value: Text }
 
@@ -11,12 +14,16 @@ Record is Equal
 
 // If a field is given twice, its last value is kept.
 pub fn Record.of(pairs: [(Str, Str)]) -> Record {
+  claim if pairs.is_empty() { result.entries.is_empty() }
+
   var record = Record {}
   for (field, value) in pairs { record.assign(field, value) }
   record
 }
 
 pub fn Record.get(self, field: Str) -> Str? {
+  claim result == value_of(@entries, field)
+
   for entry in @entries {
     if entry.field == field { return entry.value }
   }
@@ -25,7 +32,10 @@ pub fn Record.get(self, field: Str) -> Str? {
 }
 
 pub fn Record.assign(edit self, field: Str, value: Str) {
+  claim @entries == assigned(old @entries, Entry { field, value })
+
   at = @entries.find_where(entry => entry.field >= field) else @entries.size
+  proof assigned_at(@entries, Entry { field, value }, at)
   if at < @entries.size and @entries[at].field == field {
     @entries[at].value = value
   } else {
@@ -35,9 +45,16 @@ pub fn Record.assign(edit self, field: Str, value: Str) {
 
 // Returns a copy in which each field of `changes` is assigned.
 pub fn Record.changed_by(self, changes: Record) -> Record {
-  var changed = copy self
-  for entry in reverse changes.entries { changed.assign(entry.field, entry.value) }
-  changed
+  claim result.entries == changed(@entries, changes.entries)
+
+  var record = copy self
+  for at, entry in reverse changes.entries {
+    invariant record.entries == changed(@entries, changes.entries[at..])
+
+    record.assign(entry.field, entry.value)
+  }
+
+  record
 }
 
 pub Record is Shown {
