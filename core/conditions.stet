@@ -2,6 +2,8 @@
 
 part rows
 
+import ./fields { changed, value_of }
+import ./meaning { accepts, allows }
 import ./records { Record }
 
 // What one field is tested against. A record that lacks the field has none of the values, so the
@@ -12,6 +14,8 @@ pub type Test = one_of(Frozen<Set<Text>>) | none_of(Frozen<Set<Text>>)
 pub data Condition { tests: Map<Text, Test> = Map() }
 
 pub fn Test.allows(self, value: Str?) -> Bool {
+  claim result == allows(self, value)
+
   match self {
     :one_of(values) => value is some(text) and values.has(text)
     :none_of(values) => not (value is some(text) and values.has(text))
@@ -30,6 +34,10 @@ fn Test.opposite(self) -> Test {
 
 // Returns true if `other` allows all that this test does.
 fn Test.implies(self, other: Test) -> Bool {
+  claim if result {
+    every value: Text? { not allows(self, value) or allows(other, value) }
+  }
+
   match (self, other) {
     (:one_of(a), :one_of(b)) => b.has_all(a)
     (:one_of(a), :none_of(b)) => not a.has_any(b)
@@ -40,6 +48,10 @@ fn Test.implies(self, other: Test) -> Bool {
 
 // Returns the test that allows what both of these do.
 fn Test.both(take self, other: Test) -> Test {
+  claim every value: Text? {
+    allows(result, value) == (allows(old self, value) and allows(other, value))
+  }
+
   match (take self, other) {
     (:one_of(a), :one_of(b)) => :one_of(Frozen.of(a.intersection(b)))
     (:one_of(a), :none_of(b)) => :one_of(Frozen.of(without(a.into_owned(), b)))
@@ -50,6 +62,10 @@ fn Test.both(take self, other: Test) -> Test {
 
 // This only visits the smaller set, since a search may take a large one apart a value at a time.
 fn without(take values: Set<Text>, unwanted: Set<Text>) -> Set<Text> {
+  claim every value: Text {
+    result.has(value) == ((old values).has(value) and not unwanted.has(value))
+  }
+
   if values.size <= unwanted.size { return values.difference(unwanted) }
 
   var rest = values
@@ -59,15 +75,33 @@ fn without(take values: Set<Text>, unwanted: Set<Text>) -> Set<Text> {
 
 // Also requires the field to have one of these values.
 pub fn Condition.one_of(take self, field: Str, values: [Text]) -> Condition {
+  claim every input: Record {
+    accepts(result, input.entries)
+      == (accepts(old self, input.entries)
+        and value_of(input.entries, field) is some(value)
+        and values.has(value))
+  }
+
   @narrowed(field, :one_of(Frozen.of(Set.of(values))))
 }
 
 // Also requires the field to have none of these values, or to be absent.
 pub fn Condition.none_of(take self, field: Str, values: [Text]) -> Condition {
+  claim every input: Record {
+    accepts(result, input.entries)
+      == (accepts(old self, input.entries)
+        and not (value_of(input.entries, field) is some(value) and values.has(value)))
+  }
+
   @narrowed(field, :none_of(Frozen.of(Set.of(values))))
 }
 
 fn Condition.narrowed(take self, field: Str, test: Test) -> Condition {
+  claim every input: Record {
+    accepts(result, input.entries)
+      == (accepts(old self, input.entries) and allows(test, value_of(input.entries, field)))
+  }
+
   var tests = take @tests
   both = if tests.swap_remove(field) is some(earlier) { earlier.both(test) } else { test }
   tests[field] = both
@@ -75,12 +109,19 @@ fn Condition.narrowed(take self, field: Str, test: Test) -> Condition {
 }
 
 pub fn Condition.matches(self, record: Record) -> Bool {
+  claim result == accepts(self, record.entries)
+
   @tests.all((field, test) => test.allows(record.get(field)))
 }
 
 // Returns the condition for inputs that match this one, and match `later` once `changes` have been
 // made to them. It's none if there are no such inputs.
 internal fn Condition.followed_by(self, changes: Record, later: Condition) -> Condition? {
+  claim every input: Record {
+    (result is some(both) and accepts(both, input.entries))
+      == (accepts(self, input.entries) and accepts(later, changed(input.entries, changes.entries)))
+  }
+
   var both = copy self
   for field, test in later.tests {
     if changes.get(field) is some(assigned) {
@@ -95,6 +136,10 @@ internal fn Condition.followed_by(self, changes: Record, later: Condition) -> Co
 
 // Returns a record that matches, with as few fields as it can have, or none if no record does.
 internal fn Condition.example(self) -> Record? {
+  claim if result is none {
+    every input: Record { not accepts(self, input.entries) }
+  }
+
   var example = Record.of([])
   for field, test in @tests {
     :one_of(values) = test else continue
@@ -108,9 +153,31 @@ internal fn Condition.example(self) -> Record? {
 // A test of a later condition, which an input could fail.
 internal data Escape { field: Text, test: Test }
 
+internal spec fn fails_one(escapes: [Escape], input: Record) -> Bool {
+  any escape in escapes {
+    not allows(escape.test, value_of(input.entries, escape.field))
+  }
+}
+
+// The assignments themselves fail none of the tests.
+internal spec fn can_pass(changes: Record, later: Condition) -> Bool {
+  every field, test in later.tests {
+    value_of(changes.entries, field) is none or allows(test, value_of(changes.entries, field))
+  }
+}
+
 // Lists the tests of `later` that an input could fail, if it matches this condition and `changes`
 // don't assign the field.
 internal fn Condition.escapes(self, changes: Record, later: Condition) -> List<Escape> {
+  claim if can_pass(changes, later) {
+    every input: Record {
+      if accepts(self, input.entries)
+          and not accepts(later, changed(input.entries, changes.entries)) {
+        fails_one(result, input)
+      }
+    }
+  }
+
   var escapes = List<Escape>()
   for field, test in later.tests {
     is_settled =
@@ -124,9 +191,22 @@ internal fn Condition.escapes(self, changes: Record, later: Condition) -> List<E
 // Returns conditions that don't overlap, for the inputs that match this one and fail some of those
 // tests.
 internal fn Condition.escaping(take self, escapes: [Escape]) -> List<Condition> {
+  claim every input: Record {
+    if accepts(old self, input.entries) and fails_one(escapes, input) {
+      any part in result { accepts(part, input.entries) }
+    }
+  }
+
   last = escapes.last() else return []
   var parts = List<Condition>(), passing = self
-  for escape in escapes[..escapes.size - 1] {
+  for at, escape in escapes[..escapes.size - 1] {
+    invariant every input: Record {
+      if accepts(old self, input.entries) {
+        (any part in parts { accepts(part, input.entries) })
+          or (accepts(passing, input.entries) and not fails_one(escapes[..at], input))
+      }
+    }
+
     parts.push(passing.narrowed(escape.field, escape.test.opposite()))
     passing = passing.narrowed(escape.field, escape.test)
   }
