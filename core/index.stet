@@ -1,7 +1,9 @@
 // Finds the rows of a table that might match, without trying them all.
 
 import ./conditions { Condition, Row }
-import ./records { Record }
+import ./fields { changed, value_of }
+import ./meaning { accepts }
+import ./records { Entry, Record }
 
 // A test that lists more values than this isn't indexed. Flat rows share such sets, and an index
 // would repeat them for every row.
@@ -16,13 +18,25 @@ type Group { rows: List<Size>, columns: List<Column> }
 type Column { field: Text, rows: Map<Text, List<Size>> }
 
 internal fn Index.new(rows: [Row]) -> Index {
+  claim result.covers(rows)
+
   var by_fields = Map<List<Text>, List<Size>>()
   for at, row in rows {
+    invariant every done in 0..at {
+      any _, members in by_fields { members.has(done) }
+    }
+
     by_fields.get_or_insert(indexed_fields(row.condition), []).push(at)
   }
 
   var groups = List<Group>()
   for fields, members in by_fields {
+    invariant every key, done in by_fields {
+      _rest.has(key) or every at in done {
+        at >= rows.size or any group in groups { group.covers(at, rows[at]) }
+      }
+    }
+
     columns = fields.map(field => column_of(rows, members, field))
     groups.push(Group { rows: members, columns })
   }
@@ -38,13 +52,29 @@ fn indexed_fields(condition: Condition) -> List<Text> {
 }
 
 fn column_of(rows: [Row], members: [Size], field: Str) -> Column {
+  claim every at in members { at < rows.size and result.covers(at, rows[at]) }
+
   var by_value = Map<Text, List<Size>>()
-  for at in members {
+  for done, at in members {
+    invariant every earlier in members[..done] {
+      earlier < rows.size and Column { field, rows: by_value }.covers(earlier, rows[earlier])
+    }
+
     some(:one_of(values)) = rows[at].condition.tests.get(field) else {
       panic("each row of a group lists values for the group's fields")
     }
 
-    for value in values { by_value.get_or_insert(value, []).push(at) }
+    for value in values {
+      invariant every earlier in members[..done] {
+        earlier < rows.size and Column { field, rows: by_value }.covers(earlier, rows[earlier])
+      }
+
+      invariant every added in values {
+        _rest.has(added) or Column { field, rows: by_value }.lists(added, at)
+      }
+
+      by_value.get_or_insert(value, []).push(at)
+    }
   }
 
   Column { field, rows: by_value }
@@ -52,6 +82,11 @@ fn column_of(rows: [Row], members: [Size], field: Str) -> Column {
 
 // Returns some positions in order, which include those of all the rows that match a record.
 internal fn Index.candidates(self, record: Record) -> List<Size> {
+  claim result.is_sorted()
+  claim every at: Size {
+    if @offers(at, record.entries) { result.has(at) }
+  }
+
   var found = List<Size>()
   for group in @groups { found.extend(group.candidates(record)) }
   found.sort()
@@ -59,6 +94,10 @@ internal fn Index.candidates(self, record: Record) -> List<Size> {
 }
 
 fn Group.candidates(self, record: Record) -> [Size] {
+  claim every at: Size {
+    if @offers(at, record.entries) { result.has(at) }
+  }
+
   var fewest: [Size] = @rows
   for column in @columns {
     rows = column.rows_with(record.get(column.field) else return [])
@@ -70,9 +109,38 @@ fn Group.candidates(self, record: Record) -> [Size] {
 
 // The same, for all the records that come of making `changes` to an input that matches `within`.
 internal fn Index.candidates_after(self, within: Condition, changes: Record) -> List<Size> {
+  claim result.is_sorted()
+  claim every input: Record {
+    every at: Size {
+      if accepts(within, input.entries) and @offers(at, changed(input.entries, changes.entries)) {
+        result.has(at)
+      }
+    }
+  }
+
   var found = List<Size>()
-  for group in @groups {
-    for rows in group.candidates_after(within, changes) { found.extend(rows) }
+  for done, group in @groups {
+    invariant every input: Record {
+      every at: Size {
+        every earlier in @groups[..done] {
+          if accepts(within, input.entries)
+              and earlier.offers(at, changed(input.entries, changes.entries)) {
+            found.has(at)
+          }
+        }
+      }
+    }
+
+    lists = group.candidates_after(within, changes)
+    spec before = found
+    for added, rows in lists {
+      invariant every at in before { found.has(at) }
+      invariant every earlier in lists[..added] {
+        every at in earlier { found.has(at) }
+      }
+
+      found.extend(rows)
+    }
   }
 
   found.sort()
@@ -81,6 +149,14 @@ internal fn Index.candidates_after(self, within: Condition, changes: Record) -> 
 }
 
 fn Group.candidates_after(self, within: Condition, changes: Record) -> List<[Size]> {
+  claim every input: Record {
+    every at: Size {
+      if accepts(within, input.entries) and @offers(at, changed(input.entries, changes.entries)) {
+        any rows in result { rows.has(at) }
+      }
+    }
+  }
+
   var fewest: List<[Size]> = [@rows]
   for column in @columns {
     lists: List<[Size]> = if changes.get(column.field) is some(value) {
@@ -98,3 +174,41 @@ fn Group.candidates_after(self, within: Condition, changes: Record) -> List<[Siz
 }
 
 fn Column.rows_with(self, value: Str) -> [Size] { @rows.get(value) else return [] }
+
+// Every row is in a group, and is under each of its values in each of that group's columns.
+internal spec fn Index.covers(self, rows: [Row]) -> Bool {
+  every at, row in rows {
+    any group in @groups { group.covers(at, row) }
+  }
+}
+
+spec fn Group.covers(self, at: Int, row: Row) -> Bool {
+  @rows.has(at) and every column in @columns { column.covers(at, row) }
+}
+
+spec fn Column.covers(self, at: Int, row: Row) -> Bool {
+  row.condition.tests.get(@field) is some(:one_of(values))
+    and every value in values { @lists(value, at) }
+}
+
+spec fn Column.lists(self, value: Text, at: Int) -> Bool {
+  @rows.get(value) is some(rows) and rows.has(at)
+}
+
+// A lookup finds the row, whichever of its group's columns it goes by.
+internal spec fn Index.offers(self, at: Int, input: [Entry]) -> Bool {
+  any group in @groups { group.offers(at, input) }
+}
+
+spec fn Group.offers(self, at: Int, input: [Entry]) -> Bool {
+  @rows.has(at) and every column in @columns {
+    value_of(input, column.field) is some(value) and column.lists(value, at)
+  }
+}
+
+internal proof fn Index.offers_matches(self, rows: [Row], input: [Entry]) {
+  require @covers(rows)
+  claim every at, row in rows {
+    if accepts(row.condition, input) { @offers(at, input) }
+  }
+}
