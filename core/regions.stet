@@ -1,7 +1,11 @@
 // Regions, which are the sets of inputs that hit the same rows.
 
+part proofs/regions
+
 import ./arrangements { Source }
-import ./conditions { Condition, Escape }
+import ./conditions { Condition, Escape, fails_one }
+import ./fields { changed }
+import ./meaning { accepts, first_row }
 import ./records { Record }
 
 // `count` copies of the input, with `changes` made to them, come to a table and hit `row`, or none.
@@ -23,9 +27,34 @@ internal fn Region.divided(
   changes: Record,
   count: u64,
 ) -> List<Region> {
+  claim refines(result, [self])
+  claim every part in result { part.is_step_from(self, source, changes) }
+
   example_hit = source.table.first_match(@example.changed_by(changes))
   var parts = List<Region>()
-  for at in source.table.index.candidates_after(@condition, changes) {
+  candidates = source.table.index.candidates_after(@condition, changes)
+  prove every input: Record {
+    if accepts(@condition, input.entries)
+        and first_row(source.table.rows, changed(input.entries, changes.entries)) is some(hit) {
+      candidates.has(hit)
+    }
+  } by {
+    source.table.index.offers_matches(source.table.rows, changed(input.entries, changes.entries))
+  }
+
+  for done, at in candidates {
+    invariant every part in parts { part.is_step_from(self, source, changes) }
+    invariant every input: Record {
+      if @holds(input) {
+        if first_row(source.table.rows, changed(input.entries, changes.entries)) is some(hit)
+            and candidates[..done].has(hit) {
+          sorts(parts, input)
+        } else {
+          every part in parts { not accepts(part.condition, input.entries) }
+        }
+      }
+    }
+
     condition = @condition.followed_by(changes, source.table.rows[at].condition) else continue
     visit = Visit { source, changes, count, row: at }
     if @part(condition, visit, example_hit) is some(part) { parts.push(part) }
@@ -38,6 +67,17 @@ internal fn Region.divided(
 
 // Returns the part of a region that makes one more visit, or none if no input does.
 fn Region.part(self, take condition: Condition, take visit: Visit, example_hit: Size?) -> Region? {
+  spec with_visit = @visits + [Frozen.of(old visit)]
+  claim if result is some(part) {
+    identical(part.condition, old condition) and identical(part.visits, with_visit)
+  }
+
+  claim if result is none {
+    every input: Record {
+      not (accepts(old condition, input.entries) and makes_all(with_visit, input))
+    }
+  }
+
   has_example = visit.row == example_hit
   visits = @visits + [Frozen.of(visit)]
   example = if has_example { @example } else { try find_example(condition, visits) }
@@ -49,8 +89,20 @@ fn Region.part(self, take condition: Condition, take visit: Visit, example_hit: 
 // It tries one input. If a row takes that, it goes on with the inputs that escape the row. This is
 // a satisfiability problem, so tables that are built to be hard can take exponential time.
 fn find_example(condition: Condition, visits: [Frozen<Visit>]) -> Record? {
+  claim if result is none {
+    every input: Record {
+      not (accepts(condition, input.entries) and makes_all(visits, input))
+    }
+  }
+
   var pending: List<Condition> = [condition]
   while pending.pop() is some(rest) {
+    invariant every input: Record {
+      if accepts(condition, input.entries) and makes_all(visits, input) {
+        any part in pending { accepts(part, input.entries) }
+      }
+    }
+
     example = rest.example() else continue
     escapes = fewest_escapes(rest, visits, example) else return example
     pending.append(rest.escaping(escapes))
@@ -62,14 +114,21 @@ fn find_example(condition: Condition, visits: [Frozen<Visit>]) -> Record? {
 // Of the rows that take `example` away from a visit, returns the escapes from the one that has the
 // fewest, so that the search branches as little as it can. It's none if there's no such row.
 fn fewest_escapes(condition: Condition, visits: [Frozen<Visit>], example: Record) -> List<Escape>? {
+  claim if result is some(escapes) { must_escape(condition, visits, escapes) }
+
   var fewest: List<Escape>? = none
   for visit in reverse visits {
+    invariant if fewest is some(best) { must_escape(condition, visits, best) }
+
     rows = visit.source.table.rows
     arriving = example.changed_by(visit.changes)
     for at in visit.source.table.index.candidates(arriving) {
+      invariant if fewest is some(best) { must_escape(condition, visits, best) }
+
       if visit.row is some(hit) and at >= hit { break }
       if not rows[at].condition.matches(arriving) { continue }
       escapes = condition.escapes(visit.changes, rows[at].condition)
+      prove must_escape(condition, visits, escapes)
       if escapes.size <= 1 { return escapes }
       if fewest is some(best) and best.size <= escapes.size { continue }
       fewest = escapes

@@ -1,0 +1,69 @@
+// What regions and lists of them mean.
+
+part of regions
+
+internal spec fn Visit.is_made_by(self, input: Record) -> Bool {
+  first_row(@source.table.rows, changed(input.entries, @changes.entries)) == @row
+}
+
+spec fn makes_all(visits: [Frozen<Visit>], input: Record) -> Bool {
+  every visit in visits { visit.is_made_by(input) }
+}
+
+internal spec fn Region.holds(self, input: Record) -> Bool {
+  accepts(@condition, input.entries) and makes_all(@visits, input)
+}
+
+// Whatever matches the condition also matches the visit's row, though it may hit an earlier one.
+internal spec fn Visit.is_implied_by(self, condition: Condition) -> Bool {
+  at = @row else return true
+  rows = @source.table.rows
+  at < rows.size and every input: Record {
+    if accepts(condition, input.entries) {
+      accepts(rows[at].condition, changed(input.entries, @changes.entries))
+    }
+  }
+}
+
+// This is a part of `whole` that has made one more visit, with these copies to this table.
+internal spec fn Region.is_step_from(self, whole: Region, source: Source, changes: Record) -> Bool {
+  @visits.size == whole.visits.size + 1
+    and identical(@visits[..whole.visits.size], whole.visits)
+    and identical(@visits[whole.visits.size].source.table.rows, source.table.rows)
+    and @visits[whole.visits.size].changes == changes
+    and @visits[whole.visits.size].is_implied_by(@condition)
+    and @is_inside(whole)
+}
+
+internal spec fn Region.is_inside(self, whole: Region) -> Bool {
+  every input: Record {
+    (not accepts(@condition, input.entries) or accepts(whole.condition, input.entries))
+      and (not @holds(input) or whole.holds(input))
+  }
+}
+
+// The first region whose condition the input matches is one that holds it.
+internal spec fn sorts(regions: [Region], input: Record) -> Bool {
+  any at in 0..regions.size {
+    regions[at].holds(input)
+      and every earlier in 0..at { not accepts(regions[earlier].condition, input.entries) }
+  }
+}
+
+// `parts` can be used in place of `wholes`, to sort inputs more finely.
+internal spec fn refines(parts: [Region], wholes: [Region]) -> Bool {
+  opaque
+  (every part in parts {
+    any whole in wholes { part.is_inside(whole) }
+  })
+    and every input: Record {
+      if sorts(wholes, input) { sorts(parts, input) }
+    }
+}
+
+// An input that matches the condition can only make the visits by failing one of these tests.
+spec fn must_escape(condition: Condition, visits: [Frozen<Visit>], escapes: [Escape]) -> Bool {
+  every input: Record {
+    if accepts(condition, input.entries) and makes_all(visits, input) { fails_one(escapes, input) }
+  }
+}
