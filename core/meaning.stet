@@ -1,6 +1,7 @@
 // What tables and arrangements mean, in the plainest terms. The package's claims are stated in
 // these. None of this is ever run, and it calls none of the code.
 
+import ./arrangements { Arrangement, Join }
 import ./conditions { Condition, Row, Test }
 import ./fields { changed, value_of }
 import ./records { Entry }
@@ -23,4 +24,47 @@ pub spec fn first_row(rows: [Row], input: [Entry]) -> Int? {
 pub spec fn table_outputs(rows: [Row], input: [Entry]) -> List<List<Entry>> {
   at = first_row(rows, input) else return []
   rows[at].copies.map(changes => changed(input, changes.entries))
+}
+
+// Some tables, joined two at a time.
+pub spec type Tree = rows(List<Row>) | pair(Join, Tree, Tree)
+
+pub spec fn is_matched(tree: Tree, input: [Entry]) -> Bool {
+  match tree {
+    :rows(rows) => first_row(rows, input) is not none
+    :pair(:sequence, left, _) => is_matched(left, input)
+    :pair(:side_by_side | :fallback, left, right) =>
+      is_matched(left, input) or is_matched(right, input)
+  }
+}
+
+// Runs the original tables on one input.
+pub spec fn outputs(tree: Tree, input: [Entry]) -> List<List<Entry>> {
+  match tree {
+    :rows(rows) => table_outputs(rows, input)
+    :pair(:sequence, left, right) => outputs(left, input).flat_map(each => outputs(right, each))
+    :pair(:side_by_side, left, right) => outputs(left, input) + outputs(right, input)
+    :pair(:fallback, left, right) => if is_matched(left, input) {
+      outputs(left, input)
+    } else {
+      outputs(right, input)
+    }
+  }
+}
+
+pub spec fn behave_alike(a: Tree, b: Tree, input: [Entry]) -> Bool {
+  outputs(a, input) == outputs(b, input) and is_matched(a, input) == is_matched(b, input)
+}
+
+pub spec fn tree_of(arrangement: Arrangement) -> Tree {
+  match arrangement {
+    :single(source) => :rows(source.table.rows)
+    :chain(join, first, later) => chained(join, tree_of(first), later.map(next => tree_of(next)))
+  }
+}
+
+// Groups a chain from the left.
+pub spec fn chained(join: Join, first: Tree, later: [Tree]) -> Tree {
+  last = later.last() else return first
+  :pair(join, chained(join, first, later[..later.size - 1]), last)
 }
