@@ -2,10 +2,18 @@
 //
 // A list of branches is read as a table is: an input takes the first whose condition it matches.
 
-import ./arrangements { Arrangement, Join, Source }
+part proofs/branches
+
+import ./arrangements { Arrangement, Join, Source, trees_of }
+import ./conditions { Row }
 import ./copies { Copies, add, merged }
+import ./fields { changed, changes_combine }
+import ./meaning { Tree, accepts, chained, is_matched, outputs, tree_of }
 import ./problems { FlattenError }
-import ./regions { Region }
+import ./records { Entry, Record }
+import ./regions {
+  Region, Visit, parts_are_inside, refines, refines_again, refines_itself, refines_more,
+}
 
 // What an arrangement does with some copies, for the inputs in one region.
 internal data Branch { region: Region, yielded: Copies, unmatched: Copies }
@@ -17,12 +25,25 @@ internal fn explore(
   arriving: Copies,
   max_rows: Size,
 ) -> List<Branch> {
+  claim if succeeds { refines(regions_of(result), [within]) }
+  claim if succeeds {
+    every branch in result { branch.is_right(tree_of(arrangement), arriving) }
+  }
+
   match arrangement {
     :single(source) => explore_table(source, within, arriving, max_rows)
     :chain(join, first, later) => {
       var branches = explore(first, within, arriving, max_rows)
-      for next in later {
-        branches = extended(branches, join, next, arriving, max_rows)
+      for done, next in later {
+        spec so_far = chained(join, tree_of(first), trees_of(later[..done]))
+
+        invariant refines(regions_of(branches), [within])
+        invariant every branch in branches { branch.is_right(so_far, arriving) }
+
+        spec shorter = branches
+        branches = extended(branches, proof_only(so_far), join, next, arriving, max_rows)
+        proof refines_again(regions_of(branches), regions_of(shorter), [within])
+        prove identical(trees_of(later[..done + 1])[..done], trees_of(later[..done]))
       }
 
       branches
@@ -33,22 +54,46 @@ internal fn explore(
 // Takes the branches of the start of a chain, and returns those of the chain with one more part.
 fn extended(
   branches: [Branch],
+  so_far: ProofOnly<Tree>,
   join: Join,
   next: Arrangement,
   arriving: Copies,
   max_rows: Size,
 ) -> List<Branch> {
+  spec tree = Tree.pair(join, so_far, tree_of(next))
+  proved require every branch in branches { branch.is_right(so_far, arriving) }
+  claim if succeeds { refines(regions_of(result), regions_of(branches)) }
+  claim if succeeds {
+    every branch in result { branch.is_right(tree, arriving) }
+  }
+
   var longer = List<Branch>()
-  for first in branches {
+  for done, first in branches {
+    invariant refines(regions_of(longer), regions_of(branches[..done]))
+    invariant every branch in longer { branch.is_right(tree, arriving) }
+
     given = match join {
       :sequence => first.yielded
       :side_by_side => arriving
       :fallback => first.unmatched
     }
 
-    for second in take explore(next, first.region, given, max_rows) {
-      longer.push(joined(join, first, second))
+    seconds = explore(next, first.region, given, max_rows)
+    spec before = regions_of(longer)
+    spec parts = seconds
+    proof parts_are_inside(regions_of(parts), first.region)
+    for added, second in take seconds {
+      invariant identical(regions_of(longer), before + regions_of(parts[..added]))
+      invariant every branch in longer { branch.is_right(tree, arriving) }
+
+      both = joined(join, first, second)
+      prove identical(regions_of(parts)[added], parts[added].region)
+      proof join_is_right(both, join, first, parts[added], so_far, tree_of(next), arriving)
+      longer.push(both)
     }
+
+    proof refines_more(before, regions_of(branches[..done]), regions_of(parts), first.region)
+    prove identical(regions_of(branches[..done + 1]), regions_of(branches[..done]) + [first.region])
 
     check_room(longer.size, max_rows)
   }
@@ -64,6 +109,8 @@ fn check_room(regions: Size, max_rows: Size) {
 
 // `second` is one of the branches that `first` divides into.
 fn joined(join: Join, first: Branch, take second: Branch) -> Branch {
+  claim if succeeds { result.combines(join, first, old second) }
+
   Branch { region, yielded, unmatched } = take second
   match join {
     :sequence => Branch { region, yielded, unmatched: first.unmatched }
@@ -82,28 +129,79 @@ fn explore_table(
   arriving: Copies,
   max_rows: Size,
 ) -> List<Branch> {
+  claim if succeeds { refines(regions_of(result), [within]) }
+  claim if succeeds {
+    every branch in result { branch.is_right(:rows(source.table.rows), arriving) }
+  }
+
   var regions: List<Region> = [within]
+  spec start = within.visits.size
+  proof refines_itself(regions)
   for changes, count in arriving {
+    invariant refines(regions, [within])
+    invariant every region in regions {
+      has_only_visited(region, start, source.table.rows, arriving)
+    }
+
+    invariant every region in regions {
+      every key, _ in arriving { _rest.has(key) or has_visited_with(region, start, key) }
+    }
+
     var parts = List<Region>()
-    for region in regions {
-      parts.append(region.divided(source, changes, count))
+    for done, region in regions {
+      invariant refines(parts, regions[..done])
+      invariant every part in parts {
+        any whole in regions { part.is_step_from(whole, source, changes) }
+      }
+
+      more = region.divided(source, changes, count)
+      proof refines_more(parts, regions[..done], more, region)
+      parts.append(more)
       check_room(parts.size, max_rows)
     }
 
+    proof refines_again(parts, regions, [within])
     regions = parts
   }
 
   var branches = List<Branch>()
-  for region in take regions { branches.push(branch_of(region, within.visits.size)) }
+  spec all = regions
+  for done, region in take regions {
+    invariant identical(regions_of(branches), all[..done])
+    invariant every branch in branches { branch.is_right(:rows(source.table.rows), arriving) }
+
+    branch = branch_of(region, within.visits.size)
+    proof table_is_right(branch, start, source.table.rows, arriving)
+    branches.push(branch)
+  }
+
   branches
 }
 
 // Works out what comes of a region's visits to one table, which begin at `start`.
 fn branch_of(take region: Region, start: Size) -> Branch {
+  claim if succeeds { identical(result.region, old region) }
+  claim if succeeds {
+    start <= result.region.visits.size
+      and sums_up(result.yielded, result.unmatched, result.region.visits[start..])
+  }
+
   var yielded = Copies(), unmatched = Copies()
-  for visit in region.visits[start..] {
+  visits = region.visits[start..]
+  for done, visit in visits {
+    invariant sums_up(yielded, unmatched, visits[..done])
+
     if visit.row is some(at) {
-      for more in visit.source.table.rows[at].copies {
+      spec before = yielded
+      assignments = visit.source.table.rows[at].copies
+      for added, more in assignments {
+        invariant every after, _ in before { yielded.has(after) }
+        invariant every after, _ in yielded {
+          before.has(after) or comes_of(after, visit, assignments[..added])
+        }
+
+        invariant has_all_of(yielded, visit, assignments[..added])
+
         add(edit yielded, visit.changes.changed_by(more), visit.count)
       }
     } else {

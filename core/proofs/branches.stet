@@ -1,0 +1,289 @@
+// Why the branches are right.
+
+part of branches
+
+internal spec fn regions_of(branches: [Branch]) -> List<Region> {
+  branches.map(branch => branch.region)
+}
+
+internal spec fn Branch.is_right(self, tree: Tree, arriving: Copies) -> Bool {
+  opaque
+  every input: Record { @is_right_for(tree, arriving, input) }
+}
+
+internal spec fn Branch.is_right_for(self, tree: Tree, arriving: Copies, input: Record) -> Bool {
+  (every changes, _ in @unmatched { arriving.has(changes) })
+    and (not accepts(@region.condition, input.entries) or every changes, _ in arriving {
+      @unmatched.has(changes) or is_matched(tree, copy_of(input, changes))
+    })
+    and (not @region.holds(input)
+      or ((every changes, _ in @unmatched { not is_matched(tree, copy_of(input, changes)) })
+        and @is_exact(tree, arriving, input)))
+}
+
+// Any record at all, however large.
+internal spec data Output { entries: List<Entry> }
+
+// The branch yields just what the tables do.
+internal spec fn Branch.is_exact(self, tree: Tree, arriving: Copies, input: Record) -> Bool {
+  every output: Output {
+    is_among(output, @yielded, input) == comes_out(output, tree, arriving, input)
+  }
+}
+
+internal spec fn is_among(output: Output, copies: Copies, input: Record) -> Bool {
+  opaque
+  any changes, _ in copies { copy_of(input, changes) == output.entries }
+}
+
+internal spec fn comes_out(output: Output, tree: Tree, arriving: Copies, input: Record) -> Bool {
+  opaque
+  any changes, _ in arriving { outputs(tree, copy_of(input, changes)).has(output.entries) }
+}
+
+internal spec fn copy_of(input: Record, changes: Record) -> List<Entry> {
+  changed(input.entries, changes.entries)
+}
+
+// The copies that the second part of a join is given.
+spec fn given_to(join: Join, first: Branch, arriving: Copies) -> Copies {
+  match join {
+    :sequence => first.yielded
+    :side_by_side => arriving
+    :fallback => first.unmatched
+  }
+}
+
+spec fn Branch.combines(self, join: Join, first: Branch, second: Branch) -> Bool {
+  identical(@region, second.region) and every changes: Record {
+    @yielded.has(changes)
+        == (second.yielded.has(changes) or (join != :sequence and first.yielded.has(changes)))
+      and @unmatched.has(changes)
+        == (first.unmatched.has(changes) and (join == :sequence or second.unmatched.has(changes)))
+  }
+}
+
+proof fn join_is_right(
+  both: Branch,
+  join: Join,
+  first: Branch,
+  second: Branch,
+  left: Tree,
+  right: Tree,
+  arriving: Copies,
+) {
+  require both.combines(join, first, second), second.region.is_inside(first.region)
+  require first.is_right(left, arriving), second.is_right(right, given_to(join, first, arriving))
+  claim both.is_right(:pair(join, left, right), arriving)
+
+  prove every input: Record { both.is_right_for(:pair(join, left, right), arriving, input) } by {
+    prove first.is_right_for(left, arriving, input)
+    prove second.is_right_for(right, given_to(join, first, arriving), input)
+    join_is_right_for(both, join, first, second, left, right, arriving, input)
+  }
+}
+
+proof fn join_is_right_for(
+  both: Branch,
+  join: Join,
+  first: Branch,
+  second: Branch,
+  left: Tree,
+  right: Tree,
+  arriving: Copies,
+  input: Record,
+) {
+  require both.combines(join, first, second), second.region.is_inside(first.region)
+  require first.is_right_for(left, arriving, input),
+    second.is_right_for(right, given_to(join, first, arriving), input)
+  claim both.is_right_for(:pair(join, left, right), arriving, input)
+
+  if both.region.holds(input) {
+    prove first.region.holds(input)
+    prove every output: Output {
+      is_among(output, both.yielded, input)
+        == comes_out(output, :pair(join, left, right), arriving, input)
+    } by {
+      among_both(output, both, join, first, second, input)
+      match join {
+        :sequence => out_of_sequence(output, left, right, arriving, first, input)
+        :side_by_side => out_of_either(output, left, right, arriving, input)
+        :fallback => out_of_fallback(output, left, right, arriving, first.unmatched, input)
+      }
+    }
+  }
+}
+
+proof fn among_both(
+  output: Output,
+  both: Branch,
+  join: Join,
+  first: Branch,
+  second: Branch,
+  input: Record,
+) {
+  require both.combines(join, first, second)
+  claim is_among(output, both.yielded, input)
+    == (is_among(output, second.yielded, input)
+      or (join != :sequence and is_among(output, first.yielded, input)))
+}
+
+proof fn out_of_sequence(
+  output: Output,
+  left: Tree,
+  right: Tree,
+  arriving: Copies,
+  first: Branch,
+  input: Record,
+) {
+  require first.is_exact(left, arriving, input)
+
+  spec tree = Tree.pair(:sequence, left, right)
+  claim comes_out(output, tree, arriving, input) == comes_out(output, right, first.yielded, input)
+
+  if arriving.keys().first_where(each => outputs(tree, copy_of(input, each)).has(output.entries))
+      is some(before) {
+    through_middle(output, outputs(left, copy_of(input, before)), right)
+    if outputs(left, copy_of(input, before))
+          .first_where(each => outputs(right, each).has(output.entries))
+        is some(middle) {
+      prove comes_out(Output { entries: middle }, left, arriving, input)
+      prove is_among(Output { entries: middle }, first.yielded, input)
+    }
+  }
+
+  prove every between, _ in first.yielded {
+    if outputs(right, copy_of(input, between)).has(output.entries) {
+      comes_out(output, tree, arriving, input)
+    }
+  } by {
+    spec middle = Output { entries: copy_of(input, between) }
+    prove is_among(middle, first.yielded, input)
+    prove comes_out(middle, left, arriving, input)
+    prove every before, _ in arriving {
+      if outputs(left, copy_of(input, before)).has(middle.entries) {
+        outputs(tree, copy_of(input, before)).has(output.entries)
+      }
+    } by {
+      through_middle(output, outputs(left, copy_of(input, before)), right)
+    }
+  }
+}
+
+proof fn through_middle(output: Output, middles: [List<Entry>], tree: Tree) {
+  claim middles.flat_map(each => outputs(tree, each)).has(output.entries)
+    == any middle in middles { outputs(tree, middle).has(output.entries) }
+}
+
+proof fn out_of_either(output: Output, left: Tree, right: Tree, arriving: Copies, input: Record) {
+  claim comes_out(output, :pair(:side_by_side, left, right), arriving, input)
+    == (comes_out(output, left, arriving, input) or comes_out(output, right, arriving, input))
+}
+
+proof fn out_of_fallback(
+  output: Output,
+  left: Tree,
+  right: Tree,
+  arriving: Copies,
+  unmatched: Copies,
+  input: Record,
+) {
+  require every changes: Record {
+    unmatched.has(changes)
+      == (arriving.has(changes) and not is_matched(left, copy_of(input, changes)))
+  }
+
+  claim comes_out(output, :pair(:fallback, left, right), arriving, input)
+    == (comes_out(output, left, arriving, input) or comes_out(output, right, unmatched, input))
+
+  prove every before, _ in arriving {
+    is_matched(left, copy_of(input, before)) or outputs(left, copy_of(input, before)).is_empty()
+  } by {
+    unmatched_yields_nothing(left, copy_of(input, before))
+  }
+}
+
+pub proof fn unmatched_yields_nothing(tree: Tree, input: [Entry]) {
+  claim is_matched(tree, input) or outputs(tree, input).is_empty()
+}
+
+// Since `start`, the region has only visited this table, and only with these copies.
+spec fn has_only_visited(region: Region, start: Int, rows: [Row], arriving: Copies) -> Bool {
+  0 <= start <= region.visits.size and every at in start..region.visits.size {
+    identical(region.visits[at].source.table.rows, rows)
+      and arriving.has(region.visits[at].changes)
+      and region.visits[at].is_implied_by(region.condition)
+  }
+}
+
+spec fn has_visited_with(region: Region, start: Int, changes: Record) -> Bool {
+  0 <= start and any at in start..region.visits.size { region.visits[at].changes == changes }
+}
+
+// A branch has just the copies that come of some visits.
+spec fn sums_up(yielded: Copies, unmatched: Copies, visits: [Frozen<Visit>]) -> Bool {
+  (every changes, _ in unmatched {
+    any visit in visits { visit.row is none and visit.changes == changes }
+  })
+    and (every visit in visits { visit.row is not none or unmatched.has(visit.changes) })
+    and (every after, _ in yielded {
+      any visit in visits { comes_of(after, visit, assignments_of(visit)) }
+    })
+    and (every visit in visits { has_all_of(yielded, visit, assignments_of(visit)) })
+}
+
+spec fn assignments_of(visit: Visit) -> [Record] {
+  at = visit.row else return []
+  row = visit.source.table.rows.get(at) else return []
+  row.copies
+}
+
+spec fn comes_of(after: Record, visit: Visit, assignments: [Record]) -> Bool {
+  any more in assignments { after.entries == copy_of(visit.changes, more) }
+}
+
+spec fn has_all_of(yielded: Copies, visit: Visit, assignments: [Record]) -> Bool {
+  every more in assignments {
+    any after, _ in yielded { after.entries == copy_of(visit.changes, more) }
+  }
+}
+
+proof fn table_is_right(branch: Branch, start: Int, rows: List<Row>, arriving: Copies) {
+  require has_only_visited(branch.region, start, rows, arriving)
+  require every changes, _ in arriving { has_visited_with(branch.region, start, changes) }
+  require sums_up(branch.yielded, branch.unmatched, branch.region.visits[start..])
+  claim branch.is_right(:rows(rows), arriving)
+
+  spec visits = branch.region.visits[start..]
+  prove every changes, _ in arriving {
+    any visit in visits { visit.changes == changes }
+  }
+
+  prove every input: Record { branch.is_right_for(:rows(rows), arriving, input) } by {
+    if branch.region.holds(input) {
+      prove every visit in visits {
+        outputs(:rows(rows), copy_of(input, visit.changes))
+          == assignments_of(visit).map(more => changed(input.entries, copy_of(visit.changes, more)))
+      } by {
+        visit_outputs(visit, input)
+      }
+
+      prove every output: Output {
+        is_among(output, branch.yielded, input) == comes_out(output, :rows(rows), arriving, input)
+      }
+    }
+  }
+}
+
+proof fn visit_outputs(visit: Visit, input: Record) {
+  require visit.is_made_by(input)
+  claim outputs(:rows(visit.source.table.rows), copy_of(input, visit.changes))
+    == assignments_of(visit).map(more => changed(input.entries, copy_of(visit.changes, more)))
+
+  prove every more in assignments_of(visit) {
+    changed(copy_of(input, visit.changes), more.entries)
+      == changed(input.entries, copy_of(visit.changes, more))
+  } by {
+    changes_combine(input.entries, visit.changes.entries, more.entries)
+  }
+}
