@@ -6,6 +6,7 @@ pub module
 import ./core/arrangements
 import ./core/conditions
 import ./core/flat
+import ./core/meaning { stands_in, tree_of }
 import ./core/problems
 import ./core/records
 import ./core/tables
@@ -39,5 +40,13 @@ pub fn rule_table(name: Str, take rows: List<Row>) -> Arrangement { arrangements
 // Returns one table that gives every input the same set of outputs as the arrangement does. It
 // fails if that table would have more than `max_rows` rows, however large its parts would be alone.
 pub fn flatten(arrangement: Arrangement, max_rows: Size) -> Flat fails FlattenError {
+  claim if succeeds {
+    every input: Record {
+      stands_in(result.table.rows, tree_of(arrangement), input.entries)
+    }
+  }
+
+  claim if succeeds { result.table.rows.size <= max_rows }
+
   flat.of(arrangement, max_rows)
 }

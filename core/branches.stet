@@ -8,7 +8,7 @@ import ./arrangements { Arrangement, Join, Source, trees_of }
 import ./conditions { Row }
 import ./copies { Copies, add, merged }
 import ./fields { changed, changes_combine }
-import ./meaning { Tree, accepts, chained, is_matched, outputs, tree_of }
+import ./meaning { Output, Tree, accepts, chained, is_matched, outputs, tree_of }
 import ./problems { FlattenError }
 import ./records { Entry, Record }
 import ./regions {

@@ -1,11 +1,19 @@
 // The one table that stands in for an arrangement.
 
+part proofs/flat
+
 import ./arrangements { Arrangement, Source }
-import ./branches
+import ./branches {
+  Branch, comes_out, copy_of, explore, is_among, regions_of, unmatched_yields_nothing,
+}
 import ./conditions { Row }
+import ./copies { Copies }
+import ./meaning {
+  Output, Tree, accepts, first_row, is_matched, outputs, stands_in, table_outputs, tree_of,
+}
 import ./problems { FlattenError, HitsError }
-import ./records { Record }
-import ./regions { Region }
+import ./records { Entry, Record }
+import ./regions { Region, sorts }
 import ./tables { Table }
 
 // A source row, counted from 0, and how many copies of one input hit it.
@@ -23,6 +31,7 @@ pub type Flat {
   // The original tables, by name.
   pub readonly sources: Map<Text, Frozen<Source>>,
 }
+  claim @origins.size == @table.rows.size and @examples.size == @table.rows.size
 
 // Takes a hit count for each flat row, and returns one for each row of each source table.
 pub fn Flat.source_hits(self, hits: [u64]) -> Map<Text, List<u64>> fails HitsError {
@@ -42,20 +51,38 @@ pub fn Flat.source_hits(self, hits: [u64]) -> Map<Text, List<u64>> fails HitsErr
 }
 
 pub fn of(arrangement: Arrangement, max_rows: Size) -> Flat {
+  claim if succeeds {
+    every input: Record {
+      stands_in(result.table.rows, tree_of(arrangement), input.entries)
+    }
+  }
+
+  claim if succeeds { result.table.rows.size <= max_rows }
+
   var sources = Map<Text, Frozen<Source>>()
   add_sources(edit sources, arrangement)
 
-  var found = branches.explore(arrangement, Region {}, Map.of_pairs([(Record.of([]), 1)]), max_rows)
-
-  // Inputs that the arrangement doesn't match always take the last branch, which needs no row.
-  if found.last() is some(last) and not last.unmatched.is_empty() { _ = found.pop() }
-  if found.size > max_rows { fail FlattenError.too_many_rows(max_rows) }
+  start: Copies = Map.of_pairs([(Record.of([]), 1)])
+  found = explore(arrangement, Region {}, start, max_rows)
+  spec all = found
 
   var rows = List<Row>(), origins = List<List<Origin>>(), examples = List<Record>()
-  for branch in take found {
+  for done, branch in take found {
+    invariant are_rows_of(rows, all[..done])
+    invariant origins.size == rows.size and examples.size == rows.size
+
+    // Inputs that the arrangement doesn't match need no row, as they match none of the others.
+    if not branch.unmatched.is_empty() { continue }
     origins.push(origins_of(branch.region))
     examples.push(branch.region.example)
     rows.push(branch.region.condition.fan_out(branch.yielded.keys()))
+  }
+
+  if rows.size > max_rows { fail FlattenError.too_many_rows(max_rows) }
+
+  prove every input: Record { stands_in(rows, tree_of(arrangement), input.entries) } by {
+    prove sorts([Region {}], input)
+    rows_stand_in(rows, all, tree_of(arrangement), start, input)
   }
 
   Flat { table: Table(rows), origins, examples, sources }

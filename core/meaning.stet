@@ -52,6 +52,16 @@ pub spec fn outputs(tree: Tree, input: [Entry]) -> List<List<Entry>> {
   }
 }
 
+// Any record at all, however large.
+pub spec data Output { entries: List<Entry> }
+
+// One table matches the input just if the tree does, and gives it the same set of outputs.
+pub spec fn stands_in(rows: [Row], tree: Tree, input: [Entry]) -> Bool {
+  (first_row(rows, input) is not none) == is_matched(tree, input) and every output: Output {
+    table_outputs(rows, input).has(output.entries) == outputs(tree, input).has(output.entries)
+  }
+}
+
 pub spec fn behave_alike(a: Tree, b: Tree, input: [Entry]) -> Bool {
   outputs(a, input) == outputs(b, input) and is_matched(a, input) == is_matched(b, input)
 }

@@ -21,9 +21,6 @@ internal spec fn Branch.is_right_for(self, tree: Tree, arriving: Copies, input: 
         and @is_exact(tree, arriving, input)))
 }
 
-// Any record at all, however large.
-internal spec data Output { entries: List<Entry> }
-
 // The branch yields just what the tables do.
 internal spec fn Branch.is_exact(self, tree: Tree, arriving: Copies, input: Record) -> Bool {
   every output: Output {
