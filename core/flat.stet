@@ -33,14 +33,53 @@ pub type Flat {
 }
   claim @origins.size == @table.rows.size and @examples.size == @table.rows.size
 
+// A source row's share of the flat rows' hits.
+pub spec fn total_hits(origins: [List<Origin>], hits: [u64], name: Text, row: Int) -> Int {
+  range_list(0, min(origins.size, hits.size))
+    .sum(at => hits[at] * times_hit(origins[at], name, row))
+}
+
+pub spec fn times_hit(origins: [Origin], name: Text, row: Int) -> Int {
+  origins.sum(origin => if origin.table == name and origin.row == row {
+    Int(origin.times)
+  } else {
+    0
+  })
+}
+
 // Takes a hit count for each flat row, and returns one for each row of each source table.
 pub fn Flat.source_hits(self, hits: [u64]) -> Map<Text, List<u64>> fails HitsError {
+  claim (fails :wrong_length(_)) == (hits.size != @table.rows.size)
+  claim if succeeds {
+    every name, source in @sources {
+      result.get(name) is some(counts)
+        and counts.size == source.table.rows.size
+        and every row, count in counts { count == total_hits(@origins, hits, name, row) }
+    }
+  }
+
   if hits.size != @origins.size { fail :wrong_length(@origins.size) }
 
   var totals = Map<Text, List<u64>>()
   for name, source in @sources { totals[name] = List.filled(source.table.rows.size, u64(0)) }
   for at, origins in @origins {
-    for origin in origins {
+    invariant every name, source in @sources {
+      totals.get(name) is some(counts)
+        and counts.size == source.table.rows.size
+        and every row, count in counts { count == total_hits(@origins[..at], hits, name, row) }
+    }
+
+    for done, origin in origins {
+      invariant every name, source in @sources {
+        totals.get(name) is some(counts)
+          and counts.size == source.table.rows.size
+          and every row, count in counts {
+            count
+              == total_hits(@origins[..at], hits, name, row)
+                + hits[at] * times_hit(origins[..done], name, row)
+          }
+      }
+
       edit total = totals[origin.table][origin.row]
       more = hits[at].checked_mul(origin.times) else fail :too_many_hits
       total = total.checked_add(more) else fail :too_many_hits
