@@ -59,3 +59,22 @@ test "the flat table yields what the original tables do" (seed: u32) {
     expect (flat.table.first_match(record) is not none) == expected.matched
   }
 }
+
+test "a flat table can stand in for its tables in a larger arrangement" (seed: u32, op: model.Op) {
+  var rng = random.new(seed)
+  (part, other) = (model.drawn(edit rng, "p", 3), model.drawn(edit rng, "o", 2))
+  again = rule_table("flat", flatten(model.built(part), roomy).table.rows)
+  flat = flatten(
+    match op {
+      :then => again.then(model.built(other))
+      :beside => again.beside(model.built(other))
+      :or_else => again.or_else(model.built(other))
+    },
+    roomy,
+  )
+
+  for input in model.all_inputs() {
+    expected = model.run(:pair(op, part, other), input).outputs
+    expect flat.table.run(model.record_of(input)) == Set.of(expected.map(model.record_of))
+  }
+}
