@@ -13,7 +13,7 @@ pub data Entry { field: Text, value: Text }
 Record is Equal
 
 // If a field is given twice, its last value is kept.
-pub fn Record.of(pairs: [(Str, Str)]) -> Record {
+pub fn Record.of(pairs: [(Text, Text)]) -> Record {
   claim if pairs.is_empty() { result.entries.is_empty() }
 
   var record = Record {}

@@ -13,7 +13,9 @@ pub fn Condition.drop(take self) -> Row { @fan_out([]) }
 pub fn Condition.pass(take self) -> Row { @assign([]) }
 
 // Makes a row that yields one copy of its input, with these fields assigned.
-pub fn Condition.assign(take self, changes: [(Str, Str)]) -> Row { @fan_out([Record.of(changes)]) }
+pub fn Condition.assign(take self, changes: [(Text, Text)]) -> Row {
+  @fan_out([Record.of(changes)])
+}
 
 // Makes a row that yields a copy of its input for each of these lists of assignments.
 pub fn Condition.fan_out(take self, take copies: List<Record>) -> Row {
