@@ -19,3 +19,13 @@
 4. Each flat row names the source rows that an input goes through when it hits that row.
 5. Translated hit counts are the ones that my own tables would have counted.
 6. No room is spent on a row that no input can reach.
+
+## Other rules that a user would notice
+- An input that a sequence matches and then loses gets a flat row that drops it, so that its hit is
+  still counted. An input that the arrangement doesn't match gets no row.
+- Flat rows with the same outputs aren't merged if their origins differ, as their counts couldn't
+  then be translated. Each counts against the limit.
+- A flat row may list two copies that come out equal for some inputs, as when one assigns a value
+  that the input already has. They are one output.
+- A table that's used in several places has one set of counts, which adds up all its uses.
+- If a list of assignments gives a field twice, the last value is kept.
