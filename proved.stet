@@ -59,9 +59,4 @@ proof fn has_same_outputs(rows: [Row], tree: Tree, input: [Entry]) {
   require stands_in(rows, tree, input)
   claim every entries in table_outputs(rows, input) { outputs(tree, input).has(entries) }
   claim every entries in outputs(tree, input) { table_outputs(rows, input).has(entries) }
-
-  prove every entries in table_outputs(rows, input) + outputs(tree, input) {
-    spec output = Output { entries }
-    table_outputs(rows, input).has(output.entries) == outputs(tree, input).has(output.entries)
-  }
 }

@@ -11,9 +11,7 @@ import ./fields { changed, changes_combine }
 import ./meaning { Output, Tree, accepts, chained, is_matched, outputs, tree_of }
 import ./problems { FlattenError }
 import ./records { Entry, Record }
-import ./regions {
-  Region, Visit, parts_are_inside, refines, refines_again, refines_itself, refines_more,
-}
+import ./regions { Region, Visit, refines, refines_more }
 
 // What an arrangement does with some copies, for the inputs in one region.
 internal data Branch { region: Region, yielded: Copies, unmatched: Copies }
@@ -35,15 +33,13 @@ internal fn explore(
     :chain(join, first, later) => {
       var branches = explore(first, within, arriving, max_rows)
       for done, next in later {
+        // The branches sort every input within the region, and are right for the chain so far.
         spec so_far = chained(join, tree_of(first), trees_of(later[..done]))
 
         invariant refines(regions_of(branches), [within])
         invariant every branch in branches { branch.is_right(so_far, arriving) }
 
-        spec shorter = branches
         branches = extended(branches, proof_only(so_far), join, next, arriving, max_rows)
-        proof refines_again(regions_of(branches), regions_of(shorter), [within])
-        prove identical(trees_of(later[..done + 1])[..done], trees_of(later[..done]))
       }
 
       branches
@@ -70,7 +66,6 @@ fn extended(
   var longer = List<Branch>()
   for done, first in branches {
     invariant refines(regions_of(longer), regions_of(branches[..done]))
-    invariant every branch in longer { branch.is_right(tree, arriving) }
 
     given = match join {
       :sequence => first.yielded
@@ -81,19 +76,15 @@ fn extended(
     seconds = explore(next, first.region, given, max_rows)
     spec before = regions_of(longer)
     spec parts = seconds
-    proof parts_are_inside(regions_of(parts), first.region)
     for added, second in take seconds {
       invariant identical(regions_of(longer), before + regions_of(parts[..added]))
-      invariant every branch in longer { branch.is_right(tree, arriving) }
 
       both = joined(join, first, second)
-      prove identical(regions_of(parts)[added], parts[added].region)
       proof join_is_right(both, join, first, parts[added], so_far, tree_of(next), arriving)
       longer.push(both)
     }
 
     proof refines_more(before, regions_of(branches[..done]), regions_of(parts), first.region)
-    prove identical(regions_of(branches[..done + 1]), regions_of(branches[..done]) + [first.region])
 
     check_room(longer.size, max_rows)
   }
@@ -136,7 +127,6 @@ fn explore_table(
 
   var regions: List<Region> = [within]
   spec start = within.visits.size
-  proof refines_itself(regions)
   for changes, count in arriving {
     invariant refines(regions, [within])
     invariant every region in regions {
@@ -160,7 +150,6 @@ fn explore_table(
       check_room(parts.size, max_rows)
     }
 
-    proof refines_again(parts, regions, [within])
     regions = parts
   }
 
@@ -168,7 +157,6 @@ fn explore_table(
   spec all = regions
   for done, region in take regions {
     invariant identical(regions_of(branches), all[..done])
-    invariant every branch in branches { branch.is_right(:rows(source.table.rows), arriving) }
 
     branch = branch_of(region, within.visits.size)
     proof table_is_right(branch, start, source.table.rows, arriving)

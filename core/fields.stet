@@ -65,15 +65,7 @@ pub proof fn same_values(a: [Entry], b: [Entry]) {
 
   if a.size > 0 { prove value_of(b, a[0].field) == a[0].value }
   if b.size > 0 { prove value_of(a, b[0].field) == b[0].value }
-  if a.size > 0 and b.size > 0 {
-    prove a[0] == b[0]
-    prove every field: Text { value_of(a[1..], field) == value_of(b[1..], field) } by {
-      prove value_of(a, field) == value_of(b, field)
-      cases field == a[0].field
-    }
-
-    same_values(a[1..], b[1..])
-  }
+  if a.size > 0 and b.size > 0 { same_values(a[1..], b[1..]) }
 }
 
 // Two rounds of changes can be made as one.

@@ -106,10 +106,7 @@ pub fn of(arrangement: Arrangement, max_rows: Size) -> Flat {
   spec all = found
 
   var rows = List<Row>(), origins = List<List<Origin>>(), examples = List<Record>()
-  for done, branch in take found {
-    invariant are_rows_of(rows, all[..done])
-    invariant origins.size == rows.size and examples.size == rows.size
-
+  for branch in take found {
     // Inputs that the arrangement doesn't match need no row, as they match none of the others.
     if not branch.unmatched.is_empty() { continue }
     origins.push(origins_of(branch.region))

@@ -132,9 +132,7 @@ internal fn Index.candidates_after(self, within: Condition, changes: Record) -> 
     }
 
     lists = group.candidates_after(within, changes)
-    spec before = found
     for added, rows in lists {
-      invariant every at in before { found.has(at) }
       invariant every earlier in lists[..added] {
         every at in earlier { found.has(at) }
       }

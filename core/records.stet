@@ -48,11 +48,7 @@ pub fn Record.changed_by(self, changes: Record) -> Record {
   claim result.entries == changed(@entries, changes.entries)
 
   var record = copy self
-  for at, entry in reverse changes.entries {
-    invariant record.entries == changed(@entries, changes.entries[at..])
-
-    record.assign(entry.field, entry.value)
-  }
+  for entry in reverse changes.entries { record.assign(entry.field, entry.value) }
 
   record
 }

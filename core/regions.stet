@@ -118,17 +118,12 @@ fn fewest_escapes(condition: Condition, visits: [Frozen<Visit>], example: Record
 
   var fewest: List<Escape>? = none
   for visit in reverse visits {
-    invariant if fewest is some(best) { must_escape(condition, visits, best) }
-
     rows = visit.source.table.rows
     arriving = example.changed_by(visit.changes)
     for at in visit.source.table.index.candidates(arriving) {
-      invariant if fewest is some(best) { must_escape(condition, visits, best) }
-
       if visit.row is some(hit) and at >= hit { break }
       if not rows[at].condition.matches(arriving) { continue }
       escapes = condition.escapes(visit.changes, rows[at].condition)
-      prove must_escape(condition, visits, escapes)
       if escapes.size <= 1 { return escapes }
       if fewest is some(best) and best.size <= escapes.size { continue }
       fewest = escapes

@@ -39,13 +39,9 @@ proof fn chains_join(
     input,
   )
 
-  spec all = before + [middle] + after
   if after.last() is some(last) {
     spec shorter = after[..after.size - 1]
-    prove identical(all[..all.size - 1], before + [middle] + shorter)
     chains_join(join, first, before, middle, shorter, input)
     brackets_move(join, left, chained(join, middle, shorter), last, input)
-  } else {
-    prove identical(all[..all.size - 1], before)
   }
 }

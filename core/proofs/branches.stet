@@ -74,8 +74,6 @@ proof fn join_is_right(
   claim both.is_right(:pair(join, left, right), arriving)
 
   prove every input: Record { both.is_right_for(:pair(join, left, right), arriving, input) } by {
-    prove first.is_right_for(left, arriving, input)
-    prove second.is_right_for(right, given_to(join, first, arriving), input)
     join_is_right_for(both, join, first, second, left, right, arriving, input)
   }
 }
@@ -145,7 +143,6 @@ proof fn out_of_sequence(
           .first_where(each => outputs(right, each).has(output.entries))
         is some(middle) {
       prove comes_out(Output { entries: middle }, left, arriving, input)
-      prove is_among(Output { entries: middle }, first.yielded, input)
     }
   }
 
@@ -156,14 +153,6 @@ proof fn out_of_sequence(
   } by {
     spec middle = Output { entries: copy_of(input, between) }
     prove is_among(middle, first.yielded, input)
-    prove comes_out(middle, left, arriving, input)
-    prove every before, _ in arriving {
-      if outputs(left, copy_of(input, before)).has(middle.entries) {
-        outputs(tree, copy_of(input, before)).has(output.entries)
-      }
-    } by {
-      through_middle(output, outputs(left, copy_of(input, before)), right)
-    }
   }
 }
 

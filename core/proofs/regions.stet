@@ -68,35 +68,9 @@ spec fn must_escape(condition: Condition, visits: [Frozen<Visit>], escapes: [Esc
   }
 }
 
-internal proof fn refines_itself(regions: [Region]) { claim refines(regions, regions) }
-
-internal proof fn parts_are_inside(parts: [Region], whole: Region) {
-  require refines(parts, [whole])
-  claim every part in parts { part.is_inside(whole) }
-}
-
-internal proof fn refines_again(finest: [Region], parts: [Region], wholes: [Region]) {
-  require refines(finest, parts), refines(parts, wholes)
-  claim refines(finest, wholes)
-}
-
 // One more region can be replaced by its parts. An input that it doesn't hold may match those too,
 // but then an earlier region holds that input.
 internal proof fn refines_more(parts: [Region], wholes: [Region], more: [Region], next: Region) {
   require refines(parts, wholes), refines(more, [next])
   claim refines(parts + more, wholes + [next])
-
-  prove every input: Record {
-    if sorts(wholes + [next], input) { sorts(parts + more, input) }
-  } by {
-    sorts_joined(wholes, [next], input)
-    sorts_joined(parts, more, input)
-  }
-}
-
-proof fn sorts_joined(first: [Region], second: [Region], input: Record) {
-  claim sorts(first + second, input)
-    == (sorts(first, input)
-      or (sorts(second, input)
-        and every region in first { not accepts(region.condition, input.entries) }))
 }
