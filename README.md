@@ -81,11 +81,17 @@ have more than `max_rows` rows, with `:name_reused` if two different tables have
 `:too_many_copies` if a count of one input's copies doesn't fit in 64 bits. `source_hits` fails with
 `:wrong_length`, or with `:too_many_hits` if a total doesn't fit in 64 bits.
 
+## Cost
 Flattening takes 1 to 5 seconds and about 1.5 GB for each million flat rows, on tables like those in
-test/large.stet. The row limit doesn't bound the time. Deciding whether any input reaches a row is a
-satisfiability problem, and 2,000 random rows that overlap heavily on 20 fields took half a minute.
-Time also grows with the square of how many tables and distinct copies one input goes through,
-which matters from about 10,000. So give tables from strangers a CPU limit.
+test/large.stet. The row limit only bounds rows, so give tables from strangers a CPU and memory limit.
+
+- Deciding whether any input reaches a row is a satisfiability problem. 2,000 random rows that
+  overlap heavily on 20 fields took half a minute.
+- A row lists every distinct copy, and a chain of tables that each fan out multiplies those.
+- Time grows with the square of how many tables and distinct copies one input goes through, which
+  matters from about 10,000.
+- A chain can be any length, but different kinds of join can't be nested without end: 20,000 levels
+  work, and 100,000 overflow the stack.
 
 ## What's proved
 These hold for every call that returns. core/meaning.stet defines what running the original tables
@@ -107,6 +113,6 @@ The tests compare random arrangements with a plain version of the spec, on every
 - The origins are the rows that the original tables use, and so the translated counts are the ones
   that those tables would keep.
 - Every flat row is hit by its example.
-- `flatten` finishes, doesn't panic, and only fails for the reasons above. A table that fits the limit
-  isn't refused.
-- `Record.of` and `assign` keep the pairs that they're given, and values print as shown here.
+- `flatten` and `source_hits` finish, and only fail for the reasons above. A table that fits the
+  limit isn't refused.
+- The calls that build records and rows keep what they're given, and values print as shown here.
