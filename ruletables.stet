@@ -5,8 +5,9 @@ pub module
 
 import ./core/arrangements
 import ./core/conditions
+import ./core/fields { value_of }
 import ./core/flat
-import ./core/meaning { stands_in, tree_of }
+import ./core/meaning { accepts, stands_in, tree_of }
 import ./core/problems
 import ./core/records
 import ./core/tables
@@ -26,16 +27,38 @@ pub type FlattenError = problems.FlattenError
 pub type HitsError = problems.HitsError
 
 // The condition that every record matches.
-pub fn anything() -> Condition { Condition {} }
+pub fn anything() -> Condition {
+  claim every input: Record { accepts(result, input.entries) }
+
+  Condition {}
+}
 
 // The condition that a field has one of these values.
-pub fn one_of(field: Str, values: [Text]) -> Condition { anything().one_of(field, values) }
+pub fn one_of(field: Str, values: [Text]) -> Condition {
+  claim every input: Record {
+    accepts(result, input.entries)
+      == (value_of(input.entries, field) is some(value) and values.has(value))
+  }
+
+  anything().one_of(field, values)
+}
 
 // The condition that a field has none of these values, or is absent.
-pub fn none_of(field: Str, values: [Text]) -> Condition { anything().none_of(field, values) }
+pub fn none_of(field: Str, values: [Text]) -> Condition {
+  claim every input: Record {
+    accepts(result, input.entries)
+      != (value_of(input.entries, field) is some(value) and values.has(value))
+  }
+
+  anything().none_of(field, values)
+}
 
 // Makes an arrangement of just one table, to combine by `then`, `beside` and `or_else`.
-pub fn rule_table(name: Str, take rows: List<Row>) -> Arrangement { arrangements.of(name, rows) }
+pub fn rule_table(name: Str, take rows: List<Row>) -> Arrangement {
+  claim identical(tree_of(result), :rows(old rows))
+
+  arrangements.of(name, rows)
+}
 
 // Returns one table that gives every input the same set of outputs as the arrangement does. It
 // fails if that table would have more than `max_rows` rows, however large its parts would be alone.

@@ -2,7 +2,7 @@
 
 part rows
 
-import ./fields { changed, value_of }
+import ./fields { changed, is_made_of, value_of }
 import ./meaning { accepts, allows }
 import ./records { Record }
 

@@ -18,6 +18,16 @@ pub spec fn value_of(fields: [Entry], field: Text) -> Text? {
   if first.field == field { first.value } else { value_of(fields[1..], field) }
 }
 
+// The fields are just those that the pairs name, and each has the last value that it's given.
+pub spec fn is_made_of(fields: [Entry], pairs: [(Text, Text)]) -> Bool {
+  every field: Text { value_of(fields, field) == last_value(pairs, field) }
+}
+
+spec fn last_value(pairs: [(Text, Text)], field: Text) -> Text? {
+  (name, value) = pairs.last() else return none
+  if name == field { value } else { last_value(pairs[..pairs.size - 1], field) }
+}
+
 // The fields after some assignments. The claims say all that there is to know about it.
 pub spec fn changed(fields: [Entry], changes: [Entry]) -> [Entry] {
   opaque

@@ -1,6 +1,6 @@
 // Records, which are what tables read and yield.
 
-import ./fields { assigned, assigned_at, changed, is_sorted, value_of }
+import ./fields { assigned, assigned_at, changed, is_made_of, is_sorted, value_of }
 
 // Some named fields, each with a value. A record also serves as a list of assignments.
 //
@@ -14,10 +14,17 @@ Record is Equal
 
 // If a field is given twice, its last value is kept.
 pub fn Record.of(pairs: [(Text, Text)]) -> Record {
+  claim is_made_of(result.entries, pairs)
   claim if pairs.is_empty() { result.entries.is_empty() }
 
   var record = Record {}
-  for (field, value) in pairs { record.assign(field, value) }
+  for done, (field, value) in pairs {
+    invariant is_made_of(record.entries, pairs[..done])
+    invariant done > 0 or record.entries.is_empty()
+
+    record.assign(field, value)
+  }
+
   record
 }
 

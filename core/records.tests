@@ -16,3 +16,11 @@ test "the order in which fields were assigned doesn't matter" (values: Map<Text,
   for entry in values.entry_list().reversed() { backward.assign(entry.key, entry.value) }
   expect forward == backward
 }
+
+test "a record has the last value that its pairs give each field" (picks: List<(u8, Text)>) {
+  pairs = picks.map(((field, value)) => ("f{field % 4}", value))
+  var last = Map<Text, Text>()
+  for (field, value) in pairs { last[field] = value }
+  expect Record.of(pairs).entries
+    == last.keys().sorted().map(field => Entry { field, value: last[field] })
+}
