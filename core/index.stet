@@ -7,7 +7,7 @@ import ./records { Entry, Record }
 
 // A test that lists more values than this isn't indexed. Flat rows share such sets, and an index
 // would repeat them for every row.
-const max_indexed_values = 32
+pub const max_indexed_values = 32
 
 internal type Index { groups: List<Group> }
 

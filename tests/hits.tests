@@ -34,8 +34,19 @@ test "a total never wraps around" {
 
 test "translated counts are the ones that the original tables keep" (seed: u32) {
   var rng = random.new(seed)
+  original = model.drawn(edit rng, "t", 1 + rng.below(8))
+  expect_same_counts(edit rng, original)
+}
+
+test "a table that feeds itself adds up the counts of both its uses" (seed: u32) {
+  var rng = random.new(seed)
   once = model.drawn(edit rng, "t", 1 + rng.below(2))
   original = model.Model.pair(:then, once, :pair(:beside, model.drawn(edit rng, "u", 1), once))
+  expect_same_counts(edit rng, original)
+}
+
+// Sends the same random traffic through the original tables and the flat one.
+fn expect_same_counts(edit rng: random.Rng, original: model.Model) {
   flat = flatten(model.built(original), roomy)
 
   var flat_hits = List.filled(flat.table.rows.size, u64(0)), expected = List<(Text, Int)>()

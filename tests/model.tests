@@ -8,8 +8,12 @@ import ruletables { Arrangement, Record, anything, rule_table }
 const field_names: List<Text> = ["a", "b", "c"]
 const value_names: List<Text> = ["0", "1", "2"]
 
-// A row limit that no drawn arrangement can pass, since there are only 64 kinds of input.
-pub const roomy = 64
+// These are listed all together or not at all, so they're only one more kind of value. With none to
+// three of the others, they make sets on both sides of the size at which the index leaves one out.
+const bulk_values: List<Text> = List.filled_by(31, n => "bulk {n}")
+
+// A row limit that no drawn arrangement can pass, since there are only 125 kinds of input.
+pub const roomy = 125
 
 // A value for each field, or none where it's absent or isn't assigned.
 pub type Fields = List<Text?>
@@ -61,6 +65,18 @@ pub fn run(model: Model, input: Fields) -> Run {
   }
 }
 
+// The rows that are hit if each table takes all the copies that reach it before the next takes any.
+pub fn hits_in_turn(model: Model, inputs: [Fields]) -> List<(Text, Int)> {
+  :pair(op, left, right) = model else return inputs.flat_map(input => run(model, input).hits())
+  given: List<Fields> = match op {
+    :then => inputs.flat_map(input => run(left, input).outputs)
+    :beside => inputs
+    :or_else => inputs.filter(input => not run(left, input).matched)
+  }
+
+  hits_in_turn(left, inputs) + hits_in_turn(right, given)
+}
+
 fn passes(check: Check, input: Fields) -> Bool {
   is_listed = check.values.any(value => input[check.field] == value)
   is_listed != check.is_negated
@@ -68,37 +84,70 @@ fn passes(check: Check, input: Fields) -> Bool {
 
 // Every kind of input. An unlisted value is tested as an absent one is, and the two take turns.
 pub fn all_inputs() -> List<Fields> {
-  List.filled_by(64, n => List.filled_by(3, at => {
-    match (n >> (2 * at)) & 3 {
+  List.filled_by(roomy, n => List.filled_by(3, at => {
+    kind = n / [1, 5, 25][at] % 5
+    match kind {
       3 => if n % 3 == 0 { some("other") } else { none }
-      else => some(value_names[(n >> (2 * at)) & 3])
+      4 => some(bulk_values[n % bulk_values.size])
+      else => some(value_names[kind])
     }
   }))
 }
 
-// Draws an arrangement of this many tables, whose names all begin with `name`.
+// Draws an arrangement of this many tables, whose names all begin with `name`. Any table or larger
+// part of it may be used again further on.
 pub fn drawn(edit rng: random.Rng, name: Str, tables: Int) -> Model {
-  if tables <= 1 {
-    return :rules(name, List.filled_by(rng.below(6), _ => drawn_rule(edit rng)))
+  var earlier = List<Model>()
+  drawn_part(edit rng, edit earlier, name, tables)
+}
+
+fn drawn_part(edit rng: random.Rng, edit earlier: List<Model>, name: Str, tables: Int) -> Model {
+  fitting = earlier.filter(model => names_in(model).size == tables)
+  if rng.below(4) == 0 and rng.choice(fitting) is some(again) { return again }
+
+  model: Model = if tables <= 1 {
+    :rules(name, List.filled_by(rng.below(6), _ => drawn_rule(edit rng)))
+  } else {
+    on_left = 1 + rng.below(tables - 1)
+    left = drawn_part(edit rng, edit earlier, "{name}l", on_left)
+    right = drawn_part(edit rng, edit earlier, "{name}r", tables - on_left)
+    :pair(Op.all[rng.below(3)], left, right)
   }
 
-  on_left = 1 + rng.below(tables - 1)
-  op = Op.all[rng.below(3)]
-  :pair(op, drawn(edit rng, "{name}l", on_left), drawn(edit rng, "{name}r", tables - on_left))
+  earlier.push(model)
+  model
+}
+
+// A table's name for each place where one is used.
+pub fn names_in(model: Model) -> List<Text> {
+  match model {
+    :rules(name, _) => [name]
+    :pair(_, left, right) => names_in(left) + names_in(right)
+  }
 }
 
 fn drawn_rule(edit rng: random.Rng) -> Rule {
   checks = List.filled_by(rng.below(4), _ => Check {
     field: rng.below(3),
-    values: value_names.filter(_ => rng.below(2) == 0),
+    values: drawn_values(edit rng),
     is_negated: rng.below(2) == 0,
   })
 
   copies = List.filled_by([0, 1, 1, 1, 2, 3][rng.below(6)], _ => {
-    List.filled_by(3, _ => if rng.below(4) == 0 { some(value_names[rng.below(3)]) } else { none })
+    List.filled_by(3, _ => if rng.below(4) == 0 { some(drawn_value(edit rng)) } else { none })
   })
 
   Rule { checks, copies }
+}
+
+fn drawn_values(edit rng: random.Rng) -> List<Text> {
+  few = value_names.filter(_ => rng.below(2) == 0)
+  if rng.below(3) == 0 { few + bulk_values } else { few }
+}
+
+fn drawn_value(edit rng: random.Rng) -> Text {
+  kind = rng.below(4)
+  if kind == 3 { bulk_values[rng.below(bulk_values.size)] } else { value_names[kind] }
 }
 
 pub fn built(model: Model) -> Arrangement {

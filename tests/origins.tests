@@ -54,3 +54,14 @@ test "a row's origins are the rows that the original tables use" (seed: u32) {
     expect named.sorted() == model.run(original, input).hits().sorted()
   }
 }
+
+test "a row's origins name each source row once, in the order that it's first hit" (seed: u32) {
+  var rng = random.new(seed)
+  original = model.drawn(edit rng, "t", 1 + rng.below(8))
+  flat = flatten(model.built(original), roomy)
+  for input in model.all_inputs() {
+    at = flat.table.first_match(model.record_of(input)) else continue
+    expect flat.origins[at].map(origin => (origin.table, Int(origin.row)))
+      == Set.of(model.hits_in_turn(original, [input])).keys()
+  }
+}

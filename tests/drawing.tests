@@ -1,0 +1,38 @@
+// The other tests are only as good as the arrangements that are drawn for them.
+
+import random
+import ruletables { flatten }
+import /core/index { max_indexed_values }
+import ./model { Model, Op, roomy }
+
+fn samples() -> List<Model> {
+  var rng = random.new(1)
+  List.filled_by(60, _ => model.drawn(edit rng, "t", 1 + rng.below(8)))
+}
+
+// The joins that have the same table on both sides.
+fn joins_with_reuse(original: Model) -> List<Op> {
+  :pair(op, left, right) = original else return []
+  inner = joins_with_reuse(left) + joins_with_reuse(right)
+  is_reused = model.names_in(left).any(name => model.names_in(right).has(name))
+  if is_reused { inner + [op] } else { inner }
+}
+
+test "tables are used again across every kind of join" {
+  expect Set.of(samples().flat_map(joins_with_reuse)) == Set.of(Op.all)
+}
+
+test "some sets are just small enough for the index, and some are just too large" {
+  var sizes = Set<Int>()
+  for original in samples() {
+    for _, source in flatten(model.built(original), roomy).sources {
+      for row in source.table.rows {
+        for _, test in row.condition.tests {
+          if test is :one_of(values) { sizes.add(values.size) }
+        }
+      }
+    }
+  }
+
+  expect sizes.has(max_indexed_values) and sizes.has(max_indexed_values + 1)
+}
