@@ -140,14 +140,31 @@ internal fn Condition.example(self) -> Record? {
     every input: Record { not accepts(self, input.entries) }
   }
 
+  claim if result is some(example) { accepts(self, example.entries) }
+
   var example = Record.of([])
   for field, test in @tests {
+    invariant every name, own in @tests {
+      if _rest.has(name) {
+        value_of(example.entries, name) is none
+      } else {
+        allows(own, value_of(example.entries, name))
+      }
+    }
+
     :one_of(values) = test else continue
     if values.is_empty() { return none }
     example.assign(field, values.key_at(0))
   }
 
   example
+}
+
+// Whatever matches this condition matches `whole` too.
+internal spec fn Condition.is_inside(self, whole: Condition) -> Bool {
+  every input: Record {
+    not accepts(self, input.entries) or accepts(whole, input.entries)
+  }
 }
 
 // A test of a later condition, which an input could fail.
@@ -197,9 +214,12 @@ internal fn Condition.escaping(take self, escapes: [Escape]) -> List<Condition> 
     }
   }
 
+  claim every part in result { part.is_inside(old self) }
+
   last = escapes.last() else return []
   var parts = List<Condition>(), passing = self
   for at, escape in escapes[..escapes.size - 1] {
+    invariant passing.is_inside(old self) and every part in parts { part.is_inside(old self) }
     invariant every input: Record {
       if accepts(old self, input.entries) {
         (any part in parts { accepts(part, input.entries) })

@@ -13,7 +13,7 @@ import ./meaning {
 }
 import ./problems { FlattenError, HitsError }
 import ./records { Entry, Record }
-import ./regions { Region, sorts }
+import ./regions { Region, are_in_order, sorts }
 import ./tables { Table }
 
 // A source row, counted from 0, and how many copies of one input hit it.
@@ -32,6 +32,9 @@ pub type Flat {
   pub readonly sources: Map<Text, Frozen<Source>>,
 }
   claim @origins.size == @table.rows.size and @examples.size == @table.rows.size
+
+  // No row is out of reach: each is the first that its example matches.
+  claim every at, example in @examples { first_row(@table.rows, example.entries) == at }
 
 // A source row's share of the flat rows' hits.
 pub spec fn total_hits(origins: [List<Origin>], hits: [u64], name: Text, row: Int) -> Int {
@@ -102,11 +105,15 @@ pub fn of(arrangement: Arrangement, max_rows: Size) -> Flat {
   add_sources(edit sources, arrangement)
 
   start: Copies = Map.of_pairs([(Record.of([]), 1)])
-  found = explore(arrangement, Region {}, start, max_rows)
+  everything = Region.everything()
+  found = explore(arrangement, everything, start, max_rows)
   spec all = found
 
   var rows = List<Row>(), origins = List<List<Origin>>(), examples = List<Record>()
-  for branch in take found {
+  for done, branch in take found {
+    invariant are_rows_of(rows, matched_of(all[..done]))
+    invariant examples == matched_of(all[..done]).map(each => each.region.example)
+
     // Inputs that the arrangement doesn't match need no row, as they match none of the others.
     if not branch.unmatched.is_empty() { continue }
     origins.push(origins_of(branch.region))
@@ -116,9 +123,20 @@ pub fn of(arrangement: Arrangement, max_rows: Size) -> Flat {
 
   if rows.size > max_rows { fail FlattenError.too_many_rows(max_rows) }
 
+  spec matched = matched_of(all)
+  proof matched_stay_in_order(all)
+  prove every input: Record { is_placed(input, rows, matched, tree_of(arrangement)) } by {
+    prove sorts([everything], input)
+    rows_place(rows, all, tree_of(arrangement), start, input)
+  }
+
   prove every input: Record { stands_in(rows, tree_of(arrangement), input.entries) } by {
-    prove sorts([Region {}], input)
-    rows_stand_in(rows, all, tree_of(arrangement), start, input)
+    rows_stand_in(rows, matched, tree_of(arrangement), start, input)
+  }
+
+  prove every at, example in examples { first_row(rows, example.entries) == at } by {
+    prove matched[at].region.holds(example)
+    prove is_placed(example, rows, matched, tree_of(arrangement))
   }
 
   Flat { table: Table(rows), origins, examples, sources }

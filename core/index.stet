@@ -109,7 +109,7 @@ fn Group.candidates(self, record: Record) -> [Size] {
 
 // The same, for all the records that come of making `changes` to an input that matches `within`.
 internal fn Index.candidates_after(self, within: Condition, changes: Record) -> List<Size> {
-  claim result.is_sorted()
+  claim result.is_sorted() and result.all_distinct(at => at)
   claim every input: Record {
     every at: Size {
       if accepts(within, input.entries) and @offers(at, changed(input.entries, changes.entries)) {

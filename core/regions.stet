@@ -13,10 +13,19 @@ internal data Visit { source: Frozen<Source>, changes: Record, count: u64, row: 
 
 // The inputs that make all of these visits, of which `example` is one. They all match `condition`.
 // So may other inputs, but those belong to regions that are listed earlier.
-internal data Region {
-  condition: Condition = Condition {},
-  visits: List<Frozen<Visit>> = [],
-  example: Record = Record.of([]),
+internal type Region {
+  internal readonly condition: Condition,
+  internal readonly visits: List<Frozen<Visit>>,
+  internal readonly example: Record,
+}
+  claim @holds(@example)
+  claim are_implied(@visits, @condition)
+
+// The region of all inputs, before they've come to any table.
+internal fn Region.everything() -> Region {
+  claim result.visits.is_empty() and result.condition.tests.is_empty()
+
+  Region { condition: Condition {}, visits: [], example: Record.of([]) }
 }
 
 // Divides a region by the row that some copies hit, and leaves out the parts that have no inputs.
@@ -43,6 +52,16 @@ internal fn Region.divided(
   }
 
   for done, at in candidates {
+    invariant are_in_order(parts)
+    invariant every input: Record {
+      every part in parts {
+        if accepts(part.condition, input.entries) {
+          first_row(source.table.rows, changed(input.entries, changes.entries)) is some(hit)
+            and candidates[..done].has(hit)
+        }
+      }
+    }
+
     invariant every part in parts { part.is_step_from(self, source, changes) }
     invariant every input: Record {
       if @holds(input) {
@@ -68,6 +87,11 @@ internal fn Region.divided(
 // Returns the part of a region that makes one more visit, or none if no input does.
 fn Region.part(self, take condition: Condition, take visit: Visit, example_hit: Size?) -> Region? {
   spec with_visit = @visits + [Frozen.of(old visit)]
+  proved require condition.is_inside(@condition) and visit.is_implied_by(condition)
+  proved require if visit.row == example_hit {
+    accepts(condition, @example.entries) and visit.is_made_by(@example)
+  }
+
   claim if result is some(part) {
     identical(part.condition, old condition) and identical(part.visits, with_visit)
   }
@@ -89,6 +113,11 @@ fn Region.part(self, take condition: Condition, take visit: Visit, example_hit: 
 // It tries one input. If a row takes that, it goes on with the inputs that escape the row. This is
 // a satisfiability problem, so tables that are built to be hard can take exponential time.
 fn find_example(condition: Condition, visits: [Frozen<Visit>]) -> Record? {
+  proved require are_implied(visits, condition)
+  claim if result is some(input) {
+    accepts(condition, input.entries) and makes_all(visits, input)
+  }
+
   claim if result is none {
     every input: Record {
       not (accepts(condition, input.entries) and makes_all(visits, input))
@@ -97,6 +126,7 @@ fn find_example(condition: Condition, visits: [Frozen<Visit>]) -> Record? {
 
   var pending: List<Condition> = [condition]
   while pending.pop() is some(rest) {
+    invariant every part in pending { part.is_inside(condition) }
     invariant every input: Record {
       if accepts(condition, input.entries) and makes_all(visits, input) {
         any part in pending { accepts(part, input.entries) }
@@ -115,12 +145,27 @@ fn find_example(condition: Condition, visits: [Frozen<Visit>]) -> Record? {
 // fewest, so that the search branches as little as it can. It's none if there's no such row.
 fn fewest_escapes(condition: Condition, visits: [Frozen<Visit>], example: Record) -> List<Escape>? {
   claim if result is some(escapes) { must_escape(condition, visits, escapes) }
+  claim if result is none {
+    every visit in visits { visit.is_open_to(example) }
+  }
 
   var fewest: List<Escape>? = none
-  for visit in reverse visits {
+  for done, visit in reverse visits {
+    invariant if fewest is some(escapes) { must_escape(condition, visits, escapes) }
+    invariant fewest is not none or every later in visits[done..] { later.is_open_to(example) }
+
     rows = visit.source.table.rows
     arriving = example.changed_by(visit.changes)
-    for at in visit.source.table.index.candidates(arriving) {
+    candidates = visit.source.table.index.candidates(arriving)
+    proof visit.source.table.index.offers_matches(rows, arriving.entries)
+    for tried, at in candidates {
+      invariant if fewest is some(escapes) { must_escape(condition, visits, escapes) }
+      invariant fewest is not none
+        or every later in visits[done + 1..] { later.is_open_to(example) }
+      invariant fewest is not none or every earlier in candidates[..tried] {
+        earlier < rows.size and not accepts(rows[earlier].condition, arriving.entries)
+      }
+
       if visit.row is some(hit) and at >= hit { break }
       if not rows[at].condition.matches(arriving) { continue }
       escapes = condition.escapes(visit.changes, rows[at].condition)

@@ -2,75 +2,93 @@
 
 part of flat
 
-spec fn is_row_of(row: Row, branch: Branch) -> Bool {
-  identical(row.condition, branch.region.condition) and row.copies == branch.yielded.keys()
+// The copies that an arrangement is first given: just one, with no assignments.
+spec fn is_start(copies: Copies) -> Bool {
+  copies.entry_list() is [only] and only.key.entries.is_empty() and only.value == 1
 }
 
-// There's a row for each branch whose inputs are matched, in the same order.
-spec fn are_rows_of(rows: [Row], found: [Branch]) -> Bool {
-  last = found.last() else return rows.is_empty()
-  earlier = found[..found.size - 1]
-  if not last.unmatched.is_empty() { return are_rows_of(rows, earlier) }
-  rows.last() is some(row) and is_row_of(row, last) and are_rows_of(rows[..rows.size - 1], earlier)
+spec fn matched_of(found: [Branch]) -> List<Branch> {
+  found.filter(branch => branch.unmatched.is_empty())
 }
 
-proof fn rows_stand_in(rows: [Row], found: [Branch], tree: Tree, start: Copies, input: Record) {
-  require are_rows_of(rows, found), sorts(regions_of(found), input)
+spec fn are_rows_of(rows: [Row], matched: [Branch]) -> Bool {
+  rows.size == matched.size and every at, row in rows {
+    identical(row.condition, matched[at].region.condition)
+      and row.copies == matched[at].yielded.keys()
+  }
+}
+
+// An input hits the row of the branch that holds it, and has one just if the tree matches it.
+spec fn is_placed(input: Record, rows: [Row], matched: [Branch], tree: Tree) -> Bool {
+  (first_row(rows, input.entries) is not none) == is_matched(tree, input.entries)
+    and every at, branch in matched {
+      (first_row(rows, input.entries) == at) == branch.region.holds(input)
+    }
+}
+
+proof fn matched_stay_in_order(found: [Branch]) {
+  require are_in_order(regions_of(found))
+  claim are_in_order(regions_of(matched_of(found)))
+
+  if found.last() is some(last) {
+    spec earlier = found[..found.size - 1]
+    matched_stay_in_order(earlier)
+    prove every branch in earlier { last.region.avoids(branch.region.condition) }
+    prove every branch in matched_of(earlier) { last.region.avoids(branch.region.condition) }
+    prove identical(matched_of(found), matched_of(earlier) + matched_of([last]))
+  }
+}
+
+proof fn rows_place(rows: [Row], found: [Branch], tree: Tree, start: Copies, input: Record) {
+  spec matched = matched_of(found)
+
+  require are_rows_of(rows, matched), are_in_order(regions_of(matched))
+  require sorts(regions_of(found), input), is_start(start)
   require every branch in found { branch.is_right(tree, start) }
-  require any changes, _ in start { changes.entries.is_empty() }
-  require every changes, _ in start { changes.entries.is_empty() }
-  claim stands_in(rows, tree, input.entries)
+
+  claim is_placed(input, rows, matched, tree)
 
   prove every changes, _ in start { copy_of(input, changes) == input.entries }
+  prove start.has(start.entry_list()[0].key)
   prove every branch in found { branch.is_right_for(tree, start, input) }
+  prove every branch in matched {
+    if accepts(branch.region.condition, input.entries) { is_matched(tree, input.entries) }
+  }
 
-  if found.find_where(branch => accepts(branch.region.condition, input.entries)) is some(at) {
-    spec branch = found[at]
-    prove branch.region.holds(input)
-    if branch.unmatched.is_empty() {
-      first_row_is_of(rows, found, at, input.entries)
-      prove is_matched(tree, input.entries)
-      prove every output: Output {
-        table_outputs(rows, input.entries).has(output.entries)
-          == outputs(tree, input.entries).has(output.entries)
-      } by {
-        prove is_among(output, branch.yielded, input)
-          == table_outputs(rows, input.entries).has(output.entries)
-        prove comes_out(output, tree, start, input)
-          == outputs(tree, input.entries).has(output.entries)
-      }
+  prove every at, branch in matched {
+    if branch.region.holds(input) { first_row(rows, input.entries) == at }
+  }
+
+  if found.first_where(branch => branch.region.holds(input)) is some(own) {
+    if own.unmatched.is_empty() {
+      prove any branch in matched { branch.region.holds(input) }
     } else {
       prove not is_matched(tree, input.entries)
-      unmatched_yields_nothing(tree, input.entries)
-      no_row_matches(rows, found, input.entries)
     }
   }
 }
 
-proof fn no_row_matches(rows: [Row], found: [Branch], input: [Entry]) {
-  require are_rows_of(rows, found)
-  require every branch in found {
-    not (branch.unmatched.is_empty() and accepts(branch.region.condition, input))
-  }
+proof fn rows_stand_in(rows: [Row], matched: [Branch], tree: Tree, start: Copies, input: Record) {
+  require are_rows_of(rows, matched), is_placed(input, rows, matched, tree), is_start(start)
+  require every branch in matched { branch.is_right(tree, start) }
+  claim stands_in(rows, tree, input.entries)
 
-  claim every row in rows { not accepts(row.condition, input) }
-}
+  prove every changes, _ in start { copy_of(input, changes) == input.entries }
+  prove start.has(start.entry_list()[0].key)
 
-proof fn first_row_is_of(rows: [Row], found: [Branch], at: Int, input: [Entry]) {
-  require are_rows_of(rows, found), 0 <= at < found.size
-  require found[at].unmatched.is_empty(), accepts(found[at].region.condition, input)
-  require every earlier in 0..at { not accepts(found[earlier].region.condition, input) }
-  claim first_row(rows, input) is some(hit) and is_row_of(rows[hit], found[at])
-
-  spec shorter = if found[found.size - 1].unmatched.is_empty() {
-    rows[..rows.size - 1]
+  if first_row(rows, input.entries) is some(at) {
+    spec branch = matched[at]
+    prove branch.region.holds(input) and branch.is_right_for(tree, start, input)
+    prove every output: Output {
+      table_outputs(rows, input.entries).has(output.entries)
+        == outputs(tree, input.entries).has(output.entries)
+    } by {
+      prove is_among(output, branch.yielded, input)
+        == table_outputs(rows, input.entries).has(output.entries)
+      prove comes_out(output, tree, start, input)
+        == outputs(tree, input.entries).has(output.entries)
+    }
   } else {
-    rows
-  }
-
-  if at == found.size - 1 {
-    no_row_matches(shorter, found[..at], input)
-  } else {
-    first_row_is_of(shorter, found[..found.size - 1], at, input)
+    unmatched_yields_nothing(tree, input.entries)
   }
 }

@@ -25,6 +25,17 @@ internal spec fn Visit.is_implied_by(self, condition: Condition) -> Bool {
   }
 }
 
+spec fn are_implied(visits: [Frozen<Visit>], condition: Condition) -> Bool {
+  opaque
+  every visit in visits { visit.is_implied_by(condition) }
+}
+
+// No row before the visit's own takes this input.
+spec fn Visit.is_open_to(self, input: Record) -> Bool {
+  first_row(@source.table.rows, changed(input.entries, @changes.entries)) is not some(at)
+    or (@row is some(own) and own <= at)
+}
+
 // This is a part of `whole` that has made one more visit, with these copies to this table.
 internal spec fn Region.is_step_from(self, whole: Region, source: Source, changes: Record) -> Bool {
   @visits.size == whole.visits.size + 1
@@ -50,12 +61,24 @@ internal spec fn sorts(regions: [Region], input: Record) -> Bool {
   }
 }
 
+// No region's inputs match the condition of an earlier one.
+internal spec fn are_in_order(regions: [Region]) -> Bool {
+  every at in 0..regions.size {
+    every earlier in 0..at { regions[at].avoids(regions[earlier].condition) }
+  }
+}
+
+internal spec fn Region.avoids(self, condition: Condition) -> Bool {
+  every input: Record { not (@holds(input) and accepts(condition, input.entries)) }
+}
+
 // `parts` can be used in place of `wholes`, to sort inputs more finely.
 internal spec fn refines(parts: [Region], wholes: [Region]) -> Bool {
   opaque
   (every part in parts {
     any whole in wholes { part.is_inside(whole) }
   })
+    and (not are_in_order(wholes) or are_in_order(parts))
     and every input: Record {
       if sorts(wholes, input) { sorts(parts, input) }
     }
