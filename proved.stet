@@ -1,6 +1,8 @@
 // Laws about several calls of the package.
 
-import ./core/meaning { Output, Tree, first_row, outputs, stands_in, table_outputs, tree_of }
+import ./core/meaning {
+  Output, Tree, first_row, is_matched, outputs, stands_in, table_outputs, tree_of,
+}
 import ./ruletables { Arrangement, Entry, Record, Row, Table, flatten, rule_table }
 
 // However a chain is grouped, it's the very same value. So nothing that's done with it can differ:
@@ -40,7 +42,12 @@ pub fn dropped_stays_dropped(
   proved require first_row(mine.rows, input.entries) is some(at) and mine.rows[at].copies.is_empty()
   claim if succeeds { result }
 
-  run_flat(rule_table("mine", mine.rows).then(next).or_else(fallback), max_rows, input).is_empty()
+  followed = rule_table("mine", mine.rows).then(next)
+  prove is_matched(tree_of(followed), input.entries)
+  prove outputs(tree_of(followed), input.entries).is_empty()
+  backed = followed.or_else(fallback)
+  prove outputs(tree_of(backed), input.entries).is_empty()
+  run_flat(backed, max_rows, input).is_empty()
 }
 
 // Another team's tables can't take away any of my outputs by running beside mine.

@@ -55,7 +55,7 @@ pub fn none_of(field: Str, values: [Text]) -> Condition {
 
 // Makes an arrangement of just one table, to combine by `then`, `beside` and `or_else`.
 pub fn rule_table(name: Str, take rows: List<Row>) -> Arrangement {
-  claim identical(tree_of(result), :rows(old rows))
+  claim identical(tree_of(result), :table(name, old rows))
 
   arrangements.of(name, rows)
 }

@@ -3,7 +3,7 @@
 part proofs/arrangements
 
 import ./conditions { Row }
-import ./meaning { Tree, behave_alike, chained, outputs, tree_of }
+import ./meaning { Counter, Tree, behave_alike, chained, counted, is_matched, outputs, tree_of }
 import ./records { Entry, Record }
 import ./tables { Table }
 
@@ -16,7 +16,7 @@ pub type Join = sequence | side_by_side | fallback
 pub type Arrangement = single(Frozen<Source>) | chain(Join, Frozen<Arrangement>, List<Arrangement>)
 
 pub fn of(name: Str, take rows: List<Row>) -> Arrangement {
-  claim identical(tree_of(result), :rows(old rows))
+  claim identical(tree_of(result), :table(name, old rows))
 
   :single(Frozen.of(Source { name, table: Table(rows) }))
 }

@@ -122,26 +122,25 @@ fn explore_table(
 ) -> List<Branch> {
   claim if succeeds { refines(regions_of(result), [within]) }
   claim if succeeds {
-    every branch in result { branch.is_right(:rows(source.table.rows), arriving) }
+    every branch in result {
+      branch.is_right(:table(source.name, source.table.rows), arriving)
+    }
   }
 
   var regions: List<Region> = [within]
-  spec start = within.visits.size
-  for changes, count in arriving {
+  for turn in 0..arriving.size {
     invariant refines(regions, [within])
     invariant every region in regions {
-      has_only_visited(region, start, source.table.rows, arriving)
+      has_visited(region, within, source, arriving.entry_list()[..turn])
     }
 
-    invariant every region in regions {
-      every key, _ in arriving { _rest.has(key) or has_visited_with(region, start, key) }
-    }
-
+    changes = arriving.key_at(turn)
+    count = arriving.value_at(turn)
     var parts = List<Region>()
     for done, region in regions {
       invariant refines(parts, regions[..done])
       invariant every part in parts {
-        any whole in regions { part.is_step_from(whole, source, changes) }
+        any whole in regions { part.is_step_from(whole, source, changes, count) }
       }
 
       more = region.divided(source, changes, count)
@@ -159,7 +158,7 @@ fn explore_table(
     invariant identical(regions_of(branches), all[..done])
 
     branch = branch_of(region, within.visits.size)
-    proof table_is_right(branch, start, source.table.rows, arriving)
+    proof table_is_right(branch, within, source, arriving)
     branches.push(branch)
   }
 

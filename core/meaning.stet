@@ -26,12 +26,12 @@ pub spec fn table_outputs(rows: [Row], input: [Entry]) -> List<List<Entry>> {
   rows[at].copies.map(changes => changed(input, changes.entries))
 }
 
-// Some tables, joined two at a time.
-pub spec type Tree = rows(List<Row>) | pair(Join, Tree, Tree)
+// Some named tables, joined two at a time.
+pub spec type Tree = table(Text, List<Row>) | pair(Join, Tree, Tree)
 
 pub spec fn is_matched(tree: Tree, input: [Entry]) -> Bool {
   match tree {
-    :rows(rows) => first_row(rows, input) is not none
+    :table(_, rows) => first_row(rows, input) is not none
     :pair(:sequence, left, _) => is_matched(left, input)
     :pair(:side_by_side | :fallback, left, right) =>
       is_matched(left, input) or is_matched(right, input)
@@ -41,7 +41,7 @@ pub spec fn is_matched(tree: Tree, input: [Entry]) -> Bool {
 // Runs the original tables on one input.
 pub spec fn outputs(tree: Tree, input: [Entry]) -> List<List<Entry>> {
   match tree {
-    :rows(rows) => table_outputs(rows, input)
+    :table(_, rows) => table_outputs(rows, input)
     :pair(:sequence, left, right) => outputs(left, input).flat_map(each => outputs(right, each))
     :pair(:side_by_side, left, right) => outputs(left, input) + outputs(right, input)
     :pair(:fallback, left, right) => if is_matched(left, input) {
@@ -49,6 +49,33 @@ pub spec fn outputs(tree: Tree, input: [Entry]) -> List<List<Entry>> {
     } else {
       outputs(right, input)
     }
+  }
+}
+
+// What the right side of a join is run on.
+pub spec fn passed_on(join: Join, left: Tree, input: [Entry]) -> List<List<Entry>> {
+  match join {
+    :sequence => outputs(left, input)
+    :side_by_side => [input]
+    :fallback => if is_matched(left, input) { [] } else { [input] }
+  }
+}
+
+// A counter of the hits on one row of a named table, or of all the times that any table is run.
+pub spec type Counter = hits(Text, Int) | lookups
+
+pub spec fn Counter.ticks(self, name: Text, row: Int?) -> Int {
+  if self is :hits(own_name, own_row) and (name != own_name or row != own_row) { 0 } else { 1 }
+}
+
+// What a counter shows after the original tables have run on one input.
+pub spec fn counted(counter: Counter, tree: Tree, input: [Entry]) -> Int {
+  claim result >= 0
+
+  match tree {
+    :table(name, rows) => counter.ticks(name, first_row(rows, input))
+    :pair(join, left, right) => counted(counter, left, input)
+      + passed_on(join, left, input).sum(each => counted(counter, right, each))
   }
 }
 
@@ -63,12 +90,14 @@ pub spec fn stands_in(rows: [Row], tree: Tree, input: [Entry]) -> Bool {
 }
 
 pub spec fn behave_alike(a: Tree, b: Tree, input: [Entry]) -> Bool {
-  outputs(a, input) == outputs(b, input) and is_matched(a, input) == is_matched(b, input)
+  outputs(a, input) == outputs(b, input)
+    and is_matched(a, input) == is_matched(b, input)
+    and every counter: Counter { counted(counter, a, input) == counted(counter, b, input) }
 }
 
 pub spec fn tree_of(arrangement: Arrangement) -> Tree {
   match arrangement {
-    :single(source) => :rows(source.table.rows)
+    :single(source) => :table(source.name, source.table.rows)
     :chain(join, first, later) => chained(join, tree_of(first), later.map(next => tree_of(next)))
   }
 }

@@ -37,7 +37,7 @@ internal fn Region.divided(
   count: u64,
 ) -> List<Region> {
   claim refines(result, [self])
-  claim every part in result { part.is_step_from(self, source, changes) }
+  claim every part in result { part.is_step_from(self, source, changes, count) }
 
   example_hit = source.table.first_match(@example.changed_by(changes))
   var parts = List<Region>()
@@ -62,7 +62,7 @@ internal fn Region.divided(
       }
     }
 
-    invariant every part in parts { part.is_step_from(self, source, changes) }
+    invariant every part in parts { part.is_step_from(self, source, changes, count) }
     invariant every input: Record {
       if @holds(input) {
         if first_row(source.table.rows, changed(input.entries, changes.entries)) is some(hit)

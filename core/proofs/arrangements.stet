@@ -16,6 +16,18 @@ pub proof fn brackets_move(join: Join, a: Tree, b: Tree, c: Tree, input: [Entry]
   claim behave_alike(:pair(join, :pair(join, a, b), c), :pair(join, a, :pair(join, b, c)), input)
 
   sequences_regroup(outputs(a, input), b, c)
+  prove every counter: Counter {
+    counted(counter, :pair(join, :pair(join, a, b), c), input)
+      == counted(counter, :pair(join, a, :pair(join, b, c)), input)
+  } by {
+    counts_regroup(counter, outputs(a, input), b, c)
+  }
+}
+
+proof fn counts_regroup(counter: Counter, inputs: [List<Entry>], b: Tree, c: Tree) {
+  claim inputs.sum(each => counted(counter, b, each))
+      + inputs.flat_map(each => outputs(b, each)).sum(each => counted(counter, c, each))
+    == inputs.sum(each => counted(counter, :pair(:sequence, b, c), each))
 }
 
 proof fn sequences_regroup(inputs: [List<Entry>], b: Tree, c: Tree) {

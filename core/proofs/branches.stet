@@ -193,17 +193,27 @@ pub proof fn unmatched_yields_nothing(tree: Tree, input: [Entry]) {
   claim is_matched(tree, input) or outputs(tree, input).is_empty()
 }
 
-// Since `start`, the region has only visited this table, and only with these copies.
-spec fn has_only_visited(region: Region, start: Int, rows: [Row], arriving: Copies) -> Bool {
-  0 <= start <= region.visits.size and every at in start..region.visits.size {
-    identical(region.visits[at].source.table.rows, rows)
-      and arriving.has(region.visits[at].changes)
-      and region.visits[at].is_implied_by(region.condition)
-  }
+// Since `within`, the region has made one visit to this table for each of the copies, and no
+// others.
+spec fn has_visited(
+  region: Region,
+  within: Region,
+  source: Source,
+  copies: [MapEntry<Record, u64>],
+) -> Bool {
+  start = within.visits.size
+  region.visits.size == start + copies.size
+    and identical(region.visits[..start], within.visits)
+    and every at, entry in copies {
+      region.visits[start + at].is_of(source, entry.key, entry.value)
+    }
 }
 
-spec fn has_visited_with(region: Region, start: Int, changes: Record) -> Bool {
-  0 <= start and any at in start..region.visits.size { region.visits[at].changes == changes }
+// There's a visit to this table for each of the copies, in their order.
+spec fn are_visits_of(visits: [Frozen<Visit>], source: Source, copies: Copies) -> Bool {
+  visits.size == copies.size and every at, visit in visits {
+    visit.is_of(source, copies.entry_list()[at].key, copies.entry_list()[at].value)
+  }
 }
 
 // A branch has just the copies that come of some visits.
@@ -234,36 +244,78 @@ spec fn has_all_of(yielded: Copies, visit: Visit, assignments: [Record]) -> Bool
   }
 }
 
-proof fn table_is_right(branch: Branch, start: Int, rows: List<Row>, arriving: Copies) {
-  require has_only_visited(branch.region, start, rows, arriving)
-  require every changes, _ in arriving { has_visited_with(branch.region, start, changes) }
-  require sums_up(branch.yielded, branch.unmatched, branch.region.visits[start..])
-  claim branch.is_right(:rows(rows), arriving)
+proof fn table_is_right(branch: Branch, within: Region, source: Source, arriving: Copies) {
+  require has_visited(branch.region, within, source, arriving.entry_list())
 
-  spec visits = branch.region.visits[start..]
-  prove every changes, _ in arriving {
-    any visit in visits { visit.changes == changes }
-  }
+  spec visits = branch.region.visits[within.visits.size..]
+  spec tree = Tree.table(source.name, source.table.rows)
 
-  prove every input: Record { branch.is_right_for(:rows(rows), arriving, input) } by {
+  require sums_up(branch.yielded, branch.unmatched, visits)
+
+  claim branch.is_right(tree, arriving)
+
+  prove are_visits_of(visits, source, arriving)
+  visits_cover(visits, source, arriving)
+  prove every visit in visits { visit.is_implied_by(branch.region.condition) }
+  prove every input: Record { branch.is_right_for(tree, arriving, input) } by {
     if branch.region.holds(input) {
-      prove every visit in visits {
-        outputs(:rows(rows), copy_of(input, visit.changes))
-          == assignments_of(visit).map(more => changed(input.entries, copy_of(visit.changes, more)))
-      } by {
-        visit_outputs(visit, input)
-      }
-
       prove every output: Output {
-        is_among(output, branch.yielded, input) == comes_out(output, :rows(rows), arriving, input)
+        is_among(output, branch.yielded, input) == comes_out(output, tree, arriving, input)
+      } by {
+        out_of_table(output, branch, visits, source, arriving, input)
       }
     }
   }
 }
 
+proof fn visits_cover(visits: [Frozen<Visit>], source: Source, arriving: Copies) {
+  require are_visits_of(visits, source, arriving)
+  claim every visit in visits {
+    arriving.get(visit.changes) == visit.count and visit.is_of(source, visit.changes, visit.count)
+  }
+
+  claim every changes, _ in arriving {
+    any visit in visits { visit.changes == changes }
+  }
+
+  prove every at, entry in arriving.entry_list() { visits[at].changes == entry.key }
+}
+
+proof fn out_of_table(
+  output: Output,
+  branch: Branch,
+  visits: [Frozen<Visit>],
+  source: Source,
+  arriving: Copies,
+  input: Record,
+) {
+  require are_visits_of(visits, source, arriving), sums_up(branch.yielded, branch.unmatched, visits)
+  require every visit in visits { visit.is_made_by(input) }
+
+  spec tree = Tree.table(source.name, source.table.rows)
+  claim is_among(output, branch.yielded, input) == comes_out(output, tree, arriving, input)
+
+  visits_cover(visits, source, arriving)
+  prove every visit in visits {
+    outputs(tree, copy_of(input, visit.changes))
+      == assignments_of(visit).map(more => changed(input.entries, copy_of(visit.changes, more)))
+  } by {
+    visit_outputs(visit, input)
+  }
+
+  spec is_yielded = any visit in visits {
+    any more in assignments_of(visit) {
+      changed(input.entries, copy_of(visit.changes, more)) == output.entries
+    }
+  }
+
+  prove is_among(output, branch.yielded, input) == is_yielded
+  prove comes_out(output, tree, arriving, input) == is_yielded
+}
+
 proof fn visit_outputs(visit: Visit, input: Record) {
   require visit.is_made_by(input)
-  claim outputs(:rows(visit.source.table.rows), copy_of(input, visit.changes))
+  claim outputs(:table(visit.source.name, visit.source.table.rows), copy_of(input, visit.changes))
     == assignments_of(visit).map(more => changed(input.entries, copy_of(visit.changes, more)))
 
   prove every more in assignments_of(visit) {

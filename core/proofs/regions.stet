@@ -6,6 +6,13 @@ internal spec fn Visit.is_made_by(self, input: Record) -> Bool {
   first_row(@source.table.rows, changed(input.entries, @changes.entries)) == @row
 }
 
+internal spec fn Visit.is_of(self, source: Source, changes: Record, count: u64) -> Bool {
+  @source.name == source.name
+    and identical(@source.table.rows, source.table.rows)
+    and @changes == changes
+    and @count == count
+}
+
 spec fn makes_all(visits: [Frozen<Visit>], input: Record) -> Bool {
   every visit in visits { visit.is_made_by(input) }
 }
@@ -37,12 +44,16 @@ spec fn Visit.is_open_to(self, input: Record) -> Bool {
 }
 
 // This is a part of `whole` that has made one more visit, with these copies to this table.
-internal spec fn Region.is_step_from(self, whole: Region, source: Source, changes: Record) -> Bool {
+internal spec fn Region.is_step_from(
+  self,
+  whole: Region,
+  source: Source,
+  changes: Record,
+  count: u64,
+) -> Bool {
   @visits.size == whole.visits.size + 1
     and identical(@visits[..whole.visits.size], whole.visits)
-    and identical(@visits[whole.visits.size].source.table.rows, source.table.rows)
-    and @visits[whole.visits.size].changes == changes
-    and @visits[whole.visits.size].is_implied_by(@condition)
+    and @visits[whole.visits.size].is_of(source, changes, count)
     and @is_inside(whole)
 }
 
