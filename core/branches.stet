@@ -2,16 +2,16 @@
 //
 // A list of branches is read as a table is: an input takes the first whose condition it matches.
 
-part proofs/branches
+part proofs/branches, proofs/counts
 
-import ./arrangements { Arrangement, Join, Source, trees_of }
+import ./arrangements { Arrangement, Join, Source, brackets_move, trees_of }
 import ./conditions { Row }
-import ./copies { Copies, add, merged }
+import ./copies { Copies, Gauge, add, are_positive, is_part_of, merged, weights_add, weights_agree }
 import ./fields { changed, changes_combine }
-import ./meaning { Output, Tree, accepts, chained, is_matched, outputs, tree_of }
+import ./meaning { Counter, Output, Tree, accepts, chained, counted, is_matched, outputs, tree_of }
 import ./problems { FlattenError }
 import ./records { Entry, Record }
-import ./regions { Region, Visit, refines, refines_more }
+import ./regions { Region, Visit, counted_in, refines, refines_more }
 
 // What an arrangement does with some copies, for the inputs in one region.
 internal data Branch { region: Region, yielded: Copies, unmatched: Copies }
@@ -23,9 +23,14 @@ internal fn explore(
   arriving: Copies,
   max_rows: Size,
 ) -> List<Branch> {
+  proved require are_positive(arriving)
   claim if succeeds { refines(regions_of(result), [within]) }
   claim if succeeds {
     every branch in result { branch.is_right(tree_of(arrangement), arriving) }
+  }
+
+  claim if succeeds {
+    every branch in result { branch.is_counted(within, tree_of(arrangement), arriving) }
   }
 
   match arrangement {
@@ -38,8 +43,10 @@ internal fn explore(
 
         invariant refines(regions_of(branches), [within])
         invariant every branch in branches { branch.is_right(so_far, arriving) }
+        invariant every branch in branches { branch.is_counted(within, so_far, arriving) }
 
-        branches = extended(branches, proof_only(so_far), join, next, arriving, max_rows)
+        branches =
+          extended(branches, proof_only(within), proof_only(so_far), join, next, arriving, max_rows)
       }
 
       branches
@@ -50,6 +57,7 @@ internal fn explore(
 // Takes the branches of the start of a chain, and returns those of the chain with one more part.
 fn extended(
   branches: [Branch],
+  within: ProofOnly<Region>,
   so_far: ProofOnly<Tree>,
   join: Join,
   next: Arrangement,
@@ -58,9 +66,15 @@ fn extended(
 ) -> List<Branch> {
   spec tree = Tree.pair(join, so_far, tree_of(next))
   proved require every branch in branches { branch.is_right(so_far, arriving) }
+  proved require every branch in branches { branch.is_counted(within, so_far, arriving) }
+  proved require are_positive(arriving)
   claim if succeeds { refines(regions_of(result), regions_of(branches)) }
   claim if succeeds {
     every branch in result { branch.is_right(tree, arriving) }
+  }
+
+  claim if succeeds {
+    every branch in result { branch.is_counted(within, tree, arriving) }
   }
 
   var longer = List<Branch>()
@@ -81,6 +95,16 @@ fn extended(
 
       both = joined(join, first, second)
       proof join_is_right(both, join, first, parts[added], so_far, tree_of(next), arriving)
+      proof join_is_counted(
+        both,
+        join,
+        first,
+        parts[added],
+        within,
+        so_far,
+        tree_of(next),
+        arriving,
+      )
       longer.push(both)
     }
 
@@ -101,6 +125,7 @@ fn check_room(regions: Size, max_rows: Size) {
 // `second` is one of the branches that `first` divides into.
 fn joined(join: Join, first: Branch, take second: Branch) -> Branch {
   claim if succeeds { result.combines(join, first, old second) }
+  claim if succeeds { result.adds_up(join, first, old second) }
 
   Branch { region, yielded, unmatched } = take second
   match join {
@@ -120,11 +145,15 @@ fn explore_table(
   arriving: Copies,
   max_rows: Size,
 ) -> List<Branch> {
+  spec tree = Tree.table(source.name, source.table.rows)
+  proved require are_positive(arriving)
   claim if succeeds { refines(regions_of(result), [within]) }
   claim if succeeds {
-    every branch in result {
-      branch.is_right(:table(source.name, source.table.rows), arriving)
-    }
+    every branch in result { branch.is_right(tree, arriving) }
+  }
+
+  claim if succeeds {
+    every branch in result { branch.is_counted(within, tree, arriving) }
   }
 
   var regions: List<Region> = [within]
@@ -157,8 +186,10 @@ fn explore_table(
   for done, region in take regions {
     invariant identical(regions_of(branches), all[..done])
 
+    prove are_visits_of(region.visits[within.visits.size..], source, arriving)
     branch = branch_of(region, within.visits.size)
     proof table_is_right(branch, within, source, arriving)
+    proof table_is_counted(branch, within, source, arriving)
     branches.push(branch)
   }
 
@@ -167,7 +198,13 @@ fn explore_table(
 
 // Works out what comes of a region's visits to one table, which begin at `start`.
 fn branch_of(take region: Region, start: Size) -> Branch {
+  proved require start <= region.visits.size
+  proved require region.visits[start..].all_distinct(visit => visit.changes)
   claim if succeeds { identical(result.region, old region) }
+  claim if succeeds {
+    counts_up(result.yielded, result.unmatched, (old region).visits[start..])
+  }
+
   claim if succeeds {
     start <= result.region.visits.size
       and sums_up(result.yielded, result.unmatched, result.region.visits[start..])
@@ -177,6 +214,7 @@ fn branch_of(take region: Region, start: Size) -> Branch {
   visits = region.visits[start..]
   for done, visit in visits {
     invariant sums_up(yielded, unmatched, visits[..done])
+    invariant counts_up(yielded, unmatched, visits[..done])
 
     if visit.row is some(at) {
       spec before = yielded
@@ -188,6 +226,11 @@ fn branch_of(take region: Region, start: Size) -> Branch {
         }
 
         invariant has_all_of(yielded, visit, assignments[..added])
+        invariant are_positive(yielded)
+        invariant every gauge: Gauge {
+          gauge.weighs(yielded)
+            == gauge.weighs(before) + weight_after(gauge, visit, assignments[..added])
+        }
 
         add(edit yielded, visit.changes.changed_by(more), visit.count)
       }

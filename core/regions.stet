@@ -5,7 +5,7 @@ part proofs/regions
 import ./arrangements { Source }
 import ./conditions { Condition, Escape, fails_one }
 import ./fields { changed }
-import ./meaning { accepts, first_row }
+import ./meaning { Counter, accepts, first_row }
 import ./records { Record }
 
 // `count` copies of the input, with `changes` made to them, come to a table and hit `row`, or none.
@@ -20,6 +20,7 @@ internal type Region {
 }
   claim @holds(@example)
   claim are_implied(@visits, @condition)
+  claim every visit in @visits { visit.count > 0 }
 
 // The region of all inputs, before they've come to any table.
 internal fn Region.everything() -> Region {
@@ -36,6 +37,7 @@ internal fn Region.divided(
   changes: Record,
   count: u64,
 ) -> List<Region> {
+  proved require count > 0
   claim refines(result, [self])
   claim every part in result { part.is_step_from(self, source, changes, count) }
 
@@ -87,6 +89,7 @@ internal fn Region.divided(
 // Returns the part of a region that makes one more visit, or none if no input does.
 fn Region.part(self, take condition: Condition, take visit: Visit, example_hit: Size?) -> Region? {
   spec with_visit = @visits + [Frozen.of(old visit)]
+  proved require visit.count > 0
   proved require condition.is_inside(@condition) and visit.is_implied_by(condition)
   proved require if visit.row == example_hit {
     accepts(condition, @example.entries) and visit.is_made_by(@example)

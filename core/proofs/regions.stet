@@ -13,6 +13,11 @@ internal spec fn Visit.is_of(self, source: Source, changes: Record, count: u64) 
     and @count == count
 }
 
+// What a counter would show after some visits.
+internal spec fn counted_in(visits: [Frozen<Visit>], counter: Counter) -> Int {
+  visits.sum(visit => visit.count * counter.ticks(visit.source.name, visit.row))
+}
+
 spec fn makes_all(visits: [Frozen<Visit>], input: Record) -> Bool {
   every visit in visits { visit.is_made_by(input) }
 }
