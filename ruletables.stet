@@ -12,6 +12,8 @@ import ./core/problems
 import ./core/records
 import ./core/tables
 
+pub type Tree = meaning.Tree
+
 pub type Record = records.Record
 pub type Entry = records.Entry
 pub type Condition = conditions.Condition
@@ -67,6 +69,10 @@ pub fn flatten(arrangement: Arrangement, max_rows: Size) -> Flat fails FlattenEr
     every input: Record {
       stands_in(result.table.rows, tree_of(arrangement), input.entries)
     }
+  }
+
+  claim if succeeds {
+    every input: Record { result.traces(tree_of(arrangement), input.entries) }
   }
 
   claim if succeeds { result.table.rows.size <= max_rows }

@@ -7,13 +7,14 @@ import ./branches {
   Branch, comes_out, copy_of, explore, is_among, regions_of, unmatched_yields_nothing,
 }
 import ./conditions { Row }
-import ./copies { Copies }
+import ./copies { Copies, Gauge }
 import ./meaning {
-  Output, Tree, accepts, first_row, is_matched, outputs, stands_in, table_outputs, tree_of,
+  Counter, Output, Tree, accepts, counted, first_row, is_matched, outputs, stands_in, table_outputs,
+  tree_of,
 }
 import ./problems { FlattenError, HitsError }
 import ./records { Entry, Record }
-import ./regions { Region, are_in_order, sorts }
+import ./regions { Region, are_in_order, counted_in, sorts }
 import ./tables { Table }
 
 // A source row, counted from 0, and how many copies of one input hit it.
@@ -35,6 +36,25 @@ pub type Flat {
 
   // No row is out of reach: each is the first that its example matches.
   claim every at, example in @examples { first_row(@table.rows, example.entries) == at }
+
+  claim every origins in @origins { is_tidy(origins) }
+
+// No source row is named twice, or named without being hit.
+pub spec fn is_tidy(origins: [Origin]) -> Bool {
+  origins.all_distinct(origin => (origin.table, origin.row))
+    and every origin in origins { origin.times > 0 }
+}
+
+// The origins of the row that an input hits have each source row as often as the original tables
+// hit it. If the input has no flat row, they hit none.
+pub spec fn Flat.traces(self, tree: Tree, input: [Entry]) -> Bool {
+  named: [Origin] = if first_row(@table.rows, input) is some(at) { @origins[at] } else { [] }
+  every name: Text {
+    every row: Size {
+      times_hit(named, name, row) == counted(:hits(name, row), tree, input)
+    }
+  }
+}
 
 // A source row's share of the flat rows' hits.
 pub spec fn total_hits(origins: [List<Origin>], hits: [u64], name: Text, row: Int) -> Int {
@@ -99,6 +119,10 @@ pub fn of(arrangement: Arrangement, max_rows: Size) -> Flat {
     }
   }
 
+  claim if succeeds {
+    every input: Record { result.traces(tree_of(arrangement), input.entries) }
+  }
+
   claim if succeeds { result.table.rows.size <= max_rows }
 
   var sources = Map<Text, Frozen<Source>>()
@@ -113,6 +137,7 @@ pub fn of(arrangement: Arrangement, max_rows: Size) -> Flat {
   for done, branch in take found {
     invariant are_rows_of(rows, matched_of(all[..done]))
     invariant examples == matched_of(all[..done]).map(each => each.region.example)
+    invariant are_origins_of(origins, matched_of(all[..done]))
 
     // Inputs that the arrangement doesn't match need no row, as they match none of the others.
     if not branch.unmatched.is_empty() { continue }
@@ -139,7 +164,12 @@ pub fn of(arrangement: Arrangement, max_rows: Size) -> Flat {
     prove is_placed(example, rows, matched, tree_of(arrangement))
   }
 
-  Flat { table: Table(rows), origins, examples, sources }
+  flat = Flat { table: Table(rows), origins, examples, sources }
+  prove every input: Record { flat.traces(tree_of(arrangement), input.entries) } by {
+    origins_trace(flat, matched, everything, tree_of(arrangement), start, input)
+  }
+
+  flat
 }
 
 // A table may be used more than once, but a name can only mean one table.
@@ -157,12 +187,23 @@ fn add_sources(edit sources: Map<Text, Frozen<Source>>, arrangement: Arrangement
 }
 
 fn origins_of(region: Region) -> List<Origin> {
+  claim if succeeds { are_origins_in(result, region) }
+
   var totals = Map<(Text, Size), u64>()
-  for visit in region.visits {
+  for done, visit in region.visits {
+    invariant every _, times in totals { times > 0 }
+    invariant every name: Text {
+      every row: Size {
+        (totals.get((name, row)) else 0) == counted_in(region.visits[..done], :hits(name, row))
+      }
+    }
+
     row = visit.row else continue
     edit total = totals.get_or_insert((visit.source.name, row), 0)
     total = total.checked_add(visit.count) else fail FlattenError.too_many_copies
   }
 
-  totals.map(((table, row), times) => Origin { table, row, times })
+  origins = totals.map(((table, row), times) => Origin { table, row, times })
+  proof origins_keep_totals(origins, totals)
+  origins
 }

@@ -92,3 +92,104 @@ proof fn rows_stand_in(rows: [Row], matched: [Branch], tree: Tree, start: Copies
     unmatched_yields_nothing(tree, input.entries)
   }
 }
+
+spec fn are_origins_in(origins: [Origin], region: Region) -> Bool {
+  opaque
+  is_tidy(origins) and every name: Text {
+    every row: Size {
+      times_hit(origins, name, row) == counted_in(region.visits, :hits(name, row))
+    }
+  }
+}
+
+spec fn are_origins_of(origins: [List<Origin>], matched: [Branch]) -> Bool {
+  origins.size == matched.size
+    and every at, own in origins { is_tidy(own) and are_origins_in(own, matched[at].region) }
+}
+
+proof fn origins_keep_totals(origins: [Origin], totals: Map<(Text, Size), u64>) {
+  require origins.size == totals.size
+  require every at, entry in totals.entry_list() {
+    (origins[at].table, origins[at].row) == entry.key and origins[at].times == entry.value
+  }
+
+  require every _, times in totals { times > 0 }
+  claim is_tidy(origins)
+  claim every name: Text {
+    every row: Size {
+      times_hit(origins, name, row) == (totals.get((name, row)) else 0)
+    }
+  }
+
+  prove is_tidy(origins)
+  prove every name: Text {
+    every row: Size {
+      times_hit(origins, name, row) == (totals.get((name, row)) else 0)
+    }
+  } by {
+    times_of_one(origins, name, row)
+    if totals.position((name, row)) is some(at) {
+      prove origins[at].table == name and origins[at].row == row
+    }
+  }
+}
+
+proof fn times_of_one(origins: [Origin], name: Text, row: Int) {
+  require is_tidy(origins)
+  claim every origin in origins {
+    if origin.table == name and origin.row == row { times_hit(origins, name, row) == origin.times }
+  }
+
+  claim times_hit(origins, name, row) == 0
+    or any origin in origins { origin.table == name and origin.row == row }
+
+  if origins.size > 0 { times_of_one(origins[..origins.size - 1], name, row) }
+}
+
+proof fn origins_trace(
+  flat: Flat,
+  matched: [Branch],
+  everything: Region,
+  tree: Tree,
+  start: Copies,
+  input: Record,
+) {
+  require are_origins_of(flat.origins, matched), is_placed(input, flat.table.rows, matched, tree)
+  require is_start(start), everything.visits.is_empty()
+  require every branch in matched { branch.is_counted(everything, tree, start) }
+  claim flat.traces(tree, input.entries)
+
+  if first_row(flat.table.rows, input.entries) is some(at) {
+    prove matched[at].region.holds(input)
+    prove are_origins_in(flat.origins[at], matched[at].region)
+    prove every counter: Counter {
+      counted_in(matched[at].region.visits, counter) == counted(counter, tree, input.entries)
+    } by {
+      spec gauge = Gauge { input, tree, counter }
+      prove matched[at].is_counted_by(gauge, everything, tree, start)
+      weight_of_start(gauge, start)
+    }
+  } else {
+    prove every name: Text {
+      every row: Size { counted(:hits(name, row), tree, input.entries) == 0 }
+    } by {
+      unmatched_hits_nothing(tree, input.entries, name, row)
+    }
+  }
+}
+
+proof fn weight_of_start(gauge: Gauge, start: Copies) {
+  require is_start(start)
+  claim gauge.weighs(start) == counted(gauge.counter, gauge.tree, gauge.input.entries)
+}
+
+proof fn unmatched_hits_nothing(tree: Tree, input: [Entry], name: Text, row: Int) {
+  require not is_matched(tree, input)
+  claim counted(:hits(name, row), tree, input) == 0
+
+  if tree is :pair(join, left, right) {
+    unmatched_hits_nothing(left, input, name, row)
+    unmatched_yields_nothing(left, input)
+    if join != :sequence { unmatched_hits_nothing(right, input, name, row) }
+  }
+}
