@@ -6,8 +6,8 @@ pub module
 import ./core/arrangements
 import ./core/conditions
 import ./core/fields { value_of }
-import ./core/flat
-import ./core/meaning { accepts, stands_in, tree_of }
+import ./core/flat { traces }
+import ./core/meaning { accepts, is_reused, stands_in, tree_of }
 import ./core/problems
 import ./core/records
 import ./core/tables
@@ -72,10 +72,14 @@ pub fn flatten(arrangement: Arrangement, max_rows: Size) -> Flat fails FlattenEr
   }
 
   claim if succeeds {
-    every input: Record { result.traces(tree_of(arrangement), input.entries) }
+    every input: Record {
+      traces(result.table.rows, result.origins, tree_of(arrangement), input.entries)
+    }
   }
 
   claim if succeeds { result.table.rows.size <= max_rows }
+  claim if succeeds { result.keeps_tables(tree_of(arrangement)) }
+  claim if fails :name_reused(name) { is_reused(name, tree_of(arrangement)) }
 
   flat.of(arrangement, max_rows)
 }

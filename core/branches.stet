@@ -24,6 +24,7 @@ internal fn explore(
   max_rows: Size,
 ) -> List<Branch> {
   proved require are_positive(arriving)
+  claim never (fails :name_reused(_))
   claim if succeeds { refines(regions_of(result), [within]) }
   claim if succeeds {
     every branch in result { branch.is_right(tree_of(arrangement), arriving) }
@@ -68,6 +69,7 @@ fn extended(
   proved require every branch in branches { branch.is_right(so_far, arriving) }
   proved require every branch in branches { branch.is_counted(within, so_far, arriving) }
   proved require are_positive(arriving)
+  claim never (fails :name_reused(_))
   claim if succeeds { refines(regions_of(result), regions_of(branches)) }
   claim if succeeds {
     every branch in result { branch.is_right(tree, arriving) }
@@ -124,6 +126,7 @@ fn check_room(regions: Size, max_rows: Size) {
 
 // `second` is one of the branches that `first` divides into.
 fn joined(join: Join, first: Branch, take second: Branch) -> Branch {
+  claim succeeds or fails :too_many_copies
   claim if succeeds { result.combines(join, first, old second) }
   claim if succeeds { result.adds_up(join, first, old second) }
 
@@ -147,6 +150,7 @@ fn explore_table(
 ) -> List<Branch> {
   spec tree = Tree.table(source.name, source.table.rows)
   proved require are_positive(arriving)
+  claim never (fails :name_reused(_))
   claim if succeeds { refines(regions_of(result), [within]) }
   claim if succeeds {
     every branch in result { branch.is_right(tree, arriving) }
@@ -200,6 +204,7 @@ fn explore_table(
 fn branch_of(take region: Region, start: Size) -> Branch {
   proved require start <= region.visits.size
   proved require region.visits[start..].all_distinct(visit => visit.changes)
+  claim succeeds or fails :too_many_copies
   claim if succeeds { identical(result.region, old region) }
   claim if succeeds {
     counts_up(result.yielded, result.unmatched, (old region).visits[start..])

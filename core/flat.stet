@@ -2,15 +2,15 @@
 
 part proofs/flat
 
-import ./arrangements { Arrangement, Source }
+import ./arrangements { Arrangement, Join, Source, trees_of }
 import ./branches {
   Branch, comes_out, copy_of, explore, is_among, regions_of, unmatched_yields_nothing,
 }
 import ./conditions { Row }
 import ./copies { Copies, Gauge }
 import ./meaning {
-  Counter, Output, Tree, accepts, counted, first_row, is_matched, outputs, stands_in, table_outputs,
-  tree_of,
+  Counter, Named, Output, Tree, accepts, are_equal, chained, counted, is_reused, passed_on,
+  tables_in, first_row, is_matched, outputs, stands_in, table_outputs, tree_of,
 }
 import ./problems { FlattenError, HitsError }
 import ./records { Entry, Record }
@@ -37,7 +37,33 @@ pub type Flat {
   // No row is out of reach: each is the first that its example matches.
   claim every at, example in @examples { first_row(@table.rows, example.entries) == at }
 
-  claim every origins in @origins { is_tidy(origins) }
+  claim every origins in @origins { is_tidy(origins) and are_in(origins, @sources) }
+
+// Each origin is a row that its table has.
+spec fn are_in(origins: [Origin], sources: Map<Text, Frozen<Source>>) -> Bool {
+  every origin in origins {
+    sources.get(origin.table) is some(source) and origin.row < source.table.rows.size
+  }
+}
+
+// `sources` has each of the original tables under its name, and no others.
+pub spec fn Flat.keeps_tables(self, tree: Tree) -> Bool {
+  has_all(@sources, tables_in(tree)) and has_only(@sources, tables_in(tree))
+}
+
+spec fn has_all(sources: Map<Text, Frozen<Source>>, tables: [Named]) -> Bool {
+  every named in tables {
+    sources.get(named.name) is some(source) and are_equal(source.table.rows, named.rows)
+  }
+}
+
+spec fn has_only(sources: Map<Text, Frozen<Source>>, tables: [Named]) -> Bool {
+  every name, source in sources {
+    source.name == name and any named in tables {
+      named.name == name and identical(named.rows, source.table.rows)
+    }
+  }
+}
 
 // No source row is named twice, or named without being hit.
 pub spec fn is_tidy(origins: [Origin]) -> Bool {
@@ -47,8 +73,12 @@ pub spec fn is_tidy(origins: [Origin]) -> Bool {
 
 // The origins of the row that an input hits have each source row as often as the original tables
 // hit it. If the input has no flat row, they hit none.
-pub spec fn Flat.traces(self, tree: Tree, input: [Entry]) -> Bool {
-  named: [Origin] = if first_row(@table.rows, input) is some(at) { @origins[at] } else { [] }
+pub spec fn traces(rows: [Row], origins: [List<Origin>], tree: Tree, input: [Entry]) -> Bool {
+  at = first_row(rows, input) else return are_hits_of([], tree, input)
+  at < origins.size and are_hits_of(origins[at], tree, input)
+}
+
+spec fn are_hits_of(named: [Origin], tree: Tree, input: [Entry]) -> Bool {
   every name: Text {
     every row: Size {
       times_hit(named, name, row) == counted(:hits(name, row), tree, input)
@@ -120,13 +150,17 @@ pub fn of(arrangement: Arrangement, max_rows: Size) -> Flat {
   }
 
   claim if succeeds {
-    every input: Record { result.traces(tree_of(arrangement), input.entries) }
+    every input: Record {
+      traces(result.table.rows, result.origins, tree_of(arrangement), input.entries)
+    }
   }
 
   claim if succeeds { result.table.rows.size <= max_rows }
+  claim if succeeds { result.keeps_tables(tree_of(arrangement)) }
+  claim if fails :name_reused(name) { is_reused(name, tree_of(arrangement)) }
 
   var sources = Map<Text, Frozen<Source>>()
-  add_sources(edit sources, arrangement)
+  add_sources(edit sources, arrangement, proof_only(tree_of(arrangement)))
 
   start: Copies = Map.of_pairs([(Record.of([]), 1)])
   everything = Region.everything()
@@ -164,24 +198,56 @@ pub fn of(arrangement: Arrangement, max_rows: Size) -> Flat {
     prove is_placed(example, rows, matched, tree_of(arrangement))
   }
 
-  flat = Flat { table: Table(rows), origins, examples, sources }
-  prove every input: Record { flat.traces(tree_of(arrangement), input.entries) } by {
-    origins_trace(flat, matched, everything, tree_of(arrangement), start, input)
+  prove every input: Record { traces(rows, origins, tree_of(arrangement), input.entries) } by {
+    origins_trace(rows, origins, matched, everything, tree_of(arrangement), start, input)
   }
 
-  flat
+  prove every at, own in origins { are_in(own, sources) } by {
+    prove first_row(rows, examples[at].entries) == at
+    prove traces(rows, origins, tree_of(arrangement), examples[at].entries)
+    origins_are_in(own, sources, tree_of(arrangement), examples[at].entries)
+  }
+
+  Flat { table: Table(rows), origins, examples, sources }
 }
 
 // A table may be used more than once, but a name can only mean one table.
-fn add_sources(edit sources: Map<Text, Frozen<Source>>, arrangement: Arrangement) {
+fn add_sources(
+  edit sources: Map<Text, Frozen<Source>>,
+  arrangement: Arrangement,
+  whole: ProofOnly<Tree>,
+) {
+  spec own = tables_in(tree_of(arrangement))
+  proved require has_only(sources, tables_in(whole)) and are_among(own, tables_in(whole))
+  claim if fails :name_reused(name) { is_reused(name, whole) }
+  claim if succeeds {
+    has_only(sources, tables_in(whole)) and has_all(sources, own)
+  }
+
+  claim every name, source in old sources {
+    sources.get(name) is some(now) and identical(now, source)
+  }
+
   match arrangement {
     :single(source) => {
       known = sources.get_or_insert(source.name, source)
       if known.table.rows != source.table.rows { fail FlattenError.name_reused(source.name) }
     }
-    :chain(_, first, later) => {
-      add_sources(edit sources, first)
-      for next in later { add_sources(edit sources, next) }
+    :chain(join, first, later) => {
+      proof tables_of_chain(join, tree_of(first), trees_of(later), tables_in(whole))
+      add_sources(edit sources, first, whole)
+      for done, next in later {
+        invariant has_only(sources, tables_in(whole))
+        invariant has_all(
+          sources,
+          tables_in(chained(join, tree_of(first), trees_of(later[..done]))),
+        )
+        invariant every name, source in old sources {
+          sources.get(name) is some(now) and identical(now, source)
+        }
+
+        add_sources(edit sources, next, whole)
+      }
     }
   }
 }

@@ -29,6 +29,28 @@ pub spec fn table_outputs(rows: [Row], input: [Entry]) -> List<List<Entry>> {
 // Some named tables, joined two at a time.
 pub spec type Tree = table(Text, List<Row>) | pair(Join, Tree, Tree)
 
+pub spec data Named { name: Text, rows: List<Row> }
+
+pub spec fn tables_in(tree: Tree) -> List<Named> {
+  match tree {
+    :table(name, rows) => [Named { name, rows }]
+    :pair(_, left, right) => tables_in(left) + tables_in(right)
+  }
+}
+
+pub spec fn are_equal(a: [Row], b: [Row]) -> Bool {
+  a.size == b.size and every at, row in a { row == b[at] }
+}
+
+// Two different tables have this name.
+pub spec fn is_reused(name: Text, tree: Tree) -> Bool {
+  any one in tables_in(tree) {
+    any other in tables_in(tree) {
+      one.name == name and other.name == name and not are_equal(one.rows, other.rows)
+    }
+  }
+}
+
 pub spec fn is_matched(tree: Tree, input: [Entry]) -> Bool {
   match tree {
     :table(_, rows) => first_row(rows, input) is not none
@@ -92,6 +114,7 @@ pub spec fn stands_in(rows: [Row], tree: Tree, input: [Entry]) -> Bool {
 pub spec fn behave_alike(a: Tree, b: Tree, input: [Entry]) -> Bool {
   outputs(a, input) == outputs(b, input)
     and is_matched(a, input) == is_matched(b, input)
+    and identical(tables_in(a), tables_in(b))
     and every counter: Counter { counted(counter, a, input) == counted(counter, b, input) }
 }
 

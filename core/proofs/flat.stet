@@ -147,21 +147,23 @@ proof fn times_of_one(origins: [Origin], name: Text, row: Int) {
 }
 
 proof fn origins_trace(
-  flat: Flat,
+  rows: [Row],
+  origins: [List<Origin>],
   matched: [Branch],
   everything: Region,
   tree: Tree,
   start: Copies,
   input: Record,
 ) {
-  require are_origins_of(flat.origins, matched), is_placed(input, flat.table.rows, matched, tree)
+  require are_rows_of(rows, matched)
+  require are_origins_of(origins, matched), is_placed(input, rows, matched, tree)
   require is_start(start), everything.visits.is_empty()
   require every branch in matched { branch.is_counted(everything, tree, start) }
-  claim flat.traces(tree, input.entries)
+  claim traces(rows, origins, tree, input.entries)
 
-  if first_row(flat.table.rows, input.entries) is some(at) {
+  if first_row(rows, input.entries) is some(at) {
     prove matched[at].region.holds(input)
-    prove are_origins_in(flat.origins[at], matched[at].region)
+    prove are_origins_in(origins[at], matched[at].region)
     prove every counter: Counter {
       counted_in(matched[at].region.visits, counter) == counted(counter, tree, input.entries)
     } by {
@@ -191,5 +193,49 @@ proof fn unmatched_hits_nothing(tree: Tree, input: [Entry], name: Text, row: Int
     unmatched_hits_nothing(left, input, name, row)
     unmatched_yields_nothing(left, input)
     if join != :sequence { unmatched_hits_nothing(right, input, name, row) }
+  }
+}
+
+spec fn are_among(tables: [Named], all: [Named]) -> Bool {
+  every named in tables {
+    any other in all { identical(other, named) }
+  }
+}
+
+proof fn tables_of_chain(join: Join, first: Tree, later: [Tree], all: [Named]) {
+  require are_among(tables_in(chained(join, first, later)), all)
+  claim are_among(tables_in(first), all) and every next in later { are_among(tables_in(next), all) }
+
+  if later.size > 0 { tables_of_chain(join, first, later[..later.size - 1], all) }
+}
+
+proof fn origins_are_in(
+  origins: [Origin],
+  sources: Map<Text, Frozen<Source>>,
+  tree: Tree,
+  input: [Entry],
+) {
+  require is_tidy(origins), are_hits_of(origins, tree, input), has_all(sources, tables_in(tree))
+  claim are_in(origins, sources)
+
+  prove every origin in origins { are_in([origin], sources) } by {
+    times_of_one(origins, origin.table, origin.row)
+    missing_row_is_never_hit(tree, input, origin.table, origin.row)
+  }
+}
+
+proof fn missing_row_is_never_hit(tree: Tree, input: [Entry], name: Text, row: Int) {
+  claim counted(:hits(name, row), tree, input) == 0
+    or any named in tables_in(tree) { named.name == name and row < named.rows.size }
+
+  if tree is :pair(join, left, right) {
+    missing_row_is_never_hit(left, input, name, row)
+    if every named in tables_in(right) { named.name != name or row >= named.rows.size } {
+      prove every each in passed_on(join, left, input) {
+        counted(:hits(name, row), right, each) == 0
+      } by {
+        missing_row_is_never_hit(right, each, name, row)
+      }
+    }
   }
 }
