@@ -1,9 +1,11 @@
 // Laws about several calls of the package.
 
+import ./core/flat { times_hit, total_hits, traces }
 import ./core/meaning {
-  Output, Tree, first_row, is_matched, outputs, stands_in, table_outputs, tree_of,
+  Output, Tree, counted, tables_in, first_row, is_matched, outputs, stands_in, table_outputs,
+  tree_of,
 }
-import ./ruletables { Arrangement, Entry, Record, Row, Table, flatten, rule_table }
+import ./ruletables { Arrangement, Entry, Origin, Record, Row, Table, flatten, rule_table }
 
 // However a chain is grouped, it's the very same value. So nothing that's done with it can differ:
 // not its rows, their origins, its hit counts, or whether it fits a limit.
@@ -60,6 +62,85 @@ pub fn neighbors_take_nothing(
   claim if succeeds { result }
 
   run_flat(theirs.beside(mine), max_rows, input).has_all(run_flat(mine, max_rows, input))
+}
+
+// If some traffic goes through the flat table, and each row counts its hits, the translated counts
+// are the ones that the original tables would have kept.
+pub fn count_traffic(
+  arrangement: Arrangement,
+  max_rows: Size,
+  traffic: [Record],
+) -> Map<Text, List<u64>> {
+  spec tree = tree_of(arrangement)
+  claim if succeeds {
+    every named in tables_in(tree) {
+      result.get(named.name) is some(counts)
+        and counts.size == named.rows.size
+        and every row, count in counts { count == hits_on(named.name, row, tree, traffic) }
+    }
+  }
+
+  flat = flatten(arrangement, max_rows)
+  var hits = List.filled(flat.table.rows.size, u64(0))
+  proof no_hits(flat.origins, hits)
+  for done, input in traffic {
+    invariant hits.size == flat.origins.size
+    invariant every name: Text {
+      every row: Size {
+        total_hits(flat.origins, hits, name, row) == hits_on(name, row, tree, traffic[..done])
+      }
+    }
+
+    prove traces(flat.table.rows, flat.origins, tree, input.entries)
+    at = flat.table.first_match(input) else continue
+    spec before = hits
+    hits[at] += 1
+    prove every name: Text {
+      every row: Size {
+        total_hits(flat.origins, hits, name, row)
+          == total_hits(flat.origins, before, name, row) + times_hit(flat.origins[at], name, row)
+      }
+    } by {
+      one_more_hit(flat.origins, before, hits, at, name, row)
+    }
+  }
+
+  flat.source_hits(hits)
+}
+
+spec fn hits_on(name: Text, row: Int, tree: Tree, traffic: [Record]) -> Int {
+  traffic.sum(input => counted(:hits(name, row), tree, input.entries))
+}
+
+proof fn no_hits(origins: [List<Origin>], hits: [u64]) {
+  require every count in hits { count == 0 }
+  claim every name: Text {
+    every row: Size { total_hits(origins, hits, name, row) == 0 }
+  }
+}
+
+proof fn one_more_hit(
+  origins: [List<Origin>],
+  before: [u64],
+  after: [u64],
+  at: Int,
+  name: Text,
+  row: Int,
+) {
+  require before.size == origins.size, after.size == origins.size, 0 <= at < origins.size
+  require every i, count in after {
+    count == before[i] + if i == at { 1 } else { 0 }
+  }
+
+  claim total_hits(origins, after, name, row)
+    == total_hits(origins, before, name, row) + times_hit(origins[at], name, row)
+
+  sum_differs_at(
+    range_list(0, origins.size),
+    at,
+    i => after[i] * times_hit(origins[i], name, row),
+    i => before[i] * times_hit(origins[i], name, row),
+  )
 }
 
 proof fn has_same_outputs(rows: [Row], tree: Tree, input: [Entry]) {

@@ -102,7 +102,16 @@ pub spec fn times_hit(origins: [Origin], name: Text, row: Int) -> Int {
 
 // Takes a hit count for each flat row, and returns one for each row of each source table.
 pub fn Flat.source_hits(self, hits: [u64]) -> Map<Text, List<u64>> fails HitsError {
+  claim never panics
   claim (fails :wrong_length(_)) == (hits.size != @table.rows.size)
+  claim if fails :too_many_hits {
+    any name, source in @sources {
+      any row in 0..source.table.rows.size {
+        total_hits(@origins, hits, name, row) > u64.max_value()
+      }
+    }
+  }
+
   claim if succeeds {
     every name, source in @sources {
       result.get(name) is some(counts)
@@ -133,6 +142,7 @@ pub fn Flat.source_hits(self, hits: [u64]) -> Map<Text, List<u64>> fails HitsErr
           }
       }
 
+      proof total_only_grows(@origins, hits, at, done)
       edit total = totals[origin.table][origin.row]
       more = hits[at].checked_mul(origin.times) else fail :too_many_hits
       total = total.checked_add(more) else fail :too_many_hits

@@ -239,3 +239,33 @@ proof fn missing_row_is_never_hit(tree: Tree, input: [Entry], name: Text, row: I
     }
   }
 }
+
+// What has been added to a source row's total so far is no more than all of it.
+proof fn total_only_grows(origins: [List<Origin>], hits: [u64], at: Int, done: Int) {
+  require origins.size == hits.size, 0 <= at < origins.size, 0 <= done < origins[at].size
+
+  spec origin = origins[at][done]
+  spec earlier = times_hit(origins[at][..done], origin.table, origin.row)
+  claim total_hits(origins[..at], hits, origin.table, origin.row)
+      + hits[at] * earlier
+      + hits[at] * origin.times
+    <= total_hits(origins, hits, origin.table, origin.row)
+
+  spec all = times_hit(origins[at], origin.table, origin.row)
+  prove earlier + origin.times <= all
+  prove hits[at] * earlier + hits[at] * origin.times <= hits[at] * all
+  prove total_hits(origins[..at + 1], hits, origin.table, origin.row)
+    == total_hits(origins[..at], hits, origin.table, origin.row) + hits[at] * all
+  total_of_prefix(origins, hits, at + 1, origin.table, origin.row)
+}
+
+proof fn total_of_prefix(origins: [List<Origin>], hits: [u64], size: Int, name: Text, row: Int) {
+  require 0 <= size <= origins.size, origins.size == hits.size
+  decreases origins.size - size
+  claim total_hits(origins[..size], hits, name, row) <= total_hits(origins, hits, name, row)
+
+  if size < origins.size {
+    total_of_prefix(origins, hits, size + 1, name, row)
+    prove times_hit(origins[size], name, row) >= 0
+  }
+}
