@@ -1,9 +1,11 @@
 // Arrangements, which say how some named tables are to be run.
 
-part proofs/arrangements
+part proofs/arrangements, proofs/ways
 
 import ./conditions { Row }
-import ./meaning { Counter, Tree, behave_alike, chained, counted, is_matched, outputs, tree_of }
+import ./meaning {
+  Counter, Tree, behave_alike, chained, counted, go_alike, is_matched, outputs, passed_on, tree_of,
+}
 import ./records { Entry, Record }
 import ./tables { Table }
 
@@ -28,8 +30,17 @@ pub spec fn is_join_of(
   left: Arrangement,
   right: Arrangement,
 ) -> Bool {
-  every input: Record {
-    behave_alike(tree_of(whole), :pair(join, tree_of(left), tree_of(right)), input.entries)
+  pair = Tree.pair(join, tree_of(left), tree_of(right))
+  (every input: Record { behave_alike(tree_of(whole), pair, input.entries) })
+    and have_same_ways(tree_of(whole), pair)
+}
+
+spec fn have_same_ways(one: Tree, other: Tree) -> Bool {
+  opaque
+  every a: Record {
+    every b: Record {
+      go_alike(one, a.entries, b.entries) == go_alike(other, a.entries, b.entries)
+    }
   }
 }
 
@@ -82,6 +93,8 @@ fn joined(join: Join, take left: Arrangement, take right: Arrangement) -> Arrang
       input.entries,
     )
   }
+
+  proof chains_keep_ways(join, tree_of(first), trees_of(before), tree_of(middle), trees_of(after))
 
   :chain(join, Frozen.of(first), before + [middle] + after)
 }

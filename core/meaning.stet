@@ -101,6 +101,20 @@ pub spec fn counted(counter: Counter, tree: Tree, input: [Entry]) -> Int {
   }
 }
 
+// Two inputs go the same way: in each table, each copy of one hits the same row as that copy of
+// the other, or neither hits any.
+pub spec fn go_alike(tree: Tree, a: [Entry], b: [Entry]) -> Bool {
+  match tree {
+    :table(_, rows) => first_row(rows, a) == first_row(rows, b)
+    :pair(join, left, right) => {
+      (of_a, of_b) = (passed_on(join, left, a), passed_on(join, left, b))
+      go_alike(left, a, b)
+        and of_a.size == of_b.size
+        and every at in 0..of_a.size { go_alike(right, of_a[at], of_b[at]) }
+    }
+  }
+}
+
 // Any record at all, however large.
 pub spec data Output { entries: List<Entry> }
 
