@@ -7,7 +7,7 @@ import ./core/arrangements
 import ./core/conditions
 import ./core/fields { value_of }
 import ./core/flat { traces }
-import ./core/meaning { accepts, is_reused, stands_in, tree_of }
+import ./core/meaning { accepts, has_row_per_way, is_reused, stands_in, tree_of }
 import ./core/problems
 import ./core/records
 import ./core/tables
@@ -77,6 +77,7 @@ pub fn flatten(arrangement: Arrangement, max_rows: Size) -> Flat fails FlattenEr
     }
   }
 
+  claim if succeeds { has_row_per_way(result.table.rows, tree_of(arrangement)) }
   claim if succeeds { result.table.rows.size <= max_rows }
   claim if succeeds { result.keeps_tables(tree_of(arrangement)) }
   claim if fails :name_reused(name) { is_reused(name, tree_of(arrangement)) }

@@ -2,13 +2,18 @@
 //
 // A list of branches is read as a table is: an input takes the first whose condition it matches.
 
-part proofs/branches, proofs/counts
+part proofs/branches, proofs/counts, proofs/paths
 
-import ./arrangements { Arrangement, Join, Source, brackets_move, trees_of }
+import ./arrangements {
+  Arrangement, Join, Source, alike_yield_alike, all_go_alike, brackets_keep_ways, brackets_move,
+  trees_of, ways_of_pair, ways_split,
+}
 import ./conditions { Row }
 import ./copies { Copies, Gauge, add, are_positive, is_part_of, merged, weights_add, weights_agree }
 import ./fields { changed, changes_combine }
-import ./meaning { Counter, Output, Tree, accepts, chained, counted, is_matched, outputs, tree_of }
+import ./meaning {
+  Counter, Output, Tree, accepts, chained, counted, go_alike, is_matched, outputs, tree_of,
+}
 import ./problems { FlattenError }
 import ./records { Entry, Record }
 import ./regions { Region, Visit, counted_in, refines, refines_more }
@@ -34,6 +39,10 @@ internal fn explore(
     every branch in result { branch.is_counted(within, tree_of(arrangement), arriving) }
   }
 
+  claim if succeeds {
+    every branch in result { branch.is_one_way(within, tree_of(arrangement), arriving) }
+  }
+
   match arrangement {
     :single(source) => explore_table(source, within, arriving, max_rows)
     :chain(join, first, later) => {
@@ -45,6 +54,7 @@ internal fn explore(
         invariant refines(regions_of(branches), [within])
         invariant every branch in branches { branch.is_right(so_far, arriving) }
         invariant every branch in branches { branch.is_counted(within, so_far, arriving) }
+        invariant every branch in branches { branch.is_one_way(within, so_far, arriving) }
 
         branches =
           extended(branches, proof_only(within), proof_only(so_far), join, next, arriving, max_rows)
@@ -68,6 +78,7 @@ fn extended(
   spec tree = Tree.pair(join, so_far, tree_of(next))
   proved require every branch in branches { branch.is_right(so_far, arriving) }
   proved require every branch in branches { branch.is_counted(within, so_far, arriving) }
+  proved require every branch in branches { branch.is_one_way(within, so_far, arriving) }
   proved require are_positive(arriving)
   claim never (fails :name_reused(_))
   claim if succeeds { refines(regions_of(result), regions_of(branches)) }
@@ -77,6 +88,10 @@ fn extended(
 
   claim if succeeds {
     every branch in result { branch.is_counted(within, tree, arriving) }
+  }
+
+  claim if succeeds {
+    every branch in result { branch.is_one_way(within, tree, arriving) }
   }
 
   var longer = List<Branch>()
@@ -98,6 +113,16 @@ fn extended(
       both = joined(join, first, second)
       proof join_is_right(both, join, first, parts[added], so_far, tree_of(next), arriving)
       proof join_is_counted(
+        both,
+        join,
+        first,
+        parts[added],
+        within,
+        so_far,
+        tree_of(next),
+        arriving,
+      )
+      proof join_is_one_way(
         both,
         join,
         first,
@@ -160,6 +185,10 @@ fn explore_table(
     every branch in result { branch.is_counted(within, tree, arriving) }
   }
 
+  claim if succeeds {
+    every branch in result { branch.is_one_way(within, tree, arriving) }
+  }
+
   var regions: List<Region> = [within]
   for turn in 0..arriving.size {
     invariant refines(regions, [within])
@@ -194,6 +223,7 @@ fn explore_table(
     branch = branch_of(region, within.visits.size)
     proof table_is_right(branch, within, source, arriving)
     proof table_is_counted(branch, within, source, arriving)
+    proof table_is_one_way(branch, within, source, arriving)
     branches.push(branch)
   }
 

@@ -4,13 +4,14 @@ part proofs/flat
 
 import ./arrangements { Arrangement, Join, Source, trees_of }
 import ./branches {
-  Branch, comes_out, copy_of, explore, is_among, regions_of, unmatched_yields_nothing,
+  Branch, Twins, comes_out, copy_of, explore, is_among, regions_of, unmatched_yields_nothing,
 }
 import ./conditions { Row }
 import ./copies { Copies, Gauge }
 import ./meaning {
-  Counter, Named, Output, Tree, accepts, are_equal, chained, counted, is_reused, passed_on,
-  tables_in, first_row, is_matched, outputs, stands_in, table_outputs, tree_of,
+  Counter, Named, Output, Tree, accepts, are_equal, chained, counted, go_alike, has_row_per_way,
+  is_reused, passed_on, tables_in, first_row, is_matched, outputs, stands_in, table_outputs,
+  tree_of,
 }
 import ./problems { FlattenError, HitsError }
 import ./records { Entry, Record }
@@ -165,6 +166,7 @@ pub fn of(arrangement: Arrangement, max_rows: Size) -> Flat {
     }
   }
 
+  claim if succeeds { has_row_per_way(result.table.rows, tree_of(arrangement)) }
   claim if succeeds { result.table.rows.size <= max_rows }
   claim if succeeds { result.keeps_tables(tree_of(arrangement)) }
   claim if fails :name_reused(name) { is_reused(name, tree_of(arrangement)) }
@@ -218,6 +220,7 @@ pub fn of(arrangement: Arrangement, max_rows: Size) -> Flat {
     origins_are_in(own, sources, tree_of(arrangement), examples[at].entries)
   }
 
+  proof rows_are_ways(rows, matched, everything, tree_of(arrangement), start)
   Flat { table: Table(rows), origins, examples, sources }
 }
 

@@ -4,7 +4,7 @@
 import ./arrangements { Arrangement, Join }
 import ./conditions { Condition, Row, Test }
 import ./fields { changed, value_of }
-import ./records { Entry }
+import ./records { Entry, Record }
 
 pub spec fn allows(test: Test, value: Text?) -> Bool {
   match test {
@@ -122,6 +122,18 @@ pub spec data Output { entries: List<Entry> }
 pub spec fn stands_in(rows: [Row], tree: Tree, input: [Entry]) -> Bool {
   (first_row(rows, input) is not none) == is_matched(tree, input) and every output: Output {
     table_outputs(rows, input).has(output.entries) == outputs(tree, input).has(output.entries)
+  }
+}
+
+// Inputs share a row just if they go the same way through the tree.
+pub spec fn has_row_per_way(rows: [Row], tree: Tree) -> Bool {
+  opaque
+  every a: Record {
+    every b: Record {
+      first_row(rows, a.entries) is none
+        or (first_row(rows, a.entries) == first_row(rows, b.entries))
+          == go_alike(tree, a.entries, b.entries)
+    }
   }
 }
 

@@ -19,7 +19,7 @@ internal type Region {
   internal readonly example: Record,
 }
   claim @holds(@example)
-  claim are_implied(@visits, @condition)
+  claim are_implied(@visits, @condition) and suffice(@visits, @condition)
   claim every visit in @visits { visit.count > 0 }
 
 // The region of all inputs, before they've come to any table.
@@ -55,30 +55,21 @@ internal fn Region.divided(
 
   for done, at in candidates {
     invariant are_in_order(parts)
-    invariant every input: Record {
-      every part in parts {
-        if accepts(part.condition, input.entries) {
-          first_row(source.table.rows, changed(input.entries, changes.entries)) is some(hit)
-            and candidates[..done].has(hit)
-        }
-      }
-    }
-
     invariant every part in parts { part.is_step_from(self, source, changes, count) }
     invariant every input: Record {
-      if @holds(input) {
-        if first_row(source.table.rows, changed(input.entries, changes.entries)) is some(hit)
-            and candidates[..done].has(hit) {
-          sorts(parts, input)
-        } else {
-          every part in parts { not accepts(part.condition, input.entries) }
-        }
-      }
+      @is_divided_for(input, parts, source, changes, candidates[..done])
     }
 
     condition = @condition.followed_by(changes, source.table.rows[at].condition) else continue
     visit = Visit { source, changes, count, row: at }
-    if @part(condition, visit, example_hit) is some(part) { parts.push(part) }
+    part = @part(condition, visit, example_hit) else continue
+    prove every input: Record {
+      @is_divided_for(input, parts + [part], source, changes, candidates[..done + 1])
+    } by {
+      @divide_further(input, parts, part, source, changes, candidates, done)
+    }
+
+    parts.push(part)
   }
 
   miss = Visit { source, changes, count, row: none }
@@ -89,7 +80,7 @@ internal fn Region.divided(
 // Returns the part of a region that makes one more visit, or none if no input does.
 fn Region.part(self, take condition: Condition, take visit: Visit, example_hit: Size?) -> Region? {
   spec with_visit = @visits + [Frozen.of(old visit)]
-  proved require visit.count > 0
+  proved require visit.count > 0 and suffice(with_visit, condition)
   proved require condition.is_inside(@condition) and visit.is_implied_by(condition)
   proved require if visit.row == example_hit {
     accepts(condition, @example.entries) and visit.is_made_by(@example)

@@ -269,3 +269,39 @@ proof fn total_of_prefix(origins: [List<Origin>], hits: [u64], size: Int, name: 
     prove times_hit(origins[size], name, row) >= 0
   }
 }
+
+proof fn rows_are_ways(
+  rows: [Row],
+  matched: [Branch],
+  everything: Region,
+  tree: Tree,
+  start: Copies,
+) {
+  require are_rows_of(rows, matched), every input: Record { is_placed(input, rows, matched, tree) }
+  require is_start(start), every input: Record { everything.holds(input) }
+  require every branch in matched { branch.is_one_way(everything, tree, start) }
+  claim has_row_per_way(rows, tree)
+
+  prove every a: Record {
+    every b: Record {
+      first_row(rows, a.entries) is none
+        or (first_row(rows, a.entries) == first_row(rows, b.entries))
+          == go_alike(tree, a.entries, b.entries)
+    }
+  } by {
+    if first_row(rows, a.entries) is some(at) {
+      spec twins = Twins { a, b, tree }
+      prove is_placed(a, rows, matched, tree) and is_placed(b, rows, matched, tree)
+      prove matched[at].is_one_way_for(twins, tree, start)
+      agreement_at_start(twins, start)
+    }
+  }
+}
+
+proof fn agreement_at_start(twins: Twins, start: Copies) {
+  require is_start(start)
+  claim twins.agree(start) == go_alike(twins.tree, twins.a.entries, twins.b.entries)
+
+  prove start.has(start.entry_list()[0].key)
+  prove every changes, _ in start { changes.entries.is_empty() }
+}

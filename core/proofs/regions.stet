@@ -42,6 +42,14 @@ spec fn are_implied(visits: [Frozen<Visit>], condition: Condition) -> Bool {
   every visit in visits { visit.is_implied_by(condition) }
 }
 
+// Whatever makes all the visits matches the condition.
+spec fn suffice(visits: [Frozen<Visit>], condition: Condition) -> Bool {
+  opaque
+  every input: Record {
+    not makes_all(visits, input) or accepts(condition, input.entries)
+  }
+}
+
 // No row before the visit's own takes this input.
 spec fn Visit.is_open_to(self, input: Record) -> Bool {
   first_row(@source.table.rows, changed(input.entries, @changes.entries)) is not some(at)
@@ -112,4 +120,43 @@ spec fn must_escape(condition: Condition, visits: [Frozen<Visit>], escapes: [Esc
 internal proof fn refines_more(parts: [Region], wholes: [Region], more: [Region], next: Region) {
   require refines(parts, wholes), refines(more, [next])
   claim refines(parts + more, wholes + [next])
+}
+
+// The parts so far are for the inputs that hit one of the rows that have been tried.
+spec fn Region.is_divided_for(
+  self,
+  input: Record,
+  parts: [Region],
+  source: Source,
+  changes: Record,
+  tried: [Size],
+) -> Bool {
+  if first_row(source.table.rows, changed(input.entries, changes.entries)) is some(hit)
+      and tried.has(hit) {
+    not @holds(input) or sorts(parts, input)
+  } else {
+    every part in parts { not accepts(part.condition, input.entries) }
+  }
+}
+
+proof fn Region.divide_further(
+  self,
+  input: Record,
+  parts: [Region],
+  part: Region,
+  source: Source,
+  changes: Record,
+  candidates: [Size],
+  done: Int,
+) {
+  spec hit = first_row(source.table.rows, changed(input.entries, changes.entries))
+
+  require 0 <= done < candidates.size, candidates.is_sorted()
+  require @is_divided_for(input, parts, source, changes, candidates[..done])
+  require if @holds(input) and hit == candidates[done] { part.holds(input) }
+  require if accepts(part.condition, input.entries) {
+    hit is some(at) and at <= candidates[done] and candidates.has(at)
+  }
+
+  claim @is_divided_for(input, parts + [part], source, changes, candidates[..done + 1])
 }

@@ -35,7 +35,7 @@ proof fn outputs_pair_up(tree: Tree, a: [List<Entry>], b: [List<Entry>]) {
   if a.size > 0 { outputs_pair_up(tree, a[..a.size - 1], b[..b.size - 1]) }
 }
 
-proof fn ways_split(
+internal proof fn ways_split(
   tree: Tree,
   a: [List<Entry>],
   b: [List<Entry>],
