@@ -32,15 +32,7 @@ internal fn explore(
   claim never (fails :name_reused(_))
   claim if succeeds { refines(regions_of(result), [within]) }
   claim if succeeds {
-    every branch in result { branch.is_right(tree_of(arrangement), arriving) }
-  }
-
-  claim if succeeds {
-    every branch in result { branch.is_counted(within, tree_of(arrangement), arriving) }
-  }
-
-  claim if succeeds {
-    every branch in result { branch.is_one_way(within, tree_of(arrangement), arriving) }
+    every branch in result { branch.is_from(within, tree_of(arrangement), arriving) }
   }
 
   match arrangement {
@@ -52,9 +44,7 @@ internal fn explore(
         spec so_far = chained(join, tree_of(first), trees_of(later[..done]))
 
         invariant refines(regions_of(branches), [within])
-        invariant every branch in branches { branch.is_right(so_far, arriving) }
-        invariant every branch in branches { branch.is_counted(within, so_far, arriving) }
-        invariant every branch in branches { branch.is_one_way(within, so_far, arriving) }
+        invariant every branch in branches { branch.is_from(within, so_far, arriving) }
 
         branches =
           extended(branches, proof_only(within), proof_only(so_far), join, next, arriving, max_rows)
@@ -76,22 +66,12 @@ fn extended(
   max_rows: Size,
 ) -> List<Branch> {
   spec tree = Tree.pair(join, so_far, tree_of(next))
-  proved require every branch in branches { branch.is_right(so_far, arriving) }
-  proved require every branch in branches { branch.is_counted(within, so_far, arriving) }
-  proved require every branch in branches { branch.is_one_way(within, so_far, arriving) }
+  proved require every branch in branches { branch.is_from(within, so_far, arriving) }
   proved require are_positive(arriving)
   claim never (fails :name_reused(_))
   claim if succeeds { refines(regions_of(result), regions_of(branches)) }
   claim if succeeds {
-    every branch in result { branch.is_right(tree, arriving) }
-  }
-
-  claim if succeeds {
-    every branch in result { branch.is_counted(within, tree, arriving) }
-  }
-
-  claim if succeeds {
-    every branch in result { branch.is_one_way(within, tree, arriving) }
+    every branch in result { branch.is_from(within, tree, arriving) }
   }
 
   var longer = List<Branch>()
@@ -111,27 +91,7 @@ fn extended(
       invariant identical(regions_of(longer), before + regions_of(parts[..added]))
 
       both = joined(join, first, second)
-      proof join_is_right(both, join, first, parts[added], so_far, tree_of(next), arriving)
-      proof join_is_counted(
-        both,
-        join,
-        first,
-        parts[added],
-        within,
-        so_far,
-        tree_of(next),
-        arriving,
-      )
-      proof join_is_one_way(
-        both,
-        join,
-        first,
-        parts[added],
-        within,
-        so_far,
-        tree_of(next),
-        arriving,
-      )
+      proof join_is_from(both, join, first, parts[added], within, so_far, tree_of(next), arriving)
       longer.push(both)
     }
 
@@ -178,15 +138,7 @@ fn explore_table(
   claim never (fails :name_reused(_))
   claim if succeeds { refines(regions_of(result), [within]) }
   claim if succeeds {
-    every branch in result { branch.is_right(tree, arriving) }
-  }
-
-  claim if succeeds {
-    every branch in result { branch.is_counted(within, tree, arriving) }
-  }
-
-  claim if succeeds {
-    every branch in result { branch.is_one_way(within, tree, arriving) }
+    every branch in result { branch.is_from(within, tree, arriving) }
   }
 
   var regions: List<Region> = [within]
@@ -221,9 +173,7 @@ fn explore_table(
 
     prove are_visits_of(region.visits[within.visits.size..], source, arriving)
     branch = branch_of(region, within.visits.size)
-    proof table_is_right(branch, within, source, arriving)
-    proof table_is_counted(branch, within, source, arriving)
-    proof table_is_one_way(branch, within, source, arriving)
+    proof table_is_from(branch, within, source, arriving)
     branches.push(branch)
   }
 

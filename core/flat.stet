@@ -15,7 +15,7 @@ import ./meaning {
 }
 import ./problems { FlattenError, HitsError }
 import ./records { Entry, Record }
-import ./regions { Region, are_in_order, counted_in, sorts }
+import ./regions { Region, are_in_order, counted_in, refines, sorts }
 import ./tables { Table }
 
 // A source row, counted from 0, and how many copies of one input hit it.
@@ -194,33 +194,8 @@ pub fn of(arrangement: Arrangement, max_rows: Size) -> Flat {
 
   if rows.size > max_rows { fail FlattenError.too_many_rows(max_rows) }
 
-  spec matched = matched_of(all)
-  proof matched_stay_in_order(all)
-  prove every input: Record { is_placed(input, rows, matched, tree_of(arrangement)) } by {
-    prove sorts([everything], input)
-    rows_place(rows, all, tree_of(arrangement), start, input)
-  }
-
-  prove every input: Record { stands_in(rows, tree_of(arrangement), input.entries) } by {
-    rows_stand_in(rows, matched, tree_of(arrangement), start, input)
-  }
-
-  prove every at, example in examples { first_row(rows, example.entries) == at } by {
-    prove matched[at].region.holds(example)
-    prove is_placed(example, rows, matched, tree_of(arrangement))
-  }
-
-  prove every input: Record { traces(rows, origins, tree_of(arrangement), input.entries) } by {
-    origins_trace(rows, origins, matched, everything, tree_of(arrangement), start, input)
-  }
-
-  prove every at, own in origins { are_in(own, sources) } by {
-    prove first_row(rows, examples[at].entries) == at
-    prove traces(rows, origins, tree_of(arrangement), examples[at].entries)
-    origins_are_in(own, sources, tree_of(arrangement), examples[at].entries)
-  }
-
-  proof rows_are_ways(rows, matched, everything, tree_of(arrangement), start)
+  proof rows_are_right(rows, origins, examples, all, everything, tree_of(arrangement), start)
+  proof origins_are_sourced(rows, origins, examples, sources, tree_of(arrangement))
   Flat { table: Table(rows), origins, examples, sources }
 }
 

@@ -6,6 +6,50 @@ internal spec fn regions_of(branches: [Branch]) -> List<Region> {
   branches.map(branch => branch.region)
 }
 
+// The branch is what comes of running the tree on some copies, for inputs within a region: it has
+// the right outputs, the right counts, and just the inputs that go one way.
+internal spec fn Branch.is_from(self, within: Region, tree: Tree, arriving: Copies) -> Bool {
+  @is_right(tree, arriving)
+    and @is_counted(within, tree, arriving)
+    and @is_one_way(within, tree, arriving)
+}
+
+proof fn join_is_from(
+  both: Branch,
+  join: Join,
+  first: Branch,
+  second: Branch,
+  within: Region,
+  left: Tree,
+  right: Tree,
+  arriving: Copies,
+) {
+  require both.combines(join, first, second), both.adds_up(join, first, second)
+  require first.is_from(within, left, arriving)
+  require second.is_from(first.region, right, given_to(join, first, arriving))
+  claim both.is_from(within, :pair(join, left, right), arriving)
+
+  join_is_right(both, join, first, second, left, right, arriving)
+  join_is_counted(both, join, first, second, within, left, right, arriving)
+  join_is_one_way(both, join, first, second, within, left, right, arriving)
+}
+
+proof fn table_is_from(branch: Branch, within: Region, source: Source, arriving: Copies) {
+  require has_visited(branch.region, within, source, arriving.entry_list())
+  require branch.region.is_inside(within)
+
+  spec visits = branch.region.visits[within.visits.size..]
+
+  require sums_up(branch.yielded, branch.unmatched, visits)
+  require counts_up(branch.yielded, branch.unmatched, visits)
+
+  claim branch.is_from(within, :table(source.name, source.table.rows), arriving)
+
+  table_is_right(branch, within, source, arriving)
+  table_is_counted(branch, within, source, arriving)
+  table_is_one_way(branch, within, source, arriving)
+}
+
 internal spec fn Branch.is_right(self, tree: Tree, arriving: Copies) -> Bool {
   opaque
   every input: Record { @is_right_for(tree, arriving, input) }

@@ -26,6 +26,59 @@ spec fn is_placed(input: Record, rows: [Row], matched: [Branch], tree: Tree) -> 
     }
 }
 
+// All that's claimed of the rows, their origins and their examples.
+proof fn rows_are_right(
+  rows: [Row],
+  origins: [List<Origin>],
+  examples: [Record],
+  found: [Branch],
+  everything: Region,
+  tree: Tree,
+  start: Copies,
+) {
+  spec matched = matched_of(found)
+
+  require are_all_branches(found, everything, tree, start)
+  require are_rows_of(rows, matched), are_origins_of(origins, matched)
+  require examples == matched.map(branch => branch.region.example)
+
+  claim every input: Record { stands_in(rows, tree, input.entries) }
+  claim every input: Record { traces(rows, origins, tree, input.entries) }
+  claim every at, example in examples { first_row(rows, example.entries) == at }
+  claim has_row_per_way(rows, tree)
+
+  matched_stay_in_order(found)
+  prove every branch in matched { branch.is_from(everything, tree, start) }
+  prove every input: Record { is_placed(input, rows, matched, tree) } by {
+    prove sorts([everything], input)
+    rows_place(rows, found, tree, start, input)
+  }
+
+  prove every input: Record { stands_in(rows, tree, input.entries) } by {
+    rows_stand_in(rows, matched, tree, start, input)
+  }
+
+  prove every input: Record { traces(rows, origins, tree, input.entries) } by {
+    origins_trace(rows, origins, matched, everything, tree, start, input)
+  }
+
+  prove every at, example in examples { first_row(rows, example.entries) == at } by {
+    prove matched[at].region.holds(example)
+    prove is_placed(example, rows, matched, tree)
+  }
+
+  rows_are_ways(rows, matched, everything, tree, start)
+}
+
+// These are the branches of every input, from the very start.
+spec fn are_all_branches(found: [Branch], everything: Region, tree: Tree, start: Copies) -> Bool {
+  is_start(start)
+    and everything.visits.is_empty()
+    and everything.condition.tests.is_empty()
+    and refines(regions_of(found), [everything])
+    and every branch in found { branch.is_from(everything, tree, start) }
+}
+
 proof fn matched_stay_in_order(found: [Branch]) {
   require are_in_order(regions_of(found))
   claim are_in_order(regions_of(matched_of(found)))
@@ -207,6 +260,26 @@ proof fn tables_of_chain(join: Join, first: Tree, later: [Tree], all: [Named]) {
   claim are_among(tables_in(first), all) and every next in later { are_among(tables_in(next), all) }
 
   if later.size > 0 { tables_of_chain(join, first, later[..later.size - 1], all) }
+}
+
+proof fn origins_are_sourced(
+  rows: [Row],
+  origins: [List<Origin>],
+  examples: [Record],
+  sources: Map<Text, Frozen<Source>>,
+  tree: Tree,
+) {
+  require origins.size == examples.size, every own in origins { is_tidy(own) }
+  require every at, example in examples { first_row(rows, example.entries) == at }
+  require every input: Record { traces(rows, origins, tree, input.entries) }
+  require has_all(sources, tables_in(tree))
+  claim every own in origins { are_in(own, sources) }
+
+  prove every at, own in origins { are_in(own, sources) } by {
+    prove first_row(rows, examples[at].entries) == at
+    prove traces(rows, origins, tree, examples[at].entries)
+    origins_are_in(own, sources, tree, examples[at].entries)
+  }
 }
 
 proof fn origins_are_in(
