@@ -2,7 +2,7 @@
 //
 // A list of branches is read as a table is: an input takes the first whose condition it matches.
 
-part proofs/branches, proofs/counts, proofs/paths
+part proofs/branches, proofs/counts, proofs/paths, proofs/refusals
 
 import ./arrangements {
   Arrangement, Join, Source, alike_yield_alike, all_go_alike, brackets_keep_ways, brackets_move,
@@ -12,11 +12,11 @@ import ./conditions { Row }
 import ./copies { Copies, Gauge, add, are_positive, is_part_of, merged, weights_add, weights_agree }
 import ./fields { changed, changes_combine }
 import ./meaning {
-  Counter, Output, Tree, accepts, chained, counted, go_alike, is_matched, outputs, tree_of,
+  Counter, Inputs, Output, Tree, accepts, chained, counted, go_alike, is_matched, outputs, tree_of,
 }
 import ./problems { FlattenError }
 import ./records { Entry, Record }
-import ./regions { Region, Visit, counted_in, refines, refines_more }
+import ./regions { Region, Visit, are_in_order, counted_in, refines, refines_more }
 
 // What an arrangement does with some copies, for the inputs in one region.
 internal data Branch { region: Region, yielded: Copies, unmatched: Copies }
@@ -29,7 +29,10 @@ internal fn explore(
   max_rows: Size,
 ) -> List<Branch> {
   proved require are_positive(arriving)
-  claim never (fails :name_reused(_))
+  claim if fails problem {
+    is_excused(problem, within, tree_of(arrangement), arriving, max_rows)
+  }
+
   claim if succeeds { refines(regions_of(result), [within]) }
   claim if succeeds {
     every branch in result { branch.is_from(within, tree_of(arrangement), arriving) }
@@ -38,6 +41,7 @@ internal fn explore(
   match arrangement {
     :single(source) => explore_table(source, within, arriving, max_rows)
     :chain(join, first, later) => {
+      proof chain_is_excused(within, join, tree_of(first), trees_of(later), 0, arriving, max_rows)
       var branches = explore(first, within, arriving, max_rows)
       for done, next in later {
         // The branches sort every input within the region, and are right for the chain so far.
@@ -46,6 +50,15 @@ internal fn explore(
         invariant refines(regions_of(branches), [within])
         invariant every branch in branches { branch.is_from(within, so_far, arriving) }
 
+        proof chain_is_excused(
+          within,
+          join,
+          tree_of(first),
+          trees_of(later),
+          done + 1,
+          arriving,
+          max_rows,
+        )
         branches =
           extended(branches, proof_only(within), proof_only(so_far), join, next, arriving, max_rows)
       }
@@ -67,8 +80,9 @@ fn extended(
 ) -> List<Branch> {
   spec tree = Tree.pair(join, so_far, tree_of(next))
   proved require every branch in branches { branch.is_from(within, so_far, arriving) }
+  proved require are_in_order(regions_of(branches))
   proved require are_positive(arriving)
-  claim never (fails :name_reused(_))
+  claim if fails problem { is_excused(problem, within, tree, arriving, max_rows) }
   claim if succeeds { refines(regions_of(result), regions_of(branches)) }
   claim if succeeds {
     every branch in result { branch.is_from(within, tree, arriving) }
@@ -84,6 +98,7 @@ fn extended(
       :fallback => first.unmatched
     }
 
+    proof join_is_excused(join, first, within, so_far, tree_of(next), arriving, max_rows)
     seconds = explore(next, first.region, given, max_rows)
     spec before = regions_of(longer)
     spec parts = seconds
@@ -96,7 +111,7 @@ fn extended(
     }
 
     proof refines_more(before, regions_of(branches[..done]), regions_of(parts), first.region)
-
+    proof branches_need_room(longer, within, tree, arriving, max_rows + 1)
     check_room(longer.size, max_rows)
   }
 
@@ -135,7 +150,7 @@ fn explore_table(
 ) -> List<Branch> {
   spec tree = Tree.table(source.name, source.table.rows)
   proved require are_positive(arriving)
-  claim never (fails :name_reused(_))
+  claim if fails problem { is_excused(problem, within, tree, arriving, max_rows) }
   claim if succeeds { refines(regions_of(result), [within]) }
   claim if succeeds {
     every branch in result { branch.is_from(within, tree, arriving) }
@@ -160,6 +175,7 @@ fn explore_table(
       more = region.divided(source, changes, count)
       proof refines_more(parts, regions[..done], more, region)
       parts.append(more)
+      proof regions_need_room(parts, within, source, arriving, turn + 1, max_rows + 1)
       check_room(parts.size, max_rows)
     }
 

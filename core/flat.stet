@@ -2,16 +2,17 @@
 
 part proofs/flat
 
-import ./arrangements { Arrangement, Join, Source, trees_of }
+import ./arrangements { Arrangement, Join, Source, trees_of, ways_of_pair }
 import ./branches {
-  Branch, Twins, comes_out, copy_of, explore, is_among, regions_of, unmatched_yields_nothing,
+  Branch, Twins, are_apart, has_more_ways, comes_out, copy_of, explore, is_among, regions_of,
+  unmatched_yields_nothing,
 }
 import ./conditions { Row }
 import ./copies { Copies, Gauge }
 import ./meaning {
-  Counter, Named, Output, Tree, accepts, are_equal, chained, counted, go_alike, has_row_per_way,
-  is_reused, passed_on, tables_in, first_row, is_matched, outputs, stands_in, table_outputs,
-  tree_of,
+  Counter, Inputs, Named, Output, Tree, accepts, are_equal, chained, counted, go_alike,
+  has_row_per_way, is_reused, need_own_rows, needs_more_rows, passed_on, tables_in, first_row,
+  is_matched, outputs, stands_in, table_outputs, tree_of,
 }
 import ./problems { FlattenError, HitsError }
 import ./records { Entry, Record }
@@ -170,12 +171,16 @@ pub fn of(arrangement: Arrangement, max_rows: Size) -> Flat {
   claim if succeeds { result.table.rows.size <= max_rows }
   claim if succeeds { result.keeps_tables(tree_of(arrangement)) }
   claim if fails :name_reused(name) { is_reused(name, tree_of(arrangement)) }
+  claim if fails :too_many_rows(limit) {
+    limit == max_rows and needs_more_rows(tree_of(arrangement), max_rows)
+  }
 
   var sources = Map<Text, Frozen<Source>>()
   add_sources(edit sources, arrangement, proof_only(tree_of(arrangement)))
 
   start: Copies = Map.of_pairs([(Record.of([]), 1)])
   everything = Region.everything()
+  proof ways_need_rows(everything, tree_of(arrangement), start, max_rows)
   found = explore(arrangement, everything, start, max_rows)
   spec all = found
 
@@ -192,9 +197,10 @@ pub fn of(arrangement: Arrangement, max_rows: Size) -> Flat {
     rows.push(branch.region.condition.fan_out(branch.yielded.keys()))
   }
 
+  proof rows_are_right(rows, origins, examples, all, everything, tree_of(arrangement), start)
+  proof rows_are_needed(rows, examples, tree_of(arrangement), max_rows)
   if rows.size > max_rows { fail FlattenError.too_many_rows(max_rows) }
 
-  proof rows_are_right(rows, origins, examples, all, everything, tree_of(arrangement), start)
   proof origins_are_sourced(rows, origins, examples, sources, tree_of(arrangement))
   Flat { table: Table(rows), origins, examples, sources }
 }
@@ -207,7 +213,7 @@ fn add_sources(
 ) {
   spec own = tables_in(tree_of(arrangement))
   proved require has_only(sources, tables_in(whole)) and are_among(own, tables_in(whole))
-  claim if fails :name_reused(name) { is_reused(name, whole) }
+  claim if fails problem { problem is :name_reused(name) and is_reused(name, whole) }
   claim if succeeds {
     has_only(sources, tables_in(whole)) and has_all(sources, own)
   }
@@ -241,6 +247,7 @@ fn add_sources(
 }
 
 fn origins_of(region: Region) -> List<Origin> {
+  claim succeeds or fails :too_many_copies
   claim if succeeds { are_origins_in(result, region) }
 
   var totals = Map<(Text, Size), u64>()

@@ -137,6 +137,22 @@ pub spec fn has_row_per_way(rows: [Row], tree: Tree) -> Bool {
   }
 }
 
+// Any number of inputs.
+pub spec data Inputs { all: List<Record> }
+
+// There are more than `limit` inputs that the tree matches, no two of which go the same way.
+pub spec fn needs_more_rows(tree: Tree, limit: Int) -> Bool {
+  opaque
+  any inputs: Inputs { inputs.all.size > limit and need_own_rows(inputs.all, tree) }
+}
+
+pub spec fn need_own_rows(inputs: [Record], tree: Tree) -> Bool {
+  every at, input in inputs {
+    is_matched(tree, input.entries)
+      and every earlier in 0..at { not go_alike(tree, inputs[earlier].entries, input.entries) }
+  }
+}
+
 pub spec fn behave_alike(a: Tree, b: Tree, input: [Entry]) -> Bool {
   outputs(a, input) == outputs(b, input)
     and is_matched(a, input) == is_matched(b, input)

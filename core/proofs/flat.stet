@@ -378,3 +378,71 @@ proof fn agreement_at_start(twins: Twins, start: Copies) {
   prove start.has(start.entry_list()[0].key)
   prove every changes, _ in start { changes.entries.is_empty() }
 }
+
+proof fn witness_rows(inputs: Inputs, tree: Tree, limit: Int) {
+  require need_own_rows(inputs.all, tree)
+  claim inputs.all.size <= limit or needs_more_rows(tree, limit)
+}
+
+proof fn rows_are_needed(rows: [Row], examples: List<Record>, tree: Tree, limit: Int) {
+  require has_row_per_way(rows, tree), every input: Record { stands_in(rows, tree, input.entries) }
+  require every at, example in examples { first_row(rows, example.entries) == at }
+  claim examples.size <= limit or needs_more_rows(tree, limit)
+
+  prove every example in examples { is_matched(tree, example.entries) } by {
+    prove stands_in(rows, tree, example.entries)
+  }
+
+  witness_rows(Inputs { all: examples }, tree, limit)
+}
+
+// Only one of the ways through a tree can be unmatched, so all the others need rows.
+proof fn ways_need_rows(everything: Region, tree: Tree, start: Copies, limit: Int) {
+  require is_start(start)
+  claim if has_more_ways(everything, tree, start, limit + 1) { needs_more_rows(tree, limit) }
+
+  prove every inputs: Inputs {
+    if inputs.all.size > limit + 1 and are_apart(inputs.all, everything, tree, start) {
+      needs_more_rows(tree, limit)
+    }
+  } by {
+    prove every at, b in inputs.all {
+      every earlier in 0..at { not go_alike(tree, inputs.all[earlier].entries, b.entries) }
+    } by {
+      agreement_at_start(Twins { a: inputs.all[earlier], b, tree }, start)
+    }
+
+    all_but_one_need_rows(inputs.all, tree, limit)
+  }
+}
+
+proof fn all_but_one_need_rows(inputs: List<Record>, tree: Tree, limit: Int) {
+  require inputs.size > limit + 1
+  require every at, input in inputs {
+    every earlier in 0..at { not go_alike(tree, inputs[earlier].entries, input.entries) }
+  }
+
+  claim needs_more_rows(tree, limit)
+
+  if inputs.find_where(input => not is_matched(tree, input.entries)) is some(lost) {
+    prove every at in lost + 1..inputs.size { is_matched(tree, inputs[at].entries) } by {
+      unmatched_go_alike(tree, inputs[lost].entries, inputs[at].entries)
+    }
+
+    witness_rows(Inputs { all: inputs.without(lost) }, tree, limit)
+  } else {
+    witness_rows(Inputs { all: inputs }, tree, limit)
+  }
+}
+
+proof fn unmatched_go_alike(tree: Tree, a: [Entry], b: [Entry]) {
+  claim is_matched(tree, a) or is_matched(tree, b) or go_alike(tree, a, b)
+
+  if tree is :pair(join, left, right) {
+    unmatched_go_alike(left, a, b)
+    unmatched_go_alike(right, a, b)
+    unmatched_yields_nothing(left, a)
+    unmatched_yields_nothing(left, b)
+    ways_of_pair(join, left, right, a, b)
+  }
+}
