@@ -7,7 +7,9 @@ import ./core/arrangements
 import ./core/conditions
 import ./core/fields { value_of }
 import ./core/flat { traces }
-import ./core/meaning { accepts, has_row_per_way, is_reused, needs_more_rows, stands_in, tree_of }
+import ./core/meaning {
+  accepts, has_row_per_way, copies_too_often, is_reused, needs_more_rows, stands_in, tree_of,
+}
 import ./core/problems
 import ./core/records
 import ./core/tables
@@ -81,6 +83,7 @@ pub fn flatten(arrangement: Arrangement, max_rows: Size) -> Flat fails FlattenEr
   claim if succeeds { result.table.rows.size <= max_rows }
   claim if succeeds { result.keeps_tables(tree_of(arrangement)) }
   claim if fails :name_reused(name) { is_reused(name, tree_of(arrangement)) }
+  claim if fails :too_many_copies { copies_too_often(tree_of(arrangement)) }
   claim if fails :too_many_rows(limit) {
     limit == max_rows and needs_more_rows(tree_of(arrangement), max_rows)
   }

@@ -9,10 +9,14 @@ import ./arrangements {
   trees_of, ways_of_pair, ways_split,
 }
 import ./conditions { Row }
-import ./copies { Copies, Gauge, add, are_positive, is_part_of, merged, weights_add, weights_agree }
+import ./copies {
+  Copies, Gauge, add, are_positive, is_part_of, count_is_tallied, merged, tally, weight_is_positive,
+  weights_add, weights_agree, weights_compare,
+}
 import ./fields { changed, changes_combine }
 import ./meaning {
-  Counter, Inputs, Output, Tree, accepts, chained, counted, go_alike, is_matched, outputs, tree_of,
+  Counter, Inputs, Output, Tree, accepts, chained, copies_made, counted, go_alike, is_matched,
+  outputs, tree_of,
 }
 import ./problems { FlattenError }
 import ./records { Entry, Record }
@@ -105,6 +109,7 @@ fn extended(
     for added, second in take seconds {
       invariant identical(regions_of(longer), before + regions_of(parts[..added]))
 
+      proof merge_is_excused(join, first, second, within, so_far, tree_of(next), arriving)
       both = joined(join, first, second)
       proof join_is_from(both, join, first, parts[added], within, so_far, tree_of(next), arriving)
       longer.push(both)
@@ -126,7 +131,10 @@ fn check_room(regions: Size, max_rows: Size) {
 
 // `second` is one of the branches that `first` divides into.
 fn joined(join: Join, first: Branch, take second: Branch) -> Branch {
-  claim succeeds or fails :too_many_copies
+  claim if fails problem {
+    problem is :too_many_copies and are_too_many(join, first, old second)
+  }
+
   claim if succeeds { result.combines(join, first, old second) }
   claim if succeeds { result.adds_up(join, first, old second) }
 
@@ -188,6 +196,7 @@ fn explore_table(
     invariant identical(regions_of(branches), all[..done])
 
     prove are_visits_of(region.visits[within.visits.size..], source, arriving)
+    proof table_is_excused(region, within, source, arriving)
     branch = branch_of(region, within.visits.size)
     proof table_is_from(branch, within, source, arriving)
     branches.push(branch)
@@ -200,7 +209,11 @@ fn explore_table(
 fn branch_of(take region: Region, start: Size) -> Branch {
   proved require start <= region.visits.size
   proved require region.visits[start..].all_distinct(visit => visit.changes)
-  claim succeeds or fails :too_many_copies
+  claim if fails problem {
+    problem is :too_many_copies
+      and copies_from((old region).example, (old region).visits[start..]) > u64.max_value()
+  }
+
   claim if succeeds { identical(result.region, old region) }
   claim if succeeds {
     counts_up(result.yielded, result.unmatched, (old region).visits[start..])
@@ -233,6 +246,7 @@ fn branch_of(take region: Region, start: Size) -> Branch {
             == gauge.weighs(before) + weight_after(gauge, visit, assignments[..added])
         }
 
+        proof copies_so_far(yielded, region.example, visits, done, added)
         add(edit yielded, visit.changes.changed_by(more), visit.count)
       }
     } else {

@@ -42,7 +42,16 @@ internal spec fn Gauge.on(self, tree: Tree) -> Gauge { Gauge { ..self, tree } }
 // The same gauge, with some more tables in front of its own.
 internal spec fn Gauge.after(self, first: Tree) -> Gauge { @on(:pair(:sequence, first, @tree)) }
 
+// The gauge that reads 1 for every copy, and so weighs some copies by their number.
+internal spec fn tally(input: Record) -> Gauge {
+  Gauge { input, tree: :table("", []), counter: :lookups }
+}
+
 internal fn add(edit copies: Copies, changes: Record, count: u64) {
+  claim if fails problem {
+    problem is :too_many_copies and ((old copies).get(changes) else 0) + count > u64.max_value()
+  }
+
   claim if succeeds {
     every key: Record { copies.has(key) == (key == changes or (old copies).has(key)) }
   }
@@ -69,6 +78,12 @@ internal fn add(edit copies: Copies, changes: Record, count: u64) {
 }
 
 internal fn merged(first: Copies, second: Copies) -> Copies {
+  claim if fails problem {
+    problem is :too_many_copies and every input: Record {
+      tally(input).weighs(first) + tally(input).weighs(second) > u64.max_value()
+    }
+  }
+
   claim if succeeds {
     every key: Record { result.has(key) == (first.has(key) or second.has(key)) }
   }
@@ -91,6 +106,7 @@ internal fn merged(first: Copies, second: Copies) -> Copies {
       gauge.weighs(all) == gauge.weighs(first) + gauge.weighs_list(second.entry_list()[..at])
     }
 
+    proof merge_is_tallied(all, first, second, at)
     add(edit all, second.key_at(at), second.value_at(at))
   }
 

@@ -4,19 +4,19 @@ part proofs/flat
 
 import ./arrangements { Arrangement, Join, Source, trees_of, ways_of_pair }
 import ./branches {
-  Branch, Twins, are_apart, has_more_ways, comes_out, copy_of, explore, is_among, regions_of,
-  unmatched_yields_nothing,
+  Branch, Twins, are_apart, load, load_of_copy, overflows, has_more_ways, comes_out, copy_of,
+  explore, is_among, regions_of, unmatched_yields_nothing,
 }
 import ./conditions { Row }
-import ./copies { Copies, Gauge }
+import ./copies { Copies, Gauge, tally }
 import ./meaning {
-  Counter, Inputs, Named, Output, Tree, accepts, are_equal, chained, counted, go_alike,
-  has_row_per_way, is_reused, need_own_rows, needs_more_rows, passed_on, tables_in, first_row,
-  is_matched, outputs, stands_in, table_outputs, tree_of,
+  Counter, Inputs, Named, Output, Tree, accepts, are_equal, chained, copies_made, copies_too_often,
+  counted, go_alike, has_row_per_way, is_reused, need_own_rows, needs_more_rows, passed_on,
+  tables_in, first_row, is_matched, outputs, stands_in, table_outputs, tree_of,
 }
 import ./problems { FlattenError, HitsError }
 import ./records { Entry, Record }
-import ./regions { Region, are_in_order, counted_in, refines, sorts }
+import ./regions { Region, Visit, are_in_order, counted_in, refines, sorts }
 import ./tables { Table }
 
 // A source row, counted from 0, and how many copies of one input hit it.
@@ -171,6 +171,7 @@ pub fn of(arrangement: Arrangement, max_rows: Size) -> Flat {
   claim if succeeds { result.table.rows.size <= max_rows }
   claim if succeeds { result.keeps_tables(tree_of(arrangement)) }
   claim if fails :name_reused(name) { is_reused(name, tree_of(arrangement)) }
+  claim if fails :too_many_copies { copies_too_often(tree_of(arrangement)) }
   claim if fails :too_many_rows(limit) {
     limit == max_rows and needs_more_rows(tree_of(arrangement), max_rows)
   }
@@ -181,6 +182,7 @@ pub fn of(arrangement: Arrangement, max_rows: Size) -> Flat {
   start: Copies = Map.of_pairs([(Record.of([]), 1)])
   everything = Region.everything()
   proof ways_need_rows(everything, tree_of(arrangement), start, max_rows)
+  proof overflow_is_real(everything, tree_of(arrangement), start)
   found = explore(arrangement, everything, start, max_rows)
   spec all = found
 
@@ -192,6 +194,7 @@ pub fn of(arrangement: Arrangement, max_rows: Size) -> Flat {
 
     // Inputs that the arrangement doesn't match need no row, as they match none of the others.
     if not branch.unmatched.is_empty() { continue }
+    proof visits_are_copies(branch, everything, tree_of(arrangement), start)
     origins.push(origins_of(branch.region))
     examples.push(branch.region.example)
     rows.push(branch.region.condition.fan_out(branch.yielded.keys()))
@@ -247,7 +250,10 @@ fn add_sources(
 }
 
 fn origins_of(region: Region) -> List<Origin> {
-  claim succeeds or fails :too_many_copies
+  claim if fails problem {
+    problem is :too_many_copies and counted_in(region.visits, :lookups) > u64.max_value()
+  }
+
   claim if succeeds { are_origins_in(result, region) }
 
   var totals = Map<(Text, Size), u64>()
@@ -260,6 +266,7 @@ fn origins_of(region: Region) -> List<Origin> {
     }
 
     row = visit.row else continue
+    proof hits_are_lookups(region.visits, done + 1, visit.source.name, row)
     edit total = totals.get_or_insert((visit.source.name, row), 0)
     total = total.checked_add(visit.count) else fail FlattenError.too_many_copies
   }

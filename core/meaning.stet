@@ -153,6 +153,16 @@ pub spec fn need_own_rows(inputs: [Record], tree: Tree) -> Bool {
   }
 }
 
+// The copies of one input that come to a table or come out are more than a u64 can count.
+pub spec fn copies_too_often(tree: Tree) -> Bool {
+  opaque
+  any input: Record { copies_made(tree, input.entries) > u64.max_value() }
+}
+
+pub spec fn copies_made(tree: Tree, input: [Entry]) -> Int {
+  counted(:lookups, tree, input) + outputs(tree, input).size
+}
+
 pub spec fn behave_alike(a: Tree, b: Tree, input: [Entry]) -> Bool {
   outputs(a, input) == outputs(b, input)
     and is_matched(a, input) == is_matched(b, input)

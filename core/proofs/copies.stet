@@ -69,3 +69,45 @@ internal proof fn weights_agree(a: Gauge, b: Gauge, copies: Copies) {
   require every changes, _ in copies { a.reads(changes.entries) == b.reads(changes.entries) }
   claim a.weighs(copies) == b.weighs(copies)
 }
+
+internal proof fn weight_is_positive(gauge: Gauge, entries: [MapEntry<Record, u64>]) {
+  claim gauge.weighs_list(entries) >= 0
+  claim every entry in entries { gauge.share(entry) <= gauge.weighs_list(entries) }
+
+  if entries.size > 0 { weight_is_positive(gauge, entries[..entries.size - 1]) }
+}
+
+internal proof fn count_is_tallied(copies: Copies, changes: Record, input: Record) {
+  claim (copies.get(changes) else 0) <= tally(input).weighs(copies)
+
+  weight_is_positive(tally(input), copies.entry_list())
+  prove tally(input).reads(changes.entries) == 1
+  if copies.position(changes) is some(at) {
+    prove tally(input).share(copies.entry_list()[at]) == copies[changes]
+  }
+}
+
+proof fn merge_is_tallied(all: Copies, first: Copies, second: Copies, at: Int) {
+  require 0 <= at < second.size
+  require every gauge: Gauge {
+    gauge.weighs(all) == gauge.weighs(first) + gauge.weighs_list(second.entry_list()[..at])
+  }
+
+  spec entries = second.entry_list()
+  claim every input: Record {
+    (all.get(entries[at].key) else 0) + entries[at].value
+      <= tally(input).weighs(first) + tally(input).weighs(second)
+  } by {
+    count_is_tallied(all, entries[at].key, input)
+    weight_is_positive(tally(input), entries[at + 1..])
+    prove tally(input).reads(entries[at].key.entries) == 1
+    prove entries == entries[..at] + [entries[at]] + entries[at + 1..]
+  }
+}
+
+internal proof fn weights_compare(less: Gauge, more: Gauge, copies: Copies) {
+  require every changes, _ in copies { less.reads(changes.entries) <= more.reads(changes.entries) }
+  claim less.weighs(copies) <= more.weighs(copies)
+
+  sum_le(copies.entry_list(), entry => less.share(entry), entry => more.share(entry))
+}

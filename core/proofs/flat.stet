@@ -446,3 +446,31 @@ proof fn unmatched_go_alike(tree: Tree, a: [Entry], b: [Entry]) {
     ways_of_pair(join, left, right, a, b)
   }
 }
+
+proof fn overflow_is_real(everything: Region, tree: Tree, start: Copies) {
+  require is_start(start)
+  claim if overflows(everything, tree, start) { copies_too_often(tree) }
+
+  prove every input: Record { load(input, tree, start) == copies_made(tree, input.entries) } by {
+    load_of_copy(input, tree, start.entry_list()[0].key)
+  }
+}
+
+proof fn visits_are_copies(branch: Branch, everything: Region, tree: Tree, start: Copies) {
+  require is_start(start), everything.visits.is_empty(), branch.is_counted(everything, tree, start)
+  claim if counted_in(branch.region.visits, :lookups) > u64.max_value() { copies_too_often(tree) }
+
+  spec gauge = Gauge { input: branch.region.example, tree, counter: :lookups }
+  prove branch.is_counted_by(gauge, everything, tree, start)
+  weight_of_start(gauge, start)
+  prove copies_made(tree, gauge.input.entries) >= counted_in(branch.region.visits, :lookups)
+}
+
+proof fn hits_are_lookups(visits: [Frozen<Visit>], done: Int, name: Text, row: Int) {
+  require 0 <= done <= visits.size
+  claim counted_in(visits[..done], :hits(name, row)) <= counted_in(visits, :lookups)
+
+  if visits.size > 0 {
+    hits_are_lookups(visits[..visits.size - 1], min(done, visits.size - 1), name, row)
+  }
+}

@@ -13,7 +13,7 @@ internal spec fn is_excused(
   match problem {
     // One of the ways may be that of the unmatched inputs, which need no row.
     :too_many_rows(limit) => limit == max_rows and has_more_ways(within, tree, arriving, limit + 1)
-    :too_many_copies => true
+    :too_many_copies => overflows(within, tree, arriving)
     :name_reused(_) => false
   }
 }
@@ -23,6 +23,18 @@ internal spec fn has_more_ways(within: Region, tree: Tree, arriving: Copies, lim
   any inputs: Inputs {
     inputs.all.size > limit and are_apart(inputs.all, within, tree, arriving)
   }
+}
+
+internal spec fn overflows(within: Region, tree: Tree, arriving: Copies) -> Bool {
+  opaque
+  any input: Record {
+    within.holds(input) and load(input, tree, arriving) > u64.max_value()
+  }
+}
+
+// How many copies come to one of the tree's tables, or come out of it.
+internal spec fn load(input: Record, tree: Tree, arriving: Copies) -> Int {
+  tally(input).after(tree).weighs(arriving)
 }
 
 // The inputs are all within the region, and no two go the same way.
@@ -168,6 +180,7 @@ proof fn chain_is_excused(
     spec shorter = later[..later.size - 1]
     chain_is_excused(within, join, first, shorter, done, arriving, max_rows)
     prove identical(shorter[..done], later[..done])
+    left_overflows(within, join, chained(join, first, shorter), later[later.size - 1], arriving)
     left_has_ways(
       within,
       join,
@@ -221,6 +234,7 @@ proof fn join_is_excused(
     }
   }
 
+  right_overflows(join, first, within, left, right, arriving)
   prove first.region.is_inside(within) and is_part_of(first.unmatched, arriving)
   prove every inputs: Inputs {
     if are_apart(inputs.all, first.region, right, given) {
@@ -246,4 +260,174 @@ proof fn join_is_excused(
   prove if has_more_ways(first.region, right, given, max_rows + 1) {
     has_more_ways(within, tree, arriving, max_rows + 1)
   }
+}
+
+internal proof fn load_of_copy(input: Record, tree: Tree, changes: Record) {
+  claim tally(input).after(tree).reads(changes.entries)
+    == copies_made(tree, copy_of(input, changes))
+}
+
+proof fn left_overflows(within: Region, join: Join, left: Tree, right: Tree, arriving: Copies) {
+  spec tree = Tree.pair(join, left, right)
+  claim if overflows(within, left, arriving) { overflows(within, tree, arriving) }
+
+  prove every input: Record { load(input, left, arriving) <= load(input, tree, arriving) } by {
+    prove every changes, _ in arriving {
+      tally(input).after(left).reads(changes.entries)
+        <= tally(input).after(tree).reads(changes.entries)
+    } by {
+      load_of_copy(input, left, changes)
+      load_of_copy(input, tree, changes)
+      joining_makes_more(join, left, right, copy_of(input, changes))
+    }
+
+    weights_compare(tally(input).after(left), tally(input).after(tree), arriving)
+  }
+}
+
+proof fn joining_makes_more(join: Join, left: Tree, right: Tree, input: [Entry]) {
+  claim copies_made(left, input) <= copies_made(:pair(join, left, right), input)
+
+  unmatched_yields_nothing(left, input)
+  prove every each in outputs(left, input) { counted(:lookups, right, each) >= 1 } by {
+    some_table_runs(right, each)
+  }
+
+  prove outputs(left, input).sum(each => counted(:lookups, right, each))
+    >= outputs(left, input).size
+}
+
+proof fn some_table_runs(tree: Tree, input: [Entry]) {
+  claim counted(:lookups, tree, input) >= 1
+
+  if tree is :pair(_, left, _) { some_table_runs(left, input) }
+}
+
+proof fn right_overflows(
+  join: Join,
+  first: Branch,
+  within: Region,
+  left: Tree,
+  right: Tree,
+  arriving: Copies,
+) {
+  require first.is_from(within, left, arriving)
+
+  spec given = given_to(join, first, arriving)
+  spec tree = Tree.pair(join, left, right)
+  claim if overflows(first.region, right, given) { overflows(within, tree, arriving) }
+
+  prove first.region.is_inside(within)
+  prove every input: Record {
+    if first.region.holds(input) {
+      within.holds(input) and load(input, right, given) <= load(input, tree, arriving)
+    }
+  } by {
+    weight_after_join(tally(input), join, first, within, left, right, arriving)
+    weight_is_positive(tally(input).on(left), arriving.entry_list())
+    weight_is_positive(tally(input).after(left), arriving.entry_list())
+  }
+}
+
+// The two sides of a join yield more copies than a u64 can count.
+spec fn are_too_many(join: Join, first: Branch, second: Branch) -> Bool {
+  gauge = tally(second.region.example)
+  join != :sequence and gauge.weighs(first.yielded) + gauge.weighs(second.yielded) > u64.max_value()
+}
+
+proof fn merge_is_excused(
+  join: Join,
+  first: Branch,
+  second: Branch,
+  within: Region,
+  left: Tree,
+  right: Tree,
+  arriving: Copies,
+) {
+  spec given = given_to(join, first, arriving)
+
+  require first.is_from(within, left, arriving), second.is_from(first.region, right, given)
+
+  claim if are_too_many(join, first, second) {
+    overflows(within, :pair(join, left, right), arriving)
+  }
+
+  spec input = second.region.example
+  prove second.region.is_inside(first.region) and first.region.is_inside(within)
+  prove first.region.holds(input) and within.holds(input)
+  prove first.is_counted_by(tally(input), within, left, arriving)
+  prove second.is_counted_by(tally(input), first.region, right, given)
+  weight_after_join(tally(input), join, first, within, left, right, arriving)
+  weight_is_positive(tally(input).on(left), arriving.entry_list())
+  weight_is_positive(tally(input).on(right), given.entry_list())
+  prove if are_too_many(join, first, second) {
+    load(input, :pair(join, left, right), arriving) > u64.max_value()
+  }
+}
+
+// How many copies some visits yield.
+spec fn copies_from(input: Record, visits: [Frozen<Visit>]) -> Int {
+  visits.sum(visit => weight_after(tally(input), visit, assignments_of(visit)))
+}
+
+proof fn table_is_excused(region: Region, within: Region, source: Source, arriving: Copies) {
+  spec visits = region.visits[within.visits.size..]
+  spec tree = Tree.table(source.name, source.table.rows)
+
+  require has_visited(region, within, source, arriving.entry_list())
+
+  claim if copies_from(region.example, region.visits[within.visits.size..]) > u64.max_value() {
+    overflows(within, tree, arriving)
+  }
+
+  region_holds(region, within, visits)
+  prove are_visits_of(visits, source, arriving)
+  visits_weigh(tally(region.example), visits, source, arriving.entry_list())
+  weight_is_positive(tally(region.example).on(tree), arriving.entry_list())
+  prove within.holds(region.example)
+    and load(region.example, tree, arriving) >= copies_from(region.example, visits)
+}
+
+// With the next copy that a visit yields, no count is more than the number of all the copies.
+proof fn copies_so_far(
+  yielded: Copies,
+  input: Record,
+  visits: [Frozen<Visit>],
+  done: Int,
+  added: Int,
+) {
+  require 0 <= done < visits.size, 0 <= added < assignments_of(visits[done]).size
+
+  spec visit = visits[done]
+  spec assignments = assignments_of(visit)
+
+  require tally(input).weighs(yielded)
+    == copies_from(input, visits[..done]) + weight_after(tally(input), visit, assignments[..added])
+
+  claim every changes: Record {
+    (yielded.get(changes) else 0) + visit.count <= copies_from(input, visits)
+  }
+
+  prove every each in visits {
+    weight_after(tally(input), each, assignments_of(each)) == each.count * assignments_of(each).size
+  } by {
+    tally_after(input, each, assignments_of(each))
+  }
+
+  tally_after(input, visit, assignments[..added])
+  prove identical(visits, visits[..done] + [visit] + visits[done + 1..])
+  prove copies_from(input, visits[done + 1..]) >= 0
+  prove visit.count * added + visit.count <= visit.count * assignments.size
+  prove tally(input).weighs(yielded) + visit.count <= copies_from(input, visits)
+  prove every changes: Record {
+    (yielded.get(changes) else 0) <= tally(input).weighs(yielded)
+  } by {
+    count_is_tallied(yielded, changes, input)
+  }
+}
+
+proof fn tally_after(input: Record, visit: Visit, assignments: [Record]) {
+  claim weight_after(tally(input), visit, assignments) == visit.count * assignments.size
+
+  prove every more in assignments { tally(input).reads(copy_of(visit.changes, more)) == 1 }
 }
