@@ -2,8 +2,8 @@
 
 import ./core/flat { times_hit, total_hits, traces }
 import ./core/meaning {
-  Output, Tree, counted, tables_in, first_row, is_matched, outputs, stands_in, table_outputs,
-  tree_of,
+  Inputs, Output, Tree, has_row_per_way, need_own_rows, needs_more_rows, counted, tables_in,
+  first_row, is_matched, outputs, stands_in, table_outputs, tree_of,
 }
 import ./ruletables { Arrangement, Entry, Origin, Record, Row, Table, flatten, rule_table }
 
@@ -62,6 +62,21 @@ pub fn neighbors_take_nothing(
   claim if succeeds { result }
 
   run_flat(theirs.beside(mine), max_rows, input).has_all(run_flat(mine, max_rows, input))
+}
+
+// A limit is never refused if the flat table, made under any other limit, would have fit it.
+pub fn room_enough_is_accepted(
+  arrangement: Arrangement,
+  max_rows: Size,
+  other_limit: Size,
+) -> Bool {
+  claim result
+
+  flat = flatten(arrangement, other_limit) catch _ { return true }
+  if flat.table.rows.size > max_rows { return true }
+  proof rows_are_enough(flat.table.rows, tree_of(arrangement), max_rows)
+  _ = flatten(arrangement, max_rows) catch problem { return problem is not :too_many_rows(_) }
+  true
 }
 
 // If some traffic goes through the flat table, and each row counts its hits, the translated counts
@@ -147,4 +162,20 @@ proof fn has_same_outputs(rows: [Row], tree: Tree, input: [Entry]) {
   require stands_in(rows, tree, input)
   claim every entries in table_outputs(rows, input) { outputs(tree, input).has(entries) }
   claim every entries in outputs(tree, input) { table_outputs(rows, input).has(entries) }
+}
+
+proof fn rows_are_enough(rows: [Row], tree: Tree, limit: Int) {
+  require rows.size <= limit, has_row_per_way(rows, tree)
+  require every input: Record { stands_in(rows, tree, input.entries) }
+  claim not needs_more_rows(tree, limit)
+
+  prove every inputs: Inputs {
+    if need_own_rows(inputs.all, tree) { inputs.all.size <= rows.size }
+  } by {
+    prove every input in inputs.all { first_row(rows, input.entries) is not none } by {
+      prove stands_in(rows, tree, input.entries)
+    }
+
+    pigeonhole_in_range(inputs.all, input => first_row(rows, input.entries) else 0, 0, rows.size)
+  }
 }
