@@ -18,12 +18,18 @@ type Group { rows: List<Size>, columns: List<Column> }
 type Column { field: Text, rows: Map<Text, List<Size>> }
 
 internal fn Index.new(rows: [Row]) -> Index {
-  claim result.covers(rows)
+  claim result.covers(rows) and result.is_below(rows.size)
 
   var by_fields = Map<List<Text>, List<Size>>()
   for at, row in rows {
     invariant every done in 0..at {
       any _, members in by_fields { members.has(done) }
+    }
+
+    invariant every fields, members in by_fields {
+      every member in members {
+        member < rows.size and lists_values(rows[member].condition, fields)
+      }
     }
 
     by_fields.get_or_insert(indexed_fields(row.condition), []).push(at)
@@ -37,6 +43,8 @@ internal fn Index.new(rows: [Row]) -> Index {
       }
     }
 
+    invariant every group in groups { group.is_below(rows.size) }
+
     columns = fields.map(field => column_of(rows, members, field))
     groups.push(Group { rows: members, columns })
   }
@@ -45,6 +53,8 @@ internal fn Index.new(rows: [Row]) -> Index {
 }
 
 fn indexed_fields(condition: Condition) -> List<Text> {
+  claim lists_values(condition, result)
+
   listed = condition.tests.filter(
     (_, test) => test is :one_of(values) and values.size <= max_indexed_values
   )
@@ -52,10 +62,16 @@ fn indexed_fields(condition: Condition) -> List<Text> {
 }
 
 fn column_of(rows: [Row], members: [Size], field: Str) -> Column {
+  proved require every at in members {
+    at < rows.size and lists_values(rows[at].condition, [field])
+  }
+
   claim every at in members { at < rows.size and result.covers(at, rows[at]) }
+  claim result.is_below(rows.size)
 
   var by_value = Map<Text, List<Size>>()
   for done, at in members {
+    invariant Column { field, rows: by_value }.is_below(rows.size)
     invariant every earlier in members[..done] {
       earlier < rows.size and Column { field, rows: by_value }.covers(earlier, rows[earlier])
     }
@@ -65,6 +81,7 @@ fn column_of(rows: [Row], members: [Size], field: Str) -> Column {
     }
 
     for value in values {
+      invariant Column { field, rows: by_value }.is_below(rows.size)
       invariant every earlier in members[..done] {
         earlier < rows.size and Column { field, rows: by_value }.covers(earlier, rows[earlier])
       }
@@ -82,6 +99,10 @@ fn column_of(rows: [Row], members: [Size], field: Str) -> Column {
 
 // Returns some positions in order, which include those of all the rows that match a record.
 internal fn Index.candidates(self, record: Record) -> List<Size> {
+  claim every end: Size {
+    if @is_below(end) { are_below(result, end) }
+  }
+
   claim result.is_sorted()
   claim every at: Size {
     if @offers(at, record.entries) { result.has(at) }
@@ -94,6 +115,10 @@ internal fn Index.candidates(self, record: Record) -> List<Size> {
 }
 
 fn Group.candidates(self, record: Record) -> [Size] {
+  claim every end: Size {
+    if @is_below(end) { are_below(result, end) }
+  }
+
   claim every at: Size {
     if @offers(at, record.entries) { result.has(at) }
   }
@@ -109,6 +134,10 @@ fn Group.candidates(self, record: Record) -> [Size] {
 
 // The same, for all the records that come of making `changes` to an input that matches `within`.
 internal fn Index.candidates_after(self, within: Condition, changes: Record) -> List<Size> {
+  claim every end: Size {
+    if @is_below(end) { are_below(result, end) }
+  }
+
   claim result.is_sorted() and result.all_distinct(at => at)
   claim every input: Record {
     every at: Size {
@@ -147,6 +176,12 @@ internal fn Index.candidates_after(self, within: Condition, changes: Record) -> 
 }
 
 fn Group.candidates_after(self, within: Condition, changes: Record) -> List<[Size]> {
+  claim every end: Size {
+    if @is_below(end) {
+      every rows in result { are_below(rows, end) }
+    }
+  }
+
   claim every input: Record {
     every at: Size {
       if accepts(within, input.entries) and @offers(at, changed(input.entries, changes.entries)) {
@@ -172,6 +207,27 @@ fn Group.candidates_after(self, within: Condition, changes: Record) -> List<[Siz
 }
 
 fn Column.rows_with(self, value: Str) -> [Size] { @rows.get(value) else return [] }
+
+spec fn lists_values(condition: Condition, fields: [Text]) -> Bool {
+  every field in fields { condition.tests.get(field) is some(:one_of(_)) }
+}
+
+// Every position that the index holds is less than `end`.
+internal spec fn Index.is_below(self, end: Int) -> Bool {
+  every group in @groups { group.is_below(end) }
+}
+
+spec fn Group.is_below(self, end: Int) -> Bool {
+  are_below(@rows, end) and every column in @columns { column.is_below(end) }
+}
+
+spec fn Column.is_below(self, end: Int) -> Bool {
+  every _, rows in @rows { are_below(rows, end) }
+}
+
+spec fn are_below(positions: [Size], end: Int) -> Bool {
+  every at in positions { at < end }
+}
 
 // Every row is in a group, and is under each of its values in each of that group's columns.
 internal spec fn Index.covers(self, rows: [Row]) -> Bool {

@@ -6,7 +6,7 @@ import ./meaning { first_row, table_outputs }
 import ./records { Record }
 
 pub type Table { pub readonly rows: List<Row>, internal readonly index: Index }
-  claim @index.covers(@rows)
+  claim @index.covers(@rows) and @index.is_below(@rows.size)
 
 pub fn Table.new(take rows: List<Row>) -> Table {
   claim identical(result.rows, old rows)
