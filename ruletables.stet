@@ -84,6 +84,7 @@ pub fn flatten(arrangement: Arrangement, max_rows: Size) -> Flat fails FlattenEr
   claim if succeeds { result.keeps_tables(tree_of(arrangement)) }
   claim if fails :name_reused(name) { is_reused(name, tree_of(arrangement)) }
   claim if fails :too_many_copies { copies_too_often(tree_of(arrangement)) }
+  claim terminates
 
   // The sum adds up the sizes of some of an index's lists, which are all in memory at once.
   claim never panics except ["deep recursion", prelude.Slice.sum]

@@ -176,6 +176,12 @@ internal spec fn fails_one(escapes: [Escape], input: Record) -> Bool {
   }
 }
 
+internal spec fn Condition.only_has_escaped(self, escapes: [Escape]) -> Bool {
+  every input: Record {
+    not accepts(self, input.entries) or fails_one(escapes, input)
+  }
+}
+
 // The assignments themselves fail none of the tests.
 internal spec fn can_pass(changes: Record, later: Condition) -> Bool {
   every field, test in later.tests {
@@ -193,6 +199,10 @@ internal fn Condition.escapes(self, changes: Record, later: Condition) -> List<E
         fails_one(result, input)
       }
     }
+  }
+
+  claim every input: Record {
+    not (fails_one(result, input) and accepts(later, changed(input.entries, changes.entries)))
   }
 
   var escapes = List<Escape>()
@@ -216,9 +226,12 @@ internal fn Condition.escaping(take self, escapes: [Escape]) -> List<Condition> 
 
   claim every part in result { part.is_inside(old self) }
 
+  claim every part in result { part.only_has_escaped(escapes) }
+
   last = escapes.last() else return []
   var parts = List<Condition>(), passing = self
   for at, escape in escapes[..escapes.size - 1] {
+    invariant every part in parts { part.only_has_escaped(escapes) }
     invariant passing.is_inside(old self) and every part in parts { part.is_inside(old self) }
     invariant every input: Record {
       if accepts(old self, input.entries) {

@@ -105,6 +105,7 @@ pub spec fn times_hit(origins: [Origin], name: Text, row: Int) -> Int {
 // Takes a hit count for each flat row, and returns one for each row of each source table.
 pub fn Flat.source_hits(self, hits: [u64]) -> Map<Text, List<u64>> fails HitsError {
   claim never panics
+  claim terminates
   claim (fails :wrong_length(_)) == (hits.size != @table.rows.size)
   claim if fails :too_many_hits {
     any name, source in @sources {

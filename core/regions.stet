@@ -1,9 +1,9 @@
 // Regions, which are the sets of inputs that hit the same rows.
 
-part proofs/regions
+part proofs/regions, proofs/search
 
 import ./arrangements { Source }
-import ./conditions { Condition, Escape, fails_one }
+import ./conditions { Condition, Escape, Row, fails_one }
 import ./fields { changed }
 import ./meaning { Counter, accepts, first_row }
 import ./records { Record }
@@ -120,6 +120,7 @@ fn find_example(condition: Condition, visits: [Frozen<Visit>]) -> Record? {
 
   var pending: List<Condition> = [condition]
   while pending.pop() is some(rest) {
+    decreases work_left(pending, visits)
     invariant every part in pending { part.is_inside(condition) }
     invariant every input: Record {
       if accepts(condition, input.entries) and makes_all(visits, input) {
@@ -127,9 +128,13 @@ fn find_example(condition: Condition, visits: [Frozen<Visit>]) -> Record? {
       }
     }
 
+    proof work_is_positive(pending, visits)
     example = rest.example() else continue
     escapes = fewest_escapes(rest, visits, example) else return example
-    pending.append(rest.escaping(escapes))
+    spec whole = rest
+    parts = rest.escaping(escapes)
+    proof work_shrinks(parts, whole, visits, example, escapes)
+    pending.append(parts)
   }
 
   none
@@ -138,14 +143,20 @@ fn find_example(condition: Condition, visits: [Frozen<Visit>]) -> Record? {
 // Of the rows that take `example` away from a visit, returns the escapes from the one that has the
 // fewest, so that the search branches as little as it can. It's none if there's no such row.
 fn fewest_escapes(condition: Condition, visits: [Frozen<Visit>], example: Record) -> List<Escape>? {
-  claim if result is some(escapes) { must_escape(condition, visits, escapes) }
+  claim if result is some(escapes) {
+    must_escape(condition, visits, escapes) and are_way_out(escapes, visits, example)
+  }
+
   claim if result is none {
     every visit in visits { visit.is_open_to(example) }
   }
 
   var fewest: List<Escape>? = none
   for done, visit in reverse visits {
-    invariant if fewest is some(escapes) { must_escape(condition, visits, escapes) }
+    invariant if fewest is some(escapes) {
+      must_escape(condition, visits, escapes) and are_way_out(escapes, visits, example)
+    }
+
     invariant fewest is not none or every later in visits[done..] { later.is_open_to(example) }
 
     rows = visit.source.table.rows
@@ -153,7 +164,10 @@ fn fewest_escapes(condition: Condition, visits: [Frozen<Visit>], example: Record
     candidates = visit.source.table.index.candidates(arriving)
     proof visit.source.table.index.offers_matches(rows, arriving.entries)
     for tried, at in candidates {
-      invariant if fewest is some(escapes) { must_escape(condition, visits, escapes) }
+      invariant if fewest is some(escapes) {
+        must_escape(condition, visits, escapes) and are_way_out(escapes, visits, example)
+      }
+
       invariant fewest is not none
         or every later in visits[done + 1..] { later.is_open_to(example) }
       invariant fewest is not none or every earlier in candidates[..tried] {
