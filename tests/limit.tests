@@ -43,6 +43,18 @@ test "a part that would be too large alone doesn't count against the limit" {
   expect flatten(clearing.then(independent(100)), 2).table.rows.size == 2
 }
 
+test "two ways need two rows, even if they have the same origins and outputs" {
+  copying =
+    rule_table("copying", [anything().fan_out([Record.of([("a", "0")]), Record.of([("b", "0")])])])
+  dropping = rule_table("dropping", [one_of("a", ["0"]).one_of("b", ["0"]).drop()])
+
+  // Both copies are dropped, or just the first, or just the second, or neither.
+  flat = flatten(copying.then(dropping), 4)
+  expect flat.origins[1] == flat.origins[2]
+    and flat.table.rows[1].copies == flat.table.rows[2].copies
+  expect flatten(copying.then(dropping), 3) fails :too_many_rows(3)
+}
+
 test "the rows needed are the different ways that inputs go through the tables" (seed: u32) {
   var rng = random.new(seed)
   original = model.drawn(edit rng, "t", 1 + rng.below(8))

@@ -31,6 +31,26 @@ test "a count of copies never wraps around" {
   expect flatten(doubling(63).then(last).then(last), roomy) fails :too_many_copies
 }
 
+test "copies that only overflow when two sides meet are refused too" {
+  wide = doubling(63)
+  other = rule_table("other", [anything().pass()])
+  expect flatten(wide.beside(other), roomy).origins[0][0].times == (1 << 63) - 1
+  expect flatten(wide.beside(wide), roomy) fails :too_many_copies
+}
+
+test "copies that no input makes can't overflow" {
+  closed = rule_table("closed", [anything().drop()])
+  expect flatten(closed.then(doubling(100)), 1) succeeds
+  expect flatten(closed.or_else(doubling(100)), 1) succeeds
+}
+
+test "a table that's written twice is one table, whatever the order of its tests and values" {
+  first = rule_table("acl", [one_of("a", ["1", "2"]).one_of("b", ["1"]).pass()])
+  second = rule_table("acl", [one_of("b", ["1"]).one_of("a", ["2", "1"]).pass()])
+  expect flatten(first.beside(second), roomy).origins
+    == [[Origin { table: "acl", row: 0, times: 2 }]]
+}
+
 test "different tables can't share a name" {
   open = rule_table("acl", [anything().pass()])
   expect flatten(open.then(open), roomy) succeeds
