@@ -1,9 +1,9 @@
 // Laws about several calls of the package.
 
-import ./core/flat { times_hit, total_hits, traces }
+import ./core/flat { times_hit, total_hits }
 import ./core/meaning {
-  Inputs, Output, Tree, has_row_per_way, need_own_rows, needs_more_rows, counted, tables_in,
-  first_row, is_matched, outputs, stands_in, table_outputs, tree_of,
+  Inputs, Tree, counted, first_row, has_row_per_way, need_own_rows, needs_more_rows, outputs,
+  stands_in, table_outputs, tables_in, tree_of,
 }
 import ./ruletables { Arrangement, Entry, Origin, Record, Row, Table, flatten, rule_table }
 
@@ -45,7 +45,6 @@ pub fn dropped_stays_dropped(
   claim if succeeds { result }
 
   followed = rule_table("mine", mine.rows).then(next)
-  prove is_matched(tree_of(followed), input.entries)
   prove outputs(tree_of(followed), input.entries).is_empty()
   backed = followed.or_else(fallback)
   prove outputs(tree_of(backed), input.entries).is_empty()
@@ -97,16 +96,13 @@ pub fn count_traffic(
 
   flat = flatten(arrangement, max_rows)
   var hits = List.filled(flat.table.rows.size, u64(0))
-  proof no_hits(flat.origins, hits)
   for done, input in traffic {
-    invariant hits.size == flat.origins.size
     invariant every name: Text {
       every row: Size {
         total_hits(flat.origins, hits, name, row) == hits_on(name, row, tree, traffic[..done])
       }
     }
 
-    prove traces(flat.table.rows, flat.origins, tree, input.entries)
     at = flat.table.first_match(input) else continue
     spec before = hits
     hits[at] += 1
@@ -125,13 +121,6 @@ pub fn count_traffic(
 
 spec fn hits_on(name: Text, row: Int, tree: Tree, traffic: [Record]) -> Int {
   traffic.sum(input => counted(:hits(name, row), tree, input.entries))
-}
-
-proof fn no_hits(origins: [List<Origin>], hits: [u64]) {
-  require every count in hits { count == 0 }
-  claim every name: Text {
-    every row: Size { total_hits(origins, hits, name, row) == 0 }
-  }
 }
 
 proof fn one_more_hit(
@@ -172,10 +161,6 @@ proof fn rows_are_enough(rows: [Row], tree: Tree, limit: Int) {
   prove every inputs: Inputs {
     if need_own_rows(inputs.all, tree) { inputs.all.size <= rows.size }
   } by {
-    prove every input in inputs.all { first_row(rows, input.entries) is not none } by {
-      prove stands_in(rows, tree, input.entries)
-    }
-
     pigeonhole_in_range(inputs.all, input => first_row(rows, input.entries) else 0, 0, rows.size)
   }
 }

@@ -8,7 +8,7 @@ import ./core/conditions
 import ./core/fields { value_of }
 import ./core/flat { traces }
 import ./core/meaning {
-  accepts, has_row_per_way, copies_too_often, is_reused, needs_more_rows, stands_in, tree_of,
+  accepts, copies_too_often, has_row_per_way, is_reused, needs_more_rows, stands_in, tree_of,
 }
 import ./core/problems
 import ./core/records

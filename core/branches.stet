@@ -5,13 +5,12 @@
 part proofs/branches, proofs/counts, proofs/paths, proofs/refusals
 
 import ./arrangements {
-  Arrangement, Join, Source, alike_yield_alike, all_go_alike, brackets_keep_ways, brackets_move,
-  trees_of, ways_of_pair, ways_split,
+  Arrangement, Join, Source, alike_yield_alike, brackets_keep_ways, brackets_move, trees_of,
+  ways_of_pair,
 }
-import ./conditions { Row }
 import ./copies {
-  Copies, Gauge, add, are_positive, is_part_of, count_is_tallied, merged, tally, weight_is_positive,
-  weights_add, weights_agree, weights_compare,
+  Copies, Gauge, add, are_positive, count_is_tallied, is_part_of, merged, tally, weight_is_positive,
+  weights_add, weights_agree,
 }
 import ./fields { changed, changes_combine }
 import ./meaning {
@@ -94,6 +93,7 @@ fn extended(
 
   var longer = List<Branch>()
   for done, first in branches {
+    // The new branches divide up those that are done, and keep their order.
     invariant refines(regions_of(longer), regions_of(branches[..done]))
 
     given = match join {

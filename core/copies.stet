@@ -69,7 +69,6 @@ internal fn add(edit copies: Copies, changes: Record, count: u64) {
 
   edit total = copies.get_or_insert(changes, 0)
   total = total.checked_add(count) else fail FlattenError.too_many_copies
-  prove has_more(copies, old copies, changes, count)
   prove every gauge: Gauge {
     gauge.weighs(copies) == gauge.weighs(old copies) + count * gauge.reads(changes.entries)
   } by {
@@ -102,6 +101,8 @@ internal fn merged(first: Copies, second: Copies) -> Copies {
     }
 
     invariant if are_positive(first) and are_positive(second) { are_positive(all) }
+
+    // No copy so far has been lost, or counted twice.
     invariant every gauge: Gauge {
       gauge.weighs(all) == gauge.weighs(first) + gauge.weighs_list(second.entry_list()[..at])
     }

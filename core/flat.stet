@@ -2,17 +2,17 @@
 
 part proofs/flat
 
-import ./arrangements { Arrangement, Join, Source, trees_of, ways_of_pair }
+import ./arrangements { Arrangement, Join, Source, trees_of }
 import ./branches {
-  Branch, Twins, are_apart, load, load_of_copy, overflows, has_more_ways, comes_out, copy_of,
-  explore, is_among, regions_of, unmatched_yields_nothing,
+  Branch, Twins, are_apart, comes_out, copy_of, explore, has_more_ways, is_among, load,
+  load_of_copy, overflows, regions_of, unmatched_yields_nothing,
 }
 import ./conditions { Row }
-import ./copies { Copies, Gauge, tally }
+import ./copies { Copies, Gauge }
 import ./meaning {
   Counter, Inputs, Named, Output, Tree, accepts, are_equal, chained, copies_made, copies_too_often,
-  counted, go_alike, has_row_per_way, is_reused, need_own_rows, needs_more_rows, passed_on,
-  tables_in, first_row, is_matched, outputs, stands_in, table_outputs, tree_of,
+  counted, first_row, go_alike, has_row_per_way, is_matched, is_reused, need_own_rows,
+  needs_more_rows, outputs, passed_on, stands_in, table_outputs, tables_in, tree_of,
 }
 import ./problems { FlattenError, HitsError }
 import ./records { Entry, Record }
@@ -189,9 +189,10 @@ pub fn of(arrangement: Arrangement, max_rows: Size) -> Flat {
 
   var rows = List<Row>(), origins = List<List<Origin>>(), examples = List<Record>()
   for done, branch in take found {
+    // Each matched branch so far has its row, its origins and its example, all in the same place.
+    invariant are_origins_of(origins, matched_of(all[..done]))
     invariant are_rows_of(rows, matched_of(all[..done]))
     invariant examples == matched_of(all[..done]).map(each => each.region.example)
-    invariant are_origins_of(origins, matched_of(all[..done]))
 
     // Inputs that the arrangement doesn't match need no row, as they match none of the others.
     if not branch.unmatched.is_empty() { continue }

@@ -18,12 +18,7 @@ pub fn Record.of(pairs: [(Text, Text)]) -> Record {
   claim if pairs.is_empty() { result.entries.is_empty() }
 
   var record = Record {}
-  for done, (field, value) in pairs {
-    invariant is_made_of(record.entries, pairs[..done])
-    invariant done > 0 or record.entries.is_empty()
-
-    record.assign(field, value)
-  }
+  for (field, value) in pairs { record.assign(field, value) }
 
   record
 }

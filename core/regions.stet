@@ -153,10 +153,6 @@ fn fewest_escapes(condition: Condition, visits: [Frozen<Visit>], example: Record
 
   var fewest: List<Escape>? = none
   for done, visit in reverse visits {
-    invariant if fewest is some(escapes) {
-      must_escape(condition, visits, escapes) and are_way_out(escapes, visits, example)
-    }
-
     invariant fewest is not none or every later in visits[done..] { later.is_open_to(example) }
 
     rows = visit.source.table.rows

@@ -321,8 +321,6 @@ proof fn visits_cover(visits: [Frozen<Visit>], source: Source, arriving: Copies)
   claim every changes, _ in arriving {
     any visit in visits { visit.changes == changes }
   }
-
-  prove every at, entry in arriving.entry_list() { visits[at].changes == entry.key }
 }
 
 proof fn out_of_table(

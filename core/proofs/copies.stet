@@ -39,12 +39,8 @@ internal proof fn weights_add(both: Gauge, left: Gauge, right: Gauge, all: Copie
 
   spec entries = all.entry_list()
   spec picked = part.entry_list()
-  prove every entry in picked { entries.has(entry) }
   prove every entry in entries { picked.has(entry) == part.has(entry.key) }
   weight_of_part(right, entries, picked)
-  prove every entry in entries {
-    both.share(entry) == left.share(entry) + if picked.has(entry) { right.share(entry) } else { 0 }
-  }
 }
 
 proof fn weight_of_part(gauge: Gauge, all: [MapEntry<Record, u64>], part: [MapEntry<Record, u64>]) {
@@ -79,12 +75,6 @@ internal proof fn weight_is_positive(gauge: Gauge, entries: [MapEntry<Record, u6
 
 internal proof fn count_is_tallied(copies: Copies, changes: Record, input: Record) {
   claim (copies.get(changes) else 0) <= tally(input).weighs(copies)
-
-  weight_is_positive(tally(input), copies.entry_list())
-  prove tally(input).reads(changes.entries) == 1
-  if copies.position(changes) is some(at) {
-    prove tally(input).share(copies.entry_list()[at]) == copies[changes]
-  }
 }
 
 proof fn merge_is_tallied(all: Copies, first: Copies, second: Copies, at: Int) {
@@ -98,16 +88,6 @@ proof fn merge_is_tallied(all: Copies, first: Copies, second: Copies, at: Int) {
     (all.get(entries[at].key) else 0) + entries[at].value
       <= tally(input).weighs(first) + tally(input).weighs(second)
   } by {
-    count_is_tallied(all, entries[at].key, input)
-    weight_is_positive(tally(input), entries[at + 1..])
     prove tally(input).reads(entries[at].key.entries) == 1
-    prove entries == entries[..at] + [entries[at]] + entries[at + 1..]
   }
-}
-
-internal proof fn weights_compare(less: Gauge, more: Gauge, copies: Copies) {
-  require every changes, _ in copies { less.reads(changes.entries) <= more.reads(changes.entries) }
-  claim less.weighs(copies) <= more.weighs(copies)
-
-  sum_le(copies.entry_list(), entry => less.share(entry), entry => more.share(entry))
 }

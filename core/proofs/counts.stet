@@ -56,9 +56,6 @@ proof fn join_is_counted(
   prove every gauge: Gauge {
     if both.region.holds(gauge.input) { both.is_counted_by(gauge, within, tree, arriving) }
   } by {
-    prove first.region.holds(gauge.input)
-    prove first.is_counted_by(gauge, within, left, arriving)
-    prove second.is_counted_by(gauge, first.region, right, given)
     weight_of_join(gauge.on(right), join, first, within, left, arriving)
     weight_after_join(gauge, join, first, within, left, right, arriving)
   }
@@ -100,8 +97,6 @@ proof fn given_is_passed_on(
     given_to(join, first, arriving).has(changes)
       == (join == :side_by_side or not is_matched(left, copy_of(input, changes)))
   }
-
-  prove first.is_right_for(left, arriving, input)
 }
 
 proof fn weight_after_join(
@@ -193,9 +188,6 @@ proof fn table_is_counted(branch: Branch, within: Region, source: Source, arrivi
 
   claim branch.is_counted(within, tree, arriving)
 
-  prove are_visits_of(visits, source, arriving)
-  visits_cover(visits, source, arriving)
-  prove identical(branch.region.visits, within.visits + visits)
   prove every gauge: Gauge {
     if branch.region.holds(gauge.input) { branch.is_counted_by(gauge, within, tree, arriving) }
   } by {

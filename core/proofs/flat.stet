@@ -62,6 +62,7 @@ proof fn rows_are_right(
     origins_trace(rows, origins, matched, everything, tree, start, input)
   }
 
+  // A branch holds its own example, which is therefore placed in that branch's row.
   prove every at, example in examples { first_row(rows, example.entries) == at } by {
     prove matched[at].region.holds(example)
     prove is_placed(example, rows, matched, tree)
@@ -87,8 +88,6 @@ proof fn matched_stay_in_order(found: [Branch]) {
     spec earlier = found[..found.size - 1]
     matched_stay_in_order(earlier)
     prove every branch in earlier { last.region.avoids(branch.region.condition) }
-    prove every branch in matched_of(earlier) { last.region.avoids(branch.region.condition) }
-    prove identical(matched_of(found), matched_of(earlier) + matched_of([last]))
   }
 }
 
@@ -173,30 +172,6 @@ proof fn origins_keep_totals(origins: [Origin], totals: Map<(Text, Size), u64>) 
       times_hit(origins, name, row) == (totals.get((name, row)) else 0)
     }
   }
-
-  prove is_tidy(origins)
-  prove every name: Text {
-    every row: Size {
-      times_hit(origins, name, row) == (totals.get((name, row)) else 0)
-    }
-  } by {
-    times_of_one(origins, name, row)
-    if totals.position((name, row)) is some(at) {
-      prove origins[at].table == name and origins[at].row == row
-    }
-  }
-}
-
-proof fn times_of_one(origins: [Origin], name: Text, row: Int) {
-  require is_tidy(origins)
-  claim every origin in origins {
-    if origin.table == name and origin.row == row { times_hit(origins, name, row) == origin.times }
-  }
-
-  claim times_hit(origins, name, row) == 0
-    or any origin in origins { origin.table == name and origin.row == row }
-
-  if origins.size > 0 { times_of_one(origins[..origins.size - 1], name, row) }
 }
 
 proof fn origins_trace(
@@ -215,8 +190,6 @@ proof fn origins_trace(
   claim traces(rows, origins, tree, input.entries)
 
   if first_row(rows, input.entries) is some(at) {
-    prove matched[at].region.holds(input)
-    prove are_origins_in(origins[at], matched[at].region)
     prove every counter: Counter {
       counted_in(matched[at].region.visits, counter) == counted(counter, tree, input.entries)
     } by {
@@ -276,8 +249,6 @@ proof fn origins_are_sourced(
   claim every own in origins { are_in(own, sources) }
 
   prove every at, own in origins { are_in(own, sources) } by {
-    prove first_row(rows, examples[at].entries) == at
-    prove traces(rows, origins, tree, examples[at].entries)
     origins_are_in(own, sources, tree, examples[at].entries)
   }
 }
@@ -292,7 +263,6 @@ proof fn origins_are_in(
   claim are_in(origins, sources)
 
   prove every origin in origins { are_in([origin], sources) } by {
-    times_of_one(origins, origin.table, origin.row)
     missing_row_is_never_hit(tree, input, origin.table, origin.row)
   }
 }
@@ -326,9 +296,6 @@ proof fn total_only_grows(origins: [List<Origin>], hits: [u64], at: Int, done: I
 
   spec all = times_hit(origins[at], origin.table, origin.row)
   prove earlier + origin.times <= all
-  prove hits[at] * earlier + hits[at] * origin.times <= hits[at] * all
-  prove total_hits(origins[..at + 1], hits, origin.table, origin.row)
-    == total_hits(origins[..at], hits, origin.table, origin.row) + hits[at] * all
   total_of_prefix(origins, hits, at + 1, origin.table, origin.row)
 }
 
@@ -364,7 +331,6 @@ proof fn rows_are_ways(
   } by {
     if first_row(rows, a.entries) is some(at) {
       spec twins = Twins { a, b, tree }
-      prove is_placed(a, rows, matched, tree) and is_placed(b, rows, matched, tree)
       prove matched[at].is_one_way_for(twins, tree, start)
       agreement_at_start(twins, start)
     }
@@ -374,9 +340,6 @@ proof fn rows_are_ways(
 proof fn agreement_at_start(twins: Twins, start: Copies) {
   require is_start(start)
   claim twins.agree(start) == go_alike(twins.tree, twins.a.entries, twins.b.entries)
-
-  prove start.has(start.entry_list()[0].key)
-  prove every changes, _ in start { changes.entries.is_empty() }
 }
 
 proof fn witness_rows(inputs: Inputs, tree: Tree, limit: Int) {
@@ -406,12 +369,6 @@ proof fn ways_need_rows(everything: Region, tree: Tree, start: Copies, limit: In
       needs_more_rows(tree, limit)
     }
   } by {
-    prove every at, b in inputs.all {
-      every earlier in 0..at { not go_alike(tree, inputs.all[earlier].entries, b.entries) }
-    } by {
-      agreement_at_start(Twins { a: inputs.all[earlier], b, tree }, start)
-    }
-
     all_but_one_need_rows(inputs.all, tree, limit)
   }
 }
@@ -442,8 +399,6 @@ proof fn unmatched_go_alike(tree: Tree, a: [Entry], b: [Entry]) {
     unmatched_go_alike(left, a, b)
     unmatched_go_alike(right, a, b)
     unmatched_yields_nothing(left, a)
-    unmatched_yields_nothing(left, b)
-    ways_of_pair(join, left, right, a, b)
   }
 }
 
@@ -462,8 +417,6 @@ proof fn visits_are_copies(branch: Branch, everything: Region, tree: Tree, start
 
   spec gauge = Gauge { input: branch.region.example, tree, counter: :lookups }
   prove branch.is_counted_by(gauge, everything, tree, start)
-  weight_of_start(gauge, start)
-  prove copies_made(tree, gauge.input.entries) >= counted_in(branch.region.visits, :lookups)
 }
 
 proof fn hits_are_lookups(visits: [Frozen<Visit>], done: Int, name: Text, row: Int) {

@@ -51,13 +51,11 @@ proof fn join_is_one_way(
 
   claim both.is_one_way(within, tree, arriving)
 
-  prove second.region.is_inside(first.region) and first.region.is_inside(within)
   prove every twins: Twins {
     if both.region.holds(twins.a) and within.holds(twins.b) {
       both.is_one_way_for(twins, tree, arriving)
     }
   } by {
-    prove first.region.holds(twins.a)
     prove first.is_one_way_for(twins, left, arriving)
     way_of_join(twins.on(right), join, first, within, left, arriving)
     way_after_join(twins, join, first, within, left, right, arriving)
@@ -65,8 +63,6 @@ proof fn join_is_one_way(
       prove second.is_one_way_for(twins, right, given)
       prove twins.agree(both.yielded)
         == (twins.agree(second.yielded) and (join == :sequence or twins.agree(first.yielded)))
-    } else {
-      prove not both.region.holds(twins.b)
     }
   }
 }
@@ -86,9 +82,7 @@ proof fn way_of_join(
   spec given = given_to(join, first, arriving)
   claim both.agree(arriving) == (first.region.holds(right.b) and right.agree(given))
 
-  prove first.is_one_way_for(right, left, arriving)
   if join != :sequence {
-    given_is_passed_on(join, first, left, arriving, right.a)
     prove every changes, _ in arriving {
       both.agree_on(changes.entries)
         == (right.on(left).agree_on(changes.entries)
@@ -96,8 +90,6 @@ proof fn way_of_join(
     } by {
       ways_of_pair(join, left, right.tree, copy_of(right.a, changes), copy_of(right.b, changes))
     }
-
-    agreements_add(both, right.on(left), right, arriving, given)
   }
 }
 
@@ -176,14 +168,9 @@ proof fn ways_distribute(join: Join, left: Tree, right: Tree, next: Tree, a: [En
       and ((join == :fallback and is_matched(left, a))
         or go_alike(:pair(:sequence, right, next), a, b)))
 
-  ways_of_pair(:sequence, :pair(join, left, right), next, a, b)
-  ways_of_pair(join, left, right, a, b)
-  ways_of_pair(:sequence, left, next, a, b)
-  ways_of_pair(:sequence, right, next, a, b)
   if go_alike(left, a, b) {
     alike_yield_alike(left, a, b)
     unmatched_yields_nothing(left, a)
-    ways_split(next, outputs(left, a), outputs(left, b), outputs(right, a), outputs(right, b))
   }
 }
 
@@ -198,8 +185,6 @@ proof fn table_is_one_way(branch: Branch, within: Region, source: Source, arrivi
 
   claim branch.is_one_way(within, tree, arriving)
 
-  prove are_visits_of(visits, source, arriving)
-  region_holds(branch.region, within, visits)
   prove every twins: Twins {
     if branch.region.holds(twins.a) and within.holds(twins.b) {
       branch.is_one_way_for(twins, tree, arriving)
@@ -233,7 +218,6 @@ proof fn visits_agree(
   claim twins.on(tree).agree(arriving) == is_held
   claim twins.after(tree).agree(arriving) == (is_held and twins.agree(branch.yielded))
 
-  visits_cover(visits, source, arriving)
   prove every visit in visits {
     twins.on(tree).agree_on(visit.changes.entries) == visit.is_made_by(twins.b)
       and twins.after(tree).agree_on(visit.changes.entries)
@@ -241,8 +225,6 @@ proof fn visits_agree(
   } by {
     visit_agrees(twins, visit)
   }
-
-  prove twins.agree(branch.yielded) == every visit in visits { twins.agree_after(visit) }
 }
 
 spec fn Twins.agree_after(self, visit: Visit) -> Bool {

@@ -64,15 +64,11 @@ internal proof fn examples_are_apart(
   spec examples = branches.map(branch => branch.region.example)
   claim are_apart(examples, within, tree, arriving)
 
-  prove every branch in branches { within.holds(branch.region.example) } by {
-    prove branch.region.is_inside(within)
-  }
-
   prove every at, b in examples {
     every earlier in 0..at { not Twins { a: examples[earlier], b, tree }.agree(arriving) }
   } by {
+    // The earlier branch doesn't hold this example, though it holds all that go as its own does.
     prove branches[at].region.avoids(branches[earlier].region.condition)
-    prove branches[at].region.holds(b) and not branches[earlier].region.holds(b)
     prove branches[earlier].is_one_way_for(Twins { a: examples[earlier], b, tree }, tree, arriving)
   }
 }
@@ -89,13 +85,6 @@ proof fn branches_need_room(
   claim branches.size <= limit or has_more_ways(within, tree, arriving, limit)
 
   examples_are_apart(branches, within, tree, arriving)
-  witness_ways(
-    Inputs { all: branches.map(branch => branch.region.example) },
-    within,
-    tree,
-    arriving,
-    limit,
-  )
 }
 
 // The same, when only the first `turns` copies have come to a table.
@@ -152,9 +141,7 @@ proof fn outsider_disagrees(
   claim not twins.agree(arriving)
 
   spec visits = region.visits[within.visits.size..]
-  region_holds(region, within, visits)
   if visits.find_where(visit => not visit.is_made_by(twins.b)) is some(at) {
-    prove visits[at].is_of(source, arriving.entry_list()[at].key, arriving.entry_list()[at].value)
     visit_agrees(twins, visits[at])
   }
 }
@@ -179,7 +166,6 @@ proof fn chain_is_excused(
   if done < later.size {
     spec shorter = later[..later.size - 1]
     chain_is_excused(within, join, first, shorter, done, arriving, max_rows)
-    prove identical(shorter[..done], later[..done])
     left_overflows(within, join, chained(join, first, shorter), later[later.size - 1], arriving)
     left_has_ways(
       within,
@@ -189,8 +175,6 @@ proof fn chain_is_excused(
       arriving,
       max_rows + 1,
     )
-  } else {
-    prove identical(later[..done], later)
   }
 }
 
@@ -205,12 +189,6 @@ proof fn left_has_ways(
   spec tree = Tree.pair(join, left, right)
   claim if has_more_ways(within, left, arriving, limit) {
     has_more_ways(within, tree, arriving, limit)
-  }
-
-  prove every inputs: Inputs {
-    if are_apart(inputs.all, within, left, arriving) {
-      are_apart(inputs.all, within, tree, arriving)
-    }
   }
 }
 
@@ -235,7 +213,6 @@ proof fn join_is_excused(
   }
 
   right_overflows(join, first, within, left, right, arriving)
-  prove first.region.is_inside(within) and is_part_of(first.unmatched, arriving)
   prove every inputs: Inputs {
     if are_apart(inputs.all, first.region, right, given) {
       are_apart(inputs.all, within, tree, arriving)
@@ -255,10 +232,6 @@ proof fn join_is_excused(
         arriving,
       )
     }
-  }
-
-  prove if has_more_ways(first.region, right, given, max_rows + 1) {
-    has_more_ways(within, tree, arriving, max_rows + 1)
   }
 }
 
@@ -280,8 +253,6 @@ proof fn left_overflows(within: Region, join: Join, left: Tree, right: Tree, arr
       load_of_copy(input, tree, changes)
       joining_makes_more(join, left, right, copy_of(input, changes))
     }
-
-    weights_compare(tally(input).after(left), tally(input).after(tree), arriving)
   }
 }
 
@@ -292,9 +263,6 @@ proof fn joining_makes_more(join: Join, left: Tree, right: Tree, input: [Entry])
   prove every each in outputs(left, input) { counted(:lookups, right, each) >= 1 } by {
     some_table_runs(right, each)
   }
-
-  prove outputs(left, input).sum(each => counted(:lookups, right, each))
-    >= outputs(left, input).size
 }
 
 proof fn some_table_runs(tree: Tree, input: [Entry]) {
@@ -317,15 +285,12 @@ proof fn right_overflows(
   spec tree = Tree.pair(join, left, right)
   claim if overflows(first.region, right, given) { overflows(within, tree, arriving) }
 
-  prove first.region.is_inside(within)
   prove every input: Record {
     if first.region.holds(input) {
       within.holds(input) and load(input, right, given) <= load(input, tree, arriving)
     }
   } by {
     weight_after_join(tally(input), join, first, within, left, right, arriving)
-    weight_is_positive(tally(input).on(left), arriving.entry_list())
-    weight_is_positive(tally(input).after(left), arriving.entry_list())
   }
 }
 
@@ -353,16 +318,10 @@ proof fn merge_is_excused(
   }
 
   spec input = second.region.example
-  prove second.region.is_inside(first.region) and first.region.is_inside(within)
-  prove first.region.holds(input) and within.holds(input)
-  prove first.is_counted_by(tally(input), within, left, arriving)
   prove second.is_counted_by(tally(input), first.region, right, given)
   weight_after_join(tally(input), join, first, within, left, right, arriving)
   weight_is_positive(tally(input).on(left), arriving.entry_list())
   weight_is_positive(tally(input).on(right), given.entry_list())
-  prove if are_too_many(join, first, second) {
-    load(input, :pair(join, left, right), arriving) > u64.max_value()
-  }
 }
 
 // How many copies some visits yield.
@@ -380,10 +339,7 @@ proof fn table_is_excused(region: Region, within: Region, source: Source, arrivi
     overflows(within, tree, arriving)
   }
 
-  region_holds(region, within, visits)
-  prove are_visits_of(visits, source, arriving)
   visits_weigh(tally(region.example), visits, source, arriving.entry_list())
-  weight_is_positive(tally(region.example).on(tree), arriving.entry_list())
   prove within.holds(region.example)
     and load(region.example, tree, arriving) >= copies_from(region.example, visits)
 }
@@ -408,17 +364,7 @@ proof fn copies_so_far(
     (yielded.get(changes) else 0) + visit.count <= copies_from(input, visits)
   }
 
-  prove every each in visits {
-    weight_after(tally(input), each, assignments_of(each)) == each.count * assignments_of(each).size
-  } by {
-    tally_after(input, each, assignments_of(each))
-  }
-
   tally_after(input, visit, assignments[..added])
-  prove identical(visits, visits[..done] + [visit] + visits[done + 1..])
-  prove copies_from(input, visits[done + 1..]) >= 0
-  prove visit.count * added + visit.count <= visit.count * assignments.size
-  prove tally(input).weighs(yielded) + visit.count <= copies_from(input, visits)
   prove every changes: Record {
     (yielded.get(changes) else 0) <= tally(input).weighs(yielded)
   } by {
@@ -428,6 +374,4 @@ proof fn copies_so_far(
 
 proof fn tally_after(input: Record, visit: Visit, assignments: [Record]) {
   claim weight_after(tally(input), visit, assignments) == visit.count * assignments.size
-
-  prove every more in assignments { tally(input).reads(copy_of(visit.changes, more)) == 1 }
 }

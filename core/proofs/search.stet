@@ -70,9 +70,7 @@ proof fn work_shrinks(
   }
 
   if parts.size > 0 {
-    prove rows_met(parts[0], visits) < rows_met(rest, visits)
     sum_bounds(parts, part => tries(rows_met(part, visits)), 0, most)
-    prove most * parts.size <= Size.max_items() * most
   }
 }
 
@@ -118,8 +116,5 @@ proof fn meets_fewer_in(
   if rows.last() is some(last) {
     meets_fewer_in(part, rest, changes, rows[..rows.size - 1], example, escapes)
     prove if meets(part, changes, last) { meets(rest, changes, last) }
-    prove if lead_clear_of(escapes, last, changes, example) {
-      meets(rest, changes, last) and not meets(part, changes, last)
-    }
   }
 }

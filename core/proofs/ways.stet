@@ -23,7 +23,6 @@ internal proof fn alike_yield_alike(tree: Tree, a: [Entry], b: [Entry]) {
     }
 
     outputs_pair_up(right, of_a, of_b)
-    if join != :sequence and of_a.size > 0 { prove of_a[0] == a and of_b[0] == b }
   }
 }
 
@@ -35,25 +34,6 @@ proof fn outputs_pair_up(tree: Tree, a: [List<Entry>], b: [List<Entry>]) {
   if a.size > 0 { outputs_pair_up(tree, a[..a.size - 1], b[..b.size - 1]) }
 }
 
-internal proof fn ways_split(
-  tree: Tree,
-  a: [List<Entry>],
-  b: [List<Entry>],
-  more_a: [List<Entry>],
-  more_b: [List<Entry>],
-) {
-  require a.size == b.size
-  claim all_go_alike(tree, a + more_a, b + more_b)
-    == (all_go_alike(tree, a, b) and all_go_alike(tree, more_a, more_b))
-
-  if all_go_alike(tree, a + more_a, b + more_b) {
-    prove every at in 0..a.size { go_alike(tree, (a + more_a)[at], (b + more_b)[at]) }
-    prove every at in 0..more_a.size {
-      go_alike(tree, (a + more_a)[a.size + at], (b + more_b)[a.size + at])
-    }
-  }
-}
-
 internal proof fn ways_of_pair(join: Join, left: Tree, right: Tree, a: [Entry], b: [Entry]) {
   claim go_alike(:pair(join, left, right), a, b)
     == (go_alike(left, a, b) and match join {
@@ -61,12 +41,6 @@ internal proof fn ways_of_pair(join: Join, left: Tree, right: Tree, a: [Entry], 
       :side_by_side => go_alike(right, a, b)
       :fallback => is_matched(left, a) or go_alike(right, a, b)
     })
-
-  if go_alike(left, a, b) { alike_yield_alike(left, a, b) }
-  if join == :side_by_side
-      or (join == :fallback and not is_matched(left, a) and not is_matched(left, b)) {
-    prove passed_on(join, left, a)[0] == a and passed_on(join, left, b)[0] == b
-  }
 }
 
 proof fn ways_regroup(first: Tree, second: Tree, a: [List<Entry>], b: [List<Entry>]) {
@@ -77,17 +51,7 @@ proof fn ways_regroup(first: Tree, second: Tree, a: [List<Entry>], b: [List<Entr
 
   if a.size == b.size and a.size > 0 {
     ways_regroup(first, second, a[1..], b[1..])
-    prove a == [a[0]] + a[1..] and b == [b[0]] + b[1..]
-    ways_split(first, [a[0]], [b[0]], a[1..], b[1..])
-    ways_split(:pair(:sequence, first, second), [a[0]], [b[0]], a[1..], b[1..])
-    ways_of_pair(:sequence, first, second, a[0], b[0])
-    if go_alike(first, a[0], b[0]) {
-      alike_yield_alike(first, a[0], b[0])
-      spec rest_a = a[1..].flat_map(each => outputs(first, each))
-      spec rest_b = b[1..].flat_map(each => outputs(first, each))
-      prove from_a == outputs(first, a[0]) + rest_a and from_b == outputs(first, b[0]) + rest_b
-      ways_split(second, outputs(first, a[0]), outputs(first, b[0]), rest_a, rest_b)
-    }
+    if go_alike(first, a[0], b[0]) { alike_yield_alike(first, a[0], b[0]) }
   }
 }
 
@@ -102,10 +66,6 @@ internal proof fn brackets_keep_ways(
   claim go_alike(:pair(join, :pair(join, x, y), z), a, b)
     == go_alike(:pair(join, x, :pair(join, y, z)), a, b)
 
-  ways_of_pair(join, :pair(join, x, y), z, a, b)
-  ways_of_pair(join, x, y, a, b)
-  ways_of_pair(join, x, :pair(join, y, z), a, b)
-  ways_of_pair(join, y, z, a, b)
   ways_regroup(y, z, outputs(x, a), outputs(x, b))
 }
 
@@ -117,9 +77,7 @@ proof fn chains_keep_ways(join: Join, first: Tree, before: [Tree], middle: Tree,
 
   if after.last() is some(last) {
     spec shorter = after[..after.size - 1]
-    spec so_far = chained(join, first, before + [middle] + shorter)
     spec right = chained(join, middle, shorter)
-    prove identical(whole, :pair(join, so_far, last))
     chains_keep_ways(join, first, before, middle, shorter)
     prove every a: Record {
       every b: Record {
@@ -127,11 +85,6 @@ proof fn chains_keep_ways(join: Join, first: Tree, before: [Tree], middle: Tree,
       }
     } by {
       chains_join(join, first, before, middle, shorter, a.entries)
-      chains_join(join, first, before, middle, shorter, b.entries)
-      prove go_alike(so_far, a.entries, b.entries)
-        == go_alike(:pair(join, left, right), a.entries, b.entries)
-      ways_of_pair(join, so_far, last, a.entries, b.entries)
-      ways_of_pair(join, :pair(join, left, right), last, a.entries, b.entries)
       brackets_keep_ways(join, left, right, last, a.entries, b.entries)
     }
   }
