@@ -10,6 +10,8 @@
   Equal copies only become one in the set of outputs.
 - **What is the row limit?** The caller gives it. It applies to the finished table, and not to any
   part of the arrangement.
+- **When would a table fit?** When it has room for a row for each way that matched inputs go through
+  the tables. A cleverer table with the same outputs may be smaller, but none is looked for.
 - **What are fields and values?** Both are text, compared exactly. There are no ranges or prefixes.
 
 ## Rules that must always hold
@@ -23,8 +25,10 @@
 ## Other rules that a user would notice
 - An input that a sequence matches and then loses gets a flat row that drops it, so that its hit is
   still counted. An input that the arrangement doesn't match gets no row.
-- Flat rows with the same outputs aren't merged if their origins differ, as their counts couldn't
-  then be translated. Each counts against the limit.
+- Flat rows are never merged, and each counts against the limit. Two may have the same outputs, and
+  even the same origins, as when a different copy hits the same source row.
+- A flat row's origins are in the order that they're first hit, if each table takes all the copies
+  that reach it before the next takes any.
 - A flat row may list two copies that come out equal for some inputs, as when one assigns a value
   that the input already has. They are one output.
 - A table that's used in several places has one set of counts, which adds up all its uses.

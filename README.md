@@ -64,8 +64,9 @@ A row that drops an input has matched it, so no fallback revives it. In `a.then(
 only gets what `a` doesn't match. To catch what `b` doesn't, write `a.then(b.or_else(c))`.
 
 ## The flat table
-`flatten(arrangement, max_rows)` returns a `Flat`. It has one row for each combination of source
-rows that some input really hits. Rows are counted from 0.
+`flatten(arrangement, max_rows)` returns a `Flat`. It has one row for each way that some matched
+input really goes through the tables. Two inputs go the same way if each of their copies hits the
+same row, or none, in each table that it reaches. Rows are counted from 0.
 
 | Member | What it is |
 |-|-|
@@ -94,25 +95,49 @@ test/large.stet. The row limit only bounds rows, so give tables from strangers a
   work, and 100,000 overflow the stack.
 
 ## What's proved
-These hold for every call that returns. core/meaning.stet defines what running the original tables
-means, and proved.stet has the laws about several calls.
+core/meaning.stet defines what running the original tables means. The main claims are on `flatten`
+and `Flat`, and proved.stet has the laws about several calls.
 
+**Tables**
+- `Record.of` and `condition.assign` keep just the fields that they're given, each with its last
+  value. A condition matches just the records that pass its tests, and a row keeps its condition and
+  copies.
+
+**Outputs**
 - For every input, the flat table gives exactly the set of outputs that the original tables do as
   they were arranged, and has a matching row just when they match.
 - So an input that a table drops stays dropped, whatever follows that table or backs it up, and a
   table that runs beside yours takes none of your outputs.
 - Regrouping a chain of `then`, of `beside` or of `or_else` gives the very same arrangement, and so
   the same rows, origins, counts and failures.
-- A flat table that's returned is within the row limit.
+
+**Tracing**
+- The origins of the row that an input hits are the source rows that the original tables hit for it.
+  Each is named once, with the right `times`. An input that has no flat row hits no source row.
+- `sources` has each original table under its name, and no others.
 - `source_hits` gives each source row the sum of the flat rows' counts, each multiplied by the
-  `times` that its origins give for that row.
+  `times` that its origins give for that row. So if the counts come from running any inputs through
+  the flat table, the answer is what the original tables would have counted.
+
+**Rows and failures**
+- Every flat row is hit by its example. Two matched inputs share a row just if they go the same way.
+- A flat table that's returned is within the row limit. `:too_many_rows` only comes when matched
+  inputs go more ways than that, so the limit never refuses a table that would fit.
+- `:name_reused` only comes for a name that two different tables have. `:too_many_copies` only
+  comes if some input's copies that reach a table or come out number 2^64 or more in all.
+- `source_hits` fails with `:wrong_length` just when the length is wrong, and with `:too_many_hits`
+  only when a total doesn't fit.
+- `flatten` and `source_hits` always come to an end.
+
+**Where the proofs stop.** They don't bound time, memory or the stack (see Cost). Apart from running
+out of those, neither `flatten` nor `source_hits` can panic, with one exception that's checked at
+run time: the index's sum of the sizes of some lists has to fit in 64 bits. Your own system has to
+read the rows as `table.first_match` and `table.run` do, and count each input once.
 
 ## What's only tested
-The tests compare random arrangements with a plain version of the spec, on every kind of input.
+- A row's origins are listed in the order that they're first hit, table by table.
+- Values and failures print as shown here.
+- Large tables finish: test/large.stet runs some of 100,000 rows.
 
-- The origins are the rows that the original tables use, and so the translated counts are the ones
-  that those tables would keep.
-- Every flat row is hit by its example.
-- `flatten` and `source_hits` finish, and only fail for the reasons above. A table that fits the
-  limit isn't refused.
-- The calls that build records and rows keep what they're given, and values print as shown here.
+The tests also compare random arrangements with a plain version of the spec that shares nothing with
+the proofs, on every kind of input. Those have large sets, and tables that are used several times.

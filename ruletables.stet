@@ -67,30 +67,38 @@ pub fn rule_table(name: Str, take rows: List<Row>) -> Arrangement {
 // Returns one table that gives every input the same set of outputs as the arrangement does. It
 // fails if that table would have more than `max_rows` rows, however large its parts would be alone.
 pub fn flatten(arrangement: Arrangement, max_rows: Size) -> Flat fails FlattenError {
+  // Every input gets the outputs that the original tables give it.
   claim if succeeds {
     every input: Record {
       stands_in(result.table.rows, tree_of(arrangement), input.entries)
     }
   }
 
+  // Its row's origins are the rows that they hit, and `sources` has those tables.
   claim if succeeds {
     every input: Record {
       traces(result.table.rows, result.origins, tree_of(arrangement), input.entries)
     }
   }
 
+  claim if succeeds { result.keeps_tables(tree_of(arrangement)) }
+
+  // There's one row for each way through the tables, within the limit.
   claim if succeeds { has_row_per_way(result.table.rows, tree_of(arrangement)) }
   claim if succeeds { result.table.rows.size <= max_rows }
-  claim if succeeds { result.keeps_tables(tree_of(arrangement)) }
-  claim if fails :name_reused(name) { is_reused(name, tree_of(arrangement)) }
-  claim if fails :too_many_copies { copies_too_often(tree_of(arrangement)) }
-  claim terminates
 
-  // The sum adds up the sizes of some of an index's lists, which are all in memory at once.
-  claim never panics except ["deep recursion", prelude.Slice.sum]
+  // Each failure has its cause in the arrangement.
   claim if fails :too_many_rows(limit) {
     limit == max_rows and needs_more_rows(tree_of(arrangement), max_rows)
   }
+
+  claim if fails :name_reused(name) { is_reused(name, tree_of(arrangement)) }
+  claim if fails :too_many_copies { copies_too_often(tree_of(arrangement)) }
+
+  // It ends, though it may run out of stack. The sum that's left out is of the sizes of some of an
+  // index's lists, which are all in memory at once.
+  claim terminates
+  claim never panics except ["deep recursion", prelude.Slice.sum]
 
   flat.of(arrangement, max_rows)
 }
