@@ -28,7 +28,7 @@
 - Flat rows are never merged, and each counts against the limit. Two may have the same outputs, and
   even the same origins, as when a different copy hits the same source row.
 - A flat row's origins are in the order that they're first hit, if each table takes all the copies
-  that reach it before the next takes any.
+  that reach it before the next takes any, in the order that they were yielded.
 - A flat row may list two copies that come out equal for some inputs, as when one assigns a value
   that the input already has. They are one output.
 - A table that's used in several places has one set of counts, which adds up all its uses.

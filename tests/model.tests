@@ -65,16 +65,30 @@ pub fn run(model: Model, input: Fields) -> Run {
   }
 }
 
-// The rows that are hit if each table takes all the copies that reach it before the next takes any.
-pub fn hits_in_turn(model: Model, inputs: [Fields]) -> List<(Text, Int)> {
-  :pair(op, left, right) = model else return inputs.flat_map(input => run(model, input).hits())
+pub data Turns { hits: List<(Text, Int)>, outputs: List<Fields> }
+
+// Runs the tables so that each takes all the copies that reach it before the next takes any.
+pub fn run_in_turn(model: Model, inputs: [Fields]) -> Turns {
+  :pair(op, left, right) = model else {
+    runs = inputs.map(input => run(model, input))
+    return Turns {
+      hits: runs.flat_map(each => each.hits()),
+      outputs: runs.flat_map(each => each.outputs),
+    }
+  }
+
+  first = run_in_turn(left, inputs)
   given: List<Fields> = match op {
-    :then => inputs.flat_map(input => run(left, input).outputs)
+    :then => first.outputs
     :beside => inputs
     :or_else => inputs.filter(input => not run(left, input).matched)
   }
 
-  hits_in_turn(left, inputs) + hits_in_turn(right, given)
+  second = run_in_turn(right, given)
+  Turns {
+    hits: first.hits + second.hits,
+    outputs: if op == :then { second.outputs } else { first.outputs + second.outputs },
+  }
 }
 
 fn passes(check: Check, input: Fields) -> Bool {

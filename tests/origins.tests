@@ -75,13 +75,34 @@ test "a row's origins are the rows that the original tables use" (seed: u32) {
   }
 }
 
+test "copies reach a table in the order that earlier tables yield them" {
+  to = ["a", "b"].map(place => Record.of([("to", place)]))
+  copying = rule_table("copying", [anything().fan_out(to)])
+  main = rule_table("main", [one_of("to", ["b"]).pass()])
+  backup = rule_table("backup", [anything().pass()])
+  last = rule_table("last", [one_of("to", ["a"]).pass(), one_of("to", ["b"]).pass()])
+
+  // The copy for "a" is made first, but it has to wait for the fallback.
+  flat = flatten(copying.then(main.or_else(backup)).then(last), roomy)
+  expect flat.origins[0].map(origin => "{origin.table} {origin.row}")
+    == ["copying 0", "main 0", "backup 0", "last 1", "last 0"]
+}
+
 test "a row's origins name each source row once, in the order that it's first hit" (seed: u32) {
+  expect_first_hit_order(seed)
+}
+
+test "origins are in order when a fallback takes only some of the copies" {
+  expect_first_hit_order(2615241368)
+}
+
+fn expect_first_hit_order(seed: u32) {
   var rng = random.new(seed)
   original = model.drawn(edit rng, "t", 1 + rng.below(8))
   flat = flatten(model.built(original), roomy)
   for input in model.all_inputs() {
     at = flat.table.first_match(model.record_of(input)) else continue
     expect flat.origins[at].map(origin => (origin.table, Int(origin.row)))
-      == Set.of(model.hits_in_turn(original, [input])).keys()
+      == Set.of(model.run_in_turn(original, [input]).hits).keys()
   }
 }
