@@ -1,4 +1,40 @@
-import ruletables { Record, one_of }
+import random
+import ruletables { Record, Row, anything, one_of }
+
+// What a printed row is made of, and what could upset a terminal.
+const pieces: List<Text> = ["a", "b", ", ", "=", "[", "]", "\{", "}", "\"", "\\", " ", " not"]
+  + [" in [", " and ", " => ", " + ", "drop", "anything", "\n", "\u{1b}", "\u{85}", "\u{202e}"]
+
+fn drawn_text(edit rng: random.Rng) -> Text {
+  List.filled_by(rng.below(4), _ => pieces[rng.below(1 + rng.below(pieces.size))]).join("")
+}
+
+fn drawn_row(edit rng: random.Rng) -> Row {
+  var condition = anything()
+  for _ in 0..rng.below(3) {
+    field = drawn_text(edit rng)
+    values = List.filled_by(rng.below(3), _ => drawn_text(edit rng))
+    condition = if rng.below(2) == 0 {
+      condition.one_of(field, values)
+    } else {
+      condition.none_of(field, values)
+    }
+  }
+
+  condition.fan_out(List.filled_by(rng.below(3), _ => {
+    Record.of(List.filled_by(rng.below(3), _ => (drawn_text(edit rng), drawn_text(edit rng))))
+  }))
+}
+
+test "rows that print alike are equal, and each is one line that's safe to show" (seed: u32) {
+  var rng = random.new(seed), seen = Map<Text, Row>()
+  for _ in 0..2000 {
+    row = drawn_row(edit rng)
+    line = "{row}"
+    expect seen.get_or_insert(line, row) == row
+    expect not line.chars.any(char => char.is_unsafe_to_print())
+  }
+}
 
 test "odd text can't be mistaken for the punctuation around it" {
   expect "{one_of("user", [""]).drop()}" == `user in [""] => drop`
