@@ -53,6 +53,9 @@ that matches an input decides, and if none does, the table yields nothing.
 | `condition.fan_out(records)` | A row that yields a copy for each record, with its fields assigned. |
 | `rule_table(name, rows)` | An arrangement of one table. It may be used more than once. |
 
+When a row or a record is printed, text that could be misread is put in quotes:
+`city in ["", "Paris, TX", Rome]`.
+
 ## Arrangements
 | Call | Outputs | Matches an input if |
 |-|-|-|
@@ -136,7 +139,7 @@ read the rows as `table.first_match` and `table.run` do, and count each input on
 
 ## What's only tested
 - A row's origins are listed in the order that they're first hit, table by table.
-- Values and failures print as shown here.
+- Values and failures print as shown here, and different rows never print alike.
 - Large tables finish: test/large.stet runs some of 100,000 rows.
 
 The tests also compare random arrangements with a plain version of the spec that shares nothing with

@@ -5,6 +5,7 @@ part rows
 import ./fields { changed, is_made_of, value_of }
 import ./meaning { accepts, allows }
 import ./records { Record }
+import ./words { shown }
 
 // What one field is tested against. A record that lacks the field has none of the values, so the
 // two cases are each other's exact opposites.
@@ -252,15 +253,15 @@ internal fn Condition.escaping(take self, escapes: [Escape]) -> List<Condition> 
 pub Condition is Shown {
   fn text(self) -> Text {
     if @tests.is_empty() { return "anything" }
-    @tests.map((field, test) => "{field} {test}").sorted().join(" and ")
+    @tests.map((field, test) => "{shown(field)} {test}").sorted().join(" and ")
   }
 }
 
 pub Test is Shown {
   fn text(self) -> Text {
     match self {
-      :one_of(values) => "in [{values.keys().sorted().join(", ")}]"
-      :none_of(values) => "not in [{values.keys().sorted().join(", ")}]"
+      :one_of(values) => "in [{values.keys().sorted().map(shown).join(", ")}]"
+      :none_of(values) => "not in [{values.keys().sorted().map(shown).join(", ")}]"
     }
   }
 }

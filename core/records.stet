@@ -1,6 +1,7 @@
 // Records, which are what tables read and yield.
 
 import ./fields { assigned, assigned_at, changed, is_made_of, is_sorted, value_of }
+import ./words { shown }
 
 // Some named fields, each with a value. A record also serves as a list of assignments.
 //
@@ -57,6 +58,6 @@ pub fn Record.changed_by(self, changes: Record) -> Record {
 
 pub Record is Shown {
   fn text(self) -> Text {
-    "\{{@entries.map(entry => "{entry.field}={entry.value}").join(", ")}}"
+    "\{{@entries.map(entry => "{shown(entry.field)}={shown(entry.value)}").join(", ")}}"
   }
 }

@@ -42,6 +42,7 @@ test "odd text can't be mistaken for the punctuation around it" {
   expect "{one_of("user not", ["eve"]).drop()}" == `"user not" in [eve] => drop`
   expect "{Record.of([("a", "1, b=2")])}" == `{a="1, b=2"}`
   expect "{one_of("user", ["x] => drop\nanything"])}" == `user in ["x] => drop\nanything"]`
+  expect "{one_of("user", ["\"\\\u{202e}"])}" == `user in ["\"\\\u{202e}"]`
 }
 
 test "ordinary text is printed as it is" {
