@@ -1,11 +1,10 @@
 // Times some large arrangements, and checks how many rows each needs.
 
-import ruletables { Arrangement, Row, anything, flatten, none_of, one_of, rule_table }
+import ruletables { Arrangement, Row, anything, none_of, one_of, rule_table }
+import ./timing { measure }
 
 // How many rows a large source table has.
 const size = 100_000
-
-data WrongAnswer { shape: Text }
 
 // A table with a row for each of `count` values of one field, and a last row for other inputs.
 fn lookup(tested: Str, assigned: Str, count: Int) -> Arrangement {
@@ -14,18 +13,6 @@ fn lookup(tested: Str, assigned: Str, count: Int) -> Arrangement {
 
 fn lookup_rows(tested: Str, assigned: Str, count: Int) -> List<Row> {
   List.filled_by(count, n => one_of(tested, ["{n}"]).assign([(assigned, "{n}")]))
-}
-
-fn measure(shape: Str, arrangement: Arrangement, expected_rows: Size) {
-  start = Clock.monotonic()
-  flat = flatten(arrangement, expected_rows)
-  elapsed = Clock.monotonic() - start
-  if flat.table.rows.size != expected_rows { fail WrongAnswer { shape } }
-  for at in 0..expected_rows by 97 {
-    if flat.table.first_match(flat.examples[at]) != at { fail WrongAnswer { shape } }
-  }
-
-  Console.print("{shape}: {expected_rows.with_commas()} rows in {elapsed.ms()} ms")
 }
 
 fn main() {
