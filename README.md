@@ -140,7 +140,7 @@ read the rows as `table.first_match` and `table.run` do, and count each input on
 ## What's only tested
 - A row's origins are listed in the order that they're first hit, table by table.
 - Values and failures print as shown here, and different rows never print alike.
-- Large tables finish: test/large.stet runs some of 100,000 rows.
+- Large tables finish in seconds: the scripts in test/ run some of 100,000 rows under a CPU limit.
 
 The tests also compare random arrangements with a plain version of the spec that shares nothing with
 the proofs, on every kind of input. Those have large sets, and tables that are used several times.

@@ -7,6 +7,9 @@ import ./meaning { accepts, allows }
 import ./records { Record }
 import ./words { shown }
 
+// A search never halves a set that has no more values than this.
+const max_whole_set = 32
+
 // What one field is tested against. A record that lacks the field has none of the values, so the
 // two cases are each other's exact opposites.
 pub type Test = one_of(Frozen<Set<Text>>) | none_of(Frozen<Set<Text>>)
@@ -217,8 +220,8 @@ internal fn Condition.escapes(self, changes: Record, later: Condition) -> List<E
 }
 
 // Returns conditions that don't overlap, for the inputs that match this one and fail some of those
-// tests.
-internal fn Condition.escaping(take self, escapes: [Escape]) -> List<Condition> {
+// tests. With `halves`, it also cuts in two each large set that it takes values from.
+internal fn Condition.escaping(take self, escapes: [Escape], halves: Bool) -> List<Condition> {
   claim every input: Record {
     if accepts(old self, input.entries) and fails_one(escapes, input) {
       any part in result { accepts(part, input.entries) }
@@ -241,13 +244,27 @@ internal fn Condition.escaping(take self, escapes: [Escape]) -> List<Condition> 
       }
     }
 
-    parts.push(passing.narrowed(escape.field, escape.test.opposite()))
+    parts.append(passing.failing(escape, halves))
     passing = passing.narrowed(escape.field, escape.test)
   }
 
   // The last part takes `passing` itself, so that its sets needn't be copied.
-  parts.push(passing.narrowed(last.field, last.test.opposite()))
+  parts.append(passing.failing(last, halves))
   parts
+}
+
+fn Condition.failing(take self, escape: Escape, halves: Bool) -> List<Condition> {
+  claim every input: Record {
+    (any part in result { accepts(part, input.entries) })
+      == (accepts(old self, input.entries)
+        and not allows(escape.test, value_of(input.entries, escape.field)))
+  }
+
+  whole = @narrowed(escape.field, escape.test.opposite())
+  some(:one_of(values)) = whole.tests.get(escape.field) else return [whole]
+  if not halves or values.size <= max_whole_set { return [whole] }
+  half = Test.one_of(Frozen.of(Set.of(List.filled_by(values.size / 2, at => values.key_at(at)))))
+  [whole.narrowed(escape.field, half.opposite()), whole.narrowed(escape.field, half)]
 }
 
 pub Condition is Shown {

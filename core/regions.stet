@@ -8,6 +8,10 @@ import ./fields { changed }
 import ./meaning { Counter, accepts, first_row }
 import ./records { Record }
 
+// A search may rule out a large set's values one at a time, and in a task that has limits, each
+// change to a Frozen set copies all of it. So after this many tries, it halves such sets.
+const tries_before_halving = 8
+
 // `count` copies of the input, with `changes` made to them, come to a table and hit `row`, or none.
 internal data Visit { source: Frozen<Source>, changes: Record, count: u64, row: Size? }
 
@@ -118,7 +122,7 @@ fn find_example(condition: Condition, visits: [Frozen<Visit>]) -> Record? {
     }
   }
 
-  var pending: List<Condition> = [condition]
+  var pending: List<Condition> = [condition], patience = tries_before_halving
   while pending.pop() is some(rest) {
     decreases work_left(pending, visits)
     invariant every part in pending { part.is_inside(condition) }
@@ -132,9 +136,10 @@ fn find_example(condition: Condition, visits: [Frozen<Visit>]) -> Record? {
     example = rest.example() else continue
     escapes = fewest_escapes(rest, visits, example) else return example
     spec whole = rest
-    parts = rest.escaping(escapes)
+    parts = rest.escaping(escapes, halves: patience == 0)
     proof work_shrinks(parts, whole, visits, example, escapes)
     pending.append(parts)
+    if patience > 0 { patience -= 1 }
   }
 
   none
