@@ -28,6 +28,9 @@ fn main() {
   mixed = lookup_rows("from", "tag", size) + lookup_rows("to", "tag", size)
   measure("two fields", rule_table("mixed", mixed), 2 * size)
 
+  teams = List.filled_by(size / 2, n => one_of("user", List.filled_by(33, m => "{n}.{m}")).pass())
+  measure("teams of 33", rule_table("teams", teams), teams.size)
+
   var chain = rule_table("empty", [])
   for n in 0..side {
     chain = chain.or_else(rule_table("t{n}", [one_of("a", ["{n}"]).pass()]))
