@@ -30,9 +30,35 @@ fn used_up_list(edit rng: random.Rng) {
   measure("used-up list", arrangement, rows.size + left_out)
 }
 
+// Many users are dealt into teams of any size. Another table has the same teams, or assigns some of
+// the users. Every team may list the same administrator, and every row share one long list of
+// sites.
+fn teams(edit rng: random.Rng) {
+  users = names("user ", 500_000)
+  size = 20 + rng.below(50 << rng.below(4))
+  admins = names("admin ", rng.below(2))
+  members = users.chunks(size).map(team => copy admins + team)
+  start = if rng.below(2) == 0 { one_of("site", names("site ", 10_000)) } else { anything() }
+  by_team = rule_table("teams", members.map(team => start.one_of("user", team).pass()))
+
+  if rng.below(2) == 0 {
+    other = rule_table("other", members.reversed().map(team => one_of("user", team).drop()))
+    measure("teams of {size}, twice", by_team.then(other), members.size + admins.size)
+  } else {
+    logins = List.filled_by(100_000, n => {
+      one_of("login", ["{n}"]).assign([("user", users[rng.below(users.size)])])
+    })
+
+    // A login is lost if its site isn't listed.
+    ways = logins.size * (1 + start.tests.size)
+    measure("teams of {size}, assigned", rule_table("logins", logins).then(by_team), ways)
+  }
+}
+
 fn main() {
   for seed in 0..4 {
     var rng = random.new(seed)
     used_up_list(edit rng)
+    teams(edit rng)
   }
 }
