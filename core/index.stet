@@ -5,9 +5,16 @@ import ./fields { changed, value_of }
 import ./meaning { accepts }
 import ./records { Entry, Record }
 
-// A test that lists more values than this isn't indexed. Flat rows share such sets, and an index
-// would repeat them for every row.
-pub const max_indexed_values = 32
+// A set with no more values than this is always indexed. Rows may share a larger one, which an
+// index would repeat for each of them.
+pub const max_small_set = 32
+
+// So a large set is only indexed if it's in no more rows than this, and if the table has more large
+// sets than this to tell apart.
+const few = 32
+
+// A field, and the size and some values of its set. A set that rows share looks the same in each.
+type Glimpse = (Text, Size, List<Text>)
 
 internal type Index { groups: List<Group> }
 
@@ -20,6 +27,7 @@ type Column { field: Text, rows: Map<Text, List<Size>> }
 internal fn Index.new(rows: [Row]) -> Index {
   claim result.covers(rows) and result.is_below(rows.size)
 
+  wanted = large_sets_to_index(rows)
   var by_fields = Map<List<Text>, List<Size>>()
   for at, row in rows {
     invariant every done in 0..at {
@@ -32,7 +40,7 @@ internal fn Index.new(rows: [Row]) -> Index {
       }
     }
 
-    by_fields.get_or_insert(indexed_fields(row.condition), []).push(at)
+    by_fields.get_or_insert(indexed_fields(row.condition, wanted), []).push(at)
   }
 
   var groups = List<Group>()
@@ -52,12 +60,35 @@ internal fn Index.new(rows: [Row]) -> Index {
   Index { groups }
 }
 
-fn indexed_fields(condition: Condition) -> List<Text> {
+fn large_sets_to_index(rows: [Row]) -> Set<Glimpse> {
+  var uses_of = Map<Glimpse, List<Size>>()
+  for at, row in rows {
+    for field, test in row.condition.tests {
+      if test is :one_of(values) and values.size > max_small_set {
+        uses_of.get_or_insert(glimpse_of(field, values), []).push(at)
+      }
+    }
+  }
+
+  if uses_of.size <= few { return Set() }
+  Set.of(uses_of.filter((_, users) => users.size <= few).keys())
+}
+
+fn glimpse_of(field: Str, values: Set<Text>) -> Glimpse {
+  require not values.is_empty()
+
+  places = [0, values.size / 2, values.size - 1]
+  (field, values.size, places.map(at => values.key_at(at)))
+}
+
+fn indexed_fields(condition: Condition, wanted: Set<Glimpse>) -> List<Text> {
   claim lists_values(condition, result)
 
-  listed = condition.tests.filter(
-    (_, test) => test is :one_of(values) and values.size <= max_indexed_values
-  )
+  listed = condition.tests.filter((field, test) => {
+    test is :one_of(values)
+      and (values.size <= max_small_set or wanted.has(glimpse_of(field, values)))
+  })
+
   listed.keys().sorted()
 }
 

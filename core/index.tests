@@ -1,5 +1,5 @@
 fn sample() -> Index {
-  many = List.filled_by(max_indexed_values + 1, n => "{n}")
+  many = List.filled_by(max_small_set + 1, n => "{n}")
   Index([
     Condition {}.one_of("a", ["1", "2"]).pass(),
     Condition {}.one_of("a", ["2"]).one_of("b", ["1"]).pass(),
@@ -22,4 +22,20 @@ test "a condition narrows the rows, unless its field has since been assigned" {
   expect sample().candidates_after(low, Record.of([])) == [0, 1, 2, 3, 5]
   expect sample().candidates_after(low, Record.of([("a", "3")])) == [2, 4, 5]
   expect sample().candidates_after(Condition {}, Record.of([("b", "2")])) == [0, 2, 3, 4, 5, 6]
+}
+
+// Each of this many teams has this many rows.
+fn teams(count: Int, rows_each: Int) -> Index {
+  Index(List.filled_by(count * rows_each, n => {
+    members = List.filled_by(max_small_set + 1, member => "{n / rows_each}.{member}")
+    Condition {}.one_of("user", members).pass()
+  }))
+}
+
+test "large sets are indexed if there are many, and few rows have each" {
+  user = Record.of([("user", "1.5")])
+  expect teams(few + 1, 1).candidates(user) == [1]
+  expect teams(few + 1, few).candidates(user) == List.filled_by(few, n => few + n)
+  expect teams(few, 1).candidates(user).size == few
+  expect teams(few + 1, few + 1).candidates(user).size == (few + 1) * (few + 1)
 }

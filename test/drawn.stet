@@ -30,20 +30,21 @@ fn used_up_list(edit rng: random.Rng) {
   measure("used-up list", arrangement, rows.size + left_out)
 }
 
-// Many users are dealt into teams of any size. Another table has the same teams, or assigns some of
-// the users. Every team may list the same administrator, and every row share one long list of
-// sites.
+// Many users are dealt into teams of any size, and every row may share one long list of sites.
+// Another table has the same teams, or else it assigns users, and then the teams may have one in
+// common.
 fn teams(edit rng: random.Rng) {
   users = names("user ", 500_000)
   size = 20 + rng.below(50 << rng.below(4))
-  admins = names("admin ", rng.below(2))
+  is_twice = rng.below(2) == 0
+  admins = names("admin ", if is_twice { 0 } else { rng.below(2) })
   members = users.chunks(size).map(team => copy admins + team)
   start = if rng.below(2) == 0 { one_of("site", names("site ", 10_000)) } else { anything() }
   by_team = rule_table("teams", members.map(team => start.one_of("user", team).pass()))
 
-  if rng.below(2) == 0 {
+  if is_twice {
     other = rule_table("other", members.reversed().map(team => one_of("user", team).drop()))
-    measure("teams of {size}, twice", by_team.then(other), members.size + admins.size)
+    measure("teams of {size}, twice", by_team.then(other), members.size)
   } else {
     logins = List.filled_by(100_000, n => {
       one_of("login", ["{n}"]).assign([("user", users[rng.below(users.size)])])

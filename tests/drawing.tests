@@ -2,7 +2,7 @@
 
 import random
 import ruletables { flatten }
-import /core/index { max_indexed_values }
+import /core/index { max_small_set }
 import ./model { Model, Op, roomy }
 
 fn samples() -> List<Model> {
@@ -22,7 +22,7 @@ test "tables are used again across every kind of join" {
   expect Set.of(samples().flat_map(joins_with_reuse)) == Set.of(Op.all)
 }
 
-test "some sets are just small enough for the index, and some are just too large" {
+test "some sets are just small enough to be always indexed, and some are just too large" {
   var sizes = Set<Int>()
   for original in samples() {
     for _, source in flatten(model.built(original), roomy).sources {
@@ -34,5 +34,5 @@ test "some sets are just small enough for the index, and some are just too large
     }
   }
 
-  expect sizes.has(max_indexed_values) and sizes.has(max_indexed_values + 1)
+  expect sizes.has(max_small_set) and sizes.has(max_small_set + 1)
 }
