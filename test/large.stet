@@ -32,11 +32,11 @@ fn main() {
   measure("teams of 33", rule_table("teams", teams), teams.size)
 
   var chain = rule_table("empty", [])
-  for n in 0..side {
+  for n in 0..3_000 {
     chain = chain.or_else(rule_table("t{n}", [one_of("a", ["{n}"]).pass()]))
   }
 
-  measure("many fallbacks", chain, side)
+  measure("many fallbacks", chain, 3_000)
 
   // The first table drops everything, so this only tries the length of the chain.
   var long = rule_table("closed", [anything().drop()])
