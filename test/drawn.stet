@@ -1,7 +1,7 @@
 // Draws large arrangements of the kinds that should be quick, and whose number of rows is known.
 
 import random
-import ruletables { Row, anything, one_of, rule_table }
+import ruletables { Arrangement, Join, Row, anything, one_of, rule_table }
 import ./timing { measure }
 
 fn names(prefix: Str, count: Int) -> List<Text> { List.filled_by(count, n => "{prefix}{n}") }
@@ -56,10 +56,29 @@ fn teams(edit rng: random.Rng) {
   }
 }
 
+// Each of many tenants has a small table, and one join holds them all, in runs of any length.
+fn many_tables(edit rng: random.Rng, join: Join) {
+  tenants = names("tenant ", 1_500 + rng.below(200))
+  tables = tenants.map(tenant => {
+    own = one_of("tenant", [tenant])
+    row = if rng.below(2) == 0 { own.drop() } else { own.assign([("seen", "yes")]) }
+    rule_table(tenant, if join == :sequence { [row, anything().pass()] } else { [row] })
+  })
+
+  runs = tables.chunks(1 + rng.below(100)).map(run => all_joined(join, run))
+  ways = tenants.size + if join == :sequence { 1 } else { 0 }
+  measure("many tables, {join.name}", all_joined(join, runs), ways)
+}
+
+fn all_joined(join: Join, parts: [Arrangement]) -> Arrangement {
+  :chain(join, Frozen.of(parts[0]), parts[1..])
+}
+
 fn main() {
   for seed in 0..4 {
     var rng = random.new(seed)
     used_up_list(edit rng)
     teams(edit rng)
+    many_tables(edit rng, Join.all[seed % 3])
   }
 }
