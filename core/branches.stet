@@ -197,7 +197,7 @@ fn explore_table(
 
     prove are_visits_of(region.visits[within.visits.size..], source, arriving)
     proof table_is_excused(region, within, source, arriving)
-    branch = branch_of(region, within.visits.size)
+    branch = branch_of(region, arriving.size)
     proof table_is_from(branch, within, source, arriving)
     branches.push(branch)
   }
@@ -205,9 +205,10 @@ fn explore_table(
   branches
 }
 
-// Works out what comes of a region's visits to one table, which begin at `start`.
-fn branch_of(take region: Region, start: Size) -> Branch {
-  proved require start <= region.visits.size
+// Works out what comes of a region's visits to one table, which are its last `count`.
+fn branch_of(take region: Region, count: Size) -> Branch {
+  spec start = (old region).visits.size - count
+  proved require count <= region.visits.size
   proved require region.visits[start..].all_distinct(visit => visit.changes)
   claim if fails problem {
     problem is :too_many_copies
@@ -225,7 +226,7 @@ fn branch_of(take region: Region, start: Size) -> Branch {
   }
 
   var yielded = Copies(), unmatched = Copies()
-  visits = region.visits[start..]
+  visits = region.last_visits(count)
   for done, visit in visits {
     invariant sums_up(yielded, unmatched, visits[..done])
     invariant counts_up(yielded, unmatched, visits[..done])

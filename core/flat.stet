@@ -198,7 +198,7 @@ pub fn of(arrangement: Arrangement, max_rows: Size) -> Flat {
     if not branch.unmatched.is_empty() { continue }
     proof visits_are_copies(branch, everything, tree_of(arrangement), start)
     origins.push(origins_of(branch.region))
-    examples.push(branch.region.example)
+    examples.push(branch.region.example.value)
     rows.push(branch.region.condition.fan_out(branch.yielded.keys()))
   }
 
@@ -259,7 +259,7 @@ fn origins_of(region: Region) -> List<Origin> {
   claim if succeeds { are_origins_in(result, region) }
 
   var totals = Map<(Text, Size), u64>()
-  for done, visit in region.visits {
+  for done, visit in region.last_visits(none) {
     invariant every _, times in totals { times > 0 }
     invariant every name: Text {
       every row: Size {

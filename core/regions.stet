@@ -1,6 +1,6 @@
 // Regions, which are the sets of inputs that hit the same rows.
 
-part proofs/regions, proofs/search
+part trails, proofs/regions, proofs/search
 
 import ./arrangements { Source }
 import ./conditions { Condition, Escape, Row, fails_one }
@@ -12,16 +12,17 @@ import ./records { Record }
 // change to a Frozen set copies all of it. So after this many tries, it halves such sets.
 const tries_before_halving = 8
 
-// `count` copies of the input, with `changes` made to them, come to a table and hit `row`, or none.
-internal data Visit { source: Frozen<Source>, changes: Record, count: u64, row: Size? }
-
 // The inputs that make all of these visits, of which `example` is one. They all match `condition`.
 // So may other inputs, but those belong to regions that are listed earlier.
+//
+// Every region is copied for each table that's left, so a copy shares all that it holds.
 internal type Region {
-  internal readonly condition: Condition,
-  internal readonly visits: List<Frozen<Visit>>,
-  internal readonly example: Record,
+  internal readonly condition: Frozen<Condition>,
+  internal readonly visits: ProofOnly<List<Frozen<Visit>>>,
+  trail: Frozen<Trail>,
+  internal readonly example: Frozen<Record>,
 }
+  claim identical(@trail.visits(), @visits)
   claim @holds(@example)
   claim are_implied(@visits, @condition) and suffice(@visits, @condition)
   claim every visit in @visits { visit.count > 0 }
@@ -30,7 +31,12 @@ internal type Region {
 internal fn Region.everything() -> Region {
   claim result.visits.is_empty() and result.condition.tests.is_empty()
 
-  Region { condition: Condition {}, visits: [], example: Record.of([]) }
+  Region {
+    condition: Frozen.of(Condition {}),
+    visits: proof_only([]),
+    trail: Frozen.of(:start),
+    example: Frozen.of(Record.of([])),
+  }
 }
 
 // Divides a region by the row that some copies hit, and leaves out the parts that have no inputs.
@@ -66,7 +72,7 @@ internal fn Region.divided(
 
     condition = @condition.followed_by(changes, source.table.rows[at].condition) else continue
     visit = Visit { source, changes, count, row: at }
-    part = @part(condition, visit, example_hit) else continue
+    part = @part(Frozen.of(condition), visit, example_hit) else continue
     prove every input: Record {
       @is_divided_for(input, parts + [part], source, changes, candidates[..done + 1])
     } by {
@@ -82,7 +88,12 @@ internal fn Region.divided(
 }
 
 // Returns the part of a region that makes one more visit, or none if no input does.
-fn Region.part(self, take condition: Condition, take visit: Visit, example_hit: Size?) -> Region? {
+fn Region.part(
+  self,
+  take condition: Frozen<Condition>,
+  take visit: Visit,
+  example_hit: Size?,
+) -> Region? {
   spec with_visit = @visits + [Frozen.of(old visit)]
   proved require visit.count > 0 and suffice(with_visit, condition)
   proved require condition.is_inside(@condition) and visit.is_implied_by(condition)
@@ -101,16 +112,17 @@ fn Region.part(self, take condition: Condition, take visit: Visit, example_hit: 
   }
 
   has_example = visit.row == example_hit
-  visits = @visits + [Frozen.of(visit)]
-  example = if has_example { @example } else { try find_example(condition, visits) }
-  Region { condition, visits, example }
+  trail = Frozen.of(Trail.after(@trail, Frozen.of(visit)))
+  example = if has_example { @example } else { Frozen.of(try find_example(condition, trail)) }
+  Region { condition, visits: proof_only(with_visit), trail, example }
 }
 
 // Looks for an input that matches `condition`, and that no earlier row takes away from a visit.
 //
 // It tries one input. If a row takes that, it goes on with the inputs that escape the row. This is
 // a satisfiability problem, so tables that are built to be hard can take exponential time.
-fn find_example(condition: Condition, visits: [Frozen<Visit>]) -> Record? {
+fn find_example(condition: Condition, trail: Trail) -> Record? {
+  spec visits = trail.visits()
   proved require are_implied(visits, condition)
   claim if result is some(input) {
     accepts(condition, input.entries) and makes_all(visits, input)
@@ -134,7 +146,7 @@ fn find_example(condition: Condition, visits: [Frozen<Visit>]) -> Record? {
 
     proof work_is_positive(pending, visits)
     example = rest.example() else continue
-    escapes = fewest_escapes(rest, visits, example) else return example
+    escapes = fewest_escapes(rest, trail, example) else return example
     spec whole = rest
     parts = rest.escaping(escapes, halves: patience == 0)
     proof work_shrinks(parts, whole, visits, example, escapes)
@@ -147,7 +159,8 @@ fn find_example(condition: Condition, visits: [Frozen<Visit>]) -> Record? {
 
 // Of the rows that take `example` away from a visit, returns the escapes from the one that has the
 // fewest, so that the search branches as little as it can. It's none if there's no such row.
-fn fewest_escapes(condition: Condition, visits: [Frozen<Visit>], example: Record) -> List<Escape>? {
+fn fewest_escapes(condition: Condition, trail: Trail, example: Record) -> List<Escape>? {
+  spec visits = trail.visits()
   claim if result is some(escapes) {
     must_escape(condition, visits, escapes) and are_way_out(escapes, visits, example)
   }
@@ -156,9 +169,13 @@ fn fewest_escapes(condition: Condition, visits: [Frozen<Visit>], example: Record
     every visit in visits { visit.is_open_to(example) }
   }
 
-  var fewest: List<Escape>? = none
-  for done, visit in reverse visits {
-    invariant fewest is not none or every later in visits[done..] { later.is_open_to(example) }
+  var fewest: List<Escape>? = none, rest: read Trail = trail
+  while rest is :after(before, visit) {
+    spec left = rest.visits().size
+
+    decreases left
+    invariant left <= visits.size and identical(rest.visits(), visits[..left])
+    invariant fewest is not none or every later in visits[left..] { later.is_open_to(example) }
 
     rows = visit.source.table.rows
     arriving = example.changed_by(visit.changes)
@@ -169,8 +186,7 @@ fn fewest_escapes(condition: Condition, visits: [Frozen<Visit>], example: Record
         must_escape(condition, visits, escapes) and are_way_out(escapes, visits, example)
       }
 
-      invariant fewest is not none
-        or every later in visits[done + 1..] { later.is_open_to(example) }
+      invariant fewest is not none or every later in visits[left..] { later.is_open_to(example) }
       invariant fewest is not none or every earlier in candidates[..tried] {
         earlier < rows.size and not accepts(rows[earlier].condition, arriving.entries)
       }
@@ -182,6 +198,8 @@ fn fewest_escapes(condition: Condition, visits: [Frozen<Visit>], example: Record
       if fewest is some(best) and best.size <= escapes.size { continue }
       fewest = escapes
     }
+
+    rest = before.value
   }
 
   fewest
