@@ -41,6 +41,15 @@ test "rows that have nothing to do with a covered one don't slow its search" {
   expect survivors(rows) == List.filled_by(61, n => n)
 }
 
+test "nor do they if it takes a choice to see that it's covered" {
+  var rows = List.filled_by(30, n => none_of("a{n}", ["1"]).none_of("b{n}", ["1"]).drop())
+  for y in [none_of("y", ["1"]), one_of("y", ["1"])] {
+    rows.extend([y.none_of("z", ["1"]).pass(), y.one_of("z", ["1"]).drop()])
+  }
+
+  expect survivors(rows + [anything().pass()]) == List.filled_by(34, n => n)
+}
+
 test "every row is hit by its example" (seed: u32) {
   var rng = random.new(seed)
   flat = flatten(model.built(model.drawn(edit rng, "t", 1 + rng.below(8))), roomy)
