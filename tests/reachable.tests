@@ -1,5 +1,5 @@
 import random
-import ruletables { Arrangement, Row, anything, flatten, none_of, one_of, rule_table }
+import ruletables { Arrangement, Condition, Row, anything, flatten, none_of, one_of, rule_table }
 import ./model { roomy }
 
 // The positions of the source rows that survive in a table's flat form.
@@ -48,6 +48,37 @@ test "nor do they if it takes a choice to see that it's covered" {
   }
 
   expect survivors(rows + [anything().pass()]) == List.filled_by(34, n => n)
+}
+
+// Conditions that each input within `whole` matches just one of.
+fn cases(edit rng: random.Rng, whole: Condition, depth: Int) -> List<Condition> {
+  if depth == 0 { return [whole] }
+  field = "case {depth}.{rng.below(2)}"
+  [whole.one_of(field, ["1"]), whole.none_of(field, ["1"])].flat_map(half => {
+    cases(edit rng, half, depth - 1)
+  })
+}
+
+test "unrelated rows never multiply the work, whatever covers the last row" (seed: u32) {
+  var rng = random.new(seed)
+  kind = if rng.below(2) == 0 { anything() } else { none_of("kind", ["exempt"]) }
+  var rows = List.filled_by(30, n => {
+    var condition = kind
+    for m in 0..2 + rng.below(2) { condition = condition.none_of("check {n}.{m}", ["ok"]) }
+    condition.drop()
+  })
+
+  var covering = cases(edit rng, anything(), 2 + rng.below(3)).map(case => case.pass())
+  rng.shuffle(edit covering)
+  rows.extend(covering[1..])
+  if rng.below(2) == 0 { rng.shuffle(edit rows) }
+  rows.push(covering[0])
+
+  var all = rule_table("empty", [])
+  for part in rows.chunks(1 + rng.below(60)) { all = all.or_else(rule_table("{part[0]}", part)) }
+
+  default = rule_table("default", [anything().pass()])
+  expect flatten(all.or_else(default), roomy).table.rows.size == rows.size
 }
 
 test "every row is hit by its example" (seed: u32) {
