@@ -135,6 +135,7 @@ fn find_example(condition: Condition, trail: Trail) -> Record? {
   }
 
   var pending: List<Condition> = [condition], patience = tries_before_halving
+  var choices = Choices()
   while pending.pop() is some(rest) {
     decreases work_left(pending, visits)
     invariant every part in pending { part.is_inside(condition) }
@@ -146,7 +147,8 @@ fn find_example(condition: Condition, trail: Trail) -> Record? {
 
     proof work_is_positive(pending, visits)
     example = rest.example() else continue
-    escapes = fewest_escapes(rest, trail, example) else return example
+    Obstacle { row, escapes } = next_obstacle(rest, trail, example, choices) else return example
+    if escapes.size > 1 { choices.get_or_insert(row, 0.0) += 1.0 }
     spec whole = rest
     parts = rest.escaping(escapes, halves: patience == 0)
     proof work_shrinks(parts, whole, visits, example, escapes)
@@ -157,50 +159,69 @@ fn find_example(condition: Condition, trail: Trail) -> Record? {
   none
 }
 
-// Of the rows that take `example` away from a visit, returns the escapes from the one that has the
-// fewest, so that the search branches as little as it can. It's none if there's no such row.
-fn fewest_escapes(condition: Condition, trail: Trail, example: Record) -> List<Escape>? {
+// A row that takes an input away from a visit, by its table and position, and the ways out of it.
+data Obstacle { row: (Text, Size), escapes: List<Escape> }
+
+// How often a search has had to choose a way out of each row.
+type Choices = Map<(Text, Size), F64>
+
+// A row with few ways out makes a search branch less. But one that keeps coming back is probably
+// why the search is failing, and if that goes first, it needn't be met again for each way out of
+// the unrelated rows. The power was found by timing tables of random rows.
+fn Obstacle.urgency(self, choices: Choices) -> F64 {
+  (1.0 + (choices.get(@row) else 0.0)) / F64(@escapes.size).powi(4)
+}
+
+// Returns the most urgent row that takes `example` away from a visit, or none if no row does.
+fn next_obstacle(
+  condition: Condition,
+  trail: Trail,
+  example: Record,
+  choices: Choices,
+) -> Obstacle? {
   spec visits = trail.visits()
-  claim if result is some(escapes) {
-    must_escape(condition, visits, escapes) and are_way_out(escapes, visits, example)
+  claim if result is some(found) {
+    must_escape(condition, visits, found.escapes) and are_way_out(found.escapes, visits, example)
   }
 
   claim if result is none {
     every visit in visits { visit.is_open_to(example) }
   }
 
-  var fewest: List<Escape>? = none, rest: read Trail = trail
+  var best: Obstacle? = none, rest: read Trail = trail
   while rest is :after(before, visit) {
     spec left = rest.visits().size
 
     decreases left
     invariant left <= visits.size and identical(rest.visits(), visits[..left])
-    invariant fewest is not none or every later in visits[left..] { later.is_open_to(example) }
+    invariant best is not none or every later in visits[left..] { later.is_open_to(example) }
 
     rows = visit.source.table.rows
     arriving = example.changed_by(visit.changes)
     candidates = visit.source.table.index.candidates(arriving)
     proof visit.source.table.index.offers_matches(rows, arriving.entries)
     for tried, at in candidates {
-      invariant if fewest is some(escapes) {
-        must_escape(condition, visits, escapes) and are_way_out(escapes, visits, example)
+      invariant if best is some(found) {
+        must_escape(condition, visits, found.escapes)
+          and are_way_out(found.escapes, visits, example)
       }
 
-      invariant fewest is not none or every later in visits[left..] { later.is_open_to(example) }
-      invariant fewest is not none or every earlier in candidates[..tried] {
+      invariant best is not none or every later in visits[left..] { later.is_open_to(example) }
+      invariant best is not none or every earlier in candidates[..tried] {
         earlier < rows.size and not accepts(rows[earlier].condition, arriving.entries)
       }
 
       if visit.row is some(hit) and at >= hit { break }
       if not rows[at].condition.matches(arriving) { continue }
       escapes = condition.escapes(visit.changes, rows[at].condition)
-      if escapes.size <= 1 { return escapes }
-      if fewest is some(best) and best.size <= escapes.size { continue }
-      fewest = escapes
+      obstacle = Obstacle { row: (visit.source.name, at), escapes }
+      if obstacle.escapes.size <= 1 { return obstacle }
+      if best is some(found) and found.urgency(choices) >= obstacle.urgency(choices) { continue }
+      best = obstacle
     }
 
     rest = before.value
   }
 
-  fewest
+  best
 }
