@@ -38,6 +38,14 @@ fn main() {
 
   measure("many fallbacks", chain, 3_000)
 
+  var checks = rule_table("open", [anything().pass()])
+  for n in 0..side {
+    rows = [none_of("f{n}", ["1"]).drop(), anything().assign([("checked {n}", "yes")])]
+    checks = checks.then(rule_table("t{n}", rows))
+  }
+
+  measure("many checks", checks, side + 1)
+
   // The first table drops everything, so this only tries the length of the chain.
   var long = rule_table("closed", [anything().drop()])
   for n in 0..size { long = long.then(rule_table("t{n}", [anything().pass()])) }
