@@ -70,6 +70,34 @@ fn many_tables(edit rng: random.Rng, join: Join) {
   measure("many tables, {join.name}", all_joined(join, runs), ways)
 }
 
+// Many checks that each need one of their own fields to be right, for one of a few kinds of input.
+// They're in tables of any size, which may mark what they let through.
+fn many_checks(edit rng: random.Rng) {
+  kinds = names("kind ", rng.below(3))
+  most_fields = 1 + rng.below(2)
+  checks = names("check ", 800 + rng.below(100)).map(check => {
+    var condition = if rng.choice(kinds) is some(kind) {
+      one_of("kind", [kind])
+    } else {
+      anything()
+    }
+
+    for field in names("{check}.", 1 + rng.below(most_fields)) {
+      condition = condition.none_of(field, ["ok"])
+    }
+
+    condition.drop()
+  })
+
+  marks = names("mark ", rng.below(2))
+  tables = checks.chunks(1 << rng.below(11)).map(rows => {
+    name = "{rows[0]}"
+    rule_table(name, rows + [anything().assign(marks.map(mark => ("{mark} {name}", "yes")))])
+  })
+
+  measure("many checks, in {tables.size} tables", all_joined(:sequence, tables), checks.size + 1)
+}
+
 fn all_joined(join: Join, parts: [Arrangement]) -> Arrangement {
   :chain(join, Frozen.of(parts[0]), parts[1..])
 }
@@ -80,5 +108,6 @@ fn main() {
     used_up_list(edit rng)
     teams(edit rng)
     many_tables(edit rng, Join.all[seed % 3])
+    many_checks(edit rng)
   }
 }
