@@ -118,6 +118,12 @@ pub fn Condition.matches(self, record: Record) -> Bool {
   @tests.all((field, test) => test.allows(record.get(field)))
 }
 
+internal fn Condition.matches_after(self, changes: Record, input: Record) -> Bool {
+  claim result == accepts(self, changed(input.entries, changes.entries))
+
+  @tests.all((field, test) => test.allows(input.get_after(changes, field)))
+}
+
 // Returns the condition for inputs that match this one, and match `later` once `changes` have been
 // made to them. It's none if there are no such inputs.
 internal fn Condition.followed_by(self, changes: Record, later: Condition) -> Condition? {
@@ -138,30 +144,47 @@ internal fn Condition.followed_by(self, changes: Record, later: Condition) -> Co
   if both.tests.any((_, test) => test.is_impossible()) { none } else { both }
 }
 
-// Returns a record that matches, with as few fields as it can have, or none if no record does.
-internal fn Condition.example(self) -> Record? {
+// Returns a record that matches and differs from `near` only where it must, or none if none does.
+internal fn Condition.example(self, near: Record) -> Record? {
   claim if result is none {
     every input: Record { not accepts(self, input.entries) }
   }
 
   claim if result is some(example) { accepts(self, example.entries) }
 
-  var example = Record.of([])
+  var example = copy near
   for field, test in @tests {
     invariant every name, own in @tests {
-      if _rest.has(name) {
-        value_of(example.entries, name) is none
-      } else {
-        allows(own, value_of(example.entries, name))
-      }
+      _rest.has(name) or allows(own, value_of(example.entries, name))
     }
 
-    :one_of(values) = test else continue
-    if values.is_empty() { return none }
-    example.assign(field, values.key_at(0))
+    if test.is_impossible() { return none }
+    test.fit(edit example, field)
   }
 
   example
+}
+
+// Changes a record's field, if it has to, so that it passes this test.
+fn Test.fit(self, edit record: Record, field: Str) {
+  claim @is_impossible() or allows(self, value_of(record.entries, field))
+  claim every name: Text {
+    name == field or value_of(record.entries, name) == value_of((old record).entries, name)
+  }
+
+  if @allows(record.get(field)) { return }
+  if self is :one_of(values) and not values.is_empty() {
+    record.assign(field, values.key_at(0))
+  } else {
+    record.remove(field)
+  }
+}
+
+// Narrows a condition to one way out of a later row, and has its example go that way too.
+internal fn Condition.taking(take self, escape: Escape, edit example: Record) -> Condition {
+  narrower = @narrowed(escape.field, escape.test.opposite())
+  narrower.tests[escape.field].fit(edit example, escape.field)
+  narrower
 }
 
 // Whatever matches this condition matches `whole` too.

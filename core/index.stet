@@ -128,35 +128,36 @@ fn column_of(rows: [Row], members: [Size], field: Str) -> Column {
   Column { field, rows: by_value }
 }
 
-// Returns some positions in order, which include those of all the rows that match a record.
-internal fn Index.candidates(self, record: Record) -> List<Size> {
+// Returns some positions in order, which include those of all the rows that match a record once
+// `changes` have been made to it.
+internal fn Index.candidates(self, record: Record, changes: Record) -> List<Size> {
   claim every end: Size {
     if @is_below(end) { are_below(result, end) }
   }
 
   claim result.is_sorted()
   claim every at: Size {
-    if @offers(at, record.entries) { result.has(at) }
+    if @offers(at, changed(record.entries, changes.entries)) { result.has(at) }
   }
 
   var found = List<Size>()
-  for group in @groups { found.extend(group.candidates(record)) }
+  for group in @groups { found.extend(group.candidates(record, changes)) }
   found.sort()
   found
 }
 
-fn Group.candidates(self, record: Record) -> [Size] {
+fn Group.candidates(self, record: Record, changes: Record) -> [Size] {
   claim every end: Size {
     if @is_below(end) { are_below(result, end) }
   }
 
   claim every at: Size {
-    if @offers(at, record.entries) { result.has(at) }
+    if @offers(at, changed(record.entries, changes.entries)) { result.has(at) }
   }
 
   var fewest: [Size] = @rows
   for column in @columns {
-    rows = column.rows_with(record.get(column.field) else return [])
+    rows = column.rows_with(record.get_after(changes, column.field) else return [])
     if rows.size < fewest.size { fewest = rows }
   }
 

@@ -1,3 +1,5 @@
+const unchanged = Record.of([])
+
 fn sample() -> Index {
   many = List.filled_by(max_small_set + 1, n => "{n}")
   Index([
@@ -12,9 +14,10 @@ fn sample() -> Index {
 }
 
 test "a record's values narrow the rows, apart from those that aren't indexed" {
-  expect sample().candidates(Record.of([("a", "2"), ("b", "2")])) == [0, 2, 3, 5]
-  expect sample().candidates(Record.of([("a", "3")])) == [2, 4, 5]
-  expect sample().candidates(Record.of([])) == [2, 5]
+  expect sample().candidates(Record.of([("a", "2"), ("b", "2")]), unchanged) == [0, 2, 3, 5]
+  expect sample().candidates(Record.of([("a", "3")]), unchanged) == [2, 4, 5]
+  expect sample().candidates(Record.of([]), unchanged) == [2, 5]
+  expect sample().candidates(Record.of([("a", "2")]), Record.of([("a", "3")])) == [2, 4, 5]
 }
 
 test "a condition narrows the rows, unless its field has since been assigned" {
@@ -34,8 +37,8 @@ fn teams(count: Int, rows_each: Int) -> Index {
 
 test "large sets are indexed if there are many, and few rows have each" {
   user = Record.of([("user", "1.5")])
-  expect teams(few + 1, 1).candidates(user) == [1]
-  expect teams(few + 1, few).candidates(user) == List.filled_by(few, n => few + n)
-  expect teams(few, 1).candidates(user).size == few
-  expect teams(few + 1, few + 1).candidates(user).size == (few + 1) * (few + 1)
+  expect teams(few + 1, 1).candidates(user, unchanged) == [1]
+  expect teams(few + 1, few).candidates(user, unchanged) == List.filled_by(few, n => few + n)
+  expect teams(few, 1).candidates(user, unchanged).size == few
+  expect teams(few + 1, few + 1).candidates(user, unchanged).size == (few + 1) * (few + 1)
 }

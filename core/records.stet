@@ -27,23 +27,51 @@ pub fn Record.of(pairs: [(Text, Text)]) -> Record {
 pub fn Record.get(self, field: Str) -> Str? {
   claim result == value_of(@entries, field)
 
-  for entry in @entries {
-    if entry.field == field { return entry.value }
+  // A short record is quicker to read through than to bisect.
+  at = if @entries.size <= 32 {
+    try @entries.find_where(entry => entry.field == field)
+  } else {
+    @place_of(field)
   }
 
-  none
+  entry = try @entries.get(at)
+  if entry.field == field { entry.value } else { none }
+}
+
+// Returns a field's value after some changes, without making a copy that has them.
+internal fn Record.get_after(self, changes: Record, field: Str) -> Str? {
+  claim result == value_of(changed(@entries, changes.entries), field)
+
+  changes.get(field) else @get(field)
+}
+
+// Where a field's entry is, or would go.
+fn Record.place_of(self, field: Str) -> Size {
+  claim result <= @entries.size
+  claim every at, entry in @entries { (entry.field < field) == (at < result) }
+
+  @entries.partition_point(entry => entry.field < field)
 }
 
 pub fn Record.assign(edit self, field: Str, value: Str) {
   claim @entries == assigned(old @entries, Entry { field, value })
 
-  at = @entries.find_where(entry => entry.field >= field) else @entries.size
+  at = @place_of(field)
   proof assigned_at(@entries, Entry { field, value }, at)
   if at < @entries.size and @entries[at].field == field {
     @entries[at].value = value
   } else {
     @entries.insert(at, Entry { field, value })
   }
+}
+
+internal fn Record.remove(edit self, field: Str) {
+  claim every name: Text {
+    value_of(@entries, name) == if name == field { none } else { value_of(old @entries, name) }
+  }
+
+  at = @place_of(field)
+  if at < @entries.size and @entries[at].field == field { _ = @entries.remove(at) }
 }
 
 // Returns a copy in which each field of `changes` is assigned.

@@ -24,3 +24,13 @@ test "a record has the last value that its pairs give each field" (picks: List<(
   expect Record.of(pairs).entries
     == last.keys().sorted().map(field => Entry { field, value: last[field] })
 }
+
+test "a record of any length finds and removes each of its fields" {
+  count = each(1, 32, 33, 100)
+  var record = Record.of(List.filled_by(count, n => ("f{n}", "{n}")))
+  for n in 0..count {
+    expect record.get("f{n}") == "{n}" and record.get("f{n}.") is none and record.get("") is none
+    record.remove("f{n}")
+    expect record.get("f{n}") is none and record.entries.size == count - n - 1
+  }
+}

@@ -8,9 +8,12 @@ import ./fields { changed }
 import ./meaning { Counter, accepts, first_row }
 import ./records { Record }
 
-// A search may rule out a large set's values one at a time, and in a task that has limits, each
-// change to a Frozen set copies all of it. So after this many tries, it halves such sets.
-const tries_before_halving = 8
+// Most searches end within this many tries, with an example that has as few fields as it can. One
+// that goes on does two things to save time:
+// - It makes a guess that gets past many rows at once, and then tries inputs that are like it.
+// - It halves the large sets that it takes values from, since in a task that has limits, each
+//   change to a Frozen set copies all of it.
+const quick_tries = 8
 
 // The inputs that make all of these visits, of which `example` is one. They all match `condition`.
 // So may other inputs, but those belong to regions that are listed earlier.
@@ -134,8 +137,8 @@ fn find_example(condition: Condition, trail: Trail) -> Record? {
     }
   }
 
-  var pending: List<Condition> = [condition], patience = tries_before_halving
-  var choices = Choices()
+  var pending: List<Condition> = [condition], patience = quick_tries
+  var choices = Choices(), near = Record.of([])
   while pending.pop() is some(rest) {
     decreases work_left(pending, visits)
     invariant every part in pending { part.is_inside(condition) }
@@ -146,17 +149,35 @@ fn find_example(condition: Condition, trail: Trail) -> Record? {
     }
 
     proof work_is_positive(pending, visits)
-    example = rest.example() else continue
+    example = rest.example(near) else continue
     Obstacle { row, escapes } = next_obstacle(rest, trail, example, choices) else return example
     if escapes.size > 1 { choices.get_or_insert(row, 0.0) += 1.0 }
     spec whole = rest
     parts = rest.escaping(escapes, halves: patience == 0)
     proof work_shrinks(parts, whole, visits, example, escapes)
     pending.append(parts)
+    if patience == 1 { near = guess(condition, trail) }
     if patience > 0 { patience -= 1 }
   }
 
   none
+}
+
+// Takes some way out of each row that's in an input's way, and never goes back on one.
+fn guess(condition: Condition, trail: Trail) -> Record {
+  var plan = copy condition, input = condition.example(Record.of([])) else Record.of([])
+  for visit in reverse trail.last(none) {
+    table = visit.source.table
+    for at in table.index.candidates(input, visit.changes) {
+      if visit.row is some(hit) and at >= hit { break }
+      if not table.rows[at].condition.matches_after(visit.changes, input) { continue }
+      if plan.escapes(visit.changes, table.rows[at].condition).last() is some(escape) {
+        plan = plan.taking(escape, edit input)
+      }
+    }
+  }
+
+  input
 }
 
 // A row that takes an input away from a visit, by its table and position, and the ways out of it.
@@ -197,9 +218,9 @@ fn next_obstacle(
     invariant best is not none or every later in visits[left..] { later.is_open_to(example) }
 
     rows = visit.source.table.rows
-    arriving = example.changed_by(visit.changes)
-    candidates = visit.source.table.index.candidates(arriving)
-    proof visit.source.table.index.offers_matches(rows, arriving.entries)
+    spec arriving = changed(example.entries, visit.changes.entries)
+    candidates = visit.source.table.index.candidates(example, visit.changes)
+    proof visit.source.table.index.offers_matches(rows, arriving)
     for tried, at in candidates {
       invariant if best is some(found) {
         must_escape(condition, visits, found.escapes)
@@ -208,11 +229,11 @@ fn next_obstacle(
 
       invariant best is not none or every later in visits[left..] { later.is_open_to(example) }
       invariant best is not none or every earlier in candidates[..tried] {
-        earlier < rows.size and not accepts(rows[earlier].condition, arriving.entries)
+        earlier < rows.size and not accepts(rows[earlier].condition, arriving)
       }
 
       if visit.row is some(hit) and at >= hit { break }
-      if not rows[at].condition.matches(arriving) { continue }
+      if not rows[at].condition.matches_after(visit.changes, example) { continue }
       escapes = condition.escapes(visit.changes, rows[at].condition)
       obstacle = Obstacle { row: (visit.source.name, at), escapes }
       if obstacle.escapes.size <= 1 { return obstacle }

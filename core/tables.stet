@@ -21,7 +21,7 @@ pub fn Table.first_match(self, input: Record) -> Size? {
 
   proof @index.offers_matches(@rows, input.entries)
 
-  for at in @index.candidates(input) {
+  for at in @index.candidates(input, Record.of([])) {
     if @rows[at].condition.matches(input) { return at }
   }
 

@@ -16,19 +16,22 @@ spec fn Trail.visits(self) -> List<Frozen<Visit>> {
 }
 
 // Returns the last `count` visits in order, or all of them if there's no count.
-internal fn Region.last_visits(self, count: Size?) -> List<Frozen<Visit>> {
-  spec wanted = min(count else @visits.size, @visits.size)
-  claim identical(result, @visits[@visits.size - wanted..])
+fn Trail.last(self, count: Size?) -> List<Frozen<Visit>> {
+  spec all = @visits()
+  spec wanted = min(count else all.size, all.size)
+  claim identical(result, all[all.size - wanted..])
 
-  var found = List<Frozen<Visit>>(), rest = @trail
-  while found.size != count and rest.value is :after(earlier, visit) {
+  var found = List<Frozen<Visit>>(), rest: read Trail = self
+  while found.size != count and rest is :after(earlier, visit) {
     decreases rest.visits().size
-    invariant found.size <= wanted and identical(rest.visits() + found.reversed(), @visits)
+    invariant found.size <= wanted and identical(rest.visits() + found.reversed(), all)
 
     found.push(visit)
-    rest = earlier
+    rest = earlier.value
   }
 
   found.reverse()
   found
 }
+
+internal fn Region.last_visits(self, count: Size?) -> List<Frozen<Visit>> { @trail.last(count) }
