@@ -25,6 +25,9 @@ fn main() {
   measure("allow list", rule_table("allow", [one_of("user", users).pass()]).then(by_user), size)
   measure("block list", rule_table("block", [none_of("user", users).pass()]).then(by_user), 1)
 
+  staff = rule_table("staff", [one_of("user", users[..20_000]).pass()])
+  measure("same list twice", staff.then(lookup("path", "to", 2_000)).then(staff), 2_001)
+
   mixed = lookup_rows("from", "tag", size) + lookup_rows("to", "tag", size)
   measure("two fields", rule_table("mixed", mixed), 2 * size)
 

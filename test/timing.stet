@@ -1,11 +1,11 @@
-// Flattens a large arrangement for a script, under a limit such as a server would set.
+// Flattens a large arrangement for a script, under limits such as a server would set.
 
 import cores
 import ruletables { Arrangement, flatten }
 import tasks
 
 // Each shape takes a second or two at most, so this leaves room for a slow machine.
-const limits = tasks.Limits { cpu: :total(20s) }
+const limits = tasks.Limits { cpu: :total(20s), memory: 1 << 30 }
 
 pub data WrongAnswer { shape: Text }
 pub data Stopped { shape: Text, why: Text }
