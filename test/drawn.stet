@@ -1,7 +1,7 @@
 // Draws large arrangements of the kinds that should be quick, and whose number of rows is known.
 
 import random
-import ruletables { Arrangement, Join, Row, anything, one_of, rule_table }
+import ruletables { Arrangement, Join, Row, anything, none_of, one_of, rule_table }
 import ./timing { measure }
 
 fn names(prefix: Str, count: Int) -> List<Text> { List.filled_by(count, n => "{prefix}{n}") }
@@ -98,6 +98,29 @@ fn many_checks(edit rng: random.Rng) {
   measure("many checks, in {tables.size} tables", all_joined(:sequence, tables), checks.size + 1)
 }
 
+// Two long lists, on either side of many routes. Whoever passes the strict one passes the other.
+fn nested_lists(edit rng: random.Rng) {
+  var users = names("user ", 30_000)
+  rng.shuffle(edit users)
+  cut = 10_000 + rng.below(2) * 100
+  (strict, loose) = match rng.below(3) {
+    0 => (one_of("user", users[..10_000]), one_of("user", users[..cut].reversed()))
+    1 => (none_of("user", users[..cut]), none_of("user", users[..10_000].reversed()))
+    else => (one_of("user", users[..10_000]), none_of("user", users[20_000..]))
+  }
+
+  routes = names("/", 2_000).map(path => one_of("path", [path]).pass())
+  is_strict_first = rng.below(2) == 0
+  (first, last) = if is_strict_first { (strict, loose) } else { (loose, strict) }
+  all = rule_table("first", [first.pass()])
+    .then(rule_table("routes", routes))
+    .then(rule_table("last", [last.pass()]))
+
+  // An input is lost if it has no route, or if the last list is the first to refuse it.
+  loses_some = not is_strict_first and strict != loose
+  measure("nested lists", all, 1 + routes.size * if loses_some { 2 } else { 1 })
+}
+
 fn all_joined(join: Join, parts: [Arrangement]) -> Arrangement {
   :chain(join, Frozen.of(parts[0]), parts[1..])
 }
@@ -109,5 +132,6 @@ fn main() {
     teams(edit rng)
     many_tables(edit rng, Join.all[seed % 3])
     many_checks(edit rng)
+    nested_lists(edit rng)
   }
 }
