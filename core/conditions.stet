@@ -56,6 +56,10 @@ fn Test.both(take self, other: Test) -> Test {
     allows(result, value) == (allows(old self, value) and allows(other, value))
   }
 
+  // Many flat rows may have these same two tests, so they share a set where they can.
+  if @implies(other) { return self }
+  if other.implies(self) { return other }
+
   match (take self, other) {
     (:one_of(a), :one_of(b)) => :one_of(Frozen.of(a.intersection(b)))
     (:one_of(a), :none_of(b)) => :one_of(Frozen.of(without(a.into_owned(), b)))
