@@ -107,6 +107,7 @@ pub fn Flat.source_hits(self, hits: [u64]) -> Map<Text, List<u64>> fails HitsErr
   claim never panics
   claim terminates
   claim (fails :wrong_length(_)) == (hits.size != @table.rows.size)
+  claim if fails :wrong_length(expected) { expected == @table.rows.size }
   claim if fails :too_many_hits {
     any name, source in @sources {
       any row in 0..source.table.rows.size {
@@ -121,6 +122,11 @@ pub fn Flat.source_hits(self, hits: [u64]) -> Map<Text, List<u64>> fails HitsErr
         and counts.size == source.table.rows.size
         and every row, count in counts { count == total_hits(@origins, hits, name, row) }
     }
+  }
+
+  // No counts are made up for a table that isn't a source.
+  claim if succeeds {
+    every name, _ in result { @sources.has(name) }
   }
 
   if hits.size != @origins.size { fail :wrong_length(@origins.size) }
