@@ -31,6 +31,17 @@ fn main() {
   mixed = lookup_rows("from", "tag", size) + lookup_rows("to", "tag", size)
   measure("two fields", rule_table("mixed", mixed), 2 * size)
 
+  cells = List.filled_by(size, n => {
+    var condition = anything()
+    for at, digit in n.zero_pad(5).char_list() {
+      condition = condition.one_of("f{at}", ["{digit}"])
+    }
+
+    condition.assign([("rate", "{n}")])
+  })
+
+  measure("every combination", rule_table("rates", cells), size)
+
   teams = List.filled_by(size / 2, n => one_of("user", List.filled_by(33, m => "{n}.{m}")).pass())
   measure("teams of 33", rule_table("teams", teams), teams.size)
 
