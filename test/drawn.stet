@@ -1,7 +1,7 @@
 // Draws large arrangements of the kinds that should be quick, and whose number of rows is known.
 
 import random
-import ruletables { Arrangement, Join, Row, anything, none_of, one_of, rule_table }
+import ruletables { Arrangement, Condition, Join, Row, anything, none_of, one_of, rule_table }
 import ./timing { measure }
 
 fn names(prefix: Str, count: Int) -> List<Text> { List.filled_by(count, n => "{prefix}{n}") }
@@ -121,6 +121,24 @@ fn nested_lists(edit rng: random.Rng) {
   measure("nested lists", all, 1 + routes.size * if loses_some { 2 } else { 1 })
 }
 
+// A row for every combination of some fields that each have few values. Some rows take two values
+// of a field, and the same table is applied again in another order.
+fn combinations(edit rng: random.Rng) {
+  var cells: List<Condition> = [anything()], fields = 0
+  while cells.size < 15_000 {
+    field = "field {fields}"
+    most_values = if fields < 2 { 2 } else { 1 }
+    sets = names("", 2 + rng.below(3)).map(value => names("{value}.", 1 + rng.below(most_values)))
+    cells = cells.flat_map(cell => sets.map(set => cell.one_of(field, set)))
+    fields += 1
+  }
+
+  first = rule_table("first", cells.map(cell => cell.pass()))
+  rng.shuffle(edit cells)
+  second = rule_table("second", cells.map(cell => cell.drop()))
+  measure("combinations of {fields} fields", first.then(second), cells.size)
+}
+
 fn all_joined(join: Join, parts: [Arrangement]) -> Arrangement {
   :chain(join, Frozen.of(parts[0]), parts[1..])
 }
@@ -133,5 +151,6 @@ fn main() {
     many_tables(edit rng, Join.all[seed % 3])
     many_checks(edit rng)
     nested_lists(edit rng)
+    combinations(edit rng)
   }
 }
