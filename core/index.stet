@@ -2,6 +2,7 @@
 
 import ./conditions { Condition, Row }
 import ./fields { changed, value_of }
+import ./grids { Grid, fits_grid, grid_of }
 import ./meaning { accepts }
 import ./records { Entry, Record }
 
@@ -16,10 +17,14 @@ const few = 32
 // A field, and the size and some values of its set. A set that rows share looks the same in each.
 type Glimpse = (Text, Size, List<Text>)
 
+// What the rows of a group have in common.
+data Kind { fields: List<Text>, fits_grid: Bool }
+
 internal type Index { groups: List<Group> }
 
-// The rows that list values for the same fields. Any one of those fields can narrow them down.
-type Group { rows: List<Size>, columns: List<Column> }
+// The rows that list values for the same fields. Any one of those fields can narrow them down, and
+// if none does so by much, there's a grid of them all.
+type Group { rows: List<Size>, columns: List<Column>, grid: Grid? }
 
 // A group's rows, under each value that they list for one field.
 type Column { field: Text, rows: Map<Text, List<Size>> }
@@ -28,24 +33,26 @@ internal fn Index.new(rows: [Row]) -> Index {
   claim result.covers(rows) and result.is_below(rows.size)
 
   wanted = large_sets_to_index(rows)
-  var by_fields = Map<List<Text>, List<Size>>()
+  var by_kind = Map<Kind, List<Size>>()
   for at, row in rows {
     invariant every done in 0..at {
-      any _, members in by_fields { members.has(done) }
+      any _, members in by_kind { members.has(done) }
     }
 
-    invariant every fields, members in by_fields {
+    invariant every kind, members in by_kind {
       every member in members {
-        member < rows.size and lists_values(rows[member].condition, fields)
+        member < rows.size and lists_values(rows[member].condition, kind.fields)
       }
     }
 
-    by_fields.get_or_insert(indexed_fields(row.condition, wanted), []).push(at)
+    fields = indexed_fields(row.condition, wanted)
+    kind = Kind { fits_grid: fields.size > 1 and fits_grid(row.condition, fields), fields }
+    by_kind.get_or_insert(kind, []).push(at)
   }
 
   var groups = List<Group>()
-  for fields, members in by_fields {
-    invariant every key, done in by_fields {
+  for kind, members in by_kind {
+    invariant every key, done in by_kind {
       _rest.has(key) or every at in done {
         at >= rows.size or any group in groups { group.covers(at, rows[at]) }
       }
@@ -53,8 +60,10 @@ internal fn Index.new(rows: [Row]) -> Index {
 
     invariant every group in groups { group.is_below(rows.size) }
 
-    columns = fields.map(field => column_of(rows, members, field))
-    groups.push(Group { rows: members, columns })
+    columns = kind.fields.map(field => column_of(rows, members, field))
+    needs_grid = kind.fits_grid and columns.all(column => column.rows.size < members.size / few)
+    grid = if needs_grid { grid_of(rows, members, kind.fields) } else { none }
+    groups.push(Group { rows: members, columns, grid })
   }
 
   Index { groups }
@@ -155,6 +164,8 @@ fn Group.candidates(self, record: Record, changes: Record) -> [Size] {
     if @offers(at, changed(record.entries, changes.entries)) { result.has(at) }
   }
 
+  if @grid is some(grid) { return grid.candidates(record, changes) }
+
   var fewest: [Size] = @rows
   for column in @columns {
     rows = column.rows_with(record.get_after(changes, column.field) else return [])
@@ -222,6 +233,8 @@ fn Group.candidates_after(self, within: Condition, changes: Record) -> List<[Siz
     }
   }
 
+  if @grid is some(grid) and grid.candidates_after(within, changes) is some(lists) { return lists }
+
   var fewest: List<[Size]> = [@rows]
   for column in @columns {
     lists: List<[Size]> = if changes.get(column.field) is some(value) {
@@ -250,7 +263,9 @@ internal spec fn Index.is_below(self, end: Int) -> Bool {
 }
 
 spec fn Group.is_below(self, end: Int) -> Bool {
-  are_below(@rows, end) and every column in @columns { column.is_below(end) }
+  are_below(@rows, end)
+    and (every column in @columns { column.is_below(end) })
+    and (@grid is not some(grid) or grid.is_below(end))
 }
 
 spec fn Column.is_below(self, end: Int) -> Bool {
@@ -269,7 +284,9 @@ internal spec fn Index.covers(self, rows: [Row]) -> Bool {
 }
 
 spec fn Group.covers(self, at: Int, row: Row) -> Bool {
-  @rows.has(at) and every column in @columns { column.covers(at, row) }
+  @rows.has(at)
+    and (@grid is not some(grid) or grid.covers(at, row))
+    and every column in @columns { column.covers(at, row) }
 }
 
 spec fn Column.covers(self, at: Int, row: Row) -> Bool {
@@ -281,15 +298,17 @@ spec fn Column.lists(self, value: Text, at: Int) -> Bool {
   @rows.get(value) is some(rows) and rows.has(at)
 }
 
-// A lookup finds the row, whichever of its group's columns it goes by.
+// A lookup finds the row, whether it goes by its group's grid or by any of its columns.
 internal spec fn Index.offers(self, at: Int, input: [Entry]) -> Bool {
   any group in @groups { group.offers(at, input) }
 }
 
 spec fn Group.offers(self, at: Int, input: [Entry]) -> Bool {
-  @rows.has(at) and every column in @columns {
-    value_of(input, column.field) is some(value) and column.lists(value, at)
-  }
+  @rows.has(at)
+    and (@grid is not some(grid) or grid.offers(at, input))
+    and every column in @columns {
+      value_of(input, column.field) is some(value) and column.lists(value, at)
+    }
 }
 
 internal proof fn Index.offers_matches(self, rows: [Row], input: [Entry]) {

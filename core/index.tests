@@ -42,3 +42,22 @@ test "large sets are indexed if there are many, and few rows have each" {
   expect teams(few, 1).candidates(user, unchanged).size == few
   expect teams(few + 1, few + 1).candidates(user, unchanged).size == (few + 1) * (few + 1)
 }
+
+test "fields with few values narrow the rows together" {
+  cells = Index(List.filled_by(1000, n => {
+    Condition {}
+      .one_of("a", ["{n / 100}"])
+      .one_of("b", ["{n / 10 % 10}"])
+      .one_of("c", ["{n % 10}", "any"])
+      .pass()
+  }))
+
+  start = Record.of([("a", "1"), ("b", "2")])
+  expect cells.candidates(start, Record.of([("c", "3")])) == [123]
+  expect cells.candidates(start, Record.of([("c", "any")])) == List.filled_by(10, n => 120 + n)
+  expect cells.candidates(start, unchanged).is_empty()
+  expect cells.candidates_after(Condition {}.one_of("c", ["3", "4"]), start) == [123, 124]
+
+  // With a field left open, the best of the others has to do.
+  expect cells.candidates_after(Condition {}, start).size == 100
+}
