@@ -1,0 +1,137 @@
+// The search for an input that a region holds.
+
+part of regions
+
+// Most searches end within this many tries, with an example that has as few fields as it can. One
+// that goes on does two things to save time:
+// - It makes a guess that gets past many rows at once, and then tries inputs that are like it.
+// - It halves the large sets that it takes values from, since in a task that has limits, each
+//   change to a Frozen set copies all of it.
+const quick_tries = 8
+
+// Looks for an input that matches `condition`, and that no earlier row takes away from a visit.
+//
+// It tries one input. If a row takes that, it goes on with the inputs that escape the row. This is
+// a satisfiability problem, so tables that are built to be hard can take exponential time.
+fn find_example(condition: Condition, trail: Trail) -> Record? {
+  spec visits = trail.visits()
+  proved require are_implied(visits, condition)
+  claim if result is some(input) {
+    accepts(condition, input.entries) and makes_all(visits, input)
+  }
+
+  claim if result is none {
+    every input: Record {
+      not (accepts(condition, input.entries) and makes_all(visits, input))
+    }
+  }
+
+  var pending: List<Condition> = [condition], patience = quick_tries
+  var choices = Choices(), near = Record.of([])
+  while pending.pop() is some(rest) {
+    decreases work_left(pending, visits)
+    invariant every part in pending { part.is_inside(condition) }
+    invariant every input: Record {
+      if accepts(condition, input.entries) and makes_all(visits, input) {
+        any part in pending { accepts(part, input.entries) }
+      }
+    }
+
+    proof work_is_positive(pending, visits)
+    example = rest.example(near) else continue
+    Obstacle { row, escapes } = next_obstacle(rest, trail, example, choices) else return example
+    if escapes.size > 1 { choices.get_or_insert(row, 0.0) += 1.0 }
+    spec whole = rest
+    parts = rest.escaping(escapes, halves: patience == 0)
+    proof work_shrinks(parts, whole, visits, example, escapes)
+    pending.append(parts)
+    if patience == 1 { near = guess(condition, trail, example) }
+    if patience > 0 { patience -= 1 }
+  }
+
+  none
+}
+
+// Changes an input to get it past each row that's in its way, and never goes back on a choice.
+fn guess(condition: Condition, trail: Trail, start: Record) -> Record {
+  var plan = copy condition, input = copy start
+  for visit in reverse trail.last(none) {
+    table = visit.source.table
+    for at in table.index.candidates(input, visit.changes) {
+      if visit.row is some(hit) and at >= hit { break }
+      if not table.rows[at].condition.matches_after(visit.changes, input) { continue }
+      if plan.escapes(visit.changes, table.rows[at].condition).last() is some(escape) {
+        plan = plan.taking(escape, edit input)
+      }
+    }
+  }
+
+  input
+}
+
+// A row that takes an input away from a visit, by its table and position, and the ways out of it.
+data Obstacle { row: (Text, Size), escapes: List<Escape> }
+
+// How often a search has had to choose a way out of each row.
+type Choices = Map<(Text, Size), F64>
+
+// A row with few ways out makes a search branch less. But one that keeps coming back is probably
+// why the search is failing, and if that goes first, it needn't be met again for each way out of
+// the unrelated rows. The power was found by timing tables of random rows.
+fn Obstacle.urgency(self, choices: Choices) -> F64 {
+  (1.0 + (choices.get(@row) else 0.0)) / F64(@escapes.size).powi(4)
+}
+
+// Returns the most urgent row that takes `example` away from a visit, or none if no row does.
+fn next_obstacle(
+  condition: Condition,
+  trail: Trail,
+  example: Record,
+  choices: Choices,
+) -> Obstacle? {
+  spec visits = trail.visits()
+  claim if result is some(found) {
+    must_escape(condition, visits, found.escapes) and are_way_out(found.escapes, visits, example)
+  }
+
+  claim if result is none {
+    every visit in visits { visit.is_open_to(example) }
+  }
+
+  var best: Obstacle? = none, rest: read Trail = trail
+  while rest is :after(before, visit) {
+    spec left = rest.visits().size
+
+    decreases left
+    invariant left <= visits.size and identical(rest.visits(), visits[..left])
+    invariant best is not none or every later in visits[left..] { later.is_open_to(example) }
+
+    rows = visit.source.table.rows
+    spec arriving = changed(example.entries, visit.changes.entries)
+    candidates = visit.source.table.index.candidates(example, visit.changes)
+    proof visit.source.table.index.offers_matches(rows, arriving)
+    for tried, at in candidates {
+      invariant if best is some(found) {
+        must_escape(condition, visits, found.escapes)
+          and are_way_out(found.escapes, visits, example)
+      }
+
+      invariant best is not none or every later in visits[left..] { later.is_open_to(example) }
+      invariant best is not none or every earlier in candidates[..tried] {
+        earlier < rows.size and not accepts(rows[earlier].condition, arriving)
+      }
+
+      if visit.row is some(hit) and at >= hit { break }
+      if not rows[at].condition.matches_after(visit.changes, example) { continue }
+      escapes = condition.escapes(visit.changes, rows[at].condition)
+      obstacle = Obstacle { row: (visit.source.name, at), escapes }
+      if obstacle.escapes.size <= 1 { return obstacle }
+      if best is some(found) and found.urgency(choices) >= obstacle.urgency(choices) { continue }
+      best = obstacle
+    }
+
+    rest = before.value
+  }
+
+  best
+}
