@@ -9,6 +9,10 @@ part of regions
 //   change to a Frozen set copies all of it.
 const quick_tries = 8
 
+// A guess saves about one try for each of its fields. With fewer than this, it's not worth what it
+// costs a hard search, whose inputs then run into more rows.
+const min_guessed_fields = 32
+
 // Looks for an input that matches `condition`, and that no earlier row takes away from a visit.
 //
 // It tries one input. If a row takes that, it goes on with the inputs that escape the row. This is
@@ -45,7 +49,11 @@ fn find_example(condition: Condition, trail: Trail) -> Record? {
     parts = rest.escaping(escapes, halves: patience == 0)
     proof work_shrinks(parts, whole, visits, example, escapes)
     pending.append(parts)
-    if patience == 1 { near = guess(condition, trail, example) }
+    if patience == 1 {
+      guessed = guess(condition, trail, example)
+      if guessed.entries.size >= min_guessed_fields { near = guessed }
+    }
+
     if patience > 0 { patience -= 1 }
   }
 
