@@ -8,6 +8,12 @@
   fallback around the whole sequence isn't tried. To catch it, give the later table the fallback.
 - **How often is a row hit when two equal copies reach it?** Twice, as its own counter would show.
   Equal copies only become one in the set of outputs.
+- **May a small table be refused because its counts are too large?** It is, with `:too_many_copies`,
+  when 64 stages each pass an input on twice, though one flat row would do. If equal copies counted
+  as one, that would flatten, but hit counts would be lower than the tables' own counters.
+- **Should the row limit also bound time and memory?** It doesn't, and nothing else does. README.md
+  lists the tables that are costly, and the depth of nesting that overflows the stack. A limit on
+  work or depth would give a clean failure, but refuse some tables that fit.
 - **What is the row limit?** The caller gives it. It applies to the finished table, and not to any
   part of the arrangement.
 - **When would a table fit?** When it has room for a row for each way that matched inputs go through
@@ -17,7 +23,8 @@
 ## Rules that must always hold
 1. The flat table gives every input exactly the outputs that my tables would, as I arranged them.
 2. Regrouping a chain never changes the outputs, the hit counts, or whether it fits the limit.
-3. I get the whole table within my row limit, or a failure. A table that would fit isn't refused.
+3. I get the whole table within my row limit, or a failure. The limit never refuses a table that
+   would fit.
 4. Each flat row names the source rows that an input goes through when it hits that row.
 5. Translated hit counts are the ones that my own tables would have counted.
 6. No room is spent on a row that no input can reach.

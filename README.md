@@ -82,20 +82,32 @@ same row, or none, in each table that it reaches. Rows are counted from 0.
 
 `flatten` fails, and returns no part of a table, with `:too_many_rows` if the finished table would
 have more than `max_rows` rows, with `:name_reused` if two different tables have one name, and with
-`:too_many_copies` if a count of one input's copies doesn't fit in 64 bits. `source_hits` fails with
-`:wrong_length`, or with `:too_many_hits` if a total doesn't fit in 64 bits.
+`:too_many_copies` if a count of one input's copies doesn't fit in 64 bits. Equal copies count, so
+64 stages that each pass an input on twice are refused, however small the table. `source_hits` fails
+with `:wrong_length`, or with `:too_many_hits` if a total doesn't fit in 64 bits.
 
 ## Cost
-Flattening takes 1 to 5 seconds and about 1.5 GB for each million flat rows, on tables like those in
-test/large.stet. The row limit only bounds rows, so give tables from strangers a CPU and memory limit.
+Flattening takes 1 to 5 seconds and 1 to 2.5 GB for each million flat rows, on tables like those in
+test/large.stet, and somewhat longer in a task that has limits. The row limit only bounds rows, and
+a table that's over it may take as long to refuse as to flatten. So give tables from strangers a CPU
+and memory limit, as test/timing.stet does. These cost far more than their rows suggest:
 
-- Deciding whether any input reaches a row is a satisfiability problem. 2,000 random rows that
-  overlap heavily on 20 fields took half a minute.
-- A row lists every distinct copy, and a chain of tables that each fan out multiplies those.
-- Time grows with the square of how many tables and distinct copies one input goes through, which
-  matters from about 10,000.
-- A chain can be any length, but different kinds of join can't be nested without end: 20,000 levels
-  work, and 100,000 overflow the stack.
+- **Rows that overlap heavily.** Deciding whether any input reaches a row is a satisfiability
+  problem. 2,000 random rows on 20 fields took about a minute. Two tables of 2,000 large teams, with
+  one user in every team, took 20 seconds.
+- **Rows that the index can't tell apart,** which are each compared with all the others. It doesn't
+  go by `none_of`, or by a set of over 32 values that's in over 32 rows. All 16,384 combinations of
+  14 flags, each tested by `one_of` or `none_of`, took half a minute.
+- **A long list, when a later table narrows it.** Each flat row then gets its own copy. `none_of`
+  100,000 users, then 200 routes, then `none_of` one more user took 1.4 GB. Written as a row that
+  drops those users, and then one that passes anything, the flat table has the list once.
+- **Many tables.** Time grows with flat rows times tables: 10,000 fallbacks of one row took 7
+  seconds, and a chain of 3,000 tables that each need a field of their own took 12.
+- **Many copies.** A row lists every distinct copy, and a chain of tables that each fan out
+  multiplies those.
+- **Deep nesting.** A chain can be any length, though building one of 100,000 from its far end took
+  15 seconds. Different kinds of join can't be nested without end: 20,000 levels work, and 100,000
+  overflow the stack.
 
 ## What's proved
 core/meaning.stet defines what running the original tables means. The main claims are on `flatten`
@@ -120,7 +132,8 @@ and `Flat`, and proved.stet has the laws about several calls.
 - `sources` has each original table under its name, and no others.
 - `source_hits` gives each source row the sum of the flat rows' counts, each multiplied by the
   `times` that its origins give for that row. So if the counts come from running any inputs through
-  the flat table, the answer is what the original tables would have counted.
+  the flat table, the answer is what the original tables would have counted. It names no other
+  table.
 
 **Rows and failures**
 - Every flat row is hit by its example. Two matched inputs share a row just if they go the same way.
@@ -140,7 +153,8 @@ read the rows as `table.first_match` and `table.run` do, and count each input on
 ## What's only tested
 - A row's origins are listed in the order that they're first hit, table by table.
 - Values and failures print as shown here, and different rows never print alike.
-- Large tables finish in seconds: the scripts in test/ run some of 100,000 rows under a CPU limit.
+- Large tables finish in seconds, apart from those under Cost. The scripts in test/ run some of
+  100,000 rows, and some of thousands of tables, under limits on CPU time and memory.
 
 The tests also compare random arrangements with a plain version of the spec that shares nothing with
 the proofs, on every kind of input. Those have large sets, and tables that are used several times.
