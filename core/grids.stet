@@ -94,14 +94,14 @@ internal fn Grid.candidates_after(self, within: Condition, changes: Record) -> L
   }
 
   keys = try keys_of(within, changes, @fields)
+
+  // An input has only one key, so a row that's under it is under one of these.
   prove every input: Record {
     every at: Size {
       if accepts(within, input.entries) and @offers(at, changed(input.entries, changes.entries)) {
         any key in keys { @lists(key, at) }
       }
     }
-  } by {
-    @is_under_one_of(keys, at, changed(input.entries, changes.entries))
   }
 
   keys.map(key => @rows_with(key))

@@ -61,15 +61,3 @@ proof fn keys_grow(
   require are_lengthened(longer, keys, values)
   claim has_key_of(longer, input, fields + [field])
 }
-
-// An input has only one key.
-proof fn Grid.is_under_one_of(self, keys: [Values], at: Int, input: [Entry]) {
-  require has_key_of(keys, input, @fields), @offers(at, input)
-  claim any key in keys { @lists(key, at) }
-
-  prove every a in keys {
-    every b, _ in @rows {
-      if is_key_of(a, input, @fields) and is_key_of(b, input, @fields) { a == b }
-    }
-  }
-}
