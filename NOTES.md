@@ -1,24 +1,10 @@
 # Notes
 
 ## Open questions about the spec
-- **When does a fallback take over?** Only when no row matches. A row that yields no copies is a
-  deliberate drop, and a fallback doesn't undo it. Otherwise a default route would let blocked
-  inputs through.
-- **What if a sequence's first table matches, and a later one doesn't?** That copy is lost, and a
-  fallback around the whole sequence isn't tried. To catch it, give the later table the fallback.
-- **How often is a row hit when two equal copies reach it?** Twice, as its own counter would show.
-  Equal copies only become one in the set of outputs.
-- **May a small table be refused because its counts are too large?** It is, with `:too_many_copies`,
-  when 64 stages each pass an input on twice, though one flat row would do. If equal copies counted
-  as one, that would flatten, but hit counts would be lower than the tables' own counters.
-- **Should the row limit also bound time and memory?** It doesn't, and nothing else does. README.md
-  lists the tables that are costly, and the depth of nesting that overflows the stack. A limit on
-  work or depth would give a clean failure, but refuse some tables that fit.
-- **What is the row limit?** The caller gives it. It applies to the finished table, and not to any
-  part of the arrangement.
-- **When would a table fit?** When it has room for a row for each way that matched inputs go through
-  the tables. A cleverer table with the same outputs may be smaller, but none is looked for.
-- **What are fields and values?** Both are text, compared exactly. There are no ranges or prefixes.
+- **Is a table written with `1-3` the same table as one written with `1`, `2` and `3`?** No. They
+  behave alike, but they print differently, so giving both one name fails with `:name_reused`.
+- **Are exact values ever joined into a range or a subnet?** No, they stay exact, even beside or
+  inside one. So what `1-100` and the values `50` and `51` have in common is those two values.
 
 ## Rules that must always hold
 1. The flat table gives every input exactly the outputs that my tables would, as I arranged them.
@@ -28,6 +14,8 @@
 4. Each flat row names the source rows that an input goes through when it hits that row.
 5. Translated hit counts are the ones that my own tables would have counted.
 6. No room is spent on a row that no input can reach.
+7. A range or subnet behaves exactly as the list of all its values would: the same outputs, number
+   of flat rows, origins and hit counts.
 
 ## Other rules that a user would notice
 - An input that a sequence matches and then loses gets a flat row that drops it, so that its hit is
@@ -40,3 +28,17 @@
   that the input already has. They are one output.
 - A table that's used in several places has one set of counts, which adds up all its uses.
 - If a list of assignments gives a field twice, the last value is kept.
+- A fallback only takes over when no row matches. It doesn't undo a drop, and isn't tried when a
+  sequence's first table matches and a later one doesn't.
+- Equal copies each count as a hit, and a table whose counts don't fit in 64 bits is refused.
+- The row limit applies to the finished table, which needs a row for each way that matched inputs go
+  through the tables. Nothing limits work or depth.
+- A range holds only numbers in plain decimal, and a subnet only IPv4 addresses written as four
+  plain decimal numbers. Any other value, or an absent field, is in neither.
+- A backward range, a malformed subnet and a subnet with bits set beyond its length are refused when
+  they're made, with a failure that names what was given.
+- A list gives its ranges and subnets as the fewest that hold the same values, so those that overlap
+  or touch are joined, even as first written. A piece of one value stays a range or a subnet, as in
+  `8-8` or `10.0.0.1/32`.
+- In a test, an exact value is quoted if it has the shape of a range or a subnet, even one that
+  would be refused, such as `"9-8"` or `"10.0.0.1/8"`.
