@@ -29,3 +29,19 @@ pub HitsError is Shown {
     }
   }
 }
+
+// Each of these holds what was given.
+pub type ListError =
+  | backward_range(u64, u64)  // The start is above the end.
+  | malformed_subnet(Text)
+  | bits_beyond_length(Text)  // The address isn't the subnet's first.
+
+pub ListError is Shown {
+  fn text(self) -> Text {
+    match self {
+      :backward_range(first, last) => "the range {first}-{last} starts above its end"
+      :malformed_subnet(given) => "\"{given}\" isn't an IPv4 subnet, such as 10.16.0.0/12"
+      :bits_beyond_length(given) => "the subnet \"{given}\" has bits set beyond its length"
+    }
+  }
+}
