@@ -4,7 +4,37 @@
 import ./arrangements { Arrangement, Join }
 import ./conditions { Condition, Row, Test }
 import ./fields { changed, value_of }
+import ./listings { Listing }
+import ./points { point_in }
+import ./ranges { Range, Subnet }
 import ./records { Entry, Record }
+import ./spans { is_in }
+
+// A range holds its numbers in plain decimal.
+pub spec fn in_range(range: Range, text: Text) -> Bool {
+  any number: u64 {
+    range.first <= number <= range.last and text == decimal(number)
+  }
+}
+
+// A subnet holds its addresses, written as four plain decimal numbers with dots between.
+pub spec fn in_subnet(subnet: Subnet, text: Text) -> Bool {
+  any address: u32 {
+    subnet.address <= address < subnet.address + (1 << (32 - subnet.length))
+      and text == ip_dotted(address)
+  }
+}
+
+// The text is one of the values, or is in one of the ranges or subnets.
+pub spec fn is_given(values: [Text], ranges: [Range], subnets: [Subnet], text: Text) -> Bool {
+  values.has(text)
+    or (any range in ranges { in_range(range, text) })
+    or any subnet in subnets { in_subnet(subnet, text) }
+}
+
+pub spec fn is_listed(listing: Listing, text: Text) -> Bool {
+  listing.values.has(text) or (point_in(text) is some(point) and is_in(point, listing.spans.all))
+}
 
 pub spec fn allows(test: Test, value: Text?) -> Bool {
   match test {
