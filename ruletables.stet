@@ -7,12 +7,17 @@ import ./core/arrangements
 import ./core/conditions
 import ./core/fields { value_of }
 import ./core/flat { traces }
+import ./core/listings
 import ./core/meaning {
-  accepts, copies_too_often, has_row_per_way, is_reused, needs_more_rows, stands_in, tree_of,
+  accepts, copies_too_often, has_row_per_way, is_given, is_reused, needs_more_rows, stands_in,
+  tree_of,
 }
 import ./core/problems
+import ./core/ranges
 import ./core/records
 import ./core/tables
+
+pub type Length = ranges.Length
 
 pub type Tree = meaning.Tree
 
@@ -20,6 +25,9 @@ pub type Record = records.Record
 pub type Entry = records.Entry
 pub type Condition = conditions.Condition
 pub type Test = conditions.Test
+pub type Listing = listings.Listing
+pub type Range = ranges.Range
+pub type Subnet = ranges.Subnet
 pub type Row = conditions.Row
 pub type Table = tables.Table
 pub type Arrangement = arrangements.Arrangement
@@ -27,6 +35,7 @@ pub type Join = arrangements.Join
 pub type Source = arrangements.Source
 pub type Flat = flat.Flat
 pub type Origin = flat.Origin
+pub type ListError = problems.ListError
 pub type FlattenError = problems.FlattenError
 pub type HitsError = problems.HitsError
 
@@ -37,24 +46,36 @@ pub fn anything() -> Condition {
   Condition {}
 }
 
-// The condition that a field has one of these values.
-pub fn one_of(field: Str, values: [Text]) -> Condition {
+// The condition that a field has one of these values, or one in these ranges or subnets.
+pub fn one_of(
+  field: Str,
+  values: [Text] = [],
+  ranges: [Range] = [],
+  subnets: [Subnet] = [],
+) -> Condition {
   claim every input: Record {
     accepts(result, input.entries)
-      == (value_of(input.entries, field) is some(value) and values.has(value))
+      == (value_of(input.entries, field) is some(value)
+        and is_given(values, ranges, subnets, value))
   }
 
-  anything().one_of(field, values)
+  anything().one_of(field, values, ranges, subnets)
 }
 
-// The condition that a field has none of these values, or is absent.
-pub fn none_of(field: Str, values: [Text]) -> Condition {
+// The condition that a field has no such value, or is absent.
+pub fn none_of(
+  field: Str,
+  values: [Text] = [],
+  ranges: [Range] = [],
+  subnets: [Subnet] = [],
+) -> Condition {
   claim every input: Record {
     accepts(result, input.entries)
-      != (value_of(input.entries, field) is some(value) and values.has(value))
+      != (value_of(input.entries, field) is some(value)
+        and is_given(values, ranges, subnets, value))
   }
 
-  anything().none_of(field, values)
+  anything().none_of(field, values, ranges, subnets)
 }
 
 // Makes an arrangement of just one table, to combine by `then`, `beside` and `or_else`.

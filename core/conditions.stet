@@ -1,18 +1,20 @@
-// Conditions, which test a record's fields against sets of values.
+// Conditions, which test a record's fields against lists of values, ranges and subnets.
 
 part rows
 
 import ./fields { changed, is_made_of, value_of }
-import ./meaning { accepts, allows }
+import ./listings { Listing }
+import ./meaning { accepts, allows, is_given }
+import ./ranges { Range, Subnet }
 import ./records { Record }
 import ./words { shown }
 
-// A search never halves a set that has no more values than this.
+// A search never halves a set that has no more values and spans than this.
 const max_whole_set = 32
 
 // What one field is tested against. A record that lacks the field has none of the values, so the
 // two cases are each other's exact opposites.
-pub type Test = one_of(Frozen<Set<Text>>) | none_of(Frozen<Set<Text>>)
+pub type Test = one_of(Frozen<Listing>) | none_of(Frozen<Listing>)
 
 // A record has to pass the test of each field. With no tests, every record matches.
 pub data Condition { tests: Map<Text, Test> = Map() }
@@ -21,18 +23,29 @@ pub fn Test.allows(self, value: Str?) -> Bool {
   claim result == allows(self, value)
 
   match self {
-    :one_of(values) => value is some(text) and values.has(text)
-    :none_of(values) => not (value is some(text) and values.has(text))
+    :one_of(listing) => value is some(text) and listing.has(text)
+    :none_of(listing) => not (value is some(text) and listing.has(text))
   }
 }
 
+// Returns the values that a test allows, if it's `one_of` exact values alone.
+internal fn Test.exact_values(self) -> read Set<Text>? {
+  claim if result is some(values) {
+    every value: Text? {
+      allows(self, value) == (value is some(text) and values.has(text))
+    }
+  }
+
+  if self is :one_of(listing) and not listing.has_spans() { listing.values } else { none }
+}
+
 // There's always some text that isn't listed, so only an empty `one_of` allows nothing.
-fn Test.is_impossible(self) -> Bool { self is :one_of(values) and values.is_empty() }
+fn Test.is_impossible(self) -> Bool { self is :one_of(listing) and listing.pieces() == 0 }
 
 fn Test.opposite(self) -> Test {
   match self {
-    :one_of(values) => :none_of(values)
-    :none_of(values) => :one_of(values)
+    :one_of(listing) => :none_of(listing)
+    :none_of(listing) => :one_of(listing)
   }
 }
 
@@ -62,46 +75,46 @@ fn Test.both(take self, other: Test) -> Test {
 
   match (take self, other) {
     (:one_of(a), :one_of(b)) => :one_of(Frozen.of(a.intersection(b)))
-    (:one_of(a), :none_of(b)) => :one_of(Frozen.of(without(a.into_owned(), b)))
+    (:one_of(a), :none_of(b)) => :one_of(Frozen.of(a.into_owned().without(b)))
     (:none_of(a), :one_of(b)) => :one_of(Frozen.of(b.difference(a)))
     (:none_of(a), :none_of(b)) => :none_of(Frozen.of(a.into_owned().union(b)))
   }
 }
 
-// This only visits the smaller set, since a search may take a large one apart a value at a time.
-fn without(take values: Set<Text>, unwanted: Set<Text>) -> Set<Text> {
-  claim every value: Text {
-    result.has(value) == ((old values).has(value) and not unwanted.has(value))
-  }
-
-  if values.size <= unwanted.size { return values.difference(unwanted) }
-
-  var rest = values
-  for value in unwanted { rest.swap_remove(value) }
-  rest
-}
-
-// Also requires the field to have one of these values.
-pub fn Condition.one_of(take self, field: Str, values: [Text]) -> Condition {
+// Also requires the field to have one of these values, or one in these ranges or subnets.
+pub fn Condition.one_of(
+  take self,
+  field: Str,
+  values: [Text] = [],
+  ranges: [Range] = [],
+  subnets: [Subnet] = [],
+) -> Condition {
   claim every input: Record {
     accepts(result, input.entries)
       == (accepts(old self, input.entries)
         and value_of(input.entries, field) is some(value)
-        and values.has(value))
+        and is_given(values, ranges, subnets, value))
   }
 
-  @narrowed(field, :one_of(Frozen.of(Set.of(values))))
+  @narrowed(field, :one_of(Frozen.of(Listing(values, ranges, subnets))))
 }
 
-// Also requires the field to have none of these values, or to be absent.
-pub fn Condition.none_of(take self, field: Str, values: [Text]) -> Condition {
+// Also requires the field to have no such value, or to be absent.
+pub fn Condition.none_of(
+  take self,
+  field: Str,
+  values: [Text] = [],
+  ranges: [Range] = [],
+  subnets: [Subnet] = [],
+) -> Condition {
   claim every input: Record {
     accepts(result, input.entries)
       == (accepts(old self, input.entries)
-        and not (value_of(input.entries, field) is some(value) and values.has(value)))
+        and not (value_of(input.entries, field) is some(value)
+          and is_given(values, ranges, subnets, value)))
   }
 
-  @narrowed(field, :none_of(Frozen.of(Set.of(values))))
+  @narrowed(field, :none_of(Frozen.of(Listing(values, ranges, subnets))))
 }
 
 fn Condition.narrowed(take self, field: Str, test: Test) -> Condition {
@@ -114,6 +127,12 @@ fn Condition.narrowed(take self, field: Str, test: Test) -> Condition {
   both = if tests.swap_remove(field) is some(earlier) { earlier.both(test) } else { test }
   tests[field] = both
   Condition { tests }
+}
+
+internal fn Condition.exact_values(self, field: Str) -> read Set<Text>? {
+  from self
+
+  (try @tests.get(field)).exact_values()
 }
 
 pub fn Condition.matches(self, record: Record) -> Bool {
@@ -177,8 +196,8 @@ fn Test.fit(self, edit record: Record, field: Str) {
   }
 
   if @allows(record.get(field)) { return }
-  if self is :one_of(values) and not values.is_empty() {
-    record.assign(field, values.key_at(0))
+  if self is :one_of(listing) and listing.sample() is some(value) {
+    record.assign(field, value)
   } else {
     record.remove(field)
   }
@@ -288,9 +307,9 @@ fn Condition.failing(take self, escape: Escape, halves: Bool) -> List<Condition>
   }
 
   whole = @narrowed(escape.field, escape.test.opposite())
-  some(:one_of(values)) = whole.tests.get(escape.field) else return [whole]
-  if not halves or values.size <= max_whole_set { return [whole] }
-  half = Test.one_of(Frozen.of(Set.of(List.filled_by(values.size / 2, at => values.key_at(at)))))
+  some(:one_of(listing)) = whole.tests.get(escape.field) else return [whole]
+  if not halves or listing.pieces() <= max_whole_set { return [whole] }
+  half = Test.one_of(Frozen.of(listing.first_half()))
   [whole.narrowed(escape.field, half.opposite()), whole.narrowed(escape.field, half)]
 }
 
@@ -304,8 +323,8 @@ pub Condition is Shown {
 pub Test is Shown {
   fn text(self) -> Text {
     match self {
-      :one_of(values) => "in [{values.keys().sorted().map(shown).join(", ")}]"
-      :none_of(values) => "not in [{values.keys().sorted().map(shown).join(", ")}]"
+      :one_of(listing) => "in {listing}"
+      :none_of(listing) => "not in {listing}"
     }
   }
 }

@@ -19,7 +19,7 @@ internal type Grid { fields: List<Text>, rows: Map<Values, List<Size>> }
 internal fn fits_grid(condition: Condition, fields: [Text]) -> Bool {
   var keys = 1
   for field in fields {
-    some(:one_of(values)) = condition.tests.get(field) else return false
+    values = condition.exact_values(field) else return false
     keys = keys.saturating_mul(values.size)
   }
 
@@ -124,7 +124,7 @@ fn keys_of(within: Condition, changes: Record, fields: [Text]) -> List<Values>? 
 
     values: List<Text> = if changes.get(field) is some(value) {
       [value]
-    } else if within.tests.get(field) is some(:one_of(listed))
+    } else if within.exact_values(field) is some(listed)
         and i128(keys.size) * listed.size <= max_keys {
       listed.keys()
     } else {

@@ -73,7 +73,7 @@ fn large_sets_to_index(rows: [Row]) -> Set<Glimpse> {
   var uses_of = Map<Glimpse, List<Size>>()
   for at, row in rows {
     for field, test in row.condition.tests {
-      if test is :one_of(values) and values.size > max_small_set {
+      if test.exact_values() is some(values) and values.size > max_small_set {
         uses_of.get_or_insert(glimpse_of(field, values), []).push(at)
       }
     }
@@ -94,7 +94,7 @@ fn indexed_fields(condition: Condition, wanted: Set<Glimpse>) -> List<Text> {
   claim lists_values(condition, result)
 
   listed = condition.tests.filter((field, test) => {
-    test is :one_of(values)
+    test.exact_values() is some(values)
       and (values.size <= max_small_set or wanted.has(glimpse_of(field, values)))
   })
 
@@ -116,7 +116,7 @@ fn column_of(rows: [Row], members: [Size], field: Str) -> Column {
       earlier < rows.size and Column { field, rows: by_value }.covers(earlier, rows[earlier])
     }
 
-    some(:one_of(values)) = rows[at].condition.tests.get(field) else {
+    values = rows[at].condition.exact_values(field) else {
       panic("each row of a group lists values for the group's fields")
     }
 
@@ -239,7 +239,7 @@ fn Group.candidates_after(self, within: Condition, changes: Record) -> List<[Siz
   for column in @columns {
     lists: List<[Size]> = if changes.get(column.field) is some(value) {
       [column.rows_with(value)]
-    } else if within.tests.get(column.field) is some(:one_of(values)) and values.size < @rows.size {
+    } else if within.exact_values(column.field) is some(values) and values.size < @rows.size {
       values.map(value => column.rows_with(value))
     } else {
       continue
@@ -254,7 +254,7 @@ fn Group.candidates_after(self, within: Condition, changes: Record) -> List<[Siz
 fn Column.rows_with(self, value: Str) -> [Size] { @rows.get(value) else return [] }
 
 spec fn lists_values(condition: Condition, fields: [Text]) -> Bool {
-  every field in fields { condition.tests.get(field) is some(:one_of(_)) }
+  every field in fields { condition.exact_values(field) is not none }
 }
 
 // Every position that the index holds is less than `end`.
@@ -290,8 +290,7 @@ spec fn Group.covers(self, at: Int, row: Row) -> Bool {
 }
 
 spec fn Column.covers(self, at: Int, row: Row) -> Bool {
-  row.condition.tests.get(@field) is some(:one_of(values))
-    and every value in values { @lists(value, at) }
+  row.condition.exact_values(@field) is some(values) and every value in values { @lists(value, at) }
 }
 
 spec fn Column.lists(self, value: Text, at: Int) -> Bool {

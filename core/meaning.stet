@@ -38,8 +38,8 @@ pub spec fn is_listed(listing: Listing, text: Text) -> Bool {
 
 pub spec fn allows(test: Test, value: Text?) -> Bool {
   match test {
-    :one_of(values) => value is some(text) and values.has(text)
-    :none_of(values) => not (value is some(text) and values.has(text))
+    :one_of(listing) => value is some(text) and is_listed(listing, text)
+    :none_of(listing) => not (value is some(text) and is_listed(listing, text))
   }
 }
 

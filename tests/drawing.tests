@@ -28,7 +28,7 @@ test "some sets are just small enough to be always indexed, and some are just to
     for _, source in flatten(model.built(original), roomy).sources {
       for row in source.table.rows {
         for _, test in row.condition.tests {
-          if test is :one_of(values) { sizes.add(values.size) }
+          if test is :one_of(listing) { sizes.add(listing.values.size) }
         }
       }
     }

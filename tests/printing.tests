@@ -46,6 +46,6 @@ test "odd text can't be mistaken for the punctuation around it" {
 }
 
 test "ordinary text is printed as it is" {
-  expect "{one_of("from", ["ann@example.com", "10.0.0.0/8", "Zoë"])}"
-    == "from in [10.0.0.0/8, Zoë, ann@example.com]"
+  expect "{one_of("from", ["ann@example.com", "10.0.0.1", "/a/8", "Zoë"])}"
+    == "from in [/a/8, 10.0.0.1, Zoë, ann@example.com]"
 }
