@@ -1,7 +1,7 @@
 // The other tests are only as good as the arrangements that are drawn for them.
 
 import random
-import ruletables { flatten }
+import ruletables { Listing, flatten }
 import /core/index { max_small_set }
 import ./model { Model, Op, roomy }
 
@@ -22,17 +22,30 @@ test "tables are used again across every kind of join" {
   expect Set.of(samples().flat_map(joins_with_reuse)) == Set.of(Op.all)
 }
 
-test "some sets are just small enough to be always indexed, and some are just too large" {
-  var sizes = Set<Int>()
+// What the samples' `one_of` tests list.
+fn listings() -> List<Listing> {
+  var all = List<Listing>()
   for original in samples() {
     for _, source in flatten(model.built(original), roomy).sources {
       for row in source.table.rows {
         for _, test in row.condition.tests {
-          if test is :one_of(listing) { sizes.add(listing.values.size) }
+          if test is :one_of(listing) { all.push(listing.value) }
         }
       }
     }
   }
 
+  all
+}
+
+test "some sets are just small enough to be always indexed, and some are just too large" {
+  exact = listings().filter(listing => listing.ranges().is_empty() and listing.subnets().is_empty())
+  sizes = exact.map(listing => listing.values.size)
   expect sizes.has(max_small_set) and sizes.has(max_small_set + 1)
+}
+
+test "some lists mix values with wide ranges, and some with wide subnets" {
+  mixed = listings().filter(listing => not listing.values.is_empty())
+  expect mixed.any(listing => listing.ranges().any(range => range.last == u64.max_value()))
+  expect mixed.any(listing => listing.subnets().any(subnet => subnet.length == 8))
 }

@@ -2,23 +2,48 @@
 // and `record_of` call the package, to give it the same tables and inputs.
 
 import random
-import ruletables { Arrangement, Record, anything, rule_table }
+import ruletables { Arrangement, Range, Record, Subnet, anything, rule_table }
 
 // With so few fields and values, rows often overlap, and a test can try every input.
 const field_names: List<Text> = ["a", "b", "c"]
-const value_names: List<Text> = ["0", "1", "2"]
+const numbers: List<Text> = ["0", "1", "2"]
+const addresses: List<Text> = ["10.0.0.0", "10.0.0.1", "10.0.0.2"]
+
+// The last field holds addresses, and the others hold numbers.
+const value_names: List<List<Text>> = [numbers, numbers, addresses]
+
+// A drawn range or subnet holds some of those values, and either all of one more kind or none of
+// it. These are the ends of that kind.
+const high_numbers: List<Text> = ["3", "18446744073709551615"]
+const wide_values: List<List<Text>> = [high_numbers, high_numbers, ["10.0.0.3", "10.255.255.255"]]
+
+const subnet_names: List<Text> = [
+  "10.0.0.0/32", "10.0.0.1/32", "10.0.0.2/32", "10.0.0.0/31", "10.0.0.0/8",
+]
+
+// Nothing lists these, though most are a near miss.
+const other_values: List<Text> = [
+  "other", "01", "+1", "18446744073709551616", "10.0.0.01", "9.255.255.255", "11.0.0.0",
+]
 
 // These are listed all together or not at all, so they're only one more kind of value. With none to
 // three of the others, they make sets on both sides of the size at which the index leaves one out.
 const bulk_values: List<Text> = List.filled_by(31, n => "bulk {n}")
 
-// A row limit that no drawn arrangement can pass, since there are only 125 kinds of input.
-pub const roomy = 125
+// A row limit that no drawn arrangement can pass, since there are only 216 kinds of input.
+pub const roomy = 216
 
 // A value for each field, or none where it's absent or isn't assigned.
 pub type Fields = List<Text?>
 
-pub data Check { field: Size, values: List<Text>, is_negated: Bool }
+pub data Check {
+  field: Size,
+  values: List<Text>,
+  ranges: List<(u64, u64)> = [],
+  subnets: List<Text> = [],
+  is_negated: Bool,
+}
+
 pub data Rule { checks: List<Check>, copies: List<Fields> }
 pub type Op = then | beside | or_else
 pub type Model = rules(Text, List<Rule>) | pair(Op, Model, Model)
@@ -92,39 +117,69 @@ pub fn run_in_turn(model: Model, inputs: [Fields]) -> Turns {
 }
 
 fn passes(check: Check, input: Fields) -> Bool {
-  is_listed = check.values.any(value => input[check.field] == value)
+  value = input[check.field] else return check.is_negated
+  is_listed = check.values.has(value)
+    or check.ranges.any(((first, last)) => number_in(value) is some(n) and first <= n <= last)
+    or check.subnets.any(subnet => is_in_subnet(value, subnet))
   is_listed != check.is_negated
+}
+
+fn number_in(text: Str) -> u64? {
+  number = try text.to_u64()
+  if "{number}" == text { number } else { none }
+}
+
+// An address as 32 ones and zeros.
+fn bits_in(text: Str) -> Text? {
+  parts = text.split('.').map(part => u8.of(try number_in(part)))
+  [some(a), some(b), some(c), some(d)] = parts else return none
+  [a, b, c, d].map(part => Int(part).to_radix(2, 8)).join("")
+}
+
+fn is_in_subnet(value: Str, subnet: Str) -> Bool {
+  bits = bits_in(value) else return false
+  (address, after) = subnet.cut('/')
+  length = (after else "").to_int() else panic("a subnet has a length")
+  bits.starts_with((bits_in(address) else panic("a subnet has an address")).first_bytes(length))
 }
 
 // Every kind of input. An unlisted value is tested as an absent one is, and the two take turns.
 pub fn all_inputs() -> List<Fields> {
   List.filled_by(roomy, n => List.filled_by(3, at => {
-    kind = n / [1, 5, 25][at] % 5
+    kind = n / [1, 6, 36][at] % 6
     match kind {
-      3 => if n % 3 == 0 { some("other") } else { none }
+      3 => if n % 5 < 2 { some(other_values[n % other_values.size]) } else { none }
       4 => some(bulk_values[n % bulk_values.size])
-      else => some(value_names[kind])
+      5 => some(wide_values[at][n % 5 % 2])
+      else => some(value_names[at][kind])
     }
   }))
 }
 
 // Draws an arrangement of this many tables, whose names all begin with `name`. Any table or larger
-// part of it may be used again further on.
+// part of it may be used again further on. Half of the arrangements list exact values alone.
 pub fn drawn(edit rng: random.Rng, name: Str, tables: Int) -> Model {
   var earlier = List<Model>()
-  drawn_part(edit rng, edit earlier, name, tables)
+  has_spans = rng.below(2) == 0
+  drawn_part(edit rng, edit earlier, name, tables, has_spans)
 }
 
-fn drawn_part(edit rng: random.Rng, edit earlier: List<Model>, name: Str, tables: Int) -> Model {
+fn drawn_part(
+  edit rng: random.Rng,
+  edit earlier: List<Model>,
+  name: Str,
+  tables: Int,
+  has_spans: Bool,
+) -> Model {
   fitting = earlier.filter(model => names_in(model).size == tables)
   if rng.below(4) == 0 and rng.choice(fitting) is some(again) { return again }
 
   model: Model = if tables <= 1 {
-    :rules(name, List.filled_by(rng.below(6), _ => drawn_rule(edit rng)))
+    :rules(name, List.filled_by(rng.below(6), _ => drawn_rule(edit rng, has_spans)))
   } else {
     on_left = 1 + rng.below(tables - 1)
-    left = drawn_part(edit rng, edit earlier, "{name}l", on_left)
-    right = drawn_part(edit rng, edit earlier, "{name}r", tables - on_left)
+    left = drawn_part(edit rng, edit earlier, "{name}l", on_left, has_spans)
+    right = drawn_part(edit rng, edit earlier, "{name}r", tables - on_left, has_spans)
     :pair(Op.all[rng.below(3)], left, right)
   }
 
@@ -140,28 +195,40 @@ pub fn names_in(model: Model) -> List<Text> {
   }
 }
 
-fn drawn_rule(edit rng: random.Rng) -> Rule {
-  checks = List.filled_by(rng.below(4), _ => Check {
-    field: rng.below(3),
-    values: drawn_values(edit rng),
-    is_negated: rng.below(2) == 0,
-  })
-
+fn drawn_rule(edit rng: random.Rng, has_spans: Bool) -> Rule {
+  checks = List.filled_by(rng.below(4), _ => drawn_check(edit rng, has_spans))
   copies = List.filled_by([0, 1, 1, 1, 2, 3][rng.below(6)], _ => {
-    List.filled_by(3, _ => if rng.below(4) == 0 { some(drawn_value(edit rng)) } else { none })
+    List.filled_by(3, at => if rng.below(4) == 0 { some(drawn_value(edit rng, at)) } else { none })
   })
 
   Rule { checks, copies }
 }
 
-fn drawn_values(edit rng: random.Rng) -> List<Text> {
-  few = value_names.filter(_ => rng.below(2) == 0)
-  if rng.below(3) == 0 { few + bulk_values } else { few }
+fn drawn_check(edit rng: random.Rng, has_spans: Bool) -> Check {
+  field = rng.below(3)
+  spans = if has_spans { rng.below(3) } else { 0 }
+  few = value_names[field].filter(_ => rng.below(2 + 2 * spans) == 0)
+  values = if rng.below(3) == 0 { few + bulk_values } else { few }
+
+  var check = Check { field, values, is_negated: rng.below(2) == 0 }
+  for _ in 0..spans {
+    if value_names[field] == addresses {
+      check.subnets.push(subnet_names[rng.below(subnet_names.size)])
+    } else {
+      (a, b) = (u64(rng.below(4)), u64(rng.below(4)))
+      check.ranges.push((min(a, b), if max(a, b) == 3 { u64.max_value() } else { max(a, b) }))
+    }
+  }
+
+  check
 }
 
-fn drawn_value(edit rng: random.Rng) -> Text {
-  kind = rng.below(4)
-  if kind == 3 { bulk_values[rng.below(bulk_values.size)] } else { value_names[kind] }
+fn drawn_value(edit rng: random.Rng, field: Size) -> Text {
+  match rng.below(5) {
+    3 => bulk_values[rng.below(bulk_values.size)]
+    4 => wide_values[field][rng.below(2)]
+    kind => value_names[field][kind]
+  }
 }
 
 pub fn built(model: Model) -> Arrangement {
@@ -170,10 +237,12 @@ pub fn built(model: Model) -> Arrangement {
       var condition = anything()
       for check in rule.checks {
         field = field_names[check.field]
+        ranges = check.ranges.map(((first, last)) => Range(first, last))
+        subnets = check.subnets.map(subnet => Subnet(subnet))
         condition = if check.is_negated {
-          condition.none_of(field, check.values)
+          condition.none_of(field, check.values, ranges, subnets)
         } else {
-          condition.one_of(field, check.values)
+          condition.one_of(field, check.values, ranges, subnets)
         }
       }
 

@@ -1,9 +1,12 @@
 import random
-import ruletables { Record, Row, anything, one_of }
+import ruletables { Range, Record, Row, Subnet, anything, one_of }
 
 // What a printed row is made of, and what could upset a terminal.
 const pieces: List<Text> = ["a", "b", ", ", "=", "[", "]", "\{", "}", "\"", "\\", " ", " not"]
   + [" in [", " and ", " => ", " + ", "drop", "anything", "\n", "\u{1b}", "\u{85}", "\u{202e}"]
+
+// Values that are like the ranges and subnets that are drawn.
+const alike: List<Text> = ["1", "1-1", "1-2", "\"1-2\"", "0.0.0.0", "0.0.0.0/1", "0.0.0.0/32"]
 
 fn drawn_text(edit rng: random.Rng) -> Text {
   List.filled_by(rng.below(4), _ => pieces[rng.below(1 + rng.below(pieces.size))]).join("")
@@ -13,11 +16,16 @@ fn drawn_row(edit rng: random.Rng) -> Row {
   var condition = anything()
   for _ in 0..rng.below(3) {
     field = drawn_text(edit rng)
-    values = List.filled_by(rng.below(3), _ => drawn_text(edit rng))
+    values = List.filled_by(rng.below(3), _ => {
+      if rng.below(3) == 0 { alike[rng.below(alike.size)] } else { drawn_text(edit rng) }
+    })
+
+    ranges = [Range(1, 1), Range(1, 2)].filter(_ => rng.below(6) == 0)
+    subnets = [Subnet("0.0.0.0/1"), Subnet("0.0.0.0/32")].filter(_ => rng.below(6) == 0)
     condition = if rng.below(2) == 0 {
-      condition.one_of(field, values)
+      condition.one_of(field, values, ranges, subnets)
     } else {
-      condition.none_of(field, values)
+      condition.none_of(field, values, ranges, subnets)
     }
   }
 
