@@ -4,7 +4,7 @@ part rows
 
 import ./fields { changed, is_made_of, value_of }
 import ./listings { Listing }
-import ./meaning { accepts, allows, is_given }
+import ./meaning { Output, accepts, allows, is_given }
 import ./ranges { Range, Subnet }
 import ./records { Record }
 import ./words { shown }
@@ -25,6 +25,13 @@ pub fn Test.allows(self, value: Str?) -> Bool {
   match self {
     :one_of(listing) => value is some(text) and listing.has(text)
     :none_of(listing) => not (value is some(text) and listing.has(text))
+  }
+}
+
+// Returns what the field has to be in, or not in.
+pub fn Test.listing(self) -> read Listing {
+  match self {
+    :one_of(listing) | :none_of(listing) => listing.value
   }
 }
 
@@ -165,6 +172,43 @@ internal fn Condition.followed_by(self, changes: Record, later: Condition) -> Co
   }
 
   if both.tests.any((_, test) => test.is_impossible()) { none } else { both }
+}
+
+// Returns true if no input that matches this condition matches `later` once `changes` are made.
+internal fn Condition.rules_out(self, changes: Record, later: Condition) -> Bool {
+  claim if result {
+    every input: Record {
+      not (accepts(self, input.entries) and accepts(later, changed(input.entries, changes.entries)))
+    }
+  }
+
+  later.tests.any((field, test) => {
+    if changes.get(field) is some(assigned) { return not test.allows(assigned) }
+    @tests.get(field) is some(own) and own.implies(test.opposite())
+  })
+}
+
+// Returns a condition on some of these fields that matches all that either of two conditions does.
+internal fn Condition.widened(self, other: Condition, fields: [Text]) -> Condition {
+  claim every input: Output {
+    if accepts(self, input.entries) or accepts(other, input.entries) {
+      accepts(result, input.entries)
+    }
+  }
+
+  var tests = Map<Text, Test>()
+  for field in fields {
+    if @tests.get(field) is some(a) and other.tests.get(field) is some(b) {
+      tests[field] = a.opposite().both(b.opposite()).opposite()
+    }
+  }
+
+  Condition { tests }
+}
+
+// Returns something that's listed for each of these fields, to sort conditions by.
+internal fn Condition.samples(self, fields: [Text]) -> List<Text> {
+  fields.filter_map(field => (try @tests.get(field)).listing().sample())
 }
 
 // Returns a record that matches and differs from `near` only where it must, or none if none does.

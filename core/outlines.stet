@@ -1,0 +1,156 @@
+// Finds rows that test ranges or subnets, by ruling out many of them at a time.
+
+import ./conditions { Condition, Row }
+import ./fields { changed }
+import ./meaning { Output, accepts }
+import ./records { Entry, Record }
+
+const max_parts = 8
+
+// One row, or else some smaller outlines. Whatever matches one of the rows matches `condition`, and
+// their positions are from `first` to `last`.
+internal type Outline { condition: Condition, first: Size, last: Size, parts: List<Outline> }
+  claim if @parts.is_empty() { @first == @last }
+  claim every input: Output {
+    every at: Size {
+      if offer(@parts, at, input.entries) {
+        @first <= at <= @last and accepts(@condition, input.entries)
+      }
+    }
+  }
+
+// The outline has the row at this position, and the input matches it.
+internal spec fn Outline.offers(self, at: Int, input: [Entry]) -> Bool {
+  if @parts.is_empty() {
+    at == @first and accepts(@condition, input)
+  } else {
+    offer(@parts, at, input)
+  }
+}
+
+internal spec fn offer(outlines: [Outline], at: Int, input: [Entry]) -> Bool {
+  any outline in outlines { outline.offers(at, input) }
+}
+
+// Returns an outline of some of the rows, which tells them apart by these fields.
+internal fn outline_of(rows: [Row], members: [Size], fields: [Text]) -> Outline {
+  proved require not members.is_empty() and every at in members { at < rows.size }
+  claim every input: Output {
+    every at: Size {
+      result.offers(at, input.entries)
+        == (members.has(at) and accepts(rows[at].condition, input.entries))
+    }
+  }
+
+  // Each field may let an input into an outline for the sake of a different row. That's rarer if
+  // the rows are alike.
+  if fields.size <= 1 { return outline_in_order(rows, members, fields) }
+  outline_in_order(rows, members.sorted_by(at => rows[at].condition.samples(fields)), fields)
+}
+
+fn outline_in_order(rows: [Row], members: [Size], fields: [Text]) -> Outline {
+  proved require not members.is_empty() and every at in members { at < rows.size }
+  decreases members.size
+  claim every input: Output {
+    every at: Size {
+      result.offers(at, input.entries)
+        == (members.has(at) and accepts(rows[at].condition, input.entries))
+    }
+  }
+
+  if members is [at] {
+    return Outline { condition: rows[at].condition, first: at, last: at, parts: [] }
+  }
+
+  var parts = List<Outline>()
+  for chunk in members.chunks(members.size.ceil_div(max_parts)) {
+    parts.push(outline_in_order(rows, chunk, fields))
+  }
+
+  // A lookup that starts from the right end soon has a position that rules out the other parts.
+  parts.sort_by(part => part.first)
+  outline_around(parts, fields)
+}
+
+fn outline_around(take parts: List<Outline>, fields: [Text]) -> Outline {
+  proved require not parts.is_empty()
+  claim every input: Output {
+    every at: Size {
+      result.offers(at, input.entries) == offer(old parts, at, input.entries)
+    }
+  }
+
+  var condition = copy parts[0].condition, first = parts[0].first, last = parts[0].last
+  for part in parts[1..] {
+    condition = condition.widened(part.condition, fields)
+    first = min(first, part.first)
+    last = max(last, part.last)
+  }
+
+  Outline { condition, first, last, parts }
+}
+
+// Returns the position of the first row that matches, or `end` if none before that does.
+internal fn Outline.first_match(self, input: Record, end: Size) -> Size {
+  claim result == end or (result < end and @offers(result, input.entries))
+  claim every at: Size { at >= result or not @offers(at, input.entries) }
+
+  if @first >= end or not @condition.matches(input) { return end }
+  if @parts.is_empty() { return @first }
+
+  var found = end
+  for part in @parts { found = part.first_match(input, found) }
+  found
+}
+
+// Returns the last position from `start` up to `end` whose row matches once `changes` are made.
+internal fn Outline.last_match(
+  self,
+  input: Record,
+  changes: Record,
+  start: Size,
+  end: Size,
+) -> Size? {
+  spec arriving = changed(input.entries, changes.entries)
+  claim if result is some(at) { start <= at < end and @offers(at, arriving) }
+  claim if result is none {
+    every at in start..end { not @offers(at, arriving) }
+  }
+
+  if @last < start or @first >= end or not @condition.matches_after(changes, input) { return none }
+  if @parts.is_empty() { return @first }
+
+  var found: Size? = none
+  for part in reverse @parts {
+    found = part.last_match(input, changes, found else start, end) else found
+  }
+
+  found
+}
+
+// Adds the positions before `end` whose rows might match, once `changes` have been made to an input
+// that matches `within`.
+internal fn Outline.add_candidates(
+  self,
+  edit found: List<Size>,
+  within: Condition,
+  changes: Record,
+  end: Size,
+) {
+  claim every at: Size {
+    if (old found).has(at) { found.has(at) }
+  }
+
+  claim every at in found { at < end or (old found).has(at) }
+  claim every input: Record {
+    every at in 0..end {
+      if accepts(within, input.entries) and @offers(at, changed(input.entries, changes.entries)) {
+        found.has(at)
+      }
+    }
+  }
+
+  if @first >= end or within.rules_out(changes, @condition) { return }
+  if @parts.is_empty() { found.push(@first) }
+  for part in @parts { part.add_candidates(edit found, within, changes, end) }
+}
