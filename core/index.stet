@@ -3,11 +3,13 @@
 import ./conditions { Condition, Row }
 import ./fields { changed, value_of }
 import ./grids { Grid, fits_grid, grid_of }
-import ./meaning { accepts }
+import ./listings { Listing }
+import ./meaning { Output, accepts }
+import ./outlines { Outline, offer, outline_of }
 import ./records { Entry, Record }
 
-// A set with no more values than this is always indexed. Rows may share a larger one, which an
-// index would repeat for each of them.
+// A set with no more values and spans than this is always indexed. Rows may share a larger one,
+// which an index would repeat for each of them.
 pub const max_small_set = 32
 
 // So a large set is only indexed if it's in no more rows than this, and if the table has more large
@@ -15,12 +17,14 @@ pub const max_small_set = 32
 const few = 32
 
 // A field, and the size and some values of its set. A set that rows share looks the same in each.
-type Glimpse = (Text, Size, List<Text>)
+type Glimpse = (Text, Int, List<Text>)
 
 // What the rows of a group have in common.
 data Kind { fields: List<Text>, fits_grid: Bool }
 
-internal type Index { groups: List<Group> }
+// A row that's indexed by a range or a subnet is in the outline for its fields. The others are in
+// groups.
+internal type Index { groups: List<Group>, internal readonly outlines: List<Outline> }
 
 // The rows that list values for the same fields. Any one of those fields can narrow them down, and
 // if none does so by much, there's a grid of them all.
@@ -33,16 +37,26 @@ internal fn Index.new(rows: [Row]) -> Index {
   claim result.covers(rows) and result.is_below(rows.size)
 
   wanted = large_sets_to_index(rows)
-  var by_kind = Map<Kind, List<Size>>()
+  var by_kind = Map<Kind, List<Size>>(), by_fields = Map<List<Text>, List<Size>>()
   for at, row in rows {
     invariant every done in 0..at {
-      any _, members in by_kind { members.has(done) }
+      (any _, members in by_kind { members.has(done) })
+        or any _, members in by_fields { members.has(done) }
+    }
+
+    invariant every _, members in by_fields {
+      not members.is_empty() and are_below(members, rows.size)
     }
 
     invariant every kind, members in by_kind {
       every member in members {
         member < rows.size and lists_values(rows[member].condition, kind.fields)
       }
+    }
+
+    if outlined_fields(row.condition, wanted) is some(outlined) {
+      by_fields.get_or_insert(outlined, []).push(at)
+      continue
     }
 
     fields = indexed_fields(row.condition, wanted)
@@ -66,15 +80,15 @@ internal fn Index.new(rows: [Row]) -> Index {
     groups.push(Group { rows: members, columns, grid })
   }
 
-  Index { groups }
+  Index { groups, outlines: by_fields.map((fields, members) => outline_of(rows, members, fields)) }
 }
 
 fn large_sets_to_index(rows: [Row]) -> Set<Glimpse> {
   var uses_of = Map<Glimpse, List<Size>>()
   for at, row in rows {
     for field, test in row.condition.tests {
-      if test.exact_values() is some(values) and values.size > max_small_set {
-        uses_of.get_or_insert(glimpse_of(field, values), []).push(at)
+      if test is :one_of(listing) and listing.pieces() > max_small_set {
+        uses_of.get_or_insert(glimpse_of(field, listing), []).push(at)
       }
     }
   }
@@ -83,19 +97,30 @@ fn large_sets_to_index(rows: [Row]) -> Set<Glimpse> {
   Set.of(uses_of.filter((_, users) => users.size <= few).keys())
 }
 
-fn glimpse_of(field: Str, values: Set<Text>) -> Glimpse {
-  require not values.is_empty()
+fn glimpse_of(field: Str, listing: Listing) -> Glimpse {
+  pieces = listing.pieces()
+  (field, pieces, [0, pieces / 2, pieces - 1].filter_map(at => listing.sample(at)))
+}
 
-  places = [0, values.size / 2, values.size - 1]
-  (field, values.size, places.map(at => values.key_at(at)))
+fn is_indexed(field: Str, listing: Listing, wanted: Set<Glimpse>) -> Bool {
+  listing.pieces() <= max_small_set or wanted.has(glimpse_of(field, listing))
+}
+
+// Returns the fields that a row is indexed by, if any of them has a range or a subnet.
+fn outlined_fields(condition: Condition, wanted: Set<Glimpse>) -> List<Text>? {
+  has_spans = condition.tests.any((field, test) => {
+    test.listing().has_spans() and is_indexed(field, test.listing(), wanted)
+  })
+
+  if not has_spans { return none }
+  condition.tests.filter((field, test) => is_indexed(field, test.listing(), wanted)).keys().sorted()
 }
 
 fn indexed_fields(condition: Condition, wanted: Set<Glimpse>) -> List<Text> {
   claim lists_values(condition, result)
 
   listed = condition.tests.filter((field, test) => {
-    test.exact_values() is some(values)
-      and (values.size <= max_small_set or wanted.has(glimpse_of(field, values)))
+    test.exact_values() is not none and is_indexed(field, test.listing(), wanted)
   })
 
   listed.keys().sorted()
@@ -137,8 +162,8 @@ fn column_of(rows: [Row], members: [Size], field: Str) -> Column {
   Column { field, rows: by_value }
 }
 
-// Returns some positions in order, which include those of all the rows that match a record once
-// `changes` have been made to it.
+// Returns some positions in order, which include those of all the grouped rows that match a record
+// once `changes` have been made to it.
 internal fn Index.candidates(self, record: Record, changes: Record) -> List<Size> {
   claim every end: Size {
     if @is_below(end) { are_below(result, end) }
@@ -276,10 +301,23 @@ spec fn are_below(positions: [Size], end: Int) -> Bool {
   every at in positions { at < end }
 }
 
-// Every row is in a group, and is under each of its values in each of that group's columns.
+// Every row is in an outline or a group. In a group, it's under each of its values in each column.
 internal spec fn Index.covers(self, rows: [Row]) -> Bool {
-  every at, row in rows {
-    any group in @groups { group.covers(at, row) }
+  (every at, row in rows {
+    (any group in @groups { group.covers(at, row) }) or is_outlined(@outlines, at, row)
+  })
+    and every input: Output {
+      every at: Size {
+        if offer(@outlines, at, input.entries) {
+          at < rows.size and accepts(rows[at].condition, input.entries)
+        }
+      }
+    }
+}
+
+spec fn is_outlined(outlines: [Outline], at: Int, row: Row) -> Bool {
+  every input: Output {
+    if accepts(row.condition, input.entries) { offer(outlines, at, input.entries) }
   }
 }
 
@@ -313,6 +351,6 @@ spec fn Group.offers(self, at: Int, input: [Entry]) -> Bool {
 internal proof fn Index.offers_matches(self, rows: [Row], input: [Entry]) {
   require @covers(rows)
   claim every at, row in rows {
-    if accepts(row.condition, input) { @offers(at, input) }
+    if accepts(row.condition, input) { @offers(at, input) or offer(@outlines, at, input) }
   }
 }

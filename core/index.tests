@@ -1,3 +1,5 @@
+import ./ranges { Range }
+
 const unchanged = Record.of([])
 
 fn sample() -> Index {
@@ -60,4 +62,16 @@ test "fields with few values narrow the rows together" {
 
   // With a field left open, the best of the others has to do.
   expect cells.candidates_after(Condition {}, start).size == 100
+}
+
+test "a row with a range is in the outline for its fields, and in no group" {
+  low = Condition {}.one_of("a", ranges: [Range(1, 5)])
+  mixed = Index([
+    low.pass(),
+    low.none_of("b", ["1"]).pass(),
+    Condition {}.one_of("a", ["1"]).pass(),
+    low.drop(),
+  ])
+  expect mixed.outlines.size == 2
+  expect mixed.candidates(Record.of([("a", "1")]), unchanged) == [2]
 }

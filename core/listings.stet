@@ -85,12 +85,13 @@ internal fn Listing.has_spans(self) -> Bool { not @spans.is_empty() }
 // How many values and spans are kept, however wide the spans are.
 internal fn Listing.pieces(self) -> Int { @values.size + @spans.all.size }
 
-// Returns something that's listed, or none if nothing is.
-internal fn Listing.sample(self) -> Text? {
-  claim (result is none) == (@pieces() == 0)
+// Returns a value from one of the pieces, if there are that many.
+internal fn Listing.sample(self, at: Int = 0) -> Text? {
+  claim (result is none) == not (0 <= at < @pieces())
   claim if result is some(text) { is_listed(self, text) }
 
-  if @values.is_empty() { text_of((try @spans.all.first()).first) } else { @values.key_at(0) }
+  if 0 <= at < @values.size { return @values.key_at(at) }
+  text_of((try @spans.all.get(at - @values.size)).first)
 }
 
 internal fn Listing.first_half(self) -> Listing {

@@ -49,16 +49,7 @@ internal fn Region.divided(
 
   example_hit = source.table.first_match(@example.changed_by(changes))
   var parts = List<Region>()
-  candidates = source.table.index.candidates_after(@condition, changes)
-  prove every input: Record {
-    if accepts(@condition, input.entries)
-        and first_row(source.table.rows, changed(input.entries, changes.entries)) is some(hit) {
-      candidates.has(hit)
-    }
-  } by {
-    source.table.index.offers_matches(source.table.rows, changed(input.entries, changes.entries))
-  }
-
+  candidates = source.table.candidates_after(@condition, changes)
   for done, at in candidates {
     invariant are_in_order(parts)
     invariant every part in parts { part.is_step_from(self, source, changes, count) }

@@ -65,8 +65,7 @@ fn guess(condition: Condition, trail: Trail, start: Record) -> Record {
   var plan = copy condition, input = copy start
   for visit in reverse trail.last(none) {
     table = visit.source.table
-    for at in table.index.candidates(input, visit.changes) {
-      if visit.row is some(hit) and at >= hit { break }
+    for at in table.rivals(input, visit.changes, visit.row else table.rows.size) {
       if not table.rows[at].condition.matches_after(visit.changes, input) { continue }
       if plan.escapes(visit.changes, table.rows[at].condition).last() is some(escape) {
         plan = plan.taking(escape, edit input)
@@ -116,8 +115,7 @@ fn next_obstacle(
 
     rows = visit.source.table.rows
     spec arriving = changed(example.entries, visit.changes.entries)
-    candidates = visit.source.table.index.candidates(example, visit.changes)
-    proof visit.source.table.index.offers_matches(rows, arriving)
+    candidates = visit.source.table.rivals(example, visit.changes, visit.row else rows.size)
     for tried, at in candidates {
       invariant if best is some(found) {
         must_escape(condition, visits, found.escapes)
@@ -129,7 +127,6 @@ fn next_obstacle(
         earlier < rows.size and not accepts(rows[earlier].condition, arriving)
       }
 
-      if visit.row is some(hit) and at >= hit { break }
       if not rows[at].condition.matches_after(visit.changes, example) { continue }
       escapes = condition.escapes(visit.changes, rows[at].condition)
       obstacle = Obstacle { row: (visit.source.name, at), escapes }

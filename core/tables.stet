@@ -1,8 +1,9 @@
 // First-match tables.
 
-import ./conditions { Row }
+import ./conditions { Condition, Row }
+import ./fields { changed }
 import ./index { Index }
-import ./meaning { first_row, table_outputs }
+import ./meaning { accepts, first_row, table_outputs }
 import ./records { Record }
 
 pub type Table { pub readonly rows: List<Row>, internal readonly index: Index }
@@ -21,11 +22,55 @@ pub fn Table.first_match(self, input: Record) -> Size? {
 
   proof @index.offers_matches(@rows, input.entries)
 
+  var first = @rows.size
+  for outline in @index.outlines { first = outline.first_match(input, first) }
   for at in @index.candidates(input, Record.of([])) {
-    if @rows[at].condition.matches(input) { return at }
+    if at < first and @rows[at].condition.matches(input) { return at }
   }
 
-  none
+  if first < @rows.size { first } else { none }
+}
+
+// Returns some positions before `end`. If a row there matches once `changes` have been made, then
+// one of these does.
+//
+// Ranges and subnets may overlap by the thousand, so each outline only gives its last match. Of
+// those that each reach a little further, that's the one that takes the most.
+internal fn Table.rivals(self, input: Record, changes: Record, end: Size) -> List<Size> {
+  spec arriving = changed(input.entries, changes.entries)
+  claim every at in result { at < end and at < @rows.size }
+  claim if first_row(@rows, arriving) is some(first) and first < end {
+    any at in result { accepts(@rows[at].condition, arriving) }
+  }
+
+  proof @index.offers_matches(@rows, arriving)
+
+  var grouped = @index.candidates(input, changes)
+  grouped.retain(at => at < end)
+  if @index.outlines.is_empty() { return grouped }
+  @index.outlines.filter_map(outline => outline.last_match(input, changes, 0, end)) + grouped
+}
+
+// Returns some positions in order, which include those of all the rows that are hit once `changes`
+// have been made to an input that matches `within`.
+internal fn Table.candidates_after(self, within: Condition, changes: Record) -> List<Size> {
+  claim every at in result { at < @rows.size }
+  claim result.is_sorted() and result.all_distinct(at => at)
+  claim every input: Record {
+    if accepts(within, input.entries)
+        and first_row(@rows, changed(input.entries, changes.entries)) is some(hit) {
+      result.has(hit)
+    }
+  }
+
+  var found = @index.candidates_after(within, changes)
+  for outline in @index.outlines {
+    outline.add_candidates(edit found, within, changes, @rows.size)
+  }
+
+  found.sort()
+  found.dedup()
+  found
 }
 
 // Returns what the first row that matches yields, or nothing if none does.
