@@ -6,7 +6,9 @@ import ./grids { Grid, fits_grid, grid_of }
 import ./listings { Listing }
 import ./meaning { Output, accepts }
 import ./outlines { Outline, offer, outline_of }
+import ./points { point_in }
 import ./records { Entry, Record }
+import ./rulers { Ruler }
 
 // A set with no more values and spans than this is always indexed. Rows may share a larger one,
 // which an index would repeat for each of them.
@@ -31,7 +33,14 @@ internal type Index { groups: List<Group>, internal readonly outlines: List<Outl
 type Group { rows: List<Size>, columns: List<Column>, grid: Grid? }
 
 // A group's rows, under each value that they list for one field.
-type Column { field: Text, rows: Map<Text, List<Size>> }
+type Column { field: Text, rows: ByValue, ruler: Ruler }
+  claim every value, rows in @rows {
+    every at in rows {
+      point_in(value) is not some(point) or @ruler.lists(point, at)
+    }
+  }
+
+type ByValue = Map<Text, List<Size>>
 
 internal fn Index.new(rows: [Row]) -> Index {
   claim result.covers(rows) and result.is_below(rows.size)
@@ -131,14 +140,17 @@ fn column_of(rows: [Row], members: [Size], field: Str) -> Column {
     at < rows.size and lists_values(rows[at].condition, [field])
   }
 
-  claim every at in members { at < rows.size and result.covers(at, rows[at]) }
-  claim result.is_below(rows.size)
+  claim every at in members {
+    at < rows.size and is_under_each(result.rows, field, at, rows[at])
+  }
 
-  var by_value = Map<Text, List<Size>>()
+  claim result.field == field and result.is_below(rows.size)
+
+  var by_value = ByValue()
   for done, at in members {
-    invariant Column { field, rows: by_value }.is_below(rows.size)
+    invariant are_all_below(by_value, rows.size)
     invariant every earlier in members[..done] {
-      earlier < rows.size and Column { field, rows: by_value }.covers(earlier, rows[earlier])
+      earlier < rows.size and is_under_each(by_value, field, earlier, rows[earlier])
     }
 
     values = rows[at].condition.exact_values(field) else {
@@ -146,20 +158,18 @@ fn column_of(rows: [Row], members: [Size], field: Str) -> Column {
     }
 
     for value in values {
-      invariant Column { field, rows: by_value }.is_below(rows.size)
+      invariant are_all_below(by_value, rows.size)
       invariant every earlier in members[..done] {
-        earlier < rows.size and Column { field, rows: by_value }.covers(earlier, rows[earlier])
+        earlier < rows.size and is_under_each(by_value, field, earlier, rows[earlier])
       }
 
-      invariant every added in values {
-        _rest.has(added) or Column { field, rows: by_value }.lists(added, at)
-      }
+      invariant every added in values { _rest.has(added) or is_under(by_value, added, at) }
 
       by_value.get_or_insert(value, []).push(at)
     }
   }
 
-  Column { field, rows: by_value }
+  Column { field, ruler: Ruler(by_value), rows: by_value }
 }
 
 // Returns some positions in order, which include those of all the grouped rows that match a record
@@ -264,8 +274,9 @@ fn Group.candidates_after(self, within: Condition, changes: Record) -> List<[Siz
   for column in @columns {
     lists: List<[Size]> = if changes.get(column.field) is some(value) {
       [column.rows_with(value)]
-    } else if within.exact_values(column.field) is some(values) and values.size < @rows.size {
-      values.map(value => column.rows_with(value))
+    } else if within.tests.get(column.field) is some(:one_of(listing))
+        and listing.pieces() < @rows.size {
+      column.rows_in(listing)
     } else {
       continue
     }
@@ -277,6 +288,14 @@ fn Group.candidates_after(self, within: Condition, changes: Record) -> List<[Siz
 }
 
 fn Column.rows_with(self, value: Str) -> [Size] { @rows.get(value) else return [] }
+
+fn Column.rows_in(self, listing: Listing) -> List<[Size]> {
+  from self, listing
+
+  var lists = listing.values.map(value => @rows_with(value))
+  for span in listing.spans.all { lists.push(@ruler.rows_in(span)) }
+  lists
+}
 
 spec fn lists_values(condition: Condition, fields: [Text]) -> Bool {
   every field in fields { condition.exact_values(field) is not none }
@@ -294,7 +313,11 @@ spec fn Group.is_below(self, end: Int) -> Bool {
 }
 
 spec fn Column.is_below(self, end: Int) -> Bool {
-  every _, rows in @rows { are_below(rows, end) }
+  are_all_below(@rows, end) and @ruler.is_below(end)
+}
+
+spec fn are_all_below(by_value: ByValue, end: Int) -> Bool {
+  every _, rows in by_value { are_below(rows, end) }
 }
 
 spec fn are_below(positions: [Size], end: Int) -> Bool {
@@ -324,15 +347,16 @@ spec fn is_outlined(outlines: [Outline], at: Int, row: Row) -> Bool {
 spec fn Group.covers(self, at: Int, row: Row) -> Bool {
   @rows.has(at)
     and (@grid is not some(grid) or grid.covers(at, row))
-    and every column in @columns { column.covers(at, row) }
+    and every column in @columns { is_under_each(column.rows, column.field, at, row) }
 }
 
-spec fn Column.covers(self, at: Int, row: Row) -> Bool {
-  row.condition.exact_values(@field) is some(values) and every value in values { @lists(value, at) }
+spec fn is_under_each(by_value: ByValue, field: Text, at: Int, row: Row) -> Bool {
+  row.condition.exact_values(field) is some(values)
+    and every value in values { is_under(by_value, value, at) }
 }
 
-spec fn Column.lists(self, value: Text, at: Int) -> Bool {
-  @rows.get(value) is some(rows) and rows.has(at)
+spec fn is_under(by_value: ByValue, value: Text, at: Int) -> Bool {
+  by_value.get(value) is some(rows) and rows.has(at)
 }
 
 // A lookup finds the row, whether it goes by its group's grid or by any of its columns.
@@ -344,7 +368,7 @@ spec fn Group.offers(self, at: Int, input: [Entry]) -> Bool {
   @rows.has(at)
     and (@grid is not some(grid) or grid.offers(at, input))
     and every column in @columns {
-      value_of(input, column.field) is some(value) and column.lists(value, at)
+      value_of(input, column.field) is some(value) and is_under(column.rows, value, at)
     }
 }
 

@@ -29,6 +29,11 @@ test "a condition narrows the rows, unless its field has since been assigned" {
   expect sample().candidates_after(Condition {}, Record.of([("b", "2")])) == [0, 2, 3, 4, 5, 6]
 }
 
+test "a range narrows the rows of exact values" {
+  high = Condition {}.one_of("a", ranges: [Range(3, 1000)])
+  expect sample().candidates_after(high, unchanged) == [2, 4, 5, 6]
+}
+
 // Each of this many teams has this many rows.
 fn teams(count: Int, rows_each: Int) -> Index {
   Index(List.filled_by(count * rows_each, n => {

@@ -96,6 +96,7 @@ fn composed() {
 
   hosts = numbered("user", List.filled_by(size, n => one_of("dst", [host(256 * n + 7)])))
   measure("hosts, then subnets", hosts.then(routes), size)
+  measure("subnets, then hosts", routes.then(hosts), 2 * size + 1)
 }
 
 // Rows that list many subnets, or many addresses.
