@@ -182,10 +182,44 @@ internal fn Condition.rules_out(self, changes: Record, later: Condition) -> Bool
     }
   }
 
+  claim result or can_pass(changes, later)
+
   later.tests.any((field, test) => {
     if changes.get(field) is some(assigned) { return not test.allows(assigned) }
     @tests.get(field) is some(own) and own.implies(test.opposite())
   })
+}
+
+// Returns true if every input that matches this condition matches `later` once `changes` are made.
+internal fn Condition.ensures(self, changes: Record, later: Condition) -> Bool {
+  claim if result {
+    every input: Record {
+      not accepts(self, input.entries) or accepts(later, changed(input.entries, changes.entries))
+    }
+  }
+
+  later.tests.all((field, test) => {
+    if changes.get(field) is some(assigned) { return test.allows(assigned) }
+    @tests.get(field) is some(own) and own.implies(test)
+  })
+}
+
+// Leaves out the inputs that match `later` once `changes` are made. It's none unless that takes
+// just one test, and no large set has to be read or copied.
+internal fn Condition.trimmed(self, changes: Record, later: Condition) -> Condition? {
+  claim every input: Record {
+    if result is some(rest) and accepts(self, input.entries) {
+      accepts(rest, input.entries) or accepts(later, changed(input.entries, changes.entries))
+    }
+  }
+
+  if @has_large_set() or later.has_large_set() or @rules_out(changes, later) { return none }
+  [escape] = @escapes(changes, later) else return none
+  @narrowed(escape.field, escape.test.opposite())
+}
+
+fn Condition.has_large_set(self) -> Bool {
+  @tests.any((_, test) => test.listing().pieces() > max_whole_set)
 }
 
 // Returns a condition on some of these fields that matches all that either of two conditions does.

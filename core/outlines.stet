@@ -129,28 +129,37 @@ internal fn Outline.last_match(
 }
 
 // Adds the positions before `end` whose rows might match, once `changes` have been made to an input
-// that matches `within`.
+// that matches `within`. No row after one that matches them all is needed, so it returns a new end.
 internal fn Outline.add_candidates(
   self,
   edit found: List<Size>,
   within: Condition,
   changes: Record,
   end: Size,
-) {
+) -> Size {
   claim every at: Size {
     if (old found).has(at) { found.has(at) }
   }
 
   claim every at in found { at < end or (old found).has(at) }
-  claim every input: Record {
-    every at in 0..end {
-      if accepts(within, input.entries) and @offers(at, changed(input.entries, changes.entries)) {
-        found.has(at)
-      }
+  claim result <= end and every input: Record {
+    spec arriving = changed(input.entries, changes.entries)
+    if accepts(within, input.entries) {
+      (result == end or @offers(result - 1, arriving))
+        and every at in 0..result { found.has(at) or not @offers(at, arriving) }
     }
   }
 
-  if @first >= end or within.rules_out(changes, @condition) { return }
-  if @parts.is_empty() { found.push(@first) }
-  for part in @parts { part.add_candidates(edit found, within, changes, end) }
+  if @first >= end or within.rules_out(changes, @condition) { return end }
+  if @parts.is_empty() {
+    found.push(@first)
+    return if within.ensures(changes, @condition) { @first + 1 } else { end }
+  }
+
+  var needed = end
+  for part in @parts {
+    needed = part.add_candidates(edit found, within, changes, needed)
+  }
+
+  needed
 }

@@ -40,7 +40,11 @@ test "an outline finds what trying each of its rows does" (seed: u32) {
     == tried.last_where(at => rows[at].condition.matches(input.changed_by(changes)))
 
   var found = List<Size>()
-  outline.add_candidates(edit found, within, changes, end)
-  expect found.sorted()
-    == tried.filter(at => within.followed_by(changes, rows[at].condition) is not none)
+  needed = outline.add_candidates(edit found, within, changes, end)
+  expect needed
+    == (tried.first_where(at => within.ensures(changes, rows[at].condition)).map(at => at + 1)
+      else end)
+  expect found.sorted().filter(at => at < needed) == tried.filter(
+    at => at < needed and within.followed_by(changes, rows[at].condition) is not none
+  )
 }

@@ -8,6 +8,9 @@ import ./fields { changed }
 import ./meaning { Counter, accepts, first_row }
 import ./records { Record }
 
+// It's quicker to try this many rows than to work out a region's bounds.
+const few_rows = 32
+
 // The inputs that make all of these visits, of which `example` is one. They all match `condition`.
 // So may other inputs, but those belong to regions that are listed earlier.
 //
@@ -49,7 +52,8 @@ internal fn Region.divided(
 
   example_hit = source.table.first_match(@example.changed_by(changes))
   var parts = List<Region>()
-  candidates = source.table.candidates_after(@condition, changes)
+  bounds = if source.table.rows.size > few_rows { @bounds() } else { none }
+  candidates = source.table.candidates_after(bounds else @condition.value, changes)
   for done, at in candidates {
     invariant are_in_order(parts)
     invariant every part in parts { part.is_step_from(self, source, changes, count) }
@@ -59,7 +63,7 @@ internal fn Region.divided(
 
     condition = @condition.followed_by(changes, source.table.rows[at].condition) else continue
     visit = Visit { source, changes, count, row: at }
-    part = @part(Frozen.of(condition), visit, example_hit) else continue
+    part = @part(Frozen.of(condition), visit, example_hit, bounds) else continue
     prove every input: Record {
       @is_divided_for(input, parts + [part], source, changes, candidates[..done + 1])
     } by {
@@ -70,8 +74,26 @@ internal fn Region.divided(
   }
 
   miss = Visit { source, changes, count, row: none }
-  if @part(@condition, miss, example_hit) is some(part) { parts.push(part) }
+  if @part(@condition, miss, example_hit, bounds) is some(part) { parts.push(part) }
   parts
+}
+
+// Returns a narrower condition that all of the region's inputs match, if one is easy to find. Where
+// each range reaches a little beyond the one before it, a row only gets that little.
+fn Region.bounds(self) -> Condition? {
+  claim if result is some(bounds) { @is_within(bounds) }
+
+  var bounds: Condition? = none
+  for visit in @trail.last(none) {
+    invariant if bounds is some(so_far) { @is_within(so_far) }
+
+    table = visit.source.table
+    if table.index.outlines.is_empty() { continue }
+    before = table.rows.get((visit.row else table.rows.size) - 1) else continue
+    bounds = (bounds else @condition.value).trimmed(visit.changes, before.condition) else continue
+  }
+
+  bounds
 }
 
 // Returns the part of a region that makes one more visit, or none if no input does.
@@ -80,8 +102,10 @@ fn Region.part(
   take condition: Frozen<Condition>,
   take visit: Visit,
   example_hit: Size?,
+  bounds: Condition?,
 ) -> Region? {
   spec with_visit = @visits + [Frozen.of(old visit)]
+  proved require bounds is not some(own) or @is_within(own)
   proved require visit.count > 0 and suffice(with_visit, condition)
   proved require condition.is_inside(@condition) and visit.is_implied_by(condition)
   proved require if visit.row == example_hit {
@@ -100,6 +124,13 @@ fn Region.part(
 
   has_example = visit.row == example_hit
   trail = Frozen.of(Trail.after(@trail, Frozen.of(visit)))
-  example = if has_example { @example } else { Frozen.of(try find_example(condition, trail)) }
+  example = if has_example {
+    @example
+  } else if bounds is some(narrower) {
+    Frozen.of(try find_example(try narrower.followed_by(Record.of([]), condition), trail))
+  } else {
+    Frozen.of(try find_example(condition, trail))
+  }
+
   Region { condition, visits: proof_only(with_visit), trail, example }
 }

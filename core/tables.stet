@@ -64,8 +64,11 @@ internal fn Table.candidates_after(self, within: Condition, changes: Record) -> 
   }
 
   var found = @index.candidates_after(within, changes)
+  if @index.outlines.is_empty() { return found }
+
+  var end = @rows.size
   for outline in @index.outlines {
-    outline.add_candidates(edit found, within, changes, @rows.size)
+    end = outline.add_candidates(edit found, within, changes, end)
   }
 
   found.sort()

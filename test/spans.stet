@@ -97,6 +97,18 @@ fn composed() {
   hosts = numbered("user", List.filled_by(size, n => one_of("dst", [host(256 * n + 7)])))
   measure("hosts, then subnets", hosts.then(routes), size)
   measure("subnets, then hosts", routes.then(hosts), 2 * size + 1)
+
+  growing = numbered("a", List.filled_by(size, n => between("n", 0, n)))
+  sliding = numbered("b", List.filled_by(size, n => between("n", n, size + n)))
+  values = numbered("c", List.filled_by(size, n => one_of("n", ["{n}"])))
+  assigned = numbered("n", List.filled_by(size, n => one_of("m", ["{n}"])))
+  measure("assigned, then growing", assigned.then(growing), size)
+  measure("growing, then values", growing.then(values), size)
+  measure("growing, twice", growing.then(growing), size)
+  faster = numbered("d", List.filled_by(size, n => between("n", 0, 2 * n + 1)))
+  measure("faster, then growing", faster.then(growing), size + size / 2)
+  measure("sliding, then growing", sliding.then(growing), 2 * size)
+  measure("growing, then sliding", growing.then(sliding), size)
 }
 
 // Rows that list many subnets, or many addresses.

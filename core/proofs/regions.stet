@@ -26,6 +26,10 @@ internal spec fn Region.holds(self, input: Record) -> Bool {
   accepts(@condition, input.entries) and makes_all(@visits, input)
 }
 
+spec fn Region.is_within(self, bounds: Condition) -> Bool {
+  every input: Record { not @holds(input) or accepts(bounds, input.entries) }
+}
+
 // Whatever matches the condition also matches the visit's row, though it may hit an earlier one.
 internal spec fn Visit.is_implied_by(self, condition: Condition) -> Bool {
   at = @row else return true
