@@ -2,10 +2,12 @@
 
 import ./core/flat { times_hit, total_hits }
 import ./core/meaning {
-  Inputs, Tree, counted, first_row, has_row_per_way, need_own_rows, needs_more_rows, outputs,
-  stands_in, table_outputs, tables_in, tree_of,
+  Inputs, Tree, counted, first_row, has_row_per_way, is_given, is_listed, need_own_rows,
+  needs_more_rows, outputs, stands_in, table_outputs, tables_in, tree_of,
 }
-import ./ruletables { Arrangement, Entry, Origin, Record, Row, Table, flatten, rule_table }
+import ./ruletables {
+  Arrangement, Entry, Listing, Origin, Record, Row, Table, flatten, one_of, rule_table,
+}
 
 // However a chain is grouped, it's the very same value. So nothing that's done with it can differ:
 // not its rows, their origins, its hit counts, or whether it fits a limit.
@@ -13,6 +15,16 @@ pub proof fn regrouping_changes_nothing(a: Arrangement, b: Arrangement, c: Arran
   claim identical(a.then(b).then(c), a.then(b.then(c)))
   claim identical(a.beside(b).beside(c), a.beside(b.beside(c)))
   claim identical(a.or_else(b).or_else(c), a.or_else(b.or_else(c)))
+}
+
+// The values, ranges and subnets that a program reads from a test hold just what the test lists.
+pub fn reading_misses_nothing(listing: Listing, text: Text) -> Bool {
+  claim result
+
+  (values, ranges, subnets) = (listing.values.keys(), listing.ranges(), listing.subnets())
+  prove is_given(values, ranges, subnets, text) == is_listed(listing, text)
+  one_of("field", values, ranges, subnets).matches(Record.of([("field", text)]))
+    == listing.has(text)
 }
 
 // Running the flat table gives the outputs of the original tables, and no others.

@@ -4,7 +4,7 @@ import ./conditions { Condition, Row }
 import ./fields { changed, value_of }
 import ./grids { Grid, fits_grid, grid_of }
 import ./listings { Listing }
-import ./meaning { Output, accepts }
+import ./meaning { Output, accepts, is_listed }
 import ./outlines { Outline, offer, outline_of }
 import ./points { point_in }
 import ./records { Entry, Record }
@@ -291,9 +291,22 @@ fn Column.rows_with(self, value: Str) -> [Size] { @rows.get(value) else return [
 
 fn Column.rows_in(self, listing: Listing) -> List<[Size]> {
   from self, listing
+  claim every end: Size {
+    if @is_below(end) {
+      every rows in result { are_below(rows, end) }
+    }
+  }
+
+  claim every value: Text {
+    every at: Size {
+      if is_listed(listing, value) and is_under(@rows, value, at) {
+        any rows in result { rows.has(at) }
+      }
+    }
+  }
 
   var lists = listing.values.map(value => @rows_with(value))
-  for span in listing.spans.all { lists.push(@ruler.rows_in(span)) }
+  lists.append(listing.spans.all.map(span => @ruler.rows_in(span)))
   lists
 }
 
@@ -376,5 +389,9 @@ internal proof fn Index.offers_matches(self, rows: [Row], input: [Entry]) {
   require @covers(rows)
   claim every at, row in rows {
     if accepts(row.condition, input) { @offers(at, input) or offer(@outlines, at, input) }
+  }
+
+  claim every at: Size {
+    if offer(@outlines, at, input) { at < rows.size and accepts(rows[at].condition, input) }
   }
 }

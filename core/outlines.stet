@@ -32,15 +32,20 @@ internal spec fn offer(outlines: [Outline], at: Int, input: [Entry]) -> Bool {
   any outline in outlines { outline.offers(at, input) }
 }
 
+// The outlines have these rows, and no others.
+spec fn are_of(outlines: [Outline], rows: [Row], members: [Size]) -> Bool {
+  every input: Output {
+    every at: Size {
+      offer(outlines, at, input.entries)
+        == (members.has(at) and at < rows.size and accepts(rows[at].condition, input.entries))
+    }
+  }
+}
+
 // Returns an outline of some of the rows, which tells them apart by these fields.
 internal fn outline_of(rows: [Row], members: [Size], fields: [Text]) -> Outline {
   proved require not members.is_empty() and every at in members { at < rows.size }
-  claim every input: Output {
-    every at: Size {
-      result.offers(at, input.entries)
-        == (members.has(at) and accepts(rows[at].condition, input.entries))
-    }
-  }
+  claim are_of([result], rows, members)
 
   // Each field may let an input into an outline for the sake of a different row. That's rarer if
   // the rows are alike.
@@ -51,20 +56,21 @@ internal fn outline_of(rows: [Row], members: [Size], fields: [Text]) -> Outline 
 fn outline_in_order(rows: [Row], members: [Size], fields: [Text]) -> Outline {
   proved require not members.is_empty() and every at in members { at < rows.size }
   decreases members.size
-  claim every input: Output {
-    every at: Size {
-      result.offers(at, input.entries)
-        == (members.has(at) and accepts(rows[at].condition, input.entries))
-    }
-  }
+  claim are_of([result], rows, members)
 
   if members is [at] {
     return Outline { condition: rows[at].condition, first: at, last: at, parts: [] }
   }
 
-  var parts = List<Outline>()
-  for chunk in members.chunks(members.size.ceil_div(max_parts)) {
-    parts.push(outline_in_order(rows, chunk, fields))
+  var parts = List<Outline>(), done = 0
+  while done < members.size {
+    decreases members.size - done
+    invariant 0 <= done <= members.size and parts.is_empty() == (done == 0)
+    invariant are_of(parts, rows, members[..done])
+
+    next = min(done + members.size.ceil_div(max_parts), members.size)
+    parts.push(outline_in_order(rows, members[done..next], fields))
+    done = next
   }
 
   // A lookup that starts from the right end soon has a position that rules out the other parts.
@@ -121,7 +127,12 @@ internal fn Outline.last_match(
   if @parts.is_empty() { return @first }
 
   var found: Size? = none
-  for part in reverse @parts {
+  for left, part in reverse @parts {
+    invariant if found is some(at) { start <= at < end and @offers(at, arriving) }
+    invariant found is not none or every later in @parts[left..] {
+      every at in start..end { not later.offers(at, arriving) }
+    }
+
     found = part.last_match(input, changes, found else start, end) else found
   }
 
@@ -145,7 +156,7 @@ internal fn Outline.add_candidates(
   claim result <= end and every input: Record {
     spec arriving = changed(input.entries, changes.entries)
     if accepts(within, input.entries) {
-      (result == end or @offers(result - 1, arriving))
+      (result == end or (result > 0 and @offers(result - 1, arriving)))
         and every at in 0..result { found.has(at) or not @offers(at, arriving) }
     }
   }

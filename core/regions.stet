@@ -54,6 +54,13 @@ internal fn Region.divided(
   var parts = List<Region>()
   bounds = if source.table.rows.size > few_rows { @bounds() } else { none }
   candidates = source.table.candidates_after(bounds else @condition.value, changes)
+  prove every input: Record {
+    if @holds(input)
+        and first_row(source.table.rows, changed(input.entries, changes.entries)) is some(hit) {
+      candidates.has(hit)
+    }
+  }
+
   for done, at in candidates {
     invariant are_in_order(parts)
     invariant every part in parts { part.is_step_from(self, source, changes, count) }

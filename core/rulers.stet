@@ -33,12 +33,22 @@ internal fn Ruler.new(by_value: Map<Text, List<Size>>) -> Ruler {
 
   var marks = List<(Point, Size)>()
   for value, rows in by_value {
+    invariant every done, listed in by_value { _rest.has(done) or are_marked(done, listed, marks) }
+    invariant every mark in marks {
+      any _, listed in by_value { listed.has(mark.1) }
+    }
+
     point = point_of(value) else continue
-    for at in rows { marks.push((point, at)) }
+    marks.append(rows.map(at => (point, at)))
   }
 
   marks.sort_by(mark => mark.0)
   Ruler { points: marks.map(mark => mark.0), rows: marks.map(mark => mark.1) }
+}
+
+spec fn are_marked(value: Text, rows: [Size], marks: [(Point, Size)]) -> Bool {
+  point = point_in(value) else return true
+  every at in rows { marks.has((point, at)) }
 }
 
 internal fn Ruler.rows_in(self, span: Span) -> [Size] {

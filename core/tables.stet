@@ -4,6 +4,7 @@ import ./conditions { Condition, Row }
 import ./fields { changed }
 import ./index { Index }
 import ./meaning { accepts, first_row, table_outputs }
+import ./outlines { offer }
 import ./records { Record }
 
 pub type Table { pub readonly rows: List<Row>, internal readonly index: Index }
@@ -23,8 +24,20 @@ pub fn Table.first_match(self, input: Record) -> Size? {
   proof @index.offers_matches(@rows, input.entries)
 
   var first = @rows.size
-  for outline in @index.outlines { first = outline.first_match(input, first) }
-  for at in @index.candidates(input, Record.of([])) {
+  for done, outline in @index.outlines {
+    invariant first == @rows.size
+      or (first < @rows.size and accepts(@rows[first].condition, input.entries))
+    invariant every at in 0..first { not offer(@index.outlines[..done], at, input.entries) }
+
+    first = outline.first_match(input, first)
+  }
+
+  candidates = @index.candidates(input, Record.of([]))
+  prove every at in 0..first {
+    candidates.has(at) or not accepts(@rows[at].condition, input.entries)
+  }
+
+  for at in candidates {
     if at < first and @rows[at].condition.matches(input) { return at }
   }
 
@@ -64,11 +77,36 @@ internal fn Table.candidates_after(self, within: Condition, changes: Record) -> 
   }
 
   var found = @index.candidates_after(within, changes)
+  prove every input: Record {
+    if accepts(within, input.entries)
+        and first_row(@rows, changed(input.entries, changes.entries)) is some(hit) {
+      found.has(hit) or offer(@index.outlines, hit, changed(input.entries, changes.entries))
+    }
+  } by {
+    @index.offers_matches(@rows, changed(input.entries, changes.entries))
+  }
+
   if @index.outlines.is_empty() { return found }
 
   var end = @rows.size
-  for outline in @index.outlines {
+  for done, outline in @index.outlines {
+    invariant end <= @rows.size and every at in found { at < @rows.size }
+    invariant every input: Record {
+      spec arriving = changed(input.entries, changes.entries)
+      if accepts(within, input.entries) and first_row(@rows, arriving) is some(hit) {
+        hit < end and (found.has(hit) or offer(@index.outlines[done..], hit, arriving))
+      }
+    }
+
     end = outline.add_candidates(edit found, within, changes, end)
+    prove every input: Record {
+      if accepts(within, input.entries)
+          and first_row(@rows, changed(input.entries, changes.entries)) is some(hit) {
+        hit < end
+      }
+    } by {
+      @index.offers_matches(@rows, changed(input.entries, changes.entries))
+    }
   }
 
   found.sort()

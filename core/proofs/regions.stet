@@ -126,7 +126,7 @@ internal proof fn refines_more(parts: [Region], wholes: [Region], more: [Region]
   claim refines(parts + more, wholes + [next])
 }
 
-// The parts so far are for the inputs that hit one of the rows that have been tried.
+// The parts so far are for the region's inputs that hit one of the rows that have been tried.
 spec fn Region.is_divided_for(
   self,
   input: Record,
@@ -135,9 +135,10 @@ spec fn Region.is_divided_for(
   changes: Record,
   tried: [Size],
 ) -> Bool {
+  if not @holds(input) { return true }
   if first_row(source.table.rows, changed(input.entries, changes.entries)) is some(hit)
       and tried.has(hit) {
-    not @holds(input) or sorts(parts, input)
+    sorts(parts, input)
   } else {
     every part in parts { not accepts(part.condition, input.entries) }
   }
@@ -158,7 +159,7 @@ proof fn Region.divide_further(
   require 0 <= done < candidates.size, candidates.is_sorted()
   require @is_divided_for(input, parts, source, changes, candidates[..done])
   require if @holds(input) and hit == candidates[done] { part.holds(input) }
-  require if accepts(part.condition, input.entries) {
+  require if @holds(input) and accepts(part.condition, input.entries) {
     hit is some(at) and at <= candidates[done] and candidates.has(at)
   }
 
