@@ -6,7 +6,8 @@ import ./core/meaning {
   needs_more_rows, outputs, stands_in, table_outputs, tables_in, tree_of,
 }
 import ./ruletables {
-  Arrangement, Entry, Listing, Origin, Record, Row, Table, flatten, one_of, rule_table,
+  Arrangement, Entry, Listing, Origin, Range, Record, Row, Subnet, Table, flatten, one_of,
+  rule_table,
 }
 
 // However a chain is grouped, it's the very same value. So nothing that's done with it can differ:
@@ -25,6 +26,17 @@ pub fn reading_misses_nothing(listing: Listing, text: Text) -> Bool {
   prove is_given(values, ranges, subnets, text) == is_listed(listing, text)
   one_of("field", values, ranges, subnets).matches(Record.of([("field", text)]))
     == listing.has(text)
+}
+
+// No range or subnet lets in a value that's empty, has a leading zero, or has anything but digits
+// and dots, such as a sign or a space.
+pub fn odd_text_stays_out(ranges: [Range], subnets: [Subnet], text: Text) -> Bool {
+  proved require text.is_empty()
+    or (text.size > 1 and text[0] == '0' and text[1] != '.')
+    or any byte in text.bytes { not byte.is_digit() and byte != '.' }
+  claim result
+
+  not one_of("field", [], ranges, subnets).matches(Record.of([("field", text)]))
 }
 
 // Running the flat table gives the outputs of the original tables, and no others.
