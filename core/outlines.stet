@@ -47,10 +47,26 @@ internal fn outline_of(rows: [Row], members: [Size], fields: [Text]) -> Outline 
   proved require not members.is_empty() and every at in members { at < rows.size }
   claim are_of([result], rows, members)
 
+  if fields.size <= 1 {
+    return outline_around([outline_in_order(rows, members, fields)], [])
+  }
+
   // Each field may let an input into an outline for the sake of a different row. That's rarer if
-  // the rows are alike.
-  if fields.size <= 1 { return outline_in_order(rows, members, fields) }
-  outline_in_order(rows, members.sorted_by(at => rows[at].condition.samples(fields)), fields)
+  // the rows are sorted. But a lookup should also be able to stop at an early row, so they're only
+  // sorted within tiers that grow in size.
+  var tiers = List<Outline>(), done = 0
+  while done < members.size {
+    decreases members.size - done
+    invariant 0 <= done <= members.size and tiers.is_empty() == (done == 0)
+    invariant are_of(tiers, rows, members[..done])
+
+    next = min(2 * done + max_parts, members.size)
+    alike = members[done..next].sorted_by(at => rows[at].condition.samples(fields))
+    tiers.push(outline_in_order(rows, alike, fields))
+    done = next
+  }
+
+  outline_around(tiers, [])
 }
 
 fn outline_in_order(rows: [Row], members: [Size], fields: [Text]) -> Outline {
@@ -109,14 +125,26 @@ internal fn Outline.first_match(self, input: Record, end: Size) -> Size {
   found
 }
 
+// Returns a position before `end` whose row matches once `changes` are made, for a search to get
+// past. It's from the first tier that has one, since a few early rows often cover many later ones.
+// It's the last there, since of ranges that each reach a little further, the last takes the most.
+internal fn Outline.rival(self, input: Record, changes: Record, end: Size) -> Size? {
+  spec arriving = changed(input.entries, changes.entries)
+  claim if result is some(at) { at < end and @offers(at, arriving) }
+  claim if result is none {
+    every at in 0..end { not @offers(at, arriving) }
+  }
+
+  if @parts.is_empty() { return @last_match(input, changes, 0, end) }
+  for tier in @parts {
+    if tier.last_match(input, changes, 0, end) is some(at) { return at }
+  }
+
+  none
+}
+
 // Returns the last position from `start` up to `end` whose row matches once `changes` are made.
-internal fn Outline.last_match(
-  self,
-  input: Record,
-  changes: Record,
-  start: Size,
-  end: Size,
-) -> Size? {
+fn Outline.last_match(self, input: Record, changes: Record, start: Size, end: Size) -> Size? {
   spec arriving = changed(input.entries, changes.entries)
   claim if result is some(at) { start <= at < end and @offers(at, arriving) }
   claim if result is none {

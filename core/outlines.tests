@@ -38,6 +38,11 @@ test "an outline finds what trying each of its rows does" (seed: u32) {
     == (tried.first_where(at => rows[at].condition.matches(input)) else end)
   expect outline.last_match(input, changes, 0, end)
     == tried.last_where(at => rows[at].condition.matches(input.changed_by(changes)))
+  if outline.rival(input, changes, end) is some(at) {
+    expect tried.has(at) and rows[at].condition.matches(input.changed_by(changes))
+  } else {
+    expect outline.last_match(input, changes, 0, end) is none
+  }
 
   var found = List<Size>()
   needed = outline.add_candidates(edit found, within, changes, end)

@@ -45,10 +45,7 @@ pub fn Table.first_match(self, input: Record) -> Size? {
 }
 
 // Returns some positions before `end`. If a row there matches once `changes` have been made, then
-// one of these does.
-//
-// Ranges and subnets may overlap by the thousand, so each outline only gives its last match. Of
-// those that each reach a little further, that's the one that takes the most.
+// one of these does. Ranges and subnets may overlap by the thousand, so an outline gives just one.
 internal fn Table.rivals(self, input: Record, changes: Record, end: Size) -> List<Size> {
   spec arriving = changed(input.entries, changes.entries)
   claim every at in result { at < end and at < @rows.size }
@@ -61,7 +58,14 @@ internal fn Table.rivals(self, input: Record, changes: Record, end: Size) -> Lis
   var grouped = @index.candidates(input, changes)
   grouped.retain(at => at < end)
   if @index.outlines.is_empty() { return grouped }
-  @index.outlines.filter_map(outline => outline.last_match(input, changes, 0, end)) + grouped
+
+  outlined = @index.outlines.filter_map(outline => outline.rival(input, changes, end))
+  prove every at in outlined { accepts(@rows[at].condition, arriving) }
+  prove every at in 0..end {
+    not offer(@index.outlines, at, arriving) or not outlined.is_empty()
+  }
+
+  outlined + grouped
 }
 
 // Returns some positions in order, which include those of all the rows that are hit once `changes`

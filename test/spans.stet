@@ -153,10 +153,38 @@ fn access_lists() {
   measure("access list", numbered("a", shuffled(rules) + [anything()]), size + 1)
 }
 
+// Wide ranges of three fields, so that a few early rows cover all the others between them.
+fn boxes() {
+  var rng = random.new(1)
+  drawn = List.filled_by(size, _ => List.filled_by(3, _ => {
+    middle = rng.below(24)
+    (max(middle - rng.below(8), 0), min(middle + rng.below(16), 23))
+  }))
+
+  var reached = Set<Int>()
+  for cell in 0..24 * 24 * 24 {
+    point = [cell % 24, cell / 24 % 24, cell / 24 / 24]
+    hit = drawn.find_where(box => [0, 1, 2].all(at => box[at].0 <= point[at] <= box[at].1))
+    reached.add(hit else continue)
+  }
+
+  conditions = drawn.map(box => {
+    var condition = anything()
+    for at, (first, last) in box {
+      condition = condition.one_of("f{at}", ranges: [range(first, last)])
+    }
+
+    condition
+  })
+
+  measure("boxes", numbered("a", conditions), reached.size)
+}
+
 fn main() {
   gateway()
   overlaps()
   composed()
   long_lists()
   access_lists()
+  boxes()
 }
