@@ -33,10 +33,6 @@
 - Equal copies each count as a hit, and a table whose counts don't fit in 64 bits is refused.
 - The row limit applies to the finished table, which needs a row for each way that matched inputs go
   through the tables. Nothing limits work or depth.
-- A range holds only numbers in plain decimal, and a subnet only IPv4 addresses written as four
-  plain decimal numbers. Any other value, or an absent field, is in neither.
-- A backward range, a malformed subnet and a subnet with bits set beyond its length are refused when
-  they're made, with a failure that names what was given.
 - A list gives its ranges and subnets as the fewest that hold the same values, so those that overlap
   or touch are joined, even as first written. A piece of one value stays a range or a subnet, as in
   `8-8` or `10.0.0.1/32`.

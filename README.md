@@ -44,8 +44,8 @@ that matches an input decides, and if none does, the table yields nothing.
 | Call | Meaning |
 |-|-|
 | `anything()` | Matches every record. |
-| `one_of(field, values)` | The field has one of the values. |
-| `none_of(field, values)` | The field has none of them, or is absent. |
+| `one_of(field, values, ranges, subnets)` | The field has one of the values, or is in one of the ranges or subnets. Any of the three lists may be left out. |
+| `none_of(field, values, ranges, subnets)` | The field is in none of them, or is absent. |
 | `condition.one_of(…)`, `condition.none_of(…)` | Adds another test. All have to pass. |
 | `condition.drop()` | A row that yields nothing. |
 | `condition.pass()` | A row that yields the input. |
@@ -55,6 +55,67 @@ that matches an input decides, and if none does, the table yields nothing.
 
 When a row or a record is printed, text that could be misread is put in quotes:
 `city in ["", "Paris, TX", Rome]`.
+
+## Ranges and subnets
+Here's a small gateway.
+
+```stet
+import local/ruletables { Range, Record, Subnet, anything, flatten, one_of, rule_table }
+
+fn main() {
+  acl = rule_table("acl", [
+    one_of("src", subnets: [Subnet("10.9.0.0/16")]).drop(),
+    one_of("port", ["22"], ranges: [Range(8000, 8999)]).pass(),
+  ])
+  nat = rule_table("nat", [
+    one_of("dst", ["203.0.113.7"]).assign([("dst", "10.1.2.3")]),
+    anything().pass(),
+  ])
+  routes = rule_table("routes", [
+    one_of("dst", subnets: [Subnet("10.1.0.0/16")]).assign([("out", "a")]),
+    anything().assign([("out", "up")]),
+  ])
+
+  flat = flatten(acl.then(nat).then(routes), max_rows: 100)
+  for row in flat.table.rows { Console.print("{row}") }
+
+  packet = Record.of([("src", "10.8.0.1"), ("dst", "203.0.113.7"), ("port", "8080")])
+  Console.print("{flat.table.run(packet).keys()}")
+
+  ports = flat.table.rows[1].condition.tests["port"].listing()
+  for range in ports.ranges() { Console.print("ports {range.first} to {range.last}") }
+
+  _ = Subnet("10.0.0.1/8") catch problem { Console.print("{problem}") }
+}
+```
+```text
+src in [10.9.0.0/16] => drop
+dst in [203.0.113.7] and port in [22, 8000-8999] => {dst=10.1.2.3, out=a}
+dst in [10.1.0.0/16] and port in [22, 8000-8999] => {out=a}
+port in [22, 8000-8999] => {out=up}
+[{dst=10.1.2.3, out=a, port=8080, src=10.8.0.1}]
+ports 8000 to 8999
+the subnet "10.0.0.1/8" has bits set beyond its length
+```
+
+| Call | What it holds | Fails with a `ListError` |
+|-|-|-|
+| `Range(first, last)` | The numbers from `first` to `last`, including both, in plain decimal: no sign, space or leading zero. Each end is a u64. | `:backward_range(first, last)` |
+| `Subnet("10.16.0.0/12")` | Its IPv4 addresses, written as four plain decimal numbers with dots between. The length is from 0 to 32. | `:malformed_subnet(text)`, `:bits_beyond_length(text)` |
+
+Any other value, or an absent field, is in no range or subnet, and so passes `none_of`. An exact
+value stays exact text, even if it looks like a range or a subnet, and a test then prints it in
+quotes: `q in ["1-5"]`. The first matching row still decides, so a longer subnet doesn't beat an
+earlier row. **IPv6 and prefixes of text aren't supported.**
+
+A condition has at most one test for a field, which is `:one_of(listing)` or `:none_of(listing)`.
+`test.listing()` gives the listing of either kind.
+
+| Member | What it is |
+|-|-|
+| `listing.values` | The set of exact values. |
+| `listing.ranges()` | The fewest ranges, in rising order. Each has `first` and `last`. |
+| `listing.subnets()` | The fewest subnets, in rising order. Each has `address`, which is a u32, and `length`. |
 
 ## Arrangements
 | Call | Outputs | Matches an input if |
@@ -88,16 +149,22 @@ with `:wrong_length`, or with `:too_many_hits` if a total doesn't fit in 64 bits
 
 ## Cost
 Flattening takes 1 to 5 seconds and 1 to 2.5 GB for each million flat rows, on tables like those in
-test/large.stet, and somewhat longer in a task that has limits. The row limit only bounds rows, and
-a table that's over it may take as long to refuse as to flatten. So give tables from strangers a CPU
-and memory limit, as test/timing.stet does. These cost far more than their rows suggest:
+test/large.stet, and somewhat longer in a task that has limits. The width of a range or a subnet
+costs nothing, and the tables of 40,000 to 80,000 of them in test/spans.stet each take 2 seconds or
+less. The row limit only bounds rows, and a table that's over it may take as long to refuse as to
+flatten. So give tables from strangers a CPU and memory limit, as test/timing.stet does. These cost
+far more than their rows suggest:
 
 - **Rows that overlap heavily.** Deciding whether any input reaches a row is a satisfiability
   problem. 2,000 random rows on 20 fields took about a minute. Two tables of 2,000 large teams, with
-  one user in every team, took 20 seconds.
+  one user in every team, took 20 seconds. 3,000 rows of wide random ranges on five fields took 4.
+- **Two tables of nested ranges, composed on the same fields.** They're quick if each row reaches
+  just beyond the row before it, on one field. Otherwise time can grow with the product of their
+  rows: 500 nested ranges of two fields, applied twice, took 4 seconds, and 1,250 took over 15.
 - **Rows that the index can't tell apart,** which are each compared with all the others. It doesn't
-  go by `none_of`, or by a set of over 32 values that's in over 32 rows. All 16,384 combinations of
-  14 flags, each tested by `one_of` or `none_of`, took half a minute.
+  go by a list of over 32 values, ranges and subnets that's in over 32 rows. It only goes by
+  `none_of` for a shorter list, in a row that has a range or a subnet. All 16,384 combinations of 14
+  flags, each tested by `one_of` or `none_of`, took half a minute.
 - **A long list, when a later table narrows it.** Each flat row then gets its own copy. `none_of`
   100,000 users, then 200 routes, then `none_of` one more user took 1.4 GB. Written as a row that
   drops those users, and then one that passes anything, the flat table has the list once.
@@ -117,6 +184,12 @@ and `Flat`, and proved.stet has the laws about several calls.
 - `Record.of` and `condition.assign` keep just the fields that they're given, each with its last
   value. A condition matches just the records that pass its tests, and a row keeps its condition and
   copies.
+- A test lists just the values that it's given, and those in its ranges and subnets as they're
+  described above. So no range or subnet holds text that's empty, has a leading zero at its start,
+  or has a sign or a space.
+- `Range` refuses just a start that's above its end. `Subnet` accepts just the plain spellings of
+  subnets with no bits set beyond their length. Each failure holds what was given.
+- A listing's `values`, `ranges()` and `subnets()` together hold just what it lists.
 
 **Outputs**
 - For every input, the flat table gives exactly the set of outputs that the original tables do as
@@ -147,14 +220,20 @@ and `Flat`, and proved.stet has the laws about several calls.
 
 **Where the proofs stop.** They don't bound time, memory or the stack (see Cost). Apart from running
 out of those, neither `flatten` nor `source_hits` can panic, with one exception that's checked at
-run time: the index's sum of the sizes of some lists has to fit in 64 bits. Your own system has to
-read the rows as `table.first_match` and `table.run` do, and count each input once.
+run time: the index's sum of the sizes of some lists has to fit in 64 bits. The proofs take the
+claims of Stet's own library as given. Your own system has to read the rows as `table.first_match`
+and `table.run` do, and count each input once.
 
 ## What's only tested
 - A row's origins are listed in the order that they're first hit, table by table.
+- Ranges and subnets are read back as the fewest, in rising order, and a refused subnet gets the
+  right one of its two failures.
+- Tables of ranges and subnets have the same origins, in the same order of rows, as the same tables
+  with every value listed.
 - Values and failures print as shown here, and different rows never print alike.
 - Large tables finish in seconds, apart from those under Cost. The scripts in test/ run some of
   100,000 rows, and some of thousands of tables, under limits on CPU time and memory.
 
 The tests also compare random arrangements with a plain version of the spec that shares nothing with
-the proofs, on every kind of input. Those have large sets, and tables that are used several times.
+the proofs, on every kind of input. Those have large sets, ranges and subnets, and tables that
+are used several times.
