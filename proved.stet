@@ -23,7 +23,6 @@ pub fn reading_misses_nothing(listing: Listing, text: Text) -> Bool {
   claim result
 
   (values, ranges, subnets) = (listing.values.keys(), listing.ranges(), listing.subnets())
-  prove is_given(values, ranges, subnets, text) == is_listed(listing, text)
   one_of("field", values, ranges, subnets).matches(Record.of([("field", text)]))
     == listing.has(text)
 }

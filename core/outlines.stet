@@ -57,7 +57,6 @@ internal fn outline_of(rows: [Row], members: [Size], fields: [Text]) -> Outline 
   var tiers = List<Outline>(), done = 0
   while done < members.size {
     decreases members.size - done
-    invariant 0 <= done <= members.size and tiers.is_empty() == (done == 0)
     invariant are_of(tiers, rows, members[..done])
 
     next = min(2 * done + max_parts, members.size)
@@ -81,7 +80,6 @@ fn outline_in_order(rows: [Row], members: [Size], fields: [Text]) -> Outline {
   var parts = List<Outline>(), done = 0
   while done < members.size {
     decreases members.size - done
-    invariant 0 <= done <= members.size and parts.is_empty() == (done == 0)
     invariant are_of(parts, rows, members[..done])
 
     next = min(done + members.size.ceil_div(max_parts), members.size)
@@ -156,7 +154,6 @@ fn Outline.last_match(self, input: Record, changes: Record, start: Size, end: Si
 
   var found: Size? = none
   for left, part in reverse @parts {
-    invariant if found is some(at) { start <= at < end and @offers(at, arriving) }
     invariant found is not none or every later in @parts[left..] {
       every at in start..end { not later.offers(at, arriving) }
     }

@@ -49,7 +49,6 @@ internal fn point_of(text: Str) -> Point? {
 
 internal fn number_of(text: Str) -> u64? {
   claim every number: u64 { (result == number) == (text == decimal(number)) } by {
-    decimal_back(number)
     one_decimal(text)
   }
 

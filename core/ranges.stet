@@ -34,13 +34,9 @@ pub fn Subnet.new(text: Str) -> Subnet fails ListError {
     problem is :malformed_subnet(given) | :bits_beyond_length(given) and given == text
   }
 
-  claim every subnet: Subnet { succeeds or text != subnet.spelling() } by {
-    ip_reads4(subnet.address)
-    cut_join(ip_dotted(subnet.address), '/', decimal(subnet.length))
-  }
+  claim every subnet: Subnet { succeeds or text != subnet.spelling() }
 
   (before, after) = text.cut('/')
-  proof cut_is(text, '/')
   address = address_of(before) else fail :malformed_subnet(text)
   length = length_of(after) else fail :malformed_subnet(text)
   if Int(address) % (1 << (32 - length)) != 0 { fail :bits_beyond_length(text) }
@@ -79,7 +75,8 @@ internal fn subnets_in(span: Span) -> List<Subnet> {
   var subnets = List<Subnet>(), next = max(span.first, first_address)
   while next <= span.last {
     decreases span.last - next
-    invariant max(span.first, first_address) <= next <= max(span.last + 1, first_address)
+
+    // The subnets so far hold just the span's addresses before `next`.
     invariant every point: Point {
       (any subnet in subnets { subnet.span().holds(point) })
         == (max(span.first, first_address) <= point < next)

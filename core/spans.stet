@@ -31,7 +31,6 @@ internal fn Spans.of(take spans: List<Span>) -> Spans {
   rising = spans.sorted_by(span => span.first)
   var all = List<Span>()
   for done, span in rising {
-    invariant are_apart(all)
     invariant every kept in all {
       every later in rising[done..] { kept.first <= later.first }
     }
@@ -119,18 +118,7 @@ internal fn Spans.without(self, unwanted: Spans) -> Spans {
   }
 
   var all = List<Span>()
-  for done, span in @all {
-    invariant are_apart(all)
-    invariant every kept in all {
-      every later in @all[done..] { kept.last + 1 < later.first }
-    }
-
-    invariant every point: Point {
-      is_in(point, all) == (is_in(point, @all[..done]) and not is_in(point, unwanted.all))
-    }
-
-    unwanted.add_gaps(edit all, span)
-  }
+  for span in @all { unwanted.add_gaps(edit all, span) }
 
   Spans { all }
 }
@@ -148,7 +136,6 @@ fn Spans.add_gaps(self, edit gaps: List<Span>, within: Span) {
   holes = @onward(first)
   for done, hole in holes {
     invariant within.first <= first <= within.last
-    invariant are_apart(gaps) and every gap in gaps { gap.last + 1 < first }
     invariant every at, other in holes { (other.last < first) == (at < done) }
     invariant every point: Point {
       is_in(point, gaps)

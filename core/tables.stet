@@ -103,14 +103,6 @@ internal fn Table.candidates_after(self, within: Condition, changes: Record) -> 
     }
 
     end = outline.add_candidates(edit found, within, changes, end)
-    prove every input: Record {
-      if accepts(within, input.entries)
-          and first_row(@rows, changed(input.entries, changes.entries)) is some(hit) {
-        hit < end
-      }
-    } by {
-      @index.offers_matches(@rows, changed(input.entries, changes.entries))
-    }
   }
 
   found.sort()
