@@ -1,10 +1,12 @@
 # Notes
 
 ## Open questions about the spec
-- **Is a table written with `1-3` the same table as one written with `1`, `2` and `3`?** No. They
-  behave alike, but they print differently, so giving both one name fails with `:name_reused`.
-- **Are exact values ever joined into a range or a subnet?** No, they stay exact, even beside or
-  inside one. So what `1-100` and the values `50` and `51` have in common is those two values.
+- **Does your system count the inputs that match no flat row?** They're misses too, of each table
+  that they reach, but they're in no row's count, and the ticket's cases have none. So
+  `source_misses` takes their number as well, and it can't be left out. If your system doesn't count
+  them, README.md shows how to give them a row.
+- **What if that number isn't 0, but the flat table matches every input?** Asking fails, since no
+  table can have missed them, and the counts must be for some other flat table.
 
 ## Rules that must always hold
 1. The flat table gives every input exactly the outputs that my tables would, as I arranged them.
@@ -16,6 +18,9 @@
 6. No room is spent on a row that no input can reach.
 7. A range or subnet behaves exactly as the list of all its values would: the same outputs, number
    of flat rows, origins and hit counts.
+8. A row that drops an input is a hit and never a miss, and a table that nothing reached has no
+   misses.
+9. Counting misses changes no answer or failure of any other call.
 
 ## Other rules that a user would notice
 - An input that a sequence matches and then loses gets a flat row that drops it, so that its hit is
@@ -38,3 +43,9 @@
   `8-8` or `10.0.0.1/32`.
 - In a test, an exact value is quoted if it has the shape of a range or a subnet, even one that
   would be refused, such as `"9-8"` or `"10.0.0.1/8"`.
+- A table written with `1-3` isn't the same table as one written with `1`, `2` and `3`, so giving
+  both one name fails with `:name_reused`.
+- Exact values are never joined into a range or a subnet, even beside or inside one. So what `1-100`
+  and the values `50` and `51` have in common is those two values.
+- Misses that don't fit in 64 bits only make asking for misses fail, and only if the counts that are
+  given lead to them. Hits that don't fit don't make it fail.
