@@ -30,6 +30,22 @@ pub HitsError is Shown {
   }
 }
 
+pub type MissesError =
+  // There has to be one count for each flat row, and there are this many rows.
+  | wrong_length(Size)
+  | none_can_be_unmatched  // Inputs were counted as unmatched, but every input has a flat row.
+  | too_many_misses        // A source table's total doesn't fit in a u64.
+
+pub MissesError is Shown {
+  fn text(self) -> Text {
+    match self {
+      :wrong_length(rows) => "{HitsError.wrong_length(rows)}"
+      :none_can_be_unmatched => "unmatched has to be 0, since the flat table matches every input"
+      :too_many_misses => "a source table was missed more often than 64 bits can count"
+    }
+  }
+}
+
 // Each of these holds what was given.
 pub type ListError =
   | backward_range(u64, u64)  // The start is above the end.
