@@ -38,6 +38,7 @@ pub type Origin = flat.Origin
 pub type ListError = problems.ListError
 pub type FlattenError = problems.FlattenError
 pub type HitsError = problems.HitsError
+pub type MissesError = problems.MissesError
 
 // The condition that every record matches.
 pub fn anything() -> Condition {

@@ -14,7 +14,8 @@ import ./meaning {
   counted, first_row, go_alike, has_row_per_way, is_matched, is_reused, need_own_rows,
   needs_more_rows, outputs, passed_on, stands_in, table_outputs, tables_in, tree_of,
 }
-import ./problems { FlattenError, HitsError }
+import ./misses { Run, Totals, line_up, runs_of }
+import ./problems { FlattenError, HitsError, MissesError }
 import ./records { Entry, Record }
 import ./regions { Region, Visit, are_in_order, counted_in, refines, sorts }
 import ./tables { Table }
@@ -33,6 +34,13 @@ pub type Flat {
 
   // The original tables, by name.
   pub readonly sources: Map<Text, Frozen<Source>>,
+
+  // What an input of each row misses, as runs of the tables in `lineup`.
+  lineup: Set<Text>,
+  misses: List<List<Run>>,
+
+  // The inputs that match no row all miss the same tables. This is none if there's no such input.
+  unmatched_misses: List<Run>?,
 }
   claim @origins.size == @table.rows.size and @examples.size == @table.rows.size
 
@@ -161,6 +169,25 @@ pub fn Flat.source_hits(self, hits: [u64]) -> Map<Text, List<u64>> fails HitsErr
   totals
 }
 
+// Takes a hit count for each flat row, and the number of inputs that matched no row. Returns how
+// many inputs, or copies of them, came to each source table and matched none of its rows.
+pub fn Flat.source_misses(self, hits: [u64], unmatched: u64) -> Map<Text, u64> fails MissesError {
+  if hits.size != @misses.size { fail :wrong_length(@misses.size) }
+  if unmatched > 0 and @unmatched_misses is none { fail :none_can_be_unmatched }
+
+  var totals = Totals(@lineup.size)
+  for at, runs in @misses { totals.add(runs, hits[at]) }
+  if @unmatched_misses is some(runs) { totals.add(runs, unmatched) }
+
+  lined_up = totals.by_table()
+  var by_name = Map<Text, u64>()
+  for name, _ in @sources {
+    by_name[name] = lined_up[@lineup.position(name) else panic("every table is in the lineup")]
+  }
+
+  by_name
+}
+
 pub fn of(arrangement: Arrangement, max_rows: Size) -> Flat {
   claim if succeeds {
     every input: Record {
@@ -194,6 +221,8 @@ pub fn of(arrangement: Arrangement, max_rows: Size) -> Flat {
   spec all = found
 
   var rows = List<Row>(), origins = List<List<Origin>>(), examples = List<Record>()
+  var misses = List<List<Run>>(), unmatched_misses: List<Run>? = none
+  lineup = line_up(arrangement)
   for done, branch in take found {
     // Each matched branch so far has its row, its origins and its example, all in the same place.
     invariant are_origins_of(origins, matched_of(all[..done]))
@@ -201,9 +230,14 @@ pub fn of(arrangement: Arrangement, max_rows: Size) -> Flat {
     invariant examples == matched_of(all[..done]).map(each => each.region.example)
 
     // Inputs that the arrangement doesn't match need no row, as they match none of the others.
-    if not branch.unmatched.is_empty() { continue }
+    if not branch.unmatched.is_empty() {
+      unmatched_misses = misses_of(branch.region, lineup)
+      continue
+    }
+
     proof visits_are_copies(branch, everything, tree_of(arrangement), start)
     origins.push(origins_of(branch.region))
+    misses.push(misses_of(branch.region, lineup))
     examples.push(branch.region.example.value)
     rows.push(branch.region.condition.fan_out(branch.yielded.keys()))
   }
@@ -213,7 +247,7 @@ pub fn of(arrangement: Arrangement, max_rows: Size) -> Flat {
   if rows.size > max_rows { fail FlattenError.too_many_rows(max_rows) }
 
   proof origins_are_sourced(rows, origins, examples, sources, tree_of(arrangement))
-  Flat { table: Table(rows), origins, examples, sources }
+  Flat { table: Table(rows), origins, examples, sources, lineup, misses, unmatched_misses }
 }
 
 // A table may be used more than once, but a name can only mean one table.
@@ -282,4 +316,14 @@ fn origins_of(region: Region) -> List<Origin> {
   origins = totals.map(((table, row), times) => Origin { table, row, times })
   proof origins_keep_totals(origins, totals)
   origins
+}
+
+fn misses_of(region: Region, lineup: Set<Text>) -> List<Run> {
+  visits = region.last_visits(none)
+  var totals = Map<Str, i128>()
+  for visit in visits {
+    if visit.row is none { totals.get_or_insert(visit.source.name, 0) += visit.count }
+  }
+
+  runs_of(totals, lineup)
 }

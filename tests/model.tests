@@ -53,6 +53,11 @@ pub data Run { matched: Bool, outputs: List<Fields>, path: List<(Text, Int?)> }
 
 pub fn Run.hits(self) -> List<(Text, Int)> { @path.filter_map(((name, row)) => (name, try row)) }
 
+// A table's name for each copy that came to it and matched none of its rows.
+pub fn Run.misses(self) -> List<Text> {
+  @path.filter(((_, row)) => row is none).map(((name, _)) => name)
+}
+
 pub fn run(model: Model, input: Fields) -> Run {
   match model {
     :rules(name, rules) => {
