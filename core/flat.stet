@@ -229,15 +229,17 @@ pub fn of(arrangement: Arrangement, max_rows: Size) -> Flat {
     invariant are_rows_of(rows, matched_of(all[..done]))
     invariant examples == matched_of(all[..done]).map(each => each.region.example)
 
+    visits = branch.region.last_visits(none)
+
     // Inputs that the arrangement doesn't match need no row, as they match none of the others.
     if not branch.unmatched.is_empty() {
-      unmatched_misses = misses_of(branch.region, lineup)
+      unmatched_misses = misses_of(visits, lineup)
       continue
     }
 
     proof visits_are_copies(branch, everything, tree_of(arrangement), start)
-    origins.push(origins_of(branch.region))
-    misses.push(misses_of(branch.region, lineup))
+    origins.push(origins_of(visits))
+    misses.push(misses_of(visits, lineup))
     examples.push(branch.region.example.value)
     rows.push(branch.region.condition.fan_out(branch.yielded.keys()))
   }
@@ -291,24 +293,24 @@ fn add_sources(
   }
 }
 
-fn origins_of(region: Region) -> List<Origin> {
+fn origins_of(visits: [Frozen<Visit>]) -> List<Origin> {
   claim if fails problem {
-    problem is :too_many_copies and counted_in(region.visits, :lookups) > u64.max_value()
+    problem is :too_many_copies and counted_in(visits, :lookups) > u64.max_value()
   }
 
-  claim if succeeds { are_origins_in(result, region) }
+  claim if succeeds { are_origins_in(result, visits) }
 
   var totals = Map<(Text, Size), u64>()
-  for done, visit in region.last_visits(none) {
+  for done, visit in visits {
     invariant every _, times in totals { times > 0 }
     invariant every name: Text {
       every row: Size {
-        (totals.get((name, row)) else 0) == counted_in(region.visits[..done], :hits(name, row))
+        (totals.get((name, row)) else 0) == counted_in(visits[..done], :hits(name, row))
       }
     }
 
     row = visit.row else continue
-    proof hits_are_lookups(region.visits, done + 1, visit.source.name, row)
+    proof hits_are_lookups(visits, done + 1, visit.source.name, row)
     edit total = totals.get_or_insert((visit.source.name, row), 0)
     total = total.checked_add(visit.count) else fail FlattenError.too_many_copies
   }
@@ -318,9 +320,9 @@ fn origins_of(region: Region) -> List<Origin> {
   origins
 }
 
-fn misses_of(region: Region, lineup: Set<Text>) -> List<Run> {
-  visits = region.last_visits(none)
+fn misses_of(visits: [Frozen<Visit>], lineup: Set<Text>) -> List<Run> {
   var totals = Map<Str, i128>()
+  totals.reserve(visits.count(visit => visit.row is none))
   for visit in visits {
     if visit.row is none { totals.get_or_insert(visit.source.name, 0) += visit.count }
   }

@@ -35,15 +35,19 @@ internal data Run { first: Size, last: Size, times: i128 }
 internal fn runs_of(misses: Map<Str, i128>, lineup: Set<Text>) -> List<Run> {
   var runs = List<Run>()
   for name, times in misses {
-    at = lineup.position(name) else panic("every table is in the lineup")
-    if runs.last() is some(run) and run.last + 1 == at and run.times == times {
-      runs[runs.size - 1].last = at
+    if runs.last() is some(run) and run.goes_on_to(name, times, lineup) {
+      runs[runs.size - 1].last += 1
     } else {
+      at = lineup.position(name) else panic("every table is in the lineup")
       runs.push(Run { first: at, last: at, times })
     }
   }
 
   runs
+}
+
+fn Run.goes_on_to(self, name: Str, times: i128, lineup: Set<Text>) -> Bool {
+  @times == times and @last + 1 < lineup.size and lineup.key_at(@last + 1) == name
 }
 
 // The misses of the runs that start at each table of a lineup, and of those that end there.

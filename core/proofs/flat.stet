@@ -145,18 +145,19 @@ proof fn rows_stand_in(rows: [Row], matched: [Branch], tree: Tree, start: Copies
   }
 }
 
-spec fn are_origins_in(origins: [Origin], region: Region) -> Bool {
+spec fn are_origins_in(origins: [Origin], visits: [Frozen<Visit>]) -> Bool {
   opaque
   is_tidy(origins) and every name: Text {
     every row: Size {
-      times_hit(origins, name, row) == counted_in(region.visits, :hits(name, row))
+      times_hit(origins, name, row) == counted_in(visits, :hits(name, row))
     }
   }
 }
 
 spec fn are_origins_of(origins: [List<Origin>], matched: [Branch]) -> Bool {
-  origins.size == matched.size
-    and every at, own in origins { is_tidy(own) and are_origins_in(own, matched[at].region) }
+  origins.size == matched.size and every at, own in origins {
+    is_tidy(own) and are_origins_in(own, matched[at].region.visits)
+  }
 }
 
 proof fn origins_keep_totals(origins: [Origin], totals: Map<(Text, Size), u64>) {
