@@ -1,0 +1,75 @@
+// Checks that asking for misses takes about as long as translating hits does, even where each flat
+// row has one or two origins and misses hundreds of tables.
+
+import ruletables { Arrangement, Join, anything, flatten, one_of, rule_table }
+import ./timing { WrongAnswer }
+
+const tables = 1_000
+
+// This leaves room for a busy machine. A count for each row and table would be far beyond it.
+const max_ratio = 10
+
+data TooSlow { shape: Text }
+
+// A table that only matches when the field's value is its own number.
+fn own(field: Str, n: Int) -> Arrangement {
+  rule_table("{field} {n}", [one_of(field, ["{n}"]).pass()])
+}
+
+fn chain(join: Join, part: fn(Int) -> Arrangement) -> Arrangement {
+  :chain(join, Frozen.of(part(0)), List.filled_by(tables - 1, n => part(n + 1)))
+}
+
+fn best_time<E>(ask: fn() -> Size fails E) -> Duration {
+  var best = 1h
+  for _ in 0..10 {
+    start = Clock.monotonic()
+    _ = ask()
+    best = min(best, Clock.monotonic() - start)
+  }
+
+  best
+}
+
+// With one hit on each flat row, the table "a N" should have `expected[N]` misses.
+fn compare(shape: Str, arrangement: Arrangement, expected: [Int]) {
+  flat = flatten(arrangement, 1_000_000)
+  hits = List.filled(flat.table.rows.size, u64(1))
+  misses = flat.source_misses(hits, unmatched: 0)
+  for n, count in expected {
+    if misses["a {n}"] != count { fail WrongAnswer { shape } }
+  }
+
+  for_hits = best_time(() => flat.source_hits(hits).size)
+  for_misses = best_time(() => flat.source_misses(hits, unmatched: 0).size)
+  Console.print("{shape}: hits in {for_hits.micros()} us, misses in {for_misses.micros()} us")
+  if for_misses > for_hits * max_ratio { fail TooSlow { shape } }
+}
+
+fn main() {
+  fallbacks = chain(:fallback, n => own("a", n))
+  later_tables = List.filled_by(tables, n => tables - 1 - n)
+  compare("fallbacks", fallbacks, later_tables)
+  compare("side by side", chain(:side_by_side, n => own("a", n)), List.filled(tables, tables - 1))
+
+  all = rule_table("all", [anything().pass()])
+  defaulted = chain(:sequence, n => own("a", n).or_else(all))
+  compare("one default", defaulted, List.filled(tables, tables))
+
+  guarded = chain(:fallback, n => own("a", n).then(own("b", n)))
+  compare("guarded fallbacks", guarded, later_tables.map(count => 2 * count))
+
+  // Neighboring flat rows go to tenants that are far apart.
+  users = List.filled_by(3 * tables, n => {
+    one_of("user", ["{n}"]).assign([("a", "{n * 617 % tables}")])
+  })
+
+  compare(
+    "tenants",
+    rule_table("users", users).then(fallbacks),
+    later_tables.map(count => 3 * count),
+  )
+
+  lost = List.filled_by(100_000, n => one_of("user", ["{n}"]).assign([("a", "none")]))
+  compare("many rows", rule_table("users", lost).then(own("a", 0)), [lost.size])
+}
