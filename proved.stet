@@ -2,12 +2,12 @@
 
 import ./core/flat { times_hit, total_hits }
 import ./core/meaning {
-  Inputs, Tree, counted, first_row, has_row_per_way, is_given, is_listed, need_own_rows,
-  needs_more_rows, outputs, stands_in, table_outputs, tables_in, tree_of,
+  Inputs, Tree, counted, first_row, has_row_per_way, is_given, is_listed, is_matched, matches_all,
+  need_own_rows, needs_more_rows, outputs, stands_in, table_outputs, tables_in, tree_of,
 }
 import ./ruletables {
-  Arrangement, Entry, Listing, Origin, Range, Record, Row, Subnet, Table, flatten, one_of,
-  rule_table,
+  Arrangement, Entry, Flat, Listing, MissesError, Origin, Range, Record, Row, Subnet, Table,
+  flatten, one_of, rule_table,
 }
 
 // However a chain is grouped, it's the very same value. So nothing that's done with it can differ:
@@ -144,6 +144,99 @@ pub fn count_traffic(
 
 spec fn hits_on(name: Text, row: Int, tree: Tree, traffic: [Record]) -> Int {
   traffic.sum(input => counted(:hits(name, row), tree, input.entries))
+}
+
+// If the inputs that match no flat row are counted too, the misses are the ones that the original
+// tables would have kept. Real counts are only refused if some table's misses don't fit.
+pub fn count_misses(arrangement: Arrangement, max_rows: Size, traffic: [Record]) -> Map<Text, u64> {
+  spec tree = tree_of(arrangement)
+  claim if succeeds {
+    every named in tables_in(tree) {
+      result.get(named.name) is some(total) and total == misses_on(named.name, tree, traffic)
+    }
+  }
+
+  claim if succeeds {
+    every name, total in result { total == misses_on(name, tree, traffic) }
+  }
+
+  claim if fails MissesError(problem) {
+    problem is :too_many_misses
+      and any name: Text { misses_on(name, tree, traffic) > u64.max_value() }
+  }
+
+  flat = flatten(arrangement, max_rows)
+  var hits = List.filled(flat.table.rows.size, u64(0)), unmatched: u64 = 0
+  for done, input in traffic {
+    invariant hits.size == flat.table.rows.size
+    invariant unmatched == 0 or not matches_all(flat.table.rows)
+    invariant every name: Text {
+      flat.total_misses(hits, unmatched, name) == misses_on(name, tree, traffic[..done])
+    }
+
+    if flat.table.first_match(input) is some(at) {
+      spec before = hits
+      hits[at] += 1
+      proof one_more_row(flat, before, hits, at, unmatched)
+    } else {
+      unmatched += 1
+    }
+  }
+
+  flat.source_misses(hits, unmatched)
+}
+
+// A table that drops every input is never blamed for a miss, and nor is any table that follows it
+// or backs it up, since nothing reaches those.
+pub fn drops_are_not_misses(
+  mine: Table,
+  next: Arrangement,
+  fallback: Arrangement,
+  max_rows: Size,
+  traffic: [Record],
+) -> Map<Text, u64> {
+  proved require every input in traffic {
+    first_row(mine.rows, input.entries) is some(at) and mine.rows[at].copies.is_empty()
+  }
+
+  claim if succeeds {
+    every _, total in result { total == 0 }
+  }
+
+  followed = rule_table("mine", mine.rows).then(next)
+  spec front = tree_of(followed)
+  backed = followed.or_else(fallback)
+  prove every input in traffic {
+    every name: Text { counted(:misses(name), tree_of(backed), input.entries) == 0 }
+  } by {
+    prove is_matched(front, input.entries)
+    prove counted(:misses(name), front, input.entries) == 0
+  }
+
+  count_misses(backed, max_rows, traffic)
+}
+
+spec fn misses_on(name: Text, tree: Tree, traffic: [Record]) -> Int {
+  traffic.sum(input => counted(:misses(name), tree, input.entries))
+}
+
+proof fn one_more_row(flat: Flat, before: [u64], after: [u64], at: Int, unmatched: Int) {
+  require before.size == after.size, 0 <= at < after.size
+  require every i, count in after {
+    count == before[i] + if i == at { 1 } else { 0 }
+  }
+
+  claim every name: Text {
+    flat.total_misses(after, unmatched, name)
+      == flat.total_misses(before, unmatched, name) + flat.times_missed(at, name)
+  } by {
+    sum_differs_at(
+      range_list(0, after.size),
+      at,
+      i => after[i] * flat.times_missed(i, name),
+      i => before[i] * flat.times_missed(i, name),
+    )
+  }
 }
 
 proof fn one_more_hit(

@@ -105,6 +105,11 @@ pub fn flatten(arrangement: Arrangement, max_rows: Size) -> Flat fails FlattenEr
 
   claim if succeeds { result.keeps_tables(tree_of(arrangement)) }
 
+  // Its row, or its having none, also tells how often it misses each of those tables.
+  claim if succeeds {
+    every input: Record { result.knows_misses(tree_of(arrangement), input.entries) }
+  }
+
   // There's one row for each way through the tables, within the limit.
   claim if succeeds { has_row_per_way(result.table.rows, tree_of(arrangement)) }
   claim if succeeds { result.table.rows.size <= max_rows }

@@ -1,6 +1,6 @@
 // The one table that stands in for an arrangement.
 
-part proofs/flat
+part proofs/flat, proofs/missed
 
 import ./arrangements { Arrangement, Join, Source, trees_of }
 import ./branches {
@@ -11,10 +11,10 @@ import ./conditions { Row }
 import ./copies { Copies, Gauge }
 import ./meaning {
   Counter, Inputs, Named, Output, Tree, accepts, are_equal, chained, copies_made, copies_too_often,
-  counted, first_row, go_alike, has_row_per_way, is_matched, is_reused, need_own_rows,
+  counted, first_row, go_alike, has_row_per_way, matches_all, is_matched, is_reused, need_own_rows,
   needs_more_rows, outputs, passed_on, stands_in, table_outputs, tables_in, tree_of,
 }
-import ./misses { Run, Totals, line_up, runs_of }
+import ./misses { Run, Totals, are_within, is_table_of, line_up, runs_of, times_at }
 import ./problems { FlattenError, HitsError, MissesError }
 import ./records { Entry, Record }
 import ./regions { Region, Visit, are_in_order, counted_in, refines, sorts }
@@ -48,6 +48,12 @@ pub type Flat {
   claim every at, example in @examples { first_row(@table.rows, example.entries) == at }
 
   claim every origins in @origins { is_tidy(origins) and are_in(origins, @sources) }
+
+  claim @misses.size == @table.rows.size
+  claim every name: Text { @lineup.has(name) == @sources.has(name) }
+  claim every runs in @misses { are_within(runs, @lineup.size) }
+  claim if @unmatched_misses is some(runs) { are_within(runs, @lineup.size) }
+  claim (@unmatched_misses is none) == matches_all(@table.rows)
 
 // Each origin is a row that its table has.
 spec fn are_in(origins: [Origin], sources: Map<Text, Frozen<Source>>) -> Bool {
@@ -169,14 +175,62 @@ pub fn Flat.source_hits(self, hits: [u64]) -> Map<Text, List<u64>> fails HitsErr
   totals
 }
 
+// How often an input misses a table, if it hits this flat row, or none.
+pub spec fn Flat.times_missed(self, row: Int?, name: Text) -> Int {
+  times_in(@misses, @unmatched_misses, @lineup, row, name)
+}
+
+// A table's misses, if the flat rows have these hits, and this many inputs matched none of them.
+pub spec fn Flat.total_misses(self, hits: [u64], unmatched: Int, name: Text) -> Int {
+  range_list(0, hits.size).sum(at => hits[at] * @times_missed(at, name))
+    + unmatched * @times_missed(none, name)
+}
+
+// The row that an input hits, or that it hits none, tells how often it misses each original table.
+pub spec fn Flat.knows_misses(self, tree: Tree, input: [Entry]) -> Bool {
+  every name: Text {
+    @times_missed(first_row(@table.rows, input), name) == counted(:misses(name), tree, input)
+  }
+}
+
 // Takes a hit count for each flat row, and the number of inputs that matched no row. Returns how
 // many inputs, or copies of them, came to each source table and matched none of its rows.
 pub fn Flat.source_misses(self, hits: [u64], unmatched: u64) -> Map<Text, u64> fails MissesError {
+  claim never panics
+  claim terminates
+  claim (fails :wrong_length(_)) == (hits.size != @table.rows.size)
+  claim if fails :wrong_length(expected) { expected == @table.rows.size }
+  claim (fails :none_can_be_unmatched)
+    == (hits.size == @table.rows.size and unmatched > 0 and matches_all(@table.rows))
+  claim if fails :too_many_misses {
+    any name, _ in @sources { @total_misses(hits, unmatched, name) > u64.max_value() }
+  }
+
+  claim if succeeds {
+    every name, _ in @sources {
+      result.get(name) is some(total) and total == @total_misses(hits, unmatched, name)
+    }
+  }
+
+  claim if succeeds {
+    every name, _ in result { @sources.has(name) }
+  }
+
   if hits.size != @misses.size { fail :wrong_length(@misses.size) }
   if unmatched > 0 and @unmatched_misses is none { fail :none_can_be_unmatched }
 
   var totals = Totals(@lineup.size)
-  for at, runs in @misses { totals.add(runs, hits[at]) }
+  for at, runs in @misses {
+    invariant totals.tables() == @lineup.size
+    invariant every place in 0..@lineup.size {
+      totals.of(place) == missed_by_rows(@misses, hits, at, place)
+    }
+
+    proof @misses_only_grow(hits, unmatched, at + 1)
+    totals.add(runs, hits[at])
+  }
+
+  proof @totals_line_up(hits, unmatched)
   if @unmatched_misses is some(runs) { totals.add(runs, unmatched) }
 
   lined_up = totals.by_table()
@@ -199,6 +253,10 @@ pub fn of(arrangement: Arrangement, max_rows: Size) -> Flat {
     every input: Record {
       traces(result.table.rows, result.origins, tree_of(arrangement), input.entries)
     }
+  }
+
+  claim if succeeds {
+    every input: Record { result.knows_misses(tree_of(arrangement), input.entries) }
   }
 
   claim if succeeds { has_row_per_way(result.table.rows, tree_of(arrangement)) }
@@ -228,7 +286,10 @@ pub fn of(arrangement: Arrangement, max_rows: Size) -> Flat {
     invariant are_origins_of(origins, matched_of(all[..done]))
     invariant are_rows_of(rows, matched_of(all[..done]))
     invariant examples == matched_of(all[..done]).map(each => each.region.example)
+    invariant are_misses_of(misses, matched_of(all[..done]), lineup)
+    invariant is_unmatched_of(unmatched_misses, all[..done], lineup)
 
+    proof missed_are_lined_up(branch, everything, tree_of(arrangement), start, lineup)
     visits = branch.region.last_visits(none)
 
     // Inputs that the arrangement doesn't match need no row, as they match none of the others.
@@ -249,6 +310,16 @@ pub fn of(arrangement: Arrangement, max_rows: Size) -> Flat {
   if rows.size > max_rows { fail FlattenError.too_many_rows(max_rows) }
 
   proof origins_are_sourced(rows, origins, examples, sources, tree_of(arrangement))
+  proof misses_are_right(
+    rows,
+    misses,
+    unmatched_misses,
+    lineup,
+    all,
+    everything,
+    tree_of(arrangement),
+    start,
+  )
   Flat { table: Table(rows), origins, examples, sources, lineup, misses, unmatched_misses }
 }
 
@@ -294,6 +365,7 @@ fn add_sources(
 }
 
 fn origins_of(visits: [Frozen<Visit>]) -> List<Origin> {
+  proved require every visit in visits { visit.count > 0 }
   claim if fails problem {
     problem is :too_many_copies and counted_in(visits, :lookups) > u64.max_value()
   }
@@ -321,9 +393,20 @@ fn origins_of(visits: [Frozen<Visit>]) -> List<Origin> {
 }
 
 fn misses_of(visits: [Frozen<Visit>], lineup: Set<Text>) -> List<Run> {
+  proved require every visit in visits { visit.row is not none or lineup.has(visit.source.name) }
+  claim are_misses_in(result, visits, lineup) and are_within(result, lineup.size)
+
   var totals = Map<Str, i128>()
   totals.reserve(visits.count(visit => visit.row is none))
-  for visit in visits {
+  for done, visit in visits {
+    invariant every name, times in totals {
+      lineup.has(name) and 0 <= times <= done * u64.max_value()
+    }
+
+    invariant every name: Text {
+      (totals.get(name) else 0) == counted_in(visits[..done], :misses(name))
+    }
+
     if visit.row is none { totals.get_or_insert(visit.source.name, 0) += visit.count }
   }
 

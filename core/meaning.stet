@@ -51,6 +51,11 @@ pub spec fn first_row(rows: [Row], input: [Entry]) -> Int? {
   rows.find_where(row => accepts(row.condition, input))
 }
 
+pub spec fn matches_all(rows: [Row]) -> Bool {
+  opaque
+  every input: Record { first_row(rows, input.entries) is not none }
+}
+
 pub spec fn table_outputs(rows: [Row], input: [Entry]) -> List<List<Entry>> {
   at = first_row(rows, input) else return []
   rows[at].copies.map(changes => changed(input, changes.entries))
@@ -113,11 +118,16 @@ pub spec fn passed_on(join: Join, left: Tree, input: [Entry]) -> List<List<Entry
   }
 }
 
-// A counter of the hits on one row of a named table, or of all the times that any table is run.
-pub spec type Counter = hits(Text, Int) | lookups
+// A counter of the hits on one row of a named table, of the times that a named table is run and no
+// row matches, or of all the times that any table is run.
+pub spec type Counter = hits(Text, Int) | misses(Text) | lookups
 
 pub spec fn Counter.ticks(self, name: Text, row: Int?) -> Int {
-  if self is :hits(own_name, own_row) and (name != own_name or row != own_row) { 0 } else { 1 }
+  match self {
+    :hits(own_name, own_row) => if name == own_name and row == own_row { 1 } else { 0 }
+    :misses(own_name) => if name == own_name and row is none { 1 } else { 0 }
+    :lookups => 1
+  }
 }
 
 // What a counter shows after the original tables have run on one input.

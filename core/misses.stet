@@ -3,12 +3,17 @@
 // An input that hits the last of 10,000 fallbacks has one origin, but misses 9,999 tables. With a
 // count for each of those, the flat table's misses would take far more room and time than its hits.
 
-import ./arrangements { Arrangement }
+part proofs/misses
+
+import ./arrangements { Arrangement, trees_of }
+import ./meaning { Tree, chained, tables_in, tree_of }
 import ./problems { MissesError }
 
 // Returns the tables' names, in an order that makes for long runs. What a part of an arrangement
 // doesn't match misses all the tables at that part's own stage, and those are next to each other.
 internal fn line_up(arrangement: Arrangement) -> Set<Text> {
+  claim every name: Text { result.has(name) == is_table_of(name, tree_of(arrangement)) }
+
   var stages = List<List<Text>>()
   add_to_stages(edit stages, arrangement, 0)
   Set.of(stages.flat_map(names => names))
@@ -16,12 +21,26 @@ internal fn line_up(arrangement: Arrangement) -> Set<Text> {
 
 // The later parts of a sequence only get what its first part matched, so they're a stage further.
 fn add_to_stages(edit stages: List<List<Text>>, arrangement: Arrangement, stage: Size) {
+  proved require stage <= stages.size
+  claim stages.size >= (old stages).size
+  claim every name: Text {
+    is_staged(name, stages)
+      == (is_staged(name, old stages) or is_table_of(name, tree_of(arrangement)))
+  }
+
   if stage == stages.size { stages.push([]) }
   match arrangement {
     :single(source) => stages[stage].push(source.name)
     :chain(join, first, later) => {
       add_to_stages(edit stages, first, stage)
-      for next in later {
+      for done, next in later {
+        spec so_far = chained(join, tree_of(first), trees_of(later[..done]))
+
+        invariant stage < stages.size and stages.size >= (old stages).size
+        invariant every name: Text {
+          is_staged(name, stages) == (is_staged(name, old stages) or is_table_of(name, so_far))
+        }
+
         add_to_stages(edit stages, next, if join == :sequence { stage + 1 } else { stage })
       }
     }
@@ -33,8 +52,20 @@ fn add_to_stages(edit stages: List<List<Text>>, arrangement: Arrangement, stage:
 internal data Run { first: Size, last: Size, times: i128 }
 
 internal fn runs_of(misses: Map<Str, i128>, lineup: Set<Text>) -> List<Run> {
+  proved require every name, times in misses { lineup.has(name) and times >= 0 }
+  claim are_within(result, lineup.size)
+  claim every at in 0..lineup.size {
+    times_at(result, at) == (misses.get(lineup.key_at(at)) else 0)
+  }
+
   var runs = List<Run>()
   for name, times in misses {
+    invariant are_within(runs, lineup.size)
+    invariant every at in 0..lineup.size {
+      times_at(runs, at)
+        == if _rest.has(lineup.key_at(at)) { 0 } else { misses.get(lineup.key_at(at)) else 0 }
+    }
+
     if runs.last() is some(run) and run.goes_on_to(name, times, lineup) {
       runs[runs.size - 1].last += 1
     } else {
@@ -52,25 +83,80 @@ fn Run.goes_on_to(self, name: Str, times: i128, lineup: Set<Text>) -> Bool {
 
 // The misses of the runs that start at each table of a lineup, and of those that end there.
 internal type Totals { starting: List<u64>, ending: List<u64> }
+  claim @starting.size == @ending.size
+
+  // No run ends before it has started.
+  claim every at in 0..=@starting.size { @ending[..at].sum() <= @starting[..at].sum() }
 
 internal fn Totals.new(tables: Size) -> Totals {
+  claim result.tables() == tables and every at in 0..tables { result.of(at) == 0 }
+
   Totals { starting: List.filled(tables, u64(0)), ending: List.filled(tables, u64(0)) }
 }
 
 // Counts some inputs that all have the same misses.
 internal fn Totals.add(edit self, runs: [Run], inputs: u64) {
-  for run in runs {
-    wide = run.times.checked_mul(inputs) else fail MissesError.too_many_misses
-    more = u64.of(wide) else fail MissesError.too_many_misses
-    @starting[run.first] = sum_of(@starting[run.first], more)
-    @ending[run.last] = sum_of(@ending[run.last], more)
+  proved require are_within(runs, @tables())
+  claim @tables() == (old self).tables()
+  claim if fails problem {
+    problem is :too_many_misses and any at in 0..@tables() {
+      (old self).of(at) + inputs * times_at(runs, at) > u64.max_value()
+    }
   }
+
+  claim if succeeds {
+    every at in 0..@tables() { @of(at) == (old self).of(at) + inputs * times_at(runs, at) }
+  }
+
+  for done, run in runs {
+    invariant @tables() == (old self).tables()
+    invariant every at in 0..@tables() {
+      @of(at) == (old self).of(at) + inputs * times_at(runs[..done], at)
+    }
+
+    proof times_only_grow(runs, done, inputs)
+    wide = run.times.checked_mul(inputs) else fail MissesError.too_many_misses
+    @add_between(run.first, run.last, u64.of(wide) else fail MissesError.too_many_misses)
+  }
+}
+
+fn Totals.add_between(edit self, first: Size, last: Size, more: u64) {
+  proved require first <= last < @tables()
+  claim @tables() == (old self).tables()
+  claim if fails problem {
+    problem is :too_many_misses
+      and max((old self).of(first), (old self).of(last)) + more > u64.max_value()
+  }
+
+  claim if succeeds {
+    every at in 0..@tables() {
+      @of(at) == (old self).of(at) + if first <= at <= last { Int(more) } else { 0 }
+    }
+  }
+
+  (started, ended) = (sum_of(@starting[first], more), sum_of(@ending[last], more))
+  proof sums_after_edit(@starting, first, started)
+  proof sums_after_edit(@ending, last, ended)
+  @starting[first] = started
+  @ending[last] = ended
 }
 
 // Returns the misses of each table in the lineup.
 internal fn Totals.by_table(self) -> List<u64> {
+  claim if fails problem {
+    problem is :too_many_misses and any at in 0..@tables() { @of(at) > u64.max_value() }
+  }
+
+  claim if succeeds {
+    result.size == @tables() and every at, total in result { total == @of(at) }
+  }
+
   var all = List<u64>(), ongoing: u64 = 0
   for at, more in @starting {
+    invariant ongoing == @starting[..at].sum() - @ending[..at].sum()
+    invariant all.size == at and every earlier, total in all { total == @of(earlier) }
+
+    prove ongoing + more == @of(at)
     total = sum_of(ongoing, more)
     all.push(total)
     ongoing = total - @ending[at]
