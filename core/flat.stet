@@ -50,7 +50,7 @@ pub type Flat {
   claim every origins in @origins { is_tidy(origins) and are_in(origins, @sources) }
 
   claim @misses.size == @table.rows.size
-  claim every name: Text { @lineup.has(name) == @sources.has(name) }
+  claim have_same_names(@lineup, @sources)
   claim every runs in @misses { are_within(runs, @lineup.size) }
   claim if @unmatched_misses is some(runs) { are_within(runs, @lineup.size) }
   claim (@unmatched_misses is none) == matches_all(@table.rows)
@@ -60,6 +60,11 @@ spec fn are_in(origins: [Origin], sources: Map<Text, Frozen<Source>>) -> Bool {
   every origin in origins {
     sources.get(origin.table) is some(source) and origin.row < source.table.rows.size
   }
+}
+
+spec fn have_same_names(lineup: Set<Text>, sources: Map<Text, Frozen<Source>>) -> Bool {
+  opaque
+  every name: Text { lineup.has(name) == sources.has(name) }
 }
 
 // `sources` has each of the original tables under its name, and no others.
