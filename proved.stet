@@ -168,7 +168,6 @@ pub fn count_misses(arrangement: Arrangement, max_rows: Size, traffic: [Record])
   flat = flatten(arrangement, max_rows)
   var hits = List.filled(flat.table.rows.size, u64(0)), unmatched: u64 = 0
   for done, input in traffic {
-    invariant hits.size == flat.table.rows.size
     invariant unmatched == 0 or not matches_all(flat.table.rows)
     invariant every name: Text {
       flat.total_misses(hits, unmatched, name) == misses_on(name, tree, traffic[..done])

@@ -109,7 +109,6 @@ internal fn Totals.add(edit self, runs: [Run], inputs: u64) {
   }
 
   for done, run in runs {
-    invariant @tables() == (old self).tables()
     invariant every at in 0..@tables() {
       @of(at) == (old self).of(at) + inputs * times_at(runs[..done], at)
     }
@@ -135,8 +134,6 @@ fn Totals.add_between(edit self, first: Size, last: Size, more: u64) {
   }
 
   (started, ended) = (sum_of(@starting[first], more), sum_of(@ending[last], more))
-  proof sums_after_edit(@starting, first, started)
-  proof sums_after_edit(@ending, last, ended)
   @starting[first] = started
   @ending[last] = ended
 }
@@ -154,9 +151,7 @@ internal fn Totals.by_table(self) -> List<u64> {
   var all = List<u64>(), ongoing: u64 = 0
   for at, more in @starting {
     invariant ongoing == @starting[..at].sum() - @ending[..at].sum()
-    invariant all.size == at and every earlier, total in all { total == @of(earlier) }
 
-    prove ongoing + more == @of(at)
     total = sum_of(ongoing, more)
     all.push(total)
     ongoing = total - @ending[at]

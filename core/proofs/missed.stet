@@ -137,11 +137,7 @@ proof fn misses_are_right(
   if unmatched is some(runs) {
     unmatched_runs_are_right(runs, lineup, found, everything, tree, start)
   } else {
-    prove every input: Record { first_row(rows, input.entries) is not none } by {
-      prove sorts([everything], input)
-      prove any branch in matched { branch.region.holds(input) }
-      prove is_placed(input, rows, matched, tree)
-    }
+    prove every input: Record { first_row(rows, input.entries) is not none }
   }
 
   prove every input: Record {
@@ -181,7 +177,6 @@ proof fn unmatched_runs_are_right(
     prove lost.is_right_for(tree, start, example)
     prove every changes, _ in start { copy_of(example, changes) == example.entries }
     prove lost.unmatched.has(lost.unmatched.entry_list()[0].key)
-    prove not is_matched(tree, example.entries)
     visits_count_misses(lost, everything, tree, start, example)
     prove every input: Record {
       is_matched(tree, input.entries) or every name: Text {
@@ -202,7 +197,6 @@ proof fn unmatched_miss_alike(tree: Tree, a: [Entry], b: [Entry]) {
     unmatched_miss_alike(left, a, b)
     unmatched_miss_alike(right, a, b)
     unmatched_yields_nothing(left, a)
-    unmatched_yields_nothing(left, b)
   }
 }
 

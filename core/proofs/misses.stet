@@ -35,11 +35,3 @@ proof fn times_only_grow(runs: [Run], done: Int, inputs: u64) {
     inputs * times_at(runs[..done], at) + inputs * runs[done].times <= inputs * times_at(runs, at)
   }
 }
-
-proof fn sums_after_edit(counts: [u64], at: Int, count: u64) {
-  require 0 <= at < counts.size
-  claim every end in 0..=counts.size {
-    counts.with_item_at(at, count)[..end].sum()
-      == counts[..end].sum() + if at < end { count - counts[at] } else { 0 }
-  }
-}
