@@ -140,12 +140,61 @@ same row, or none, in each table that it reaches. Rows are counted from 0.
 | `examples[i]` | An input that hits row i. |
 | `sources[name]` | An original table. |
 | `source_hits(hits)` | Turns a count for each flat row into a count for each row of each source table. |
+| `source_misses(hits, unmatched)` | Turns those counts, and the number of inputs that matched no flat row, into each source table's misses. |
 
 `flatten` fails, and returns no part of a table, with `:too_many_rows` if the finished table would
 have more than `max_rows` rows, with `:name_reused` if two different tables have one name, and with
 `:too_many_copies` if a count of one input's copies doesn't fit in 64 bits. Equal copies count, so
 64 stages that each pass an input on twice are refused, however small the table. `source_hits` fails
 with `:wrong_length`, or with `:too_many_hits` if a total doesn't fit in 64 bits.
+
+## Misses
+When traffic vanishes, ask which table had no row for it.
+
+```stet
+import local/ruletables { anything, flatten, one_of, rule_table }
+
+fn main() {
+  tagging = rule_table("tagging", [
+    one_of("user", ["eve"]).drop(),
+    one_of("user", ["ann", "bo"]).assign([("tier", "gold")]),
+    one_of("user", ["cy"]).assign([("tier", "free")]),
+  ])
+  routing = rule_table("routing", [one_of("tier", ["gold"]).assign([("queue", "fast")])])
+
+  flat = flatten(tagging.then(routing), max_rows: 100)
+  for row in flat.table.rows { Console.print("{row}") }
+
+  // Your system counted these hits on the three rows, and 7 inputs that matched none of them.
+  for name, misses in flat.source_misses([1, 20, 300], unmatched: 7) {
+    Console.print("{name} missed {misses}")
+  }
+
+  // If it only counts hits, a last fallback gives the unmatched inputs a row of their own.
+  rest = rule_table("rest", [anything().drop()])
+  complete = flatten(tagging.then(routing).or_else(rest), max_rows: 100)
+  Console.print("{complete.source_misses([1, 20, 300, 7], unmatched: 0)}")
+}
+```
+```text
+user in [eve] => drop
+user in [ann, bo] => {queue=fast, tier=gold}
+user in [cy] => drop
+tagging missed 7
+routing missed 300
+Map { "tagging": 7, "routing": 300, "rest": 0 }
+```
+
+A miss is an input, or a copy of one, that reaches a table and matches none of its rows, even if a
+fallback then takes it or a table beside it matches. Equal copies each count. A row that drops an
+input is a hit, and never a miss. Every source table gets one number, which adds up all its uses.
+
+An input that matches no flat row is in none of the rows' counts, so you have to give `unmatched`
+too. If you give 0 when there were some, their misses are left out.
+
+`source_misses` fails with a `MissesError`, and returns no part of an answer. That's `:wrong_length`
+if there isn't one count for each flat row, `:too_many_misses` if a table's misses don't fit in 64
+bits, and `:none_can_be_unmatched` if `unmatched` isn't 0 though every input has a flat row.
 
 ## Cost
 Flattening takes 1 to 5 seconds and 1 to 2.5 GB for each million flat rows, on tables like those in
@@ -168,8 +217,12 @@ far more than their rows suggest:
 - **A long list, when a later table narrows it.** Each flat row then gets its own copy. `none_of`
   100,000 users, then 200 routes, then `none_of` one more user took 1.4 GB. Written as a row that
   drops those users, and then one that passes anything, the flat table has the list once.
-- **Many tables.** Time grows with flat rows times tables: 10,000 fallbacks of one row took 7
+- **Many tables.** Time grows with flat rows times tables: 10,000 fallbacks of one row took 9
   seconds, and a chain of 3,000 tables that each need a field of their own took 12.
+- **Many tables that are each used in several chains, in different orders.** `source_misses` usually
+  takes about as long as `source_hits`, but here its time, and the flat table's memory, can grow
+  with flat rows times tables. For 1,000 fallbacks beside the same ones shuffled, it took 2 ms,
+  which is 40 times as long.
 - **Many copies.** A row lists every distinct copy, and a chain of tables that each fan out
   multiplies those.
 - **Deep nesting.** A chain can be any length, though building one of 100,000 from its far end took
@@ -207,6 +260,12 @@ and `Flat`, and proved.stet has the laws about several calls.
   `times` that its origins give for that row. So if the counts come from running any inputs through
   the flat table, the answer is what the original tables would have counted. It names no other
   table.
+- The row that an input hits, or its having none, tells how often it misses each original table.
+  `source_misses` gives each source table, and no other, the sum of those for the counts that it's
+  given. So if the counts and `unmatched` come from running any inputs through the flat table, the
+  answer is the misses that the original tables would have counted.
+- So if the first table drops every input, it has no misses, and nor has any table that follows it
+  or backs it up.
 
 **Rows and failures**
 - Every flat row is hit by its example. Two matched inputs share a row just if they go the same way.
@@ -216,10 +275,13 @@ and `Flat`, and proved.stet has the laws about several calls.
   comes if some input's copies that reach a table or come out number 2^64 or more in all.
 - `source_hits` fails with `:wrong_length` just when the length is wrong, and with `:too_many_hits`
   only when a total doesn't fit.
-- `flatten` and `source_hits` always come to an end.
+- `source_misses` fails with `:wrong_length` just when the length is wrong, and otherwise with
+  `:none_can_be_unmatched` just when `unmatched` isn't 0 and every input has a flat row. It fails
+  with `:too_many_misses` only when a table's total doesn't fit.
+- `flatten`, `source_hits` and `source_misses` always come to an end.
 
 **Where the proofs stop.** They don't bound time, memory or the stack (see Cost). Apart from running
-out of those, neither `flatten` nor `source_hits` can panic, with one exception that's checked at
+out of those, none of those three calls can panic, with one exception in `flatten` that's checked at
 run time: the index's sum of the sizes of some lists has to fit in 64 bits. The proofs take the
 claims of Stet's own library as given. Your own system has to read the rows as `table.first_match`
 and `table.run` do, and count each input once.
@@ -233,6 +295,8 @@ and `table.run` do, and count each input once.
 - Values and failures print as shown here, and different rows never print alike.
 - Large tables finish in seconds, apart from those under Cost. The scripts in test/ run some of
   100,000 rows, and some of thousands of tables, under limits on CPU time and memory.
+- Asking for misses takes about as long as translating hits, apart from the case under Cost, and
+  gives the tables in the same order.
 
 The tests also compare random arrangements with a plain version of the spec that shares nothing with
 the proofs, on every kind of input. Those have large sets, ranges and subnets, and tables that
