@@ -219,7 +219,7 @@ far more than their rows suggest:
   drops those users, and then one that passes anything, the flat table has the list once.
 - **Many tables.** Time grows with flat rows times tables: 10,000 fallbacks of one row took 9
   seconds, and a chain of 3,000 tables that each need a field of their own took 12.
-- **Many tables that are each used in several chains, in different orders.** `source_misses` usually
+- **Many tables that are each used again, but with other neighbors.** `source_misses` usually
   takes about as long as `source_hits`, but here its time, and the flat table's memory, can grow
   with flat rows times tables. For 1,000 fallbacks beside the same ones shuffled, it took 2 ms,
   which is 40 times as long.

@@ -11,7 +11,7 @@ import ./conditions { Row }
 import ./copies { Copies, Gauge }
 import ./meaning {
   Counter, Inputs, Named, Output, Tree, accepts, are_equal, chained, copies_made, copies_too_often,
-  counted, first_row, go_alike, has_row_per_way, matches_all, is_matched, is_reused, need_own_rows,
+  counted, first_row, go_alike, has_row_per_way, is_matched, is_reused, matches_all, need_own_rows,
   needs_more_rows, outputs, passed_on, stands_in, table_outputs, tables_in, tree_of,
 }
 import ./misses { Run, Totals, are_within, is_table_of, line_up, runs_of, times_at }
