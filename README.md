@@ -238,15 +238,16 @@ and `Flat`, and proved.stet has the laws about several calls.
   value. A condition matches just the records that pass its tests, and a row keeps its condition and
   copies.
 - A test lists just the values that it's given, and those in its ranges and subnets as they're
-  described above. So no range or subnet holds text that's empty, has a leading zero at its start,
-  or has a sign or a space.
+  described above. So no range or subnet holds empty text, text with a sign or a space, or text that
+  starts with an extra zero, such as `007`.
 - `Range` refuses just a start that's above its end. `Subnet` accepts just the plain spellings of
   subnets with no bits set beyond their length. Each failure holds what was given.
 - A listing's `values`, `ranges()` and `subnets()` together hold just what it lists.
 
 **Outputs**
 - For every input, the flat table gives exactly the set of outputs that the original tables do as
-  they were arranged, and has a matching row just when they match.
+  they were arranged, and has a matching row just when they match. It's a set, so copies that come
+  out equal are one output.
 - So an input that a table drops stays dropped, whatever follows that table or backs it up, and a
   table that runs beside yours takes none of your outputs.
 - Regrouping a chain of `then`, of `beside` or of `or_else` gives the very same arrangement, and so
@@ -260,19 +261,19 @@ and `Flat`, and proved.stet has the laws about several calls.
   `times` that its origins give for that row. So if the counts come from running any inputs through
   the flat table, the answer is what the original tables would have counted. It names no other
   table.
-- The row that an input hits, or its having none, tells how often it misses each original table.
-  `source_misses` gives each source table, and no other, the sum of those for the counts that it's
-  given. So if the counts and `unmatched` come from running any inputs through the flat table, the
-  answer is the misses that the original tables would have counted.
-- So if the first table drops every input, it has no misses, and nor has any table that follows it
-  or backs it up.
+- If the counts and `unmatched` come from running any inputs through the flat table,
+  `source_misses` gives the misses that the original tables would have counted. It names every
+  source table, and no other.
+- So if the first table drops all of those inputs, it has no misses, and nor has any table that
+  follows it or backs it up.
 
 **Rows and failures**
 - Every flat row is hit by its example. Two matched inputs share a row just if they go the same way.
 - A flat table that's returned is within the row limit. `:too_many_rows` only comes when matched
   inputs go more ways than that, so the limit never refuses a table that would fit.
 - `:name_reused` only comes for a name that two different tables have. `:too_many_copies` only
-  comes if some input's copies that reach a table or come out number 2^64 or more in all.
+  comes if one input makes 2^64 copies or more, counting a copy at each table that it reaches, and
+  again if it comes out.
 - `source_hits` fails with `:wrong_length` just when the length is wrong, and with `:too_many_hits`
   only when a total doesn't fit.
 - `source_misses` fails with `:wrong_length` just when the length is wrong, and otherwise with
@@ -280,11 +281,11 @@ and `Flat`, and proved.stet has the laws about several calls.
   with `:too_many_misses` only when a table's total doesn't fit.
 - `flatten`, `source_hits` and `source_misses` always come to an end.
 
-**Where the proofs stop.** They don't bound time, memory or the stack (see Cost). Apart from running
-out of those, none of those three calls can panic, with one exception in `flatten` that's checked at
-run time: the index's sum of the sizes of some lists has to fit in 64 bits. The proofs take the
-claims of Stet's own library as given. Your own system has to read the rows as `table.first_match`
-and `table.run` do, and count each input once.
+**Where the proofs stop.** They don't bound time, memory or the stack (see Cost, and the slow cases
+in REVIEWS.md). Unless they run out of memory or stack, those three calls can't panic, with one
+exception: `flatten` adds up the sizes of some lists, and checks at run time that the sum fits in 64
+bits. The proofs take the claims of Stet's own library as given. Your own system has to read the
+rows as `table.first_match` and `table.run` do, and count each input once.
 
 ## What's only tested
 - A row's origins are listed in the order that they're first hit, table by table.
