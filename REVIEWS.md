@@ -84,3 +84,104 @@ README.md or NOTES.md names each of these gaps, and each could hurt a user.
   5,000 rows of `u not in [N]`, took 83 s, and 2,000 of each took 5 s.
 - **So do two tables of long lists on one field.** Dealing 500,000 subnets at random into 200 rows,
   once for each of two tables in sequence, took 27 s for 40,001 flat rows.
+
+## 2027-01-09, a second review, at 1b9fb18
+
+I found no wrong answer either, and four more kinds of input that take a minute or more where
+seconds would do. The code hasn't changed since the review above, so its two bugs are still open.
+
+### What I tried
+I used separate programs that import the package, and kept to what that review doesn't list.
+
+- Handing the table to another system. A Python program parsed the printed rows and ran them, for
+  17,500 random arrangements with 150 inputs each. Tables had up to 300 rows, lists of over 32
+  values, ranges or subnets, and up to 45 fields. Outputs, examples, origins and their order, hits
+  and misses all agreed with its own run of the originals. Ranges and subnets were always the fewest.
+- Using a flat table as a source, in 2,700 of those. There I compared just outputs and examples.
+- Tasks. Forty flattened one arrangement on several cores, and all got the same answer. CPU and
+  memory limits stopped runaway work promptly, and 20,000 levels of nesting worked inside a task.
+- The demo, and `stet release` of the package, which passes.
+- About 40 large shapes, timing lookups in the flat table as well as flattening.
+
+### Bugs
+README.md says that large tables finish in seconds, apart from those under Cost, and Cost doesn't
+account for these. Each has the right number of rows, and should take about as long as the twin
+that's given with it. They use `names` from above, `max_rows: 1_000_000`, and this:
+
+```stet
+fn paths(n: Int) -> List<Row> { names("p", n).map(p => one_of("path", [p]).assign([("out", p)])) }
+```
+
+**1. Blocking users, with a row for each, and then routing takes nearly two minutes.**
+
+```stet
+users = names("u", 10_000)
+routes = rule_table("routes", paths(20_000))
+tagging = rule_table("tagging", users.map(u => one_of("user", [u]).assign([("tier", "blocked")]))
+  + [anything().assign([("tier", "ok")])])
+stop = one_of("tier", ["blocked"]).drop()
+banned = rule_table("banned", users.map(u => one_of("user", [u]).drop()) + [anything().pass()])
+```
+
+| Flattening | Flat rows | Took | With the same outputs, this took under 0.1 s |
+|-|-|-|-|
+| `tagging.then(rule_table("routing", [stop] + paths(20_000)))` | 30,001 | 105 s | `tagging.then(rule_table("stop", [stop]).or_else(routes))` |
+| `banned.then(routes).then(banned)` | 30,001 | 108 s | `banned.then(banned).then(routes)` |
+
+The first line is the spec's own use: one team tags, and another's table starts with a row for that
+tag. Time grows with the users times the routes, though the flat table only has their sum. Subnets
+in place of users and paths are slow too: 5,000 of each took 33 s. Unlike the earlier review's first
+bug, no row has a long list. The two lines may have different causes.
+
+**2. One table whose rows share a long list takes a minute, with nothing to compose.**
+
+```stet
+staff = one_of("user", names("u", 100_000))
+one = rule_table("one", names("p", 50_000).map(p => staff.one_of("path", [p]).pass()))
+two = rule_table("staff", [staff.pass()]).then(rule_table("routes", paths(50_000)))
+```
+
+`one` took 53 s for its 50,000 rows, while `two` makes the same conditions in 0.1 s. The package
+can't quickly take back its own answer, either: `rule_table("again", flatten(two,
+1_000_000).table.rows)` took 63 s to flatten. Each row has a path of its own, so these aren't Cost's
+rows that the index can't tell apart, and nothing narrows the list.
+
+**3. Rows that test different choices of optional fields take minutes, even if none overlap.**
+
+```stet
+customers = rule_table("customers", List.filled_by(100_000, i => {
+  var own = one_of("user", ["u{i}"])
+  for f in 0..14 { if (i >> f) % 2 == 1 { own = own.one_of("f{f}", ["yes"]) } }
+  own.pass()
+}))
+```
+
+This took 149 s to flatten, and then 149 s more for a `first_match` of each of its 100,000 examples.
+Without the `if`, so that every row tests all 14 fields, those took 1.6 s and 0.3 s. With 12 optional
+fields it took 32 s to flatten, and with 8 it took 2. Cost's 14 flags look like this, but are put
+down to `none_of`. Here there's only `one_of`, and `user` alone tells every row apart.
+
+**4. Giving each of 500 tenants a 33rd row makes flattening 20 times slower.**
+
+```stet
+var all = rule_table("none", [])
+for t in names("t", 500) {
+  own = one_of("tenant", [t])
+  all = all.beside(rule_table(t, names("p", 33).map(p => own.one_of("path", [p]).pass())))
+}
+```
+
+This took 84 s for 16,500 flat rows. With 32 rows each, it took 4 s for 16,000. Cost says that time
+grows with flat rows times tables, which would add 3% for that row, and make 500 tenants four times
+as slow as 250. They were nine times as slow. A chain of `then`, whose tables end in a row that
+passes the rest, has a step at the same size: from 14 s to over 40, when I stopped it.
+
+### For the owner to decide
+These add to the list above.
+
+- **Lookups in a flat table can be slow, though flattening was quick.** 1,000 teams of 33 users,
+  then 100 routes, flatten in 0.2 s. A `first_match` for each of the 101,000 examples then took 18 s,
+  against 0.2 s for teams of 32. Cost names the index's limit, but doesn't say that it slows lookups.
+- **Each use of a table costs time for all its rows,** however few are reached. 5,000 fallbacks that
+  each pick one route from the same table of 100,000 took 37 s. With that table named once, after
+  them all, they took 3 s. Cost's "Many tables" only goes by flat rows, and there are 5,000 in both.
