@@ -1,12 +1,7 @@
 # Notes
 
 ## Open questions about the spec
-- **Does your system count the inputs that match no flat row?** They're misses too, of each table
-  that they reach, but they're in no row's count, and the ticket's cases have none. So
-  `source_misses` takes their number as well, and it can't be left out. If your system doesn't count
-  them, README.md shows how to give them a row.
-- **What if that number isn't 0, but the flat table matches every input?** Asking fails, since no
-  table can have missed them, and the counts must be for some other flat table.
+None.
 
 ## Rules that must always hold
 1. The flat table gives every input exactly the outputs that my tables would, as I arranged them.
@@ -20,7 +15,8 @@
    of flat rows, origins and hit counts.
 8. A row that drops an input is a hit and never a miss, and a table that nothing reached has no
    misses.
-9. Counting misses changes no answer or failure of any other call.
+9. Counting misses changes no answer or failure of any other call, and flattening needs about as
+   much memory as it would without them.
 
 ## Other rules that a user would notice
 - An input that a sequence matches and then loses gets a flat row that drops it, so that its hit is
@@ -49,3 +45,5 @@
   and the values `50` and `51` have in common is those two values.
 - Misses that don't fit in 64 bits only make asking for misses fail, and only if the counts that are
   given lead to them. Hits that don't fit don't make it fail.
+- Inputs that match no flat row are misses of each table that they reach, so their number has to be
+  given with the hits. If it isn't 0 though the flat table matches every input, asking fails.
