@@ -1,10 +1,9 @@
 // Draws large arrangements of the kinds that should be quick, and whose number of rows is known.
 
 import random
-import ruletables { Arrangement, Condition, Join, Row, anything, none_of, one_of, rule_table }
+import ruletables { Condition, Join, Row, anything, none_of, one_of, rule_table }
+import ./parts { all_joined, names }
 import ./timing { measure }
-
-fn names(prefix: Str, count: Int) -> List<Text> { List.filled_by(count, n => "{prefix}{n}") }
 
 // A long list of users, nearly all of whom have a few rows of their own that take all their inputs.
 fn used_up_list(edit rng: random.Rng) {
@@ -137,10 +136,6 @@ fn combinations(edit rng: random.Rng) {
   rng.shuffle(edit cells)
   second = rule_table("second", cells.map(cell => cell.drop()))
   measure("combinations of {fields} fields", first.then(second), cells.size)
-}
-
-fn all_joined(join: Join, parts: [Arrangement]) -> Arrangement {
-  :chain(join, Frozen.of(parts[0]), parts[1..])
 }
 
 fn main() {

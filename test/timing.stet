@@ -1,31 +1,44 @@
 // Flattens a large arrangement for a script, under limits such as a server would set.
 
 import cores
-import ruletables { Arrangement, flatten }
+import ruletables { Arrangement, Flat, flatten }
 import tasks
 
-// Each shape takes a second or two at most, so this leaves room for a slow machine.
-const limits = tasks.Limits { cpu: :total(20s), memory: 1 << 30 }
+// Each shape takes a few seconds at most, so this leaves room for a slow machine.
+const max_time = 20s
 
 pub data WrongAnswer { shape: Text }
 pub data Stopped { shape: Text, why: Text }
 
 // Prints how long an arrangement takes, and checks how many rows it needs.
 pub fn measure(shape: Str, arrangement: Arrangement, expected_rows: Size) {
+  examine(shape, arrangement, expected_rows, _ => true)
+}
+
+// The same, with a further check of the flat table.
+pub fn examine(
+  shape: Str,
+  arrangement: Arrangement,
+  expected_rows: Size,
+  is_right: pure fn(Flat) -> Bool,
+  memory: Int = 1 << 30,
+) {
   start = Clock.monotonic()
-  is_right = tasks.isolated(limits, f: () => {
-    cores.compute(() => has_rows(arrangement, expected_rows)) else panic("nothing cancels this")
+  passes = tasks.isolated(limits: tasks.Limits { cpu: :total(max_time), memory }, f: () => {
+    cores.compute(() => {
+      flat = flatten(arrangement, expected_rows)
+      has_rows(flat, expected_rows) and is_right(flat)
+    }) else panic("nothing cancels this")
   }) catch tasks.StopReport(report) {
     fail Stopped { shape, why: "{report}" }
   }
 
   elapsed = Clock.monotonic() - start
-  if not is_right { fail WrongAnswer { shape } }
+  if not passes { fail WrongAnswer { shape } }
   Console.print("{shape}: {expected_rows.with_commas()} rows in {elapsed.ms()} ms")
 }
 
-fn has_rows(arrangement: Arrangement, expected_rows: Size) -> Bool {
-  flat = flatten(arrangement, expected_rows)
+fn has_rows(flat: Flat, expected_rows: Size) -> Bool {
   if flat.table.rows.size != expected_rows { return false }
   for at in 0..expected_rows by 97 {
     if flat.table.first_match(flat.examples[at]) != at { return false }

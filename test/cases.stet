@@ -1,0 +1,43 @@
+// Times some large arrangements that owners have met, and checks their outputs, hits and misses.
+
+import ruletables { Flat, Record, one_of, rule_table }
+import ./parts { all_joined, broadcast, each_value, filter, names }
+import ./timing { examine }
+
+// The source rows' hits, if every flat row has one.
+fn hits(flat: Flat) -> Map<Text, List<u64>> {
+  flat.source_hits(List.filled(flat.table.rows.size, u64(1))) catch _ { Map() }
+}
+
+fn misses(flat: Flat) -> Map<Text, u64> {
+  flat.source_misses(List.filled(flat.table.rows.size, u64(1)), unmatched: 0) catch _ { Map() }
+}
+
+fn outputs(flat: Flat, input: [(Text, Text)]) -> List<Text> {
+  flat.table.run(Record.of(input)).map(output => "{output}")
+}
+
+fn mutes() {
+  muted = List.filled_by(10_000, n => one_of("to", ["s{n}"]).one_of("topic", ["t{n % 20}"]))
+  examine("mutes", broadcast(10_000).then(filter("mutes", muted)), 21, flat => {
+    outputs(flat, [("topic", "t3")]).size == 9_500
+      and outputs(flat, [("topic", "news")]).size == 10_000
+      and hits(flat)["mutes"][10_000] == 200_000
+  })
+}
+
+fn tenants() {
+  tables = names("t", 500).map(name => {
+    rule_table(name, each_value("path", "p", 33).map(path => path.one_of("tenant", [name]).pass()))
+  })
+
+  examine("tenants", all_joined(:side_by_side, tables), 16_500, flat => {
+    hits(flat).values() == List.filled(500, List.filled(33, u64(1)))
+      and misses(flat).values() == List.filled(500, u64(16_467))
+  })
+}
+
+fn main() {
+  mutes()
+  tenants()
+}

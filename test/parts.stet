@@ -1,0 +1,25 @@
+// Parts that the scripts build their large arrangements from.
+
+import ruletables { Arrangement, Condition, Join, Record, anything, one_of, rule_table }
+
+pub fn names(prefix: Str, count: Int) -> List<Text> { List.filled_by(count, n => "{prefix}{n}") }
+
+// A condition for each of some numbered values of a field.
+pub fn each_value(field: Str, prefix: Str, count: Int) -> List<Condition> {
+  names(prefix, count).map(value => one_of(field, [value]))
+}
+
+pub fn all_joined(join: Join, parts: [Arrangement]) -> Arrangement {
+  :chain(join, Frozen.of(parts[0]), parts[1..])
+}
+
+// A table that drops what matches any of these, and passes the rest.
+pub fn filter(name: Str, unwanted: [Condition]) -> Arrangement {
+  rule_table(name, unwanted.map(condition => condition.drop()) + [anything().pass()])
+}
+
+// A table that sends a copy of every input to each subscriber.
+pub fn broadcast(subscribers: Int) -> Arrangement {
+  copies = names("s", subscribers).map(name => Record.of([("to", name)]))
+  rule_table("all", [anything().fan_out(copies)])
+}
