@@ -1,12 +1,19 @@
 // Parts that the scripts build their large arrangements from.
 
-import ruletables { Arrangement, Condition, Join, Record, anything, one_of, rule_table }
+import ruletables { Arrangement, Condition, Join, Record, Subnet, anything, one_of, rule_table }
 
 pub fn names(prefix: Str, count: Int) -> List<Text> { List.filled_by(count, n => "{prefix}{n}") }
 
 // A condition for each of some numbered values of a field.
 pub fn each_value(field: Str, prefix: Str, count: Int) -> List<Condition> {
   names(prefix, count).map(value => one_of(field, [value]))
+}
+
+// The same for some /24 subnets, counted from 10.0.0.0.
+pub fn each_subnet(field: Str, count: Int) -> List<Condition> {
+  List.filled_by(count, n => {
+    one_of(field, subnets: [Subnet("{10 + (n >> 16)}.{(n >> 8) % 256}.{n % 256}.0/24")])
+  })
 }
 
 pub fn all_joined(join: Join, parts: [Arrangement]) -> Arrangement {
