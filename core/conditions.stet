@@ -218,7 +218,7 @@ internal fn Condition.trimmed(self, changes: Record, later: Condition) -> Condit
   @narrowed(escape.field, escape.test.opposite())
 }
 
-fn Condition.has_large_set(self) -> Bool {
+internal fn Condition.has_large_set(self) -> Bool {
   @tests.any((_, test) => test.listing().pieces() > max_whole_set)
 }
 

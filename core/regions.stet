@@ -20,11 +20,15 @@ internal type Region {
   internal readonly visits: ProofOnly<List<Frozen<Visit>>>,
   trail: Frozen<Trail>,
   internal readonly example: Frozen<Record>,
+
+  // The bounds that were last worked out for a region that this is a part of.
+  outer: Frozen<Condition>?,
 }
   claim identical(@trail.visits(), @visits)
   claim @holds(@example)
   claim are_implied(@visits, @condition) and suffice(@visits, @condition)
   claim every visit in @visits { visit.count > 0 }
+  claim if @outer is some(bounds) { @is_within(bounds) }
 
 // The region of all inputs, before they've come to any table.
 internal fn Region.everything() -> Region {
@@ -35,6 +39,7 @@ internal fn Region.everything() -> Region {
     visits: proof_only([]),
     trail: Frozen.of(:start),
     example: Frozen.of(Record.of([])),
+    outer: none,
   }
 }
 
@@ -53,7 +58,7 @@ internal fn Region.divided(
   example_hit = source.table.first_match(@example.changed_by(changes))
   var parts = List<Region>()
   bounds = if source.table.rows.size > few_rows { @bounds() } else { none }
-  candidates = source.table.candidates_after(bounds else @condition.value, changes)
+  candidates = source.table.candidates_after(bounds else @condition, changes)
   prove every input: Record {
     if @holds(input)
         and first_row(source.table.rows, changed(input.entries, changes.entries)) is some(hit) {
@@ -87,20 +92,40 @@ internal fn Region.divided(
 
 // Returns a narrower condition that all of the region's inputs match, if one is easy to find. Where
 // each range reaches a little beyond the one before it, a row only gets that little.
-fn Region.bounds(self) -> Condition? {
+fn Region.bounds(self) -> Frozen<Condition>? {
   claim if result is some(bounds) { @is_within(bounds) }
 
-  var bounds: Condition? = none
-  for visit in @trail.last(none) {
+  if @condition.has_large_set() { return none }
+  var bounds = @outer?.followed_by(Record.of([]), @condition), rest: read Trail = @trail
+  while rest is :after(earlier, visit) {
+    spec left = rest.visits().size
+
+    decreases left
+    invariant left <= @visits.size and identical(rest.visits(), @visits[..left])
     invariant if bounds is some(so_far) { @is_within(so_far) }
 
-    table = visit.source.table
-    if table.index.outlines.is_empty() { continue }
-    before = table.rows.get((visit.row else table.rows.size) - 1) else continue
-    bounds = (bounds else @condition.value).trimmed(visit.changes, before.condition) else continue
+    if visit.trim(bounds else @condition.value) is some(narrower) { bounds = narrower }
+
+    // The outer bounds were worked out for this visit, from all those before it.
+    if visit.source.table.rows.size > few_rows { break }
+    rest = earlier.value
   }
 
-  bounds
+  Frozen.of(try bounds)
+}
+
+// Leaves out of a condition the row before the one that a visit hits, if that's easy.
+fn Visit.trim(self, condition: Condition) -> Condition? {
+  claim every input: Record {
+    if result is some(rest) and accepts(condition, input.entries) and @is_made_by(input) {
+      accepts(rest, input.entries)
+    }
+  }
+
+  table = @source.table
+  if table.index.outlines.is_empty() { return none }
+  before = try table.rows.get((@row else table.rows.size) - 1)
+  condition.trimmed(@changes, before.condition)
 }
 
 // Returns the part of a region that makes one more visit, or none if no input does.
@@ -109,7 +134,7 @@ fn Region.part(
   take condition: Frozen<Condition>,
   take visit: Visit,
   example_hit: Size?,
-  bounds: Condition?,
+  bounds: Frozen<Condition>?,
 ) -> Region? {
   spec with_visit = @visits + [Frozen.of(old visit)]
   proved require bounds is not some(own) or @is_within(own)
@@ -139,5 +164,5 @@ fn Region.part(
     Frozen.of(try find_example(condition, trail))
   }
 
-  Region { condition, visits: proof_only(with_visit), trail, example }
+  Region { condition, visits: proof_only(with_visit), trail, example, outer: bounds else @outer }
 }

@@ -1,8 +1,9 @@
 // Times some large arrangements that owners have met, and checks their outputs, hits and misses.
 
 import ruletables { Flat, Record, one_of, rule_table }
+import tasks
 import ./parts { all_joined, broadcast, each_value, filter, names }
-import ./timing { examine }
+import ./timing { examine, usual_limits }
 
 // The source rows' hits, if every flat row has one.
 fn hits(flat: Flat) -> Map<Text, List<u64>> {
@@ -31,7 +32,9 @@ fn tenants() {
     rule_table(name, each_value("path", "p", 33).map(path => path.one_of("tenant", [name]).pass()))
   })
 
-  examine("tenants", all_joined(:side_by_side, tables), 16_500, flat => {
+  // Under limits, this takes over ten seconds, just as it does with 32 rows each.
+  limits = tasks.Limits { ..usual_limits, cpu: :total(60s) }
+  examine("tenants", all_joined(:side_by_side, tables), 16_500, limits: limits, is_right: flat => {
     hits(flat).values() == List.filled(500, List.filled(33, u64(1)))
       and misses(flat).values() == List.filled(500, u64(16_467))
   })

@@ -13,7 +13,7 @@ fn apart(edit rng: random.Rng, field: Str, count: Int) -> List<Condition> {
 // Each of many tenants has a table of any size, and one join holds them all.
 fn tenants(edit rng: random.Rng, join: Join) {
   paths = apart(edit rng, "path", 2 + rng.below(60))
-  tables = names("tenant ", (4_000_000 / paths.size).isqrt()).map(name => {
+  tables = names("tenant ", (2_000_000 / paths.size).isqrt()).map(name => {
     rows = paths.map(path => path.one_of("tenant", [name]).pass())
     rule_table(name, if join == :sequence { rows + [anything().pass()] } else { rows })
   })

@@ -5,7 +5,7 @@ import ruletables { Arrangement, Flat, flatten }
 import tasks
 
 // Each shape takes a few seconds at most, so this leaves room for a slow machine.
-const max_time = 20s
+pub const usual_limits = tasks.Limits { cpu: :total(20s), memory: 1 << 30 }
 
 pub data WrongAnswer { shape: Text }
 pub data Stopped { shape: Text, why: Text }
@@ -21,10 +21,10 @@ pub fn examine(
   arrangement: Arrangement,
   expected_rows: Size,
   is_right: pure fn(Flat) -> Bool,
-  memory: Int = 1 << 30,
+  limits: tasks.Limits = usual_limits,
 ) {
   start = Clock.monotonic()
-  passes = tasks.isolated(limits: tasks.Limits { cpu: :total(max_time), memory }, f: () => {
+  passes = tasks.isolated(limits, f: () => {
     cores.compute(() => {
       flat = flatten(arrangement, expected_rows)
       has_rows(flat, expected_rows) and is_right(flat)
