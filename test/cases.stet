@@ -2,7 +2,7 @@
 
 import ruletables { Flat, Record, one_of, rule_table }
 import tasks
-import ./parts { all_joined, broadcast, each_value, filter, names }
+import ./parts { all_joined, broadcast, each_value, filter, names, region }
 import ./timing { examine, usual_limits }
 
 // The source rows' hits, if every flat row has one.
@@ -27,6 +27,20 @@ fn mutes() {
   })
 }
 
+fn two_regions() {
+  tables = List.filled_by(3_000, n => rule_table("f{n}", [one_of("key", ["k{n}"]).pass()]))
+  east = region("east").then(all_joined(:fallback, tables))
+  west = region("west").then(all_joined(:fallback, tables.reversed()))
+
+  limits = tasks.Limits { cpu: :total(60s), memory: 24 << 20 }
+  examine("two regions", east.or_else(west), 6_002, limits: limits, is_right: flat => {
+    (hit, missed) = (hits(flat), misses(flat))
+    names("f", 3_000).all(name => hit[name] == [2] and missed[name] == 3_001)
+      and missed["east"] == 3_001
+      and missed["west"] == 0
+  })
+}
+
 fn tenants() {
   tables = names("t", 500).map(name => {
     rule_table(name, each_value("path", "p", 33).map(path => path.one_of("tenant", [name]).pass()))
@@ -42,5 +56,6 @@ fn tenants() {
 
 fn main() {
   mutes()
+  two_regions()
   tenants()
 }

@@ -30,3 +30,6 @@ pub fn broadcast(subscribers: Int) -> Arrangement {
   copies = names("s", subscribers).map(name => Record.of([("to", name)]))
   rule_table("all", [anything().fan_out(copies)])
 }
+
+// A table that only matches inputs from the region that it's named for.
+pub fn region(name: Str) -> Arrangement { rule_table(name, [one_of("region", [name]).pass()]) }
