@@ -1,8 +1,12 @@
 // Checks that asking for misses takes about as long as translating hits does, even where each flat
-// row has one or two origins and misses hundreds of tables.
+// row has one or two origins and misses hundreds of tables, and that keeping them takes little
+// room.
 
+import random
 import ruletables { Arrangement, Join, anything, flatten, one_of, rule_table }
-import ./timing { WrongAnswer }
+import tasks
+import ./parts { all_joined, names, region }
+import ./timing { WrongAnswer, examine, usual_limits }
 
 const tables = 1_000
 
@@ -46,7 +50,32 @@ fn compare(shape: Str, arrangement: Arrangement, expected: [Int]) {
   if for_misses > for_hits * max_ratio { fail TooSlow { shape } }
 }
 
+// Each of a few regions tries the same fallbacks in an order of its own. A count for each row and
+// table would take 50 MB or more.
+fn own_orders(edit rng: random.Rng) {
+  var fallbacks = List.filled_by(tables, n => own("a", n))
+  regions = names("region ", 4 + rng.below(2)).map(name => {
+    match rng.below(3) {
+      0 => fallbacks.reverse()
+      1 => fallbacks = fallbacks.group_by(_ => rng.below(10)).values().flat_map(run => run)
+      else => rng.shuffle(edit fallbacks)
+    }
+
+    region(name).then(all_joined(:fallback, fallbacks))
+  })
+
+  all = all_joined(if rng.below(2) == 0 { :fallback } else { :side_by_side }, regions)
+  limits = tasks.Limits { ..usual_limits, memory: 16 << 20 }
+  examine("own orders", all, regions.size * (tables + 1), _ => true, limits)
+  compare("own orders", all, [])
+}
+
 fn main() {
+  for seed in 0..3 {
+    var rng = random.new(seed)
+    own_orders(edit rng)
+  }
+
   fallbacks = chain(:fallback, n => own("a", n))
   later_tables = List.filled_by(tables, n => tables - 1 - n)
   compare("fallbacks", fallbacks, later_tables)
