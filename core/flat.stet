@@ -14,7 +14,7 @@ import ./meaning {
   counted, first_row, go_alike, has_row_per_way, is_matched, is_reused, matches_all, need_own_rows,
   needs_more_rows, outputs, passed_on, stands_in, table_outputs, tables_in, tree_of,
 }
-import ./misses { Run, Totals, are_within, is_table_of, line_up, runs_of, times_at }
+import ./misses { Misses, Run, are_within, is_table_of, line_up, runs_of, times_at }
 import ./problems { FlattenError, HitsError, MissesError }
 import ./records { Entry, Record }
 import ./regions { Region, Visit, are_in_order, counted_in, refines, sorts }
@@ -37,7 +37,7 @@ pub type Flat {
 
   // What an input of each row misses, as runs of the tables in `lineup`.
   lineup: Set<Text>,
-  misses: List<List<Run>>,
+  misses: Misses,
 
   // The inputs that match no row all miss the same tables. This is none if there's no such input.
   unmatched_misses: List<Run>?,
@@ -49,9 +49,8 @@ pub type Flat {
 
   claim every origins in @origins { is_tidy(origins) and are_in(origins, @sources) }
 
-  claim @misses.size == @table.rows.size
+  claim @misses.fits(@table.rows.size, @lineup.size)
   claim have_same_names(@lineup, @sources)
-  claim every runs in @misses { are_within(runs, @lineup.size) }
   claim if @unmatched_misses is some(runs) { are_within(runs, @lineup.size) }
   claim (@unmatched_misses is none) == matches_all(@table.rows)
 
@@ -221,21 +220,11 @@ pub fn Flat.source_misses(self, hits: [u64], unmatched: u64) -> Map<Text, u64> f
     every name, _ in result { @sources.has(name) }
   }
 
-  if hits.size != @misses.size { fail :wrong_length(@misses.size) }
+  if hits.size != @table.rows.size { fail :wrong_length(@table.rows.size) }
   if unmatched > 0 and @unmatched_misses is none { fail :none_can_be_unmatched }
 
-  var totals = Totals(@lineup.size)
-  for at, runs in @misses {
-    invariant totals.tables() == @lineup.size
-    invariant every place in 0..@lineup.size {
-      totals.of(place) == missed_by_rows(@misses, hits, at, place)
-    }
-
-    proof @misses_only_grow(hits, unmatched, at + 1)
-    totals.add(runs, hits[at])
-  }
-
   proof @totals_line_up(hits, unmatched)
+  var totals = @misses.totals(hits)
   if @unmatched_misses is some(runs) { totals.add(runs, unmatched) }
 
   lined_up = totals.by_table()
@@ -284,8 +273,8 @@ pub fn of(arrangement: Arrangement, max_rows: Size) -> Flat {
   spec all = found
 
   var rows = List<Row>(), origins = List<List<Origin>>(), examples = List<Record>()
-  var misses = List<List<Run>>(), unmatched_misses: List<Run>? = none
   lineup = line_up(arrangement)
+  var misses = Misses(lineup.size), unmatched_misses: List<Run>? = none
   for done, branch in take found {
     // Each matched branch so far has its row, its origins and its example, all in the same place.
     invariant are_origins_of(origins, matched_of(all[..done]))
@@ -305,7 +294,7 @@ pub fn of(arrangement: Arrangement, max_rows: Size) -> Flat {
 
     proof visits_are_copies(branch, everything, tree_of(arrangement), start)
     origins.push(origins_of(visits))
-    misses.push(misses_of(visits, lineup))
+    misses.add(rows.size, misses_of(visits, lineup))
     examples.push(branch.region.example.value)
     rows.push(branch.region.condition.fan_out(branch.yielded.keys()))
   }

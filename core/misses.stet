@@ -2,6 +2,8 @@
 //
 // An input that hits the last of 10,000 fallbacks has one origin, but misses 9,999 tables. With a
 // count for each of those, the flat table's misses would take far more room and time than its hits.
+// Tables that are used in two orders can't be neighbors in both. But neighboring flat rows mostly
+// miss the same tables, so a run is kept once for all the rows that have it, one after another.
 
 part proofs/misses
 
@@ -81,6 +83,112 @@ fn Run.goes_on_to(self, name: Str, times: i128, lineup: Set<Text>) -> Bool {
   @times == times and @last + 1 < lineup.size and lineup.key_at(@last + 1) == name
 }
 
+// A run that each of the flat rows from `start` up to `end` has.
+data Block { run: Run, start: Size, end: Size }
+
+// What an input of each flat row misses. For each table of the lineup, `latest` has the position of
+// the last block whose run starts there.
+internal type Misses { blocks: List<Block>, latest: List<Size?> }
+  claim every block in @blocks {
+    block.start < block.end and are_within([block.run], @latest.size)
+  }
+
+internal fn Misses.new(tables: Size) -> Misses {
+  claim result.fits(0, tables)
+
+  Misses { blocks: [], latest: List.filled(tables, none) }
+}
+
+// Adds the runs of the next flat row.
+internal fn Misses.add(edit self, row: Size, runs: [Run]) {
+  spec tables = (old self).tables()
+  proved require row <= Size.max_items() and @fits(row, @tables()) and are_within(runs, @tables())
+  claim @fits(row + 1, tables)
+  claim every at: Int { @times(row, at) == times_at(runs, at) }
+  claim every other in 0..row {
+    every at: Int { @times(other, at) == (old self).times(other, at) }
+  }
+
+  for done, run in runs {
+    invariant @fits(row + 1, tables)
+    invariant every other: Int {
+      every at: Int {
+        @times(other, at)
+          == (old self).times(other, at) + if other == row { times_at(runs[..done], at) } else { 0 }
+      }
+    }
+
+    @add_run(row, run)
+  }
+}
+
+fn Misses.add_run(edit self, row: Size, run: Run) {
+  spec tables = (old self).tables()
+  proved require row <= Size.max_items() and @fits(row + 1, @tables())
+  proved require are_within([run], @tables())
+  claim @fits(row + 1, tables)
+  claim every other: Int {
+    every at: Int {
+      @times(other, at)
+        == (old self).times(other, at) + if other == row { run.times_at(at) } else { 0 }
+    }
+  }
+
+  if @latest[run.first] is some(at)
+      and @blocks.get(at) is some(block)
+      and block.end == row
+      and block.run == run {
+    @blocks[at].end = row + 1
+  } else {
+    @latest[run.first] = @blocks.size
+    @blocks.push(Block { run, start: row, end: row + 1 })
+  }
+}
+
+// Adds up the misses, given how many inputs hit each flat row.
+internal fn Misses.totals(self, hits: [u64]) -> Totals {
+  proved require @fits(hits.size, @tables())
+  claim if fails problem {
+    problem is :too_many_misses and any at in 0..@tables() { @total(hits, at) > u64.max_value() }
+  }
+
+  claim if succeeds {
+    result.tables() == @tables() and every at in 0..@tables() { result.of(at) == @total(hits, at) }
+  }
+
+  before = sums_before(hits)
+  var totals = Totals(@latest.size)
+  for done, block in @blocks {
+    invariant totals.tables() == @tables()
+    invariant every at in 0..@tables() { totals.of(at) == total_in(@blocks[..done], hits, at) }
+
+    proof total_only_grows(@blocks, hits, done + 1)
+    totals.add([block.run], before[block.end] - before[block.start])
+  }
+
+  prove every at in 0..@tables() { @total(hits, at) == total_in(@blocks, hits, at) } by {
+    blocks_add_up(@blocks, hits, at)
+  }
+
+  totals
+}
+
+// Returns the sum of the counts before each position, and then of them all.
+fn sums_before(counts: [u64]) -> List<i128> {
+  claim result.size == counts.size + 1
+  claim every at, sum in result { sum == counts[..at].sum() }
+
+  var sums: List<i128> = [0]
+  for done, count in counts {
+    invariant sums.size == done + 1 and 0 <= sums[done] <= done * u64.max_value()
+    invariant every at, sum in sums { sum == counts[..at].sum() }
+
+    sums.push(sums[done] + count)
+  }
+
+  sums
+}
+
 // The misses of the runs that start at each table of a lineup, and of those that end there.
 internal type Totals { starting: List<u64>, ending: List<u64> }
   claim @starting.size == @ending.size
@@ -95,8 +203,8 @@ internal fn Totals.new(tables: Size) -> Totals {
 }
 
 // Counts some inputs that all have the same misses.
-internal fn Totals.add(edit self, runs: [Run], inputs: u64) {
-  proved require are_within(runs, @tables())
+internal fn Totals.add(edit self, runs: [Run], inputs: i128) {
+  proved require inputs >= 0 and are_within(runs, @tables())
   claim @tables() == (old self).tables()
   claim if fails problem {
     problem is :too_many_misses and any at in 0..@tables() {

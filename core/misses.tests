@@ -16,6 +16,24 @@ test "a run goes on while neighbors are missed equally often" {
   ]
 }
 
+test "a run is kept once for the neighboring rows that have it" {
+  (a, b) = (Run { first: 0, last: 0, times: 1 }, Run { first: 2, last: 2, times: 3 })
+  var misses = Misses(3)
+  misses.add(0, [b])
+  misses.add(1, [b, a])
+  misses.add(2, [a])
+  misses.add(3, [b, Run { ..a, last: 1 }])
+  expect misses.blocks.map(block => (block.start, block.end)) == [(0, 2), (1, 3), (3, 4), (3, 4)]
+  expect misses.totals([1, 10, 100, 1000]).by_table() == [1110, 1000, 3033]
+}
+
+test "the hits on rows that share a run can't wrap around" {
+  var misses = Misses(1)
+  for row in 0..2 { misses.add(row, [Run { first: 0, last: 0, times: 1 }]) }
+  expect misses.totals([u64.max_value(), 0]).by_table() == [u64.max_value()]
+  expect misses.totals([u64.max_value(), 1]) fails :too_many_misses
+}
+
 // The totals of three tables, if some inputs miss each of these runs once.
 fn totals_of(counted: [(Size, Size, u64)]) -> List<u64> {
   var totals = Totals(3)

@@ -3,15 +3,15 @@
 part of flat
 
 spec fn times_in(
-  misses: [List<Run>],
+  misses: Misses,
   unmatched: List<Run>?,
   lineup: Set<Text>,
   row: Int?,
   name: Text,
 ) -> Int {
   at = row else return if unmatched is some(lost) { times_named(lost, lineup, name) } else { 0 }
-  runs = misses.get(at) else return 0
-  times_named(runs, lineup, name)
+  place = lineup.position(name) else return 0
+  misses.times(at, place)
 }
 
 spec fn times_named(runs: [Run], lineup: Set<Text>, name: Text) -> Int {
@@ -26,9 +26,11 @@ spec fn are_misses_in(runs: [Run], visits: [Frozen<Visit>], lineup: Set<Text>) -
   }
 }
 
-spec fn are_misses_of(misses: [List<Run>], matched: [Branch], lineup: Set<Text>) -> Bool {
-  misses.size == matched.size and every at, runs in misses {
-    are_within(runs, lineup.size) and are_misses_in(runs, matched[at].region.visits, lineup)
+spec fn are_misses_of(misses: Misses, matched: [Branch], lineup: Set<Text>) -> Bool {
+  misses.fits(matched.size, lineup.size) and every at, branch in matched {
+    every name: Text {
+      times_in(misses, none, lineup, at, name) == counted_in(branch.region.visits, :misses(name))
+    }
   }
 }
 
@@ -106,7 +108,7 @@ proof fn missing_table_is_never_missed(tree: Tree, input: [Entry], name: Text) {
 // All that's claimed of the runs.
 proof fn misses_are_right(
   rows: [Row],
-  misses: [List<Run>],
+  misses: Misses,
   unmatched: List<Run>?,
   lineup: Set<Text>,
   found: [Branch],
@@ -200,39 +202,16 @@ proof fn unmatched_miss_alike(tree: Tree, a: [Entry], b: [Entry]) {
   }
 }
 
-// The misses of the table at one place in the lineup, from the hits on the first few flat rows.
-spec fn missed_by_rows(misses: [List<Run>], hits: [u64], rows: Int, place: Int) -> Int {
-  range_list(0, min(rows, min(misses.size, hits.size)))
-    .sum(at => hits[at] * times_at(misses[at], place))
-}
-
 proof fn Flat.totals_line_up(self, hits: [u64], unmatched: u64) {
-  require hits.size == @misses.size
   claim every place in 0..@lineup.size {
     @total_misses(hits, unmatched, @lineup.key_at(place))
-      == missed_by_rows(@misses, hits, hits.size, place)
+      == @misses.total(hits, place)
         + if @unmatched_misses is some(runs) { unmatched * times_at(runs, place) } else { 0 }
   } by {
     sum_same(
       range_list(0, hits.size),
       at => hits[at] * @times_missed(at, @lineup.key_at(place)),
-      at => hits[at] * times_at(@misses[at], place),
+      at => hits[at] * @misses.times(at, place),
     )
-  }
-}
-
-// What has been added to a table's total so far is no more than all of it.
-proof fn Flat.misses_only_grow(self, hits: [u64], unmatched: u64, rows: Int) {
-  require hits.size == @misses.size, 0 <= rows <= hits.size
-  decreases hits.size - rows
-  claim every place in 0..@lineup.size {
-    missed_by_rows(@misses, hits, rows, place)
-      <= @total_misses(hits, unmatched, @lineup.key_at(place))
-  }
-
-  if rows < hits.size {
-    @misses_only_grow(hits, unmatched, rows + 1)
-  } else {
-    @totals_line_up(hits, unmatched)
   }
 }
