@@ -1,8 +1,8 @@
 // Times some large arrangements that owners have met, and checks their outputs, hits and misses.
 
-import ruletables { Flat, Record, one_of, rule_table }
+import ruletables { Condition, Flat, Record, anything, one_of, rule_table }
 import tasks
-import ./parts { all_joined, broadcast, each_value, filter, names, region }
+import ./parts { all_joined, broadcast, each_subnet, each_value, filter, names, region, routes }
 import ./timing { examine, usual_limits }
 
 // The source rows' hits, if every flat row has one.
@@ -16,6 +16,17 @@ fn misses(flat: Flat) -> Map<Text, u64> {
 
 fn outputs(flat: Flat, input: [(Text, Text)]) -> List<Text> {
   flat.table.run(Record.of(input)).map(output => "{output}")
+}
+
+fn tagged(shape: Str, users: [Condition], paths: [Condition]) {
+  blocked = users.map(user => user.assign([("tier", "blocked")]))
+  tagging = rule_table("tagging", blocked + [anything().assign([("tier", "ok")])])
+  routing = rule_table("routing", [one_of("tier", ["blocked"]).drop()] + routes(paths))
+  examine(shape, tagging.then(routing), users.size + paths.size + 1, flat => {
+    hits(flat)["tagging"][users.size] == paths.size + 1
+      and hits(flat)["routing"][0] == users.size
+      and misses(flat)["routing"] == 1
+  })
 }
 
 fn mutes() {
@@ -55,6 +66,8 @@ fn tenants() {
 }
 
 fn main() {
+  tagged("tagged users", each_value("user", "u", 10_000), each_value("path", "p", 20_000))
+  tagged("tagged subnets", each_subnet("src", 5_000), each_subnet("dst", 5_000, start: 20))
   mutes()
   two_regions()
   tenants()

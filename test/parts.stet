@@ -1,6 +1,8 @@
 // Parts that the scripts build their large arrangements from.
 
-import ruletables { Arrangement, Condition, Join, Record, Subnet, anything, one_of, rule_table }
+import ruletables {
+  Arrangement, Condition, Join, Record, Row, Subnet, anything, one_of, rule_table,
+}
 
 pub fn names(prefix: Str, count: Int) -> List<Text> { List.filled_by(count, n => "{prefix}{n}") }
 
@@ -9,10 +11,10 @@ pub fn each_value(field: Str, prefix: Str, count: Int) -> List<Condition> {
   names(prefix, count).map(value => one_of(field, [value]))
 }
 
-// The same for some /24 subnets, counted from 10.0.0.0.
-pub fn each_subnet(field: Str, count: Int) -> List<Condition> {
+// The same for some /24 subnets, counted from the first that starts with this byte.
+pub fn each_subnet(field: Str, count: Int, start: Int = 10) -> List<Condition> {
   List.filled_by(count, n => {
-    one_of(field, subnets: [Subnet("{10 + (n >> 16)}.{(n >> 8) % 256}.{n % 256}.0/24")])
+    one_of(field, subnets: [Subnet("{start + (n >> 16)}.{(n >> 8) % 256}.{n % 256}.0/24")])
   })
 }
 
@@ -33,3 +35,8 @@ pub fn broadcast(subscribers: Int) -> Arrangement {
 
 // A table that only matches inputs from the region that it's named for.
 pub fn region(name: Str) -> Arrangement { rule_table(name, [one_of("region", [name]).pass()]) }
+
+// A row for each of these, which assigns a way out.
+pub fn routes(paths: [Condition]) -> List<Row> {
+  List.filled_by(paths.size, n => paths[n].assign([("out", "p{n}")]))
+}
