@@ -1,8 +1,8 @@
 // Draws compositions whose time should follow their flat rows, and not the product of their parts.
 
 import random
-import ruletables { Condition, Join, anything, rule_table }
-import ./parts { all_joined, broadcast, each_subnet, each_value, filter, names }
+import ruletables { Condition, Join, anything, none_of, one_of, rule_table }
+import ./parts { all_joined, broadcast, each_subnet, each_value, filter, names, routes }
 import ./timing { measure }
 
 // Conditions on one field that don't overlap. They list either exact values or subnets.
@@ -22,6 +22,27 @@ fn tenants(edit rng: random.Rng, join: Join) {
   measure("tenants of {paths.size} rows, {join.name}", all_joined(join, tables), ways)
 }
 
+// Many users are each given a tag, and the next table stops them all after at most two of its
+// routes.
+fn stopped_early(edit rng: random.Rng, way: Int) {
+  users = apart(edit rng, "user", 20_000 + rng.below(5_000))
+  tags = names("tag ", users.size)
+  tagged = List.filled_by(users.size, n => users[n].assign([("tag", tags[n])]))
+  stops: List<Condition> = match way {
+    0 => [one_of("tag", tags)]
+    1 => [none_of("tag", ["ok"])]
+    2 => users
+    else => tags.chunks(1 + rng.below(100)).map(few => one_of("tag", few))
+  }
+
+  all = routes(apart(edit rng, "path", 20_000 + rng.below(5_000)))
+  ahead = rng.below(3)
+  routing = copy all[..ahead] + stops.map(stop => stop.drop()) + all[ahead..]
+  tagging = rule_table("tagging", tagged + [anything().assign([("tag", "ok")])])
+  ways = users.size * (ahead + 1) + all.size + 1
+  measure("stopped by {stops.size} rows", tagging.then(rule_table("routing", routing)), ways)
+}
+
 // Each subscriber to a broadcast mutes one of a few topics.
 fn mutes(edit rng: random.Rng) {
   topics = apart(edit rng, "topic", 5 + rng.below(20))
@@ -35,6 +56,7 @@ fn main() {
   for seed in 0..4 {
     var rng = random.new(seed)
     tenants(edit rng, Join.all[seed % 3])
+    stopped_early(edit rng, seed)
     mutes(edit rng)
   }
 }
