@@ -31,9 +31,11 @@ internal type Index { groups: List<Group>, internal readonly outlines: List<Outl
 // The rows that list values for the same fields. Any one of those fields can narrow them down, and
 // if none does so by much, there's a grid of them all.
 type Group { rows: List<Size>, columns: List<Column>, grid: Grid? }
+  claim @rows.is_sorted()
 
 // A group's rows, under each value that they list for one field.
 type Column { field: Text, rows: ByValue, ruler: Ruler }
+  claim are_all_sorted(@rows)
   claim every value, rows in @rows {
     every at in rows {
       point_in(value) is not some(point) or @ruler.lists(point, at)
@@ -57,6 +59,7 @@ internal fn Index.new(rows: [Row]) -> Index {
       not members.is_empty() and are_below(members, rows.size)
     }
 
+    invariant every _, members in by_kind { members.is_sorted() and are_below(members, at) }
     invariant every kind, members in by_kind {
       every member in members {
         member < rows.size and lists_values(rows[member].condition, kind.fields)
@@ -136,6 +139,7 @@ fn indexed_fields(condition: Condition, wanted: Set<Glimpse>) -> List<Text> {
 }
 
 fn column_of(rows: [Row], members: [Size], field: Str) -> Column {
+  proved require members.is_sorted()
   proved require every at in members {
     at < rows.size and lists_values(rows[at].condition, [field])
   }
@@ -148,7 +152,8 @@ fn column_of(rows: [Row], members: [Size], field: Str) -> Column {
 
   var by_value = ByValue()
   for done, at in members {
-    invariant are_all_below(by_value, rows.size)
+    invariant are_all_below(by_value, rows.size) and are_all_sorted(by_value)
+    invariant done == members.size or are_all_below(by_value, members[done] + 1)
     invariant every earlier in members[..done] {
       earlier < rows.size and is_under_each(by_value, field, earlier, rows[earlier])
     }
@@ -158,7 +163,7 @@ fn column_of(rows: [Row], members: [Size], field: Str) -> Column {
     }
 
     for value in values {
-      invariant are_all_below(by_value, rows.size)
+      invariant are_all_below(by_value, at + 1) and are_all_sorted(by_value)
       invariant every earlier in members[..done] {
         earlier < rows.size and is_under_each(by_value, field, earlier, rows[earlier])
       }
@@ -211,15 +216,23 @@ fn Group.candidates(self, record: Record, changes: Record) -> [Size] {
 }
 
 // The same, for all the records that come of making `changes` to an input that matches `within`.
-internal fn Index.candidates_after(self, within: Condition, changes: Record) -> List<Size> {
-  claim every end: Size {
-    if @is_below(end) { are_below(result, end) }
+// It leaves out the rows from `end` on.
+internal fn Index.candidates_after(
+  self,
+  within: Condition,
+  changes: Record,
+  end: Size,
+) -> List<Size> {
+  claim every size: Size {
+    if @is_below(size) { are_below(result, size) }
   }
 
   claim result.is_sorted() and result.all_distinct(at => at)
   claim every input: Record {
     every at: Size {
-      if accepts(within, input.entries) and @offers(at, changed(input.entries, changes.entries)) {
+      if at < end
+          and accepts(within, input.entries)
+          and @offers(at, changed(input.entries, changes.entries)) {
         result.has(at)
       }
     }
@@ -230,7 +243,8 @@ internal fn Index.candidates_after(self, within: Condition, changes: Record) -> 
     invariant every input: Record {
       every at: Size {
         every earlier in @groups[..done] {
-          if accepts(within, input.entries)
+          if at < end
+              and accepts(within, input.entries)
               and earlier.offers(at, changed(input.entries, changes.entries)) {
             found.has(at)
           }
@@ -238,7 +252,7 @@ internal fn Index.candidates_after(self, within: Condition, changes: Record) -> 
       }
     }
 
-    lists = group.candidates_after(within, changes)
+    lists = group.candidates_after(within, changes, end)
     for added, rows in lists {
       invariant every earlier in lists[..added] {
         every at in earlier { found.has(at) }
@@ -248,21 +262,24 @@ internal fn Index.candidates_after(self, within: Condition, changes: Record) -> 
     }
   }
 
+  found.retain(at => at < end)
   found.sort()
   found.dedup()
   found
 }
 
-fn Group.candidates_after(self, within: Condition, changes: Record) -> List<[Size]> {
-  claim every end: Size {
-    if @is_below(end) {
-      every rows in result { are_below(rows, end) }
+fn Group.candidates_after(self, within: Condition, changes: Record, end: Size) -> List<[Size]> {
+  claim every size: Size {
+    if @is_below(size) {
+      every rows in result { are_below(rows, size) }
     }
   }
 
   claim every input: Record {
     every at: Size {
-      if accepts(within, input.entries) and @offers(at, changed(input.entries, changes.entries)) {
+      if at < end
+          and accepts(within, input.entries)
+          and @offers(at, changed(input.entries, changes.entries)) {
         any rows in result { rows.has(at) }
       }
     }
@@ -270,13 +287,13 @@ fn Group.candidates_after(self, within: Condition, changes: Record) -> List<[Siz
 
   if @grid is some(grid) and grid.candidates_after(within, changes) is some(lists) { return lists }
 
-  var fewest: List<[Size]> = [@rows]
+  var fewest: List<[Size]> = [before(@rows, end)]
   for column in @columns {
     lists: List<[Size]> = if changes.get(column.field) is some(value) {
-      [column.rows_with(value)]
+      [before(column.rows_with(value), end)]
     } else if within.tests.get(column.field) is some(:one_of(listing))
         and listing.pieces() < @rows.size {
-      column.rows_in(listing)
+      column.rows_in(listing, end)
     } else {
       continue
     }
@@ -287,25 +304,32 @@ fn Group.candidates_after(self, within: Condition, changes: Record) -> List<[Siz
   fewest
 }
 
+fn before(rows: [Size], end: Size) -> [Size] {
+  proved require rows.is_sorted()
+  claim every at: Size { result.has(at) == (at < end and rows.has(at)) }
+
+  rows[..rows.partition_point(at => at < end)]
+}
+
 fn Column.rows_with(self, value: Str) -> [Size] { @rows.get(value) else return [] }
 
-fn Column.rows_in(self, listing: Listing) -> List<[Size]> {
+fn Column.rows_in(self, listing: Listing, end: Size) -> List<[Size]> {
   from self, listing
-  claim every end: Size {
-    if @is_below(end) {
-      every rows in result { are_below(rows, end) }
+  claim every size: Size {
+    if @is_below(size) {
+      every rows in result { are_below(rows, size) }
     }
   }
 
   claim every value: Text {
     every at: Size {
-      if is_listed(listing, value) and is_under(@rows, value, at) {
+      if at < end and is_listed(listing, value) and is_under(@rows, value, at) {
         any rows in result { rows.has(at) }
       }
     }
   }
 
-  var lists = listing.values.map(value => @rows_with(value))
+  var lists = listing.values.map(value => before(@rows_with(value), end))
   lists.append(listing.spans.all.map(span => @ruler.rows_in(span)))
   lists
 }
@@ -331,6 +355,10 @@ spec fn Column.is_below(self, end: Int) -> Bool {
 
 spec fn are_all_below(by_value: ByValue, end: Int) -> Bool {
   every _, rows in by_value { are_below(rows, end) }
+}
+
+spec fn are_all_sorted(by_value: ByValue) -> Bool {
+  every _, rows in by_value { rows.is_sorted() }
 }
 
 spec fn are_below(positions: [Size], end: Int) -> Bool {

@@ -58,7 +58,15 @@ internal fn Region.divided(
   example_hit = source.table.first_match(@example.changed_by(changes))
   var parts = List<Region>()
   bounds = if source.table.rows.size > few_rows { @bounds() } else { none }
-  candidates = source.table.candidates_after(bounds else @condition, changes)
+  within = bounds else @condition
+  certain = if example_hit is some(hit) {
+    source.table.certain_row(within, changes, @example, hit)
+  } else {
+    none
+  }
+
+  end = if certain is some(at) { at + 1 } else { source.table.rows.size }
+  candidates = source.table.candidates_after(within, changes, end)
   prove every input: Record {
     if @holds(input)
         and first_row(source.table.rows, changed(input.entries, changes.entries)) is some(hit) {
@@ -85,6 +93,7 @@ internal fn Region.divided(
     parts.push(part)
   }
 
+  if certain is not none { return parts }
   miss = Visit { source, changes, count, row: none }
   if @part(@condition, miss, example_hit, bounds) is some(part) { parts.push(part) }
   parts

@@ -68,22 +68,60 @@ internal fn Table.rivals(self, input: Record, changes: Record, end: Size) -> Lis
   outlined + grouped
 }
 
-// Returns some positions in order, which include those of all the rows that are hit once `changes`
-// have been made to an input that matches `within`.
-internal fn Table.candidates_after(self, within: Condition, changes: Record) -> List<Size> {
+// Looks for a row that every input within a condition matches, once `changes` have been made. Such
+// a row matches any example of those inputs, which hits it or an earlier one.
+internal fn Table.certain_row(
+  self,
+  within: Condition,
+  changes: Record,
+  example: Record,
+  hit: Size,
+) -> Size? {
+  proved require hit < @rows.size
+  claim every input: Record {
+    if result is some(at) and accepts(within, input.entries) {
+      first_row(@rows, changed(input.entries, changes.entries)) is some(first) and first <= at
+    }
+  }
+
+  claim result is not some(at) or at < @rows.size
+
+  if within.ensures(changes, @rows[hit].condition) { return hit }
+
+  var found: Size? = none
+  for at in @rivals(example, changes, @rows.size) {
+    if hit < at < (found else @rows.size) and within.ensures(changes, @rows[at].condition) {
+      found = at
+    }
+  }
+
+  found
+}
+
+// Returns some positions in order, which include those of all the rows before `end` that are hit
+// once `changes` have been made to an input that matches `within`.
+internal fn Table.candidates_after(
+  self,
+  within: Condition,
+  changes: Record,
+  end: Size,
+) -> List<Size> {
+  proved require end <= @rows.size
   claim every at in result { at < @rows.size }
   claim result.is_sorted() and result.all_distinct(at => at)
   claim every input: Record {
     if accepts(within, input.entries)
-        and first_row(@rows, changed(input.entries, changes.entries)) is some(hit) {
+        and first_row(@rows, changed(input.entries, changes.entries)) is some(hit)
+        and hit < end {
       result.has(hit)
     }
   }
 
-  var found = @index.candidates_after(within, changes)
+  var found = @index.candidates_after(within, changes, end)
   prove every input: Record {
     if accepts(within, input.entries)
-        and first_row(@rows, changed(input.entries, changes.entries)) is some(hit) {
+        and first_row(@rows, changed(input.entries, changes.entries)) is some(hit)
+        and hit < end {
       found.has(hit) or offer(@index.outlines, hit, changed(input.entries, changes.entries))
     }
   } by {
@@ -92,17 +130,17 @@ internal fn Table.candidates_after(self, within: Condition, changes: Record) -> 
 
   if @index.outlines.is_empty() { return found }
 
-  var end = @rows.size
+  var needed = end
   for done, outline in @index.outlines {
-    invariant end <= @rows.size and every at in found { at < @rows.size }
+    invariant needed <= @rows.size and every at in found { at < @rows.size }
     invariant every input: Record {
       spec arriving = changed(input.entries, changes.entries)
-      if accepts(within, input.entries) and first_row(@rows, arriving) is some(hit) {
-        hit < end and (found.has(hit) or offer(@index.outlines[done..], hit, arriving))
+      if accepts(within, input.entries) and first_row(@rows, arriving) is some(hit) and hit < end {
+        hit < needed and (found.has(hit) or offer(@index.outlines[done..], hit, arriving))
       }
     }
 
-    end = outline.add_candidates(edit found, within, changes, end)
+    needed = outline.add_candidates(edit found, within, changes, needed)
   }
 
   found.sort()
