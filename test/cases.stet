@@ -3,7 +3,7 @@
 import ruletables { Condition, Flat, Record, anything, one_of, rule_table }
 import tasks
 import ./parts { all_joined, broadcast, each_subnet, each_value, filter, names, region, routes }
-import ./timing { examine, usual_limits }
+import ./timing { examine, measure, usual_limits }
 
 // The source rows' hits, if every flat row has one.
 fn hits(flat: Flat) -> Map<Text, List<u64>> {
@@ -27,6 +27,18 @@ fn tagged(shape: Str, users: [Condition], paths: [Condition]) {
       and hits(flat)["routing"][0] == users.size
       and misses(flat)["routing"] == 1
   })
+}
+
+fn spam() {
+  senders = each_value("from", "x", 1_000)
+  examine("spam", broadcast(2_000).then(filter("spam", senders)), 1_001, flat => {
+    outputs(flat, [("from", "x7")]).is_empty()
+      and outputs(flat, [("from", "ann")]).size == 2_000
+      and hits(flat)["spam"] == List.filled(1_001, u64(2_000))
+  })
+
+  more = each_value("from", "x", 10_000)
+  measure("more spam", broadcast(10_000).then(filter("spam", more)), 10_001)
 }
 
 fn mutes() {
@@ -68,6 +80,7 @@ fn tenants() {
 fn main() {
   tagged("tagged users", each_value("user", "u", 10_000), each_value("path", "p", 20_000))
   tagged("tagged subnets", each_subnet("src", 5_000), each_subnet("dst", 5_000, start: 20))
+  spam()
   mutes()
   two_regions()
   tenants()
