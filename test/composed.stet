@@ -1,7 +1,7 @@
 // Draws compositions whose time should follow their flat rows, and not the product of their parts.
 
 import random
-import ruletables { Condition, Join, anything, none_of, one_of, rule_table }
+import ruletables { Condition, Join, Record, anything, none_of, one_of, rule_table }
 import ./parts { all_joined, broadcast, each_subnet, each_value, filter, names, routes }
 import ./timing { measure }
 
@@ -43,6 +43,20 @@ fn stopped_early(edit rng: random.Rng, way: Int) {
   measure("stopped by {stops.size} rows", tagging.then(rule_table("routing", routing)), ways)
 }
 
+// A broadcast's copies go by a few channels, in any order. A filter drops some senders on them all,
+// and may close the first channel.
+fn filtered(edit rng: random.Rng) {
+  channels = names("channel ", 1 + rng.below(4))
+  copies = names("s", 5_000 + rng.below(10_000)).map(name => {
+    Record.of([("to", name), ("channel", channels[rng.below(channels.size)])])
+  })
+
+  senders = apart(edit rng, "from", 5_000 + rng.below(10_000))
+  closed = each_value("channel", "channel ", rng.below(2))
+  all = rule_table("all", [anything().fan_out(copies)])
+  measure("{copies.size} copies", all.then(filter("spam", senders + closed)), senders.size + 1)
+}
+
 // Each subscriber to a broadcast mutes one of a few topics.
 fn mutes(edit rng: random.Rng) {
   topics = apart(edit rng, "topic", 5 + rng.below(20))
@@ -57,6 +71,7 @@ fn main() {
     var rng = random.new(seed)
     tenants(edit rng, Join.all[seed % 3])
     stopped_early(edit rng, seed)
+    filtered(edit rng)
     mutes(edit rng)
   }
 }
