@@ -2,12 +2,13 @@
 //
 // A list of branches is read as a table is: an input takes the first whose condition it matches.
 
-part proofs/branches, proofs/counts, proofs/paths, proofs/refusals
+part proofs/batches, proofs/branches, proofs/counts, proofs/paths, proofs/refusals
 
 import ./arrangements {
   Arrangement, Join, Source, alike_yield_alike, brackets_keep_ways, brackets_move, trees_of,
   ways_of_pair,
 }
+import ./batches { Batches, batches_of }
 import ./copies {
   Copies, Gauge, add, are_positive, count_is_tallied, is_part_of, merged, tally, weight_is_positive,
   weights_add, weights_agree,
@@ -20,6 +21,7 @@ import ./meaning {
 import ./problems { FlattenError }
 import ./records { Entry, Record }
 import ./regions { Region, Visit, are_in_order, counted_in, refines, refines_more }
+import ./tables { alike_hit_alike, look_alike }
 
 // What an arrangement does with some copies, for the inputs in one region.
 internal data Branch { region: Region, yielded: Copies, unmatched: Copies }
@@ -149,7 +151,7 @@ fn joined(join: Join, first: Branch, take second: Branch) -> Branch {
   }
 }
 
-// Each copy may hit a different row, so each divides the regions again.
+// Each batch of copies may hit a different row, so each divides the regions again.
 fn explore_table(
   source: Frozen<Source>,
   within: Region,
@@ -164,15 +166,16 @@ fn explore_table(
     every branch in result { branch.is_from(within, tree, arriving) }
   }
 
+  batches = batches_of(arriving, source)
   var regions: List<Region> = [within]
-  for turn in 0..arriving.size {
+  for turn in 0..batches.all.size {
     invariant refines(regions, [within])
     invariant every region in regions {
-      has_visited(region, within, source, arriving.entry_list()[..turn])
+      has_visited(region, within, source, batches.all.entry_list()[..turn])
     }
 
-    changes = arriving.key_at(turn)
-    count = arriving.value_at(turn)
+    changes = batches.all.key_at(turn)
+    count = batches.all.value_at(turn)
     var parts = List<Region>()
     for done, region in regions {
       invariant refines(parts, regions[..done])
@@ -183,7 +186,8 @@ fn explore_table(
       more = region.divided(source, changes, count)
       proof refines_more(parts, regions[..done], more, region)
       parts.append(more)
-      proof regions_need_room(parts, within, source, arriving, turn + 1, max_rows + 1)
+      proof regions_need_room(parts, within, source, batches.all, turn + 1, max_rows + 1)
+      proof batches_have_ways(batches, within, source, arriving, max_rows + 1)
       check_room(parts.size, max_rows)
     }
 
@@ -195,45 +199,55 @@ fn explore_table(
   for done, region in take regions {
     invariant identical(regions_of(branches), all[..done])
 
-    prove are_visits_of(region.visits[within.visits.size..], source, arriving)
-    proof table_is_excused(region, within, source, arriving)
-    branch = branch_of(region, arriving.size)
-    proof table_is_from(branch, within, source, arriving)
+    hits = region.last_visits(batches.all.size).map(visit => visit.row)
+    spec visits = one_for_each(arriving, source, batches.places, hits)
+    proof batches_stand_for_copies(batches, region, within, source, arriving, hits)
+    proof table_is_excused(region, within, visits, source, arriving)
+    branch = branch_of(region, source, arriving, batches.places, hits)
+    proof table_is_from(branch, within, visits, source, arriving)
     branches.push(branch)
   }
 
   branches
 }
 
-// Works out what comes of a region's visits to one table, which are its last `count`.
-fn branch_of(take region: Region, count: Size) -> Branch {
-  spec start = (old region).visits.size - count
-  proved require count <= region.visits.size
-  proved require region.visits[start..].all_distinct(visit => visit.changes)
+// Works out what comes of some copies, given the place of each one's batch and the row that each
+// batch hits.
+fn branch_of(
+  take region: Region,
+  source: Frozen<Source>,
+  arriving: Copies,
+  places: [Size],
+  hits: [Size?],
+) -> Branch {
+  spec visits = one_for_each(arriving, source, places, hits)
+  proved require are_positive(arriving) and are_hits_for(arriving, source, places, hits)
   claim if fails problem {
-    problem is :too_many_copies
-      and copies_from((old region).example, (old region).visits[start..]) > u64.max_value()
+    problem is :too_many_copies and copies_from((old region).example, visits) > u64.max_value()
   }
 
   claim if succeeds { identical(result.region, old region) }
-  claim if succeeds {
-    counts_up(result.yielded, result.unmatched, (old region).visits[start..])
-  }
-
-  claim if succeeds {
-    start <= result.region.visits.size
-      and sums_up(result.yielded, result.unmatched, result.region.visits[start..])
-  }
+  claim if succeeds { counts_up(result.yielded, result.unmatched, visits) }
+  claim if succeeds { sums_up(result.yielded, result.unmatched, visits) }
 
   var yielded = Copies(), unmatched = Copies()
-  visits = region.last_visits(count)
-  for done, visit in visits {
+  rows = source.table.rows
+
+  // A filter may drop thousands of copies in each of thousands of regions.
+  if hits.all(hit => hit is some(at) and rows[at].copies.is_empty()) {
+    return Branch { region, yielded, unmatched }
+  }
+
+  for done, place in places {
     invariant sums_up(yielded, unmatched, visits[..done])
     invariant counts_up(yielded, unmatched, visits[..done])
 
-    if visit.row is some(at) {
+    spec visit = visits[done]
+    changes = arriving.key_at(done)
+    count = arriving.value_at(done)
+    if hits[place] is some(at) {
       spec before = yielded
-      assignments = visit.source.table.rows[at].copies
+      assignments = rows[at].copies
       for added, more in assignments {
         invariant every after, _ in before { yielded.has(after) }
         invariant every after, _ in yielded {
@@ -248,10 +262,10 @@ fn branch_of(take region: Region, count: Size) -> Branch {
         }
 
         proof copies_so_far(yielded, region.example, visits, done, added)
-        add(edit yielded, visit.changes.changed_by(more), visit.count)
+        add(edit yielded, changes.changed_by(more), count)
       }
     } else {
-      add(edit unmatched, visit.changes, visit.count)
+      add(edit unmatched, changes, count)
     }
   }
 

@@ -74,6 +74,20 @@ internal fn Record.remove(edit self, field: Str) {
   if at < @entries.size and @entries[at].field == field { _ = @entries.remove(at) }
 }
 
+// Returns a copy that only has some of the fields.
+internal fn Record.only(self, fields: Set<Text>) -> Record {
+  claim every name: Text {
+    value_of(result.entries, name) == if fields.has(name) { value_of(@entries, name) } else { none }
+  }
+
+  var record = Record {}
+  for entry in reverse @entries {
+    if fields.has(entry.field) { record.assign(entry.field, entry.value) }
+  }
+
+  record
+}
+
 // Returns a copy in which each field of `changes` is assigned.
 pub fn Record.changed_by(self, changes: Record) -> Record {
   claim result.entries == changed(@entries, changes.entries)

@@ -7,14 +7,64 @@ import ./meaning { accepts, first_row, table_outputs }
 import ./outlines { offer }
 import ./records { Record }
 
-pub type Table { pub readonly rows: List<Row>, internal readonly index: Index }
+pub type Table {
+  pub readonly rows: List<Row>,
+  internal readonly index: Index,
+
+  // The fields that its rows test.
+  internal readonly fields: Set<Text>,
+}
   claim @index.covers(@rows) and @index.is_below(@rows.size)
+  claim only_test(@rows, @fields)
+
+spec fn only_test(rows: [Row], fields: Set<Text>) -> Bool {
+  opaque
+  every row in rows {
+    every field, _ in row.condition.tests { fields.has(field) }
+  }
+}
 
 pub fn Table.new(take rows: List<Row>) -> Table {
   claim identical(result.rows, old rows)
 
   index = Index(rows)
-  Table { rows, index }
+  fields = fields_of(rows)
+  Table { rows, index, fields }
+}
+
+fn fields_of(rows: [Row]) -> Set<Text> {
+  claim only_test(rows, result)
+
+  var fields = Set<Text>()
+  for row in rows {
+    for field, _ in row.condition.tests { fields.add(field) }
+  }
+
+  fields
+}
+
+// Returns those of some changes that make a difference to the table.
+internal fn Table.view(self, changes: Record) -> Record {
+  claim look_alike(@rows, changes, result)
+
+  changes.only(@fields)
+}
+
+// Each row matches an input with one set of changes just if it does with the other.
+internal spec fn look_alike(rows: [Row], a: Record, b: Record) -> Bool {
+  opaque
+  every input: Record {
+    every row in rows {
+      accepts(row.condition, changed(input.entries, a.entries))
+        == accepts(row.condition, changed(input.entries, b.entries))
+    }
+  }
+}
+
+internal proof fn alike_hit_alike(rows: [Row], a: Record, b: Record, input: Record) {
+  require look_alike(rows, a, b)
+  claim first_row(rows, changed(input.entries, a.entries))
+    == first_row(rows, changed(input.entries, b.entries))
 }
 
 // Returns the position of the first row that matches, counting from 0.

@@ -34,20 +34,23 @@ proof fn join_is_from(
   join_is_one_way(both, join, first, second, within, left, right, arriving)
 }
 
-proof fn table_is_from(branch: Branch, within: Region, source: Source, arriving: Copies) {
-  require has_visited(branch.region, within, source, arriving.entry_list())
+proof fn table_is_from(
+  branch: Branch,
+  within: Region,
+  visits: [Frozen<Visit>],
+  source: Source,
+  arriving: Copies,
+) {
+  require are_visits_of(visits, source, arriving), is_as_after(branch.region, within, visits)
   require branch.region.is_inside(within)
-
-  spec visits = branch.region.visits[within.visits.size..]
-
   require sums_up(branch.yielded, branch.unmatched, visits)
   require counts_up(branch.yielded, branch.unmatched, visits)
 
   claim branch.is_from(within, :table(source.name, source.table.rows), arriving)
 
-  table_is_right(branch, within, source, arriving)
-  table_is_counted(branch, within, source, arriving)
-  table_is_one_way(branch, within, source, arriving)
+  table_is_right(branch, within, visits, source, arriving)
+  table_is_counted(branch, within, visits, source, arriving)
+  table_is_one_way(branch, within, visits, source, arriving)
 }
 
 internal spec fn Branch.is_right(self, tree: Tree, arriving: Copies) -> Bool {
@@ -288,17 +291,21 @@ spec fn has_all_of(yielded: Copies, visit: Visit, assignments: [Record]) -> Bool
   }
 }
 
-proof fn table_is_right(branch: Branch, within: Region, source: Source, arriving: Copies) {
-  require has_visited(branch.region, within, source, arriving.entry_list())
+proof fn table_is_right(
+  branch: Branch,
+  within: Region,
+  visits: [Frozen<Visit>],
+  source: Source,
+  arriving: Copies,
+) {
+  require are_visits_of(visits, source, arriving), is_as_after(branch.region, within, visits)
 
-  spec visits = branch.region.visits[within.visits.size..]
   spec tree = Tree.table(source.name, source.table.rows)
 
   require sums_up(branch.yielded, branch.unmatched, visits)
 
   claim branch.is_right(tree, arriving)
 
-  prove are_visits_of(visits, source, arriving)
   visits_cover(visits, source, arriving)
   prove every visit in visits { visit.is_implied_by(branch.region.condition) }
   prove every input: Record { branch.is_right_for(tree, arriving, input) } by {

@@ -178,10 +178,15 @@ spec fn counts_up(yielded: Copies, unmatched: Copies, visits: [Frozen<Visit>]) -
     }
 }
 
-proof fn table_is_counted(branch: Branch, within: Region, source: Source, arriving: Copies) {
-  require has_visited(branch.region, within, source, arriving.entry_list())
+proof fn table_is_counted(
+  branch: Branch,
+  within: Region,
+  visits: [Frozen<Visit>],
+  source: Source,
+  arriving: Copies,
+) {
+  require are_visits_of(visits, source, arriving), is_as_after(branch.region, within, visits)
 
-  spec visits = branch.region.visits[within.visits.size..]
   spec tree = Tree.table(source.name, source.table.rows)
 
   require counts_up(branch.yielded, branch.unmatched, visits)

@@ -174,11 +174,16 @@ proof fn ways_distribute(join: Join, left: Tree, right: Tree, next: Tree, a: [En
   }
 }
 
-proof fn table_is_one_way(branch: Branch, within: Region, source: Source, arriving: Copies) {
-  require has_visited(branch.region, within, source, arriving.entry_list())
+proof fn table_is_one_way(
+  branch: Branch,
+  within: Region,
+  visits: [Frozen<Visit>],
+  source: Source,
+  arriving: Copies,
+) {
+  require are_visits_of(visits, source, arriving), is_as_after(branch.region, within, visits)
   require branch.region.is_inside(within)
 
-  spec visits = branch.region.visits[within.visits.size..]
   spec tree = Tree.table(source.name, source.table.rows)
 
   require sums_up(branch.yielded, branch.unmatched, visits)

@@ -329,13 +329,18 @@ spec fn copies_from(input: Record, visits: [Frozen<Visit>]) -> Int {
   visits.sum(visit => weight_after(tally(input), visit, assignments_of(visit)))
 }
 
-proof fn table_is_excused(region: Region, within: Region, source: Source, arriving: Copies) {
-  spec visits = region.visits[within.visits.size..]
+proof fn table_is_excused(
+  region: Region,
+  within: Region,
+  visits: [Frozen<Visit>],
+  source: Source,
+  arriving: Copies,
+) {
   spec tree = Tree.table(source.name, source.table.rows)
 
-  require has_visited(region, within, source, arriving.entry_list())
+  require are_visits_of(visits, source, arriving), is_as_after(region, within, visits)
 
-  claim if copies_from(region.example, region.visits[within.visits.size..]) > u64.max_value() {
+  claim if copies_from(region.example, visits) > u64.max_value() {
     overflows(within, tree, arriving)
   }
 
