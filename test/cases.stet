@@ -1,6 +1,6 @@
 // Times some large arrangements that owners have met, and checks their outputs, hits and misses.
 
-import ruletables { Condition, Flat, Record, anything, one_of, rule_table }
+import ruletables { Arrangement, Condition, Flat, Record, Row, anything, one_of, rule_table }
 import tasks
 import ./parts { all_joined, broadcast, each_subnet, each_value, filter, names, region, routes }
 import ./timing { examine, measure, usual_limits }
@@ -50,6 +50,20 @@ fn mutes() {
   })
 }
 
+fn staff() -> Row { one_of("user", names("u", 100_000)).pass() }
+
+fn many_routes() -> Arrangement {
+  rule_table("routes", routes(each_value("path", "p", 50_000)))
+}
+
+fn suspended() {
+  access = rule_table("access", [one_of("user", ["u0"]).drop(), staff()])
+  examine("suspended", access.then(many_routes()), 50_002, flat => {
+    outputs(flat, [("path", "p5"), ("user", "u0")]).is_empty()
+      and outputs(flat, [("path", "p5"), ("user", "u1")]) == ["\{out=p5, path=p5, user=u1}"]
+  })
+}
+
 fn two_regions() {
   tables = List.filled_by(3_000, n => rule_table("f{n}", [one_of("key", ["k{n}"]).pass()]))
   east = region("east").then(all_joined(:fallback, tables))
@@ -82,6 +96,7 @@ fn main() {
   tagged("tagged subnets", each_subnet("src", 5_000), each_subnet("dst", 5_000, start: 20))
   spam()
   mutes()
+  suspended()
   two_regions()
   tenants()
 }
