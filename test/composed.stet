@@ -1,7 +1,7 @@
 // Draws compositions whose time should follow their flat rows, and not the product of their parts.
 
 import random
-import ruletables { Condition, Join, Record, anything, none_of, one_of, rule_table }
+import ruletables { Condition, Join, Record, Row, anything, none_of, one_of, rule_table }
 import ./parts { all_joined, broadcast, each_subnet, each_value, filter, names, routes }
 import ./timing { measure }
 
@@ -31,7 +31,7 @@ fn stopped_early(edit rng: random.Rng, way: Int) {
   stops: List<Condition> = match way {
     0 => [one_of("tag", tags)]
     1 => [none_of("tag", ["ok"])]
-    2 => users
+    2 => copy users
     else => tags.chunks(1 + rng.below(100)).map(few => one_of("tag", few))
   }
 
@@ -66,6 +66,29 @@ fn mutes(edit rng: random.Rng) {
   measure("mutes of {topics.size} topics", arrangement, topics.size + 1)
 }
 
+// Some of a long list of users are suspended, by a list or by a row for each, and there are many
+// routes. The rows that suspend them may be in either table.
+fn suspended(edit rng: random.Rng, way: Int) {
+  users = names("user ", 60_000 + rng.below(40_000))
+  allowed: List<Row> = [one_of("user", users).pass()]
+  paths = routes(apart(edit rng, "path", 40_000 + rng.below(10_000)))
+  stops: List<Condition> = match way {
+    0 => [one_of("user", users[..users.size - 1 - rng.below(3)])]
+    1 => [one_of("user", users[..1 + rng.below(users.size / 2)])]
+    else => each_value("user", "user ", 1 + rng.below(1_000))
+  }
+
+  dropped = stops.map(stop => stop.drop())
+  (access, routing) = if way % 2 == 0 {
+    (dropped + allowed, paths)
+  } else {
+    (allowed, dropped + paths)
+  }
+
+  arrangement = rule_table("access", access).then(rule_table("routing", routing))
+  measure("suspended by {stops.size} rows", arrangement, stops.size + paths.size + 1)
+}
+
 fn main() {
   for seed in 0..4 {
     var rng = random.new(seed)
@@ -73,5 +96,6 @@ fn main() {
     stopped_early(edit rng, seed)
     filtered(edit rng)
     mutes(edit rng)
+    suspended(edit rng, seed)
   }
 }
