@@ -88,6 +88,17 @@ fn Test.both(take self, other: Test) -> Test {
   }
 }
 
+// Roughly how many values and spans `both` may have to read or copy. A few count as none.
+fn Test.cost_with(self, other: Test) -> F64 {
+  pieces = match (self, other) {
+    (:one_of(a), :one_of(b)) => min(a.pieces(), b.pieces())
+    (:one_of(kept), :none_of(_)) | (:none_of(_), :one_of(kept)) => kept.pieces()
+    (:none_of(a), :none_of(b)) => max(a.pieces(), b.pieces())
+  }
+
+  if pieces > max_whole_set { F64(pieces) } else { 0.0 }
+}
+
 // Also requires the field to have one of these values, or one in these ranges or subnets.
 pub fn Condition.one_of(
   take self,
@@ -202,6 +213,19 @@ internal fn Condition.ensures(self, changes: Record, later: Condition) -> Bool {
     if changes.get(field) is some(assigned) { return test.allows(assigned) }
     @tests.get(field) is some(own) and own.implies(test)
   })
+}
+
+// Roughly how many values and spans of large sets it takes to pass the tests of `later`, or with
+// `escapes` to fail them.
+internal fn Condition.cost_of(self, changes: Record, later: Condition, escapes: Bool) -> F64 {
+  var cost = 0.0
+  for field, test in later.tests {
+    own = @tests.get(field) else continue
+    if changes.get(field) is not none { continue }
+    cost += if escapes { own.cost_with(test.opposite()) } else { own.cost_with(test) }
+  }
+
+  cost
 }
 
 // Leaves out the inputs that match `later` once `changes` are made. It's none unless that takes

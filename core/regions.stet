@@ -56,7 +56,7 @@ internal fn Region.divided(
   claim every part in result { part.is_step_from(self, source, changes, count) }
 
   example_hit = source.table.first_match(@example.changed_by(changes))
-  var parts = List<Region>()
+  var parts = List<Region>(), hint = @example
   bounds = if source.table.rows.size > few_rows { @bounds() } else { none }
   within = bounds else @condition
   certain = if example_hit is some(hit) {
@@ -83,7 +83,11 @@ internal fn Region.divided(
 
     condition = @condition.followed_by(changes, source.table.rows[at].condition) else continue
     visit = Visit { source, changes, count, row: at }
-    part = @part(Frozen.of(condition), visit, example_hit, bounds) else continue
+    var effort = 0.0
+    part = @part(Frozen.of(condition), visit, example_hit, bounds, hint, edit effort) else continue
+
+    // If it was costly to find a value that a large set still has, the next part may need it too.
+    if effort > 0.0 { hint = part.example }
     prove every input: Record {
       @is_divided_for(input, parts + [part], source, changes, candidates[..done + 1])
     } by {
@@ -95,7 +99,11 @@ internal fn Region.divided(
 
   if certain is not none { return parts }
   miss = Visit { source, changes, count, row: none }
-  if @part(@condition, miss, example_hit, bounds) is some(part) { parts.push(part) }
+  var effort = 0.0
+  if @part(@condition, miss, example_hit, bounds, hint, edit effort) is some(part) {
+    parts.push(part)
+  }
+
   parts
 }
 
@@ -144,6 +152,8 @@ fn Region.part(
   take visit: Visit,
   example_hit: Size?,
   bounds: Frozen<Condition>?,
+  hint: Record,
+  edit effort: F64,
 ) -> Region? {
   spec with_visit = @visits + [Frozen.of(old visit)]
   proved require bounds is not some(own) or @is_within(own)
@@ -168,9 +178,10 @@ fn Region.part(
   example = if has_example {
     @example
   } else if bounds is some(narrower) {
-    Frozen.of(try find_example(try narrower.followed_by(Record.of([]), condition), trail))
+    both = try narrower.followed_by(Record.of([]), condition)
+    Frozen.of(try find_example(both, trail, hint, edit effort))
   } else {
-    Frozen.of(try find_example(condition, trail))
+    Frozen.of(try find_example(condition, trail, hint, edit effort))
   }
 
   Region { condition, visits: proof_only(with_visit), trail, example, outer: bounds else @outer }

@@ -2,8 +2,8 @@
 
 part of regions
 
-// Most searches end within this many tries, with an example that has as few fields as it can. One
-// that goes on does two things to save time:
+// Most searches end within this many tries, with an example that's much like their hint. One that
+// goes on drops the hint, and does two things to save time:
 // - It makes a guess that gets past many rows at once, and then tries inputs that are like it.
 // - It halves the large sets that it takes values from, since in a task that has limits, each
 //   change to a Frozen set copies all of it.
@@ -17,7 +17,8 @@ const min_guessed_fields = 32
 //
 // It tries one input. If a row takes that, it goes on with the inputs that escape the row. This is
 // a satisfiability problem, so tables that are built to be hard can take exponential time.
-fn find_example(condition: Condition, trail: Trail) -> Record? {
+// It adds to `effort` roughly how many values and spans of large sets it had to read or copy.
+fn find_example(condition: Condition, trail: Trail, hint: Record, edit effort: F64) -> Record? {
   spec visits = trail.visits()
   proved require are_implied(visits, condition)
   claim if result is some(input) {
@@ -31,7 +32,7 @@ fn find_example(condition: Condition, trail: Trail) -> Record? {
   }
 
   var pending: List<Condition> = [condition], patience = quick_tries
-  var choices = Choices(), near = Record.of([])
+  var choices = Choices(), near = copy hint
   while pending.pop() is some(rest) {
     decreases work_left(pending, visits)
     invariant every part in pending { part.is_inside(condition) }
@@ -43,7 +44,9 @@ fn find_example(condition: Condition, trail: Trail) -> Record? {
 
     proof work_is_positive(pending, visits)
     example = rest.example(near) else continue
-    Obstacle { row, escapes } = next_obstacle(rest, trail, example, choices) else return example
+    Obstacle { row, escapes, cost } =
+      next_obstacle(rest, trail, example, choices) else return example
+    effort += cost
     if escapes.size > 1 { choices.get_or_insert(row, 0.0) += 1.0 }
     spec whole = rest
     parts = rest.escaping(escapes, halves: patience == 0)
@@ -51,7 +54,7 @@ fn find_example(condition: Condition, trail: Trail) -> Record? {
     pending.append(parts)
     if patience == 1 {
       guessed = guess(condition, trail, example)
-      if guessed.entries.size >= min_guessed_fields { near = guessed }
+      near = if guessed.entries.size >= min_guessed_fields { guessed } else { Record.of([]) }
     }
 
     if patience > 0 { patience -= 1 }
@@ -76,8 +79,9 @@ fn guess(condition: Condition, trail: Trail, start: Record) -> Record {
   input
 }
 
-// A row that takes an input away from a visit, by its table and position, and the ways out of it.
-data Obstacle { row: (Text, Size), escapes: List<Escape> }
+// A row that takes an input away from a visit, by its table and position, the ways out of it, and
+// what they cost.
+data Obstacle { row: (Text, Size), escapes: List<Escape>, cost: F64 }
 
 // How often a search has had to choose a way out of each row.
 type Choices = Map<(Text, Size), F64>
@@ -129,7 +133,8 @@ fn next_obstacle(
 
       if not rows[at].condition.matches_after(visit.changes, example) { continue }
       escapes = condition.escapes(visit.changes, rows[at].condition)
-      obstacle = Obstacle { row: (visit.source.name, at), escapes }
+      cost = condition.cost_of(visit.changes, rows[at].condition, escapes: true)
+      obstacle = Obstacle { row: (visit.source.name, at), escapes, cost }
       if obstacle.escapes.size <= 1 { return obstacle }
       if best is some(found) and found.urgency(choices) >= obstacle.urgency(choices) { continue }
       best = obstacle
