@@ -29,6 +29,14 @@ fn tagged(shape: Str, users: [Condition], paths: [Condition]) {
   })
 }
 
+fn banned_twice() {
+  banned = filter("banned", each_value("user", "u", 10_000))
+  routing = rule_table("routes", routes(each_value("path", "p", 20_000)))
+  examine("banned twice", banned.then(routing).then(banned), 30_001, flat => {
+    hits(flat)["banned"][10_000] == 40_001 and misses(flat)["routes"] == 1
+  })
+}
+
 fn spam() {
   senders = each_value("from", "x", 1_000)
   examine("spam", broadcast(2_000).then(filter("spam", senders)), 1_001, flat => {
@@ -64,6 +72,13 @@ fn suspended() {
   })
 }
 
+fn listed_twice() {
+  allowed = rule_table("staff", [staff()])
+  banned = filter("banned", [one_of("user", names("v", 100_000))])
+  measure("staff twice", allowed.then(many_routes()).then(allowed), 50_001)
+  measure("staff, and not banned", allowed.then(many_routes()).then(banned), 50_001)
+}
+
 fn two_regions() {
   tables = List.filled_by(3_000, n => rule_table("f{n}", [one_of("key", ["k{n}"]).pass()]))
   east = region("east").then(all_joined(:fallback, tables))
@@ -94,9 +109,11 @@ fn tenants() {
 fn main() {
   tagged("tagged users", each_value("user", "u", 10_000), each_value("path", "p", 20_000))
   tagged("tagged subnets", each_subnet("src", 5_000), each_subnet("dst", 5_000, start: 20))
+  banned_twice()
   spam()
   mutes()
   suspended()
+  listed_twice()
   two_regions()
   tenants()
 }
