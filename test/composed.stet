@@ -2,13 +2,8 @@
 
 import random
 import ruletables { Condition, Join, Record, Row, anything, none_of, one_of, rule_table }
-import ./parts { all_joined, broadcast, each_subnet, each_value, filter, names, routes }
+import ./parts { all_joined, apart, broadcast, each_value, filter, names, routes }
 import ./timing { measure }
-
-// Conditions on one field that don't overlap. They list either exact values or subnets.
-fn apart(edit rng: random.Rng, field: Str, count: Int) -> List<Condition> {
-  if rng.below(2) == 0 { each_value(field, field, count) } else { each_subnet(field, count) }
-}
 
 // Each of many tenants has a table of any size, and one join holds them all.
 fn tenants(edit rng: random.Rng, join: Join) {

@@ -1,5 +1,6 @@
 // Parts that the scripts build their large arrangements from.
 
+import random
 import ruletables {
   Arrangement, Condition, Join, Record, Row, Subnet, anything, one_of, rule_table,
 }
@@ -16,6 +17,11 @@ pub fn each_subnet(field: Str, count: Int, start: Int = 10) -> List<Condition> {
   List.filled_by(count, n => {
     one_of(field, subnets: [Subnet("{start + (n >> 16)}.{(n >> 8) % 256}.{n % 256}.0/24")])
   })
+}
+
+// Conditions on one field that don't overlap. They list either exact values or subnets.
+pub fn apart(edit rng: random.Rng, field: Str, count: Int) -> List<Condition> {
+  if rng.below(2) == 0 { each_value(field, field, count) } else { each_subnet(field, count) }
 }
 
 pub fn all_joined(join: Join, parts: [Arrangement]) -> Arrangement {
