@@ -20,7 +20,7 @@ import ./meaning {
 }
 import ./problems { FlattenError }
 import ./records { Entry, Record }
-import ./regions { Region, Visit, are_in_order, counted_in, refines, refines_more }
+import ./regions { Memo, Region, Visit, are_in_order, counted_in, refines, refines_more }
 import ./tables { alike_hit_alike, look_alike }
 
 // What an arrangement does with some copies, for the inputs in one region.
@@ -32,6 +32,7 @@ internal fn explore(
   within: Region,
   arriving: Copies,
   max_rows: Size,
+  edit memo: Memo,
 ) -> List<Branch> {
   proved require are_positive(arriving)
   claim if fails problem {
@@ -44,10 +45,10 @@ internal fn explore(
   }
 
   match arrangement {
-    :single(source) => explore_table(source, within, arriving, max_rows)
+    :single(source) => explore_table(source, within, arriving, max_rows, edit memo)
     :chain(join, first, later) => {
       proof chain_is_excused(within, join, tree_of(first), trees_of(later), 0, arriving, max_rows)
-      var branches = explore(first, within, arriving, max_rows)
+      var branches = explore(first, within, arriving, max_rows, edit memo)
       for done, next in later {
         // The branches sort every input within the region, and are right for the chain so far.
         spec so_far = chained(join, tree_of(first), trees_of(later[..done]))
@@ -64,8 +65,16 @@ internal fn explore(
           arriving,
           max_rows,
         )
-        branches =
-          extended(branches, proof_only(within), proof_only(so_far), join, next, arriving, max_rows)
+        branches = extended(
+          branches,
+          proof_only(within),
+          proof_only(so_far),
+          join,
+          next,
+          arriving,
+          max_rows,
+          edit memo,
+        )
       }
 
       branches
@@ -82,6 +91,7 @@ fn extended(
   next: Arrangement,
   arriving: Copies,
   max_rows: Size,
+  edit memo: Memo,
 ) -> List<Branch> {
   spec tree = Tree.pair(join, so_far, tree_of(next))
   proved require every branch in branches { branch.is_from(within, so_far, arriving) }
@@ -105,7 +115,7 @@ fn extended(
     }
 
     proof join_is_excused(join, first, within, so_far, tree_of(next), arriving, max_rows)
-    seconds = explore(next, first.region, given, max_rows)
+    seconds = explore(next, first.region, given, max_rows, edit memo)
     spec before = regions_of(longer)
     spec parts = seconds
     for added, second in take seconds {
@@ -157,6 +167,7 @@ fn explore_table(
   within: Region,
   arriving: Copies,
   max_rows: Size,
+  edit memo: Memo,
 ) -> List<Branch> {
   spec tree = Tree.table(source.name, source.table.rows)
   proved require are_positive(arriving)
@@ -183,7 +194,7 @@ fn explore_table(
         any whole in regions { part.is_step_from(whole, source, changes, count) }
       }
 
-      more = region.divided(source, changes, count)
+      more = memo.divide(region, source, changes, count)
       proof refines_more(parts, regions[..done], more, region)
       parts.append(more)
       proof regions_need_room(parts, within, source, batches.all, turn + 1, max_rows + 1)

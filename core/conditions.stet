@@ -141,9 +141,41 @@ fn Condition.narrowed(take self, field: Str, test: Test) -> Condition {
       == (accepts(old self, input.entries) and allows(test, value_of(input.entries, field)))
   }
 
+  claim every name: Text {
+    every value: Text? {
+      result.permits(name, value)
+        == ((old self).permits(name, value) and (name != field or allows(test, value)))
+    }
+  }
+
   var tests = take @tests
   both = if tests.swap_remove(field) is some(earlier) { earlier.both(test) } else { test }
   tests[field] = both
+  Condition { tests }
+}
+
+// The field may have this value, whatever the others have.
+internal spec fn Condition.permits(self, field: Text, value: Text?) -> Bool {
+  @tests.get(field) is not some(test) or allows(test, value)
+}
+
+// Returns a condition that only has the tests of some fields.
+internal fn Condition.only(self, keep: pure fn(Str) -> Bool) -> Condition {
+  claim every field: Text {
+    identical(result.tests.get(field), if keep(field) { @tests.get(field) } else { none })
+  }
+
+  Condition { tests: @tests.filter((field, _) => keep(field)) }
+}
+
+// Returns a condition that has the tests of `top`, and this one's for the other fields.
+internal fn Condition.overlaid(self, top: Condition) -> Condition {
+  claim every field: Text {
+    identical(result.tests.get(field), top.tests.get(field) else @tests.get(field))
+  }
+
+  var tests = copy @tests
+  for field, test in top.tests { tests[field] = test }
   Condition { tests }
 }
 
@@ -173,6 +205,8 @@ internal fn Condition.followed_by(self, changes: Record, later: Condition) -> Co
       == (accepts(self, input.entries) and accepts(later, changed(input.entries, changes.entries)))
   }
 
+  claim result is not some(both) or both.joins(self, changes, later)
+
   var both = copy self
   for field, test in later.tests {
     if changes.get(field) is some(assigned) {
@@ -183,6 +217,23 @@ internal fn Condition.followed_by(self, changes: Record, later: Condition) -> Co
   }
 
   if both.tests.any((_, test) => test.is_impossible()) { none } else { both }
+}
+
+// Field by field, this is what `followed_by` makes of two conditions.
+internal spec fn Condition.joins(
+  self,
+  first: Condition,
+  changes: Record,
+  later: Condition,
+) -> Bool {
+  opaque
+  can_pass(changes, later) and every field: Text {
+    every value: Text? {
+      @permits(field, value)
+        == (first.permits(field, value)
+          and (value_of(changes.entries, field) is not none or later.permits(field, value)))
+    }
+  }
 }
 
 // Returns true if no input that matches this condition matches `later` once `changes` are made.

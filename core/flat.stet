@@ -17,7 +17,7 @@ import ./meaning {
 import ./misses { Misses, Run, are_within, is_table_of, line_up, runs_of, times_at }
 import ./problems { FlattenError, HitsError, MissesError }
 import ./records { Entry, Record }
-import ./regions { Region, Visit, are_in_order, counted_in, refines, sorts }
+import ./regions { Memo, Region, Visit, are_in_order, counted_in, refines, sorts }
 import ./tables { Table }
 
 // A source row, counted from 0, and how many copies of one input hit it.
@@ -269,7 +269,8 @@ pub fn of(arrangement: Arrangement, max_rows: Size) -> Flat {
   everything = Region.everything()
   proof ways_need_rows(everything, tree_of(arrangement), start, max_rows)
   proof overflow_is_real(everything, tree_of(arrangement), start)
-  found = explore(arrangement, everything, start, max_rows)
+  var memo = Memo()
+  found = explore(arrangement, everything, start, max_rows, edit memo)
   spec all = found
 
   var rows = List<Row>(), origins = List<List<Origin>>(), examples = List<Record>()

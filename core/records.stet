@@ -75,14 +75,14 @@ internal fn Record.remove(edit self, field: Str) {
 }
 
 // Returns a copy that only has some of the fields.
-internal fn Record.only(self, fields: Set<Text>) -> Record {
+internal fn Record.only(self, keep: pure fn(Str) -> Bool) -> Record {
   claim every name: Text {
-    value_of(result.entries, name) == if fields.has(name) { value_of(@entries, name) } else { none }
+    value_of(result.entries, name) == if keep(name) { value_of(@entries, name) } else { none }
   }
 
   var record = Record {}
   for entry in reverse @entries {
-    if fields.has(entry.field) { record.assign(entry.field, entry.value) }
+    if keep(entry.field) { record.assign(entry.field, entry.value) }
   }
 
   record

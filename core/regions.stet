@@ -1,12 +1,13 @@
 // Regions, which are the sets of inputs that hit the same rows.
 
-part search, trails, proofs/regions, proofs/search
+part memos, search, trails, proofs/regions, proofs/search
 
 import ./arrangements { Source }
 import ./conditions { Condition, Escape, Row, fails_one }
 import ./fields { changed }
 import ./meaning { Counter, accepts, first_row }
 import ./records { Record }
+import ./tables { Reach, Table }
 
 // It's quicker to try this many rows than to work out a region's bounds.
 const few_rows = 32
@@ -44,66 +45,58 @@ internal fn Region.everything() -> Region {
 }
 
 // Divides a region by the row that some copies hit, and leaves out the parts that have no inputs.
-// The part in which they hit no row comes last.
-internal fn Region.divided(
+// The part in which they hit no row comes last. Given an answer, it only tries the rows of that.
+fn Region.divided(
   self,
   source: Frozen<Source>,
   changes: Record,
   count: u64,
+  answer: Answer?,
+  edit notes: Notes,
 ) -> List<Region> {
   proved require count > 0
   claim refines(result, [self])
   claim every part in result { part.is_step_from(self, source, changes, count) }
 
-  example_hit = source.table.first_match(@example.changed_by(changes))
-  var parts = List<Region>(), hint = @example
-  bounds = if source.table.rows.size > few_rows { @bounds() } else { none }
-  within = bounds else @condition
-  certain = if example_hit is some(hit) {
-    source.table.certain_row(within, changes, @example, hit)
+  table = source.table
+  example_hit = table.first_match(@example.changed_by(changes))
+  bounds = if table.rows.size > few_rows { @bounds() } else { none }
+  reach = if answer is some(known) {
+    copy known.reach
   } else {
-    none
+    table.reach(bounds else @condition, changes, @example, example_hit)
   }
 
-  end = if certain is some(at) { at + 1 } else { source.table.rows.size }
-  candidates = source.table.candidates_after(within, changes, end)
-  prove every input: Record {
-    if @holds(input)
-        and first_row(source.table.rows, changed(input.entries, changes.entries)) is some(hit) {
-      candidates.has(hit)
-    }
-  }
-
-  for done, at in candidates {
+  var parts = List<Region>()
+  for done, at in reach.rows {
     invariant are_in_order(parts)
     invariant every part in parts { part.is_step_from(self, source, changes, count) }
     invariant every input: Record {
-      @is_divided_for(input, parts, source, changes, candidates[..done])
+      @is_divided_for(input, parts, source, changes, reach.rows[..done])
     }
 
-    condition = @condition.followed_by(changes, source.table.rows[at].condition) else continue
+    condition = if answer is some(known) and known.tests.get(at) is some(tests) {
+      @condition.overlaid(tests)
+    } else {
+      notes.effort += @condition.cost_of(changes, table.rows[at].condition, escapes: false)
+      @condition.followed_by(changes, table.rows[at].condition) else continue
+    }
+
     visit = Visit { source, changes, count, row: at }
-    var effort = 0.0
-    part = @part(Frozen.of(condition), visit, example_hit, bounds, hint, edit effort) else continue
-
-    // If it was costly to find a value that a large set still has, the next part may need it too.
-    if effort > 0.0 { hint = part.example }
+    part = @part(Frozen.of(condition), visit, example_hit, bounds, edit notes) else continue
     prove every input: Record {
-      @is_divided_for(input, parts + [part], source, changes, candidates[..done + 1])
+      @is_divided_for(input, parts + [part], source, changes, reach.rows[..done + 1])
     } by {
-      @divide_further(input, parts, part, source, changes, candidates, done)
+      @divide_further(input, parts, part, source, changes, reach.rows, done)
     }
 
     parts.push(part)
   }
 
-  if certain is not none { return parts }
+  notes.effort += row_effort * F64(reach.rows.size - parts.size)
+  if not reach.may_miss { return parts }
   miss = Visit { source, changes, count, row: none }
-  var effort = 0.0
-  if @part(@condition, miss, example_hit, bounds, hint, edit effort) is some(part) {
-    parts.push(part)
-  }
-
+  if @part(@condition, miss, example_hit, bounds, edit notes) is some(part) { parts.push(part) }
   parts
 }
 
@@ -152,8 +145,7 @@ fn Region.part(
   take visit: Visit,
   example_hit: Size?,
   bounds: Frozen<Condition>?,
-  hint: Record,
-  edit effort: F64,
+  edit notes: Notes,
 ) -> Region? {
   spec with_visit = @visits + [Frozen.of(old visit)]
   proved require bounds is not some(own) or @is_within(own)
@@ -173,15 +165,22 @@ fn Region.part(
     }
   }
 
-  has_example = visit.row == example_hit
-  trail = Frozen.of(Trail.after(@trail, Frozen.of(visit)))
-  example = if has_example {
+  last = Frozen.of(visit)
+  trail = Frozen.of(Trail.after(@trail, last))
+  example = if last.row == example_hit {
     @example
-  } else if bounds is some(narrower) {
-    both = try narrower.followed_by(Record.of([]), condition)
-    Frozen.of(try find_example(both, trail, hint, edit effort))
   } else {
-    Frozen.of(try find_example(condition, trail, hint, edit effort))
+    narrower = if bounds is some(own) {
+      Frozen.of(try own.followed_by(Record.of([]), condition))
+    } else {
+      condition
+    }
+
+    before = notes.effort
+    hint = notes.hint_for(last, @example) else @example
+    found = Frozen.of(try find_example(narrower, trail, hint, edit notes.effort))
+    if notes.effort > before { notes.examples[last.row] = found }
+    found
   }
 
   Region { condition, visits: proof_only(with_visit), trail, example, outer: bounds else @outer }

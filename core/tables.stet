@@ -1,7 +1,7 @@
 // First-match tables.
 
 import ./conditions { Condition, Row }
-import ./fields { changed }
+import ./fields { changed, value_of }
 import ./index { Index }
 import ./meaning { accepts, first_row, table_outputs }
 import ./outlines { offer }
@@ -11,13 +11,13 @@ pub type Table {
   pub readonly rows: List<Row>,
   internal readonly index: Index,
 
-  // The fields that its rows test.
-  internal readonly fields: Set<Text>,
+  // The fields that its rows test, and roughly how many values and spans they list for each.
+  internal readonly fields: Map<Text, F64>,
 }
   claim @index.covers(@rows) and @index.is_below(@rows.size)
   claim only_test(@rows, @fields)
 
-spec fn only_test(rows: [Row], fields: Set<Text>) -> Bool {
+spec fn only_test(rows: [Row], fields: Map<Text, F64>) -> Bool {
   opaque
   every row in rows {
     every field, _ in row.condition.tests { fields.has(field) }
@@ -32,12 +32,14 @@ pub fn Table.new(take rows: List<Row>) -> Table {
   Table { rows, index, fields }
 }
 
-fn fields_of(rows: [Row]) -> Set<Text> {
+fn fields_of(rows: [Row]) -> Map<Text, F64> {
   claim only_test(rows, result)
 
-  var fields = Set<Text>()
+  var fields = Map<Text, F64>()
   for row in rows {
-    for field, _ in row.condition.tests { fields.add(field) }
+    for field, test in row.condition.tests {
+      fields.get_or_insert(field, 0.0) += F64(test.listing().pieces())
+    }
   }
 
   fields
@@ -47,7 +49,18 @@ fn fields_of(rows: [Row]) -> Set<Text> {
 internal fn Table.view(self, changes: Record) -> Record {
   claim look_alike(@rows, changes, result)
 
-  changes.only(@fields)
+  changes.only(field => @fields.has(field))
+}
+
+// Returns true if the table tests an input's own value of a field, in a copy with these changes.
+internal fn Table.reads(self, changes: Record, field: Str) -> Bool {
+  claim result or not is_read(@rows, changes, field)
+
+  @fields.has(field) and changes.get(field) is none
+}
+
+internal spec fn is_read(rows: [Row], changes: Record, field: Text) -> Bool {
+  value_of(changes.entries, field) is none and any row in rows { row.condition.tests.has(field) }
 }
 
 // Each row matches an input with one set of changes just if it does with the other.
@@ -118,9 +131,42 @@ internal fn Table.rivals(self, input: Record, changes: Record, end: Size) -> Lis
   outlined + grouped
 }
 
+// The rows that some inputs might hit, in order, and whether some of them might hit none.
+internal data Reach { rows: List<Size>, may_miss: Bool }
+
+internal spec fn Reach.is_within(self, rows: [Row]) -> Bool {
+  @rows.is_sorted() and @rows.all_distinct(at => at) and every at in @rows { at < rows.size }
+}
+
+internal spec fn Reach.has(self, hit: Int?) -> Bool {
+  if hit is some(at) { @rows.has(at) } else { @may_miss }
+}
+
+// Returns the reach of the inputs that match a condition, once `changes` have been made to them.
+// `example` is one of those inputs, and `hit` is its row.
+internal fn Table.reach(
+  self,
+  within: Condition,
+  changes: Record,
+  example: Record,
+  hit: Size?,
+) -> Reach {
+  proved require hit is not some(at) or at < @rows.size
+  claim result.is_within(@rows)
+  claim every input: Record {
+    if accepts(within, input.entries) {
+      result.has(first_row(@rows, changed(input.entries, changes.entries)))
+    }
+  }
+
+  certain = if hit is some(at) { @certain_row(within, changes, example, at) } else { none }
+  end = if certain is some(at) { at + 1 } else { @rows.size }
+  Reach { rows: @candidates_after(within, changes, end), may_miss: certain is none }
+}
+
 // Looks for a row that every input within a condition matches, once `changes` have been made. Such
 // a row matches any example of those inputs, which hits it or an earlier one.
-internal fn Table.certain_row(
+fn Table.certain_row(
   self,
   within: Condition,
   changes: Record,
@@ -150,12 +196,7 @@ internal fn Table.certain_row(
 
 // Returns some positions in order, which include those of all the rows before `end` that are hit
 // once `changes` have been made to an input that matches `within`.
-internal fn Table.candidates_after(
-  self,
-  within: Condition,
-  changes: Record,
-  end: Size,
-) -> List<Size> {
+fn Table.candidates_after(self, within: Condition, changes: Record, end: Size) -> List<Size> {
   proved require end <= @rows.size
   claim every at in result { at < @rows.size }
   claim result.is_sorted() and result.all_distinct(at => at)
