@@ -4,7 +4,7 @@ import ./arrangements { Source }
 import ./copies { Copies, Gauge, add, are_positive }
 import ./meaning { Tree }
 import ./records { Record }
-import ./tables { look_alike }
+import ./tables { alike_hit_alike, look_alike }
 
 // `all` has a copy for each batch, which counts for all of its members. `places` has the position
 // there of each copy that arrived.
@@ -27,6 +27,12 @@ internal fn batches_of(arriving: Copies, source: Source) -> Batches {
     // Copies that are too many to count together may still be few enough apart.
     add(edit all, seen, arriving.value_at(turn)) catch _ {
       return one_by_one(arriving, proof_only(source))
+    }
+
+    prove every gauge: Gauge {
+      gauge.on(tree).reads(seen.entries) == gauge.on(tree).reads(arriving.key_at(turn).entries)
+    } by {
+      alike_hit_alike(source.table.rows, arriving.key_at(turn), seen, gauge.input)
     }
 
     places.push(all.position(seen) else panic("it has just been added"))

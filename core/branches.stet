@@ -16,11 +16,14 @@ import ./copies {
 import ./fields { changed, changes_combine }
 import ./meaning {
   Counter, Inputs, Output, Tree, accepts, chained, copies_made, counted, go_alike, is_matched,
-  outputs, tree_of,
+  outputs, tables_in, tree_of,
 }
 import ./problems { FlattenError }
 import ./records { Entry, Record }
-import ./regions { Memo, Region, Visit, are_in_order, counted_in, refines, refines_more }
+import ./regions {
+  Memo, Region, Visit, are_in_order, are_known, chain_is_known, counted_in, has_all, is_known,
+  refines, refines_more,
+}
 import ./tables { alike_hit_alike, look_alike }
 
 // What an arrangement does with some copies, for the inputs in one region.
@@ -34,7 +37,13 @@ internal fn explore(
   max_rows: Size,
   edit memo: Memo,
 ) -> List<Branch> {
-  proved require are_positive(arriving)
+  proved require are_positive(arriving) and are_known(within.visits, memo.sources)
+  proved require has_all(memo.sources, tables_in(tree_of(arrangement)))
+  claim identical(memo.sources, old memo.sources)
+  claim if succeeds {
+    every branch in result { are_known(branch.region.visits, memo.sources) }
+  }
+
   claim if fails problem {
     is_excused(problem, within, tree_of(arrangement), arriving, max_rows)
   }
@@ -48,11 +57,14 @@ internal fn explore(
     :single(source) => explore_table(source, within, arriving, max_rows, edit memo)
     :chain(join, first, later) => {
       proof chain_is_excused(within, join, tree_of(first), trees_of(later), 0, arriving, max_rows)
+      proof chain_is_known(memo.sources, join, tree_of(first), trees_of(later))
       var branches = explore(first, within, arriving, max_rows, edit memo)
       for done, next in later {
         // The branches sort every input within the region, and are right for the chain so far.
         spec so_far = chained(join, tree_of(first), trees_of(later[..done]))
 
+        invariant identical(memo.sources, old memo.sources)
+        invariant every branch in branches { are_known(branch.region.visits, memo.sources) }
         invariant refines(regions_of(branches), [within])
         invariant every branch in branches { branch.is_from(within, so_far, arriving) }
 
@@ -97,6 +109,13 @@ fn extended(
   proved require every branch in branches { branch.is_from(within, so_far, arriving) }
   proved require are_in_order(regions_of(branches))
   proved require are_positive(arriving)
+  proved require every branch in branches { are_known(branch.region.visits, memo.sources) }
+  proved require has_all(memo.sources, tables_in(tree_of(next)))
+  claim identical(memo.sources, old memo.sources)
+  claim if succeeds {
+    every branch in result { are_known(branch.region.visits, memo.sources) }
+  }
+
   claim if fails problem { is_excused(problem, within, tree, arriving, max_rows) }
   claim if succeeds { refines(regions_of(result), regions_of(branches)) }
   claim if succeeds {
@@ -107,6 +126,8 @@ fn extended(
   for done, first in branches {
     // The new branches divide up those that are done, and keep their order.
     invariant refines(regions_of(longer), regions_of(branches[..done]))
+    invariant identical(memo.sources, old memo.sources)
+    invariant every branch in longer { are_known(branch.region.visits, memo.sources) }
 
     given = match join {
       :sequence => first.yielded
@@ -171,6 +192,12 @@ fn explore_table(
 ) -> List<Branch> {
   spec tree = Tree.table(source.name, source.table.rows)
   proved require are_positive(arriving)
+  proved require is_known(source, memo.sources) and are_known(within.visits, memo.sources)
+  claim identical(memo.sources, old memo.sources)
+  claim if succeeds {
+    every branch in result { are_known(branch.region.visits, memo.sources) }
+  }
+
   claim if fails problem { is_excused(problem, within, tree, arriving, max_rows) }
   claim if succeeds { refines(regions_of(result), [within]) }
   claim if succeeds {
@@ -180,6 +207,8 @@ fn explore_table(
   batches = batches_of(arriving, source)
   var regions: List<Region> = [within]
   for turn in 0..batches.all.size {
+    invariant identical(memo.sources, old memo.sources)
+    invariant every region in regions { are_known(region.visits, memo.sources) }
     invariant refines(regions, [within])
     invariant every region in regions {
       has_visited(region, within, source, batches.all.entry_list()[..turn])
@@ -189,6 +218,8 @@ fn explore_table(
     count = batches.all.value_at(turn)
     var parts = List<Region>()
     for done, region in regions {
+      invariant identical(memo.sources, old memo.sources)
+      invariant every part in parts { are_known(part.visits, memo.sources) }
       invariant refines(parts, regions[..done])
       invariant every part in parts {
         any whole in regions { part.is_step_from(whole, source, changes, count) }

@@ -6,7 +6,7 @@ import ./fields { changed, is_made_of, value_of }
 import ./listings { Listing }
 import ./meaning { Output, accepts, allows, is_given }
 import ./ranges { Range, Subnet }
-import ./records { Record }
+import ./records { Entry, Record }
 import ./words { shown }
 
 // A search never halves a set that has no more values and spans than this.
@@ -159,6 +159,11 @@ internal spec fn Condition.permits(self, field: Text, value: Text?) -> Bool {
   @tests.get(field) is not some(test) or allows(test, value)
 }
 
+internal proof fn accepts_by_field(condition: Condition, input: [Entry]) {
+  claim accepts(condition, input)
+    == every field: Text { condition.permits(field, value_of(input, field)) }
+}
+
 // Returns a condition that only has the tests of some fields.
 internal fn Condition.only(self, keep: pure fn(Str) -> Bool) -> Condition {
   claim every field: Text {
@@ -170,13 +175,17 @@ internal fn Condition.only(self, keep: pure fn(Str) -> Bool) -> Condition {
 
 // Returns a condition that has the tests of `top`, and this one's for the other fields.
 internal fn Condition.overlaid(self, top: Condition) -> Condition {
-  claim every field: Text {
-    identical(result.tests.get(field), top.tests.get(field) else @tests.get(field))
-  }
+  claim result.overlays(self, top)
 
   var tests = copy @tests
   for field, test in top.tests { tests[field] = test }
   Condition { tests }
+}
+
+internal spec fn Condition.overlays(self, bottom: Condition, top: Condition) -> Bool {
+  every field: Text {
+    identical(@tests.get(field), top.tests.get(field) else bottom.tests.get(field))
+  }
 }
 
 internal fn Condition.exact_values(self, field: Str) -> read Set<Text>? {
@@ -233,6 +242,23 @@ internal spec fn Condition.joins(
         == (first.permits(field, value)
           and (value_of(changes.entries, field) is not none or later.permits(field, value)))
     }
+  }
+}
+
+internal proof fn joined_accepts(
+  both: Condition,
+  first: Condition,
+  changes: Record,
+  later: Condition,
+) {
+  require both.joins(first, changes, later)
+  claim every input: Record {
+    accepts(both, input.entries)
+      == (accepts(first, input.entries) and accepts(later, changed(input.entries, changes.entries)))
+  } by {
+    accepts_by_field(both, input.entries)
+    accepts_by_field(first, input.entries)
+    accepts_by_field(later, changed(input.entries, changes.entries))
   }
 }
 

@@ -17,7 +17,7 @@ import ./meaning {
 import ./misses { Misses, Run, are_within, is_table_of, line_up, runs_of, times_at }
 import ./problems { FlattenError, HitsError, MissesError }
 import ./records { Entry, Record }
-import ./regions { Memo, Region, Visit, are_in_order, counted_in, refines, sorts }
+import ./regions { Memo, Region, Visit, are_in_order, counted_in, has_all, refines, sorts }
 import ./tables { Table }
 
 // A source row, counted from 0, and how many copies of one input hit it.
@@ -69,12 +69,6 @@ spec fn have_same_names(lineup: Set<Text>, sources: Map<Text, Frozen<Source>>) -
 // `sources` has each of the original tables under its name, and no others.
 pub spec fn Flat.keeps_tables(self, tree: Tree) -> Bool {
   has_all(@sources, tables_in(tree)) and has_only(@sources, tables_in(tree))
-}
-
-spec fn has_all(sources: Map<Text, Frozen<Source>>, tables: [Named]) -> Bool {
-  every named in tables {
-    sources.get(named.name) is some(source) and are_equal(source.table.rows, named.rows)
-  }
 }
 
 spec fn has_only(sources: Map<Text, Frozen<Source>>, tables: [Named]) -> Bool {
@@ -269,7 +263,7 @@ pub fn of(arrangement: Arrangement, max_rows: Size) -> Flat {
   everything = Region.everything()
   proof ways_need_rows(everything, tree_of(arrangement), start, max_rows)
   proof overflow_is_real(everything, tree_of(arrangement), start)
-  var memo = Memo()
+  var memo = Memo(proof_only(sources))
   found = explore(arrangement, everything, start, max_rows, edit memo)
   spec all = found
 

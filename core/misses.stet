@@ -162,14 +162,17 @@ internal fn Misses.totals(self, hits: [u64]) -> Totals {
     invariant totals.tables() == @tables()
     invariant every at in 0..@tables() { totals.of(at) == total_in(@blocks[..done], hits, at) }
 
-    proof total_only_grows(@blocks, hits, done + 1)
-    totals.add([block.run], before[block.end] - before[block.start])
+    proof @total_only_grows(hits, done + 1)
+    inputs = before[block.end] - before[block.start]
+    prove inputs == block.inputs(hits)
+    prove every at in 0..@tables() {
+      totals.of(at) + inputs * times_at([block.run], at) == total_in(@blocks[..done + 1], hits, at)
+    }
+
+    totals.add([block.run], inputs)
   }
 
-  prove every at in 0..@tables() { @total(hits, at) == total_in(@blocks, hits, at) } by {
-    blocks_add_up(@blocks, hits, at)
-  }
-
+  proof @total_only_grows(hits, @blocks.size)
   totals
 }
 

@@ -1,12 +1,14 @@
 // Regions, which are the sets of inputs that hit the same rows.
 
-part memos, search, trails, proofs/regions, proofs/search
+part memos, search, trails, proofs/memos, proofs/regions, proofs/search
 
-import ./arrangements { Source }
-import ./conditions { Condition, Escape, Row, fails_one }
-import ./fields { changed }
-import ./meaning { Counter, accepts, first_row }
-import ./records { Record }
+import ./arrangements { Join, Source }
+import ./conditions {
+  Condition, Escape, Row, accepts_by_field, can_pass, fails_one, joined_accepts,
+}
+import ./fields { changed, value_of }
+import ./meaning { Counter, Named, Tree, accepts, are_equal, chained, first_row, tables_in }
+import ./records { Entry, Record }
 import ./tables { Reach, Table }
 
 // It's quicker to try this many rows than to work out a region's bounds.
@@ -28,6 +30,7 @@ internal type Region {
   claim identical(@trail.visits(), @visits)
   claim @holds(@example)
   claim are_implied(@visits, @condition) and suffice(@visits, @condition)
+  claim is_made_from(@condition, @visits)
   claim every visit in @visits { visit.count > 0 }
   claim if @outer is some(bounds) { @is_within(bounds) }
 
@@ -55,6 +58,7 @@ fn Region.divided(
   edit notes: Notes,
 ) -> List<Region> {
   proved require count > 0
+  proved require answer is not some(known) or known.suits(self, source.table, changes)
   claim refines(result, [self])
   claim every part in result { part.is_step_from(self, source, changes, count) }
 
@@ -67,6 +71,12 @@ fn Region.divided(
     table.reach(bounds else @condition, changes, @example, example_hit)
   }
 
+  prove reach.is_within(table.rows) and every input: Record {
+    if @holds(input) {
+      reach.has(first_row(table.rows, changed(input.entries, changes.entries)))
+    }
+  }
+
   var parts = List<Region>()
   for done, at in reach.rows {
     invariant are_in_order(parts)
@@ -76,13 +86,17 @@ fn Region.divided(
     }
 
     condition = if answer is some(known) and known.tests.get(at) is some(tests) {
-      @condition.overlaid(tests)
+      both = @condition.overlaid(tests)
+      proof overlay_joins(both, tests, self, changes, table.rows[at].condition)
+      both
     } else {
       notes.effort += @condition.cost_of(changes, table.rows[at].condition, escapes: false)
       @condition.followed_by(changes, table.rows[at].condition) else continue
     }
 
+    proof joined_accepts(condition, @condition, changes, table.rows[at].condition)
     visit = Visit { source, changes, count, row: at }
+    proof one_more_visit(condition, @condition, @visits, Frozen.of(visit))
     part = @part(Frozen.of(condition), visit, example_hit, bounds, edit notes) else continue
     prove every input: Record {
       @is_divided_for(input, parts + [part], source, changes, reach.rows[..done + 1])
@@ -96,6 +110,7 @@ fn Region.divided(
   notes.effort += row_effort * F64(reach.rows.size - parts.size)
   if not reach.may_miss { return parts }
   miss = Visit { source, changes, count, row: none }
+  proof one_more_visit(@condition, @condition, @visits, Frozen.of(miss))
   if @part(@condition, miss, example_hit, bounds, edit notes) is some(part) { parts.push(part) }
   parts
 }
@@ -150,6 +165,7 @@ fn Region.part(
   spec with_visit = @visits + [Frozen.of(old visit)]
   proved require bounds is not some(own) or @is_within(own)
   proved require visit.count > 0 and suffice(with_visit, condition)
+  proved require is_made_from(condition, with_visit)
   proved require condition.is_inside(@condition) and visit.is_implied_by(condition)
   proved require if visit.row == example_hit {
     accepts(condition, @example.entries) and visit.is_made_by(@example)

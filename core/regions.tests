@@ -16,7 +16,7 @@ fn after(edit memo: Memo, regions: [Region], source: Frozen<Source>) -> List<Reg
 
 test "routes that have nothing to do with users share one answer about them" {
   (banned, routes) = (source("banned", each_of("user", 20)), source("routes", each_of("path", 9)))
-  var memo = Memo()
+  var memo = Memo(proof_only(Map()))
   others = after(edit memo, [Region.everything()], banned)[20..]
   routed = after(edit memo, others, routes)
   expect memo.topics.is_empty()

@@ -54,13 +54,20 @@ internal fn Table.view(self, changes: Record) -> Record {
 
 // Returns true if the table tests an input's own value of a field, in a copy with these changes.
 internal fn Table.reads(self, changes: Record, field: Str) -> Bool {
-  claim result or not is_read(@rows, changes, field)
+  claim result == @may_read(changes, field)
 
   @fields.has(field) and changes.get(field) is none
 }
 
-internal spec fn is_read(rows: [Row], changes: Record, field: Text) -> Bool {
-  value_of(changes.entries, field) is none and any row in rows { row.condition.tests.has(field) }
+internal spec fn Table.may_read(self, changes: Record, field: Text) -> Bool {
+  @fields.has(field) and value_of(changes.entries, field) is none
+}
+
+internal proof fn Table.reads_its_rows(self, changes: Record, at: Int) {
+  require 0 <= at < @rows.size
+  claim every field, _ in @rows[at].condition.tests {
+    @may_read(changes, field) or value_of(changes.entries, field) is not none
+  }
 }
 
 // Each row matches an input with one set of changes just if it does with the other.

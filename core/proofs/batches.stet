@@ -73,6 +73,11 @@ proof fn batches_stand_for_copies(
   prove every input: Record {
     (every visit in made { visit.is_made_by(input) })
       == every visit in visits { visit.is_made_by(input) }
+  } by {
+    if made.find_where(visit => not visit.is_made_by(input)) is some(place) {
+      prove batches.places.has(place)
+      if batches.places.find(place) is some(turn) { prove not visits[turn].is_made_by(input) }
+    }
   }
 
   prove every counter: Counter { counted_in(made, counter) == counted_in(visits, counter) } by {

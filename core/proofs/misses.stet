@@ -84,16 +84,20 @@ proof fn last_row_adds_up(blocks: [Block], hits: [u64], at: Int) {
 }
 
 // What some of the blocks add to a table's total is no more than all of it.
-proof fn total_only_grows(blocks: [Block], hits: [u64], done: Int) {
-  require 0 <= done <= blocks.size, every block in blocks { block.run.times >= 0 }
-  decreases blocks.size - done
-  claim every at: Int {
-    total_in(blocks[..done], hits, at)
-      <= range_list(0, hits.size).sum(row => hits[row] * times_in(blocks, row, at))
-  } by {
-    blocks_add_up(blocks, hits, at)
-    if done < blocks.size { total_only_grows(blocks, hits, done + 1) }
+proof fn Misses.total_only_grows(self, hits: [u64], done: Int) {
+  require 0 <= done <= @blocks.size
+  decreases @blocks.size - done
+  claim every at in 0..@tables() { total_in(@blocks[..done], hits, at) <= @total(hits, at) }
+  claim every at in 0..@tables() { total_in(@blocks, hits, at) == @total(hits, at) } by {
+    blocks_add_up(@blocks, hits, at)
+    sum_same(
+      range_list(0, hits.size),
+      row => hits[row] * @times(row, at),
+      row => hits[row] * times_in(@blocks, row, at),
+    )
   }
+
+  if done < @blocks.size { @total_only_grows(hits, done + 1) }
 }
 
 internal spec fn Totals.tables(self) -> Int { @starting.size }
