@@ -81,7 +81,7 @@ internal fn Record.only(self, keep: pure fn(Str) -> Bool) -> Record {
   }
 
   var record = Record {}
-  for entry in reverse @entries {
+  for entry in @entries {
     if keep(entry.field) { record.assign(entry.field, entry.value) }
   }
 
