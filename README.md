@@ -206,28 +206,54 @@ far more than their rows suggest:
 
 - **Rows that overlap heavily.** Deciding whether any input reaches a row is a satisfiability
   problem. 2,000 random rows on 20 fields took about a minute. Two tables of 2,000 large teams, with
-  one user in every team, took 20 seconds. 3,000 rows of wide random ranges on five fields took 4.
+  one user in every team, took 5 seconds. 3,000 rows of wide random ranges on five fields took 4.
 - **Two tables of nested ranges, composed on the same fields.** They're quick if each row reaches
   just beyond the row before it, on one field. Otherwise time can grow with the product of their
-  rows: 500 nested ranges of two fields, applied twice, took 4 seconds, and 1,250 took over 15.
+  rows: 500 nested ranges of two fields, applied twice, took 2 seconds, and 1,250 took over 15.
+- **Two tables of many long lists, composed on one field.** Each list is compared with each of the
+  other table's. 500,000 subnets, dealt at random into 200 rows of each, took over 20 seconds.
 - **Rows that the index can't tell apart,** which are each compared with all the others. It doesn't
   go by a list of over 32 values, ranges and subnets that's in over 32 rows. It only goes by
   `none_of` for a shorter list, in a row that has a range or a subnet. All 16,384 combinations of 14
-  flags, each tested by `one_of` or `none_of`, took half a minute.
-- **A long list, when a later table narrows it.** Each flat row then gets its own copy. `none_of`
-  100,000 users, then 200 routes, then `none_of` one more user took 1.4 GB. Written as a row that
-  drops those users, and then one that passes anything, the flat table has the list once.
-- **Many tables.** Time grows with flat rows times tables: 10,000 fallbacks of one row took 9
-  seconds, and a chain of 3,000 tables that each need a field of their own took 12.
-- **Many tables that are each used again, but with other neighbors.** `source_misses` usually
-  takes about as long as `source_hits`, but here its time, and the flat table's memory, can grow
-  with flat rows times tables. For 1,000 fallbacks beside the same ones shuffled, it took 2 ms,
-  which is 40 times as long.
+  flags, each tested by `one_of` or `none_of`, took half a minute. 5,000 users, followed by 5,000
+  rows of two `none_of` tests, took over 100 seconds.
+- **Rows that test many different choices of fields,** even if they don't overlap. Each choice has
+  an index of its own. 20,000 rows that each test a user and some of 14 optional fields took half a
+  minute.
+- **A long list that's in many rows of a source table.** It's read again for each. 50,000 rows that
+  share a list of 100,000 users took a minute. That includes a flat table of this shape that's
+  flattened again, though it's quick to make from a table with the list and a table of routes.
+- **A long list that many different rows narrow.** Each of them gets its own copy. 100,000 users,
+  then 200 routes that each have `none_of` one user, took 1.1 GB. With that test in a table of its
+  own, the flat rows share one list.
+- **Checking users after a table that has both routes and many users.** What a table does with some
+  fields is worked out once for all the routes before it. But if the routes' own table lists many
+  values of those fields, it's worked out for each route. One table of 5,000 banned users and 10,000
+  routes, followed by the banned users again, took 20 seconds. With the routes in a table of their
+  own, it takes 0.1.
+- **Many tables.** Time, and often memory, grow with flat rows times tables. 10,000 fallbacks of one
+  row took 10 seconds, and 500 tables of 33 rows side by side took 4 seconds and 400 MB.
+- **A large table that's used many times.** Each use takes time for all its rows, however few are
+  reached. 2,000 fallbacks that each pick one route from the same 100,000 took 12 seconds.
 - **Many copies.** A row lists every distinct copy, and a chain of tables that each fan out
-  multiplies those.
+  multiplies those. Copies that differ in a field that a table tests go through it one by one, so
+  time and memory then grow with copies times flat rows. 3,000 copies, through a filter that drops
+  3,000 senders and also one of the recipients, took 20 seconds and 2.3 GB.
 - **Deep nesting.** A chain can be any length, though building one of 100,000 from its far end took
   15 seconds. Different kinds of join can't be nested without end: 20,000 levels work, and 100,000
   overflow the stack.
+
+Two things can be slow after `flatten` has returned:
+
+- **Lookups,** by `first_match` or `run`, in a table whose rows the index can't tell apart or that
+  test many choices of fields. One took a millisecond in the tables of 14 flags or 14 optional
+  fields above, where it usually takes a few microseconds. This can be so of a flat table that was
+  quick to make. After 1,000 teams of 33 users and then 100 routes, each team's list is in over 32
+  rows. A lookup for each of the 101,000 rows took 14 seconds, against 0.2 for teams of 32.
+- **Asking for misses,** if tables are used again in another order, and neighboring flat rows miss
+  very different ones. It usually takes about as long as `source_hits`, but can then grow with flat
+  rows times tables. For 1,500 fallbacks beside the same ones shuffled, it took 4 ms, which is 25
+  times as long.
 
 ## What's proved
 core/meaning.stet defines what running the original tables means. The main claims are on `flatten`
@@ -281,11 +307,11 @@ and `Flat`, and proved.stet has the laws about several calls.
   with `:too_many_misses` only when a table's total doesn't fit.
 - `flatten`, `source_hits` and `source_misses` always come to an end.
 
-**Where the proofs stop.** They don't bound time, memory or the stack (see Cost, and the slow cases
-in REVIEWS.md). Unless they run out of memory or stack, those three calls can't panic, with one
-exception: `flatten` adds up the sizes of some lists, and checks at run time that the sum fits in 64
-bits. The proofs take the claims of Stet's own library as given. Your own system has to read the
-rows as `table.first_match` and `table.run` do, and count each input once.
+**Where the proofs stop.** They don't bound time, memory or the stack (see Cost). Unless they run
+out of memory or stack, those three calls can't panic, with one exception: `flatten` adds up the
+sizes of some lists, and checks at run time that the sum fits in 64 bits. The proofs take the claims
+of Stet's own library as given. Your own system has to read the rows as `table.first_match` and
+`table.run` do, and count each input once.
 
 ## What's only tested
 - A row's origins are listed in the order that they're first hit, table by table.
@@ -297,7 +323,7 @@ rows as `table.first_match` and `table.run` do, and count each input once.
 - Large tables finish in seconds, apart from those under Cost. The scripts in test/ run some of
   100,000 rows, and some of thousands of tables, under limits on CPU time and memory.
 - Asking for misses takes about as long as translating hits, apart from the case under Cost, and
-  gives the tables in the same order.
+  gives the tables in the same order. Keeping them adds little to the memory that flattening needs.
 
 The tests also compare random arrangements with a plain version of the spec that shares nothing with
 the proofs, on every kind of input. Those have large sets, ranges and subnets, and tables that
