@@ -38,6 +38,13 @@ test "copies that only overflow when two sides meet are refused too" {
   expect flatten(wide.beside(wide), roomy) fails :too_many_copies
 }
 
+test "copies that a table can't tell apart only have to fit together if they hit a row" {
+  to = ["a", "b"].map(place => Record.of([("to", place)]))
+  wide = doubling(63).then(rule_table("split", [anything().fan_out(to)]))
+  expect flatten(wide.then(rule_table("empty", [])), roomy).origins[0][1].times == 1 << 63
+  expect flatten(wide.then(rule_table("closed", [anything().drop()])), roomy) fails :too_many_copies
+}
+
 test "copies that no input makes can't overflow" {
   closed = rule_table("closed", [anything().drop()])
   expect flatten(closed.then(doubling(100)), 1) succeeds
