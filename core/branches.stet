@@ -126,8 +126,6 @@ fn extended(
   for done, first in branches {
     // The new branches divide up those that are done, and keep their order.
     invariant refines(regions_of(longer), regions_of(branches[..done]))
-    invariant identical(memo.sources, old memo.sources)
-    invariant every branch in longer { are_known(branch.region.visits, memo.sources) }
 
     given = match join {
       :sequence => first.yielded
@@ -207,7 +205,6 @@ fn explore_table(
   batches = batches_of(arriving, source)
   var regions: List<Region> = [within]
   for turn in 0..batches.all.size {
-    invariant identical(memo.sources, old memo.sources)
     invariant every region in regions { are_known(region.visits, memo.sources) }
     invariant refines(regions, [within])
     invariant every region in regions {
@@ -218,8 +215,6 @@ fn explore_table(
     count = batches.all.value_at(turn)
     var parts = List<Region>()
     for done, region in regions {
-      invariant identical(memo.sources, old memo.sources)
-      invariant every part in parts { are_known(part.visits, memo.sources) }
       invariant refines(parts, regions[..done])
       invariant every part in parts {
         any whole in regions { part.is_step_from(whole, source, changes, count) }

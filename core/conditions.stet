@@ -255,10 +255,6 @@ internal proof fn joined_accepts(
   claim every input: Record {
     accepts(both, input.entries)
       == (accepts(first, input.entries) and accepts(later, changed(input.entries, changes.entries)))
-  } by {
-    accepts_by_field(both, input.entries)
-    accepts_by_field(first, input.entries)
-    accepts_by_field(later, changed(input.entries, changes.entries))
   }
 }
 

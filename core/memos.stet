@@ -219,28 +219,12 @@ fn Region.widened(self, visits: [Frozen<Visit>], table: Table, changes: Record) 
   proved require are_bearing(visits, @visits, table, changes)
   claim identical(result.visits, visits)
 
-  prove makes_all(visits, @example)
   others = other_tests(visits, table, changes, proof_only(@example))
   condition = others.overlaid(@condition.only(field => table.reads(changes, field)))
-  prove every field: Text {
-    every value: Text? {
-      condition.permits(field, value) == all_permit(visits, field, value)
-    }
-  } by {
-    prove @condition.permits(field, value) == all_permit(@visits, field, value)
-    prove others.permits(field, value)
-      == (table.may_read(changes, field) or all_permit(visits, field, value))
-  }
-
   proof made_from_is_exact(condition, visits, @example)
 
   var trail = Frozen.of(Trail.start), outer: Frozen<Condition>? = none
-  for done, visit in visits {
-    invariant identical(trail.visits(), visits[..done])
-    invariant every input: Record {
-      if outer is some(bounds) and makes_all(visits, input) { accepts(bounds, input.entries) }
-    }
-
+  for visit in visits {
     trail = Frozen.of(Trail.after(trail, visit))
     if visit.trim(outer?.value else condition) is some(narrower) { outer = Frozen.of(narrower) }
   }

@@ -109,17 +109,7 @@ internal fn Misses.add(edit self, row: Size, runs: [Run]) {
     every at: Int { @times(other, at) == (old self).times(other, at) }
   }
 
-  for done, run in runs {
-    invariant @fits(row + 1, tables)
-    invariant every other: Int {
-      every at: Int {
-        @times(other, at)
-          == (old self).times(other, at) + if other == row { times_at(runs[..done], at) } else { 0 }
-      }
-    }
-
-    @add_run(row, run)
-  }
+  for run in runs { @add_run(row, run) }
 }
 
 fn Misses.add_run(edit self, row: Size, run: Run) {
@@ -159,12 +149,10 @@ internal fn Misses.totals(self, hits: [u64]) -> Totals {
   before = sums_before(hits)
   var totals = Totals(@latest.size)
   for done, block in @blocks {
-    invariant totals.tables() == @tables()
     invariant every at in 0..@tables() { totals.of(at) == total_in(@blocks[..done], hits, at) }
 
     proof @total_only_grows(hits, done + 1)
     inputs = before[block.end] - before[block.start]
-    prove inputs == block.inputs(hits)
     prove every at in 0..@tables() {
       totals.of(at) + inputs * times_at([block.run], at) == total_in(@blocks[..done + 1], hits, at)
     }
@@ -184,7 +172,6 @@ fn sums_before(counts: [u64]) -> List<i128> {
   var sums: List<i128> = [0]
   for done, count in counts {
     invariant sums.size == done + 1 and 0 <= sums[done] <= done * u64.max_value()
-    invariant every at, sum in sums { sum == counts[..at].sum() }
 
     sums.push(sums[done] + count)
   }

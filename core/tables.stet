@@ -63,13 +63,6 @@ internal spec fn Table.may_read(self, changes: Record, field: Text) -> Bool {
   @fields.has(field) and value_of(changes.entries, field) is none
 }
 
-internal proof fn Table.reads_its_rows(self, changes: Record, at: Int) {
-  require 0 <= at < @rows.size
-  claim every field, _ in @rows[at].condition.tests {
-    @may_read(changes, field) or value_of(changes.entries, field) is not none
-  }
-}
-
 // Each row matches an input with one set of changes just if it does with the other.
 internal spec fn look_alike(rows: [Row], a: Record, b: Record) -> Bool {
   opaque

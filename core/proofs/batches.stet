@@ -64,7 +64,6 @@ proof fn batches_stand_for_copies(
 
   prove are_visits_of(made, source, batches.all)
   prove every visit in made { visit.is_implied_by(region.condition) }
-  prove are_hits_for(arriving, source, batches.places, hits)
   prove every turn, visit in visits { is_like(visit, made[batches.places[turn]]) } by {
     alike_visit_alike(visit, made[batches.places[turn]])
   }
@@ -144,6 +143,5 @@ proof fn batches_agree(twins: Twins, batches: Batches, source: Source, arriving:
       == twins.agree_on(batches.all.keys()[place].entries)
   } by {
     alike_hit_alike(source.table.rows, arriving.keys()[turn], batches.all.keys()[place], twins.a)
-    alike_hit_alike(source.table.rows, arriving.keys()[turn], batches.all.keys()[place], twins.b)
   }
 }

@@ -307,7 +307,6 @@ proof fn table_is_right(
   claim branch.is_right(tree, arriving)
 
   visits_cover(visits, source, arriving)
-  prove every visit in visits { visit.is_implied_by(branch.region.condition) }
   prove every input: Record { branch.is_right_for(tree, arriving, input) } by {
     if branch.region.holds(input) {
       prove every output: Output {

@@ -47,15 +47,6 @@ proof fn made_from_is_exact(condition: Condition, visits: [Frozen<Visit>], examp
   prove every visit in visits { visit.is_implied_by(condition) } by {
     permitted_is_implied(visit, condition, example)
   }
-
-  prove every input: Record {
-    not makes_all(visits, input) or accepts(condition, input.entries)
-  } by {
-    if makes_all(visits, input) {
-      prove every field: Text { all_permit(visits, field, value_of(input.entries, field)) }
-      accepts_by_field(condition, input.entries)
-    }
-  }
 }
 
 proof fn permitted_is_implied(visit: Visit, condition: Condition, example: Record) {
@@ -75,9 +66,7 @@ proof fn permitted_is_implied(visit: Visit, condition: Condition, example: Recor
         accepts(own, changed(input.entries, visit.changes.entries))
       }
     } by {
-      accepts_by_field(condition, input.entries)
       accepts_by_field(own, changed(input.entries, visit.changes.entries))
-      accepts_by_field(own, changed(example.entries, visit.changes.entries))
     }
   }
 }
@@ -154,17 +143,6 @@ proof fn overlay_joins(
 ) {
   require are_tests_of(tests, region.visits, changes, row), both.overlays(region.condition, tests)
   claim both.joins(region.condition, changes, row)
-
-  prove every field: Text {
-    every value: Text? {
-      both.permits(field, value)
-        == (region.condition.permits(field, value)
-          and (value_of(changes.entries, field) is not none or row.permits(field, value)))
-    }
-  } by {
-    prove region.condition.permits(field, value) == all_permit(region.visits, field, value)
-    prove tests.permits(field, value) or tests.tests.has(field)
-  }
 }
 
 // What a part of a region shows about the row that it hits.
@@ -195,7 +173,6 @@ proof fn part_has_tests(
   claim are_tests_of(tests, whole.visits, changes, row)
 
   spec last = part.visits[whole.visits.size]
-  prove identical(part.visits, whole.visits + [last])
   prove last.is_made_by(part.example)
   prove every field: Text {
     every value: Text? {
@@ -231,9 +208,7 @@ proof fn steps_are_known(
 ) {
   require is_known(source, sources), are_known(whole.visits, sources)
   require every part in parts { part.is_step_from(whole, source, changes, count) }
-  claim every part in parts { are_known(part.visits, sources) } by {
-    prove identical(part.visits, whole.visits + [part.visits[whole.visits.size]])
-  }
+  claim every part in parts { are_known(part.visits, sources) }
 }
 
 spec fn Question.is_about(self, visits: [Frozen<Visit>], source: Source, changes: Record) -> Bool {
@@ -271,11 +246,11 @@ proof fn answer_suits(
   claim answer.suits(region, source.table, changes)
 
   prove every at, visit in bearing { is_same(visit, answer.visits[at]) } by {
-    prove is_known(visit.source, sources) and is_known(answer.visits[at].source, sources)
     namesakes_agree(visit.source, answer.visits[at].source, sources)
     same_steps_agree(visit, answer.visits[at])
   }
 
+  // Tables with one name are equal, so the answer might as well have been made for these ones.
   same_visits_agree(bearing, answer.visits)
   namesakes_agree(source, answer.source, sources)
   answer_moves(answer, answer.visits, answer.source.table.rows, bearing, source.table.rows, changes)
@@ -299,10 +274,7 @@ proof fn same_visits_agree(a: [Frozen<Visit>], b: [Frozen<Visit>]) {
   require a.size == b.size, every at, visit in a { is_same(visit, b[at]) }
   claim say_the_same(a, b)
 
-  if a.size > 0 {
-    same_visits_agree(a[..a.size - 1], b[..a.size - 1])
-    prove is_same(a[a.size - 1], b[a.size - 1])
-  }
+  if a.size > 0 { same_visits_agree(a[..a.size - 1], b[..a.size - 1]) }
 }
 
 spec fn test_alike(a: Condition, b: Condition) -> Bool {
@@ -324,7 +296,6 @@ proof fn namesakes_agree(a: Source, b: Source, sources: Map<Text, Frozen<Source>
   prove every at, row in a.table.rows { test_alike(row.condition, b.table.rows[at].condition) } by {
     spec known = sources[a.name].table.rows[at].condition
     equal_test_alike(known, row.condition)
-    equal_test_alike(known, b.table.rows[at].condition)
   }
 }
 
@@ -339,10 +310,6 @@ proof fn alike_match_alike(a: [Row], b: [Row], input: [Entry]) {
 
   prove every at, row in a {
     accepts(row.condition, input) == accepts(b[at].condition, input)
-  } by {
-    prove test_alike(row.condition, b[at].condition)
-    accepts_by_field(row.condition, input)
-    accepts_by_field(b[at].condition, input)
   }
 }
 
@@ -354,10 +321,6 @@ proof fn same_steps_agree(a: Visit, b: Visit) {
   prove every input: Record { a.is_made_by(input) == b.is_made_by(input) } by {
     spec arriving = changed(input.entries, a.changes.entries)
     alike_match_alike(a.source.table.rows, b.source.table.rows, arriving)
-  }
-
-  if a.row is some(at) and at < a.source.table.rows.size {
-    prove test_alike(a.source.table.rows[at].condition, b.source.table.rows[at].condition)
   }
 }
 
@@ -406,12 +369,6 @@ proof fn tests_move(
   }
 
   claim are_tests_of(tests, new_visits, changes, new_row)
-
-  prove every field, _ in new_row.tests {
-    value_of(changes.entries, field) is none
-      or (row.permits(field, value_of(changes.entries, field))
-        and new_row.permits(field, value_of(changes.entries, field)))
-  }
 }
 
 // And it's right for the inputs that also make some visits which don't bear on it.
@@ -425,13 +382,6 @@ proof fn answer_narrows(
   require is_answer(answer.reach, answer.tests, bearing, table.rows, changes)
   require are_bearing(bearing, visits, table, changes)
   claim is_answer(answer.reach, answer.tests, visits, table.rows, changes)
-
-  prove every at, own in answer.tests {
-    at < table.rows.size and are_tests_of(own, visits, changes, table.rows[at].condition)
-  } by {
-    table.reads_its_rows(changes, at)
-    tests_move(own, bearing, table.rows[at].condition, visits, table.rows[at].condition, changes)
-  }
 }
 
 internal proof fn chain_is_known(
