@@ -1,9 +1,12 @@
 // Times some large arrangements that owners have met, and checks their outputs, hits and misses.
 
-import ruletables { Arrangement, Condition, Flat, Record, Row, anything, one_of, rule_table }
+import ruletables {
+  Arrangement, Condition, Flat, Range, Record, Row, Subnet, anything, flatten, none_of, one_of,
+  rule_table,
+}
 import tasks
 import ./parts { all_joined, broadcast, each_subnet, each_value, filter, names, region, routes }
-import ./timing { examine, measure, usual_limits }
+import ./timing { examine, measure, tight_limits, usual_limits }
 
 // The source rows' hits, if every flat row has one.
 fn hits(flat: Flat) -> Map<Text, List<u64>> {
@@ -106,7 +109,87 @@ fn tenants() {
   })
 }
 
+// A row for each of these, which gives a field the row's number after a prefix.
+fn numbered(conditions: [Condition], field: Str, prefix: Str) -> List<Row> {
+  List.filled_by(conditions.size, n => conditions[n].assign([(field, "{prefix}{n}")]))
+}
+
+fn ports() -> List<Row> { numbered(each_value("port", "", 65_536), "queue", "q") }
+
+// The hits of a table of 65,536 rows, of which just a few in a run have 2,000 each.
+fn only_hit(first: Int, last: Int) -> List<u64> {
+  List.filled_by(65_536, at => if first <= at <= last { u64(2_000) } else { u64(0) })
+}
+
+fn tcp_routes(count: Int) -> Arrangement {
+  rule_table("routes", routes(names("p", count).map(path => tcp().one_of("path", [path]))))
+}
+
+fn tcp() -> Condition { one_of("proto", ["tcp"]) }
+
+fn tcp_ports() {
+  acl = filter("acl", [tcp().none_of("port", ranges: [Range(8000, 8009)])])
+  queues = rule_table("ports", ports())
+  gateway = acl.then(tcp_routes(2_000)).then(queues)
+  examine("TCP throughout", gateway, 20_002, limits: tight_limits, is_right: flat => {
+    (hit, missed) = (hits(flat), misses(flat))
+    hit["acl"] == [1, 20_001]
+      and hit["routes"] == List.filled(2_000, u64(10))
+      and hit["ports"] == only_hit(8000, 8009)
+      and (missed["routes"], missed["ports"]) == (1, 0)
+      and outputs(flat, [("path", "p5"), ("port", "8003"), ("proto", "tcp")])
+        == ["\{out=p5, path=p5, port=8003, proto=tcp, queue=q8003}"]
+      and outputs(flat, [("path", "p5"), ("port", "8010"), ("proto", "tcp")]).is_empty()
+      and is_refused(gateway, 20_001)
+  })
+
+  // These take a few milliseconds.
+  limits = tasks.Limits { ..usual_limits, cpu: :total(500ms) }
+  examine("32 routes", acl.then(tcp_routes(32)).then(queues), 322, _ => true, limits)
+  examine("33 routes", acl.then(tcp_routes(33)).then(queues), 332, _ => true, limits)
+}
+
+fn is_refused(arrangement: Arrangement, max_rows: Size) -> Bool {
+  _ = flatten(arrangement, max_rows) catch problem { return problem == :too_many_rows(max_rows) }
+  false
+}
+
+fn tcp_subnets() {
+  acl = filter("acl", [tcp().none_of("dst", subnets: [Subnet("10.1.0.0/21")])])
+  zones = rule_table("zones", numbered(each_subnet("dst", 65_536), "zone", "z"))
+  gateway = acl.then(tcp_routes(2_000)).then(zones)
+  examine("TCP subnets", gateway, 16_002, limits: tight_limits, is_right: flat => {
+    hits(flat)["routes"] == List.filled(2_000, u64(8))
+      and hits(flat)["zones"] == only_hit(256, 263)
+      and outputs(flat, [("dst", "10.1.7.9"), ("path", "p5"), ("proto", "tcp")])
+        == ["\{dst=10.1.7.9, out=p5, path=p5, proto=tcp, zone=z263}"]
+  })
+}
+
+// An access list that bans five hosts, and only allows a range of ports.
+fn hosts_and_ports(allowed: Range) -> Arrangement {
+  filter("acl", each_value("host", "h", 5) + [none_of("port", ranges: [allowed])])
+}
+
+fn accounts() {
+  gateway = hosts_and_ports(Range(8000, 8009))
+    .then(rule_table("staff", [one_of("user", names("u", 2_000)).pass()]))
+    .then(rule_table("accounts", each_value("user", "u", 2_000).map(user => user.pass())))
+    .then(rule_table("ports", ports()))
+  examine("staff and accounts", gateway, 20_007, limits: tight_limits, is_right: flat => {
+    (hit, missed) = (hits(flat), misses(flat))
+    hit["staff"] == [20_000]
+      and hit["accounts"] == List.filled(2_000, u64(10))
+      and (missed["staff"], missed["accounts"], missed["ports"]) == (1, 0, 0)
+      and outputs(flat, [("port", "8009"), ("user", "u7")])
+        == ["\{port=8009, queue=q8009, user=u7}"]
+  })
+}
+
 fn main() {
+  tcp_ports()
+  tcp_subnets()
+  accounts()
   tagged("tagged users", each_value("user", "u", 10_000), each_value("path", "p", 20_000))
   tagged("tagged subnets", each_subnet("src", 5_000), each_subnet("dst", 5_000, start: 20))
   banned_twice()

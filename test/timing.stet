@@ -7,6 +7,9 @@ import tasks
 // Each shape takes a few seconds at most, so this leaves room for a slow machine.
 pub const usual_limits = tasks.Limits { cpu: :total(20s), memory: 1 << 30 }
 
+// The same, for a shape that takes a tenth of a second or so.
+pub const tight_limits = tasks.Limits { ..usual_limits, cpu: :total(4s) }
+
 pub data WrongAnswer { shape: Text }
 pub data Stopped { shape: Text, why: Text }
 
