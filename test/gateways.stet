@@ -1,0 +1,94 @@
+// Draws gateways. An access list only lets in a few ports or subnets, some routing follows, and the
+// last table has a row for every one. Its rows for the others should cost next to nothing, so the
+// gateway has to be quick, and have as many flat rows as it would without them.
+
+import random
+import ruletables {
+  Arrangement, Condition, Range, Record, Row, Subnet, anything, flatten, one_of, rule_table,
+}
+import ./parts { all_joined, apart, each_value, filter, names, routes }
+import ./timing { examine, tight_limits }
+
+const places = 65_536
+
+// What the last table has a row for: each port, each range of ten ports, or each /24.
+type Kind = ports | ranges | subnets
+
+// Requires the field "to" to be at one of some places, or with `is_outside` at none of them.
+fn at_places(
+  base: Condition,
+  kind: Kind,
+  some_places: [Int],
+  is_outside: Bool = false,
+) -> Condition {
+  var ranges = List<Range>(), subnets = List<Subnet>()
+  for n in some_places {
+    match kind {
+      :ports => ranges.push(Range(u64(n), u64(n)))
+      :ranges => ranges.push(Range(u64(10 * n), u64(10 * n + 9)))
+      :subnets => subnets.push(Subnet("10.{n >> 8}.{n % 256}.0/24"))
+    }
+  }
+
+  if is_outside {
+    base.none_of("to", [], ranges, subnets)
+  } else {
+    base.one_of("to", [], ranges, subnets)
+  }
+}
+
+fn row_for(kind: Kind, n: Int) -> Row {
+  own = if kind == :ports { one_of("to", ["{n}"]) } else { at_places(anything(), kind, [n]) }
+  own.assign([("queue", "q{n}")])
+}
+
+// Routes that each test for `protocol`, or a staff list and then a row for each of its users.
+fn routing(edit rng: random.Rng, protocol: Condition) -> List<Arrangement> {
+  count = 500 + rng.below(500)
+  if not protocol.tests.is_empty() or rng.below(3) == 0 {
+    paths = names("p", count).map(path => protocol.one_of("path", [path]))
+    return [rule_table("routes", routes(paths))]
+  }
+
+  staff = rule_table("staff", [one_of("user", names("u", count)).pass()])
+  [staff, rule_table("accounts", routes(each_value("user", "u", count)))]
+}
+
+// A table that tags, filters or copies. It may single out the inputs that match `favored`.
+fn small_table(edit rng: random.Rng, name: Str, favored: Condition) -> Arrangement {
+  match rng.below(5) {
+    0 => rule_table(name, [anything().assign([(name, "seen")])])
+    1 => rule_table(name, [anything().fan_out(names("", 2).map(n => Record.of([(name, n)])))])
+    2 => rule_table(name, [favored.assign([(name, "favored")]), anything().pass()])
+    3 => rule_table(name, [one_of("proto", ["tcp", "udp"]).pass()])
+    else => filter(name, apart(edit rng, name, 1 + rng.below(50)))
+  }
+}
+
+fn gateway(edit rng: random.Rng, kind: Kind, last: Arrangement) {
+  first = rng.below(places - 100)
+  allowed = List.filled_by(1 + rng.below(12), n => first + n)
+  protocol = if rng.below(2) == 0 { one_of("proto", ["tcp"]) } else { anything() }
+  hosts = apart(edit rng, "host", rng.below(50))
+  acl = filter("acl", hosts + [at_places(protocol, kind, allowed, is_outside: true)])
+
+  var between = routing(edit rng, protocol)
+  for name in names("small ", rng.below(4)) {
+    small = small_table(edit rng, name, at_places(anything(), kind, allowed[..1]))
+    between.insert(rng.below(between.size + 1), small)
+  }
+
+  front = all_joined(:sequence, [acl] + between)
+  short = rule_table("last", allowed.map(n => row_for(kind, n)))
+  ways = flatten(front.then(short), 1_000_000).table.rows.size
+  shape = "{allowed.size} {kind.name}, {between.size} tables between"
+  examine(shape, front.then(last), ways, _ => true, tight_limits)
+}
+
+fn main() {
+  var rng = random.new(0)
+  for kind in Kind.all {
+    last = rule_table("last", List.filled_by(places, n => row_for(kind, n)))
+    for _ in 0..8 { gateway(edit rng, kind, last) }
+  }
+}
