@@ -49,6 +49,8 @@ internal fn Test.exact_values(self) -> read Set<Text>? {
 // There's always some text that isn't listed, so only an empty `one_of` allows nothing.
 fn Test.is_impossible(self) -> Bool { self is :one_of(listing) and listing.pieces() == 0 }
 
+fn Test.is_large(self) -> Bool { @listing().pieces() > max_whole_set }
+
 fn Test.opposite(self) -> Test {
   match self {
     :one_of(listing) => :none_of(listing)
@@ -301,23 +303,33 @@ internal fn Condition.cost_of(self, changes: Record, later: Condition, escapes: 
   cost
 }
 
-// Leaves out the inputs that match `later` once `changes` are made. It's none unless that takes
-// just one test, and no large set has to be read or copied.
-internal fn Condition.trimmed(self, changes: Record, later: Condition) -> Condition? {
+// Returns the test that an input has to fail, if it matches this condition and doesn't match
+// `later` once `changes` are made. It's none unless there's just one, and no large set has to be
+// copied.
+internal fn Condition.sole_escape(self, changes: Record, later: Condition) -> Escape? {
   claim every input: Record {
-    if result is some(rest) and accepts(self, input.entries) {
-      accepts(rest, input.entries) or accepts(later, changed(input.entries, changes.entries))
+    if result is some(escape) and accepts(self, input.entries) {
+      fails_one([escape], input) or accepts(later, changed(input.entries, changes.entries))
     }
   }
 
-  if @has_large_set() or later.has_large_set() or @rules_out(changes, later) { return none }
+  if later.has_large_set() or @rules_out(changes, later) { return none }
   [escape] = @escapes(changes, later) else return none
+  if @tests.get(escape.field) is some(own) and own.is_large() { return none }
+  escape
+}
+
+// Leaves out the inputs that pass an escape's test.
+internal fn Condition.trimmed(take self, escape: Escape) -> Condition {
+  claim every input: Record {
+    accepts(result, input.entries)
+      == (accepts(old self, input.entries) and fails_one([escape], input))
+  }
+
   @narrowed(escape.field, escape.test.opposite())
 }
 
-internal fn Condition.has_large_set(self) -> Bool {
-  @tests.any((_, test) => test.listing().pieces() > max_whole_set)
-}
+internal fn Condition.has_large_set(self) -> Bool { @tests.any((_, test) => test.is_large()) }
 
 // Returns a condition on some of these fields that matches all that either of two conditions does.
 internal fn Condition.widened(self, other: Condition, fields: [Text]) -> Condition {
@@ -380,7 +392,7 @@ fn Test.fit(self, edit record: Record, field: Str) {
 
 // Narrows a condition to one way out of a later row, and has its example go that way too.
 internal fn Condition.taking(take self, escape: Escape, edit example: Record) -> Condition {
-  narrower = @narrowed(escape.field, escape.test.opposite())
+  narrower = @trimmed(escape)
   narrower.tests[escape.field].fit(edit example, escape.field)
   narrower
 }
@@ -481,7 +493,7 @@ fn Condition.failing(take self, escape: Escape, halves: Bool) -> List<Condition>
         and not allows(escape.test, value_of(input.entries, escape.field)))
   }
 
-  whole = @narrowed(escape.field, escape.test.opposite())
+  whole = @trimmed(escape)
   some(:one_of(listing)) = whole.tests.get(escape.field) else return [whole]
   if not halves or listing.pieces() <= max_whole_set { return [whole] }
   half = Test.one_of(Frozen.of(listing.first_half()))

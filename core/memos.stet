@@ -223,18 +223,16 @@ fn Region.widened(self, visits: [Frozen<Visit>], table: Table, changes: Record) 
   condition = others.overlaid(@condition.only(field => table.reads(changes, field)))
   proof made_from_is_exact(condition, visits, @example)
 
-  var trail = Frozen.of(Trail.start), outer: Frozen<Condition>? = none
-  for visit in visits {
-    trail = Frozen.of(Trail.after(trail, visit))
-    if visit.trim(outer?.value else condition) is some(narrower) { outer = Frozen.of(narrower) }
-  }
+  var trail = Frozen.of(Trail.start)
+  for visit in visits { trail = Frozen.of(Trail.after(trail, visit)) }
 
   Region {
     condition: Frozen.of(condition),
     visits: proof_only(visits),
     trail,
     example: @example,
-    outer,
+    outer: none,
+    has_narrowed: true,
   }
 }
 

@@ -14,6 +14,9 @@ import ./tables { Reach, Table }
 // It's quicker to try this many rows than to work out a region's bounds.
 const few_rows = 32
 
+// Leaving out one row may make it easy to leave out another, so visits are read this often at most.
+const max_passes = 8
+
 // The inputs that make all of these visits, of which `example` is one. They all match `condition`.
 // So may other inputs, but those belong to regions that are listed earlier.
 //
@@ -26,6 +29,9 @@ internal type Region {
 
   // The bounds that were last worked out for a region that this is a part of.
   outer: Frozen<Condition>?,
+
+  // Its condition may have narrowed since then, so that earlier visits now say more about it.
+  has_narrowed: Bool,
 }
   claim identical(@trail.visits(), @visits)
   claim @holds(@example)
@@ -44,6 +50,7 @@ internal fn Region.everything() -> Region {
     trail: Frozen.of(:start),
     example: Frozen.of(Record.of([])),
     outer: none,
+    has_narrowed: false,
   }
 }
 
@@ -121,7 +128,22 @@ fn Region.bounds(self) -> Frozen<Condition>? {
   claim if result is some(bounds) { @is_within(bounds) }
 
   if @condition.has_large_set() { return none }
-  var bounds = @outer?.followed_by(Record.of([]), @condition), rest: read Trail = @trail
+  var bounds = @outer?.followed_by(Record.of([]), @condition)
+  for _ in 0..max_passes {
+    invariant if bounds is some(so_far) { @is_within(so_far) }
+
+    bounds = @trim(bounds else @condition.value) else break
+  }
+
+  Frozen.of(try bounds)
+}
+
+// Narrows some bounds by each visit that the outer ones may not allow for. It's none if none helps.
+fn Region.trim(self, wider: Condition) -> Condition? {
+  proved require @is_within(wider)
+  claim if result is some(bounds) { @is_within(bounds) }
+
+  var bounds: Condition? = none, rest: read Trail = @trail
   while rest is :after(earlier, visit) {
     spec left = rest.visits().size
 
@@ -129,28 +151,31 @@ fn Region.bounds(self) -> Frozen<Condition>? {
     invariant left <= @visits.size and identical(rest.visits(), @visits[..left])
     invariant if bounds is some(so_far) { @is_within(so_far) }
 
-    if visit.trim(bounds else @condition.value) is some(narrower) { bounds = narrower }
+    if visit.sole_escape(bounds else wider) is some(escape) {
+      bounds = (bounds.take() else copy wider).trimmed(escape)
+    }
 
-    // The outer bounds were worked out for this visit, from all those before it.
-    if visit.source.table.rows.size > few_rows { break }
+    // The outer bounds were worked out for this visit, from all those before it. To read those
+    // again costs no more than a search does, and a region seldom narrows without one.
+    if visit.source.table.rows.size > few_rows and not @has_narrowed { break }
     rest = earlier.value
   }
 
-  Frozen.of(try bounds)
+  bounds
 }
 
-// Leaves out of a condition the row before the one that a visit hits, if that's easy.
-fn Visit.trim(self, condition: Condition) -> Condition? {
+// Returns the one way out of the row before the one that a visit hits, if that's easy to find.
+fn Visit.sole_escape(self, condition: Condition) -> Escape? {
   claim every input: Record {
-    if result is some(rest) and accepts(condition, input.entries) and @is_made_by(input) {
-      accepts(rest, input.entries)
+    if result is some(escape) and accepts(condition, input.entries) and @is_made_by(input) {
+      fails_one([escape], input)
     }
   }
 
   table = @source.table
   if table.index.outlines.is_empty() { return none }
   before = try table.rows.get((@row else table.rows.size) - 1)
-  condition.trimmed(@changes, before.condition)
+  condition.sole_escape(@changes, before.condition)
 }
 
 // Returns the part of a region that makes one more visit, or none if no input does.
@@ -199,5 +224,14 @@ fn Region.part(
     found
   }
 
-  Region { condition, visits: proof_only(with_visit), trail, example, outer: bounds else @outer }
+  has_narrowed =
+    (@has_narrowed and last.source.table.rows.size <= few_rows) or last.may_narrow(@condition)
+  outer = bounds else @outer
+  Region { condition, visits: proof_only(with_visit), trail, example, outer, has_narrowed }
+}
+
+// Returns false if it's easy to see that a visit's row adds nothing to a condition.
+fn Visit.may_narrow(self, condition: Condition) -> Bool {
+  row = @source.table.rows.get(@row else return false) else return false
+  condition.has_large_set() or not condition.ensures(@changes, row.condition)
 }

@@ -1,4 +1,5 @@
 import random
+import ./ranges { Range }
 
 const unchanged = Record.of([])
 
@@ -24,6 +25,42 @@ test "routes that have nothing to do with users share one answer about them" {
   expect after(edit memo, routed, banned).size == routed.size
   expect memo.topics.keys().map(question => question.steps.map(step => step.table)) == [["banned"]]
   expect memo.topics.value_at(0).answer?.reach == Reach { rows: [], may_miss: true }
+}
+
+// Returns the region that gets to the last row of each of some tables.
+fn after_last_rows(tables: [List<Condition>]) -> Region {
+  var memo = Memo(proof_only(Map())), region = Region.everything()
+  for n, rows in tables {
+    region = after(edit memo, [region], source("t{n}", rows))
+        .first_where(part => part.last_visits(1)[0].row == rows.size - 1)
+      else panic("each last row can be reached")
+  }
+
+  region
+}
+
+const web = [Range(80, 89)]
+
+test "bounds allow for a row that only narrows them once a later table has been passed" {
+  tcp = Condition {}.one_of("proto", ["tcp"])
+  acl: List<Condition> = [tcp.none_of("port", ranges: web), Condition {}]
+  for count in [few_rows, few_rows + 1] {
+    routes = List.filled_by(count, n => tcp.one_of("path", ["{n}"]))
+    expect after_last_rows([acl, routes]).bounds()?.value
+      == routes[count - 1].one_of("port", ranges: web)
+  }
+}
+
+test "bounds allow for a row that only narrows them once another has, in either order" {
+  tcp = [Range(6, 6)]
+  protocols: List<Condition> = [Condition {}.none_of("proto", ranges: tcp), Condition {}]
+  both = Condition {}.one_of("proto", ranges: tcp).one_of("port", ranges: web)
+  acl: List<Condition> = [
+    Condition {}.one_of("proto", ranges: tcp).none_of("port", ranges: web),
+    Condition {},
+  ]
+  expect after_last_rows([protocols, acl]).bounds()?.value == both
+  expect after_last_rows([acl, protocols]).bounds()?.value == both
 }
 
 fn drawn_condition(edit rng: random.Rng, fields: [Text]) -> Condition {
