@@ -186,10 +186,26 @@ fn accounts() {
   })
 }
 
+fn closed_ports() {
+  closed = one_of("port", ranges: [Range(8000, 8019)]).drop()
+  gateway = hosts_and_ports(Range(8000, 8029))
+    .then(rule_table("routes", routes(each_value("path", "p", 2_000))))
+    .then(rule_table("services", [closed] + ports()))
+  examine("closed ports", gateway, 22_007, limits: tight_limits, is_right: flat => {
+    hits(flat)["routes"] == List.filled(2_000, u64(11))
+      and misses(flat)["routes"] == 1
+      and hits(flat)["services"] == [u64(2_000)] + only_hit(8020, 8029)
+      and outputs(flat, [("path", "p5"), ("port", "8019")]).is_empty()
+      and outputs(flat, [("path", "p5"), ("port", "8020")])
+        == ["\{out=p5, path=p5, port=8020, queue=q8020}"]
+  })
+}
+
 fn main() {
   tcp_ports()
   tcp_subnets()
   accounts()
+  closed_ports()
   tagged("tagged users", each_value("user", "u", 10_000), each_value("path", "p", 20_000))
   tagged("tagged subnets", each_subnet("src", 5_000), each_subnet("dst", 5_000, start: 20))
   banned_twice()
