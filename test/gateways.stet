@@ -65,30 +65,42 @@ fn small_table(edit rng: random.Rng, name: Str, favored: Condition) -> Arrangeme
   }
 }
 
-fn gateway(edit rng: random.Rng, kind: Kind, last: Arrangement) {
-  first = rng.below(places - 100)
-  allowed = List.filled_by(1 + rng.below(12), n => first + n)
+// The access list allows some places that are open, and `closed_count` more. Those are dropped by
+// the last table's first row, or else by a row for each in a table on the way.
+fn gateway(edit rng: random.Rng, kind: Kind, all_rows: [Row], closed_count: Int) {
+  first = rng.below(places - closed_count - 100)
+  allowed = List.filled_by(closed_count + 1 + rng.below(12), n => first + n)
+  (closed, open) = (allowed[..closed_count], allowed[closed_count..])
   protocol = if rng.below(2) == 0 { one_of("proto", ["tcp"]) } else { anything() }
   hosts = apart(edit rng, "host", rng.below(50))
   acl = filter("acl", hosts + [at_places(protocol, kind, allowed, is_outside: true)])
 
-  var between = routing(edit rng, protocol)
+  var between = routing(edit rng, protocol), closing = List<Row>()
+  if closed.size > 100 or (not closed.is_empty() and rng.below(2) == 0) {
+    closing.push(at_places(anything(), kind, closed).drop())
+  } else if not closed.is_empty() {
+    between.insert(0, filter("closed", closed.map(n => all_rows[n].condition)))
+  }
+
   for name in names("small ", rng.below(4)) {
-    small = small_table(edit rng, name, at_places(anything(), kind, allowed[..1]))
+    small = small_table(edit rng, name, at_places(anything(), kind, open[..1]))
     between.insert(rng.below(between.size + 1), small)
   }
 
   front = all_joined(:sequence, [acl] + between)
-  short = rule_table("last", allowed.map(n => row_for(kind, n)))
+  short = rule_table("last", copy closing + open.map(n => all_rows[n]))
   ways = flatten(front.then(short), 1_000_000).table.rows.size
-  shape = "{allowed.size} {kind.name}, {between.size} tables between"
-  examine(shape, front.then(last), ways, _ => true, tight_limits)
+  shape = "{open.size} of {allowed.size} {kind.name}, {between.size} tables between"
+  examine(shape, front.then(rule_table("last", closing + all_rows)), ways, _ => true, tight_limits)
 }
 
 fn main() {
   var rng = random.new(0)
   for kind in Kind.all {
-    last = rule_table("last", List.filled_by(places, n => row_for(kind, n)))
-    for _ in 0..8 { gateway(edit rng, kind, last) }
+    all_rows = List.filled_by(places, n => row_for(kind, n))
+    for _ in 0..8 { gateway(edit rng, kind, all_rows, 0) }
+    for scale in 3..8 {
+      gateway(edit rng, kind, all_rows, (1 << scale) + rng.below(1 << scale))
+    }
   }
 }
