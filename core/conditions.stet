@@ -331,6 +331,12 @@ internal fn Condition.trimmed(take self, escape: Escape) -> Condition {
 
 internal fn Condition.has_large_set(self) -> Bool { @tests.any((_, test) => test.is_large()) }
 
+internal fn Condition.without_large_sets(self) -> Condition {
+  claim @is_inside(result)
+
+  Condition { tests: @tests.filter((_, test) => not test.is_large()) }
+}
+
 // Returns a condition on some of these fields that matches all that either of two conditions does.
 internal fn Condition.widened(self, other: Condition, fields: [Text]) -> Condition {
   claim every input: Output {

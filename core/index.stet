@@ -216,24 +216,27 @@ fn Group.candidates(self, record: Record, changes: Record) -> [Size] {
 }
 
 // The same, for all the records that come of making `changes` to an input that matches `within`.
-// It leaves out the rows from `end` on.
+// It leaves out the rows from `end` on, and returns none rather than read more than `most`.
 internal fn Index.candidates_after(
   self,
   within: Condition,
   changes: Record,
   end: Size,
-) -> List<Size> {
+  most: Size? = none,
+) -> List<Size>? {
+  claim result is not none or most is not none
   claim every size: Size {
-    if @is_below(size) { are_below(result, size) }
+    if result is some(rows) and @is_below(size) { are_below(rows, size) }
   }
 
-  claim result.is_sorted() and result.all_distinct(at => at)
+  claim if result is some(rows) { rows.is_sorted() and rows.all_distinct(at => at) }
   claim every input: Record {
     every at: Size {
-      if at < end
+      if result is some(rows)
+          and at < end
           and accepts(within, input.entries)
           and @offers(at, changed(input.entries, changes.entries)) {
-        result.has(at)
+        rows.has(at)
       }
     }
   }
@@ -258,6 +261,7 @@ internal fn Index.candidates_after(
         every at in earlier { found.has(at) }
       }
 
+      if most is some(limit) and found.size + rows.size > limit { return none }
       found.extend(rows)
     }
   }

@@ -35,6 +35,12 @@ test "the rows from the end on are left out" {
   expect sample().candidates_after(Condition {}, Record.of([("a", "3")]), 4) == [2]
 }
 
+test "it gives up if there are too many rows" {
+  low = Condition {}.one_of("a", ["1"])
+  expect sample().candidates_after(low, unchanged, 7, most: 3) == [0, 2, 5]
+  expect sample().candidates_after(low, unchanged, 7, most: 2) is none
+}
+
 test "a range narrows the rows of exact values" {
   high = Condition {}.one_of("a", ranges: [Range(3, 1000)])
   expect sample().candidates_after(high, unchanged, 7) == [2, 4, 5, 6]
@@ -72,7 +78,7 @@ test "fields with few values narrow the rows together" {
   expect cells.candidates_after(Condition {}.one_of("c", ["3", "4"]), start, 1000) == [123, 124]
 
   // With a field left open, the best of the others has to do.
-  expect cells.candidates_after(Condition {}, start, 1000).size == 100
+  expect cells.candidates_after(Condition {}, start, 1000)?.size == 100
 }
 
 test "a row with a range is in the outline for its fields, and in no group" {

@@ -15,9 +15,12 @@ const asking_cost = 8.0
 // A table is largely about some fields if it lists this many of their values for each of its rows.
 const min_share = 0.25
 
-// What's learned from dividing regions: the effort that a memo might have saved, and the examples
-// that were costly to find, by their rows.
-data Notes { effort: F64 = 0.0, examples: Map<Size?, Frozen<Record>> = Map() }
+// To put a row in an answer takes about as long as ruling out this many.
+const answering_cost = 4.0
+
+// What's learned from dividing a region: how many rows were tried, the effort that a memo might
+// have saved, and the examples that were costly to find, by their rows.
+data Notes { tried: Size = 0, effort: F64 = 0.0, examples: Map<Size?, Frozen<Record>> = Map() }
 
 // Returns an input to start the search for a visit's example from, if some search was costly. It
 // has that one's values for what the table reads, and is otherwise the region's own example.
@@ -35,7 +38,7 @@ data Question { table: Text, changes: Record, steps: List<Step> }
 data Step { table: Text, changes: Record, row: Size? }
 
 // The reach of the inputs that make a question's visits. For each of its rows, `tests` has what a
-// region's tests of that row's fields become.
+// region's tests of that row's fields become, unless it's easy to see that they're the row's own.
 data Answer {
   reach: Reach,
   tests: Map<Size, Condition>,
@@ -43,8 +46,14 @@ data Answer {
   source: ProofOnly<Source>,
 }
 
-// A question is only answered once it has come up twice.
-data Topic { answer: Answer?, notes: Notes }
+// A question is only answered once it has come up twice. It stands for more inputs than a region
+// has, and those may reach far more rows. So an answer may only try as many as `budget`, which
+// grows with the effort that regions have wasted. If that's too few, it waits for the budget to
+// double.
+data Topic { answer: Answer? = none, notes: Notes, budget: F64, last_budget: F64 = 0.0 }
+
+// How many rows of an answer could have been worked out for the effort that was wasted.
+fn Notes.earnings(self) -> F64 { @effort / row_effort / answering_cost }
 
 // Asking means reading all of a region's visits, which can take far longer than dividing it. So
 // `patience` is how many more visits may be read in vain, and only a costly question renews it.
@@ -87,9 +96,14 @@ internal fn Memo.divide(
     spec sources = @sources
     if edit @topics.get(question) is some(topic) {
       @patience = max(@patience, topic.notes.effort / row_effort)
-      if topic.answer is none { topic.answer = region.answer(bearing, source, changes) }
-      prove topic.answer is some(answer) and answer.is_to(question, sources)
-      prove topic.answer is some(answer) and answer.suits(region, source.table, changes) by {
+      if topic.answer is none and topic.budget >= 2.0 * topic.last_budget {
+        topic.last_budget = topic.budget
+        most = topic.budget.to_int_clamped(0, Size.max_items())
+        topic.answer = region.answer(bearing, source, changes, most)
+      }
+
+      prove topic.answer is not some(answer) or answer.is_to(question, sources)
+      prove topic.answer is not some(answer) or answer.suits(region, source.table, changes) by {
         if topic.answer is some(kept) {
           answer_suits(kept, question, bearing, region, source, changes, sources)
         }
@@ -97,6 +111,7 @@ internal fn Memo.divide(
 
       var notes = Notes { examples: replace(edit topic.notes.examples, Map()) }
       parts = region.divided(source, changes, count, topic.answer, edit notes)
+      topic.budget += notes.earnings()
       topic.notes.examples = take notes.examples
       proof steps_are_known(parts, region, source, changes, count, sources)
       return parts
@@ -124,7 +139,8 @@ fn Memo.note(edit self, region: Region, source: Source, changes: Record, take no
 
   @patience = max(@patience, worth)
   question = question_of(bearing_on(visits, source.table, changes), source, changes)
-  _ = @topics.get_or_insert(question, Topic { answer: none, notes })
+  budget = F64(notes.tried) + notes.earnings()
+  _ = @topics.get_or_insert(question, Topic { notes, budget })
 }
 
 // Returns the visits whose rows test a field that a table reads, and those to tables that are
@@ -167,49 +183,89 @@ fn question_of(visits: [Frozen<Visit>], source: Source, changes: Record) -> Ques
   Question { table: source.name, changes, steps }
 }
 
-// Divides all the inputs that make some of a region's visits, and keeps what that shows.
-fn Region.answer(self, visits: [Frozen<Visit>], source: Frozen<Source>, changes: Record) -> Answer {
+// Returns as much of an answer's reach as the region's own bounds allow. Those go by all its
+// visits, so they may allow far fewer rows.
+fn Region.share_of(
+  self,
+  known: Reach,
+  table: Table,
+  changes: Record,
+  bounds: Frozen<Condition>?,
+  example_hit: Size?,
+) -> Reach {
+  proved require bounds is not some(own) or @is_within(own)
+  proved require example_hit is not some(at) or at < table.rows.size
+  proved require @stays_in(known, table, changes)
+  claim @stays_in(result, table, changes)
+
+  if known.rows.size <= few_rows { return known }
+
+  // The answer already allows for the large sets, which would take time to read again.
+  within = (bounds else @condition).without_large_sets()
+  own = table.reach(within, changes, @example, example_hit, known.rows.size) else return known
+  own.shared_with(known)
+}
+
+// Finds what a table does with all the inputs that make some of a region's visits. It's none if
+// that would mean trying more than `most` rows.
+fn Region.answer(
+  self,
+  visits: [Frozen<Visit>],
+  source: Frozen<Source>,
+  changes: Record,
+  most: Size,
+) -> Answer? {
   proved require are_bearing(visits, @visits, source.table, changes)
-  claim identical(result.visits, visits) and identical(result.source, source)
-  claim is_answer(result.reach, result.tests, visits, source.table.rows, changes)
+  claim if result is some(answer) {
+    identical(answer.visits, visits)
+      and identical(answer.source, source)
+      and is_answer(answer.reach, answer.tests, visits, source.table.rows, changes)
+  }
 
-  var notes = Notes {}, tests = Map<Size, Condition>(), may_miss = false
-  whole = @widened(visits, source.table, changes)
-  parts = whole.divided(source, changes, 1, none, edit notes)
-  for done, part in parts {
-    invariant every at, own in tests {
-      at < source.table.rows.size
-        and are_tests_of(own, visits, changes, source.table.rows[at].condition)
+  table = source.table
+  whole = @widened(visits, table, changes)
+  example_hit = table.first_match(whole.example.changed_by(changes))
+  bounds = whole.bounds()
+  tried = try table.reach(bounds else whole.condition, changes, whole.example, example_hit, most)
+
+  // The parts themselves aren't kept, since there may be far more of them than flat rows.
+  var notes = Notes {}, rows = List<Size>(), tests = Map<Size, Condition>()
+  for done, at in tried.rows {
+    invariant rows.is_sorted() and rows.all_distinct(kept => kept)
+    invariant every kept in rows { tried.rows[..done].has(kept) }
+    invariant every kept, own in tests {
+      kept < table.rows.size and are_tests_of(own, visits, changes, table.rows[kept].condition)
     }
 
-    invariant every earlier in parts[..done] {
-      if earlier.visits[visits.size].row is some(at) { tests.has(at) } else { may_miss }
+    invariant every input: Record {
+      if whole.holds(input)
+          and first_row(table.rows, changed(input.entries, changes.entries)) is some(hit)
+          and tried.rows[..done].has(hit) {
+        rows.has(hit)
+      }
     }
 
-    prove part.visits[visits.size].is_made_by(part.example)
-    if part.last_visits(1)[0].row is some(at) {
-      row = source.table.rows[at].condition
-      own = part.condition.only(field => row.tests.has(field) and changes.get(field) is none)
-      proof part_has_tests(own, part, whole, source, changes, at)
+    row = table.rows[at].condition
+    both = Frozen.of(whole.condition.followed_by(changes, row) else continue)
+    proof joined_accepts(both, whole.condition, changes, row)
+    visit = Visit { source, changes, count: 1, row: at }
+    proof one_more_visit(both, whole.condition, visits, Frozen.of(visit))
+    _ = whole.part(both, visit, example_hit, bounds, edit notes) else continue
+    rows.push(at)
+
+    own = both.only(field => row.tests.has(field) and changes.get(field) is none)
+    proof joined_has_tests(own, both, whole, changes, row)
+    if whole.condition.cost_of(changes, row, escapes: false) > 0.0
+        or not row.ensures(Record.of([]), own) {
       tests[at] = own
-    } else {
-      may_miss = true
     }
   }
 
-  reach = Reach { rows: tests.keys().sorted(), may_miss }
-  prove every input: Record {
-    if makes_all(visits, input) {
-      reach.has(first_row(source.table.rows, changed(input.entries, changes.entries)))
-    }
-  } by {
-    if makes_all(visits, input) {
-      prove whole.holds(input)
-      prove sorts([whole], input)
-      prove sorts(parts, input)
-    }
-  }
-
+  miss = Visit { source, changes, count: 1, row: none }
+  proof one_more_visit(whole.condition, whole.condition, visits, Frozen.of(miss))
+  may_miss = tried.may_miss
+    and whole.part(whole.condition, miss, example_hit, bounds, edit notes) is not none
+  reach = Reach { rows, may_miss }
   Answer { reach, tests, visits: proof_only(visits), source: proof_only(source) }
 }
 

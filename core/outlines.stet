@@ -166,35 +166,41 @@ fn Outline.last_match(self, input: Record, changes: Record, start: Size, end: Si
 
 // Adds the positions before `end` whose rows might match, once `changes` have been made to an input
 // that matches `within`. No row after one that matches them all is needed, so it returns a new end.
+// It gives up, and returns none, rather than have more than `most` positions.
 internal fn Outline.add_candidates(
   self,
   edit found: List<Size>,
   within: Condition,
   changes: Record,
   end: Size,
-) -> Size {
+  most: Size?,
+) -> Size? {
+  claim result is not none or most is not none
   claim every at: Size {
     if (old found).has(at) { found.has(at) }
   }
 
   claim every at in found { at < end or (old found).has(at) }
-  claim result <= end and every input: Record {
-    spec arriving = changed(input.entries, changes.entries)
-    if accepts(within, input.entries) {
-      (result == end or (result > 0 and @offers(result - 1, arriving)))
-        and every at in 0..result { found.has(at) or not @offers(at, arriving) }
+  claim if result is some(needed) {
+    needed <= end and every input: Record {
+      spec arriving = changed(input.entries, changes.entries)
+      if accepts(within, input.entries) {
+        (needed == end or (needed > 0 and @offers(needed - 1, arriving)))
+          and every at in 0..needed { found.has(at) or not @offers(at, arriving) }
+      }
     }
   }
 
   if @first >= end or within.rules_out(changes, @condition) { return end }
   if @parts.is_empty() {
+    if most is some(limit) and found.size >= limit { return none }
     found.push(@first)
     return if within.ensures(changes, @condition) { @first + 1 } else { end }
   }
 
   var needed = end
   for part in @parts {
-    needed = part.add_candidates(edit found, within, changes, needed)
+    needed = try part.add_candidates(edit found, within, changes, needed, most)
   }
 
   needed

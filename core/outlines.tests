@@ -45,11 +45,18 @@ test "an outline finds what trying each of its rows does" (seed: u32) {
   }
 
   var found = List<Size>()
-  needed = outline.add_candidates(edit found, within, changes, end)
+  needed =
+    outline.add_candidates(edit found, within, changes, end, none) else panic("there's no limit")
   expect needed
     == (tried.first_where(at => within.ensures(changes, rows[at].condition)).map(at => at + 1)
       else end)
   expect found.sorted().filter(at => at < needed) == tried.filter(
     at => at < needed and within.followed_by(changes, rows[at].condition) is not none
   )
+
+  var few = List<Size>()
+  most = rng.below(2 * found.size + 1)
+  expect outline.add_candidates(edit few, within, changes, end, most)
+    == if found.size <= most { needed } else { none }
+  expect few == found.first_items(most)
 }

@@ -55,7 +55,7 @@ internal fn Region.everything() -> Region {
 }
 
 // Divides a region by the row that some copies hit, and leaves out the parts that have no inputs.
-// The part in which they hit no row comes last. Given an answer, it only tries the rows of that.
+// The part in which they hit no row comes last. Given an answer, it only tries rows that it has.
 fn Region.divided(
   self,
   source: Frozen<Source>,
@@ -73,16 +73,14 @@ fn Region.divided(
   example_hit = table.first_match(@example.changed_by(changes))
   bounds = if table.rows.size > few_rows { @bounds() } else { none }
   reach = if answer is some(known) {
-    copy known.reach
+    @share_of(known.reach, table, changes, bounds, example_hit)
   } else {
-    table.reach(bounds else @condition, changes, @example, example_hit)
+    table.reach(bounds else @condition, changes, @example, example_hit, most: none)
+      else panic("there's no limit")
   }
 
-  prove reach.is_within(table.rows) and every input: Record {
-    if @holds(input) {
-      reach.has(first_row(table.rows, changed(input.entries, changes.entries)))
-    }
-  }
+  prove @stays_in(reach, table, changes)
+  notes.tried = reach.rows.size
 
   var parts = List<Region>()
   for done, at in reach.rows {

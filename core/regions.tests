@@ -63,6 +63,25 @@ test "bounds allow for a row that only narrows them once another has, in either 
   expect after_last_rows([acl, protocols]).bounds()?.value == both
 }
 
+test "an answer for far more rows waits until it's paid for, and never adds to a region's rows" {
+  (tcp, allowed) = (Condition {}.one_of("proto", ["tcp"]), [Range(0, 24)])
+  acl: List<Condition> = [tcp.none_of("port", ranges: allowed), Condition {}]
+  closed: List<Condition> = [Condition {}.one_of("port", ranges: [Range(0, 19)])]
+  (region, ports) = (after_last_rows([acl, [tcp]]), source("ports", closed + each_of("port", 500)))
+
+  var memo = Memo(proof_only(Map()))
+  for _ in 0..50 { expect memo.divide(region, ports, unchanged, 1).size == 6 }
+  expect memo.topics.value_at(0).answer is none
+
+  for _ in 0..150 { expect memo.divide(region, ports, unchanged, 1).size == 6 }
+  answer = memo.topics.value_at(0).answer else panic("it has been paid for")
+  expect answer.reach.rows.size == 481 and answer.tests.is_empty()
+
+  var notes = Notes {}
+  expect region.divided(ports, unchanged, 1, answer, edit notes).size == 6
+  expect notes.tried == 6
+}
+
 fn drawn_condition(edit rng: random.Rng, fields: [Text]) -> Condition {
   var condition = Condition {}
   for field in fields.filter(_ => rng.below(3) > 0) {
@@ -98,7 +117,11 @@ test "an answer divides each region that asks its question just as trying every 
       changes = Record.of(if rng.below(3) == 0 { [("a", "{rng.below(2)}")] } else { [] })
       bearing = bearing_on(region.last_visits(none), next.table, changes)
       question = question_of(bearing, next, changes)
-      answer = answers.get_or_insert(question, region.answer(bearing, next, changes))
+      answer = answers.get_or_insert(
+        question,
+        region.answer(bearing, next, changes, next.table.rows.size)
+          else panic("that's all its rows"),
+      )
 
       plain = region.divided(next, changes, 1, none, edit notes)
       expect shown(region.divided(next, changes, 1, answer, edit notes)) == shown(plain)

@@ -142,26 +142,39 @@ internal spec fn Reach.has(self, hit: Int?) -> Bool {
   if hit is some(at) { @rows.has(at) } else { @may_miss }
 }
 
+// Returns what two reaches have in common. It takes little time for the second one's rows.
+internal fn Reach.shared_with(self, other: Reach) -> Reach {
+  proved require other.rows.is_sorted()
+  claim every hit: Size? { result.has(hit) == (@has(hit) and other.has(hit)) }
+
+  rows = @rows.filter(at => other.rows.get(other.rows.partition_point(row => row < at)) == at)
+  Reach { rows, may_miss: @may_miss and other.may_miss }
+}
+
 // Returns the reach of the inputs that match a condition, once `changes` have been made to them.
-// `example` is one of those inputs, and `hit` is its row.
+// `example` is one of those inputs, and `hit` is its row. It's none if the index gives more than
+// `most` rows, and then they aren't all read.
 internal fn Table.reach(
   self,
   within: Condition,
   changes: Record,
   example: Record,
   hit: Size?,
-) -> Reach {
+  most: Size?,
+) -> Reach? {
   proved require hit is not some(at) or at < @rows.size
-  claim result.is_within(@rows)
-  claim every input: Record {
-    if accepts(within, input.entries) {
-      result.has(first_row(@rows, changed(input.entries, changes.entries)))
+  claim result is not none or most is not none
+  claim if result is some(reach) {
+    reach.is_within(@rows) and every input: Record {
+      if accepts(within, input.entries) {
+        reach.has(first_row(@rows, changed(input.entries, changes.entries)))
+      }
     }
   }
 
   certain = if hit is some(at) { @certain_row(within, changes, example, at) } else { none }
   end = if certain is some(at) { at + 1 } else { @rows.size }
-  Reach { rows: @candidates_after(within, changes, end), may_miss: certain is none }
+  Reach { rows: try @candidates_after(within, changes, end, most), may_miss: certain is none }
 }
 
 // Looks for a row that every input within a condition matches, once `changes` have been made. Such
@@ -196,19 +209,29 @@ fn Table.certain_row(
 
 // Returns some positions in order, which include those of all the rows before `end` that are hit
 // once `changes` have been made to an input that matches `within`.
-fn Table.candidates_after(self, within: Condition, changes: Record, end: Size) -> List<Size> {
+fn Table.candidates_after(
+  self,
+  within: Condition,
+  changes: Record,
+  end: Size,
+  most: Size?,
+) -> List<Size>? {
   proved require end <= @rows.size
-  claim every at in result { at < @rows.size }
-  claim result.is_sorted() and result.all_distinct(at => at)
+  claim result is not none or most is not none
+  claim if result is some(rows) {
+    rows.is_sorted() and rows.all_distinct(at => at) and every at in rows { at < @rows.size }
+  }
+
   claim every input: Record {
-    if accepts(within, input.entries)
+    if result is some(rows)
+        and accepts(within, input.entries)
         and first_row(@rows, changed(input.entries, changes.entries)) is some(hit)
         and hit < end {
-      result.has(hit)
+      rows.has(hit)
     }
   }
 
-  var found = @index.candidates_after(within, changes, end)
+  var found = try @index.candidates_after(within, changes, end, most)
   prove every input: Record {
     if accepts(within, input.entries)
         and first_row(@rows, changed(input.entries, changes.entries)) is some(hit)
@@ -231,7 +254,7 @@ fn Table.candidates_after(self, within: Condition, changes: Record, end: Size) -
       }
     }
 
-    needed = outline.add_candidates(edit found, within, changes, needed)
+    needed = try outline.add_candidates(edit found, within, changes, needed, most)
   }
 
   found.sort()

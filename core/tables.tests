@@ -23,6 +23,13 @@ test "an input that no row matches yields nothing" {
   expect routing().first_match(to("moon")) is none and routing().run(to("moon")).is_empty()
 }
 
+test "two reaches share the rows, and the miss, that both have" {
+  (a, b) =
+    (Reach { rows: [0, 2, 5, 9], may_miss: true }, Reach { rows: [2, 3, 5], may_miss: false })
+  expect a.shared_with(b) == Reach { rows: [2, 5], may_miss: false }
+  expect b.shared_with(a) == a.shared_with(b) and a.shared_with(a) == a
+}
+
 test "a row prints its condition and its copies" {
   expect routing().rows.map(row => "{row}") == [
     "to in [void] => drop",

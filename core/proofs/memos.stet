@@ -145,25 +145,19 @@ proof fn overlay_joins(
   claim both.joins(region.condition, changes, row)
 }
 
-// What a part of a region shows about the row that it hits.
-proof fn part_has_tests(
+proof fn joined_has_tests(
   tests: Condition,
-  part: Region,
+  both: Condition,
   whole: Region,
-  source: Source,
   changes: Record,
-  at: Size,
+  row: Condition,
 ) {
-  require part.is_step_from(whole, source, changes, 1), part.visits[whole.visits.size].row == at
-  require at < source.table.rows.size
-
-  spec row = source.table.rows[at].condition
-
+  require both.joins(whole.condition, changes, row)
   require every field: Text {
     identical(
       tests.tests.get(field),
       if row.tests.has(field) and value_of(changes.entries, field) is none {
-        part.condition.tests.get(field)
+        both.tests.get(field)
       } else {
         none
       },
@@ -171,15 +165,6 @@ proof fn part_has_tests(
   }
 
   claim are_tests_of(tests, whole.visits, changes, row)
-
-  spec last = part.visits[whole.visits.size]
-  prove last.is_made_by(part.example)
-  prove every field: Text {
-    every value: Text? {
-      part.condition.permits(field, value)
-        == (all_permit(whole.visits, field, value) and last.permits(field, value))
-    }
-  }
 }
 
 // `sources` has each of the tables under its name, or an equal one.

@@ -30,6 +30,15 @@ spec fn Region.is_within(self, bounds: Condition) -> Bool {
   every input: Record { not @holds(input) or accepts(bounds, input.entries) }
 }
 
+// The reach has whichever row each of the region's inputs hits, once `changes` are made to it.
+spec fn Region.stays_in(self, reach: Reach, table: Table, changes: Record) -> Bool {
+  reach.is_within(table.rows) and every input: Record {
+    if @holds(input) {
+      reach.has(first_row(table.rows, changed(input.entries, changes.entries)))
+    }
+  }
+}
+
 // Whatever matches the condition also matches the visit's row, though it may hit an earlier one.
 internal spec fn Visit.is_implied_by(self, condition: Condition) -> Bool {
   at = @row else return true
