@@ -201,11 +201,26 @@ fn closed_ports() {
   })
 }
 
+// The same gateways, with allowed ports that aren't one range, or with a long list that stays.
+fn other_lists() {
+  queues = rule_table("ports", ports())
+  scattered = List.filled_by(33, n => Range(u64(10 * n), u64(10 * n + 1)))
+  (by_values, by_ranges) =
+    (tcp().none_of("port", ["80", "443"]), tcp().none_of("port", ranges: scattered))
+  routed = tcp_routes(500).then(queues)
+  examine("exact ports", filter("acl", [by_values]).then(routed), 1_002, _ => true, tight_limits)
+  examine("33 ranges", filter("acl", [by_ranges]).then(routed), 33_002, _ => true, tight_limits)
+
+  staffed = hosts_and_ports(Range(8000, 8009)).then(rule_table("staff", [staff()]))
+  examine("staff and routes", staffed.then(routed), 5_008, _ => true, tight_limits)
+}
+
 fn main() {
   tcp_ports()
   tcp_subnets()
   accounts()
   closed_ports()
+  other_lists()
   tagged("tagged users", each_value("user", "u", 10_000), each_value("path", "p", 20_000))
   tagged("tagged subnets", each_subnet("src", 5_000), each_subnet("dst", 5_000, start: 20))
   banned_twice()
