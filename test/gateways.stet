@@ -65,21 +65,53 @@ fn small_table(edit rng: random.Rng, name: Str, favored: Condition) -> Arrangeme
   }
 }
 
+// Drops what has the protocol and isn't at an allowed place, and bans some hosts. If it's plain,
+// the hosts come first, and the places are given as ranges or subnets.
+fn access_list(
+  edit rng: random.Rng,
+  protocol: Condition,
+  kind: Kind,
+  allowed: [Int],
+  is_plain: Bool,
+) -> Arrangement {
+  var unwanted = apart(edit rng, "host", rng.below(50))
+  outside = if kind == :ports and not is_plain and rng.below(2) == 0 {
+    protocol.none_of("to", allowed.map(n => "{n}"))
+  } else {
+    at_places(protocol, kind, allowed, is_outside: true)
+  }
+
+  unwanted.insert(if is_plain { unwanted.size } else { rng.below(unwanted.size + 1) }, outside)
+  filter("acl", unwanted)
+}
+
 // The access list allows some places that are open, and `closed_count` more. Those are dropped by
-// the last table's first row, or else by a row for each in a table on the way.
-fn gateway(edit rng: random.Rng, kind: Kind, all_rows: [Row], closed_count: Int) {
-  first = rng.below(places - closed_count - 100)
-  allowed = List.filled_by(closed_count + 1 + rng.below(12), n => first + n)
+// the last table's first row, or else by a row for each in a table on the way. Unless the gateway
+// is plain, its places are apart, and it may have a long list of sites.
+fn gateway(
+  edit rng: random.Rng,
+  kind: Kind,
+  all_rows: [Row],
+  closed_count: Int,
+  is_plain: Bool = true,
+) {
+  (count, gap) = if is_plain { (1 + rng.below(12), 1) } else { (1 + rng.below(60), 2) }
+  first = rng.below(places - gap * (closed_count + count))
+  allowed = List.filled_by(closed_count + count, n => first + gap * n)
   (closed, open) = (allowed[..closed_count], allowed[closed_count..])
   protocol = if rng.below(2) == 0 { one_of("proto", ["tcp"]) } else { anything() }
-  hosts = apart(edit rng, "host", rng.below(50))
-  acl = filter("acl", hosts + [at_places(protocol, kind, allowed, is_outside: true)])
+  acl = access_list(edit rng, protocol, kind, allowed, is_plain)
 
   var between = routing(edit rng, protocol), closing = List<Row>()
   if closed.size > 100 or (not closed.is_empty() and rng.below(2) == 0) {
     closing.push(at_places(anything(), kind, closed).drop())
   } else if not closed.is_empty() {
     between.insert(0, filter("closed", closed.map(n => all_rows[n].condition)))
+  }
+
+  if not is_plain and rng.below(2) == 0 {
+    sites = rule_table("sites", [one_of("site", names("site ", 1_000)).pass()])
+    between.insert(rng.below(between.size + 1), sites)
   }
 
   for name in names("small ", rng.below(4)) {
@@ -101,6 +133,10 @@ fn main() {
     for _ in 0..8 { gateway(edit rng, kind, all_rows, 0) }
     for scale in 3..8 {
       gateway(edit rng, kind, all_rows, (1 << scale) + rng.below(1 << scale))
+    }
+
+    for _ in 0..6 {
+      gateway(edit rng, kind, all_rows, rng.below(2) * 20, is_plain: false)
     }
   }
 }
