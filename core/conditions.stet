@@ -284,10 +284,11 @@ internal fn Condition.ensures(self, changes: Record, later: Condition) -> Bool {
     }
   }
 
-  later.tests.all((field, test) => {
+  // Large sets come last, since one may be inside a range that thousands of rows have.
+  [false, true].all(is_large => later.tests.all((field, test) => {
     if changes.get(field) is some(assigned) { return test.allows(assigned) }
-    @tests.get(field) is some(own) and own.implies(test)
-  })
+    @tests.get(field) is some(own) and (own.is_large() != is_large or own.implies(test))
+  }))
 }
 
 // Roughly how many values and spans of large sets it takes to pass the tests of `later`, or with

@@ -202,7 +202,7 @@ fn Region.share_of(
 
   // The answer already allows for the large sets, which would take time to read again.
   within = (bounds else @condition).without_large_sets()
-  own = table.reach(within, changes, @example, example_hit, known.rows.size) else return known
+  own = @reach(table, changes, within, example_hit, known.rows.size) else return known
   own.shared_with(known)
 }
 
@@ -226,7 +226,7 @@ fn Region.answer(
   whole = @widened(visits, table, changes)
   example_hit = table.first_match(whole.example.changed_by(changes))
   bounds = whole.bounds()
-  tried = try table.reach(bounds else whole.condition, changes, whole.example, example_hit, most)
+  tried = try whole.reach(table, changes, bounds else whole.condition, example_hit, most)
 
   // The parts themselves aren't kept, since there may be far more of them than flat rows.
   var notes = Notes {}, rows = List<Size>(), tests = Map<Size, Condition>()
@@ -289,6 +289,7 @@ fn Region.widened(self, visits: [Frozen<Visit>], table: Table, changes: Record) 
     example: @example,
     outer: none,
     has_narrowed: true,
+    depth: F64(visits.size),
   }
 }
 

@@ -32,6 +32,9 @@ internal type Region {
 
   // Its condition may have narrowed since then, so that earlier visits now say more about it.
   has_narrowed: Bool,
+
+  // How many visits it has made, which is roughly what a search costs.
+  depth: F64,
 }
   claim identical(@trail.visits(), @visits)
   claim @holds(@example)
@@ -51,6 +54,7 @@ internal fn Region.everything() -> Region {
     example: Frozen.of(Record.of([])),
     outer: none,
     has_narrowed: false,
+    depth: 0.0,
   }
 }
 
@@ -75,7 +79,7 @@ fn Region.divided(
   reach = if answer is some(known) {
     @share_of(known.reach, table, changes, bounds, example_hit)
   } else {
-    table.reach(bounds else @condition, changes, @example, example_hit, most: none)
+    @reach(table, changes, bounds else @condition, example_hit, most: none)
       else panic("there's no limit")
   }
 
@@ -118,6 +122,30 @@ fn Region.divided(
   proof one_more_visit(@condition, @condition, @visits, Frozen.of(miss))
   if @part(@condition, miss, example_hit, bounds, edit notes) is some(part) { parts.push(part) }
   parts
+}
+
+// Returns the reach of a region that's within some bounds, or none if that has over `most` rows. If
+// the bounds leave enough rows to pay for a search, it first looks for closer ones.
+fn Region.reach(
+  self,
+  table: Table,
+  changes: Record,
+  bounds: Condition,
+  example_hit: Size?,
+  most: Size?,
+) -> Reach? {
+  proved require @is_within(bounds)
+  proved require example_hit is not some(at) or at < table.rows.size
+  claim result is not none or most is not none
+  claim if result is some(reach) { @stays_in(reach, table, changes) }
+
+  few = (F64(few_rows) + @depth).to_int_clamped(0, Size.max_items())
+  if few >= (most else table.rows.size) {
+    return table.reach(bounds, changes, @example, example_hit, most)
+  }
+
+  table.reach(bounds, changes, @example, example_hit, few)
+    else table.reach(@closer(bounds, table, changes), changes, @example, example_hit, most)
 }
 
 // Returns a narrower condition that all of the region's inputs match, if one is easy to find. Where
@@ -225,7 +253,15 @@ fn Region.part(
   has_narrowed =
     (@has_narrowed and last.source.table.rows.size <= few_rows) or last.may_narrow(@condition)
   outer = bounds else @outer
-  Region { condition, visits: proof_only(with_visit), trail, example, outer, has_narrowed }
+  Region {
+    condition,
+    visits: proof_only(with_visit),
+    trail,
+    example,
+    outer,
+    has_narrowed,
+    depth: @depth + 1.0,
+  }
 }
 
 // Returns false if it's easy to see that a visit's row adds nothing to a condition.

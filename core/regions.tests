@@ -63,6 +63,18 @@ test "bounds allow for a row that only narrows them once another has, in either 
   expect after_last_rows([acl, protocols]).bounds()?.value == both
 }
 
+test "a table only tries the rows that an allow list leaves, however that's written" {
+  count = each(1, few_rows + 1)
+  allowed = Condition {}.none_of("port", List.filled_by(count, n => "{2 * n}"))
+  var acl = each_of("host", 3) + [Condition {}]
+  acl.insert(each(0..4), allowed)
+
+  var notes = Notes {}
+  ports = source("ports", each_of("port", 500))
+  expect after_last_rows([acl]).divided(ports, unchanged, 1, none, edit notes).size == count
+  expect notes.tried == count
+}
+
 test "an answer for far more rows waits until it's paid for, and never adds to a region's rows" {
   (tcp, allowed) = (Condition {}.one_of("proto", ["tcp"]), [Range(0, 24)])
   acl: List<Condition> = [tcp.none_of("port", ranges: allowed), Condition {}]
