@@ -199,6 +199,12 @@ fn closed_ports() {
       and outputs(flat, [("path", "p5"), ("port", "8020")])
         == ["\{out=p5, path=p5, port=8020, queue=q8020}"]
   })
+
+  most = one_of("port", ranges: [Range(1024, 65_525)]).drop()
+  wider = hosts_and_ports(Range(1024, 65_535))
+    .then(rule_table("routes", routes(each_value("path", "p", 10_000))))
+    .then(rule_table("services", [most] + ports()))
+  examine("most ports closed", wider, 110_007, _ => true, tight_limits)
 }
 
 // The same gateways, with allowed ports that aren't one range, or with a long list that stays.
