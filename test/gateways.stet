@@ -87,7 +87,8 @@ fn access_list(
 
 // The access list allows some places that are open, and `closed_count` more. Those are dropped by
 // the last table's first row, or else by a row for each in a table on the way. Unless the gateway
-// is plain, its places are apart, and it may have a long list of sites.
+// is plain, its places are apart, and it may have a long list of sites. It's only for one protocol
+// if few are closed, as README.md says under Cost.
 fn gateway(
   edit rng: random.Rng,
   kind: Kind,
@@ -99,7 +100,12 @@ fn gateway(
   first = rng.below(places - gap * (closed_count + count))
   allowed = List.filled_by(closed_count + count, n => first + gap * n)
   (closed, open) = (allowed[..closed_count], allowed[closed_count..])
-  protocol = if rng.below(2) == 0 { one_of("proto", ["tcp"]) } else { anything() }
+  protocol = if closed.size < 1_000 and rng.below(2) == 0 {
+    one_of("proto", ["tcp"])
+  } else {
+    anything()
+  }
+
   acl = access_list(edit rng, protocol, kind, allowed, is_plain)
 
   var between = routing(edit rng, protocol), closing = List<Row>()
@@ -133,6 +139,10 @@ fn main() {
     for _ in 0..8 { gateway(edit rng, kind, all_rows, 0) }
     for scale in 3..8 {
       gateway(edit rng, kind, all_rows, (1 << scale) + rng.below(1 << scale))
+    }
+
+    for _ in 0..2 {
+      gateway(edit rng, kind, all_rows, 30_000 + rng.below(30_000))
     }
 
     for _ in 0..6 {
