@@ -143,8 +143,8 @@ fn Memo.note(edit self, region: Region, source: Source, changes: Record, take no
   _ = @topics.get_or_insert(question, Topic { notes, budget })
 }
 
-// Returns the visits whose rows test a field that a table reads, and those to tables that are
-// largely about such fields. The others can't say much about them.
+// Returns the visits whose rows test a field that a table reads, or come just after an allow list
+// for one, and those to tables that are largely about such fields. The others seldom say much.
 fn bearing_on(visits: [Frozen<Visit>], table: Table, changes: Record) -> List<Frozen<Visit>> {
   claim are_bearing(result, visits, table, changes)
 
@@ -160,6 +160,14 @@ fn Visit.bears_on(self, table: Table, changes: Record) -> Bool {
   if @row is some(at)
       and own.rows.get(at) is some(row)
       and row.condition.tests.any((field, _) => @shares(field, table, changes)) {
+    return true
+  }
+
+  if @row_before() is some(before)
+      and before.condition.tests.size == 1
+      and before.condition.tests.all(
+        (field, test) => test is :none_of(_) and @shares(field, table, changes)
+      ) {
     return true
   }
 

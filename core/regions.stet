@@ -198,10 +198,8 @@ fn Visit.sole_escape(self, condition: Condition) -> Escape? {
     }
   }
 
-  table = @source.table
-  if table.index.outlines.is_empty() { return none }
-  before = try table.rows.get((@row else table.rows.size) - 1)
-  condition.sole_escape(@changes, before.condition)
+  if @source.table.index.outlines.is_empty() { return none }
+  condition.sole_escape(@changes, (try @row_before()).condition)
 }
 
 // Returns the part of a region that makes one more visit, or none if no input does.

@@ -5,6 +5,11 @@ part of regions
 // `count` copies of the input, with `changes` made to them, come to a table and hit `row`, or none.
 internal data Visit { source: Frozen<Source>, changes: Record, count: u64, row: Size? }
 
+// Returns the last row that the copies got past.
+fn Visit.row_before(self) -> read Row? {
+  @source.table.rows.get((@row else @source.table.rows.size) - 1)
+}
+
 // A linked list of visits, so that the parts of a region can share those that it had made.
 type Trail = start | after(Frozen<Trail>, Frozen<Visit>)
 
