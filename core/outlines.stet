@@ -199,7 +199,20 @@ internal fn Outline.add_candidates(
   }
 
   var needed = end
-  for part in @parts {
+  for done, part in @parts {
+    invariant every at: Size {
+      if (old found).has(at) { found.has(at) }
+    }
+
+    invariant every at in found { at < end or (old found).has(at) }
+    invariant needed <= end and every input: Record {
+      spec arriving = changed(input.entries, changes.entries)
+      if accepts(within, input.entries) {
+        (needed == end or (needed > 0 and offer(@parts, needed - 1, arriving)))
+          and every at in 0..needed { found.has(at) or not offer(@parts[..done], at, arriving) }
+      }
+    }
+
     needed = try part.add_candidates(edit found, within, changes, needed, most)
   }
 

@@ -145,6 +145,9 @@ internal spec fn Reach.has(self, hit: Int?) -> Bool {
 // Returns what two reaches have in common. It takes little time for the second one's rows.
 internal fn Reach.shared_with(self, other: Reach) -> Reach {
   proved require other.rows.is_sorted()
+  proved require @rows.is_sorted() and @rows.all_distinct(at => at)
+  claim result.rows.is_sorted() and result.rows.all_distinct(at => at)
+  claim every at in result.rows { @rows.has(at) }
   claim every hit: Size? { result.has(hit) == (@has(hit) and other.has(hit)) }
 
   rows = @rows.filter(at => other.rows.get(other.rows.partition_point(row => row < at)) == at)
