@@ -231,6 +231,12 @@ far more than their rows suggest:
   values of those fields, it's worked out for each route. One table of 5,000 banned users and 10,000
   routes, followed by the banned users again, took 20 seconds. With the routes in a table of their
   own, it takes 0.1.
+- **Rows that an earlier table puts out of reach, other than by an allow list.** After a row that
+  drops what's `none_of` some ports or addresses, a later table's rows for the others cost next to
+  nothing. If they're dropped by `one_of` instead, each route in between may still try them all.
+  Dropping 50 hosts and ports 0-7999 and 8010-65535, ahead of 2,000 routes and a row for each port,
+  took half a minute. Each route may also try the allowed rows that are closed again, if the allow
+  list is only for one protocol. 2,000 routes for TCP took 12 seconds with 4,096 subnets closed.
 - **Many tables.** Time, and often memory, grow with flat rows times tables. 10,000 fallbacks of one
   row took 10 seconds, and 500 tables of 33 rows side by side took 4 seconds and 400 MB.
 - **A large table that's used many times.** Each use takes time for all its rows, however few are
@@ -321,7 +327,8 @@ of Stet's own library as given. Your own system has to read the rows as `table.f
   with every value listed.
 - Values and failures print as shown here, and different rows never print alike.
 - Large tables finish in seconds, apart from those under Cost. The scripts in test/ run some of
-  100,000 rows, and some of thousands of tables, under limits on CPU time and memory.
+  100,000 rows, some of thousands of tables, and gateways with a row for every port or subnet, under
+  limits on CPU time and memory.
 - Asking for misses takes about as long as translating hits, apart from the case under Cost, and
   gives the tables in the same order. Keeping them adds little to the memory that flattening needs.
 
