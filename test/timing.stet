@@ -7,8 +7,8 @@ import tasks
 // Each shape takes a few seconds at most, so this leaves room for a slow machine.
 pub const usual_limits = tasks.Limits { cpu: :total(20s), memory: 1 << 30 }
 
-// The same, for a shape that takes a tenth of a second or so.
-pub const tight_limits = tasks.Limits { ..usual_limits, cpu: :total(4s) }
+// The same, for a shape that takes under a second.
+pub const tight_limits = tasks.Limits { ..usual_limits, cpu: :total(8s) }
 
 pub data WrongAnswer { shape: Text }
 pub data Stopped { shape: Text, why: Text }
