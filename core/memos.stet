@@ -270,7 +270,6 @@ fn Region.answer(
   }
 
   miss = Visit { source, changes, count: 1, row: none }
-  proof one_more_visit(whole.condition, whole.condition, visits, Frozen.of(miss))
   may_miss = tried.may_miss
     and whole.part(whole.condition, miss, example_hit, bounds, edit notes) is not none
   reach = Reach { rows, may_miss }

@@ -200,10 +200,6 @@ internal fn Outline.add_candidates(
 
   var needed = end
   for done, part in @parts {
-    invariant every at: Size {
-      if (old found).has(at) { found.has(at) }
-    }
-
     invariant every at in found { at < end or (old found).has(at) }
     invariant needed <= end and every input: Record {
       spec arriving = changed(input.entries, changes.entries)

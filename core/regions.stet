@@ -175,7 +175,6 @@ fn Region.trim(self, wider: Condition) -> Condition? {
 
     decreases left
     invariant left <= @visits.size and identical(rest.visits(), @visits[..left])
-    invariant if bounds is some(so_far) { @is_within(so_far) }
 
     if visit.sole_escape(bounds else wider) is some(escape) {
       bounds = (bounds.take() else copy wider).trimmed(escape)

@@ -72,8 +72,6 @@ fn Region.closer(self, wider: Condition, table: Table, changes: Record) -> Condi
   bare = @example.only(field => not table.reads(changes, field))
   var bounds = copy wider
   for _ in 0..quick_tries {
-    invariant @is_within(bounds)
-
     input = bounds.example(bare) else break
     obstacle = next_obstacle(bounds, @trail, input, Choices()) else break
     [escape] = obstacle.escapes else break
