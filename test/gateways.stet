@@ -7,7 +7,7 @@ import ruletables {
   Arrangement, Condition, Range, Record, Row, Subnet, anything, flatten, one_of, rule_table,
 }
 import ./parts { all_joined, apart, each_value, filter, names, routes }
-import ./timing { examine, tight_limits }
+import ./timing { measure }
 
 const places = 65_536
 
@@ -129,7 +129,7 @@ fn gateway(
   short = rule_table("last", copy closing + open.map(n => all_rows[n]))
   ways = flatten(front.then(short), 1_000_000).table.rows.size
   shape = "{open.size} of {allowed.size} {kind.name}, {between.size} tables between"
-  examine(shape, front.then(rule_table("last", closing + all_rows)), ways, _ => true, tight_limits)
+  measure(shape, front.then(rule_table("last", closing + all_rows)), ways)
 }
 
 fn main() {
