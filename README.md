@@ -130,7 +130,9 @@ only gets what `a` doesn't match. To catch what `b` doesn't, write `a.then(b.or_
 ## The flat table
 `flatten(arrangement, max_rows)` returns a `Flat`. It has one row for each way that some matched
 input really goes through the tables. Two inputs go the same way if each of their copies hits the
-same row, or none, in each table that it reaches. Rows are counted from 0.
+same row, or none, in each table that it reaches. An input that a sequence matches and then loses
+gets a row that drops it, so that its hit is still counted. An input that the arrangement doesn't
+match gets no row. Rows are counted from 0.
 
 | Member | What it is |
 |-|-|
@@ -141,6 +143,10 @@ same row, or none, in each table that it reaches. Rows are counted from 0.
 | `sources[name]` | An original table. |
 | `source_hits(hits)` | Turns a count for each flat row into a count for each row of each source table. |
 | `source_misses(hits, unmatched)` | Turns those counts, and the number of inputs that matched no flat row, into each source table's misses. |
+
+A row may list two copies that come out equal for some inputs, as when one assigns a value that the
+input already has. They are one output, but each counts as a hit. A table that's used in several
+places has one set of counts, which adds up all its uses.
 
 `flatten` fails, and returns no part of a table, with `:too_many_rows` if the finished table would
 have more than `max_rows` rows, with `:name_reused` if two different tables have one name, and with
