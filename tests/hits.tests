@@ -19,6 +19,17 @@ test "every source row gets a count, even one that's never hit" {
   expect totals["copying"] == [10, 3] and totals["logging"] == [0, 23] and totals["empty"] == []
 }
 
+test "copies that are equal for only some inputs are one output there, and always two hits" {
+  (a, b) = (Record.of([("q", "a")]), Record.of([("q", "b")]))
+  split = rule_table("split", [one_of("q", ["a", "b"]).fan_out([Record.of([]), a])])
+  flat = flatten(split.then(rule_table("log", [anything().pass()])), roomy)
+  expect flat.table.rows.map(row => "{row}") == [`q in [a, b] => {} + {q=a}`]
+  expect flat.table.run(a) == Set.of([a]) and flat.table.run(b) == Set.of([a, b])
+
+  totals = flat.source_hits([5])
+  expect totals["split"] == [5] and totals["log"] == [10]
+}
+
 test "counts for some other table are refused" {
   open = flatten(rule_table("open", [anything().pass()]), roomy)
   expect open.source_hits([]) fails :wrong_length(1)

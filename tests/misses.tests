@@ -85,6 +85,10 @@ test "counts for some other table are refused" {
   expect flat.source_misses([1, 20, 300], unmatched: 4) fails :none_can_be_unmatched
 }
 
+test "a wrong length is reported ahead of inputs that can't be unmatched" {
+  expect flatten(all(), roomy).source_misses([1, 2], unmatched: 4) fails :wrong_length(1)
+}
+
 test "a total never wraps around" {
   (flat, half) = (split_into_lanes(), u64(1) << 63)
   expect misses(flat, [half - 1]) == "split 0, lanes 18446744073709551614"

@@ -66,6 +66,12 @@ test "different tables can't share a name" {
   )
 }
 
+test "names clash even where no input gets to either table" {
+  closed = rule_table("closed", [anything().drop()])
+  (open, shut) = (rule_table("x", [anything().pass()]), rule_table("x", [anything().drop()]))
+  expect flatten(closed.then(open).then(shut), roomy) fails :name_reused("x")
+}
+
 test "a row's origins are the rows that the original tables use" (seed: u32) {
   var rng = random.new(seed)
   original = model.drawn(edit rng, "t", 1 + rng.below(8))

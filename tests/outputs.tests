@@ -48,6 +48,18 @@ test "a sequence that has matched doesn't fall back" {
   expect listing(flat) == ["user in [ann] => drop", "anything => \{}"]
 }
 
+test "an empty field isn't an absent one, in a large table either" {
+  values: List<Text> = ["", "1", "2", "3", "4", "5", "6", "7", "8", "9"]
+  cells = List.filled_by(1_000, n => {
+    one_of("a", [values[n / 100]]).one_of("b", [values[n / 10 % 10]]).one_of("c", [values[n % 10]])
+  })
+
+  table = flatten(rule_table("cells", cells.map(cell => cell.pass())), 1_000_000).table
+  expect table.rows.size == 1_000
+  expect table.first_match(Record.of([("a", ""), ("b", "2"), ("c", "3")])) == 23
+  expect table.first_match(Record.of([("b", "2"), ("c", "3")])) is none
+}
+
 test "the flat table yields what the original tables do" (seed: u32) {
   var rng = random.new(seed)
   original = model.drawn(edit rng, "t", 1 + rng.below(8))

@@ -1,8 +1,8 @@
 // Ranges and subnets, as a caller uses them. core/ranges.tests has the ones that are refused.
 
 import ruletables {
-  Arrangement, Condition, Flat, Range, Record, Row, Subnet, anything, flatten, none_of, one_of,
-  rule_table,
+  Arrangement, Condition, Flat, Origin, Range, Record, Row, Subnet, anything, flatten, none_of,
+  one_of, rule_table,
 }
 import ./model { roomy }
 
@@ -133,6 +133,33 @@ test "what's left of a range is the fewest ranges, which a program can read" {
   :one_of(listing) = flat.table.rows[0].condition.tests["port"] else panic("it lists what's left")
   expect listing.ranges().map(range => (range.first, range.last)) == [(1, 49), (51, 100)]
   expect listing.values.is_empty() and listing.subnets().is_empty()
+}
+
+test "every address but one is 32 subnets" {
+  others = within("dst", "0.0.0.0/0").none_of("dst", ["10.0.0.1"])
+  listing = flatten(passing([others]), roomy).table.rows[0].condition.tests["dst"].listing()
+  expect listing.values.is_empty() and listing.ranges().is_empty()
+
+  subnets = listing.subnets().map(subnet => "{subnet}")
+  expect subnets.size == 32
+  expect [subnets[0], subnets[2], subnets[31]] == ["0.0.0.0/5", "10.0.0.0/32", "128.0.0.0/1"]
+}
+
+test "exact values stay exact inside a range" {
+  marking = rule_table("marking", [one_of("n", ["50", "51"]).assign([("hit", "yes")])])
+  expect printed(flatten(passing([between("n", 1, 100)]).then(marking), roomy))
+    == [`n in [50, 51] => {hit=yes}`, "n in [1-100] => drop"]
+}
+
+test "a range is the same table as its parts, but not as its exact values" {
+  whole = rule_table("ports", [between("port", 1, 3).pass()])
+  exact = rule_table("ports", [one_of("port", ["1", "2", "3"]).pass()])
+  expect flatten(whole.beside(exact), roomy) fails :name_reused("ports")
+
+  parts = rule_table("ports", [one_of("port", ranges: [Range(1, 2), Range(3, 3)]).pass()])
+  flat = flatten(whole.beside(parts), roomy)
+  expect printed(flat) == [`port in [1-3] => {}`]
+  expect flat.origins == [[Origin { table: "ports", row: 0, times: 2 }]]
 }
 
 test "text that looks like a range or a subnet stays exact" {
