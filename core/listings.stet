@@ -6,6 +6,10 @@ import ./ranges { Range, Subnet, range_in, subnets_in }
 import ./spans { Span, Spans, is_in }
 import ./words { shown_in_list }
 
+// A listing with more values and spans than this is a large set. To read or copy one takes long
+// enough that flattening avoids it where it can, and otherwise counts it as effort.
+internal const max_small_listing = 32
+
 pub type Listing {
   // The exact values. These stay exact, even if they're beside or inside a range or a subnet.
   pub readonly values: Set<Text>,

@@ -1,6 +1,6 @@
 // Finds rows that test ranges or subnets, by ruling out many of them at a time.
 
-import ./conditions { Condition, Row }
+import ./conditions { Condition, Row, Test }
 import ./fields { changed }
 import ./meaning { Output, accepts }
 import ./records { Entry, Record }
@@ -60,12 +60,17 @@ internal fn outline_of(rows: [Row], members: [Size], fields: [Text]) -> Outline 
     invariant are_of(tiers, rows, members[..done])
 
     next = min(2 * done + max_parts, members.size)
-    alike = members[done..next].sorted_by(at => rows[at].condition.samples(fields))
+    alike = members[done..next].sorted_by(at => samples_of(rows[at].condition, fields))
     tiers.push(outline_in_order(rows, alike, fields))
     done = next
   }
 
   outline_around(tiers, [])
+}
+
+// Returns something that's listed for each of these fields, to sort conditions by.
+fn samples_of(condition: Condition, fields: [Text]) -> List<Text> {
+  fields.filter_map(field => (try condition.tests.get(field)).listing().sample())
 }
 
 fn outline_in_order(rows: [Row], members: [Size], fields: [Text]) -> Outline {
@@ -102,12 +107,30 @@ fn outline_around(take parts: List<Outline>, fields: [Text]) -> Outline {
 
   var condition = copy parts[0].condition, first = parts[0].first, last = parts[0].last
   for part in parts[1..] {
-    condition = condition.widened(part.condition, fields)
+    condition = condition_around(condition, part.condition, fields)
     first = min(first, part.first)
     last = max(last, part.last)
   }
 
   Outline { condition, first, last, parts }
+}
+
+// Returns a condition on some of these fields that matches all that either of two conditions does.
+fn condition_around(one: Condition, other: Condition, fields: [Text]) -> Condition {
+  claim every input: Output {
+    if accepts(one, input.entries) or accepts(other, input.entries) {
+      accepts(result, input.entries)
+    }
+  }
+
+  var tests = Map<Text, Test>()
+  for field in fields {
+    if one.tests.get(field) is some(a) and other.tests.get(field) is some(b) {
+      tests[field] = a.either(b)
+    }
+  }
+
+  Condition { tests }
 }
 
 // Returns the position of the first row that matches, or `end` if none before that does.
