@@ -155,7 +155,7 @@ internal fn Condition.without_large_sets(self) -> Condition {
   Condition { tests: @tests.filter((_, test) => not test.is_large()) }
 }
 
-fn Test.opposite(self) -> Test {
+internal fn Test.opposite(self) -> Test {
   match self {
     :one_of(listing) => :none_of(listing)
     :none_of(listing) => :one_of(listing)
@@ -172,28 +172,4 @@ internal fn Test.either(self, other: Test) -> Test {
   }
 
   @opposite().both(other.opposite()).opposite()
-}
-
-// Roughly how many values and spans `both` may have to read or copy. A few count as none.
-fn Test.cost_with(self, other: Test) -> F64 {
-  pieces = match (self, other) {
-    (:one_of(a), :one_of(b)) => min(a.pieces(), b.pieces())
-    (:one_of(kept), :none_of(_)) | (:none_of(_), :one_of(kept)) => kept.pieces()
-    (:none_of(a), :none_of(b)) => max(a.pieces(), b.pieces())
-  }
-
-  if pieces > max_small_listing { F64(pieces) } else { 0.0 }
-}
-
-// Roughly how many values and spans of large sets it takes to pass the tests of `later`, or with
-// `escapes` to fail them.
-internal fn Condition.cost_of(self, changes: Record, later: Condition, escapes: Bool) -> F64 {
-  var cost = 0.0
-  for field, test in later.tests {
-    own = @tests.get(field) else continue
-    if changes.get(field) is not none { continue }
-    cost += if escapes { own.cost_with(test.opposite()) } else { own.cost_with(test) }
-  }
-
-  cost
 }

@@ -5,22 +5,22 @@
 
 part of regions
 
-// Effort is counted in the values and spans of large sets that are read or copied. Ruling out a row
-// takes about as long as this many, and reading one of a region's visits takes less.
-const row_effort = 16.0
+// To ask the memo a question, apart from reading the region's visits.
+const asking_effort = row_effort * 8.0
 
-// It's not worth asking the memo, to save ruling out this many rows.
-const asking_cost = 8.0
+// To put one row in an answer.
+const answering_effort = row_effort * 4.0
 
 // A table is largely about some fields if it lists this many of their values for each of its rows.
 const min_share = 0.25
 
-// To put a row in an answer takes about as long as ruling out this many.
-const answering_cost = 4.0
-
 // What's learned from dividing a region: how many rows were tried, the effort that a memo might
 // have saved, and the examples that were costly to find, by their rows.
-data Notes { tried: Size = 0, effort: F64 = 0.0, examples: Map<Size?, Frozen<Record>> = Map() }
+data Notes {
+  tried: Size = 0,
+  effort: Effort = no_effort,
+  examples: Map<Size?, Frozen<Record>> = Map(),
+}
 
 // Returns an input to start the search for a visit's example from, if some search was costly. It
 // has that one's values for what the table reads, and is otherwise the region's own example.
@@ -47,19 +47,16 @@ data Answer {
 }
 
 // A question is only answered once it has come up twice. It stands for more inputs than a region
-// has, and those may reach far more rows. So an answer may only try as many as `budget`, which
-// grows with the effort that regions have wasted. If that's too few, it waits for the budget to
-// double.
-data Topic { answer: Answer? = none, notes: Notes, budget: F64, last_budget: F64 = 0.0 }
-
-// How many rows of an answer could have been worked out for the effort that was wasted.
-fn Notes.earnings(self) -> F64 { @effort / row_effort / answering_cost }
+// has, and those may reach far more rows. So an answer may only try as many as `budget` pays for,
+// which grows with the effort that regions have wasted. If that's too few, it waits for the budget
+// to double.
+data Topic { answer: Answer? = none, notes: Notes, budget: Effort, last_budget: Effort = no_effort }
 
 // Asking means reading all of a region's visits, which can take far longer than dividing it. So
-// `patience` is how many more visits may be read in vain, and only a costly question renews it.
+// `patience` is how much more may be spent on that in vain, and only a costly question renews it.
 internal type Memo {
   topics: Map<Question, Topic>,
-  patience: F64,
+  patience: Effort,
 
   // The tables that the names in its questions stand for.
   internal readonly sources: ProofOnly<Map<Text, Frozen<Source>>>,
@@ -71,7 +68,7 @@ internal type Memo {
 internal fn Memo.new(sources: ProofOnly<Map<Text, Frozen<Source>>>) -> Memo {
   claim identical(result.sources, sources)
 
-  Memo { topics: Map(), patience: 0.0, sources }
+  Memo { topics: Map(), patience: no_effort, sources }
 }
 
 // Divides a region by the row that some copies hit, as `Region.divided` does.
@@ -89,16 +86,16 @@ internal fn Memo.divide(
   claim refines(result, [region])
   claim every part in result { part.is_step_from(region, source, changes, count) }
 
-  if @patience > 0.0 {
+  if @patience > no_effort {
     visits = region.trail.last(none)
     bearing = bearing_on(visits, source.table, changes)
     question = question_of(bearing, source, changes)
     spec sources = @sources
     if edit @topics.get(question) is some(topic) {
-      @patience = max(@patience, topic.notes.effort / row_effort)
+      @patience = max(@patience, topic.notes.effort)
       if topic.answer is none and topic.budget >= 2.0 * topic.last_budget {
         topic.last_budget = topic.budget
-        most = topic.budget.to_int_clamped(0, Size.max_items())
+        most = topic.budget.pays_for(answering_effort)
         topic.answer = region.answer(bearing, source, changes, most)
       }
 
@@ -111,13 +108,13 @@ internal fn Memo.divide(
 
       var notes = Notes { examples: replace(edit topic.notes.examples, Map()) }
       parts = region.divided(source, changes, count, topic.answer, edit notes)
-      topic.budget += notes.earnings()
+      topic.budget += notes.effort
       topic.notes.examples = take notes.examples
       proof steps_are_known(parts, region, source, changes, count, sources)
       return parts
     }
 
-    @patience -= asking_cost + F64(visits.size)
+    @patience -= asking_effort + visit_effort.times(visits.size)
   }
 
   var notes = Notes {}
@@ -131,15 +128,15 @@ internal fn Memo.divide(
 fn Memo.note(edit self, region: Region, source: Source, changes: Record, take notes: Notes) {
   claim identical(@sources, old @sources)
 
-  worth = notes.effort / row_effort - asking_cost
-  if worth < 1.0 { return }
-  most = worth.to_int_clamped(0, Size.max_items())
+  worth = notes.effort - asking_effort
+  most = worth.pays_for(visit_effort)
+  if most == 0 { return }
   visits = region.trail.last(most)
   if visits.size == most { return }
 
   @patience = max(@patience, worth)
   question = question_of(bearing_on(visits, source.table, changes), source, changes)
-  budget = F64(notes.tried) + notes.earnings()
+  budget = answering_effort.times(notes.tried) + notes.effort
   _ = @topics.get_or_insert(question, Topic { notes, budget })
 }
 
@@ -263,7 +260,7 @@ fn Region.answer(
 
     own = both.only(field => row.tests.has(field) and changes.get(field) is none)
     proof joined_has_tests(own, both, whole, changes, row)
-    if whole.condition.cost_of(changes, row, escapes: false) > 0.0
+    if effort_to_pass(whole.condition, changes, row) > no_effort
         or not row.ensures(Record.of([]), own) {
       tests[at] = own
     }

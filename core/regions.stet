@@ -6,6 +6,10 @@ import ./arrangements { Join, Source }
 import ./conditions {
   Condition, Escape, Row, accepts_by_field, can_pass, fails_one, joined_accepts,
 }
+import ./efforts {
+  Effort, effort_to_escape, effort_to_pass, effort_to_read, no_effort, piece_effort, row_effort,
+  visit_effort,
+}
 import ./fields { changed, value_of }
 import ./meaning { Counter, Named, Tree, accepts, are_equal, chained, first_row, tables_in }
 import ./records { Entry, Record }
@@ -99,7 +103,7 @@ fn Region.divided(
       proof overlay_joins(both, tests, self, changes, table.rows[at].condition)
       both
     } else {
-      notes.effort += @condition.cost_of(changes, table.rows[at].condition, escapes: false)
+      notes.effort += effort_to_pass(@condition, changes, table.rows[at].condition)
       @condition.followed_by(changes, table.rows[at].condition) else continue
     }
 
@@ -116,7 +120,7 @@ fn Region.divided(
     parts.push(part)
   }
 
-  notes.effort += row_effort * F64(reach.rows.size - parts.size)
+  notes.effort += row_effort.times(reach.rows.size - parts.size)
   if not reach.may_miss { return parts }
   miss = Visit { source, changes, count, row: none }
   proof one_more_visit(@condition, @condition, @visits, Frozen.of(miss))

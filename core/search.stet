@@ -17,8 +17,8 @@ const min_guessed_fields = 32
 //
 // It tries one input. If a row takes that, it goes on with the inputs that escape the row. This is
 // a satisfiability problem, so tables that are built to be hard can take exponential time.
-// It adds to `effort` roughly how many values and spans of large sets it had to read or copy.
-fn find_example(condition: Condition, trail: Trail, hint: Record, edit effort: F64) -> Record? {
+// It adds to `effort` what it spends on large sets.
+fn find_example(condition: Condition, trail: Trail, hint: Record, edit effort: Effort) -> Record? {
   spec visits = trail.visits()
   proved require are_implied(visits, condition)
   claim if result is some(input) {
@@ -31,7 +31,7 @@ fn find_example(condition: Condition, trail: Trail, hint: Record, edit effort: F
     }
   }
 
-  var pending: List<Condition> = [condition], patience = quick_tries
+  var pending: List<Condition> = [condition], quick_tries_left = quick_tries
   var choices = Choices(), near = copy hint
   while pending.pop() is some(rest) {
     decreases work_left(pending, visits)
@@ -49,15 +49,15 @@ fn find_example(condition: Condition, trail: Trail, hint: Record, edit effort: F
     effort += cost
     if escapes.size > 1 { choices.get_or_insert(row, 0.0) += 1.0 }
     spec whole = rest
-    parts = rest.escaping(escapes, halves: patience == 0)
+    parts = rest.escaping(escapes, halves: quick_tries_left == 0)
     proof work_shrinks(parts, whole, visits, example, escapes)
     pending.append(parts)
-    if patience == 1 {
+    if quick_tries_left == 1 {
       guessed = guess(condition, trail, example)
       near = if guessed.entries.size >= min_guessed_fields { guessed } else { Record.of([]) }
     }
 
-    if patience > 0 { patience -= 1 }
+    if quick_tries_left > 0 { quick_tries_left -= 1 }
   }
 
   none
@@ -77,9 +77,8 @@ fn Region.closer(self, wider: Condition, table: Table, changes: Record) -> Condi
     [escape] = obstacle.escapes else break
 
     // To go by a long list takes time too, so there have to be more rows than that to rule out.
-    cost =
-      max(obstacle.cost, F64(escape.test.listing().pieces())).to_int_clamped(0, Size.max_items())
-    if cost > few_rows and table.reach(bounds, changes, input, none, cost) is not none { break }
+    pieces = max(obstacle.cost, effort_to_read(escape.test.listing())).pays_for(piece_effort)
+    if pieces > 0 and table.reach(bounds, changes, input, none, pieces) is not none { break }
     bounds = bounds.trimmed(escape)
   }
 
@@ -104,7 +103,7 @@ fn guess(condition: Condition, trail: Trail, start: Record) -> Record {
 
 // A row that takes an input away from a visit, by its table and position, the ways out of it, and
 // what they cost.
-data Obstacle { row: (Text, Size), escapes: List<Escape>, cost: F64 }
+data Obstacle { row: (Text, Size), escapes: List<Escape>, cost: Effort }
 
 // How often a search has had to choose a way out of each row.
 type Choices = Map<(Text, Size), F64>
@@ -156,7 +155,7 @@ fn next_obstacle(
 
       if not rows[at].condition.matches_after(visit.changes, example) { continue }
       escapes = condition.escapes(visit.changes, rows[at].condition)
-      cost = condition.cost_of(visit.changes, rows[at].condition, escapes: true)
+      cost = effort_to_escape(condition, visit.changes, rows[at].condition)
       obstacle = Obstacle { row: (visit.source.name, at), escapes, cost }
       if obstacle.escapes.size <= 1 { return obstacle }
       if best is some(found) and found.urgency(choices) >= obstacle.urgency(choices) { continue }
