@@ -216,15 +216,15 @@ fn Group.candidates(self, record: Record, changes: Record) -> [Size] {
 }
 
 // The same, for all the records that come of making `changes` to an input that matches `within`.
-// It leaves out the rows from `end` on, and returns none rather than read more than `most`.
+// It leaves out the rows from `end` on, and returns none rather than list more than `most`.
 internal fn Index.candidates_after(
   self,
   within: Condition,
   changes: Record,
   end: Size,
-  most: Size? = none,
+  most: Size,
 ) -> List<Size>? {
-  claim result is not none or most is not none
+  claim result is not none or most < @groups.sum(group => group.rows.size)
   claim every size: Size {
     if result is some(rows) and @is_below(size) { are_below(rows, size) }
   }
@@ -241,8 +241,13 @@ internal fn Index.candidates_after(
     }
   }
 
-  var found = List<Size>()
+  var found = List<Size>(), room = most
   for done, group in @groups {
+    invariant room >= most - @groups[..done].sum(earlier => earlier.rows.size)
+    invariant every size: Size {
+      if @is_below(size) { are_below(found, size) }
+    }
+
     invariant every input: Record {
       every at: Size {
         every earlier in @groups[..done] {
@@ -255,13 +260,18 @@ internal fn Index.candidates_after(
       }
     }
 
+    // A grid may have a row under several keys, but a group never counts for more than it has.
     lists = group.candidates_after(within, changes, end)
+    room = try Size.of(room - min(lists.sum(rows => rows.size), group.rows.size))
     for added, rows in lists {
+      invariant every size: Size {
+        if @is_below(size) { are_below(found, size) }
+      }
+
       invariant every earlier in lists[..added] {
         every at in earlier { found.has(at) }
       }
 
-      if most is some(limit) and found.size + rows.size > limit { return none }
       found.extend(rows)
     }
   }

@@ -24,15 +24,17 @@ test "a record's values narrow the rows, apart from those that aren't indexed" {
 
 test "a condition narrows the rows, unless its field has since been assigned" {
   low = Condition {}.one_of("a", ["1", "2"])
-  expect sample().candidates_after(low, Record.of([]), 7) == [0, 1, 2, 3, 5]
-  expect sample().candidates_after(low, Record.of([("a", "3")]), 7) == [2, 4, 5]
-  expect sample().candidates_after(Condition {}, Record.of([("b", "2")]), 7) == [0, 2, 3, 4, 5, 6]
+  expect sample().candidates_after(low, Record.of([]), 7, most: 7) == [0, 1, 2, 3, 5]
+  expect sample().candidates_after(low, Record.of([("a", "3")]), 7, most: 7) == [2, 4, 5]
+  expect sample().candidates_after(Condition {}, Record.of([("b", "2")]), 7, most: 7)
+    == [0, 2, 3, 4, 5, 6]
 }
 
 test "the rows from the end on are left out" {
-  expect sample().candidates_after(Condition {}, unchanged, 3) == [0, 1, 2]
-  expect sample().candidates_after(Condition {}.one_of("a", ["1", "2"]), unchanged, 2) == [0, 1]
-  expect sample().candidates_after(Condition {}, Record.of([("a", "3")]), 4) == [2]
+  expect sample().candidates_after(Condition {}, unchanged, 3, most: 7) == [0, 1, 2]
+  expect sample().candidates_after(Condition {}.one_of("a", ["1", "2"]), unchanged, 2, most: 7)
+    == [0, 1]
+  expect sample().candidates_after(Condition {}, Record.of([("a", "3")]), 4, most: 7) == [2]
 }
 
 test "it gives up if there are too many rows" {
@@ -43,7 +45,7 @@ test "it gives up if there are too many rows" {
 
 test "a range narrows the rows of exact values" {
   high = Condition {}.one_of("a", ranges: [Range(3, 1000)])
-  expect sample().candidates_after(high, unchanged, 7) == [2, 4, 5, 6]
+  expect sample().candidates_after(high, unchanged, 7, most: 7) == [2, 4, 5, 6]
 }
 
 // Each of this many teams has this many rows.
@@ -75,10 +77,17 @@ test "fields with few values narrow the rows together" {
   expect cells.candidates(start, Record.of([("c", "3")])) == [123]
   expect cells.candidates(start, Record.of([("c", "any")])) == List.filled_by(10, n => 120 + n)
   expect cells.candidates(start, unchanged).is_empty()
-  expect cells.candidates_after(Condition {}.one_of("c", ["3", "4"]), start, 1000) == [123, 124]
+  expect cells.candidates_after(Condition {}.one_of("c", ["3", "4"]), start, 1000, most: 1000)
+    == [123, 124]
 
   // With a field left open, the best of the others has to do.
-  expect cells.candidates_after(Condition {}, start, 1000)?.size == 100
+  expect cells.candidates_after(Condition {}, start, 1000, most: 1000)?.size == 100
+}
+
+test "a row that's under several of a grid's keys doesn't make it give up on a whole table" {
+  pairs = Condition {}.one_of("a", ["1", "2"]).one_of("b", ["1", "2"])
+  repeated = Index(List.filled(100, pairs.pass()))
+  expect repeated.candidates_after(pairs, unchanged, 100, most: 100)?.size == 100
 }
 
 test "a row with a range is in the outline for its fields, and in no group" {

@@ -196,9 +196,9 @@ internal fn Outline.add_candidates(
   within: Condition,
   changes: Record,
   end: Size,
-  most: Size?,
+  most: Size,
 ) -> Size? {
-  claim result is not none or most is not none
+  claim result is not none or found.size >= most
   claim every at: Size {
     if (old found).has(at) { found.has(at) }
   }
@@ -216,7 +216,7 @@ internal fn Outline.add_candidates(
 
   if @first >= end or within.rules_out(changes, @condition) { return end }
   if @parts.is_empty() {
-    if most is some(limit) and found.size >= limit { return none }
+    if found.size >= most { return none }
     found.push(@first)
     return if within.ensures(changes, @condition) { @first + 1 } else { end }
   }

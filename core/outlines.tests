@@ -45,8 +45,8 @@ test "an outline finds what trying each of its rows does" (seed: u32) {
   }
 
   var found = List<Size>()
-  needed =
-    outline.add_candidates(edit found, within, changes, end, none) else panic("there's no limit")
+  needed = outline.add_candidates(edit found, within, changes, end, members.size)
+    else panic("that's all its rows")
   expect needed
     == (tried.first_where(at => within.ensures(changes, rows[at].condition)).map(at => at + 1)
       else end)

@@ -83,8 +83,8 @@ fn Region.divided(
   reach = if answer is some(known) {
     @share_of(known.reach, table, changes, bounds, example_hit)
   } else {
-    @reach(table, changes, bounds else @condition, example_hit, most: none)
-      else panic("there's no limit")
+    @reach(table, changes, bounds else @condition, example_hit, table.rows.size)
+      else table.whole_reach()
   }
 
   prove @stays_in(reach, table, changes)
@@ -136,15 +136,14 @@ fn Region.reach(
   changes: Record,
   bounds: Condition,
   example_hit: Size?,
-  most: Size?,
+  most: Size,
 ) -> Reach? {
   proved require @is_within(bounds)
   proved require example_hit is not some(at) or at < table.rows.size
-  claim result is not none or most is not none
   claim if result is some(reach) { @stays_in(reach, table, changes) }
 
   few = (F64(few_rows) + @depth).to_int_clamped(0, Size.max_items())
-  if few >= (most else table.rows.size) {
+  if few >= min(most, table.rows.size) {
     return table.reach(bounds, changes, @example, example_hit, most)
   }
 

@@ -154,6 +154,14 @@ internal fn Reach.shared_with(self, other: Reach) -> Reach {
   Reach { rows, may_miss: @may_miss and other.may_miss }
 }
 
+// Returns the reach that rules nothing out.
+internal fn Table.whole_reach(self) -> Reach {
+  claim result.is_within(@rows) and result.may_miss
+  claim every at in 0..@rows.size { result.rows.has(at) }
+
+  Reach { rows: List.filled_by(@rows.size, at => Size(at)), may_miss: true }
+}
+
 // Returns the reach of the inputs that match a condition, once `changes` have been made to them.
 // `example` is one of those inputs, and `hit` is its row. It's none if the index gives more than
 // `most` rows, and then they aren't all read.
@@ -163,10 +171,9 @@ internal fn Table.reach(
   changes: Record,
   example: Record,
   hit: Size?,
-  most: Size?,
+  most: Size,
 ) -> Reach? {
   proved require hit is not some(at) or at < @rows.size
-  claim result is not none or most is not none
   claim if result is some(reach) {
     reach.is_within(@rows) and every input: Record {
       if accepts(within, input.entries) {
@@ -217,10 +224,9 @@ fn Table.candidates_after(
   within: Condition,
   changes: Record,
   end: Size,
-  most: Size?,
+  most: Size,
 ) -> List<Size>? {
   proved require end <= @rows.size
-  claim result is not none or most is not none
   claim if result is some(rows) {
     rows.is_sorted() and rows.all_distinct(at => at) and every at in rows { at < @rows.size }
   }

@@ -30,6 +30,10 @@ test "two reaches share the rows, and the miss, that both have" {
   expect b.shared_with(a) == a.shared_with(b) and a.shared_with(a) == a
 }
 
+test "the whole reach has every row, and the miss" {
+  expect routing().whole_reach() == Reach { rows: [0, 1, 2], may_miss: true }
+}
+
 test "a row prints its condition and its copies" {
   expect routing().rows.map(row => "{row}") == [
     "to in [void] => drop",
