@@ -14,24 +14,6 @@ const answering_effort = row_effort * 4.0
 // A table is largely about some fields if it lists this many of their values for each of its rows.
 const min_share = 0.25
 
-// What's learned from dividing a region: how many rows were tried, the effort that a memo might
-// have saved, and the examples that were costly to find, by their rows.
-data Notes {
-  tried: Size = 0,
-  effort: Effort = no_effort,
-  examples: Map<Size?, Frozen<Record>> = Map(),
-}
-
-// Returns an input to start the search for a visit's example from, if some search was costly. It
-// has that one's values for what the table reads, and is otherwise the region's own example.
-fn Notes.hint_for(self, visit: Visit, own: Record) -> Frozen<Record>? {
-  if @examples.is_empty() { return none }
-  costly = @examples.get(visit.row) else @examples.value_at(@examples.size - 1)
-  table = visit.source.table
-  others = own.only(field => not table.reads(visit.changes, field))
-  Frozen.of(others.changed_by(costly.only(field => table.reads(visit.changes, field))))
-}
-
 // A table, the changes to the copies that come to it, and the earlier visits that bear on the
 // fields which it reads. Tables go by their names, since comparing them would take too long.
 data Question { table: Text, changes: Record, steps: List<Step> }
@@ -41,16 +23,28 @@ data Step { table: Text, changes: Record, row: Size? }
 // region's tests of that row's fields become, unless it's easy to see that they're the row's own.
 data Answer {
   reach: Reach,
-  tests: Map<Size, Condition>,
+  tests: ReadyTests,
   visits: ProofOnly<List<Frozen<Visit>>>,
   source: ProofOnly<Source>,
 }
 
-// A question is only answered once it has come up twice. It stands for more inputs than a region
-// has, and those may reach far more rows. So an answer may only try as many as `budget` pays for,
-// which grows with the effort that regions have wasted. If that's too few, it waits for the budget
-// to double.
-data Topic { answer: Answer? = none, notes: Notes, budget: Effort, last_budget: Effort = no_effort }
+// What's kept for a question, once it has wasted more effort than it takes to ask.
+type Topic {
+  searcher: Searcher,
+
+  // What the first region to ask it wasted, which is roughly what an answer saves each time.
+  saving: Effort,
+
+  // It's only answered once it has come up twice. It stands for more inputs than a region has, and
+  // those may reach far more rows. So an answer may only try as many as `budget` pays for, which
+  // grows with what regions waste. If that's too few, it waits for the budget to double.
+  answer: Answer? = none,
+  budget: Effort,
+  last_budget: Effort = no_effort,
+}
+
+// A region's parts, how many rows were tried for them, and the effort that an answer might save.
+data Outcome { parts: List<Region>, tried: Size, waste: Effort }
 
 // Asking means reading all of a region's visits, which can take far longer than dividing it. So
 // `patience` is how much more may be spent on that in vain, and only a costly question renews it.
@@ -71,7 +65,7 @@ internal fn Memo.new(sources: ProofOnly<Map<Text, Frozen<Source>>>) -> Memo {
   Memo { topics: Map(), patience: no_effort, sources }
 }
 
-// Divides a region by the row that some copies hit, as `Region.divided` does.
+// Divides a region by the row that some copies hit, and leaves out the parts that have no inputs.
 internal fn Memo.divide(
   edit self,
   region: Region,
@@ -86,17 +80,18 @@ internal fn Memo.divide(
   claim refines(result, [region])
   claim every part in result { part.is_step_from(region, source, changes, count) }
 
+  division = Division(region, source, changes, count, region.bounds_for(source.table))
   if @patience > no_effort {
     visits = region.trail.last(none)
     bearing = bearing_on(visits, source.table, changes)
     question = question_of(bearing, source, changes)
     spec sources = @sources
     if edit @topics.get(question) is some(topic) {
-      @patience = max(@patience, topic.notes.effort)
+      @patience = max(@patience, topic.saving)
       if topic.answer is none and topic.budget >= 2.0 * topic.last_budget {
         topic.last_budget = topic.budget
-        most = topic.budget.pays_for(answering_effort)
-        topic.answer = region.answer(bearing, source, changes, most)
+        topic.answer =
+          region.answer(bearing, source, changes, topic.budget.pays_for(answering_effort))
       }
 
       prove topic.answer is not some(answer) or answer.is_to(question, sources)
@@ -106,38 +101,69 @@ internal fn Memo.divide(
         }
       }
 
-      var notes = Notes { examples: replace(edit topic.notes.examples, Map()) }
-      parts = region.divided(source, changes, count, topic.answer, edit notes)
-      topic.budget += notes.effort
-      topic.notes.examples = take notes.examples
-      proof steps_are_known(parts, region, source, changes, count, sources)
-      return parts
+      outcome = outcome_of(division, topic.answer, edit topic.searcher)
+      topic.budget += outcome.waste
+      proof steps_are_known(outcome.parts, region, source, changes, count, sources)
+      return take outcome.parts
     }
 
     @patience -= asking_effort + visit_effort.times(visits.size)
   }
 
-  var notes = Notes {}
-  parts = region.divided(source, changes, count, none, edit notes)
-  proof steps_are_known(parts, region, source, changes, count, @sources)
-  @note(region, source, changes, notes)
-  parts
+  var searcher = Searcher {}
+  outcome = outcome_of(division, none, edit searcher)
+  proof steps_are_known(outcome.parts, region, source, changes, count, @sources)
+  @note(division, outcome, searcher)
+  take outcome.parts
 }
 
-// Keeps a region's question, if dividing it took more effort than asking does.
-fn Memo.note(edit self, region: Region, source: Source, changes: Record, take notes: Notes) {
+// Carries out a division, with the help of an answer if there is one, and measures it.
+fn outcome_of(division: Division, answer: Answer?, edit searcher: Searcher) -> Outcome {
+  spec table = division.source.table
+  proved require answer is not some(known) or known.suits(division.whole, table, division.changes)
+  claim refines(result.parts, [division.whole])
+  claim every part in result.parts {
+    part.is_step_from(division.whole, division.source, division.changes, division.count)
+  }
+
+  reach = if answer is some(known) {
+    division.whole.share_of(
+      known.reach, division.source.table, division.changes, division.bounds, division.example_hit,
+    )
+  } else {
+    division.reach()
+  }
+
+  ready: read ReadyTests = if answer is some(known) { known.tests } else { no_tests }
+  spent_before = searcher.spent
+  parts = division.parts(reach, ready, edit searcher)
+
+  // Effort goes on searches, on rows that no input hits, and on comparing large sets.
+  rows_hit = parts.count(part => part.trail.ends_in_hit())
+  var waste = searcher.spent - spent_before + row_effort.times(reach.rows.size - rows_hit)
+  for at in reach.rows {
+    if ready.has(at) { continue }
+    row = division.source.table.rows[at].condition
+    waste += effort_to_pass(division.whole.condition, division.changes, row)
+  }
+
+  Outcome { parts, tried: reach.rows.size, waste }
+}
+
+// Keeps a region's question, if dividing it wasted more effort than asking takes.
+fn Memo.note(edit self, division: Division, outcome: Outcome, take searcher: Searcher) {
   claim identical(@sources, old @sources)
 
-  worth = notes.effort - asking_effort
-  most = worth.pays_for(visit_effort)
-  if most == 0 { return }
-  visits = region.trail.last(most)
-  if visits.size == most { return }
+  gain = outcome.waste - asking_effort
+  most_visits = gain.pays_for(visit_effort)
+  visits = division.whole.trail.last(most_visits)
+  if visits.size == most_visits { return }
 
-  @patience = max(@patience, worth)
-  question = question_of(bearing_on(visits, source.table, changes), source, changes)
-  budget = answering_effort.times(notes.tried) + notes.effort
-  _ = @topics.get_or_insert(question, Topic { notes, budget })
+  @patience = max(@patience, gain)
+  bearing = bearing_on(visits, division.source.table, division.changes)
+  question = question_of(bearing, division.source, division.changes)
+  budget = answering_effort.times(outcome.tried) + outcome.waste
+  _ = @topics.get_or_insert(question, Topic { searcher, saving: outcome.waste, budget })
 }
 
 // Returns the visits whose rows test a field that a table reads, or come just after an allow list
@@ -228,13 +254,18 @@ fn Region.answer(
   }
 
   table = source.table
-  whole = @widened(visits, table, changes)
-  example_hit = table.first_match(whole.example.changed_by(changes))
-  bounds = whole.bounds()
-  tried = try whole.reach(table, changes, bounds else whole.condition, example_hit, most)
+  whole = @with_only(visits, table, changes)
+  division = Division(whole, source, changes, 1, whole.bounds())
+  tried = try whole.reach(
+    table,
+    changes,
+    division.bounds else whole.condition,
+    division.example_hit,
+    most,
+  )
 
   // The parts themselves aren't kept, since there may be far more of them than flat rows.
-  var notes = Notes {}, rows = List<Size>(), tests = Map<Size, Condition>()
+  var searcher = Searcher {}, rows = List<Size>(), tests = ReadyTests()
   for done, at in tried.rows {
     invariant rows.is_sorted() and rows.all_distinct(kept => kept)
     invariant every kept in rows { tried.rows[..done].has(kept) }
@@ -250,32 +281,26 @@ fn Region.answer(
       }
     }
 
-    row = table.rows[at].condition
-    both = Frozen.of(whole.condition.followed_by(changes, row) else continue)
-    proof joined_accepts(both, whole.condition, changes, row)
-    visit = Visit { source, changes, count: 1, row: at }
-    proof one_more_visit(both, whole.condition, visits, Frozen.of(visit))
-    _ = whole.part(both, visit, example_hit, bounds, edit notes) else continue
+    part = division.part_that_hits(at, no_tests, edit searcher) else continue
     rows.push(at)
 
-    own = both.only(field => row.tests.has(field) and changes.get(field) is none)
-    proof joined_has_tests(own, both, whole, changes, row)
+    row = table.rows[at].condition
+    own = part.condition.only(field => row.tests.has(field) and changes.get(field) is none)
+    proof joined_has_tests(own, part.condition, whole, changes, row)
     if effort_to_pass(whole.condition, changes, row) > no_effort
         or not row.ensures(Record.of([]), own) {
       tests[at] = own
     }
   }
 
-  miss = Visit { source, changes, count: 1, row: none }
-  may_miss = tried.may_miss
-    and whole.part(whole.condition, miss, example_hit, bounds, edit notes) is not none
+  may_miss = tried.may_miss and division.part_that_misses(edit searcher) is not none
   reach = Reach { rows, may_miss }
   Answer { reach, tests, visits: proof_only(visits), source: proof_only(source) }
 }
 
 // Returns the region of all the inputs that make some of this one's visits. No other visit tests
 // a field that the table reads, so those tests are kept, and no large set has to be read for them.
-fn Region.widened(self, visits: [Frozen<Visit>], table: Table, changes: Record) -> Region {
+fn Region.with_only(self, visits: [Frozen<Visit>], table: Table, changes: Record) -> Region {
   proved require are_bearing(visits, @visits, table, changes)
   claim identical(result.visits, visits)
 

@@ -1,6 +1,6 @@
 // Regions, which are the sets of inputs that hit the same rows.
 
-part memos, search, trails, proofs/memos, proofs/regions, proofs/search
+part divisions, memos, search, trails, proofs/memos, proofs/regions, proofs/search
 
 import ./arrangements { Join, Source }
 import ./conditions {
@@ -62,72 +62,6 @@ internal fn Region.everything() -> Region {
   }
 }
 
-// Divides a region by the row that some copies hit, and leaves out the parts that have no inputs.
-// The part in which they hit no row comes last. Given an answer, it only tries rows that it has.
-fn Region.divided(
-  self,
-  source: Frozen<Source>,
-  changes: Record,
-  count: u64,
-  answer: Answer?,
-  edit notes: Notes,
-) -> List<Region> {
-  proved require count > 0
-  proved require answer is not some(known) or known.suits(self, source.table, changes)
-  claim refines(result, [self])
-  claim every part in result { part.is_step_from(self, source, changes, count) }
-
-  table = source.table
-  example_hit = table.first_match(@example.changed_by(changes))
-  bounds = if table.rows.size > few_rows { @bounds() } else { none }
-  reach = if answer is some(known) {
-    @share_of(known.reach, table, changes, bounds, example_hit)
-  } else {
-    @reach(table, changes, bounds else @condition, example_hit, table.rows.size)
-      else table.whole_reach()
-  }
-
-  prove @stays_in(reach, table, changes)
-  notes.tried = reach.rows.size
-
-  var parts = List<Region>()
-  for done, at in reach.rows {
-    invariant are_in_order(parts)
-    invariant every part in parts { part.is_step_from(self, source, changes, count) }
-    invariant every input: Record {
-      @is_divided_for(input, parts, source, changes, reach.rows[..done])
-    }
-
-    condition = if answer is some(known) and known.tests.get(at) is some(tests) {
-      both = @condition.overlaid(tests)
-      proof overlay_joins(both, tests, self, changes, table.rows[at].condition)
-      both
-    } else {
-      notes.effort += effort_to_pass(@condition, changes, table.rows[at].condition)
-      @condition.followed_by(changes, table.rows[at].condition) else continue
-    }
-
-    proof joined_accepts(condition, @condition, changes, table.rows[at].condition)
-    visit = Visit { source, changes, count, row: at }
-    proof one_more_visit(condition, @condition, @visits, Frozen.of(visit))
-    part = @part(Frozen.of(condition), visit, example_hit, bounds, edit notes) else continue
-    prove every input: Record {
-      @is_divided_for(input, parts + [part], source, changes, reach.rows[..done + 1])
-    } by {
-      @divide_further(input, parts, part, source, changes, reach.rows, done)
-    }
-
-    parts.push(part)
-  }
-
-  notes.effort += row_effort.times(reach.rows.size - parts.size)
-  if not reach.may_miss { return parts }
-  miss = Visit { source, changes, count, row: none }
-  proof one_more_visit(@condition, @condition, @visits, Frozen.of(miss))
-  if @part(@condition, miss, example_hit, bounds, edit notes) is some(part) { parts.push(part) }
-  parts
-}
-
 // Returns the reach of a region that's within some bounds, or none if that has over `most` rows. If
 // the bounds leave enough rows to pay for a search, it first looks for closer ones.
 fn Region.reach(
@@ -149,6 +83,22 @@ fn Region.reach(
 
   table.reach(bounds, changes, @example, example_hit, few)
     else table.reach(@closer(bounds, table, changes), changes, @example, example_hit, most)
+}
+
+// Returns the region's bounds, if a table has enough rows to make them worth working out.
+fn Region.bounds_for(self, table: Table) -> Frozen<Condition>? {
+  claim if result is some(bounds) { @is_within(bounds) }
+
+  if table.rows.size > few_rows { @bounds() } else { none }
+}
+
+// Returns the rows to try, if nothing is known of the table.
+fn Division.reach(self) -> Reach {
+  claim @covers(result)
+
+  table = @source.table
+  @whole.reach(table, @changes, @bounds else @whole.condition, @example_hit, table.rows.size)
+    else table.whole_reach()
 }
 
 // Returns a narrower condition that all of the region's inputs match, if one is easy to find. Where
@@ -202,66 +152,6 @@ fn Visit.sole_escape(self, condition: Condition) -> Escape? {
 
   if @source.table.index.outlines.is_empty() { return none }
   condition.sole_escape(@changes, (try @row_before()).condition)
-}
-
-// Returns the part of a region that makes one more visit, or none if no input does.
-fn Region.part(
-  self,
-  take condition: Frozen<Condition>,
-  take visit: Visit,
-  example_hit: Size?,
-  bounds: Frozen<Condition>?,
-  edit notes: Notes,
-) -> Region? {
-  spec with_visit = @visits + [Frozen.of(old visit)]
-  proved require bounds is not some(own) or @is_within(own)
-  proved require visit.count > 0 and suffice(with_visit, condition)
-  proved require is_made_from(condition, with_visit)
-  proved require condition.is_inside(@condition) and visit.is_implied_by(condition)
-  proved require if visit.row == example_hit {
-    accepts(condition, @example.entries) and visit.is_made_by(@example)
-  }
-
-  claim if result is some(part) {
-    identical(part.condition, old condition) and identical(part.visits, with_visit)
-  }
-
-  claim if result is none {
-    every input: Record {
-      not (accepts(old condition, input.entries) and makes_all(with_visit, input))
-    }
-  }
-
-  last = Frozen.of(visit)
-  trail = Frozen.of(Trail.after(@trail, last))
-  example = if last.row == example_hit {
-    @example
-  } else {
-    narrower = if bounds is some(own) {
-      Frozen.of(try own.followed_by(Record.of([]), condition))
-    } else {
-      condition
-    }
-
-    before = notes.effort
-    hint = notes.hint_for(last, @example) else @example
-    found = Frozen.of(try find_example(narrower, trail, hint, edit notes.effort))
-    if notes.effort > before { notes.examples[last.row] = found }
-    found
-  }
-
-  has_narrowed =
-    (@has_narrowed and last.source.table.rows.size <= few_rows) or last.may_narrow(@condition)
-  outer = bounds else @outer
-  Region {
-    condition,
-    visits: proof_only(with_visit),
-    trail,
-    example,
-    outer,
-    has_narrowed,
-    depth: @depth + 1.0,
-  }
 }
 
 // Returns false if it's easy to see that a visit's row adds nothing to a condition.

@@ -15,6 +15,16 @@ fn after(edit memo: Memo, regions: [Region], source: Frozen<Source>) -> List<Reg
   regions.flat_map(region => memo.divide(region, source, unchanged, 1))
 }
 
+// Divides a region without a memo.
+fn divided(region: Region, source: Frozen<Source>, changes: Record, answer: Answer?) -> Outcome {
+  var searcher = Searcher {}
+  outcome_of(
+    Division(region, source, changes, 1, region.bounds_for(source.table)),
+    answer,
+    edit searcher,
+  )
+}
+
 test "routes that have nothing to do with users share one answer about them" {
   (banned, routes) = (source("banned", each_of("user", 20)), source("routes", each_of("path", 9)))
   var memo = Memo(proof_only(Map()))
@@ -69,10 +79,8 @@ test "a table only tries the rows that an allow list leaves, however that's writ
   var acl = each_of("host", 3) + [Condition {}]
   acl.insert(each(0..4), allowed)
 
-  var notes = Notes {}
-  ports = source("ports", each_of("port", 500))
-  expect after_last_rows([acl]).divided(ports, unchanged, 1, none, edit notes).size == count
-  expect notes.tried == count
+  outcome = divided(after_last_rows([acl]), source("ports", each_of("port", 500)), unchanged, none)
+  expect outcome.parts.size == count and outcome.tried == count
 }
 
 test "an answer for far more rows waits until it's paid for, and never adds to a region's rows" {
@@ -89,9 +97,8 @@ test "an answer for far more rows waits until it's paid for, and never adds to a
   answer = memo.topics.value_at(0).answer else panic("it has been paid for")
   expect answer.reach.rows.size == 481 and answer.tests.is_empty()
 
-  var notes = Notes {}
-  expect region.divided(ports, unchanged, 1, answer, edit notes).size == 6
-  expect notes.tried == 6
+  outcome = divided(region, ports, unchanged, answer)
+  expect outcome.parts.size == 6 and outcome.tried == 6
 }
 
 fn drawn_condition(edit rng: random.Rng, fields: [Text]) -> Condition {
@@ -124,7 +131,7 @@ test "an answer divides each region that asks its question just as trying every 
 
   for _ in 0..4 {
     next = sources[rng.below(sources.size)]
-    var parts = List<Region>(), notes = Notes {}
+    var parts = List<Region>()
     for region in regions {
       changes = Record.of(if rng.below(3) == 0 { [("a", "{rng.below(2)}")] } else { [] })
       bearing = bearing_on(region.last_visits(none), next.table, changes)
@@ -135,8 +142,8 @@ test "an answer divides each region that asks its question just as trying every 
           else panic("that's all its rows"),
       )
 
-      plain = region.divided(next, changes, 1, none, edit notes)
-      expect shown(region.divided(next, changes, 1, answer, edit notes)) == shown(plain)
+      plain = divided(region, next, changes, none).parts
+      expect shown(divided(region, next, changes, answer).parts) == shown(plain)
       parts.append(plain)
     }
 

@@ -13,6 +13,52 @@ const quick_tries = 8
 // costs a hard search, whose inputs then run into more rows.
 const min_guessed_fields = 32
 
+// Finds examples for the parts that one table divides regions into, and learns as it goes.
+type Searcher {
+  // The last example for each row, or for none, that took effort to find.
+  hints: Map<Size?, Frozen<Record>> = Map(),
+
+  // What all its searches have spent on large sets.
+  spent: Effort = no_effort,
+}
+
+// Looks for an input that matches a condition and makes a trail's visits, of which `last` is the
+// latest. `near` is an input that makes all the others.
+fn Searcher.example(
+  edit self,
+  condition: Condition,
+  trail: Trail,
+  last: Visit,
+  near: Record,
+) -> Frozen<Record>? {
+  spec visits = trail.visits()
+  proved require are_implied(visits, condition)
+  claim if result is some(input) {
+    accepts(condition, input.entries) and makes_all(visits, input)
+  }
+
+  claim if result is none {
+    every input: Record {
+      not (accepts(condition, input.entries) and makes_all(visits, input))
+    }
+  }
+
+  (hint, before) = (@hint_for(last, near), @spent)
+  found = Frozen.of(try find_example(condition, trail, hint else near, edit @spent))
+  if @spent > before { @hints[last.row] = found }
+  found
+}
+
+// Returns an input to start a search from, if an earlier one took effort. It has that one's values
+// for the fields that the table reads, and is otherwise `near`.
+fn Searcher.hint_for(self, visit: Visit, near: Record) -> Record? {
+  if @hints.is_empty() { return none }
+  costly = @hints.get(visit.row) else @hints.value_at(@hints.size - 1)
+  table = visit.source.table
+  others = near.only(field => not table.reads(visit.changes, field))
+  others.changed_by(costly.only(field => table.reads(visit.changes, field)))
+}
+
 // Looks for an input that matches `condition`, and that no earlier row takes away from a visit.
 //
 // It tries one input. If a row takes that, it goes on with the inputs that escape the row. This is

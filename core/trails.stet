@@ -20,6 +20,8 @@ spec fn Trail.visits(self) -> List<Frozen<Visit>> {
   }
 }
 
+fn Trail.ends_in_hit(self) -> Bool { self is :after(_, visit) and visit.row is not none }
+
 // Returns the last `count` visits in order, or all of them if there's no count.
 fn Trail.last(self, count: Size?) -> List<Frozen<Visit>> {
   spec all = @visits()

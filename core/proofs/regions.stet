@@ -39,6 +39,30 @@ spec fn Region.stays_in(self, reach: Reach, table: Table, changes: Record) -> Bo
   }
 }
 
+spec fn Division.covers(self, reach: Reach) -> Bool {
+  @whole.stays_in(reach, @source.table, @changes)
+}
+
+spec fn Division.can_use(self, ready: ReadyTests) -> Bool {
+  every at, tests in ready {
+    at < @source.table.rows.size
+      and are_tests_of(tests, @whole.visits, @changes, @source.table.rows[at].condition)
+  }
+}
+
+// The part has just the region's inputs that hit this row, or none. There's no part if none does.
+spec fn Division.is_part_for(self, found: Region?, row: Int?) -> Bool {
+  rows = @source.table.rows
+  part = found else return every input: Record {
+    not @whole.holds(input) or first_row(rows, changed(input.entries, @changes.entries)) != row
+  }
+
+  part.is_step_from(@whole, @source, @changes, @count) and every input: Record {
+    part.holds(input)
+      == (@whole.holds(input) and first_row(rows, changed(input.entries, @changes.entries)) == row)
+  }
+}
+
 // Whatever matches the condition also matches the visit's row, though it may hit an earlier one.
 internal spec fn Visit.is_implied_by(self, condition: Condition) -> Bool {
   at = @row else return true
@@ -119,6 +143,23 @@ internal spec fn refines(parts: [Region], wholes: [Region]) -> Bool {
     and every input: Record {
       if sorts(wholes, input) { sorts(parts, input) }
     }
+}
+
+// A part's condition is as right for its visits as the region's was for the earlier ones.
+proof fn Region.step_is_exact(self, visit: Frozen<Visit>, condition: Condition) {
+  require if visit.row is some(at) {
+    at < visit.source.table.rows.size
+      and condition.joins(@condition, visit.changes, visit.source.table.rows[at].condition)
+  } else {
+    identical(condition, @condition)
+  }
+
+  claim condition.is_inside(@condition) and visit.is_implied_by(condition)
+  claim suffice(@visits + [visit], condition)
+
+  if visit.row is some(at) {
+    joined_accepts(condition, @condition, visit.changes, visit.source.table.rows[at].condition)
+  }
 }
 
 // An input that matches the condition can only make the visits by failing one of these tests.
