@@ -132,15 +132,12 @@ fn Division.part(
     try searcher.example(within, trail, visit, @whole.example)
   }
 
-  has_narrowed = (@whole.has_narrowed and @source.table.rows.size <= few_rows)
-    or visit.may_narrow(@whole.condition)
   Region {
     condition,
     visits: proof_only(visits),
     trail,
     example,
-    outer: @bounds else @whole.outer,
-    has_narrowed,
+    kept: @kept_after(visit),
     depth: @whole.depth + 1.0,
   }
 }

@@ -82,22 +82,6 @@ internal fn Condition.escapes(self, changes: Record, later: Condition) -> List<E
   escapes
 }
 
-// Returns the test that an input has to fail, if it matches this condition and doesn't match
-// `later` once `changes` are made. It's none unless there's just one, and no large set has to be
-// copied.
-internal fn Condition.sole_escape(self, changes: Record, later: Condition) -> Escape? {
-  claim every input: Record {
-    if result is some(escape) and accepts(self, input.entries) {
-      fails_one([escape], input) or accepts(later, changed(input.entries, changes.entries))
-    }
-  }
-
-  if later.has_large_set() or @rules_out(changes, later) { return none }
-  [escape] = @escapes(changes, later) else return none
-  if @tests.get(escape.field) is some(own) and own.is_large() { return none }
-  escape
-}
-
 // Leaves out the inputs that pass an escape's test.
 internal fn Condition.trimmed(take self, escape: Escape) -> Condition {
   claim every input: Record {

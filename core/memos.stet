@@ -126,14 +126,7 @@ fn outcome_of(division: Division, answer: Answer?, edit searcher: Searcher) -> O
     part.is_step_from(division.whole, division.source, division.changes, division.count)
   }
 
-  reach = if answer is some(known) {
-    division.whole.share_of(
-      known.reach, division.source.table, division.changes, division.bounds, division.example_hit,
-    )
-  } else {
-    division.reach()
-  }
-
+  reach = if answer is some(known) { division.share_of(known.reach) } else { division.reach() }
   ready: read ReadyTests = if answer is some(known) { known.tests } else { no_tests }
   spent_before = searcher.spent
   parts = division.parts(reach, ready, edit searcher)
@@ -214,29 +207,6 @@ fn question_of(visits: [Frozen<Visit>], source: Source, changes: Record) -> Ques
   Question { table: source.name, changes, steps }
 }
 
-// Returns as much of an answer's reach as the region's own bounds allow. Those go by all its
-// visits, so they may allow far fewer rows.
-fn Region.share_of(
-  self,
-  known: Reach,
-  table: Table,
-  changes: Record,
-  bounds: Frozen<Condition>?,
-  example_hit: Size?,
-) -> Reach {
-  proved require bounds is not some(own) or @is_within(own)
-  proved require example_hit is not some(at) or at < table.rows.size
-  proved require @stays_in(known, table, changes)
-  claim @stays_in(result, table, changes)
-
-  if known.rows.size <= few_rows { return known }
-
-  // The answer already allows for the large sets, which would take time to read again.
-  within = (bounds else @condition).without_large_sets()
-  own = @reach(table, changes, within, example_hit, known.rows.size) else return known
-  own.shared_with(known)
-}
-
 // Finds what a table does with all the inputs that make some of a region's visits. It's none if
 // that would mean trying more than `most` rows.
 fn Region.answer(
@@ -256,13 +226,7 @@ fn Region.answer(
   table = source.table
   whole = @with_only(visits, table, changes)
   division = Division(whole, source, changes, 1, whole.bounds())
-  tried = try whole.reach(
-    table,
-    changes,
-    division.bounds else whole.condition,
-    division.example_hit,
-    most,
-  )
+  tried = try division.reach_up_to(most)
 
   // The parts themselves aren't kept, since there may be far more of them than flat rows.
   var searcher = Searcher {}, rows = List<Size>(), tests = ReadyTests()
@@ -316,8 +280,7 @@ fn Region.with_only(self, visits: [Frozen<Visit>], table: Table, changes: Record
     visits: proof_only(visits),
     trail,
     example: @example,
-    outer: none,
-    has_narrowed: true,
+    kept: KeptBounds { bounds: none, are_stale: true },
     depth: F64(visits.size),
   }
 }

@@ -1,4 +1,5 @@
 import random
+import ./listings { max_small_listing }
 import ./ranges { Range }
 
 const unchanged = Record.of([])
@@ -54,7 +55,7 @@ const web = [Range(80, 89)]
 test "bounds allow for a row that only narrows them once a later table has been passed" {
   tcp = Condition {}.one_of("proto", ["tcp"])
   acl: List<Condition> = [tcp.none_of("port", ranges: web), Condition {}]
-  for count in [few_rows, few_rows + 1] {
+  for count in [max_small_table, max_small_table + 1] {
     routes = List.filled_by(count, n => tcp.one_of("path", ["{n}"]))
     expect after_last_rows([acl, routes]).bounds()?.value
       == routes[count - 1].one_of("port", ranges: web)
@@ -74,7 +75,7 @@ test "bounds allow for a row that only narrows them once another has, in either 
 }
 
 test "a table only tries the rows that an allow list leaves, however that's written" {
-  count = each(1, few_rows + 1)
+  count = each(1, max_small_listing + 1)
   allowed = Condition {}.none_of("port", List.filled_by(count, n => "{2 * n}"))
   var acl = each_of("host", 3) + [Condition {}]
   acl.insert(each(0..4), allowed)

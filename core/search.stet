@@ -109,28 +109,6 @@ fn find_example(condition: Condition, trail: Trail, hint: Record, edit effort: E
   none
 }
 
-// Narrows a region's bounds by the allow lists that it has passed, on the fields that a table
-// reads. Wherever such a row is, it takes an input that lacks those fields.
-fn Region.closer(self, wider: Condition, table: Table, changes: Record) -> Condition {
-  proved require @is_within(wider)
-  claim @is_within(result)
-
-  bare = @example.only(field => not table.reads(changes, field))
-  var bounds = copy wider
-  for _ in 0..quick_tries {
-    input = bounds.example(bare) else break
-    obstacle = next_obstacle(bounds, @trail, input, Choices()) else break
-    [escape] = obstacle.escapes else break
-
-    // To go by a long list takes time too, so there have to be more rows than that to rule out.
-    pieces = max(obstacle.cost, effort_to_read(escape.test.listing())).pays_for(piece_effort)
-    if pieces > 0 and table.reach(bounds, changes, input, none, pieces) is not none { break }
-    bounds = bounds.trimmed(escape)
-  }
-
-  bounds
-}
-
 // Changes an input to get it past each row that's in its way, and never goes back on a choice.
 fn guess(condition: Condition, trail: Trail, start: Record) -> Record {
   var plan = copy condition, input = copy start
