@@ -72,8 +72,8 @@ fn Test.both(take self, other: Test) -> Test {
 
   match (take self, other) {
     (:one_of(a), :one_of(b)) => :one_of(Frozen.of(a.intersection(b)))
-    (:one_of(a), :none_of(b)) => :one_of(Frozen.of(a.into_owned().without(b)))
-    (:none_of(a), :one_of(b)) => :one_of(Frozen.of(b.difference(a)))
+    (:one_of(a), :none_of(b)) => :one_of(Frozen.of(a.into_owned().without_in_place(b)))
+    (:none_of(a), :one_of(b)) => :one_of(Frozen.of(b.without(a)))
     (:none_of(a), :none_of(b)) => :none_of(Frozen.of(a.into_owned().union(b)))
   }
 }

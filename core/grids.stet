@@ -70,6 +70,8 @@ internal fn Grid.candidates(self, record: Record, changes: Record) -> [Size] {
     if @offers(at, changed(record.entries, changes.entries)) { result.has(at) }
   }
 
+  // No row of a grid matches a record that lacks one of its fields, so any key will do for that.
+  // Empty text may find rows that list it, but those are only candidates, which the caller tests.
   @rows_with(@fields.map(field => copy (record.get_after(changes, field) else "")))
 }
 

@@ -14,9 +14,14 @@ import ./rulers { Ruler }
 // which an index would repeat for each of them.
 pub const max_small_set = 32
 
-// So a large set is only indexed if it's in no more rows than this, and if the table has more large
-// sets than this to tell apart.
-const few = 32
+// So a large set is only indexed if it's in no more rows than this.
+const max_sharing_rows = 32
+
+// None is indexed if the table has no more large sets than this, since it's quick to try them all.
+const few_large_sets = 32
+
+// A group only needs a grid if each of its fields has more rows than this for each value.
+const few_rows_per_value = 32
 
 // A field, and the size and some values of its set. A set that rows share looks the same in each.
 type Glimpse = (Text, Int, List<Text>)
@@ -87,7 +92,8 @@ internal fn Index.new(rows: [Row]) -> Index {
     invariant every group in groups { group.is_below(rows.size) }
 
     columns = kind.fields.map(field => column_of(rows, members, field))
-    needs_grid = kind.fits_grid and columns.all(column => column.rows.size < members.size / few)
+    needs_grid =
+      kind.fits_grid and columns.all(column => column.rows.size < members.size / few_rows_per_value)
     grid = if needs_grid { grid_of(rows, members, kind.fields) } else { none }
     groups.push(Group { rows: members, columns, grid })
   }
@@ -105,8 +111,8 @@ fn large_sets_to_index(rows: [Row]) -> Set<Glimpse> {
     }
   }
 
-  if uses_of.size <= few { return Set() }
-  Set.of(uses_of.filter((_, users) => users.size <= few).keys())
+  if uses_of.size <= few_large_sets { return Set() }
+  Set.of(uses_of.filter((_, users) => users.size <= max_sharing_rows).keys())
 }
 
 fn glimpse_of(field: Str, listing: Listing) -> Glimpse {

@@ -58,10 +58,11 @@ fn teams(count: Int, rows_each: Int) -> Index {
 
 test "large sets are indexed if there are many, and few rows have each" {
   user = Record.of([("user", "1.5")])
-  expect teams(few + 1, 1).candidates(user, unchanged) == [1]
-  expect teams(few + 1, few).candidates(user, unchanged) == List.filled_by(few, n => few + n)
-  expect teams(few, 1).candidates(user, unchanged).size == few
-  expect teams(few + 1, few + 1).candidates(user, unchanged).size == (few + 1) * (few + 1)
+  (sets, rows) = (few_large_sets, max_sharing_rows)
+  expect teams(sets + 1, 1).candidates(user, unchanged) == [1]
+  expect teams(sets + 1, rows).candidates(user, unchanged) == List.filled_by(rows, n => rows + n)
+  expect teams(sets, 1).candidates(user, unchanged).size == sets
+  expect teams(sets + 1, rows + 1).candidates(user, unchanged).size == (sets + 1) * (rows + 1)
 }
 
 test "fields with few values narrow the rows together" {

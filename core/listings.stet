@@ -162,7 +162,8 @@ fn texts_of(points: Spans) -> List<Text> {
   texts
 }
 
-internal fn Listing.difference(self, unwanted: Listing) -> Listing {
+// Returns a new listing, of what this one lists and `unwanted` doesn't.
+internal fn Listing.without(self, unwanted: Listing) -> Listing {
   claim every text: Text {
     is_listed(result, text) == (is_listed(self, text) and not is_listed(unwanted, text))
   }
@@ -174,14 +175,14 @@ internal fn Listing.difference(self, unwanted: Listing) -> Listing {
   }
 }
 
-// The same, but this only visits the smaller set of values, since a search may take a large one
-// apart a value at a time.
-internal fn Listing.without(take self, unwanted: Listing) -> Listing {
+// The same, but this reuses the listing and only visits the smaller set of values, since a search
+// may take a large one apart a value at a time. The values that are left may change their order.
+internal fn Listing.without_in_place(take self, unwanted: Listing) -> Listing {
   claim every text: Text {
     is_listed(result, text) == (is_listed(old self, text) and not is_listed(unwanted, text))
   }
 
-  if @values.size <= unwanted.values.size or unwanted.has_spans() { return @difference(unwanted) }
+  if @values.size <= unwanted.values.size or unwanted.has_spans() { return @without(unwanted) }
 
   var values = take @values
   for value in unwanted.values {

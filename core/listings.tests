@@ -29,7 +29,7 @@ test "listings act as the sets of all their values do" (seed: u32) {
   expect a.has_all(b) == in_a.has_all(in_b) and a.has_any(b) == in_a.has_any(in_b)
   expect members(a.union(b)) == in_a.union(in_b)
   expect members(a.intersection(b)) == in_a.intersection(in_b)
-  expect members(a.difference(b)) == in_a.difference(in_b) and a.without(b) == a.difference(b)
+  expect members(a.without(b)) == in_a.difference(in_b) and a.without_in_place(b) == a.without(b)
   expect Listing(a.values.keys(), a.ranges(), a.subnets()) == a
 }
 

@@ -187,12 +187,7 @@ fn Visit.bears_on(self, table: Table, changes: Record) -> Bool {
     return true
   }
 
-  var listed = 0.0
-  for field, pieces in own.fields {
-    if @shares(field, table, changes) { listed += pieces }
-  }
-
-  listed > min_share * F64(own.rows.size)
+  own.pieces_for(field => @shares(field, table, changes)) > min_share * F64(own.rows.size)
 }
 
 fn Visit.shares(self, field: Str, table: Table, changes: Record) -> Bool {

@@ -11,16 +11,17 @@ pub type Table {
   pub readonly rows: List<Row>,
   internal readonly index: Index,
 
-  // The fields that its rows test, and roughly how many values and spans they list for each.
-  internal readonly fields: Map<Text, F64>,
+  // Roughly how many values and spans its rows list for each field. Every field that they test has
+  // an entry, even if nothing is listed for it.
+  pieces_by_field: Map<Text, F64>,
 }
   claim @index.covers(@rows) and @index.is_below(@rows.size)
-  claim only_test(@rows, @fields)
+  claim only_test(@rows, @pieces_by_field)
 
-spec fn only_test(rows: [Row], fields: Map<Text, F64>) -> Bool {
+spec fn only_test(rows: [Row], by_field: Map<Text, F64>) -> Bool {
   opaque
   every row in rows {
-    every field, _ in row.condition.tests { fields.has(field) }
+    every field, _ in row.condition.tests { by_field.has(field) }
   }
 }
 
@@ -28,39 +29,52 @@ pub fn Table.new(take rows: List<Row>) -> Table {
   claim identical(result.rows, old rows)
 
   index = Index(rows)
-  fields = fields_of(rows)
-  Table { rows, index, fields }
+  pieces_by_field = count_pieces(rows)
+  Table { rows, index, pieces_by_field }
 }
 
-fn fields_of(rows: [Row]) -> Map<Text, F64> {
+fn count_pieces(rows: [Row]) -> Map<Text, F64> {
   claim only_test(rows, result)
 
-  var fields = Map<Text, F64>()
+  var by_field = Map<Text, F64>()
   for row in rows {
     for field, test in row.condition.tests {
-      fields.get_or_insert(field, 0.0) += F64(test.listing().pieces())
+      by_field.get_or_insert(field, 0.0) += F64(test.listing().pieces())
     }
   }
 
-  fields
+  by_field
+}
+
+// Returns true if some row tests the field.
+fn Table.tests(self, field: Str) -> Bool { @pieces_by_field.has(field) }
+
+// Roughly how many values and spans its rows list for some of the fields.
+internal fn Table.pieces_for(self, is_counted: pure fn(Str) -> Bool) -> F64 {
+  var total = 0.0
+  for field, pieces in @pieces_by_field {
+    if is_counted(field) { total += pieces }
+  }
+
+  total
 }
 
 // Returns those of some changes that make a difference to the table.
 internal fn Table.view(self, changes: Record) -> Record {
   claim look_alike(@rows, changes, result)
 
-  changes.only(field => @fields.has(field))
+  changes.only(field => @tests(field))
 }
 
 // Returns true if the table tests an input's own value of a field, in a copy with these changes.
 internal fn Table.reads(self, changes: Record, field: Str) -> Bool {
   claim result == @may_read(changes, field)
 
-  @fields.has(field) and changes.get(field) is none
+  @tests(field) and changes.get(field) is none
 }
 
 internal spec fn Table.may_read(self, changes: Record, field: Text) -> Bool {
-  @fields.has(field) and value_of(changes.entries, field) is none
+  @pieces_by_field.has(field) and value_of(changes.entries, field) is none
 }
 
 // Each row matches an input with one set of changes just if it does with the other.
