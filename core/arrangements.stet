@@ -1,10 +1,11 @@
 // Arrangements, which say how some named tables are to be run.
 
-part proofs/arrangements, proofs/ways
+part proofs/arrangements, proofs/sources, proofs/ways
 
 import ./conditions { Row }
 import ./meaning {
-  Counter, Tree, behave_alike, chained, counted, go_alike, is_matched, outputs, passed_on, tree_of,
+  Counter, Named, Tree, are_equal, behave_alike, chained, counted, go_alike, is_matched, outputs,
+  passed_on, tables_in, tree_of,
 }
 import ./records { Entry, Record }
 import ./tables { Table }

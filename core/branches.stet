@@ -5,8 +5,8 @@
 part proofs/batches, proofs/branches, proofs/counts, proofs/paths, proofs/refusals
 
 import ./arrangements {
-  Arrangement, Join, Source, alike_yield_alike, brackets_keep_ways, brackets_move, trees_of,
-  ways_of_pair,
+  Arrangement, Join, Source, alike_yield_alike, brackets_keep_ways, brackets_move, chain_is_known,
+  has_all, is_known, trees_of, ways_of_pair,
 }
 import ./batches { Batches, batches_of }
 import ./copies {
@@ -20,10 +20,7 @@ import ./meaning {
 }
 import ./problems { FlattenError }
 import ./records { Entry, Record }
-import ./regions {
-  Memo, Region, Visit, are_in_order, are_known, chain_is_known, counted_in, has_all, is_known,
-  refines, refines_more,
-}
+import ./regions { Memo, Region, Visit, are_in_order, are_known, counted_in, refines, refines_more }
 import ./tables { alike_hit_alike, look_alike }
 
 // What an arrangement does with some copies, for the inputs in one region.

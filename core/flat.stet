@@ -1,8 +1,8 @@
 // The one table that stands in for an arrangement.
 
-part proofs/flat, proofs/missed
+part proofs/flat, proofs/flat_misses
 
-import ./arrangements { Arrangement, Join, Source, trees_of }
+import ./arrangements { Arrangement, Join, Source, has_all, trees_of }
 import ./branches {
   Branch, Twins, are_apart, comes_out, copy_of, explore, has_more_ways, is_among, load,
   load_of_copy, overflows, regions_of, unmatched_yields_nothing,
@@ -17,7 +17,7 @@ import ./meaning {
 import ./misses { Misses, Run, are_within, is_table_of, line_up, runs_of, times_at }
 import ./problems { FlattenError, HitsError, MissesError }
 import ./records { Entry, Record }
-import ./regions { Memo, Region, Visit, are_in_order, counted_in, has_all, refines, sorts }
+import ./regions { Memo, Region, Visit, are_in_order, counted_in, refines, sorts }
 import ./tables { Table }
 
 // A source row, counted from 0, and how many copies of one input hit it.
@@ -175,7 +175,7 @@ pub fn Flat.source_hits(self, hits: [u64]) -> Map<Text, List<u64>> fails HitsErr
 
 // How often an input misses a table, if it hits this flat row, or none.
 pub spec fn Flat.times_missed(self, row: Int?, name: Text) -> Int {
-  times_in(@misses, @unmatched_misses, @lineup, row, name)
+  times_missed_in(@misses, @unmatched_misses, @lineup, row, name)
 }
 
 // A table's misses, if the flat rows have these hits, and this many inputs matched none of them.

@@ -5,7 +5,7 @@
 // Tables that are used in two orders can't be neighbors in both. But neighboring flat rows mostly
 // miss the same tables, so a run is kept once for all the rows that have it, one after another.
 
-part proofs/misses
+part proofs/runs
 
 import ./arrangements { Arrangement, trees_of }
 import ./meaning { Tree, chained, tables_in, tree_of }

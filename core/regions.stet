@@ -6,7 +6,7 @@
 
 part divisions, memos, reaches, search, trails, proofs/memos, proofs/regions, proofs/search
 
-import ./arrangements { Join, Source }
+import ./arrangements { Source, is_known }
 import ./conditions {
   Condition, Escape, Row, accepts_by_field, can_pass, fails_one, joined_accepts,
 }
@@ -15,7 +15,7 @@ import ./efforts {
   visit_effort,
 }
 import ./fields { changed, value_of }
-import ./meaning { Counter, Named, Tree, accepts, are_equal, chained, first_row, tables_in }
+import ./meaning { Counter, accepts, first_row }
 import ./records { Entry, Record }
 import ./tables { Reach, Table }
 

@@ -167,17 +167,6 @@ proof fn joined_has_tests(
   claim are_tests_of(tests, whole.visits, changes, row)
 }
 
-// `sources` has each of the tables under its name, or an equal one.
-internal spec fn has_all(sources: Map<Text, Frozen<Source>>, tables: [Named]) -> Bool {
-  every named in tables {
-    sources.get(named.name) is some(source) and are_equal(source.table.rows, named.rows)
-  }
-}
-
-internal spec fn is_known(source: Source, sources: Map<Text, Frozen<Source>>) -> Bool {
-  sources.get(source.name) is some(known) and are_equal(known.table.rows, source.table.rows)
-}
-
 internal spec fn are_known(visits: [Frozen<Visit>], sources: Map<Text, Frozen<Source>>) -> Bool {
   opaque
   every visit in visits { is_known(visit.source, sources) }
@@ -367,19 +356,4 @@ proof fn answer_narrows(
   require is_answer(answer.reach, answer.tests, bearing, table.rows, changes)
   require are_bearing(bearing, visits, table, changes)
   claim is_answer(answer.reach, answer.tests, visits, table.rows, changes)
-}
-
-internal proof fn chain_is_known(
-  sources: Map<Text, Frozen<Source>>,
-  join: Join,
-  first: Tree,
-  later: [Tree],
-) {
-  require has_all(sources, tables_in(chained(join, first, later)))
-  claim has_all(sources, tables_in(first))
-  claim every next in later { has_all(sources, tables_in(next)) }
-
-  if later.size > 0 {
-    chain_is_known(sources, join, first, later[..later.size - 1])
-  }
 }

@@ -33,9 +33,9 @@ internal spec fn Misses.fits(self, rows: Int, tables: Int) -> Bool {
 }
 
 // How often an input of this flat row misses the table at this position.
-internal spec fn Misses.times(self, row: Int, at: Int) -> Int { times_in(@blocks, row, at) }
+internal spec fn Misses.times(self, row: Int, at: Int) -> Int { times_in_blocks(@blocks, row, at) }
 
-spec fn times_in(blocks: [Block], row: Int, at: Int) -> Int {
+spec fn times_in_blocks(blocks: [Block], row: Int, at: Int) -> Int {
   blocks.sum(block => block.times(row, at))
 }
 
@@ -60,7 +60,7 @@ spec fn Block.inputs(self, hits: [u64]) -> Int {
 }
 
 proof fn blocks_add_up(blocks: [Block], hits: [u64], at: Int) {
-  claim range_list(0, hits.size).sum(row => hits[row] * times_in(blocks, row, at))
+  claim range_list(0, hits.size).sum(row => hits[row] * times_in_blocks(blocks, row, at))
     == total_in(blocks, hits, at)
 
   if hits.size > 0 {
@@ -74,7 +74,7 @@ proof fn last_row_adds_up(blocks: [Block], hits: [u64], at: Int) {
 
   spec row = hits.size - 1
   claim total_in(blocks, hits, at)
-    == total_in(blocks, hits[..row], at) + hits[row] * times_in(blocks, row, at)
+    == total_in(blocks, hits[..row], at) + hits[row] * times_in_blocks(blocks, row, at)
 
   if blocks.last() is some(last) {
     last_row_adds_up(blocks[..blocks.size - 1], hits, at)
@@ -93,7 +93,7 @@ proof fn Misses.total_only_grows(self, hits: [u64], done: Int) {
     sum_same(
       range_list(0, hits.size),
       row => hits[row] * @times(row, at),
-      row => hits[row] * times_in(@blocks, row, at),
+      row => hits[row] * times_in_blocks(@blocks, row, at),
     )
   }
 

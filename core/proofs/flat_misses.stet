@@ -2,7 +2,8 @@
 
 part of flat
 
-spec fn times_in(
+// What `Flat.times_missed` gives, from the parts that a flat table is made of.
+spec fn times_missed_in(
   misses: Misses,
   unmatched: List<Run>?,
   lineup: Set<Text>,
@@ -29,7 +30,8 @@ spec fn are_misses_in(runs: [Run], visits: [Frozen<Visit>], lineup: Set<Text>) -
 spec fn are_misses_of(misses: Misses, matched: [Branch], lineup: Set<Text>) -> Bool {
   misses.fits(matched.size, lineup.size) and every at, branch in matched {
     every name: Text {
-      times_in(misses, none, lineup, at, name) == counted_in(branch.region.visits, :misses(name))
+      times_missed_in(misses, none, lineup, at, name)
+        == counted_in(branch.region.visits, :misses(name))
     }
   }
 }
@@ -124,7 +126,7 @@ proof fn misses_are_right(
   claim (unmatched is none) == matches_all(rows)
   claim every input: Record {
     every name: Text {
-      times_in(misses, unmatched, lineup, first_row(rows, input.entries), name)
+      times_missed_in(misses, unmatched, lineup, first_row(rows, input.entries), name)
         == counted(:misses(name), tree, input.entries)
     }
   }
@@ -144,7 +146,7 @@ proof fn misses_are_right(
 
   prove every input: Record {
     every name: Text {
-      times_in(misses, unmatched, lineup, first_row(rows, input.entries), name)
+      times_missed_in(misses, unmatched, lineup, first_row(rows, input.entries), name)
         == counted(:misses(name), tree, input.entries)
     }
   } by {
