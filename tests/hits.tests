@@ -1,5 +1,6 @@
 import random
 import ruletables { Flat, Record, anything, flatten, one_of, rule_table }
+import ./checks { printed }
 import ./model { roomy }
 
 // Its two rows both lead to the second row of "logging", and the first does so twice.
@@ -23,7 +24,7 @@ test "copies that are equal for only some inputs are one output there, and alway
   (a, b) = (Record.of([("q", "a")]), Record.of([("q", "b")]))
   split = rule_table("split", [one_of("q", ["a", "b"]).fan_out([Record.of([]), a])])
   flat = flatten(split.then(rule_table("log", [anything().pass()])), roomy)
-  expect flat.table.rows.map(row => "{row}") == [`q in [a, b] => {} + {q=a}`]
+  expect printed(flat) == [`q in [a, b] => {} + {q=a}`]
   expect flat.table.run(a) == Set.of([a]) and flat.table.run(b) == Set.of([a, b])
 
   totals = flat.source_hits([5])

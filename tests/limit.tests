@@ -1,5 +1,6 @@
 import random
 import ruletables { Arrangement, Record, anything, flatten, one_of, rule_table }
+import ./checks { rows_needed }
 import ./model { roomy }
 
 // This many tables side by side, which each test a field of their own, and so need 2^count - 1
@@ -58,8 +59,7 @@ test "two ways need two rows, even if they have the same origins and outputs" {
 test "the rows needed are the different ways that inputs go through the tables" (seed: u32) {
   var rng = random.new(seed)
   original = model.drawn(edit rng, "t", 1 + rng.below(8))
-  runs = model.all_inputs().map(input => model.run(original, input))
-  needed = Set.of(runs.filter(run => run.matched).map(run => run.path)).size
+  needed = rows_needed(original)
 
   expect flatten(model.built(original), needed).table.rows.size == needed
   if needed > 0 {

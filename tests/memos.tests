@@ -2,6 +2,7 @@
 
 import random
 import ruletables { flatten }
+import ./checks { expect_same_origins, expect_same_outputs, rows_needed }
 import ./model { Model, roomy }
 
 // Repeats each table's rows, so that most of them have to be ruled out.
@@ -16,19 +17,7 @@ test "tables with many useless rows give the same ways, outputs and hits as the 
   var rng = random.new(seed)
   original = padded(model.drawn(edit rng, "t", 2 + rng.below(6)))
   flat = flatten(model.built(original), roomy)
-
-  var ways = Set<List<(Text, Int?)>>()
-  for input in model.all_inputs() {
-    (record, run) = (model.record_of(input), model.run(original, input))
-    expect flat.table.run(record) == Set.of(run.outputs.map(model.record_of))
-    at = flat.table.first_match(record) else continue
-    hits = flat.origins[at].flat_map(origin => {
-      List.filled(Int(origin.times), (origin.table, Int(origin.row)))
-    })
-
-    expect hits.sorted() == run.hits().sorted()
-    ways.add(run.path)
-  }
-
-  expect flat.table.rows.size == ways.size
+  expect_same_outputs(flat, original)
+  expect_same_origins(flat, original)
+  expect flat.table.rows.size == rows_needed(original)
 }

@@ -1,5 +1,6 @@
 import random
 import ruletables { Arrangement, Origin, Record, anything, flatten, one_of, rule_table }
+import ./checks { expect_same_origins }
 import ./model { roomy }
 
 // A chain of tables that each yield their input twice.
@@ -75,17 +76,7 @@ test "names clash even where no input gets to either table" {
 test "a row's origins are the rows that the original tables use" (seed: u32) {
   var rng = random.new(seed)
   original = model.drawn(edit rng, "t", 1 + rng.below(8))
-  flat = flatten(model.built(original), roomy)
-  for input in model.all_inputs() {
-    var named = List<(Text, Int)>()
-    if flat.table.first_match(model.record_of(input)) is some(at) {
-      for origin in flat.origins[at] {
-        named.grow_by(Int(origin.times), (origin.table, origin.row))
-      }
-    }
-
-    expect named.sorted() == model.run(original, input).hits().sorted()
-  }
+  expect_same_origins(flatten(model.built(original), roomy), original)
 }
 
 test "copies reach a table in the order that earlier tables yield them" {

@@ -1,8 +1,7 @@
 import random
-import ruletables { Flat, Record, anything, flatten, none_of, one_of, rule_table }
+import ruletables { Record, anything, flatten, none_of, one_of, rule_table }
+import ./checks { expect_same_outputs, printed }
 import ./model { roomy }
-
-fn listing(flat: Flat) -> List<Text> { flat.table.rows.map(row => "{row}") }
 
 test "an assignment decides a later table's test" {
   tagging = rule_table("tagging", [one_of("user", ["ann"]).assign([("tier", "gold")])])
@@ -11,7 +10,7 @@ test "an assignment decides a later table's test" {
     one_of("tier", ["gold"]).assign([("to", "fast")]),
   ])
 
-  expect listing(flatten(tagging.then(routing), roomy))
+  expect printed(flatten(tagging.then(routing), roomy))
     == ["user in [ann] => \{tier=gold, to=fast}"]
 }
 
@@ -38,14 +37,14 @@ test "tables side by side don't see each other's assignments" {
 test "a fallback doesn't revive what a row dropped" {
   blocking = rule_table("blocking", [one_of("user", ["eve"]).drop()])
   flat = flatten(blocking.or_else(rule_table("open", [anything().pass()])), roomy)
-  expect listing(flat) == ["user in [eve] => drop", "anything => \{}"]
+  expect printed(flat) == ["user in [eve] => drop", "anything => \{}"]
 }
 
 test "a sequence that has matched doesn't fall back" {
   staff = rule_table("staff", [one_of("user", ["ann"]).pass()])
   open = rule_table("open", [anything().pass()])
   flat = flatten(staff.then(rule_table("empty", [])).or_else(open), roomy)
-  expect listing(flat) == ["user in [ann] => drop", "anything => \{}"]
+  expect printed(flat) == ["user in [ann] => drop", "anything => \{}"]
 }
 
 test "an empty field isn't an absent one, in a large table either" {
@@ -63,13 +62,7 @@ test "an empty field isn't an absent one, in a large table either" {
 test "the flat table yields what the original tables do" (seed: u32) {
   var rng = random.new(seed)
   original = model.drawn(edit rng, "t", 1 + rng.below(8))
-  flat = flatten(model.built(original), roomy)
-  for input in model.all_inputs() {
-    expected = model.run(original, input)
-    record = model.record_of(input)
-    expect flat.table.run(record) == Set.of(expected.outputs.map(model.record_of))
-    expect (flat.table.first_match(record) is not none) == expected.matched
-  }
+  expect_same_outputs(flatten(model.built(original), roomy), original)
 }
 
 test "a flat table can stand in for its tables in a larger arrangement" (seed: u32, op: model.Op) {
@@ -85,8 +78,5 @@ test "a flat table can stand in for its tables in a larger arrangement" (seed: u
     roomy,
   )
 
-  for input in model.all_inputs() {
-    expected = model.run(:pair(op, part, other), input).outputs
-    expect flat.table.run(model.record_of(input)) == Set.of(expected.map(model.record_of))
-  }
+  expect_same_outputs(flat, :pair(op, part, other))
 }

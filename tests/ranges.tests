@@ -4,6 +4,7 @@ import ruletables {
   Arrangement, Condition, Flat, Origin, Range, Record, Row, Subnet, anything, flatten, none_of,
   one_of, rule_table,
 }
+import ./checks { printed }
 import ./model { roomy }
 
 fn between(field: Str, first: u64, last: u64) -> Condition {
@@ -16,8 +17,6 @@ fn within(field: Str, subnet: Str) -> Condition { one_of(field, subnets: [Subnet
 fn having(field: Str, value: Str?) -> Record {
   Record.of([(field, value else return Record.of([]))])
 }
-
-fn printed(flat: Flat) -> List<Text> { flat.table.rows.map(row => "{row}") }
 
 fn paths(flat: Flat) -> List<Text> {
   flat.origins.map(origins => origins.map(origin => "{origin.table} {origin.row}").join(", "))
