@@ -5,7 +5,9 @@ import ruletables {
   rule_table,
 }
 import tasks
-import ./parts { all_joined, broadcast, each_subnet, each_value, filter, names, region, routes }
+import ./parts {
+  all_joined, broadcast, each_subnet, each_value, filter, names, numbered, region, routes,
+}
 import ./timing { examine, measure, tight_limits, usual_limits }
 
 // The source rows' hits, if every flat row has one.
@@ -109,11 +111,6 @@ fn tenants() {
   })
 }
 
-// A row for each of these, which gives a field the row's number after a prefix.
-fn numbered(conditions: [Condition], field: Str, prefix: Str) -> List<Row> {
-  List.filled_by(conditions.size, n => conditions[n].assign([(field, "{prefix}{n}")]))
-}
-
 fn ports() -> List<Row> { numbered(each_value("port", "", 65_536), "queue", "q") }
 
 // The hits of a table of 65,536 rows, of which just a few in a run have 2,000 each.
@@ -145,8 +142,8 @@ fn tcp_ports() {
 
   // These take a few milliseconds.
   limits = tasks.Limits { ..usual_limits, cpu: :total(500ms) }
-  examine("32 routes", acl.then(tcp_routes(32)).then(queues), 322, _ => true, limits)
-  examine("33 routes", acl.then(tcp_routes(33)).then(queues), 332, _ => true, limits)
+  measure("32 routes", acl.then(tcp_routes(32)).then(queues), 322, limits)
+  measure("33 routes", acl.then(tcp_routes(33)).then(queues), 332, limits)
 }
 
 fn is_refused(arrangement: Arrangement, max_rows: Size) -> Bool {
@@ -204,7 +201,7 @@ fn closed_ports() {
   wider = hosts_and_ports(Range(1024, 65_535))
     .then(rule_table("routes", routes(each_value("path", "p", 10_000))))
     .then(rule_table("services", [most] + ports()))
-  examine("most ports closed", wider, 110_007, _ => true, tight_limits)
+  measure("most ports closed", wider, 110_007, tight_limits)
 }
 
 // The same gateways, with allowed ports that aren't one range, or with a long list that stays.
@@ -214,11 +211,11 @@ fn other_lists() {
   (by_values, by_ranges) =
     (tcp().none_of("port", ["80", "443"]), tcp().none_of("port", ranges: scattered))
   routed = tcp_routes(500).then(queues)
-  examine("exact ports", filter("acl", [by_values]).then(routed), 1_002, _ => true, tight_limits)
-  examine("33 ranges", filter("acl", [by_ranges]).then(routed), 33_002, _ => true, tight_limits)
+  measure("exact ports", filter("acl", [by_values]).then(routed), 1_002, tight_limits)
+  measure("33 ranges", filter("acl", [by_ranges]).then(routed), 33_002, tight_limits)
 
   staffed = hosts_and_ports(Range(8000, 8009)).then(rule_table("staff", [staff()]))
-  examine("staff and routes", staffed.then(routed), 5_008, _ => true, tight_limits)
+  measure("staff and routes", staffed.then(routed), 5_008, tight_limits)
 }
 
 fn main() {
@@ -228,7 +225,7 @@ fn main() {
   closed_ports()
   other_lists()
   tagged("tagged users", each_value("user", "u", 10_000), each_value("path", "p", 20_000))
-  tagged("tagged subnets", each_subnet("src", 5_000), each_subnet("dst", 5_000, start: 20))
+  tagged("tagged subnets", each_subnet("src", 5_000), each_subnet("dst", 5_000, first: 10 << 16))
   banned_twice()
   spam()
   mutes()

@@ -6,7 +6,7 @@ import random
 import ruletables {
   Arrangement, Condition, Range, Record, Row, Subnet, anything, flatten, one_of, rule_table,
 }
-import ./parts { all_joined, apart, each_value, filter, names, routes }
+import ./parts { all_joined, apart, each_value, filter, names, numbered, range, routes, subnet }
 import ./timing { measure }
 
 const places = 65_536
@@ -24,9 +24,9 @@ fn at_places(
   var ranges = List<Range>(), subnets = List<Subnet>()
   for n in some_places {
     match kind {
-      :ports => ranges.push(Range(u64(n), u64(n)))
-      :ranges => ranges.push(Range(u64(10 * n), u64(10 * n + 9)))
-      :subnets => subnets.push(Subnet("10.{n >> 8}.{n % 256}.0/24"))
+      :ports => ranges.push(range(n, n))
+      :ranges => ranges.push(range(10 * n, 10 * n + 9))
+      :subnets => subnets.push(subnet(n, 24))
     }
   }
 
@@ -37,9 +37,15 @@ fn at_places(
   }
 }
 
-fn row_for(kind: Kind, n: Int) -> Row {
-  own = if kind == :ports { one_of("to", ["{n}"]) } else { at_places(anything(), kind, [n]) }
-  own.assign([("queue", "q{n}")])
+// The last table's rows, which each send one place to a queue.
+fn rows_for(kind: Kind) -> List<Row> {
+  conditions = if kind == :ports {
+    each_value("to", "", places)
+  } else {
+    List.filled_by(places, n => at_places(anything(), kind, [n]))
+  }
+
+  numbered(conditions, "queue", "q")
 }
 
 // Routes that each test for `protocol`, or a staff list and then a row for each of its users.
@@ -135,7 +141,7 @@ fn gateway(
 fn main() {
   var rng = random.new(0)
   for kind in Kind.all {
-    all_rows = List.filled_by(places, n => row_for(kind, n))
+    all_rows = rows_for(kind)
     for _ in 0..8 { gateway(edit rng, kind, all_rows, 0) }
     for scale in 3..8 {
       gateway(edit rng, kind, all_rows, (1 << scale) + rng.below(1 << scale))

@@ -1,6 +1,7 @@
 // Times some large arrangements, and checks how many rows each needs.
 
-import ruletables { Arrangement, Row, anything, none_of, one_of, rule_table }
+import ruletables { Arrangement, anything, none_of, one_of, rule_table }
+import ./parts { each_value, numbered }
 import ./timing { measure }
 
 // How many rows a large source table has.
@@ -8,11 +9,8 @@ const size = 100_000
 
 // A table with a row for each of `count` values of one field, and a last row for other inputs.
 fn lookup(tested: Str, assigned: Str, count: Int) -> Arrangement {
-  rule_table("{tested} to {assigned}", lookup_rows(tested, assigned, count) + [anything().pass()])
-}
-
-fn lookup_rows(tested: Str, assigned: Str, count: Int) -> List<Row> {
-  List.filled_by(count, n => one_of(tested, ["{n}"]).assign([(assigned, "{n}")]))
+  rows = numbered(each_value(tested, "", count), assigned)
+  rule_table("{tested} to {assigned}", rows + [anything().pass()])
 }
 
 fn main() {
@@ -28,7 +26,7 @@ fn main() {
   staff = rule_table("staff", [one_of("user", users[..20_000]).pass()])
   measure("same list twice", staff.then(lookup("path", "to", 2_000)).then(staff), 2_001)
 
-  mixed = lookup_rows("from", "tag", size) + lookup_rows("to", "tag", size)
+  mixed = ["from", "to"].flat_map(field => numbered(each_value(field, "", size), "tag"))
   measure("two fields", rule_table("mixed", mixed), 2 * size)
 
   cells = List.filled_by(size, n => {

@@ -3,10 +3,10 @@
 // room.
 
 import random
-import ruletables { Arrangement, Join, anything, flatten, one_of, rule_table }
+import ruletables { Arrangement, anything, flatten, one_of, rule_table }
 import tasks
 import ./parts { all_joined, names, region }
-import ./timing { WrongAnswer, examine, usual_limits }
+import ./timing { WrongAnswer, measure, usual_limits }
 
 const tables = 1_000
 
@@ -18,10 +18,6 @@ data TooSlow { shape: Text }
 // A table that only matches when the field's value is its own number.
 fn own(field: Str, n: Int) -> Arrangement {
   rule_table("{field} {n}", [one_of(field, ["{n}"]).pass()])
-}
-
-fn chain(join: Join, part: fn(Int) -> Arrangement) -> Arrangement {
-  :chain(join, Frozen.of(part(0)), List.filled_by(tables - 1, n => part(n + 1)))
 }
 
 fn best_time<E>(ask: fn() -> Size fails E) -> Duration {
@@ -66,7 +62,7 @@ fn own_orders(edit rng: random.Rng) {
 
   all = all_joined(if rng.below(2) == 0 { :fallback } else { :side_by_side }, regions)
   limits = tasks.Limits { ..usual_limits, memory: 16 << 20 }
-  examine("own orders", all, regions.size * (tables + 1), _ => true, limits)
+  measure("own orders", all, regions.size * (tables + 1), limits)
   compare("own orders", all, [])
 }
 
@@ -76,16 +72,17 @@ fn main() {
     own_orders(edit rng)
   }
 
-  fallbacks = chain(:fallback, n => own("a", n))
+  all_own = List.filled_by(tables, n => own("a", n))
+  fallbacks = all_joined(:fallback, all_own)
   later_tables = List.filled_by(tables, n => tables - 1 - n)
   compare("fallbacks", fallbacks, later_tables)
-  compare("side by side", chain(:side_by_side, n => own("a", n)), List.filled(tables, tables - 1))
+  compare("side by side", all_joined(:side_by_side, all_own), List.filled(tables, tables - 1))
 
   all = rule_table("all", [anything().pass()])
-  defaulted = chain(:sequence, n => own("a", n).or_else(all))
+  defaulted = all_joined(:sequence, all_own.map(first => first.or_else(all)))
   compare("one default", defaulted, List.filled(tables, tables))
 
-  guarded = chain(:fallback, n => own("a", n).then(own("b", n)))
+  guarded = all_joined(:fallback, List.filled_by(tables, n => own("a", n).then(own("b", n))))
   compare("guarded fallbacks", guarded, later_tables.map(count => 2 * count))
 
   // Neighboring flat rows go to tenants that are far apart.

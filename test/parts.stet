@@ -2,7 +2,7 @@
 
 import random
 import ruletables {
-  Arrangement, Condition, Join, Record, Row, Subnet, anything, one_of, rule_table,
+  Arrangement, Condition, Join, Range, Record, Row, Subnet, anything, one_of, rule_table,
 }
 
 pub fn names(prefix: Str, count: Int) -> List<Text> { List.filled_by(count, n => "{prefix}{n}") }
@@ -12,11 +12,24 @@ pub fn each_value(field: Str, prefix: Str, count: Int) -> List<Condition> {
   names(prefix, count).map(value => one_of(field, [value]))
 }
 
-// The same for some /24 subnets, counted from the first that starts with this byte.
-pub fn each_subnet(field: Str, count: Int, start: Int = 10) -> List<Condition> {
-  List.filled_by(count, n => {
-    one_of(field, subnets: [Subnet("{start + (n >> 16)}.{(n >> 8) % 256}.{n % 256}.0/24")])
-  })
+pub fn range(first: Int, last: Int) -> Range { Range(u64(first), u64(last)) }
+
+// An address, counted from 10.0.0.0.
+pub fn host(n: Int) -> Text {
+  "{10 + (n >> 24)}.{(n >> 16) % 256}.{(n >> 8) % 256}.{n % 256}"
+}
+
+// A subnet, counted from 10.0.0.0 among those of its length.
+pub fn subnet(n: Int, length: Int) -> Subnet { Subnet("{host(n << (32 - length))}/{length}") }
+
+// Requires a field to be in that subnet.
+pub fn in_subnet(field: Str, n: Int, length: Int) -> Condition {
+  one_of(field, subnets: [subnet(n, length)])
+}
+
+// A condition for each of some /24 subnets that follow one another.
+pub fn each_subnet(field: Str, count: Int, first: Int = 0) -> List<Condition> {
+  List.filled_by(count, n => in_subnet(field, first + n, 24))
 }
 
 // Conditions on one field that don't overlap. They list either exact values or subnets.
@@ -42,7 +55,9 @@ pub fn broadcast(subscribers: Int) -> Arrangement {
 // A table that only matches inputs from the region that it's named for.
 pub fn region(name: Str) -> Arrangement { rule_table(name, [one_of("region", [name]).pass()]) }
 
-// A row for each of these, which assigns a way out.
-pub fn routes(paths: [Condition]) -> List<Row> {
-  List.filled_by(paths.size, n => paths[n].assign([("out", "p{n}")]))
+// A row for each of these, which gives a field the row's number after a prefix.
+pub fn numbered(conditions: [Condition], field: Str, prefix: Str = "") -> List<Row> {
+  List.filled_by(conditions.size, n => conditions[n].assign([(field, "{prefix}{n}")]))
 }
+
+pub fn routes(paths: [Condition]) -> List<Row> { numbered(paths, "out", "p") }

@@ -2,32 +2,21 @@
 
 import random
 import ruletables {
-  Arrangement, Condition, Range, Record, Subnet, anything, flatten, none_of, one_of, rule_table,
+  Arrangement, Condition, Record, Subnet, anything, flatten, none_of, one_of, rule_table,
 }
+import ./parts { each_subnet, host, in_subnet, numbered, range, subnet }
 import ./timing { WrongAnswer, measure }
 
 // How many rows a large source table has.
 const size = 40_000
 
-fn range(first: Int, last: Int) -> Range { Range(u64(first), u64(last)) }
-
 fn between(field: Str, first: Int, last: Int) -> Condition {
   one_of(field, ranges: [range(first, last)])
 }
 
-// An address, counted from 10.0.0.0.
-fn host(n: Int) -> Text {
-  "{10 + (n >> 24)}.{(n >> 16) % 256}.{(n >> 8) % 256}.{n % 256}"
-}
-
-// A subnet, counted from 10.0.0.0 among those of its length.
-fn subnet(n: Int, length: Int) -> Subnet { Subnet("{host(n << (32 - length))}/{length}") }
-
-fn to(n: Int, length: Int) -> Condition { one_of("dst", subnets: [subnet(n, length)]) }
-
 // A table whose rows each assign their own number to the field that it's named for.
-fn numbered(name: Str, conditions: [Condition]) -> Arrangement {
-  rule_table(name, List.filled_by(conditions.size, n => conditions[n].assign([(name, "{n}")])))
+fn numbering(name: Str, conditions: [Condition]) -> Arrangement {
+  rule_table(name, numbered(conditions, name))
 }
 
 fn shuffled(take conditions: List<Condition>) -> List<Condition> {
@@ -43,12 +32,12 @@ fn gateway() {
     anything().pass(),
   ])
 
-  routes = List.filled_by(65_536, n => to(n, 24))
-  last = [to(0, 8), one_of("dst", subnets: [Subnet("0.0.0.0/0")])]
-  measure("gateway", nat.then(numbered("out", routes + last)), 65_539)
-  measure("gateway, shuffled", nat.then(numbered("out", shuffled(routes) + last)), 65_539)
+  routes = each_subnet("dst", 65_536)
+  last = [in_subnet("dst", 0, 8), one_of("dst", subnets: [Subnet("0.0.0.0/0")])]
+  measure("gateway", nat.then(numbering("out", routes + last)), 65_539)
+  measure("gateway, shuffled", nat.then(numbering("out", shuffled(routes) + last)), 65_539)
 
-  flat = flatten(nat.then(numbered("out", routes + last)), 65_539)
+  flat = flatten(nat.then(numbering("out", routes + last)), 65_539)
   is_right = flat.origins[0].map(origin => "{origin.table} {origin.row}") == ["nat 0", "out 258"]
     and flat.source_hits(List.filled(65_539, u64(1)))["out"][65_536] == 0
     and flat.table.first_match(Record.of([("dst", "nowhere")])) == 65_538
@@ -61,51 +50,51 @@ fn overlaps() {
   thin = List.filled_by(size, n => between("n", 10 * n, 10 * n + 9))
   measure(
     "covered by ranges",
-    numbered("a", shuffled(thin) + [between("n", 0, 10 * size - 1)]),
+    numbering("a", shuffled(thin) + [between("n", 0, 10 * size - 1)]),
     size,
   )
 
   exact = List.filled_by(size, n => one_of("n", ["{n}"]))
-  measure("covered by values", numbered("a", exact + [between("n", 0, size - 1)]), size)
+  measure("covered by values", numbering("a", exact + [between("n", 0, size - 1)]), size)
 
   growing = List.filled_by(size, n => between("n", size - n, size + n))
-  measure("growing", numbered("a", growing), size)
-  measure("shrinking", numbered("a", growing.reversed()), 1)
-  measure("sliding", numbered("a", List.filled_by(size, n => between("n", n, size + n))), size)
+  measure("growing", numbering("a", growing), size)
+  measure("shrinking", numbering("a", growing.reversed()), 1)
+  measure("sliding", numbering("a", List.filled_by(size, n => between("n", n, size + n))), size)
 
   wide = List.filled_by(size, n => between("n", 0, 10 * size + n))
-  measure("thin, then wide", numbered("a", thin + wide), 2 * size)
-  measure("values, then wide", numbered("a", exact + wide), 2 * size)
+  measure("thin, then wide", numbering("a", thin + wide), 2 * size)
+  measure("values, then wide", numbering("a", exact + wide), 2 * size)
 
   outside = List.filled_by(size, n => none_of("n", ranges: [range(n, 2 * size - n)]))
-  measure("outside", numbered("a", outside), size)
+  measure("outside", numbering("a", outside), size)
 
   // Each subnet comes after its lower half, which comes after its own lower half, and so on.
   nested = [28, 26, 24, 22].flat_map(
-    length => List.filled_by(size / 4, n => to(n << (length - 22), length))
+    length => List.filled_by(size / 4, n => in_subnet("dst", n << (length - 22), length))
   )
-  measure("longest first", numbered("a", nested), size)
+  measure("longest first", numbering("a", nested), size)
 }
 
 // Large tables that are composed on one field.
 fn composed() {
-  routes = numbered("out", shuffled(List.filled_by(size, n => to(n, 24))) + [anything()])
-  halves = numbered("zone", List.filled_by(2 * size, n => to(n, 25)))
+  routes = numbering("out", shuffled(each_subnet("dst", size)) + [anything()])
+  halves = numbering("zone", List.filled_by(2 * size, n => in_subnet("dst", n, 25)))
   measure("subnets, then halves", routes.then(halves), 2 * size + 1)
   measure("halves, then subnets", halves.then(routes), 2 * size)
 
-  hosts = numbered("user", List.filled_by(size, n => one_of("dst", [host(256 * n + 7)])))
+  hosts = numbering("user", List.filled_by(size, n => one_of("dst", [host(256 * n + 7)])))
   measure("hosts, then subnets", hosts.then(routes), size)
   measure("subnets, then hosts", routes.then(hosts), 2 * size + 1)
 
-  growing = numbered("a", List.filled_by(size, n => between("n", 0, n)))
-  sliding = numbered("b", List.filled_by(size, n => between("n", n, size + n)))
-  values = numbered("c", List.filled_by(size, n => one_of("n", ["{n}"])))
-  assigned = numbered("n", List.filled_by(size, n => one_of("m", ["{n}"])))
+  growing = numbering("a", List.filled_by(size, n => between("n", 0, n)))
+  sliding = numbering("b", List.filled_by(size, n => between("n", n, size + n)))
+  values = numbering("c", List.filled_by(size, n => one_of("n", ["{n}"])))
+  assigned = numbering("n", List.filled_by(size, n => one_of("m", ["{n}"])))
   measure("assigned, then growing", assigned.then(growing), size)
   measure("growing, then values", growing.then(values), size)
   measure("growing, twice", growing.then(growing), size)
-  faster = numbered("d", List.filled_by(size, n => between("n", 0, 2 * n + 1)))
+  faster = numbering("d", List.filled_by(size, n => between("n", 0, 2 * n + 1)))
   measure("faster, then growing", faster.then(growing), size + size / 2)
   measure("sliding, then growing", sliding.then(growing), 2 * size)
   measure("growing, then sliding", growing.then(sliding), size)
@@ -113,33 +102,40 @@ fn composed() {
 
 // Rows that list many subnets, or many addresses.
 fn long_lists() {
-  routes = numbered("out", List.filled_by(size, n => to(n, 24)))
+  routes = numbering("out", each_subnet("dst", size))
   (lower, whole) =
     (List.filled_by(size, n => subnet(2 * n, 25)), List.filled_by(size / 2, n => subnet(2 * n, 24)))
-  measure("allow list", numbered("a", [one_of("dst", subnets: lower)]).then(routes), size)
-  measure("block list", numbered("a", [none_of("dst", subnets: whole)]).then(routes), size / 2 + 1)
+  measure("allow list", numbering("a", [one_of("dst", subnets: lower)]).then(routes), size)
+  measure("block list", numbering("a", [none_of("dst", subnets: whole)]).then(routes), size / 2 + 1)
 
   hosts = List.filled_by(2 * size, n => host(128 * n))
-  measure("allowed hosts", numbered("a", [one_of("dst", hosts)]).then(routes), size)
+  measure("allowed hosts", numbering("a", [one_of("dst", hosts)]).then(routes), size)
 
-  shared = numbered("a", [one_of("src", subnets: lower)])
+  shared = numbering("a", [one_of("src", subnets: lower)])
   measure("list in every row", shared.then(routes), size + 1)
 
   countries = List.filled_by(
     200,
     country => one_of("dst", subnets: List.filled_by(200, n => subnet(200 * n + country, 24))),
   )
-  measure("countries", numbered("country", countries + [to(0, 9)]).then(routes), size)
+  measure(
+    "countries",
+    numbering("country", countries + [in_subnet("dst", 0, 9)]).then(routes),
+    size,
+  )
 }
 
 // Tables that test several fields.
 fn access_lists() {
   side = size.isqrt()
-  cells = List.filled_by(side * side, n => to(n / side, 24)
+  cells = List.filled_by(side * side, n => in_subnet("dst", n / side, 24)
     .one_of("port", ranges: [range(n % side * 10, n % side * 10 + 9)]))
-  grid = numbered("a", shuffled(cells) + [to(0, 17).one_of("port", ranges: [range(5, 1000)])])
+  grid = numbering(
+    "a",
+    shuffled(cells) + [in_subnet("dst", 0, 17).one_of("port", ranges: [range(5, 1000)])],
+  )
   measure("grid", grid, cells.size)
-  measure("grid, twice", grid.then(numbered("b", cells)), cells.size)
+  measure("grid, twice", grid.then(numbering("b", cells)), cells.size)
 
   var rng = random.new(1)
   rules = List.filled_by(size, n => {
@@ -150,7 +146,7 @@ fn access_lists() {
       .one_of("protocol", [["tcp", "udp"][rng.below(2)]])
   })
 
-  measure("access list", numbered("a", shuffled(rules) + [anything()]), size + 1)
+  measure("access list", numbering("a", shuffled(rules) + [anything()]), size + 1)
 }
 
 // Wide ranges of three fields, so that a few early rows cover all the others between them.
@@ -177,7 +173,7 @@ fn boxes() {
     condition
   })
 
-  measure("boxes", numbered("a", conditions), reached.size)
+  measure("boxes", numbering("a", conditions), reached.size)
 }
 
 fn main() {

@@ -14,8 +14,13 @@ pub data WrongAnswer { shape: Text }
 pub data Stopped { shape: Text, why: Text }
 
 // Prints how long an arrangement takes, and checks how many rows it needs.
-pub fn measure(shape: Str, arrangement: Arrangement, expected_rows: Size) {
-  examine(shape, arrangement, expected_rows, _ => true)
+pub fn measure(
+  shape: Str,
+  arrangement: Arrangement,
+  expected_rows: Size,
+  limits: tasks.Limits = usual_limits,
+) {
+  examine(shape, arrangement, expected_rows, _ => true, limits)
 }
 
 // The same, with a further check of the flat table.
