@@ -1,13 +1,125 @@
-// Draws gateways. An access list only lets in a few ports or subnets, some routing follows, and the
-// last table has a row for every one. Its rows for the others should cost next to nothing, so the
+// Gateways. An access list only lets in a few ports or subnets, some routing follows, and the last
+// table has a row for every one. Its rows for the others should cost next to nothing, so the
 // gateway has to be quick, and have as many flat rows as it would without them.
 
 import random
 import ruletables {
-  Arrangement, Condition, Range, Record, Row, Subnet, anything, flatten, one_of, rule_table,
+  Arrangement, Condition, Range, Record, Row, Subnet, anything, flatten, none_of, one_of,
+  rule_table,
 }
-import ./parts { all_joined, apart, each_value, filter, names, numbered, range, routes, subnet }
-import ./timing { measure }
+import tasks
+import ./parts {
+  all_joined, apart, each_subnet, each_value, filter, names, numbered, range, routes, subnet,
+}
+import ./timing { examine, hits, measure, misses, outputs, tight_limits, usual_limits }
+
+fn ports() -> List<Row> { numbered(each_value("port", "", 65_536), "queue", "q") }
+
+// The hits of a table of 65,536 rows, of which just a few in a run have 2,000 each.
+fn only_hit(first: Int, last: Int) -> List<u64> {
+  List.filled_by(65_536, at => if first <= at <= last { u64(2_000) } else { u64(0) })
+}
+
+fn tcp_routes(count: Int) -> Arrangement {
+  rule_table("routes", routes(names("p", count).map(path => tcp().one_of("path", [path]))))
+}
+
+fn tcp() -> Condition { one_of("proto", ["tcp"]) }
+
+fn tcp_ports() {
+  acl = filter("acl", [tcp().none_of("port", ranges: [Range(8000, 8009)])])
+  queues = rule_table("ports", ports())
+  gateway = acl.then(tcp_routes(2_000)).then(queues)
+  examine("TCP throughout", gateway, 20_002, limits: tight_limits, is_right: flat => {
+    (hit, missed) = (hits(flat), misses(flat))
+    hit["acl"] == [1, 20_001]
+      and hit["routes"] == List.filled(2_000, u64(10))
+      and hit["ports"] == only_hit(8000, 8009)
+      and (missed["routes"], missed["ports"]) == (1, 0)
+      and outputs(flat, [("path", "p5"), ("port", "8003"), ("proto", "tcp")])
+        == ["\{out=p5, path=p5, port=8003, proto=tcp, queue=q8003}"]
+      and outputs(flat, [("path", "p5"), ("port", "8010"), ("proto", "tcp")]).is_empty()
+      and is_refused(gateway, 20_001)
+  })
+
+  // These take a few milliseconds.
+  limits = tasks.Limits { ..usual_limits, cpu: :total(500ms) }
+  measure("32 routes", acl.then(tcp_routes(32)).then(queues), 322, limits)
+  measure("33 routes", acl.then(tcp_routes(33)).then(queues), 332, limits)
+}
+
+fn is_refused(arrangement: Arrangement, max_rows: Size) -> Bool {
+  _ = flatten(arrangement, max_rows) catch problem { return problem == :too_many_rows(max_rows) }
+  false
+}
+
+fn tcp_subnets() {
+  acl = filter("acl", [tcp().none_of("dst", subnets: [Subnet("10.1.0.0/21")])])
+  zones = rule_table("zones", numbered(each_subnet("dst", 65_536), "zone", "z"))
+  gateway = acl.then(tcp_routes(2_000)).then(zones)
+  examine("TCP subnets", gateway, 16_002, limits: tight_limits, is_right: flat => {
+    hits(flat)["routes"] == List.filled(2_000, u64(8))
+      and hits(flat)["zones"] == only_hit(256, 263)
+      and outputs(flat, [("dst", "10.1.7.9"), ("path", "p5"), ("proto", "tcp")])
+        == ["\{dst=10.1.7.9, out=p5, path=p5, proto=tcp, zone=z263}"]
+  })
+}
+
+// An access list that bans five hosts, and only allows a range of ports.
+fn hosts_and_ports(allowed: Range) -> Arrangement {
+  filter("acl", each_value("host", "h", 5) + [none_of("port", ranges: [allowed])])
+}
+
+fn accounts() {
+  gateway = hosts_and_ports(Range(8000, 8009))
+    .then(rule_table("staff", [one_of("user", names("u", 2_000)).pass()]))
+    .then(rule_table("accounts", each_value("user", "u", 2_000).map(user => user.pass())))
+    .then(rule_table("ports", ports()))
+  examine("staff and accounts", gateway, 20_007, limits: tight_limits, is_right: flat => {
+    (hit, missed) = (hits(flat), misses(flat))
+    hit["staff"] == [20_000]
+      and hit["accounts"] == List.filled(2_000, u64(10))
+      and (missed["staff"], missed["accounts"], missed["ports"]) == (1, 0, 0)
+      and outputs(flat, [("port", "8009"), ("user", "u7")])
+        == ["\{port=8009, queue=q8009, user=u7}"]
+  })
+}
+
+fn closed_ports() {
+  closed = one_of("port", ranges: [Range(8000, 8019)]).drop()
+  gateway = hosts_and_ports(Range(8000, 8029))
+    .then(rule_table("routes", routes(each_value("path", "p", 2_000))))
+    .then(rule_table("services", [closed] + ports()))
+  examine("closed ports", gateway, 22_007, limits: tight_limits, is_right: flat => {
+    hits(flat)["routes"] == List.filled(2_000, u64(11))
+      and misses(flat)["routes"] == 1
+      and hits(flat)["services"] == [u64(2_000)] + only_hit(8020, 8029)
+      and outputs(flat, [("path", "p5"), ("port", "8019")]).is_empty()
+      and outputs(flat, [("path", "p5"), ("port", "8020")])
+        == ["\{out=p5, path=p5, port=8020, queue=q8020}"]
+  })
+
+  most = one_of("port", ranges: [Range(1024, 65_525)]).drop()
+  wider = hosts_and_ports(Range(1024, 65_535))
+    .then(rule_table("routes", routes(each_value("path", "p", 10_000))))
+    .then(rule_table("services", [most] + ports()))
+  measure("most ports closed", wider, 110_007, tight_limits)
+}
+
+// The same gateways, with allowed ports that aren't one range, or with a long list that stays.
+fn other_lists() {
+  queues = rule_table("ports", ports())
+  scattered = List.filled_by(33, n => Range(u64(10 * n), u64(10 * n + 1)))
+  (by_values, by_ranges) =
+    (tcp().none_of("port", ["80", "443"]), tcp().none_of("port", ranges: scattered))
+  routed = tcp_routes(500).then(queues)
+  measure("exact ports", filter("acl", [by_values]).then(routed), 1_002, tight_limits)
+  measure("33 ranges", filter("acl", [by_ranges]).then(routed), 33_002, tight_limits)
+
+  staff = rule_table("staff", [one_of("user", names("u", 100_000)).pass()])
+  staffed = hosts_and_ports(Range(8000, 8009)).then(staff)
+  measure("staff and routes", staffed.then(routed), 5_008, tight_limits)
+}
 
 const places = 65_536
 
@@ -95,7 +207,7 @@ fn access_list(
 // the last table's first row, or else by a row for each in a table on the way. Unless the gateway
 // is plain, its places are apart, and it may have a long list of sites. It's only for one protocol
 // if few are closed, as README.md says under Cost.
-fn gateway(
+fn drawn_gateway(
   edit rng: random.Rng,
   kind: Kind,
   all_rows: [Row],
@@ -138,21 +250,30 @@ fn gateway(
   measure(shape, front.then(rule_table("last", closing + all_rows)), ways)
 }
 
-fn main() {
+fn drawn_gateways() {
   var rng = random.new(0)
   for kind in Kind.all {
     all_rows = rows_for(kind)
-    for _ in 0..8 { gateway(edit rng, kind, all_rows, 0) }
+    for _ in 0..8 { drawn_gateway(edit rng, kind, all_rows, 0) }
     for scale in 3..8 {
-      gateway(edit rng, kind, all_rows, (1 << scale) + rng.below(1 << scale))
+      drawn_gateway(edit rng, kind, all_rows, (1 << scale) + rng.below(1 << scale))
     }
 
     for _ in 0..2 {
-      gateway(edit rng, kind, all_rows, 30_000 + rng.below(30_000))
+      drawn_gateway(edit rng, kind, all_rows, 30_000 + rng.below(30_000))
     }
 
     for _ in 0..6 {
-      gateway(edit rng, kind, all_rows, rng.below(2) * 20, is_plain: false)
+      drawn_gateway(edit rng, kind, all_rows, rng.below(2) * 20, is_plain: false)
     }
   }
+}
+
+fn main() {
+  tcp_ports()
+  tcp_subnets()
+  accounts()
+  closed_ports()
+  other_lists()
+  drawn_gateways()
 }

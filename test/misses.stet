@@ -6,7 +6,7 @@ import random
 import ruletables { Arrangement, anything, flatten, one_of, rule_table }
 import tasks
 import ./parts { all_joined, names, region }
-import ./timing { WrongAnswer, measure, usual_limits }
+import ./timing { WrongAnswer, examine, hits, measure, misses, usual_limits }
 
 const tables = 1_000
 
@@ -34,21 +34,35 @@ fn best_time<E>(ask: fn() -> Size fails E) -> Duration {
 // With one hit on each flat row, the table "a N" should have `expected[N]` misses.
 fn compare(shape: Str, arrangement: Arrangement, expected: [Int]) {
   flat = flatten(arrangement, 1_000_000)
-  hits = List.filled(flat.table.rows.size, u64(1))
-  misses = flat.source_misses(hits, unmatched: 0)
+  ones = List.filled(flat.table.rows.size, u64(1))
+  missed = flat.source_misses(ones, unmatched: 0)
   for n, count in expected {
-    if misses["a {n}"] != count { fail WrongAnswer { shape } }
+    if missed["a {n}"] != count { fail WrongAnswer { shape } }
   }
 
-  for_hits = best_time(() => flat.source_hits(hits).size)
-  for_misses = best_time(() => flat.source_misses(hits, unmatched: 0).size)
+  for_hits = best_time(() => flat.source_hits(ones).size)
+  for_misses = best_time(() => flat.source_misses(ones, unmatched: 0).size)
   Console.print("{shape}: hits in {for_hits.micros()} us, misses in {for_misses.micros()} us")
   if for_misses > for_hits * max_ratio { fail TooSlow { shape } }
 }
 
+fn two_regions() {
+  fallbacks = List.filled_by(3_000, n => rule_table("f{n}", [one_of("key", ["k{n}"]).pass()]))
+  east = region("east").then(all_joined(:fallback, fallbacks))
+  west = region("west").then(all_joined(:fallback, fallbacks.reversed()))
+
+  limits = tasks.Limits { cpu: :total(60s), memory: 24 << 20 }
+  examine("two regions", east.or_else(west), 6_002, limits: limits, is_right: flat => {
+    (hit, missed) = (hits(flat), misses(flat))
+    names("f", 3_000).all(name => hit[name] == [2] and missed[name] == 3_001)
+      and missed["east"] == 3_001
+      and missed["west"] == 0
+  })
+}
+
 // Each of a few regions tries the same fallbacks in an order of its own. A count for each row and
 // table would take 50 MB or more.
-fn own_orders(edit rng: random.Rng) {
+fn drawn_orders(edit rng: random.Rng) {
   var fallbacks = List.filled_by(tables, n => own("a", n))
   regions = names("region ", 4 + rng.below(2)).map(name => {
     match rng.below(3) {
@@ -67,9 +81,10 @@ fn own_orders(edit rng: random.Rng) {
 }
 
 fn main() {
+  two_regions()
   for seed in 0..3 {
     var rng = random.new(seed)
-    own_orders(edit rng)
+    drawn_orders(edit rng)
   }
 
   all_own = List.filled_by(tables, n => own("a", n))

@@ -61,3 +61,21 @@ pub fn numbered(conditions: [Condition], field: Str, prefix: Str = "") -> List<R
 }
 
 pub fn routes(paths: [Condition]) -> List<Row> { numbered(paths, "out", "p") }
+
+// A table with a row for each of `count` values of one field, and a last row for other inputs.
+pub fn lookup(tested: Str, assigned: Str, count: Int) -> Arrangement {
+  rows = numbered(each_value(tested, "", count), assigned)
+  rule_table("{tested} to {assigned}", rows + [anything().pass()])
+}
+
+// Many routes, which may come after a row for one user, and be followed by some other tables. Each
+// way through them either gets to the end or is lost.
+pub data Routing { tables: Arrangement, through: Size, lost: Size }
+
+pub fn drawn_routing(edit rng: random.Rng) -> Routing {
+  paths = routes(apart(edit rng, "path", 30_000 + rng.below(5_000)))
+  own: List<Row> = names("user ", rng.below(2)).map(user => one_of("user", [user]).drop())
+  others = names("other ", rng.below(4)).map(name => rule_table(name, [anything().pass()]))
+  tables = all_joined(:sequence, [rule_table("routes", own + paths)] + others)
+  Routing { tables, through: paths.size, lost: own.size + 1 }
+}

@@ -1,7 +1,7 @@
 // Flattens a large arrangement for a script, under limits such as a server would set.
 
 import cores
-import ruletables { Arrangement, Flat, flatten }
+import ruletables { Arrangement, Flat, Record, flatten }
 import tasks
 
 // Each shape takes a few seconds at most, so this leaves room for a slow machine.
@@ -53,4 +53,18 @@ fn has_rows(flat: Flat, expected_rows: Size) -> Bool {
   }
 
   true
+}
+
+// The source rows' hits, if every flat row has one.
+pub fn hits(flat: Flat) -> Map<Text, List<u64>> {
+  flat.source_hits(List.filled(flat.table.rows.size, u64(1))) catch _ { Map() }
+}
+
+// The source tables' misses, likewise.
+pub fn misses(flat: Flat) -> Map<Text, u64> {
+  flat.source_misses(List.filled(flat.table.rows.size, u64(1)), unmatched: 0) catch _ { Map() }
+}
+
+pub fn outputs(flat: Flat, input: [(Text, Text)]) -> List<Text> {
+  flat.table.run(Record.of(input)).map(output => "{output}")
 }
