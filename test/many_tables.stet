@@ -4,7 +4,7 @@
 import random
 import ruletables { Join, anything, none_of, one_of, rule_table }
 import tasks
-import ./parts { all_joined, apart, each_value, names }
+import ./parts { all_joined, apart, each_value, filter, names, range, routes }
 import ./timing { examine, hits, measure, misses, usual_limits }
 
 fn fallbacks() {
@@ -104,11 +104,25 @@ fn drawn_checks(seed: Int) {
   measure("many checks, in {tables.size} tables", all_joined(:sequence, tables), drops.size + 1)
 }
 
+// Each table bans a range on a field of its own, for TCP alone. Every route then has bounds on all
+// of those fields, as README.md says under Cost.
+fn bans_for_tcp() {
+  tcp = one_of("proto", ["tcp"])
+  bans = List.filled_by(300, n => filter("b{n}", [tcp.one_of("f{n}", ranges: [range(1, 5)])]))
+  paths = each_value("path", "p", 10_000)
+  routing = rule_table("routes", routes(paths.map(path => path.one_of("proto", ["tcp"]))))
+  known = rule_table("paths", paths.map(path => path.pass()))
+
+  limits = tasks.Limits { ..usual_limits, memory: 400 << 20 }
+  measure("bans for TCP", all_joined(:sequence, bans + [routing, known]), 10_301, limits)
+}
+
 fn main() {
   fallbacks()
   long_chain()
   tenants()
   checks()
+  bans_for_tcp()
 
   for seed in 0..4 { drawn_small_tables(seed, Join.all[seed % 3]) }
   for seed in 0..4 { drawn_tenants(seed, Join.all[seed % 3]) }
