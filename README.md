@@ -1,10 +1,16 @@
 # ruletables
 
-Combines first-match tables in sequence, side by side or as fallbacks into one flat table, with
-every row traceable to the rows that produced it. Use it when separate teams write tables for
+This package turns several rule tables into one. Use it when separate teams write tables for
 tagging, rewriting and routing, and the system that runs them takes only one.
 
-Add it to a Stet program with `stet add PATH local/ruletables`, where PATH is this folder.
+A table is a list of rows, and an input *hits* the first row that matches it. You say how your
+tables are arranged: in sequence, side by side or as fallbacks. `flatten` then makes one *flat
+table*, which gives every input the same outputs as they would. When your system has counted the
+hits on the flat table's rows, `source_hits` translates those into counts for the original rows.
+
+## A first example
+Add the package to a Stet program with `stet add PATH local/ruletables`, where PATH is this folder.
+This program tags each user with a tier, routes by that tier, and falls back on a slow queue.
 
 ```stet
 import local/ruletables { Record, anything, flatten, one_of, rule_table }
@@ -22,6 +28,8 @@ fn main() {
   for row in flat.table.rows { Console.print("{row}") }
 
   Console.print("{flat.table.run(Record.of([("user", "bo")])).keys()}")
+
+  // Your system counted these hits on the three flat rows.
   for name, counts in flat.source_hits([1, 20, 300]) { Console.print("{name}: {counts}") }
 }
 ```
@@ -34,6 +42,9 @@ tagging: [1, 20, 300]
 routing: [20]
 slow: [300]
 ```
+
+The first three lines are the flat table, and the next is what it yields for one input. The rest are
+the translated hits, with a count for each row of each original table.
 
 demo/main.stet goes further. Build it with `stet build demo/main.stet -o tmp/demo`.
 
@@ -203,69 +214,45 @@ if there isn't one count for each flat row, `:too_many_misses` if a table's miss
 bits, and `:none_can_be_unmatched` if `unmatched` isn't 0 though every input has a flat row.
 
 ## Cost
-Flattening takes 1 to 5 seconds and 1 to 2.5 GB for each million flat rows, on tables like those in
-test/large.stet, and somewhat longer in a task that has limits. The width of a range or a subnet
-costs nothing, and the tables of 40,000 to 80,000 of them in test/spans.stet each take 2 seconds or
-less. The row limit only bounds rows, and a table that's over it may take as long to refuse as to
-flatten. So give tables from strangers a CPU and memory limit, as test/timing.stet does. These cost
-far more than their rows suggest:
+Most arrangements are quick, and take 1 to 5 seconds and 1 to 2.5 GB for each million flat rows.
+That includes tables of 100,000 rows, long lists of users, and gateways with a row for every port or
+subnet. The width of a range or a subnet costs nothing. A lookup in the flat table usually takes a
+few microseconds, and asking for misses takes about as long as translating hits.
 
-- **Rows that overlap heavily.** Deciding whether any input reaches a row is a satisfiability
-  problem. 2,000 random rows on 20 fields took about a minute. Two tables of 2,000 large teams, with
-  one user in every team, took 5 seconds. 3,000 rows of wide random ranges on five fields took 4.
-- **Two tables of nested ranges, composed on the same fields.** They're quick if each row reaches
-  just beyond the row before it, on one field. Otherwise time can grow with the product of their
-  rows: 500 nested ranges of two fields, applied twice, took 2 seconds, and 1,250 took over 15.
-- **Two tables of many long lists, composed on one field.** Each list is compared with each of the
-  other table's. 500,000 subnets, dealt at random into 200 rows of each, took over 20 seconds.
-- **Rows that the index can't tell apart,** which are each compared with all the others. It doesn't
-  go by a list of over 32 values, ranges and subnets that's in over 32 rows. It only goes by
-  `none_of` for a shorter list, in a row that has a range or a subnet. All 16,384 combinations of 14
-  flags, each tested by `one_of` or `none_of`, took half a minute. 5,000 users, followed by 5,000
-  rows of two `none_of` tests, took over 100 seconds.
-- **Rows that test many different choices of fields,** even if they don't overlap. Each choice has
-  an index of its own. 20,000 rows that each test a user and some of 14 optional fields took half a
-  minute.
-- **A long list that's in many rows of a source table.** It's read again for each. 50,000 rows that
-  share a list of 100,000 users took a minute. That includes a flat table of this shape that's
-  flattened again, though it's quick to make from a table with the list and a table of routes.
-- **A long list that many different rows narrow.** Each of them gets its own copy. 100,000 users,
-  then 200 routes that each have `none_of` one user, took 1.1 GB. With that test in a table of its
-  own, the flat rows share one list.
-- **Checking users after a table that has both routes and many users.** What a table does with some
-  fields is worked out once for all the routes before it. But if the routes' own table lists many
-  values of those fields, it's worked out for each route. One table of 5,000 banned users and 10,000
-  routes, followed by the banned users again, took 20 seconds. With the routes in a table of their
-  own, it takes 0.1.
-- **Rows that an earlier table puts out of reach, other than by an allow list.** After a row that
-  drops what's `none_of` some ports or addresses, a later table's rows for the others cost next to
-  nothing. If they're dropped by `one_of` instead, each route in between may still try them all.
-  Dropping 50 hosts and ports 0-7999 and 8010-65535, ahead of 2,000 routes and a row for each port,
-  took half a minute. Each route may also try the allowed rows that are closed again, if the allow
-  list is only for one protocol. 2,000 routes for TCP took 12 seconds with 4,096 subnets closed.
-- **Many tables.** Time, and often memory, grow with flat rows times tables. 10,000 fallbacks of one
-  row took 10 seconds, and 500 tables of 33 rows side by side took 4 seconds and 400 MB.
-- **A large table that's used many times.** Each use takes time for all its rows, however few are
-  reached. 2,000 fallbacks that each pick one route from the same 100,000 took 12 seconds.
-- **Many copies.** A row lists every distinct copy, and a chain of tables that each fan out
-  multiplies those. Copies that differ in a field that a table tests go through it one by one, so
-  time and memory then grow with copies times flat rows. 3,000 copies, through a filter that drops
-  3,000 senders and also one of the recipients, took 20 seconds and 2.3 GB.
-- **Deep nesting.** A chain can be any length, though building one of 100,000 from its far end took
-  15 seconds. Different kinds of join can't be nested without end: 20,000 levels work, and 100,000
-  overflow the stack.
+The row limit only bounds rows, and a table that's over it may take as long to refuse as to flatten.
+So give tables from strangers a CPU and memory limit, as test/timing.stet does. Flattening takes
+somewhat longer under such limits.
 
-Two things can be slow after `flatten` has returned:
+These kinds cost far more than their flat rows suggest. A list is long if it has over 32 values,
+ranges and subnets.
 
-- **Lookups,** by `first_match` or `run`, in a table whose rows the index can't tell apart or that
-  test many choices of fields. One took a millisecond in the tables of 14 flags or 14 optional
-  fields above, where it usually takes a few microseconds. This can be so of a flat table that was
-  quick to make. After 1,000 teams of 33 users and then 100 routes, each team's list is in over 32
-  rows. A lookup for each of the 101,000 rows took 14 seconds, against 0.2 for teams of 32.
-- **Asking for misses,** if tables are used again in another order, and neighboring flat rows miss
-  very different ones. It usually takes about as long as `source_hits`, but can then grow with flat
-  rows times tables. For 1,500 fallbacks beside the same ones shuffled, it took 4 ms, which is 25
-  times as long.
+| What's slow | For example | What to do instead |
+|-|-|-|
+| Rows overlap heavily. | 2,000 random rows on 20 fields take a minute. | Keep rows apart by some field, and give a value that many rows share a row of its own. |
+| Two tables of nested ranges test the same fields. | 1,250 rows on two fields, applied twice, take over 15 s. | Write the ranges so that they don't overlap. |
+| Rows differ only in `none_of` tests, or in long lists that over 32 rows share. | All 16,384 combinations of 14 flags take 30 s. | Tell rows apart by `one_of` a few values, such as `yes` or `no`. |
+| Rows test many different choices of fields. | 20,000 rows with some of 14 optional fields take 30 s. | Have every row test the same fields. |
+| A table of many long lists is followed by a large one on the same field. | 500,000 subnets in 200 rows of each take 20 s. | Have the first table assign a tag for the second to test. Or put first a table with a row for each subnet. |
+| Many rows of one table have the same long list, as a flat table's may if you flatten it again. | 50,000 rows that share 100,000 users take a minute. | Test the list once, in an earlier table. |
+| Many rows each narrow a long list. | 100,000 users, then 200 routes that each leave one out, take 1.1 GB. | If the rows leave out the same values, do that in a table of its own. |
+| One table has both routes and many users, and a later one checks the users again. | 5,000 banned users and 10,000 routes take 20 s. | Put the routes in a table of their own. |
+| An access list drops most ports by `one_of`, ahead of routes and a row for each port. | With 50 banned hosts and 2,000 routes, that takes 30 s. | Drop what's `none_of` the allowed ports. |
+| An access list for one protocol allows thousands of subnets that a later row closes again. | 4,096 closed subnets and 2,000 routes take 12 s. | Leave the closed subnets out of the access list. |
+| Many tables each ban a range on a field of their own for one protocol, ahead of routes for it and another large table. | 300 bans and 10,000 routes take about 1 s and over 300 MB. | Put the bans in one table, which takes 0.1 s and 30 MB. |
+| There are many tables, since time and often memory grow with flat rows times tables. | 10,000 fallbacks take 10 s, and 500 tables side by side take 4 s and 400 MB. | Put the rows of small tables together in one. |
+| A large table is used many times. | 2,000 fallbacks that each use the same 100,000 routes take 12 s. | Use it once, after them all. |
+| A table tests a field in which many copies differ, or a chain of tables each fan out. | 3,000 copies, through a table that drops 3,000 senders and one recipient, take 20 s and 2.3 GB. | Test that field in a table of its own, and fan out as late as you can. |
+| Joins are nested very deeply. | A chain of 100,000 takes 15 s to build from its far end. 100,000 levels of mixed joins overflow the stack, though 20,000 work. | Build a chain from its start, and nest less. |
+
+Two things can still be slow after `flatten` has returned:
+
+- A lookup by `first_match` or `run` can take a millisecond if the flat rows differ only in
+  `none_of` tests or shared long lists, or test many choices of fields. That can be so of a table
+  that was quick to make, such as 1,000 teams of 33 users followed by 100 routes. Split such lists
+  into rows of 32 values or fewer.
+- Asking for misses can take far longer than translating hits if the same tables are used again in
+  another order. It takes 25 times as long for 1,500 fallbacks beside the same ones shuffled. Use
+  the tables in the same order each time.
 
 ## What's proved
 core/meaning.stet defines what running the original tables means. The main claims are on `flatten`
