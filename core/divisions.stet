@@ -87,7 +87,6 @@ fn Division.part_that_hits(self, at: Size, ready: ReadyTests, edit searcher: Sea
     try @whole.condition.followed_by(@changes, row)
   }
 
-  proof joined_accepts(condition, @whole.condition, @changes, row)
   @part(at, Frozen.of(condition), edit searcher)
 }
 

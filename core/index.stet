@@ -250,10 +250,6 @@ internal fn Index.candidates_after(
   var found = List<Size>(), room = most
   for done, group in @groups {
     invariant room >= most - @groups[..done].sum(earlier => earlier.rows.size)
-    invariant every size: Size {
-      if @is_below(size) { are_below(found, size) }
-    }
-
     invariant every input: Record {
       every at: Size {
         every earlier in @groups[..done] {

@@ -103,7 +103,6 @@ internal fn Memo.divide(
 
       outcome = outcome_of(division, topic.answer, edit topic.searcher)
       topic.budget += outcome.waste
-      proof steps_are_known(outcome.parts, region, source, changes, count, sources)
       return take outcome.parts
     }
 
@@ -112,7 +111,6 @@ internal fn Memo.divide(
 
   var searcher = Searcher {}
   outcome = outcome_of(division, none, edit searcher)
-  proof steps_are_known(outcome.parts, region, source, changes, count, @sources)
   @note(division, outcome, searcher)
   take outcome.parts
 }

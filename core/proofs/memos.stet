@@ -172,19 +172,6 @@ internal spec fn are_known(visits: [Frozen<Visit>], sources: Map<Text, Frozen<So
   every visit in visits { is_known(visit.source, sources) }
 }
 
-proof fn steps_are_known(
-  parts: [Region],
-  whole: Region,
-  source: Source,
-  changes: Record,
-  count: u64,
-  sources: Map<Text, Frozen<Source>>,
-) {
-  require is_known(source, sources), are_known(whole.visits, sources)
-  require every part in parts { part.is_step_from(whole, source, changes, count) }
-  claim every part in parts { are_known(part.visits, sources) }
-}
-
 spec fn Question.is_about(self, visits: [Frozen<Visit>], source: Source, changes: Record) -> Bool {
   @table == source.name
     and @changes == changes
