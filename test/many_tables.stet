@@ -107,8 +107,10 @@ fn drawn_checks(seed: Int) {
 // Each table bans a range on a field of its own, for TCP alone. Every route then has bounds on all
 // of those fields, as README.md says under Cost.
 fn bans_for_tcp() {
-  tcp = one_of("proto", ["tcp"])
-  bans = List.filled_by(300, n => filter("b{n}", [tcp.one_of("f{n}", ranges: [range(1, 5)])]))
+  bans = List.filled_by(300, n => {
+    filter("b{n}", [one_of("f{n}", ranges: [range(1, 5)]).one_of("proto", ["tcp"])])
+  })
+
   paths = each_value("path", "p", 10_000)
   routing = rule_table("routes", routes(paths.map(path => path.one_of("proto", ["tcp"]))))
   known = rule_table("paths", paths.map(path => path.pass()))
