@@ -32,7 +32,13 @@ fn Division.new(
   claim identical(result.whole, whole) and identical(result.source, source)
   claim identical(result.changes, changes) and result.count == count
 
-  example_hit = source.table.first_match(whole.example.changed_by(changes))
+  // Most copies have no changes that the table reads, and then the example needn't be copied.
+  example_hit = if changes.entries.is_empty() {
+    source.table.first_match(whole.example)
+  } else {
+    source.table.first_match(whole.example.changed_by(changes))
+  }
+
   Division { whole, source, changes, count, example_hit, bounds }
 }
 

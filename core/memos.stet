@@ -146,6 +146,7 @@ fn Memo.note(edit self, division: Division, outcome: Outcome, take searcher: Sea
   claim identical(@sources, old @sources)
 
   gain = outcome.waste - asking_effort
+  if gain < visit_effort { return }
   most_visits = gain.pays_for(visit_effort)
   visits = division.whole.trail.last(most_visits)
   if visits.size == most_visits { return }
